@@ -1,0 +1,31 @@
+// Times and spans of time. They're all in UTC, as they are throughout aviation.
+
+pub const minutes_a_day = 1440
+
+// Minutes since the midnight that begins a shift's date. A forecast may have been issued before
+// that date, and may run on for days after it.
+pub type Time = Int where -2 * minutes_a_day <= it <= 4 * minutes_a_day
+
+// The minutes from `from` up to, but not including, `to`.
+pub data Span { from: Time, to: Time } where from <= to
+
+pub fn Span.length(self) -> Int { @to - @from }
+
+pub fn Span.has(self, at: Int) -> Bool { @from <= at < @to }
+
+pub fn Span.overlaps(self, other: Span) -> Bool { @from < other.to and other.from < @to }
+
+// The minutes that lie between two spans, which is 0 if they touch or overlap.
+pub fn Span.gap(self, other: Span) -> Int { max(0, max(other.from - @to, @from - other.to)) }
+
+test "a span has its first minute and not its last" {
+  span = Span { from: 60, to: 120 }
+  expect span.has(60) and span.has(119) and not span.has(59) and not span.has(120)
+}
+
+test "spans that only touch don't overlap" {
+  (first, second) = (Span { from: 0, to: 60 }, Span { from: 60, to: 90 })
+  expect not first.overlaps(second) and first.gap(second) == 0
+  expect first.overlaps(Span { from: 59, to: 90 })
+  expect Span { from: 75, to: 90 }.gap(first) == 15
+}

@@ -1,0 +1,110 @@
+// A forecast, and what it says about any one minute.
+import ./clock { Span, Time }
+import ./weather { Amount, Element, PerElement, State, Threshold }
+
+pub table Kind | label: Str        | code: Str {
+  gradual      | "Gradual change"  | "BECMG"
+  temporary    | "Temporary spell" | "TEMPO"
+  sudden       | "Sudden change"   | "FM"
+}
+
+// A change leaves alone any element that it gives no amount for. A sudden one takes no time.
+pub data Change { kind: Kind, span: Span, amounts: PerElement<Amount?> }
+  where (kind == :sudden) == (span.from == span.to)
+
+pub data Forecast { opening: PerElement<Amount>, changes: List<Change> = [] }
+
+// What a forecast says about one element in one minute.
+pub type Outlook =
+  | steady(State)
+  | changing         // A gradual change is crossing the threshold.
+  | at_times(State)  // A temporary spell may bring this state, though the other one prevails.
+
+pub fn Outlook.accepts(self, state: State) -> Bool {
+  match self {
+    :steady(expected) => state == expected
+    :changing | :at_times(_) => true
+  }
+}
+
+pub fn Change.gives(self, element: Element) -> Bool { @amounts.of(element) is not none }
+
+// Whether this change is under way, and brings weather in this state.
+pub fn Change.brings(self, state: State, threshold: Threshold, at: Int) -> Bool {
+  @span.has(at)
+    and @amounts.of(threshold.element) is some(amount)
+    and threshold.state_of(amount) == state
+}
+
+// Whether this change has made a lasting difference to an element by this time.
+fn Change.has_settled(self, element: Element, at: Int) -> Bool {
+  @kind != :temporary and @span.to <= at and @gives(element)
+}
+
+// The amount that the latest finished change left behind. During a gradual change, that's the old
+// condition.
+pub fn Forecast.prevailing(self, element: Element, at: Int) -> Amount {
+  spec settled =
+    @changes.filter(it => it.kind != :temporary and it.span.to <= at and it.gives(element))
+  claim if settled.is_empty() {
+    result == @opening.of(element)
+  } else {
+    any latest in settled {
+      latest.amounts.of(element) == result and settled.all(it => it.span.to <= latest.span.to)
+    }
+  }
+
+  latest = @changes.filter(it => it.has_settled(element, at)).max_by(it => it.span.to)
+    else return @opening.of(element)
+  latest.amounts.of(element) else panic("a settled change gives an amount")
+}
+
+pub fn Forecast.outlook(self, threshold: Threshold, at: Int) -> Outlook {
+  // Weather is acceptable just if it prevails, or a change that's under way brings it.
+  claim every state: State {
+    result.accepts(state)
+      == (state == threshold.state_of(@prevailing(threshold.element, at))
+        or @changes.any(it => it.brings(state, threshold, at)))
+  }
+
+  prevailing = threshold.state_of(@prevailing(threshold.element, at))
+  other: State = if prevailing == :good { :bad } else { :good }
+  if @changes.any(it => it.kind == :gradual and it.brings(other, threshold, at)) {
+    return :changing
+  }
+
+  if @changes.any(it => it.kind == :temporary and it.brings(other, threshold, at)) {
+    return :at_times(other)
+  }
+
+  :steady(prevailing)
+}
+
+// During a gradual change, either the old or the new condition is acceptable. The old one is what
+// prevailed as the change began, unless another change has replaced it since.
+pub proof fn gradual_change_accepts_both(
+  forecast: Forecast,
+  change: Change,
+  threshold: Threshold,
+  at: Int,
+) {
+  require forecast.changes.has(change) and change.kind == :gradual and change.span.has(at)
+
+  spec element = threshold.element
+  spec outlook = forecast.outlook(threshold, at)
+  spec is_undisturbed = forecast.changes.all(
+    it => it.has_settled(element, at) == it.has_settled(element, change.span.from)
+  )
+  claim if change.amounts.of(element) is some(new) { outlook.accepts(threshold.state_of(new)) }
+  claim if is_undisturbed {
+    outlook.accepts(threshold.state_of(forecast.prevailing(element, change.span.from)))
+  }
+}
+
+// Two lasting changes to one element can't be under way together, or begin together, since nobody
+// could say which was the old condition and which the new.
+pub fn Change.clashes_with(self, other: Change) -> Bool {
+  are_lasting = @kind != :temporary and other.kind != :temporary
+  coincide = @span.overlaps(other.span) or @span == other.span
+  are_lasting and coincide and Element.all.any(element => @gives(element) and other.gives(element))
+}

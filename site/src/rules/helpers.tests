@@ -1,0 +1,18 @@
+// The rules treat every element alike, so most of their tests use only visibility.
+import ./clock { Span, Time }
+import ./forecast { Change, Forecast, Kind }
+import ./weather { Amount, PerElement, Threshold, no_ceiling }
+
+pub const fog_limit = Threshold { element: :visibility, limit: 1500 }
+
+pub fn change(kind: Kind, from: Time, to: Time, visibility: Amount) -> Change {
+  Change {
+    kind,
+    span: Span { from, to },
+    amounts: PerElement { wind: none, visibility, cloud: none },
+  }
+}
+
+pub fn forecast_of(visibility: Amount, take changes: List<Change>) -> Forecast {
+  Forecast { opening: PerElement { wind: 5, visibility, cloud: no_ceiling }, changes }
+}
