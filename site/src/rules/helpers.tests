@@ -1,6 +1,7 @@
 // The rules treat every element alike, so most of their tests use only visibility.
 import ./clock { Span, Time }
 import ./forecast { Change, Forecast, Kind }
+import ./observations { Logbook, Observation, Reading }
 import ./weather { Amount, PerElement, Threshold, no_ceiling }
 
 pub const fog_limit = Threshold { element: :visibility, limit: 1500 }
@@ -15,4 +16,16 @@ pub fn change(kind: Kind, from: Time, to: Time, visibility: Amount) -> Change {
 
 pub fn forecast_of(visibility: Amount, take changes: List<Change>) -> Forecast {
   Forecast { opening: PerElement { wind: 5, visibility, cloud: no_ceiling }, changes }
+}
+
+pub fn logbook_of(visibilities: [(Time, Amount)]) -> Logbook {
+  var logbook = Logbook()
+  for (at, amount) in visibilities {
+    logbook.put(Observation {
+      at,
+      readings: PerElement { wind: none, visibility: Reading { amount }, cloud: none },
+    })
+  }
+
+  logbook
 }

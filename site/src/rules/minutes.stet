@@ -1,0 +1,44 @@
+// Sets the forecast beside the observations, one minute at a time.
+import ./clock { Span, Time }
+import ./forecast { Forecast, Outlook }
+import ./observations { Logbook }
+import ./weather { State, Threshold }
+
+// `observed` is none if the minute has no valid observation.
+pub data Minute { at: Time, outlook: Outlook, observed: State? }
+
+pub fn Minute.is_scored(self) -> Bool { @observed is not none }
+
+pub fn Minute.is_missed(self) -> Bool { @observed == :bad and not @outlook.accepts(:bad) }
+
+pub fn Minute.is_false_alarm(self) -> Bool { @observed == :good and not @outlook.accepts(:good) }
+
+pub fn compare(
+  hours: Span,
+  forecast: Forecast,
+  logbook: Logbook,
+  threshold: Threshold,
+  hold: Int,
+) -> List<Minute> {
+  claim result.size == hours.length()
+  claim every i, minute in result {
+    minute.at == hours.from + i
+      and minute.outlook == forecast.outlook(threshold, minute.at)
+      and minute.observed
+        == logbook.amount_at(threshold.element, minute.at, hold).map(it => threshold.state_of(it))
+  }
+
+  List.filled_by(hours.length(), i => {
+    at = hours.from + i
+    amount = logbook.amount_at(threshold.element, at, hold)
+    Minute {
+      at,
+      outlook: forecast.outlook(threshold, at),
+      observed: amount.map(it => threshold.state_of(it)),
+    }
+  })
+}
+
+pub fn count_scored(minutes: [Minute], span: Span) -> Int {
+  minutes.count(minute => span.has(minute.at) and minute.is_scored())
+}

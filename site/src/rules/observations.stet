@@ -1,0 +1,63 @@
+// The timed observations, and which reading stands for any one minute.
+import ./clock { Time }
+import ./weather { Amount, Element, PerElement }
+
+// A faulty reading is excluded and not deleted, so that it stays on the record.
+pub data Reading { amount: Amount, is_excluded: Bool = false }
+
+pub data Observation { at: Time, readings: PerElement<Reading?> }
+
+pub fn Observation.reads(self, element: Element) -> Bool { @readings.of(element) is not none }
+
+// The observations are in order, and no two are at the same time.
+pub type Logbook { pub readonly entries: List<Observation> }
+  claim every later in 0..@entries.size {
+    every earlier in 0..later { @entries[earlier].at < @entries[later].at }
+  }
+
+pub fn Logbook.new() -> Logbook { Logbook { entries: [] } }
+
+pub fn Logbook.find(self, at: Int) -> Observation? { @entries.first_where(it => it.at == at) }
+
+// Adds an observation, in place of any that was made at the same time.
+pub fn Logbook.put(edit self, observation: Observation) {
+  claim @entries.has(observation)
+  claim every other in old @entries { other.at == observation.at or @entries.has(other) }
+
+  position = @entries.find_where(it => it.at >= observation.at) else @entries.size
+  if position < @entries.size and @entries[position].at == observation.at {
+    @entries[position] = observation
+  } else {
+    @entries.insert(position, observation)
+  }
+}
+
+pub fn Logbook.remove(edit self, at: Int) {
+  position = @entries.find_where(it => it.at == at) else return
+  _ = @entries.remove(position)
+}
+
+pub fn Logbook.set_excluded(edit self, at: Int, element: Element, is_excluded: Bool) {
+  var observation = @find(at) else return
+  reading = observation.readings.of(element) else return
+  observation.readings.of(element) = Reading { ..reading, is_excluded }
+  @put(observation)
+}
+
+// The amount that stands for a minute, or none if it has no valid observation. A reading stands
+// until the next one of its element, but for no more than `hold` minutes. An excluded reading
+// leaves a gap, since the one before it can't speak for weather that came later.
+pub fn Logbook.amount_at(self, element: Element, at: Int, hold: Int) -> Amount? {
+  claim every amount: Amount {
+    (result == amount) == @entries.any(it => {
+      it.readings.of(element) == Reading { amount, is_excluded: false }
+        and it.at <= at < it.at + hold
+        and not @entries.any(next => it.at < next.at <= at and next.reads(element))
+    })
+  }
+
+  latest = try @entries.last_where(it => it.at <= at and it.reads(element))
+  reading = try latest.readings.of(element)
+  if reading.is_excluded or at - latest.at >= hold { return none }
+  reading.amount
+}

@@ -1,0 +1,20 @@
+// The office's own thresholds and allowances, by which all of its shifts are judged.
+import ./weather { Amount, Element, PerElement, Threshold }
+
+pub type Percent = Int where 0 <= it <= 100, "must be from 0 to 100"
+
+// No allowance needs to be longer than the longest shift.
+pub type Minutes = Int where 0 <= it <= 1440, "must be from 0 to 1440"
+
+pub data Standards {
+  limits: PerElement<Amount> = PerElement { wind: 25, visibility: 1500, cloud: 500 },
+  spell_share: Percent = 50,  // How much of a temporary spell its weather may take up.
+  hold: Minutes = 60,         // How long a reading stands if no other follows it.
+  lull: Minutes = 30,         // The longest break that doesn't end an episode.
+  tolerance: Minutes = 30,    // The largest timing error that's still on time.
+  reach: Minutes = 180,       // How far apart two episodes can be, and still pair by themselves.
+}
+
+pub fn Standards.threshold(self, element: Element) -> Threshold {
+  Threshold { element, limit: @limits.of(element) }
+}
