@@ -1,0 +1,52 @@
+// Groups minutes of bad weather into episodes, both those predicted and those observed.
+import ./clock { Span }
+import ./minutes { Minute }
+
+pub type Side = predicted | observed
+
+// Bad weather is predicted wherever the forecast would accept it.
+pub fn is_bad(minute: Minute, side: Side) -> Bool {
+  match side {
+    :predicted => minute.outlook.accepts(:bad)
+    :observed => minute.observed == :bad
+  }
+}
+
+// A new episode begins after each break of more than `lull` minutes.
+pub fn find_episodes(minutes: [Minute], side: Side, lull: Size) -> List<Span> {
+  proved require every i, minute in minutes { minute.at == minutes[0].at + i }
+
+  // Every bad minute is in an episode, and each episode begins and ends on a bad minute.
+  claim every minute in minutes {
+    if is_bad(minute, side) { result.any(span => span.has(minute.at)) }
+  }
+
+  claim every span in result {
+    minutes.any(it => is_bad(it, side) and it.at == span.from)
+      and minutes.any(it => is_bad(it, side) and it.at + 1 == span.to)
+  }
+
+  // Episodes are in order and more than a lull apart, so no minute is in two.
+  claim every later in 0..result.size {
+    every earlier in 0..later { result[earlier].to + lull < result[later].from }
+  }
+
+  // An episode never runs on for more than a lull after a bad minute.
+  claim every span in result {
+    every at in span.from..span.to {
+      minutes.any(it => is_bad(it, side) and it.at <= at <= it.at + lull)
+    }
+  }
+
+  var spans = List<Span>()
+  for minute in minutes {
+    if not is_bad(minute, side) { continue }
+    if spans.last() is some(last) and minute.at - last.to <= lull {
+      spans[spans.size - 1] = Span { from: last.from, to: minute.at + 1 }
+    } else {
+      spans.push(Span { from: minute.at, to: minute.at + 1 })
+    }
+  }
+
+  spans
+}
