@@ -29,3 +29,5 @@ pub fn logbook_of(visibilities: [(Time, Amount)]) -> Logbook {
 
   logbook
 }
+
+pub fn span(from: Time, to: Time) -> Span { Span { from, to } }

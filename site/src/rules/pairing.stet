@@ -1,0 +1,158 @@
+// Pairs predicted episodes with observed ones, by itself and as the forecaster decides.
+import ./clock { Span }
+import ./episodes { Side }
+import ./weather { Element }
+
+pub data Link { predicted: Span, observed: Span }
+
+// A decision holds for whatever episodes overlap those that it was made about. So it outlasts a new
+// reading or threshold that moves their edges.
+pub data Decision { element: Element, link: Link, is_paired: Bool }
+
+pub fn Decision.is_about(self, element: Element, link: Link) -> Bool {
+  @element == element
+    and @link.predicted.overlaps(link.predicted)
+    and @link.observed.overlaps(link.observed)
+}
+
+pub fn Link.overlaps(self) -> Bool { @predicted.overlaps(@observed) }
+
+pub fn Link.gap(self) -> Int { @predicted.gap(@observed) }
+
+fn Link.shares_episode(self, other: Link) -> Bool {
+  @predicted == other.predicted or @observed == other.observed
+}
+
+pub fn all_links(predicted: [Span], observed: [Span]) -> List<Link> {
+  predicted.flat_map(first => observed.map(second => Link { predicted: first, observed: second }))
+}
+
+// Episodes that overlap are paired. Then the `stray` links are tried from the nearest to the
+// farthest, and one is taken if it's within reach and both its episodes are still free.
+pub fn propose(candidates: [Link], strays: [Link], reach: Size) -> List<Link> {
+  claim every link in candidates {
+    if link.overlaps() { result.has(link) }
+  }
+
+  claim every link in result {
+    link.overlaps() or (strays.has(link) and link.gap() <= reach)
+  }
+
+  // No miss and false alarm are left apart that could have been one timing error.
+  claim every link in strays {
+    if link.gap() <= reach { result.any(it => it.shares_episode(link)) }
+  }
+
+  var links = candidates.filter(link => link.overlaps())
+  for link in strays.sorted_by(link => link.gap()) {
+    if link.gap() <= reach and not links.any(it => it.shares_episode(link)) { links.push(link) }
+  }
+
+  links
+}
+
+// The forecaster's latest decision about two episodes overrules the proposal.
+pub fn decide(
+  candidates: [Link],
+  proposed: [Link],
+  element: Element,
+  decisions: [Decision],
+) -> List<Link> {
+  claim every link in result { candidates.has(link) }
+  claim every link in candidates {
+    if decisions.all(it => not it.is_about(element, link)) {
+      result.has(link) == proposed.has(link)
+    }
+  }
+
+  claim every link in candidates {
+    every i, decision in decisions {
+      if decision.is_about(element, link)
+          and decisions[i + 1..].all(it => not it.is_about(element, link)) {
+        result.has(link) == decision.is_paired
+      }
+    }
+  }
+
+  candidates.filter(
+    link => decisions.last_where(it => it.is_about(element, link))?.is_paired
+      else proposed.has(link)
+  )
+}
+
+// The episodes that are reviewed together. One temporary spell may be paired with several showers,
+// and one long fog with several forecasts of it.
+pub data Group { predicted: List<Span>, observed: List<Span> }
+
+pub fn Group.spans(self, side: Side) -> [Span] {
+  if side == :predicted { @predicted } else { @observed }
+}
+
+spec fn appearances(groups: [Group], side: Side, span: Span) -> Int {
+  groups.sum(group => group.spans(side).count(it => it == span))
+}
+
+pub fn gather(episodes: Group, links: [Link]) -> List<Group> {
+  // No episode is lost, and none is reviewed twice.
+  claim every side: Side, span: Span {
+    appearances(result, side, span) == episodes.spans(side).count(it => it == span)
+  }
+
+  var groups = List<Group>()
+  for i, predicted in episodes.predicted {
+    invariant every side: Side, span: Span {
+      appearances(groups, side, span)
+        == if side == :predicted { episodes.predicted[..i].count(it => it == span) } else { 0 }
+    }
+
+    groups.push(Group { predicted: [predicted], observed: [] })
+  }
+
+  for i, observed in episodes.observed {
+    invariant every side: Side, span: Span {
+      appearances(groups, side, span)
+        == if side == :observed {
+          episodes.observed[..i].count(it => it == span)
+        } else {
+          episodes.predicted.count(it => it == span)
+        }
+    }
+
+    groups.push(Group { predicted: [], observed: [observed] })
+  }
+
+  for link in links {
+    invariant every side: Side, span: Span {
+      appearances(groups, side, span) == episodes.spans(side).count(it => it == span)
+    }
+
+    join(edit groups, link)
+  }
+
+  groups
+}
+
+// Merges the groups that a link's two episodes are in.
+fn join(edit groups: List<Group>, link: Link) {
+  claim every side: Side, span: Span {
+    appearances(groups, side, span) == appearances(old groups, side, span)
+  }
+
+  first = groups.find_where(group => group.predicted.has(link.predicted)) else return
+  second = groups.find_where(group => group.observed.has(link.observed)) else return
+  if first == second { return }
+  groups[first] = groups[first].merged_with(groups[second])
+  _ = groups.remove(second)
+}
+
+fn Group.merged_with(self, other: Group) -> Group {
+  claim every side: Side, span: Span {
+    result.spans(side).count(it => it == span)
+      == @spans(side).count(it => it == span) + other.spans(side).count(it => it == span)
+  }
+
+  Group {
+    predicted: (@predicted + other.predicted).sorted_by(span => span.from),
+    observed: (@observed + other.observed).sorted_by(span => span.from),
+  }
+}
