@@ -1,0 +1,80 @@
+// Gives a verdict on each group of paired episodes, and on each episode that has no partner.
+import ./clock { Span }
+import ./minutes { Minute }
+import ./pairing { Group }
+import ./timing { Timing, measure }
+
+pub table Verdict | label: Str {
+  on_time         | "On time"
+  early           | "Early"
+  late            | "Late"
+  miss            | "Miss"
+  false_alarm     | "False alarm"
+  acceptable      | "Acceptable"
+  unverified      | "Not verified"
+}
+
+// Only a finding that has episodes on both sides has a timing.
+pub data Finding { group: Group, verdict: Verdict, timing: Timing? = none }
+
+// The span from the start of the first to the end of the last.
+pub fn extent(spans: [Span]) -> Span? {
+  Span { from: try spans.map(it => it.from).min(), to: try spans.map(it => it.to).max() }
+}
+
+pub fn Finding.span(self) -> Span {
+  extent(@group.predicted + @group.observed) else panic("a group has an episode")
+}
+
+// The start matters most to pilots, so the end only decides if the start was on time.
+fn judge_timing(timing: Timing, tolerance: Size) -> Verdict {
+  claim result is :on_time | :early | :late
+  claim (result == :on_time)
+    == (timing.start.late_by.abs() <= tolerance and timing.end.late_by.abs() <= tolerance)
+
+  for offset in [timing.start, timing.end] {
+    if offset.late_by > tolerance { return :late }
+    if offset.late_by < -tolerance { return :early }
+  }
+
+  :on_time
+}
+
+// The verdict on an observed episode that has no partner.
+pub fn judge_observed(span: Span, minutes: [Minute]) -> Verdict {
+  claim (result == :miss)
+    == minutes.any(it => span.has(it.at) and it.observed == :bad and it.outlook == :steady(:good))
+
+  if minutes.any(it => span.has(it.at) and it.is_missed()) { :miss } else { :acceptable }
+}
+
+// The verdict on a predicted episode that has no partner.
+pub fn judge_predicted(span: Span, minutes: [Minute]) -> Verdict {
+  // A false alarm takes evidence: good weather that was observed outside any gradual change.
+  claim if result == :false_alarm {
+    minutes.any(it => span.has(it.at) and it.observed == :good and it.outlook != :changing)
+  }
+
+  claim if minutes.any(it => span.has(it.at) and it.is_false_alarm()) { result == :false_alarm }
+
+  within = minutes.filter(it => span.has(it.at))
+  due = within.filter(it => it.outlook is :steady(:bad) | :at_times(_))
+  if within.any(it => it.is_false_alarm()) { return :false_alarm }
+  if within.any(it => it.observed == :bad) { return :acceptable }
+  if due.any(it => it.is_scored()) { return :false_alarm }
+  if due.is_empty() and within.any(it => it.is_scored()) { :acceptable } else { :unverified }
+}
+
+pub fn judge(group: Group, minutes: [Minute], tolerance: Size) -> Finding {
+  claim result.group == group
+
+  match (extent(group.predicted), extent(group.observed)) {
+    (some(predicted), some(observed)) => {
+      timing = measure(predicted, observed, minutes)
+      Finding { group, verdict: judge_timing(timing, tolerance), timing }
+    }
+    (some(predicted), none) => Finding { group, verdict: judge_predicted(predicted, minutes) }
+    (none, some(observed)) => Finding { group, verdict: judge_observed(observed, minutes) }
+    (none, none) => panic("a group has an episode")
+  }
+}
