@@ -1,0 +1,70 @@
+// Gives each minute its one class.
+import ./findings { Finding, extent }
+import ./minutes { Minute }
+
+pub table Class | label: Str       | meaning: Str {
+  good          | "Right, good"    | "Good weather was forecast and observed."
+  bad           | "Right, bad"     | "Bad weather was forecast and observed."
+  either        | "Either allowed" | "A gradual change or a temporary spell allowed both good and bad."
+  mistimed      | "Early or late"  | "The forecast had the right weather at the wrong time."
+  missed        | "Missed"         | "Bad weather was observed and not forecast."
+  false_alarm   | "False alarm"    | "Bad weather was forecast and not observed."
+  unscored      | "Not scored"     | "There was no valid observation."
+}
+
+pub fn Class.is_right(self) -> Bool { self is :good | :bad | :either }
+
+pub fn Class.is_wrong(self) -> Bool { self is :missed | :false_alarm }
+
+// Whether a minute is in an episode that has a partner, but comes before or after that partner. A
+// mistake in the midst of both isn't a matter of timing.
+fn explains(finding: Finding, minute: Minute) -> Bool {
+  claim if result {
+    not finding.group.predicted.is_empty() and not finding.group.observed.is_empty()
+  }
+
+  (own, partners) = if minute.observed == :bad {
+    (finding.group.observed[..], finding.group.predicted[..])
+  } else {
+    (finding.group.predicted[..], finding.group.observed[..])
+  }
+
+  own.any(span => span.has(minute.at))
+    and extent(partners) is some(whole)
+    and not whole.has(minute.at)
+}
+
+pub fn classify(minute: Minute, findings: [Finding]) -> Class {
+  claim (result == :unscored) == (minute.observed is none)
+  claim result.is_right() == (minute.observed is some(state) and minute.outlook.accepts(state))
+  claim if result == :missed { minute.observed == :bad }
+  claim if result == :false_alarm { minute.observed == :good }
+  claim if result == :mistimed {
+    findings.any(it => not it.group.predicted.is_empty() and not it.group.observed.is_empty())
+  }
+
+  observed = minute.observed else return :unscored
+  :steady(expected) = minute.outlook else return :either
+  if observed == expected {
+    return if observed == :good { :good } else { :bad }
+  }
+
+  if findings.any(finding => explains(finding, minute)) { return :mistimed }
+  if observed == :bad { :missed } else { :false_alarm }
+}
+
+pub fn tally(classes: [Class], class: Class) -> Int { classes.count(it => it == class) }
+
+// The tallies add up to the number of minutes, so each minute is counted once.
+pub proof fn tallies_add_up(classes: [Class]) {
+  claim tally(classes, :good)
+      + tally(classes, :bad)
+      + tally(classes, :either)
+      + tally(classes, :mistimed)
+      + tally(classes, :missed)
+      + tally(classes, :false_alarm)
+      + tally(classes, :unscored)
+    == classes.size
+
+  if classes.size > 0 { tallies_add_up(classes[..classes.size - 1]) }
+}

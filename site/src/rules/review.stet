@@ -1,0 +1,69 @@
+// Reviews one element of a shift, by putting the other rules together.
+import ./classes { Class, classify }
+import ./clock { Span }
+import ./episodes { find_episodes }
+import ./findings { Finding, judge, judge_observed, judge_predicted }
+import ./forecast { Forecast }
+import ./minutes { Minute, compare }
+import ./pairing { Group, Link, all_links, decide, gather, propose }
+import ./shift { Shift }
+import ./spells { Spell, check_spells }
+import ./standards { Standards }
+import ./weather { Element }
+
+pub data Review {
+  element: Element,
+  minutes: List<Minute>,
+  classes: List<Class>,
+  episodes: Group,
+  proposed: List<Link>,  // What would be paired if the forecaster had decided nothing.
+  links: List<Link>,
+  findings: List<Finding>,
+  spells: List<Spell>,
+}
+
+pub fn review(shift: Shift, forecast: Forecast, element: Element, standards: Standards) -> Review {
+  spec threshold = standards.threshold(element)
+
+  // Every minute of the shift has one class. It's scored just if it has a valid observation, and
+  // right just if the forecast accepts that.
+  claim result.classes.size == shift.hours.length()
+  claim every i, class in result.classes {
+    spec at = shift.hours.from + i
+    match shift.logbook.amount_at(element, at, standards.hold) {
+      none => class == :unscored
+      some(amount) => class != :unscored
+        and class.is_right() == forecast.outlook(threshold, at).accepts(threshold.state_of(amount))
+    }
+  }
+
+  minutes =
+    compare(shift.hours, forecast, shift.logbook, standards.threshold(element), standards.hold)
+  episodes = Group {
+    predicted: find_episodes(minutes, :predicted, standards.lull),
+    observed: find_episodes(minutes, :observed, standards.lull),
+  }
+
+  candidates = all_links(episodes.predicted, episodes.observed)
+  proposed = propose(candidates, strays(episodes, minutes), standards.reach)
+  links = decide(candidates, proposed, element, shift.decisions)
+  findings = gather(episodes, links).map(group => judge(group, minutes, standards.tolerance))
+  classes = minutes.map(minute => classify(minute, findings))
+  spells = check_spells(forecast, standards.threshold(element), minutes, standards.spell_share)
+  Review { element, minutes, classes, episodes, proposed, links, findings, spells }
+}
+
+// Episodes that don't overlap may only pair by themselves if they'd otherwise be a false alarm and
+// a miss. A forecast that nobody saw fail isn't called early or late.
+fn strays(episodes: Group, minutes: [Minute]) -> List<Link> {
+  all_links(
+    episodes.predicted.filter(span => judge_predicted(span, minutes) == :false_alarm),
+    episodes.observed.filter(span => judge_observed(span, minutes) == :miss),
+  )
+}
+
+// A review of each element, or no reviews if the shift has no forecast yet.
+pub fn review_all(shift: Shift, standards: Standards) -> List<Review> {
+  forecast = shift.forecast else return []
+  Element.all.map(element => review(shift, forecast, element, standards))
+}

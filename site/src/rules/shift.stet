@@ -1,0 +1,18 @@
+// Everything that a forecaster enters about one shift.
+import time
+import ./clock { Span, minutes_a_day }
+import ./forecast { Forecast }
+import ./observations { Logbook }
+import ./pairing { Decision }
+
+// A shift begins on its date, and lasts for up to a day.
+pub type Hours = Span where 0 <= it.from < minutes_a_day and 0 < it.to - it.from <= minutes_a_day
+
+pub data Shift {
+  airfield: Text,
+  date: time.Date,
+  hours: Hours,
+  forecast: Forecast? = none,
+  logbook: Logbook = Logbook(),
+  decisions: List<Decision> = [],
+}
