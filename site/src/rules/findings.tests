@@ -61,3 +61,11 @@ test "an observed episode with no partner is a miss unless the forecast allowed 
   expect judge_observed(span(99, 120), minutes_of(foggy, [(99, 400), (120, 9999)])) == :miss
   expect judge_observed(span(100, 120), minutes_of(foggy, [(100, 400), (120, 9999)])) == :acceptable
 }
+
+test "a break that a temporary spell allows isn't a timing error" {
+  changes: List<Change> = [change(:sudden, 100, 100, 400), change(:temporary, 100, 200, 9999)]
+  observed = minutes_of(changes, [(100, 400), (150, 9999)])
+  minutes = observed.map(it => if it.at < 200 { it } else { Minute { ..it, observed: none } })
+  expect measure(span(100, 400), span(100, 150), minutes).end
+    == Offset { late_by: 0, unobserved: 200 }
+}

@@ -42,7 +42,7 @@ fn Change.has_settled(self, element: Element, at: Int) -> Bool {
 }
 
 // The amount that the latest finished change left behind. During a gradual change, that's the old
-// condition.
+// condition. If two finish together, the one that began later wins, and then the one listed later.
 pub fn Forecast.prevailing(self, element: Element, at: Int) -> Amount {
   spec settled =
     @changes.filter(it => it.kind != :temporary and it.span.to <= at and it.gives(element))
@@ -54,8 +54,9 @@ pub fn Forecast.prevailing(self, element: Element, at: Int) -> Amount {
     }
   }
 
-  latest = @changes.filter(it => it.has_settled(element, at)).max_by(it => it.span.to)
-    else return @opening.of(element)
+  finished = @changes.filter(it => it.has_settled(element, at))
+  latest =
+    finished.reversed().max_by(it => (it.span.to, it.span.from)) else return @opening.of(element)
   latest.amounts.of(element) else panic("a settled change gives an amount")
 }
 

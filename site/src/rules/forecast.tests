@@ -38,3 +38,9 @@ test "lasting changes clash only if they coincide and share an element" {
   expect not fog.clashes_with(change(:temporary, 60, 120, 900))
   expect not fog.clashes_with(gale)
 }
+
+test "a sudden change overrules a gradual one that ends as it comes" {
+  (fog, clearing) = (change(:gradual, 60, 120, 400), change(:sudden, 120, 120, 8000))
+  expect forecast_of(9999, [fog, clearing]).prevailing(:visibility, 120) == 8000
+  expect forecast_of(9999, [clearing, fog]).prevailing(:visibility, 120) == 8000
+}

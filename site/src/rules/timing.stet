@@ -11,15 +11,19 @@ pub data Offset {
 
 pub data Timing { start: Offset, end: Offset }
 
-// The forecast allowed the edge to come at any time from `earliest` to `latest`.
-fn offset(earliest: Time, latest: Time, actual: Time, minutes: [Minute]) -> Offset {
+// The forecast allowed the edge to come at any time from `earliest` to `latest`. If the episodes
+// overlap, it's only off if some minute between was wrong, since a temporary spell may have allowed
+// them all.
+fn offset(earliest: Time, latest: Time, actual: Time, overlaps: Bool, minutes: [Minute]) -> Offset {
   claim if earliest <= actual <= latest { result.late_by == 0 }
-  claim if actual < earliest {
+
+  // An error is just the scored minutes between the forecast and the weather.
+  claim if result.late_by > 0 {
     result.late_by == minutes.count(it => actual <= it.at < earliest and it.observed is not none)
   }
 
-  claim if earliest <= latest < actual {
-    result.late_by == -minutes.count(it => latest <= it.at < actual and it.observed is not none)
+  claim if result.late_by < 0 {
+    -result.late_by == minutes.count(it => latest <= it.at < actual and it.observed is not none)
   }
 
   is_late = actual < earliest
@@ -30,7 +34,10 @@ fn offset(earliest: Time, latest: Time, actual: Time, minutes: [Minute]) -> Offs
   }
 
   scored = count_scored(minutes, between)
-  Offset { late_by: if is_late { scored } else { -scored }, unobserved: between.length() - scored }
+  is_off = not overlaps
+    or minutes.any(it => between.has(it.at) and (it.is_missed() or it.is_false_alarm()))
+  error = if is_off { scored } else { 0 }
+  Offset { late_by: if is_late { error } else { -error }, unobserved: between.length() - scored }
 }
 
 // Bad weather is on time if it starts once the forecast allows it, and by when the forecast
@@ -40,8 +47,9 @@ pub fn measure(predicted: Span, observed: Span, minutes: [Minute]) -> Timing {
   required = minutes.filter(it => predicted.has(it.at) and not it.outlook.accepts(:good))
   latest_start = required.first()?.at else predicted.to
   earliest_end = required.last().map(it => it.at + 1) else predicted.from
+  overlaps = predicted.overlaps(observed)
   Timing {
-    start: offset(predicted.from, latest_start, observed.from, minutes),
-    end: offset(earliest_end, predicted.to, observed.to, minutes),
+    start: offset(predicted.from, latest_start, observed.from, overlaps, minutes),
+    end: offset(earliest_end, predicted.to, observed.to, overlaps, minutes),
   }
 }

@@ -1,0 +1,139 @@
+// Tries the review on generated shifts, against a plain model and against harms that it mustn't do.
+import time
+import ./classes { Class }
+import ./forecast { Kind }
+import ./helpers { change, forecast_of, logbook_of, span }
+import ./pairing { Decision, Link }
+import ./review { Review, review }
+import ./shift { Shift }
+import ./standards { Standards }
+import ./weather { Amount }
+
+// A short shift makes the changes and the readings meet often.
+const length = 30
+
+type Tick = Int where -3 <= it <= length + 3
+type Short = Int where 0 <= it <= 8
+
+data Step { kind: Kind, at: Tick, lasts: Short, is_foggy: Bool }
+data Sighting { at: Tick, is_foggy: Bool, is_excluded: Bool }
+data Ruling { predicted: Tick, observed: Tick, is_paired: Bool }
+
+data Scene {
+  opens_foggy: Bool,
+  steps: List<Step>,
+  sightings: List<Sighting>,
+  rulings: List<Ruling>,
+  hold: Short,
+  lull: Short,
+  reach: Short,
+}
+
+fn visibility(is_foggy: Bool) -> Amount {
+  if is_foggy { 1499 } else { 1500 }
+}
+
+fn Step.end(self) -> Int {
+  if @kind == :sudden { @at } else { @at + @lasts + 1 }
+}
+
+fn Scene.reviewed(self) -> Review {
+  changes = @steps.map(it => change(it.kind, it.at, it.end(), visibility(it.is_foggy)))
+  var logbook = logbook_of(@sightings.map(it => (it.at, visibility(it.is_foggy))))
+  for sighting in @sightings {
+    logbook.set_excluded(sighting.at, :visibility, sighting.is_excluded)
+  }
+
+  decisions = @rulings.map(it => {
+    link = Link {
+      predicted: span(it.predicted, it.predicted + 3),
+      observed: span(it.observed, it.observed + 3),
+    }
+
+    Decision { element: :visibility, link, is_paired: it.is_paired }
+  })
+
+  date = time.Date { year: 2027, month: 1, day: 7 }
+  shift = Shift { airfield: "XMPL", date, hours: span(0, length), logbook, decisions }
+  office = Standards { hold: @hold, lull: @lull, reach: @reach, tolerance: 1 }
+  review(shift, forecast_of(visibility(@opens_foggy), changes), :visibility, office)
+}
+
+// The model lets the clock run, and remembers the latest forecast and the latest sighting.
+fn Scene.modeled(self) -> List<Text> {
+  var is_foggy = @opens_foggy, latest: Sighting? = none, names = List<Text>()
+  for now in -3..length {
+    for step in @steps.sorted_by(it => it.at) {
+      if step.kind != :temporary and step.end() == now { is_foggy = step.is_foggy }
+    }
+
+    for sighting in @sightings {
+      if sighting.at == now { latest = sighting }
+    }
+
+    if now < 0 { continue }
+    names.push(match latest {
+      some(seen) if not seen.is_excluded and now - seen.at < @hold => {
+        is_open = @steps.any(it => it.at <= now < it.end() and it.is_foggy != is_foggy)
+        if is_open {
+          "either"
+        } else if seen.is_foggy != is_foggy {
+          "error"
+        } else if is_foggy {
+          "bad"
+        } else {
+          "good"
+        }
+      }
+      else => "unscored"
+    })
+  }
+
+  names
+}
+
+test "each minute's class agrees with the model" (scene: Scene) {
+  names: List<Text> = scene.reviewed().classes
+    .map(class => if class.is_wrong() or class == :mistimed { "error" } else { class.name })
+  expect names == scene.modeled()
+}
+
+test "what an excluded reading says makes no difference to the review" (scene: Scene) {
+  sightings = scene.sightings.map(it => Sighting { ..it, is_foggy: it.is_foggy != it.is_excluded })
+  expect Scene { ..scene, sightings }.reviewed() == scene.reviewed()
+}
+
+test "a forecast with no wrong minute gets no miss and no timing error by itself" (scene: Scene) {
+  found = Scene { ..scene, rulings: [] }.reviewed()
+  if found.classes.all(class => class.is_right() or class == :unscored) {
+    expect found.findings.all(it => it.verdict is not :miss | :early | :late)
+  }
+}
+
+test "every error shows in a finding, and no miss is without a missed minute" (scene: Scene) {
+  found = scene.reviewed()
+  for at, class in found.classes {
+    if class.is_right() or class == :unscored { continue }
+    spans =
+      found.findings.filter(it => it.verdict is not :acceptable | :unverified).map(it => it.span())
+    expect spans.any(it => it.has(at))
+  }
+
+  for finding in found.findings.filter(it => it.verdict == :miss) {
+    expect found.classes[finding.span().from..finding.span().to].has(Class.missed)
+  }
+}
+
+test "two episodes share a finding if they're paired, and never without a pairing" (scene: Scene) {
+  found = scene.reviewed()
+  for link in found.links {
+    expect found.findings.any(
+      it => it.group.predicted.has(link.predicted) and it.group.observed.has(link.observed)
+    )
+  }
+
+  for finding in found.findings.filter(it => it.group.predicted.size + it.group.observed.size > 1) {
+    expect finding.group.predicted.all(episode => found.links.any(it => it.predicted == episode))
+    expect finding.group.observed.all(episode => found.links.any(it => it.observed == episode))
+  }
+}
