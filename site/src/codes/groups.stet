@@ -1,0 +1,128 @@
+// Reads the groups that TAFs and METARs share, such as 27015G25KT, 0800 and BKN004.
+import time
+import ../rules/clock { Time, minutes_a_day }
+import ../rules/weather { Amount, PerElement, no_ceiling }
+
+// Why a forecast or a report can't be used, in words for whoever pasted it.
+pub data Unreadable { reason: Text }
+
+// `unread` has the words that may be mistakes. Those that just aren't scored, such as the
+// temperature, are passed over.
+pub data Conditions { amounts: PerElement<Amount?>, unread: List<Text> }
+
+// The codes say no more of any visibility than that it's at least this.
+pub const clear_visibility = 10_000
+
+const meters_a_mile = 1609
+
+const phenomena =
+  "VC RE MI BC PR DR BL SH TS FZ DZ RA SN SG IC PL GR GS UP BR FG FU VA DU SA HZ PY PO SQ FC SS DS"
+
+const unscored_shapes =
+  "AUTO COR NSW WS ALL RWY 99/99 M99/99 99/M99 M99/M99 99/ M99/ Q9999 A9999 999V999"
+
+pub fn words_of(text: Str) -> List<Text> {
+  text.upper_ascii().replace("=", " ").words().list().map(word => copy word)
+}
+
+// A word with each digit made a 9, so that 071150Z has the shape 999999Z.
+pub fn shape(word: Str) -> Text {
+  var found = ""
+  for c in word.chars {
+    found.push_char(if c.is_digit() { '9' } else { c })
+  }
+
+  found
+}
+
+// Reads a day of the month and a time, as ddhh or ddhhmm. It's none if the day isn't near `date`.
+pub fn read_time(digits: Str, date: time.Date) -> Time? {
+  if shape(digits) is not "9999" | "999999" { return none }
+  (day, hour) = (try number(digits[..2]), try number(digits[2..4]))
+  minute = number(digits[4..]) else 0
+  if minute > 59 or hour * 60 + minute > minutes_a_day { return none }
+  days_later = try [0, 1, -1, 2, -2, 3].first_where(days => date.plus_days(days)?.day == day)
+  Time.of(days_later * minutes_a_day + hour * 60 + minute)
+}
+
+fn number(digits: Str) -> Int? {
+  if digits.size > 5 { return none }
+  digits.parse_digits(10)
+}
+
+// The strongest wind, which is the gust if there is one.
+fn read_wind(word: Str) -> Amount? {
+  for (unit, millis) in [("KT", 1000), ("MPS", 1944), ("KMH", 540)] {
+    body = word.strip_suffix(unit) else continue
+    if not shape(body).starts_with("999") and not body.starts_with("VRB") { return none }
+    (mean, gust) = body[3..].cut('G')
+    speed = max(try read_speed(mean), try read_speed(gust else mean))
+    return Amount.of((speed * millis + 500) / 1000)
+  }
+
+  none
+}
+
+fn read_speed(text: Str) -> Int? {
+  digits = text.strip_prefix("P") else text
+  if shape(digits) is "99" | "999" { number(digits) } else { none }
+}
+
+// A visibility in miles may be two words, as in 1 1/2SM, so this is also given the word before.
+fn read_visibility(word: Str, before: Str) -> Amount? {
+  if word is "9999" | "9999NDV" | "CAVOK" | "P6SM" { return clear_visibility }
+  if shape(word) is "9999" | "9999NDV" { return Amount.of(try number(word[..4])) }
+  miles = try word.strip_suffix("SM")
+  (above, below) = (miles.strip_prefix("M") else miles).cut('/')
+  (numerator, denominator) = (try number(above), try number(below else "1"))
+  if denominator == 0 { return none }
+  whole = if shape(before) == "9" { try number(before) } else { 0 }
+  Amount.of(min(clear_visibility, (whole * denominator + numerator) * meters_a_mile / denominator))
+}
+
+// Only a broken or overcast layer is a ceiling, or a sky that can't be seen.
+fn read_cloud(word: Str) -> Amount? {
+  if word is "CAVOK" | "NSC" | "NCD" | "SKC" | "CLR" { return no_ceiling }
+  if word == "VV///" { return 0 }
+  for (cover, is_ceiling) in [
+    ("FEW", false), ("SCT", false), ("BKN", true), ("OVC", true), ("VV", true),
+  ] {
+    rest = word.strip_prefix(cover) else continue
+    if shape(rest) is not "999" | "999CB" | "999TCU" | "999///" { return none }
+    return if is_ceiling { Amount.of((try number(rest[..3])) * 100) } else { no_ceiling }
+  }
+
+  none
+}
+
+fn is_unscored(word: Str) -> Bool {
+  form = shape(word)
+  weather = word.strip_prefix("+") else word.strip_prefix("-") else word
+  unscored_shapes.words().list().has(form)
+    or ["R99", "TX9", "TXM", "TN9", "TNM", "WS9", "//", "9999N", "9999S", "9999E", "9999W"].any(
+      it => form.starts_with(it)
+    )
+    or (not weather.is_empty()
+      and weather.bytes.chunks(2).all(pair => phenomena.words().list().any(it => it.bytes == pair)))
+}
+
+pub fn read_conditions(words: [Text]) -> Conditions {
+  var amounts: PerElement<Amount?> = PerElement { wind: none, visibility: none, cloud: none }
+  var unread = List<Text>()
+  for i, word in words {
+    wind = read_wind(word)
+    visibility = read_visibility(word, if i > 0 { words[i - 1] } else { "" })
+    cloud = read_cloud(word)
+    if amounts.wind is none { amounts.wind = wind }
+
+    // A second visibility is the lowest in one direction, and not the prevailing one.
+    if amounts.visibility is none { amounts.visibility = visibility }
+    if cloud is some(height) { amounts.cloud = min(height, amounts.cloud else no_ceiling) }
+
+    is_whole_miles = shape(word) == "9" and words.get(i + 1) is some(next) and next.ends_with("SM")
+    is_read = wind is not none or visibility is not none or cloud is not none or is_whole_miles
+    if not is_read and not is_unscored(word) { unread.push(word) }
+  }
+
+  Conditions { amounts, unread }
+}

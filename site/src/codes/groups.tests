@@ -1,0 +1,41 @@
+fn amounts(text: Str) -> PerElement<Amount?> { read_conditions(words_of(text)).amounts }
+
+test "the wind is the gust if there is one, in knots" {
+  expect amounts("27015KT").wind == 15 and amounts("27015G28KT").wind == 28
+  expect amounts("vrb02kt").wind == 2 and amounts("00000KT").wind == 0
+  expect amounts("18010G15MPS").wind == 29 and amounts("18050KMH").wind == 27
+  expect amounts("140P99KT").wind == 99 and amounts("140105KT").wind == 105
+  expect amounts("/////KT").wind is none and amounts("2701KT").wind is none
+}
+
+test "the visibility is the prevailing one, in meters" {
+  expect amounts("0800").visibility == 800 and amounts("9999").visibility == 10_000
+  expect amounts("2000 0800NE").visibility == 2000 and amounts("2000 0800").visibility == 2000
+  expect amounts("1/2SM").visibility == 804 and amounts("1 1/2SM").visibility == 2413
+  expect amounts("M1/4SM").visibility == 402 and amounts("10SM").visibility == 10_000
+  expect amounts("1/0SM").visibility is none
+}
+
+test "the cloud base is the lowest ceiling" {
+  expect amounts("FEW002 SCT003 OVC020 BKN008CB").cloud == 800
+  expect amounts("SCT002").cloud == no_ceiling and amounts("VV001").cloud == 100
+  expect amounts("VV///").cloud == 0 and amounts("4000 BR").cloud is none
+  expect amounts("CAVOK") == PerElement { wind: none, visibility: 10_000, cloud: no_ceiling }
+}
+
+test "groups that aren't scored are passed over, and mistakes are pointed out" {
+  words = words_of("AUTO 27O15KT 240V300 1 1/2SM R27/0600U -SHRA VCTS BKN04 M01/M02 Q1013 RESN=")
+  expect read_conditions(words).unread == ["27O15KT", "BKN04"]
+}
+
+test "a day of the month is taken to be near the shift's date" {
+  date = time.Date { year: 2026, month: 12, day: 31 }
+  expect read_time("3106", date) == 360 and read_time("3124", date) == 1440
+  expect read_time("010230", date) == 1590 and read_time("302350", date) == -10
+  expect ["1506", "3125", "312401", "310660", "31"].all(digits => read_time(digits, date) is none)
+}
+
+test "no words make the reader panic" (first: Text, second: Text) {
+  ending = each("", "KT", "SM")
+  _ = read_conditions(words_of("{first} {second}{ending}"))
+}
