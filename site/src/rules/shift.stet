@@ -16,3 +16,8 @@ pub data Shift {
   logbook: Logbook = Logbook(),
   decisions: List<Decision> = [],
 }
+
+// An observation from shortly before a shift may still stand as the shift begins.
+pub const lead_in = 120
+
+pub fn Shift.admits(self, at: Int) -> Bool { @hours.from - lead_in <= at <= @hours.to }

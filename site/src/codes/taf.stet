@@ -1,0 +1,120 @@
+// Reads a terminal aerodrome forecast.
+import time
+import ../rules/clock { Span }
+import ../rules/forecast { Change, Forecast, Kind }
+import ../rules/weather { Element, PerElement }
+import ./groups { Unreadable, read_conditions, read_time, shape, words_of }
+
+pub data Taf {
+  airfield: Text,
+  validity: Span,
+  forecast: Forecast,
+  left_out: List<Text>,  // The PROB groups, since a chance can't be right or wrong in one shift.
+  unread: List<Text>,
+}
+
+pub fn read_taf(text: Str, date: time.Date) -> Taf {
+  sections = split_sections(words_of(text))
+  var taf = read_opening(sections[0], date)
+  for section in sections[1..] {
+    if section[0].starts_with("PROB") {
+      taf.left_out.push(section.join(" "))
+    } else {
+      add_change(edit taf, section, date)
+    }
+  }
+
+  taf
+}
+
+// Splits the words before each change, and drops any remarks. The first section is the opening.
+fn split_sections(words: [Text]) -> List<List<Text>> {
+  var sections = List<List<Text>>(), section = List<Text>()
+  for word in words {
+    if word == "RMK" { break }
+    is_chance = word == "TEMPO" and section.size == 1 and section[0].starts_with("PROB")
+    opens = word is "BECMG" | "TEMPO" or word.starts_with("PROB") or word.starts_with("FM")
+    if opens and not is_chance { sections.push(replace(edit section, [])) }
+    section.push(word)
+  }
+
+  sections.push(section)
+  sections
+}
+
+fn read_opening(words: [Text], date: time.Date) -> Taf {
+  at = words.find_where(word => shape(word) == "9999/9999") else fail Unreadable {
+    reason: "A TAF needs the period that it's valid for, such as 0706/0806.",
+  }
+
+  airfield = words[..at].first_where(word => word.size == 4) else ""
+  conditions = read_conditions(words[at + 1..])
+  PerElement {
+    wind: some(wind),
+    visibility: some(visibility),
+    cloud: some(cloud),
+  } = conditions.amounts else fail Unreadable {
+    reason: "A TAF has to open with a wind, a visibility and cloud, such as 24010KT 9999 BKN020.",
+  }
+
+  forecast = Forecast { opening: PerElement { wind, visibility, cloud } }
+  Taf {
+    airfield,
+    validity: read_period(words[at], date),
+    forecast,
+    left_out: [],
+    unread: conditions.unread,
+  }
+}
+
+fn add_change(edit taf: Taf, section: [Text], date: time.Date) {
+  kind: Kind = match section[0] {
+    "BECMG" => :gradual
+    "TEMPO" => :temporary
+    else => :sudden
+  }
+
+  heading = section[..min(section.size, if kind == :sudden { 1 } else { 2 })]
+  span = if kind == :sudden {
+    read_instant(section[0], date)
+  } else {
+    read_period(heading[heading.size - 1], date)
+  }
+
+  conditions = read_conditions(section[heading.size..])
+  change = Change { kind, span, amounts: conditions.amounts }
+  if taf.forecast.changes.any(other => other.clashes_with(change)) {
+    fail Unreadable {
+      reason: "{heading.join(" ")} overlaps another lasting change to the same element.",
+    }
+  }
+
+  if Element.all.any(element => change.gives(element)) { taf.forecast.changes.push(change) }
+  taf.unread.append(conditions.unread)
+}
+
+fn read_period(word: Str, date: time.Date) -> Span {
+  if shape(word) != "9999/9999" {
+    fail Unreadable { reason: "BECMG and TEMPO need a period, such as 0706/0709." }
+  }
+
+  if read_time(word[..4], date) is some(from)
+      and read_time(word[5..], date) is some(to)
+      and from < to {
+    return Span { from, to }
+  }
+
+  fail Unreadable {
+    reason: "{word} isn't a period near this shift, which is on day {date.day.zero_pad(2)}.",
+  }
+}
+
+fn read_instant(word: Str, date: time.Date) -> Span {
+  if shape(word) == "FM999999" and read_time(word[2..], date) is some(at) {
+    return Span { from: at, to: at }
+  }
+
+  fail Unreadable {
+    reason: "{word} isn't a time near this shift, such as FM{date.day.zero_pad(2)}1230.",
+  }
+}
