@@ -2,7 +2,10 @@
 import ./clock { Span }
 import ./minutes { Minute }
 
-pub type Side = predicted | observed
+pub table Side | label: Str {
+  predicted    | "Forecast"
+  observed     | "Observed"
+}
 
 // Bad weather is predicted wherever the forecast would accept it.
 pub fn is_bad(minute: Minute, side: Side) -> Bool {

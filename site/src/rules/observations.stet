@@ -1,4 +1,5 @@
 // The timed observations, and which reading stands for any one minute.
+import json { Json }
 import ./clock { Time }
 import ./weather { Amount, Element, PerElement }
 
@@ -14,6 +15,8 @@ pub type Logbook { pub readonly entries: List<Observation> }
   claim every later in 0..@entries.size {
     every earlier in 0..later { @entries[earlier].at < @entries[later].at }
   }
+
+pub Logbook is Json
 
 pub fn Logbook.new() -> Logbook { Logbook { entries: [] } }
 

@@ -1,7 +1,7 @@
 // Reviews one element of a shift, by putting the other rules together.
 import ./classes { Class, classify }
 import ./clock { Span }
-import ./episodes { find_episodes }
+import ./episodes { Side, find_episodes }
 import ./findings { Finding, judge, judge_observed, judge_predicted }
 import ./forecast { Forecast }
 import ./minutes { Minute, compare }
@@ -66,4 +66,21 @@ fn strays(episodes: Group, minutes: [Minute]) -> List<Link> {
 pub fn review_all(shift: Shift, standards: Standards) -> List<Review> {
   forecast = shift.forecast else return []
   Element.all.map(element => review(shift, forecast, element, standards))
+}
+
+// How many minutes of a finding's episodes were missed or a false alarm.
+pub fn Review.wrong_minutes(self, finding: Finding) -> Int {
+  var wrong = 0
+  for i, minute in @minutes {
+    side: Side = if minute.observed == :bad { :observed } else { :predicted }
+    if @classes[i].is_wrong() and finding.group.spans(side).any(span => span.has(minute.at)) {
+      wrong += 1
+    }
+  }
+
+  wrong
+}
+
+pub fn Review.in_order(self) -> List<Finding> {
+  @findings.sorted_by(finding => finding.span().from)
 }

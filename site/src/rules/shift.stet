@@ -15,6 +15,7 @@ pub data Shift {
   forecast: Forecast? = none,
   logbook: Logbook = Logbook(),
   decisions: List<Decision> = [],
+  note: Text = "",
 }
 
 // An observation from shortly before a shift may still stand as the shift begins.

@@ -1,0 +1,36 @@
+// Three shifts at an imaginary airfield, so that the first visit has something to review.
+import time
+import ./codes/metar { read_metars }
+import ./codes/taf { read_taf }
+import ./rules/archive { Archive }
+import ./rules/shift { Shift }
+import ./rules/standards { Standards }
+
+const fog: Str = embed "samples/fog.txt"
+const front: Str = embed "samples/front.txt"
+const stratus: Str = embed "samples/stratus.txt"
+
+pub fn sample_archive() -> Archive {
+  var foggy = sample(7, fog)
+  foggy.logbook.set_excluded(10 * 60 + 50, :visibility, true)
+  foggy.note = "This is a sample. The 68 kt gust at 04:20 looks like a faulty sensor: exclude it, and its miss goes away."
+
+  var shifts = Map<Text, Shift>()
+  shifts["sample-stratus"] = sample(4, stratus)
+  shifts["sample-front"] = sample(5, front)
+  shifts["sample-fog"] = foggy
+  Archive { standards: Standards {}, shifts }
+}
+
+// A sample is a TAF, a blank line, and then the METARs.
+fn sample(day: time.Day, text: Str) -> Shift {
+  date = time.Date { year: 2027, month: 1, day }
+  (coded_forecast, some(coded_reports)) = text.cut_text("\n\n") else panic("a sample has two parts")
+  taf = read_taf(coded_forecast, date) catch e { panic("a sample's TAF can be read") }
+  var shift = Shift { airfield: taf.airfield, date, hours: taf.validity, forecast: taf.forecast }
+  for observation in read_metars(coded_reports, shift).observations {
+    shift.logbook.put(observation)
+  }
+
+  shift
+}

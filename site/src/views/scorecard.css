@@ -1,0 +1,17 @@
+.scorecard { display: flex; flex-wrap: wrap; gap: 0.5rem; margin: 0 }
+
+.scorecard > div {
+  display: flex;
+  flex: 1 0 auto;
+  flex-direction: column-reverse;
+  gap: 0.125rem;
+  min-width: 6.5rem;
+  padding: 0.5rem 0.875rem;
+  border-radius: var(--radius);
+  background: color-mix(in srgb, var(--tone) 13%, var(--card));
+  color: var(--tone-text);
+}
+
+.scorecard > .zero { background: var(--muted); color: var(--muted-foreground) }
+dt { margin: 0; color: inherit; font-size: 0.8rem; font-weight: 500 }
+dd { margin: 0; font-size: 1.75rem; font-weight: 700; line-height: 1.1 }

@@ -1,0 +1,20 @@
+// The screen on which one shift is entered and reviewed.
+import ../office
+import ../rules/shift { Shift }
+import ../rules/summary { summarize }
+import ../wording { date_text, span_text }
+import ./findings_panel { FindingsPanel }
+import ./scorecard { Scorecard }
+
+pub view ShiftScreen(shift: Shift) {
+  <header class="heading">
+    <hgroup>
+      <h1>"{shift.airfield} · {date_text(shift.date)}"</h1>
+      <p>"{span_text(shift.hours)} UTC"</p>
+    </hgroup>
+    <Scorecard summary={summarize(office.reviews)}/>
+  </header>
+  <div class="review">
+    <FindingsPanel shift={shift}/>
+  </div>
+}

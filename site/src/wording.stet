@@ -1,0 +1,97 @@
+// Puts times, amounts and findings into words.
+import time
+import ./codes/groups { clear_visibility }
+import ./rules/clock { Span, minutes_a_day }
+import ./rules/findings { Finding }
+import ./rules/review { Review }
+import ./rules/shift { Shift }
+import ./rules/spells { Spell }
+import ./rules/timing { Offset }
+import ./rules/weather { Amount, Element, Threshold, no_ceiling }
+
+pub fn clock_text(at: Int) -> Text {
+  minute = at.floor_mod(minutes_a_day)
+  "{(minute / 60).zero_pad(2)}:{(minute % 60).zero_pad(2)}"
+}
+
+pub fn span_text(span: Span) -> Text { "{clock_text(span.from)}–{clock_text(span.to)}" }
+
+pub fn duration_text(minutes: Int) -> Text {
+  if minutes < 60 { return "{minutes} min" }
+  if minutes % 60 == 0 { "{minutes / 60} h" } else { "{minutes / 60} h {minutes % 60} min" }
+}
+
+pub fn day_text(date: time.Date) -> Text { "{date.day} {time.month_names[date.month - 1][..3]}" }
+
+pub fn date_text(date: time.Date) -> Text { "{day_text(date)} {date.year}" }
+
+pub fn shift_text(shift: Shift) -> Text {
+  "{shift.airfield}, {date_text(shift.date)}, {span_text(shift.hours)}"
+}
+
+pub fn amount_text(element: Element, amount: Amount) -> Text {
+  match element {
+    :visibility if amount == clear_visibility => "10 km+"
+    :cloud if amount == no_ceiling => "No ceiling"
+    else => "{amount.with_commas()} {element.unit}"
+  }
+}
+
+pub fn threshold_text(threshold: Threshold) -> Text {
+  comparison = if threshold.element == :wind { "from" } else { "below" }
+  "Bad {comparison} {threshold.limit.with_commas()} {threshold.element.unit}"
+}
+
+pub fn percent_text(percent: Int?) -> Text { percent.map(it => "{it}%") else "–" }
+
+fn offset_text(offset: Offset, edge: Str) -> Text {
+  if offset.late_by == 0 {
+    return if offset.unobserved > 0 {
+      "can't be timed for the {edge}"
+    } else {
+      "was right for the {edge}"
+    }
+  }
+
+  hedge = if offset.unobserved > 0 { "at least " } else { "" }
+  direction = if offset.late_by > 0 { "late" } else { "early" }
+  "was {hedge}{duration_text(offset.late_by.abs())} {direction} for the {edge}"
+}
+
+pub fn finding_text(finding: Finding, review: Review) -> Text {
+  if finding.timing is some(timing) {
+    sentence =
+      "The forecast {offset_text(timing.start, "start")}, and {offset_text(timing.end, "end")}."
+    wrong = review.wrong_minutes(finding)
+    return if wrong == 0 {
+      sentence
+    } else {
+      "{sentence} It was wrong for {duration_text(wrong)} in between."
+    }
+  }
+
+  wrong = review.wrong_minutes(finding)
+  match finding.verdict {
+    :miss => "Bad weather went unforecast for {duration_text(wrong)}."
+    :false_alarm if wrong == 0 => "It was forecast to be bad at times, and was never seen to be."
+    :false_alarm => "It was forecast to be bad, and was good for {duration_text(wrong)}."
+    :unverified => "There was no valid observation while it was due."
+    else => "It has no partner, but the forecast allowed all that was observed."
+  }
+}
+
+pub fn spell_text(spell: Spell, allowed: Int) -> Text {
+  "It was {spell.brings.name} for {spell.used} of the {spell.scored} observed minutes. That's {spell.percent()}%, and {allowed}% is allowed."
+}
+
+test "times wrap round midnight, and durations are in hours and minutes" {
+  expect span_text(Span { from: -10, to: 1505 }) == "23:50–01:05"
+  expect [0, 59, 60, 135].map(duration_text) == ["0 min", "59 min", "1 h", "2 h 15 min"]
+}
+
+test "a timing error says when observations were missing" {
+  expect offset_text(Offset { late_by: 20, unobserved: 0 }, "end") == "was 20 min late for the end"
+  expect offset_text(Offset { late_by: -20, unobserved: 5 }, "end")
+    == "was at least 20 min early for the end"
+  expect offset_text(Offset { late_by: 0, unobserved: 5 }, "end") == "can't be timed for the end"
+}
