@@ -8,6 +8,8 @@
   --desk: light-dark(#eef2f7, #0b1018);
   --forecast: light-dark(#2563c9, #74a9ff);
   --observed: light-dark(#1b2533, #e6ecf5);
+  --wash: color-mix(in srgb, var(--forecast) 17%, transparent);
+  --hatching: repeating-linear-gradient(135deg, color-mix(in srgb, var(--forecast) 30%, transparent) 0 2px, transparent 2px 6px);
 }
 
 /* A verdict on an episode has the same color as the minutes that it's about. */
@@ -19,6 +21,13 @@
 .tone-false_alarm { --tone: #9657dd; --tone-text: light-dark(#6c30b0, #cfa9fa) }
 .tone-flagged { --tone: #ec6d23; --tone-text: light-dark(#9c3f08, #ffad7a) }
 .tone-acceptable, .tone-unverified, .tone-unscored { --tone: #8793a3; --tone-text: var(--muted-foreground) }
+
+.swatch, .stretch { background: var(--tone); print-color-adjust: exact }
+.swatch { display: inline-block; flex: none; width: 0.8rem; height: 0.8rem; border-radius: 3px }
+
+:is(.swatch, .stretch).tone-unscored {
+  background: repeating-linear-gradient(135deg, var(--tone) 0 1px, transparent 1px 4px);
+}
 
 body { background: var(--desk); font-variant-numeric: tabular-nums }
 

@@ -5,3 +5,9 @@ import test_tabs { BrowserTab, css }
 pub fn scorecard(tab: BrowserTab) -> Text { tab.texts(css(".scorecard dd")).join(" ") }
 
 pub fn findings(tab: BrowserTab) -> List<Text> { tab.texts(css(".finding h3")) }
+
+// The stretches of a lane's strip of minutes, as a screen reader would hear them.
+pub fn strip(tab: BrowserTab, element: Str) -> List<Text> {
+  selector = ".lane-{element} .stretch"
+  List.filled_by(tab.count(css(selector)), i => tab.name_of(css("{selector}:nth-child({i + 1})")))
+}

@@ -26,7 +26,7 @@ pub fn sample_archive() -> Archive {
 fn sample(day: time.Day, text: Str) -> Shift {
   date = time.Date { year: 2027, month: 1, day }
   (coded_forecast, some(coded_reports)) = text.cut_text("\n\n") else panic("a sample has two parts")
-  taf = read_taf(coded_forecast, date) catch e { panic("a sample's TAF can be read") }
+  taf = read_taf(coded_forecast, date) catch _ { panic("a sample's TAF can be read") }
   var shift = Shift { airfield: taf.airfield, date, hours: taf.validity, forecast: taf.forecast }
   for observation in read_metars(coded_reports, shift).observations {
     shift.logbook.put(observation)

@@ -18,6 +18,12 @@ pub fn Span.overlaps(self, other: Span) -> Bool { @from < other.to and other.fro
 // The minutes that lie between two spans, which is 0 if they touch or overlap.
 pub fn Span.gap(self, other: Span) -> Int { max(0, max(other.from - @to, @from - other.to)) }
 
+// The part of this span that's in another, or none if they share no minute.
+pub fn Span.within(self, other: Span) -> Span? {
+  (from, to) = (max(@from, other.from), min(@to, other.to))
+  if from < to { Span { from, to } } else { none }
+}
+
 test "a span has its first minute and not its last" {
   span = Span { from: 60, to: 120 }
   expect span.has(60) and span.has(119) and not span.has(59) and not span.has(120)

@@ -12,6 +12,7 @@ pub fn Observation.reads(self, element: Element) -> Bool { @readings.of(element)
 
 // The observations are in order, and no two are at the same time.
 pub type Logbook { pub readonly entries: List<Observation> }
+  // allow(slow-guard): A shift has at most one observation for each minute of a day.
   claim every later in 0..@entries.size {
     every earlier in 0..later { @entries[earlier].at < @entries[later].at }
   }

@@ -5,6 +5,7 @@ import ../rules/summary { summarize }
 import ../wording { date_text, span_text }
 import ./findings_panel { FindingsPanel }
 import ./scorecard { Scorecard }
+import ./timeline { Timeline }
 
 pub view ShiftScreen(shift: Shift) {
   <header class="heading">
@@ -15,6 +16,7 @@ pub view ShiftScreen(shift: Shift) {
     <Scorecard summary={summarize(office.reviews)}/>
   </header>
   <div class="review">
+    <Timeline shift={shift}/>
     <FindingsPanel shift={shift}/>
   </div>
 }

@@ -1,0 +1,69 @@
+// One element's forecast and observations, drawn against its threshold.
+import ../office
+import ../plot { Band, Plot, across, ticks, width }
+import ../rules/observations { Reading }
+import ../rules/shift { Shift }
+import ../rules/weather { Element }
+import ../wording { amount_text, clock_text }
+
+pub view Chart(shift: Shift, element: Element) {
+  live threshold = office.standards.threshold(element)
+  live frame = Plot(shift, @threshold)
+  live limit_down = @frame.down(@threshold.limit)
+
+  <div class="scale" aria-hidden="true">
+    <span style.top="0%">"{@frame.top.with_commas()}"</span>
+    <span class="limit" style.top="{@limit_down}%">"{@threshold.limit.with_commas()}"</span>
+  </div>
+  <div class="chart">
+    <div
+      class="bad-zone"
+      class.above={element == :wind}
+      style.height="{if element == :wind { @limit_down } else { 100.0 - @limit_down }}%"
+    ></div>
+    for at in ticks(shift.hours) {
+      <div class="hour" style.left="{across(shift.hours, at)}%"></div>
+    }
+    if shift.forecast is some(forecast) {
+      for i, band in @frame.bands(forecast) key i { <ChangeBand frame={@frame} band={band}/> }
+    }
+    <svg
+      viewBox="0 0 {shift.hours.length()} 100"
+      preserveAspectRatio="none"
+      role="img"
+      aria-label="{element.label}, as forecast and as observed"
+    >
+      if shift.forecast is some(forecast) {
+        <path class="forecast-line" d={@frame.forecast_line(forecast)}/>
+      }
+      <path class="observed-line" d={@frame.observed_line(shift.logbook, office.standards.hold)}/>
+    </svg>
+    for observation in shift.logbook.entries key observation.at {
+      if shift.hours.from <= observation.at <= shift.hours.to
+          and observation.readings.of(element) is some(reading) {
+        <Dot frame={@frame} at={observation.at} reading={reading}/>
+      }
+    }
+  </div>
+}
+
+view ChangeBand(frame: Plot, band: Band) {
+  <div
+    class="band {band.kind.name}"
+    class.rising={band.is_rising}
+    style.left="{across(frame.hours, band.span.from)}%"
+    style.width="{width(frame.hours, band.span)}%"
+    style.top="{band.top}%"
+    style.height="{band.height}%"
+  ></div>
+}
+
+view Dot(frame: Plot, at: Int, reading: Reading) {
+  <span
+    class="dot"
+    class.excluded={reading.is_excluded}
+    style.left="{across(frame.hours, at)}%"
+    style.top="{frame.down(reading.amount)}%"
+    title="{clock_text(at)}, {amount_text(frame.element, reading.amount)}"
+  ></span>
+}

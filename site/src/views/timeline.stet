@@ -1,0 +1,74 @@
+// The shift from left to right, with a lane for each element.
+import ../office
+import ../plot { across, runs, ticks, width }
+import ../rules/classes { Class }
+import ../rules/clock { Span }
+import ../rules/review { Review }
+import ../rules/shift { Shift }
+import ../rules/summary { percent_right }
+import ../rules/weather { Element }
+import ../wording { clock_text, span_text, threshold_text }
+import ./chart { Chart }
+
+pub view Timeline(shift: Shift) {
+  <section class="panel timeline" aria-label="Timeline">
+    <header>
+      <h2>"Timeline"</h2>
+      <ul class="legend">
+        <li><i class="key forecast"></i>"Forecast"</li>
+        <li><i class="key gradual"></i>"Gradual"</li>
+        <li><i class="key temporary"></i>"Temporary"</li>
+        <li><i class="key observed"></i>"Observed"</li>
+      </ul>
+    </header>
+    <div class="lanes">
+      for element in Element.all { <Lane shift={shift} element={element}/> }
+    </div>
+    <ul class="legend classes">
+      for class in Class.all {
+        <li title={class.meaning}><i class="swatch tone-{class.name}"></i>{class.label}</li>
+      }
+    </ul>
+  </section>
+}
+
+view Lane(shift: Shift, element: Element) {
+  live review = office.reviews.first_where(it => it.element == element)
+
+  <div class="lane lane-{element.name}">
+    <header>
+      <h3>{element.label}</h3>
+      <span class="muted">{threshold_text(office.standards.threshold(element))}</span>
+      if @review is some(review) and percent_right(review.classes) is some(percent) {
+        <span class="score"><strong>"{percent}%"</strong> " of scored minutes right"</span>
+      }
+    </header>
+    <Chart shift={shift} element={element}/>
+    if @review is some(review) {
+      <span class="caption">"Minutes"</span>
+      <Strip hours={shift.hours} review={review}/>
+    }
+    <Axis hours={shift.hours}/>
+  </div>
+}
+
+view Strip(hours: Span, review: Review) {
+  <div class="strip">
+    for run in runs(hours, at => review.classes[at - hours.from]) key run.span.from {
+      <span
+        class="stretch tone-{run.value.name}"
+        role="img"
+        aria-label="{span_text(run.span)} {run.value.label}"
+        style.width="{width(hours, run.span)}%"
+      ></span>
+    }
+  </div>
+}
+
+view Axis(hours: Span) {
+  <div class="axis" aria-hidden="true">
+    for at in ticks(hours) {
+      <span style.left="{across(hours, at)}%">{clock_text(at)}</span>
+    }
+  </div>
+}
