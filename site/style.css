@@ -44,6 +44,7 @@ body { background: var(--desk); font-variant-numeric: tabular-nums }
   color: white;
 }
 
+.tools { display: flex; align-items: center; gap: 0.25rem; margin-left: auto }
 .logo { display: flex; align-items: center; gap: 0.5rem; margin-right: 1rem; font-size: 1.15rem; font-weight: 700 }
 .logo svg { width: 1.5rem; height: 1.5rem; color: #f8ca6b }
 

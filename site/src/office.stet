@@ -1,12 +1,47 @@
 // The page's state: the archive, which is saved in the browser, and the shift that's open.
 import storage
+import extra/undo
+import ./rules/archive { Archive }
+import ./rules/clock { Time }
 import ./rules/review { review_all }
+import ./rules/shift { Shift }
+import ./rules/weather { Element }
 import ./samples { sample_archive }
 
-live store = storage.slot("archive", sample_archive())
+// Undo would erase another tab's work, so the history is forgotten when that tab saves.
+live store = storage.slot("archive", sample_archive(), on.outside_change: @history.clear())
+var history = undo.History<Archive>.new(max_steps: 100)
 
-pub live archive = @store.value
-pub live standards = @archive.standards
-pub live open_id = @archive.newest_first().first()
-pub live shift = if @open_id is some(id) { @archive.shifts.get(id) } else { none }
-pub live reviews = if @shift is some(open) { review_all(open, @standards) } else { [] }
+pub live saved = @store.value
+pub live standards = @saved.standards
+pub live open_id = @saved.newest_first().first()
+pub live open_shift = if @open_id is some(id) { @saved.shifts.get(id) } else { none }
+pub live reviews = if @open_shift is some(open) { review_all(open, @standards) } else { [] }
+pub live can_undo = @history.can_undo()
+pub live can_redo = @history.can_redo()
+
+// Every change goes through here, so that each is saved at once and is one step for Undo.
+fn change(make_change: pure fn(edit Archive)) {
+  before = copy @saved
+  @store.change(make_change)
+  if @saved != before { @history.record(before) }
+}
+
+pub fn change_shift(make_change: pure fn(edit Shift)) {
+  id = copy @open_id else return
+  change(it => if edit it.shifts.get(id) is some(found) { make_change(edit found) })
+}
+
+pub fn undo_change() {
+  var restored = copy @saved
+  if @history.undo(edit restored) { @store.set(restored) }
+}
+
+pub fn redo_change() {
+  var restored = copy @saved
+  if @history.redo(edit restored) { @store.set(restored) }
+}
+
+pub fn set_excluded(at: Time, element: Element, is_excluded: Bool) {
+  change_shift(it => it.logbook.set_excluded(at, element, is_excluded))
+}

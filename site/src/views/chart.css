@@ -28,3 +28,4 @@ path { fill: none; stroke-linejoin: round; vector-effect: non-scaling-stroke }
 .dot { display: grid; place-items: center; width: 18px; height: 18px; min-height: 0; padding: 0; translate: -50% -50%; border: 0; border-radius: 50%; background: none; box-shadow: none }
 .dot::before { content: ""; width: 7px; height: 7px; border-radius: 50%; background: var(--observed); box-shadow: 0 0 0 1.5px var(--card) }
 .dot.excluded::before { content: "✕"; width: auto; height: auto; background: none; box-shadow: none; color: #e0403a; font-size: 13px; font-weight: 700; line-height: 1 }
+.dot:hover { background: var(--wash) }

@@ -1,6 +1,7 @@
 // One element's forecast and observations, drawn against its threshold.
 import ../office
 import ../plot { Band, Plot, across, ticks, width }
+import ../rules/clock { Time }
 import ../rules/observations { Reading }
 import ../rules/shift { Shift }
 import ../rules/weather { Element }
@@ -58,12 +59,19 @@ view ChangeBand(frame: Plot, band: Band) {
   ></div>
 }
 
-view Dot(frame: Plot, at: Int, reading: Reading) {
-  <span
+// Dots are left out of the tab order, since there are so many and their table has the same buttons.
+view Dot(frame: Plot, at: Time, reading: Reading) {
+  live offer = if reading.is_excluded { "put it back" } else { "exclude it" }
+
+  <button
     class="dot"
     class.excluded={reading.is_excluded}
+    tabindex="-1"
+    aria-label="{frame.element.label} dot at {clock_text(at)}"
+    aria-pressed={reading.is_excluded}
+    data-tip="{clock_text(at)}, {amount_text(frame.element, reading.amount)}. Click to {@offer}."
     style.left="{across(frame.hours, at)}%"
     style.top="{frame.down(reading.amount)}%"
-    title="{clock_text(at)}, {amount_text(frame.element, reading.amount)}"
-  ></span>
+    on.click={office.set_excluded(at, frame.element, not reading.is_excluded)}
+  ></button>
 }
