@@ -82,6 +82,7 @@ main { max-width: 104rem; margin: 0 auto; padding: 1rem 1.25rem 3rem }
   font-weight: 500;
 }
 
+button.chip:hover { background: var(--muted) }
 .chip.side-predicted { color: var(--forecast) }
 .chip.side-observed { color: var(--observed) }
 

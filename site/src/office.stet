@@ -3,6 +3,7 @@ import storage
 import extra/undo
 import ./rules/archive { Archive }
 import ./rules/clock { Time }
+import ./rules/pairing { Decision, Link }
 import ./rules/review { review_all }
 import ./rules/shift { Shift }
 import ./rules/weather { Element }
@@ -44,4 +45,8 @@ pub fn redo_change() {
 
 pub fn set_excluded(at: Time, element: Element, is_excluded: Bool) {
   change_shift(it => it.logbook.set_excluded(at, element, is_excluded))
+}
+
+pub fn set_paired(element: Element, links: [Link], is_paired: Bool) {
+  change_shift(it => for link in links { it.decide(Decision { element, link, is_paired }) })
 }

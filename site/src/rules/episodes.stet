@@ -7,6 +7,10 @@ pub table Side | label: Str {
   observed     | "Observed"
 }
 
+pub fn Side.opposite(self) -> Side {
+  if self == :predicted { :observed } else { :predicted }
+}
+
 // Bad weather is predicted wherever the forecast would accept it.
 pub fn is_bad(minute: Minute, side: Side) -> Bool {
   match side {

@@ -156,3 +156,16 @@ fn Group.merged_with(self, other: Group) -> Group {
     observed: (@observed + other.observed).sorted_by(span => span.from),
   }
 }
+
+// The link between an episode on one side and a partner on the other.
+pub fn link_from(side: Side, own: Span, partner: Span) -> Link {
+  if side == :predicted {
+    Link { predicted: own, observed: partner }
+  } else {
+    Link { predicted: partner, observed: own }
+  }
+}
+
+pub fn Group.touches(self, link: Link) -> Bool {
+  @predicted.has(link.predicted) or @observed.has(link.observed)
+}

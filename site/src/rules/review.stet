@@ -2,7 +2,7 @@
 import ./classes { Class, classify }
 import ./clock { Span }
 import ./episodes { Side, find_episodes }
-import ./findings { Finding, judge, judge_observed, judge_predicted }
+import ./findings { Finding, Verdict, judge, judge_observed, judge_predicted }
 import ./forecast { Forecast }
 import ./minutes { Minute, compare }
 import ./pairing { Group, Link, all_links, decide, gather, propose }
@@ -83,4 +83,16 @@ pub fn Review.wrong_minutes(self, finding: Finding) -> Int {
 
 pub fn Review.in_order(self) -> List<Finding> {
   @findings.sorted_by(finding => finding.span().from)
+}
+
+pub fn Review.verdict_on(self, side: Side, episode: Span) -> Verdict {
+  @findings.first_where(it => it.group.spans(side).has(episode))?.verdict
+    else panic("every episode has a finding")
+}
+
+// Whether the forecaster has overruled the proposal for any of a finding's episodes.
+pub fn Review.is_adjusted(self, finding: Finding) -> Bool {
+  (@links + @proposed).any(
+    link => finding.group.touches(link) and @links.has(link) != @proposed.has(link)
+  )
 }

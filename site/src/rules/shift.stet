@@ -22,3 +22,8 @@ pub data Shift {
 pub const lead_in = 120
 
 pub fn Shift.admits(self, at: Int) -> Bool { @hours.from - lead_in <= at <= @hours.to }
+
+pub fn Shift.decide(edit self, decision: Decision) {
+  @decisions.retain(it => it.element != decision.element or it.link != decision.link)
+  @decisions.push(decision)
+}

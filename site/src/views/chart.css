@@ -1,4 +1,4 @@
-.scale, .chart { position: relative; height: 6rem; margin-bottom: 0.6rem }
+.scale, .chart { position: relative; height: 5.25rem; margin-bottom: 0.6rem }
 .scale span { position: absolute; right: 0; translate: 0 -50%; color: var(--muted-foreground); font-size: 0.72rem }
 .scale .limit { background: var(--card); color: light-dark(#ab211c, #ff9a94); font-weight: 600 }
 

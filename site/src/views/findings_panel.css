@@ -1,4 +1,4 @@
-ul { display: grid; margin: 0; padding: 0; list-style: none }
+ul { display: grid; margin: 0; padding: 0; outline: none; list-style: none }
 
 .finding {
   display: grid;
@@ -8,6 +8,9 @@ ul { display: grid; margin: 0; padding: 0; list-style: none }
   border-top: 1px solid var(--border);
 }
 
+.finding header { display: flex; align-items: center; gap: 0.5rem }
+.finding .link { min-height: 0; margin-left: auto; font-size: 0.8rem }
+.adjusted { color: var(--muted-foreground); font-style: italic }
 h3 { display: flex; align-items: center; gap: 0.5rem; margin: 0; font-size: 0.95rem }
 .finding p { margin: 0; font-size: 0.9rem; line-height: 1.4 }
 .episodes { display: flex; flex-wrap: wrap; gap: 0.35rem }

@@ -7,10 +7,18 @@ import ../rules/shift { Shift }
 import ../rules/spells { Spell }
 import ../rules/weather { Element }
 import ../wording { finding_text, span_text, spell_text }
+import ./episode_menu { EpisodeMenu }
 
 pub view FindingsPanel(shift: Shift) {
   <section class="panel findings" aria-label="Findings">
-    <header><h2>"Findings"</h2></header>
+    <header>
+      <h2>"Findings"</h2>
+      if not shift.decisions.is_empty() {
+        <button class="ghost small" on.click={office.change_shift(it => it.decisions.clear())}>
+          "Reset pairings"
+        </button>
+      }
+    </header>
     if shift.forecast is none {
       <p class="nothing">"Enter the forecast, and its review appears here."</p>
     } else if office.reviews.all(review => review.findings.is_empty()) {
@@ -22,7 +30,7 @@ pub view FindingsPanel(shift: Shift) {
         }
       </p>
     }
-    <ul>
+    <ul tabindex="-1">
       for review in office.reviews key review.element {
         for finding in review.in_order() key finding.group {
           <FindingCard finding={finding} review={review}/>
@@ -36,13 +44,29 @@ pub view FindingsPanel(shift: Shift) {
 }
 
 view FindingCard(finding: Finding, review: Review) {
+  live links = review.links.filter(link => finding.group.touches(link))
+
   <li class="finding tone-{finding.verdict.name}">
-    <h3><span class="verdict">{finding.verdict.label}</span> " {review.element.label}"</h3>
+    <header>
+      <h3><span class="verdict">{finding.verdict.label}</span> " {review.element.label}"</h3>
+      if review.is_adjusted(finding) { <small class="adjusted">"Adjusted"</small> }
+      if not @links.is_empty() {
+        <button
+          class="link"
+          aria-label="Unpair {review.element.label.lower_ascii()} {span_text(finding.span())}"
+          on.click={office.set_paired(review.element, @links, false)}
+        >
+          "Unpair"
+        </button>
+      }
+    </header>
     <p>{finding_text(finding, review)}</p>
     <div class="episodes">
       for side in Side.all {
         for span in finding.group.spans(side) key span.from {
-          <span class="chip side-{side.name}">"{side.label} {span_text(span)}"</span>
+          <EpisodeMenu review={review} side={side} span={span} class="chip side-{side.name}">
+            "{side.label} {span_text(span)}"
+          </EpisodeMenu>
         }
       }
     </div>

@@ -9,6 +9,7 @@ import ../rules/summary { percent_right }
 import ../rules/weather { Element }
 import ../wording { clock_text, span_text, threshold_text }
 import ./chart { Chart }
+import ./episode_rows { EpisodeRows }
 
 pub view Timeline(shift: Shift) {
   <section class="panel timeline" aria-label="Timeline">
@@ -45,6 +46,7 @@ view Lane(shift: Shift, element: Element) {
     </header>
     <Chart shift={shift} element={element}/>
     if @review is some(review) {
+      <EpisodeRows hours={shift.hours} review={review}/>
       <span class="caption">"Minutes"</span>
       <Strip hours={shift.hours} review={review}/>
     }
