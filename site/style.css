@@ -62,6 +62,8 @@ main { max-width: 104rem; margin: 0 auto; padding: 1rem 1.25rem 3rem }
 
 .review { display: grid; grid-template-columns: minmax(0, 1fr) 25rem; gap: 1rem; align-items: start }
 
+.entries { display: grid; grid-template-columns: repeat(2, minmax(0, 1fr)); gap: 1rem; align-items: start }
+
 /* Panels */
 
 .panel { min-width: 0; border: 1px solid var(--border); border-radius: 12px; background: var(--card) }
@@ -86,6 +88,18 @@ button.chip:hover { background: var(--muted) }
 .chip.side-predicted { color: var(--forecast) }
 .chip.side-observed { color: var(--observed) }
 
+/* Tables and forms */
+
+.below { display: block; color: var(--muted-foreground); font-size: 0.8rem }
+.below.danger { color: var(--destructive) }
+.row-buttons { display: flex }
+
+.form-dialog { width: min(34rem, 100vw - 2rem) }
+.form-dialog h2 { margin: 0 }
+.fields { display: grid; grid-auto-columns: minmax(0, 1fr); grid-auto-flow: column; align-items: end; gap: 0.75rem }
+.fields input { width: 100%; min-width: 0 }
+.hint { margin: 0; color: var(--muted-foreground); font-size: 0.85rem }
+
 @media (max-width: 68rem) {
-  .review { grid-template-columns: minmax(0, 1fr) }
+  .review, .entries { grid-template-columns: minmax(0, 1fr) }
 }

@@ -11,3 +11,14 @@ pub fn strip(tab: BrowserTab, element: Str) -> List<Text> {
   selector = ".lane-{element} .stretch"
   List.filled_by(tab.count(css(selector)), i => tab.name_of(css("{selector}:nth-child({i + 1})")))
 }
+
+// Types each text into the field that has the label before it.
+pub fn fill(tab: BrowserTab, entries: [(Str, Str)]) {
+  for (label, text) in entries { tab.type(label, text) }
+}
+
+pub fn table_rows(tab: BrowserTab, panel: Str) -> List<Text> {
+  tab.texts(css(".{panel} tbody tr:has(td)")).filter(it => not it.is_blank())
+}
+
+pub fn problem(tab: BrowserTab) -> Text { tab.texts(css("dialog .alert")).join(" ") }

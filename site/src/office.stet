@@ -3,10 +3,11 @@ import storage
 import extra/undo
 import ./rules/archive { Archive }
 import ./rules/clock { Time }
+import ./rules/forecast { Change, Forecast }
 import ./rules/pairing { Decision, Link }
 import ./rules/review { review_all }
 import ./rules/shift { Shift }
-import ./rules/weather { Element }
+import ./rules/weather { Amount, Element, PerElement }
 import ./samples { sample_archive }
 
 // Undo would erase another tab's work, so the history is forgotten when that tab saves.
@@ -41,6 +42,20 @@ pub fn undo_change() {
 pub fn redo_change() {
   var restored = copy @saved
   if @history.redo(edit restored) { @store.set(restored) }
+}
+
+pub fn set_opening(opening: PerElement<Amount>) {
+  change_shift(it => it.forecast = Forecast { opening, changes: it.forecast?.changes else [] })
+}
+
+pub fn put_change(new: Change, replacing: Change?) {
+  change_shift(it => if edit it.forecast is some(found) { found.put(new, replacing) })
+}
+
+pub fn remove_change(removed: Change) {
+  change_shift(it => if edit it.forecast is some(found) {
+    found.changes.retain(other => other != removed)
+  })
 }
 
 pub fn set_excluded(at: Time, element: Element, is_excluded: Bool) {

@@ -29,6 +29,18 @@ pub fn shift_text(shift: Shift) -> Text {
   "{shift.airfield}, {date_text(shift.date)}, {span_text(shift.hours)}"
 }
 
+// A time, with its day if it's outside the shift.
+pub fn moment_text(at: Int, shift: Shift) -> Text {
+  if shift.admits(at) { return clock_text(at) }
+  date = shift.date.plus_days(at.floor_div(minutes_a_day)) else return clock_text(at)
+  "{day_text(date)} {clock_text(at)}"
+}
+
+pub fn period_text(span: Span, shift: Shift) -> Text {
+  if span.length() == 0 { return "from {moment_text(span.from, shift)}" }
+  "{moment_text(span.from, shift)}–{moment_text(span.to, shift)}"
+}
+
 pub fn amount_text(element: Element, amount: Amount) -> Text {
   match element {
     :visibility if amount == clear_visibility => "10 km+"

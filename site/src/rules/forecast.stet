@@ -109,3 +109,10 @@ pub fn Change.clashes_with(self, other: Change) -> Bool {
   coincide = @span.overlaps(other.span) or @span == other.span
   are_lasting and coincide and Element.all.any(element => @gives(element) and other.gives(element))
 }
+
+// Adds a change, in place of the one that it's an edit of.
+pub fn Forecast.put(edit self, change: Change, replacing: Change?) {
+  @changes.retain(it => it != replacing)
+  @changes.push(change)
+  @changes.sort_by(it => it.span.from)
+}

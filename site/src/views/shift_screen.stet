@@ -4,6 +4,7 @@ import ../rules/shift { Shift }
 import ../rules/summary { summarize }
 import ../wording { date_text, span_text }
 import ./findings_panel { FindingsPanel }
+import ./forecast_panel { ForecastPanel }
 import ./scorecard { Scorecard }
 import ./timeline { Timeline }
 
@@ -18,5 +19,8 @@ pub view ShiftScreen(shift: Shift) {
   <div class="review">
     <Timeline shift={shift}/>
     <FindingsPanel shift={shift}/>
+  </div>
+  <div class="entries">
+    <ForecastPanel shift={shift}/>
   </div>
 }

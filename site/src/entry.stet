@@ -1,0 +1,149 @@
+// Reads what's typed into the forms, and says what's wrong with it.
+import ./codes/groups { clear_visibility, shape }
+import ./rules/clock { Span, Time, minutes_a_day }
+import ./rules/forecast { Change, Kind }
+import ./rules/shift { Shift }
+import ./rules/weather { Amount, Element, PerElement, no_ceiling, per_element }
+import ./wording { clock_text }
+
+pub data Problem { message: Text }
+
+// Reads a time of day such as 0620 or 6:20, as minutes since midnight.
+pub fn read_clock(typed: Str) -> Int {
+  problem = Problem { message: "Write times as hours and minutes, such as 06:20." }
+  if shape(typed.trim()) is not "9999" | "99:99" | "9:99" { fail problem }
+  number = typed.trim().replace(":", "").to_int() else fail problem
+  minutes = number / 100 * 60 + number % 100
+  if number % 100 > 59 or minutes > minutes_a_day { fail problem }
+  minutes % minutes_a_day
+}
+
+// The first time after `after` at which the clock shows this time of day.
+pub fn next_time(after: Time, clock: Int) -> Time {
+  after + 1 + (clock - after - 1).floor_mod(minutes_a_day)
+}
+
+// A time of day is taken to be in the shift, or else as near to it as it can be.
+fn time_near(hours: Span, clock: Int) -> Time {
+  later = next_time(hours.from - 1, clock)
+  earlier = later - minutes_a_day
+  if later - hours.to <= hours.from - earlier { later } else { earlier }
+}
+
+pub data TypedAmounts { texts: PerElement<Text>, has_no_ceiling: Bool }
+
+pub fn TypedAmounts.of(amounts: PerElement<Amount?>) -> TypedAmounts {
+  texts = per_element(element => match amounts.of(element) {
+    some(amount) if amount != no_ceiling => "{amount}"
+    else => ""
+  })
+
+  TypedAmounts { texts, has_no_ceiling: amounts.cloud == no_ceiling }
+}
+
+pub const no_amounts: PerElement<Amount?> = PerElement { wind: none, visibility: none, cloud: none }
+
+pub fn read_amount(element: Element, typed: Str) -> Amount {
+  digits = if shape(typed.trim()) is "9,999" | "99,999" {
+    typed.trim().replace(",", "")
+  } else {
+    copy typed.trim()
+  }
+
+  if digits.to_int() is some(number) and 0 <= number <= element.most { return number }
+  fail Problem {
+    message: "{element.label} has to be a whole number from 0 to {element.most.with_commas()} {element.unit}.",
+  }
+}
+
+// Any of the amounts may be left blank, but not all of them.
+pub fn TypedAmounts.read(self) -> PerElement<Amount?> {
+  var amounts = no_amounts
+  for element in Element.all {
+    if element == :cloud and @has_no_ceiling {
+      amounts.cloud = no_ceiling
+    } else if not @texts.of(element).is_blank() {
+      amounts.of(element) = read_amount(element, @texts.of(element))
+    }
+  }
+
+  // Forecasters write 9999 for 10 km or more.
+  if amounts.visibility == 9999 { amounts.visibility = clear_visibility }
+  if amounts == no_amounts {
+    fail Problem { message: "Enter a wind, a visibility or a cloud base." }
+  }
+
+  amounts
+}
+
+pub fn TypedAmounts.read_all(self) -> PerElement<Amount> {
+  PerElement { wind: some(wind), visibility: some(visibility), cloud: some(cloud) } = @read()
+    else fail Problem { message: "A forecast has to open with all three elements." }
+  PerElement { wind, visibility, cloud }
+}
+
+pub data TypedChange { kind: Kind, from: Text, to: Text, amounts: TypedAmounts }
+
+pub fn TypedChange.of(change: Change?) -> TypedChange {
+  given = change else return TypedChange {
+    kind: :gradual,
+    from: "",
+    to: "",
+    amounts: TypedAmounts.of(no_amounts),
+  }
+
+  to = if given.kind == :sudden { "" } else { clock_text(given.span.to) }
+  TypedChange {
+    kind: given.kind,
+    from: clock_text(given.span.from),
+    to,
+    amounts: TypedAmounts.of(given.amounts),
+  }
+}
+
+fn TypedChange.read_span(self, hours: Span) -> Span {
+  from = time_near(hours, read_clock(@from))
+  if from >= hours.to {
+    fail Problem { message: "It has to begin before the shift ends, at {clock_text(hours.to)}." }
+  }
+
+  if @kind == :sudden { return Span { from, to: from } }
+
+  // An end that comes earlier in the shift is a slip, and doesn't mean the next day.
+  to = next_time(from, read_clock(@to))
+  if to > hours.to and to - minutes_a_day >= min(from, hours.from) {
+    fail Problem { message: "It has to end after it begins." }
+  }
+
+  Span { from, to }
+}
+
+// Reads a new change, or one that's to replace `original`.
+pub fn TypedChange.read(self, shift: Shift, original: Change?) -> Change {
+  // A change from a TAF may be on any day, which the form doesn't show. So untouched times are
+  // kept.
+  kept = TypedChange.of(original)
+  is_untouched = (@from, @to, @kind == :sudden) == (kept.from, kept.to, kept.kind == :sudden)
+  span = if is_untouched and original is some(before) {
+    before.span
+  } else {
+    @read_span(shift.hours)
+  }
+
+  change = Change { kind: @kind, span, amounts: @amounts.read() }
+
+  forecast = shift.forecast else return change
+  for other in forecast.changes.filter(it => it != original) {
+    if other == change {
+      fail Problem { message: "The forecast already has that change." }
+    }
+
+    if other.clashes_with(change) {
+      fail Problem {
+        message: "That overlaps the {other.kind.label.lower_ascii()} at {clock_text(other.span.from)}, which changes the same element.",
+      }
+    }
+  }
+
+  change
+}

@@ -1,0 +1,57 @@
+import time
+
+const night = Shift {
+  airfield: "XMPL",
+  date: time.Date { year: 2027, month: 1, day: 7 },
+  hours: Span { from: 1080, to: 1800 },
+}
+
+fn typed(wind: Str, visibility: Str = "", cloud: Str = "") -> TypedAmounts {
+  TypedAmounts { texts: PerElement { wind, visibility, cloud }, has_no_ceiling: false }
+}
+
+fn span_of(from: Str, to: Str, shift: Shift = night) -> Span {
+  TypedChange { kind: :temporary, from, to, amounts: typed("30") }.read(shift, none).span
+}
+
+test "a time can be written with or without its colon" {
+  expect ["0620", " 6:20", "06:20", "24:00"].map(text => read_clock(text)) == [380, 380, 380, 0]
+  expect read_clock(each("", "620", "06:60", "24:01", "-620", "6.20")) fails Problem { .. }
+}
+
+test "a period is placed in the shift, even across midnight" {
+  expect span_of("22:00", "02:00") == Span { from: 1320, to: 1560 }
+  expect span_of("02:00", "09:00") == Span { from: 1560, to: 1980 }
+  expect span_of("17:00", "19:00") == Span { from: 1020, to: 1140 }
+  expect span_of("06:00", "06:00", shift: Shift { ..night, hours: Span { from: 360, to: 1800 } })
+    == Span { from: 360, to: 1800 }
+}
+
+test "a period that's backward or after the shift is refused" {
+  expect span_of("22:00", each("21:00", "22:00")) fails Problem {
+    message: "It has to end after it begins.",
+  }
+
+  expect span_of("06:00", "08:00") fails Problem {
+    message: "It has to begin before the shift ends, at 06:00.",
+  }
+}
+
+test "a change on another day keeps its times if only its weather is edited" {
+  original = Change {
+    kind: :gradual,
+    span: Span { from: 2600, to: 2700 },
+    amounts: typed("30").read(),
+  }
+
+  edited = TypedChange { ..TypedChange.of(original), amounts: typed("40") }.read(night, original)
+  expect edited.span == original.span and edited.amounts.wind == 40
+}
+
+test "amounts are whole numbers within their element's range" {
+  expect typed("0", visibility: "1,500").read()
+    == PerElement { wind: 0, visibility: 1500, cloud: none }
+  expect typed("", visibility: "9999").read().visibility == 10_000
+  expect typed(each("", "251", "-1", "1,5", "2.5", "calm")).read() fails Problem { .. }
+  expect typed("5", cloud: "100000").read() fails Problem { .. }
+}

@@ -1,0 +1,106 @@
+// The forecast as a table of its opening conditions and its changes.
+import fields
+import icons { Icon }
+import extra/data_table
+import ../office
+import ../rules/forecast { Change, Forecast }
+import ../rules/shift { Shift }
+import ../rules/weather { Amount, Element }
+import ../wording { amount_text, period_text }
+import ./forecast_dialogs { ChangeDialog, OpeningDialog }
+import ./row_buttons { RowButtons }
+
+type Editor = opening | change(Change?)
+
+pub view ForecastPanel(shift: Shift) {
+  var editor: Editor? = none
+
+  <section class="panel forecast" aria-label="Forecast">
+    <header>
+      <h2>"Forecast"</h2>
+      <button
+        class="small"
+        on.click={@editor = if shift.forecast is none { :opening } else { :change(none) }}
+      >
+        <Icon name={icons.plus}/>
+        if shift.forecast is none { "Enter forecast" } else { "Add change" }
+      </button>
+    </header>
+    if shift.forecast is some(forecast) {
+      <ForecastTable shift={shift} forecast={forecast} on.edit={@editor = value}/>
+    } else {
+      <p class="nothing">"Start with the conditions that the forecast opened with."</p>
+    }
+    match @editor {
+      some(:opening) => <OpeningDialog shift={shift} on.close={@editor = none}/>
+      some(:change(original)) => <ChangeDialog
+        shift={shift}
+        original={original}
+        on.close={@editor = none}
+      />
+      none => {}
+    }
+  </section>
+}
+
+// `index` is the change's place in the forecast, or none for the opening conditions.
+pub data Row { index: Int?, kind: Text, period: Text }
+pub Row is fields.Fields
+
+view ForecastTable(shift: Shift, forecast: Forecast, on.edit: Editor) {
+  live columns = [data_table.column("kind", "Period", sortable: false)].list()
+    + Element.all.map(it => data_table.column(it.name, it.label, numeric: true, has_data: false))
+    + [data_table.actions_column("Actions", width: 84)]
+  live table =
+    data_table.table(rows(shift, forecast), row => "{row.index else -1}", @columns, is_paged: false)
+
+  <data_table.Table table={@table} label="Forecast periods" cards={false}>
+    view cell(row, field) {
+      change = if row.index is some(index) { forecast.changes.get(index) } else { none }
+      if Element.from_name(field) is some(element) {
+        amount: Amount? = if change is some(given) {
+          given.amounts.of(element)
+        } else {
+          forecast.opening.of(element)
+        }
+        if amount is some(known) { {amount_text(element, known)} }
+        if change is some(given) { <SpellShare change={given} element={element}/> }
+      } else if field == "kind" {
+        <strong>{row.kind}</strong>
+        <small class="below">{row.period}</small>
+      } else {
+        <RowButtons
+          name="{row.kind.lower_ascii()} {row.period}"
+          can_delete={change is not none}
+          on.edit={on.edit(if change is none { :opening } else { :change(change) })}
+          on.delete={if change is some(given) { office.remove_change(given) }}
+        />
+      }
+    }
+  </data_table.Table>
+}
+
+fn rows(shift: Shift, forecast: Forecast) -> List<Row> {
+  var found: List<Row> = [Row { index: none, kind: "Opening", period: "conditions" }]
+  for index, change in forecast.changes {
+    found.push(Row { index, kind: change.kind.label, period: period_text(change.span, shift) })
+  }
+
+  found
+}
+
+// How much of a temporary spell its weather took up.
+view SpellShare(change: Change, element: Element) {
+  if change.kind != :temporary { return }
+
+  review = office.reviews.first_where(it => it.element == element) else return
+  brings = office.standards.threshold(element).state_of(change.amounts.of(element) else return)
+  spell = review.spells.first_where(
+    it => it.span == change.span and it.brings == brings and it.scored > 0
+  ) else return
+
+  <small class="below share" class.danger={spell.is_flagged}>
+    "Seen {spell.percent()}%"
+    if spell.is_flagged { ", flagged" }
+  </small>
+}
