@@ -8,6 +8,7 @@
   --desk: light-dark(#eef2f7, #0b1018);
   --forecast: light-dark(#2563c9, #74a9ff);
   --observed: light-dark(#1b2533, #e6ecf5);
+  --danger-text: light-dark(#ab211c, #ff9a94);
   --wash: color-mix(in srgb, var(--forecast) 17%, transparent);
   --hatching: repeating-linear-gradient(135deg, color-mix(in srgb, var(--forecast) 30%, transparent) 0 2px, transparent 2px 6px);
 }
@@ -17,7 +18,7 @@
 .tone-good { --tone: light-dark(#bfe5d1, #23503f) }
 .tone-either { --tone: light-dark(#94c4ee, #35679a) }
 .tone-early, .tone-late, .tone-mistimed { --tone: #f0a81c; --tone-text: light-dark(#7d5200, #f8ca6b) }
-.tone-miss, .tone-missed { --tone: #e0403a; --tone-text: light-dark(#ab211c, #ff9a94) }
+.tone-miss, .tone-missed { --tone: #e0403a; --tone-text: var(--danger-text) }
 .tone-false_alarm { --tone: #9657dd; --tone-text: light-dark(#6c30b0, #cfa9fa) }
 .tone-flagged { --tone: #ec6d23; --tone-text: light-dark(#9c3f08, #ffad7a) }
 .tone-acceptable, .tone-unverified, .tone-unscored { --tone: #8793a3; --tone-text: var(--muted-foreground) }
@@ -71,6 +72,8 @@ main { max-width: 104rem; margin: 0 auto; padding: 1rem 1.25rem 3rem }
 .panel h2 { margin: 0 auto 0 0; font-size: 1.05rem }
 .nothing { margin: 0; padding: 1.5rem 1rem 2rem; color: var(--muted-foreground); text-align: center }
 
+.panel .footnote { padding: 0.6rem 1rem }
+
 .chip {
   min-height: 0;
   height: auto;
@@ -90,8 +93,11 @@ button.chip:hover { background: var(--muted) }
 
 /* Tables and forms */
 
+.panel:has(table) { --background: var(--card); overflow: clip }
+.panel :is(th, td):first-child { padding-left: 1rem }
+.panel td { padding-block: 0.3rem }
 .below { display: block; color: var(--muted-foreground); font-size: 0.8rem }
-.below.danger { color: var(--destructive) }
+.below.danger { color: var(--danger-text) }
 .row-buttons { display: flex }
 
 .form-dialog { width: min(34rem, 100vw - 2rem) }

@@ -2,9 +2,10 @@
 import ./codes/groups { clear_visibility, shape }
 import ./rules/clock { Span, Time, minutes_a_day }
 import ./rules/forecast { Change, Kind }
+import ./rules/observations { Observation }
 import ./rules/shift { Shift }
 import ./rules/weather { Amount, Element, PerElement, no_ceiling, per_element }
-import ./wording { clock_text }
+import ./wording { clock_text, span_text }
 
 pub data Problem { message: Text }
 
@@ -146,4 +147,34 @@ pub fn TypedChange.read(self, shift: Shift, original: Change?) -> Change {
   }
 
   change
+}
+
+pub data TypedObservation { at: Text, amounts: TypedAmounts }
+
+pub fn TypedObservation.of(observation: Observation?) -> TypedObservation {
+  given = observation else return TypedObservation { at: "", amounts: TypedAmounts.of(no_amounts) }
+  TypedObservation { at: clock_text(given.at), amounts: TypedAmounts.of(given.amounts()) }
+}
+
+// Reads a new observation, or one that's to replace `original`.
+pub fn TypedObservation.read(self, shift: Shift, original: Observation?) -> Observation {
+  at = if original is some(before) and clock_text(before.at) == @at {
+    before.at
+  } else {
+    time_near(shift.hours, read_clock(@at))
+  }
+
+  if at != original?.at {
+    if not shift.admits(at) {
+      fail Problem {
+        message: "{clock_text(at)} is outside the shift, which is {span_text(shift.hours)}.",
+      }
+    }
+
+    if shift.logbook.find(at) is not none {
+      fail Problem { message: "There's already an observation at {clock_text(at)}." }
+    }
+  }
+
+  Observation.of(at, @amounts.read()).keeping_exclusions(original)
 }

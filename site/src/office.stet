@@ -4,6 +4,7 @@ import extra/undo
 import ./rules/archive { Archive }
 import ./rules/clock { Time }
 import ./rules/forecast { Change, Forecast }
+import ./rules/observations { Observation }
 import ./rules/pairing { Decision, Link }
 import ./rules/review { review_all }
 import ./rules/shift { Shift }
@@ -57,6 +58,15 @@ pub fn remove_change(removed: Change) {
     found.changes.retain(other => other != removed)
   })
 }
+
+pub fn put_observation(new: Observation, replacing: Observation?) {
+  change_shift(it => {
+    if replacing is some(before) { it.logbook.remove(before.at) }
+    it.logbook.put(new)
+  })
+}
+
+pub fn remove_observation(at: Time) { change_shift(it => it.logbook.remove(at)) }
 
 pub fn set_excluded(at: Time, element: Element, is_excluded: Bool) {
   change_shift(it => it.logbook.set_excluded(at, element, is_excluded))

@@ -1,7 +1,7 @@
 // Reads aerodrome weather reports, one to a line.
-import ../rules/observations { Observation, Reading }
+import ../rules/observations { Observation }
 import ../rules/shift { Shift }
-import ../rules/weather { Element, per_element }
+import ../rules/weather { Element }
 import ./groups { Unreadable, read_conditions, read_time, shape, words_of }
 
 pub data Skipped { line_number: Int, reason: Text }
@@ -40,9 +40,7 @@ fn Reports.add(edit self, words: [Text], shift: Shift) {
   rest = words[stamp + 1..]
   end = rest.find_where(word => word is "RMK" | "NOSIG" | "TEMPO" | "BECMG") else rest.size
   conditions = read_conditions(rest[..end])
-  readings =
-    per_element(element => conditions.amounts.of(element).map(amount => Reading { amount }))
-  observation = Observation { at, readings }
+  observation = Observation.of(at, conditions.amounts)
   if not Element.all.any(element => observation.reads(element)) {
     fail Unreadable { reason: "It has no wind, visibility or cloud." }
   }

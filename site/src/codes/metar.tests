@@ -14,7 +14,7 @@ test "a report is read without its trend" {
     morning,
   )
   expect reports.observations.map(it => it.at) == [-10] and reports.unread.is_empty()
-  expect per_element(element => reports.observations[0].readings.of(element)?.amount)
+  expect reports.observations[0].amounts()
     == PerElement { wind: 12, visibility: 4000, cloud: 100_000 }
 }
 

@@ -1,7 +1,7 @@
 // The timed observations, and which reading stands for any one minute.
 import json { Json }
 import ./clock { Time }
-import ./weather { Amount, Element, PerElement }
+import ./weather { Amount, Element, PerElement, per_element }
 
 // A faulty reading is excluded and not deleted, so that it stays on the record.
 pub data Reading { amount: Amount, is_excluded: Bool = false }
@@ -9,6 +9,27 @@ pub data Reading { amount: Amount, is_excluded: Bool = false }
 pub data Observation { at: Time, readings: PerElement<Reading?> }
 
 pub fn Observation.reads(self, element: Element) -> Bool { @readings.of(element) is not none }
+
+pub fn Observation.of(at: Time, amounts: PerElement<Amount?>) -> Observation {
+  Observation {
+    at,
+    readings: per_element(element => amounts.of(element).map(amount => Reading { amount })),
+  }
+}
+
+pub fn Observation.amounts(self) -> PerElement<Amount?> {
+  per_element(element => @readings.of(element)?.amount)
+}
+
+// A faulty reading that's entered again is still faulty, but one that's been corrected isn't.
+pub fn Observation.keeping_exclusions(self, earlier: Observation?) -> Observation {
+  readings = per_element(element => {
+    (before, now) = (earlier?.readings.of(element), @readings.of(element))
+    if before?.amount == now?.amount { before } else { now }
+  })
+
+  Observation { at: @at, readings }
+}
 
 // The observations are in order, and no two are at the same time.
 pub type Logbook { pub readonly entries: List<Observation> }

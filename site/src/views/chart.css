@@ -1,6 +1,6 @@
 .scale, .chart { position: relative; height: 5.25rem; margin-bottom: 0.6rem }
 .scale span { position: absolute; right: 0; translate: 0 -50%; color: var(--muted-foreground); font-size: 0.72rem }
-.scale .limit { background: var(--card); color: light-dark(#ab211c, #ff9a94); font-weight: 600 }
+.scale .limit { background: var(--card); color: var(--danger-text); font-weight: 600 }
 
 .chart { border-block: 1px solid var(--border) }
 .chart > * { position: absolute }

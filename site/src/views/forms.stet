@@ -8,6 +8,7 @@ pub view FormDialog(
   title: Str,
   problem: Text?,
   children: view(),
+  buttons: view(),
   on.save,
   on.close,
   accept: Str = "Save",
@@ -20,15 +21,22 @@ pub view FormDialog(
       if problem is some(message) { <p class="alert danger" role="alert">{message}</p> }
       <footer>
         <button type="button" on.click={on.close()}>"Cancel"</button>
+        buttons()
         <button class="primary" disabled={not can_save}>{accept}</button>
       </footer>
     </form>
   </dialog.AlertDialog>
 }
 
-pub view TimeField(label: Str, edit text: Text) {
+pub view TimeField(label: Str, edit text: Text, ...input) {
   <label>
-    {label} <input inputmode="numeric" autocomplete="off" placeholder="hh:mm" value={edit @text}/>
+    {label} <input
+      inputmode="numeric"
+      autocomplete="off"
+      placeholder="hh:mm"
+      value={edit @text}
+      ...
+    />
   </label>
 }
 

@@ -5,6 +5,7 @@ import ../rules/summary { summarize }
 import ../wording { date_text, span_text }
 import ./findings_panel { FindingsPanel }
 import ./forecast_panel { ForecastPanel }
+import ./observations_panel { ObservationsPanel }
 import ./scorecard { Scorecard }
 import ./timeline { Timeline }
 
@@ -22,5 +23,6 @@ pub view ShiftScreen(shift: Shift) {
   </div>
   <div class="entries">
     <ForecastPanel shift={shift}/>
+    <ObservationsPanel shift={shift}/>
   </div>
 }
