@@ -45,11 +45,12 @@ body { background: var(--desk); font-variant-numeric: tabular-nums }
   color: white;
 }
 
+.top-bar select { width: auto; max-width: 100% }
 .tools { display: flex; align-items: center; gap: 0.25rem; margin-left: auto }
 .logo { display: flex; align-items: center; gap: 0.5rem; margin-right: 1rem; font-size: 1.15rem; font-weight: 700 }
 .logo svg { width: 1.5rem; height: 1.5rem; color: #f8ca6b }
 
-main, .screen {
+main {
   display: grid;
   grid-template-columns: minmax(0, 1fr);
   gap: 1rem;
@@ -64,12 +65,15 @@ main { max-width: 104rem; margin: 0 auto; padding: 1rem 1.25rem 3rem }
 .review { display: grid; grid-template-columns: minmax(0, 1fr) 25rem; gap: 1rem; align-items: start }
 
 .entries { display: grid; grid-template-columns: repeat(2, minmax(0, 1fr)); gap: 1rem; align-items: start }
+.entries.first { grid-row: 2 }
 
 /* Panels */
 
 .panel { min-width: 0; border: 1px solid var(--border); border-radius: 12px; background: var(--card) }
 .panel > header { display: flex; flex-wrap: wrap; align-items: center; gap: 0.25rem 0.5rem; min-height: 2.9rem; padding: 0.4rem 1rem }
 .panel h2 { margin: 0 auto 0 0; font-size: 1.05rem }
+.welcome { display: grid; justify-items: center; gap: 1rem; padding: 5rem 1rem; text-align: center }
+.welcome > * { margin: 0 }
 .nothing { margin: 0; padding: 1.5rem 1rem 2rem; color: var(--muted-foreground); text-align: center }
 
 .panel .footnote { padding: 0.6rem 1rem }

@@ -1,7 +1,9 @@
 // Hindsight checks an airfield's forecast against what was observed.
+import widgets/dialog
 import widgets/shortcuts
 import widgets/tooltips
 import ./office
+import ./views/shift_dialog { ShiftDialog }
 import ./views/shift_screen { ShiftScreen }
 import ./views/top_bar { TopBar }
 
@@ -14,6 +16,7 @@ const commands: List<shortcuts.Command<Shortcut>> = [
 
 view Page() {
   var listener = shortcuts.Listener()
+  var is_starting = false
 
   fn run(shortcut: Shortcut) {
     match shortcut {
@@ -26,10 +29,22 @@ view Page() {
     class="app"
     on.keydown={if @listener.press(event, commands) is some(shortcut) { run(shortcut) }}
   >
-    <TopBar/>
+    <TopBar on.new_shift={@is_starting = true}/>
     <main>
-      if office.open_shift is some(shift) { <ShiftScreen key={office.open_id} shift={shift}/> }
+      if office.open_shift is some(shift) {
+        <ShiftScreen key={office.open_id} shift={shift}/>
+      } else {
+        <section class="panel welcome">
+          <h1>"No shifts yet"</h1>
+          <p>"Enter a forecast and its observations, and see where it was wrong, early or late."</p>
+          <button class="primary" on.click={@is_starting = true}>"Start a shift"</button>
+        </section>
+      }
     </main>
+    if @is_starting {
+      <ShiftDialog original={none} on.close={@is_starting = false}/>
+    }
+    <dialog.ConfirmDialog/>
     <tooltips.Tooltips/>
   </div>
 }

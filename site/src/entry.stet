@@ -1,4 +1,5 @@
 // Reads what's typed into the forms, and says what's wrong with it.
+import time
 import ./codes/groups { clear_visibility, shape }
 import ./rules/clock { Span, Time, minutes_a_day }
 import ./rules/forecast { Change, Kind }
@@ -177,4 +178,34 @@ pub fn TypedObservation.read(self, shift: Shift, original: Observation?) -> Obse
   }
 
   Observation.of(at, @amounts.read()).keeping_exclusions(original)
+}
+
+pub data TypedShift { airfield: Text, date: time.Date?, from: Text, to: Text }
+
+pub fn TypedShift.of(shift: Shift) -> TypedShift {
+  TypedShift {
+    airfield: shift.airfield,
+    date: shift.date,
+    from: clock_text(shift.hours.from),
+    to: clock_text(shift.hours.to),
+  }
+}
+
+// Reads an empty shift, whose airfield, date and hours may be meant for `original`.
+pub fn TypedShift.read(self, original: Shift?) -> Shift {
+  airfield = @airfield.trim().upper_ascii()
+  if airfield.size != 4 or not airfield.bytes.all(c => c is 'A'..='Z' | '0'..='9') {
+    fail Problem { message: "Give the airfield's four-letter code, such as EGLL." }
+  }
+
+  date = @date else fail Problem { message: "Give the date that the shift began on." }
+  from = read_clock(@from)
+  hours = Span { from, to: next_time(from, read_clock(@to)) }
+  if original is some(before) and before.has_entries() and not hours.overlaps(before.hours) {
+    fail Problem {
+      message: "Those hours would leave out all that's been entered. Start a new shift for them.",
+    }
+  }
+
+  Shift { airfield, date, hours }
 }

@@ -1,5 +1,3 @@
-import time
-
 const night = Shift {
   airfield: "XMPL",
   date: time.Date { year: 2027, month: 1, day: 7 },

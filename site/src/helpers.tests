@@ -22,3 +22,11 @@ pub fn table_rows(tab: BrowserTab, panel: Str) -> List<Text> {
 }
 
 pub fn problem(tab: BrowserTab) -> Text { tab.texts(css("dialog .alert")).join(" ") }
+
+pub fn start_shift(tab: BrowserTab, airfield: Str, date: Str, from: Str, to: Str) {
+  tab.click("New shift")
+  fill(tab, [("Airfield", airfield), ("Date", date), ("From (UTC)", from), ("Until (UTC)", to)])
+  tab.click("Start")
+}
+
+pub fn heading(tab: BrowserTab) -> Text { tab.texts(css("h1")).join(" ") }

@@ -1,4 +1,5 @@
 // The page's state: the archive, which is saved in the browser, and the shift that's open.
+import page
 import storage
 import extra/undo
 import ./rules/archive { Archive }
@@ -13,15 +14,31 @@ import ./samples { sample_archive }
 
 // Undo would erase another tab's work, so the history is forgotten when that tab saves.
 live store = storage.slot("archive", sample_archive(), on.outside_change: @history.clear())
+live chosen = storage.slot<Text>("open shift", "", area: :tab)
 var history = undo.History<Archive>.new(max_steps: 100)
 
 pub live saved = @store.value
 pub live standards = @saved.standards
-pub live open_id = @saved.newest_first().first()
+
+pub live open_id: Text? = if @saved.shifts.has(@chosen.value) {
+  @chosen.value
+} else {
+  @saved.newest_first().first()
+}
+
 pub live open_shift = if @open_id is some(id) { @saved.shifts.get(id) } else { none }
-pub live reviews = if @open_shift is some(open) { review_all(open, @standards) } else { [] }
+pub live reviews = if @open_shift is some(found) { review_all(found, @standards) } else { [] }
 pub live can_undo = @history.can_undo()
 pub live can_redo = @history.can_redo()
+
+// The shift that opens by default is then held, so that one from another tab can't take its place.
+task hold_open_shift {
+  restart on @open_id
+
+  if @open_id is some(id) { open(id) }
+}
+
+pub fn open(id: Str) { @chosen.set(id) }
 
 // Every change goes through here, so that each is saved at once and is one step for Undo.
 fn change(make_change: pure fn(edit Archive)) {
@@ -37,13 +54,35 @@ pub fn change_shift(make_change: pure fn(edit Shift)) {
 
 pub fn undo_change() {
   var restored = copy @saved
-  if @history.undo(edit restored) { @store.set(restored) }
+  if @history.undo(edit restored) { restore(restored) }
 }
 
 pub fn redo_change() {
   var restored = copy @saved
-  if @history.redo(edit restored) { @store.set(restored) }
+  if @history.redo(edit restored) { restore(restored) }
 }
+
+// Opens the shift that a step changes, so that nothing is undone out of sight.
+fn restore(restored: Archive) {
+  changed =
+    restored.shifts.keys().first_where(id => restored.shifts.get(id) != @saved.shifts.get(id))
+  @store.set(restored)
+  if changed is some(id) { open(id) }
+}
+
+pub fn add_shift(new: Shift) {
+  id = page.uuid()
+  change(it => it.shifts[id] = new)
+  open(id)
+}
+
+pub fn set_details(details: Shift) {
+  change_shift(
+    it => (it.airfield, it.date, it.hours) = (details.airfield, details.date, details.hours)
+  )
+}
+
+pub fn remove_shift(id: Str) { change(it => it.shifts.retain((other, _) => other != id)) }
 
 pub fn set_opening(opening: PerElement<Amount>) {
   change_shift(it => it.forecast = Forecast { opening, changes: it.forecast?.changes else [] })

@@ -27,3 +27,7 @@ pub fn Shift.decide(edit self, decision: Decision) {
   @decisions.retain(it => it.element != decision.element or it.link != decision.link)
   @decisions.push(decision)
 }
+
+pub fn Shift.has_entries(self) -> Bool { @forecast is not none or not @logbook.entries.is_empty() }
+
+pub fn Shift.is_ready(self) -> Bool { @forecast is not none and not @logbook.entries.is_empty() }

@@ -1,10 +1,19 @@
 // The bar along the top, with the controls that belong to no one shift.
 import icons { Icon }
 import ../office
+import ../wording { shift_text }
 
-pub view TopBar() {
+pub view TopBar(on.new_shift) {
   <header class="top-bar dark">
     <span class="logo"><Icon name={icons.cloud_fog}/>"Hindsight"</span>
+    if office.open_id is some(open_id) {
+      <select aria-label="Open shift" value={open_id} on.change={office.open(value)}>
+        for id in office.saved.newest_first() {
+          <option value={id}>{shift_text(office.saved.shifts[id])}</option>
+        }
+      </select>
+    }
+    <button class="primary" on.click={on.new_shift()}><Icon name={icons.plus}/>"New shift"</button>
     <div class="tools">
       <button
         class="ghost icon"
