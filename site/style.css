@@ -104,7 +104,9 @@ button.chip:hover { background: var(--muted) }
 .below.danger { color: var(--danger-text) }
 .row-buttons { display: flex }
 
-.form-dialog { width: min(34rem, 100vw - 2rem) }
+.form-dialog { --code-min-height: 9rem; --code-max-height: 18rem; width: min(34rem, 100vw - 2rem) }
+.form-dialog:has(textarea) { width: min(46rem, 100vw - 2rem); max-width: none }
+.form-dialog form { grid-template-columns: minmax(0, 1fr) }
 .form-dialog h2 { margin: 0 }
 .fields { display: grid; grid-auto-columns: minmax(0, 1fr); grid-auto-flow: column; align-items: end; gap: 0.75rem }
 .fields input { width: 100%; min-width: 0 }

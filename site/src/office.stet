@@ -84,6 +84,8 @@ pub fn set_details(details: Shift) {
 
 pub fn remove_shift(id: Str) { change(it => it.shifts.retain((other, _) => other != id)) }
 
+pub fn set_forecast(new: Forecast) { change_shift(it => it.forecast = new) }
+
 pub fn set_opening(opening: PerElement<Amount>) {
   change_shift(it => it.forecast = Forecast { opening, changes: it.forecast?.changes else [] })
 }
@@ -103,6 +105,14 @@ pub fn put_observation(new: Observation, replacing: Observation?) {
     if replacing is some(before) { it.logbook.remove(before.at) }
     it.logbook.put(new)
   })
+}
+
+pub fn add_observations(added: [Observation]) {
+  change_shift(
+    it => for new in added {
+      it.logbook.put(new.keeping_exclusions(it.logbook.find(new.at)))
+    }
+  )
 }
 
 pub fn remove_observation(at: Time) { change_shift(it => it.logbook.remove(at)) }

@@ -2,6 +2,7 @@
 import time
 import ../rules/clock { Span }
 import ../rules/forecast { Change, Forecast, Kind }
+import ../rules/shift { Shift }
 import ../rules/weather { Element, PerElement }
 import ./groups { Unreadable, read_conditions, read_time, shape, words_of }
 
@@ -117,4 +118,20 @@ fn read_instant(word: Str, date: time.Date) -> Span {
   fail Unreadable {
     reason: "{word} isn't a time near this shift, such as FM{date.day.zero_pad(2)}1230.",
   }
+}
+
+// Reads a TAF, and makes sure that it's a forecast for this shift's airfield and all of its hours.
+pub fn read_taf_for(text: Str, shift: Shift) -> Taf {
+  taf = read_taf(text, shift.date)
+  if not taf.airfield.is_empty() and taf.airfield != shift.airfield {
+    fail Unreadable { reason: "This TAF is for {taf.airfield}, and not {shift.airfield}." }
+  }
+
+  if taf.validity.within(shift.hours) != shift.hours {
+    fail Unreadable {
+      reason: "This TAF isn't valid for the whole shift. To review part of one, edit the shift's hours first.",
+    }
+  }
+
+  taf
 }

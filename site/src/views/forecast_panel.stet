@@ -8,9 +8,10 @@ import ../rules/shift { Shift }
 import ../rules/weather { Amount, Element }
 import ../wording { amount_text, period_text }
 import ./forecast_dialogs { ChangeDialog, OpeningDialog }
+import ./paste_dialogs { TafDialog }
 import ./row_buttons { RowButtons }
 
-type Editor = opening | change(Change?)
+type Editor = opening | change(Change?) | paste
 
 pub view ForecastPanel(shift: Shift) {
   var editor: Editor? = none
@@ -18,6 +19,9 @@ pub view ForecastPanel(shift: Shift) {
   <section class="panel forecast" aria-label="Forecast">
     <header>
       <h2>"Forecast"</h2>
+      <button class="small" on.click={@editor = :paste}>
+        <Icon name={icons.clipboard_paste}/>"Paste TAF"
+      </button>
       <button
         class="small"
         on.click={@editor = if shift.forecast is none { :opening } else { :change(none) }}
@@ -29,7 +33,7 @@ pub view ForecastPanel(shift: Shift) {
     if shift.forecast is some(forecast) {
       <ForecastTable shift={shift} forecast={forecast} on.edit={@editor = value}/>
     } else {
-      <p class="nothing">"Start with the conditions that the forecast opened with."</p>
+      <p class="nothing">"Paste the TAF, or enter the conditions that the forecast opened with."</p>
     }
     match @editor {
       some(:opening) => <OpeningDialog shift={shift} on.close={@editor = none}/>
@@ -38,6 +42,7 @@ pub view ForecastPanel(shift: Shift) {
         original={original}
         on.close={@editor = none}
       />
+      some(:paste) => <TafDialog shift={shift} on.close={@editor = none}/>
       none => {}
     }
   </section>

@@ -9,9 +9,10 @@ import ../rules/shift { Shift }
 import ../rules/weather { Element }
 import ../wording { amount_text, clock_text, moment_text }
 import ./observation_dialog { ObservationDialog }
+import ./paste_dialogs { MetarDialog }
 import ./row_buttons { RowButtons }
 
-type Editor = single(Observation?)
+type Editor = single(Observation?) | paste
 
 pub view ObservationsPanel(shift: Shift) {
   var editor: Editor? = none
@@ -19,6 +20,9 @@ pub view ObservationsPanel(shift: Shift) {
   <section class="panel observations" aria-label="Observations">
     <header>
       <h2>"Observations"</h2>
+      <button class="small" on.click={@editor = :paste}>
+        <Icon name={icons.clipboard_paste}/>"Paste METARs"
+      </button>
       <button class="small" on.click={@editor = :single(none)}>
         <Icon name={icons.plus}/>"Add observation"
       </button>
@@ -37,6 +41,7 @@ pub view ObservationsPanel(shift: Shift) {
         original={original}
         on.close={@editor = none}
       />
+      some(:paste) => <MetarDialog shift={shift} on.close={@editor = none}/>
       none => {}
     }
   </section>

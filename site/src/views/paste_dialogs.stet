@@ -1,0 +1,125 @@
+// Dialogs that read a TAF or METARs as they're pasted, and say what they make of them.
+import extra/code_view
+import ../codes/metar { read_metars }
+import ../codes/taf { Taf, read_taf_for }
+import ../office
+import ../rules/shift { Shift }
+import ./forms { FormDialog }
+
+type Attempt = blank | read(Taf) | refused(Text)
+
+fn attempt(text: Str, shift: Shift) -> Attempt {
+  if text.is_blank() { return :blank }
+  found = read_taf_for(text, shift) catch e { return :refused(e.reason) }
+  :read(found)
+}
+
+pub view TafDialog(shift: Shift, on.close) {
+  var text = ""
+  live outcome = attempt(@text, shift)
+  live unread = if @outcome is :read(found) { found.unread } else { [] }
+
+  fn save() {
+    :read(found) = @outcome else return
+    office.set_forecast(found.forecast)
+    on.close()
+  }
+
+  <FormDialog
+    title="Paste a TAF"
+    accept={if shift.forecast is none { "Use this forecast" } else { "Replace the forecast" }}
+    problem={if @outcome is :refused(reason) { reason } else { none }}
+    can_save={@outcome is :read(_)}
+    on.save={save()}
+    on.close={on.close()}
+  >
+    <CodeBox label="TAF" text={edit @text} unread={@unread}/>
+    if @outcome is :read(found) {
+      <p role="status">
+        "Read the opening conditions and {found.forecast.changes.size.with_noun("change", "changes")}."
+      </p>
+      if not found.left_out.is_empty() {
+        <p class="alert warning">
+          "A chance isn't scored, so this is left out: {found.left_out.join(", ")}."
+        </p>
+      }
+    } else if @outcome is :blank {
+      <p class="hint">"BECMG, TEMPO and FM groups are read, with visibility in meters or miles."</p>
+    }
+  </FormDialog>
+}
+
+const most_skips_listed = 4
+
+pub view MetarDialog(shift: Shift, on.close) {
+  var text = ""
+  live reports = read_metars(@text, shift)
+  live times = Set.of(@reports.observations.map(it => it.at))
+  live repeats = shift.logbook.entries.count(it => @times.has(it.at))
+
+  fn save() {
+    office.add_observations(@reports.observations)
+    on.close()
+  }
+
+  <FormDialog
+    title="Paste METARs"
+    accept="Add them"
+    problem={none}
+    can_save={@times.size > 0}
+    on.save={save()}
+    on.close={on.close()}
+  >
+    <CodeBox label="METARs" text={edit @text} unread={@reports.unread}/>
+    if @text.is_blank() {
+      <p class="hint">
+        "Put each on its own line, as in {shift.airfield} {shift.date.day.zero_pad(2)}0650Z 24012KT 4000 BKN008."
+      </p>
+    } else {
+      <p role="status">
+        "Read {@times.size.with_noun("observation", "observations")}."
+        if @repeats > 0 { " That replaces {@repeats} already entered." }
+      </p>
+    }
+    if not @reports.skipped.is_empty() {
+      <div class="alert warning">
+        for line in @reports.skipped[..min(@reports.skipped.size, most_skips_listed)]
+            key line.line_number {
+          <div>"Line {line.line_number} is skipped. {line.reason}"</div>
+        }
+        if @reports.skipped.size > most_skips_listed {
+          <div>"{@reports.skipped.size} lines are skipped in all."</div>
+        }
+      </div>
+    }
+  </FormDialog>
+}
+
+view CodeBox(label: Str, edit text: Text, unread: [Text]) {
+  <code_view.CodeField
+    aria-label={label}
+    value={edit @text}
+    marks={marks(@text, unread)}
+    autofocus
+  />
+  if not unread.is_empty() {
+    <p class="alert warning">"Not understood, and so ignored: {unread.join(", ")}."</p>
+  }
+}
+
+// Finds the words that weren't understood, so that they can be marked where they were typed.
+fn marks(text: Str, unread: [Text]) -> List<code_view.Mark> {
+  var found = List<code_view.Mark>()
+  for index, line in text.upper_ascii().replace("=", " ").lines() {
+    var start = 0
+    for word in line.split(' ') {
+      if unread.any(it => it == word) {
+        found.push(code_view.Mark { line: index + 1, start, end: start + word.size })
+      }
+
+      start += word.size + 1
+    }
+  }
+
+  found
+}

@@ -1,0 +1,57 @@
+import test_tabs { css, open_tab }
+import ../helpers { findings, problem, scorecard, start_shift, table_rows }
+
+with test_tabs
+
+test "a shift can be reviewed from a pasted TAF and its METARs" {
+  tab = open_tab("/")
+  start_shift(tab, "KSFO", "2027-01-08", "06:00", "12:00")
+  tab.click("Paste TAF")
+  expect tab.is_disabled("Use this forecast")
+  tab.type(
+    "TAF",
+    "TAF KSFO 080520Z 0806/0912 28008KT P6SM SKC FM080900 28005KT 1/2SM FG OVC015 PROB30 0810/0812 VV001 BKN04",
+  )
+  expect tab.texts(css("dialog [role=status]")) == ["Read the opening conditions and 1 change."]
+  expect problem(tab) == "A chance isn't scored, so this is left out: PROB30 0810/0812 VV001 BKN04."
+  tab.click("Use this forecast")
+  tab.click("Paste METARs")
+  tab.type(
+    "METARs",
+    "KSFO 080656Z 28008KT 10SM CLR\nKSFO 080756Z 28O05KT 1/4SM FG OVC012\nKOAK 080756Z 28005KT 10SM",
+  )
+  expect tab.texts(css("dialog .alert")) == [
+    "Not understood, and so ignored: 28O05KT.",
+    "Line 3 is skipped. It's from KOAK, and not KSFO.",
+  ]
+  tab.click("Add them")
+  expect table_rows(tab, "observations") == ["06:56 8 kt 10 km+ No ceiling", "07:56 402 m 1,200 ft"]
+  expect findings(tab) == ["Miss Visibility", "Not verified Visibility"]
+}
+
+test "a TAF for another airfield or other hours is refused" {
+  tab = open_tab("/")
+  tab.click("Paste TAF")
+  tab.type("TAF", "TAF EGLL 0703/0715 24010KT CAVOK")
+  expect problem(tab) == "This TAF is for EGLL, and not XMPL."
+  tab.type("TAF", "TAF XMPL 0704/0715 24010KT CAVOK")
+  expect problem(tab).starts_with("This TAF isn't valid for the whole shift.")
+  expect tab.is_disabled("Replace the forecast")
+  tab.type("TAF", "TAF XMPL 0703/0715 24010KT CAVOK")
+  tab.click("Replace the forecast")
+  expect scorecard(tab) == "0 0 5 0 0"
+}
+
+test "pasting a report again neither doubles it nor puts back its excluded reading" {
+  tab = open_tab("/")
+  tab.click("Paste METARs")
+  tab.type("METARs", "XMPL 071050Z 22018KT 0050 BKN025")
+  expect tab.texts(css("dialog [role=status]"))
+    == ["Read 1 observation. That replaces 1 already entered."]
+  tab.click("Add them")
+  expect scorecard(tab) == "2 1 2 1 1" and tab.is_disabled("Undo")
+}
+
+test "a word that isn't understood is marked only where it stands alone" {
+  expect marks("BKN040\n9999  bkn04=", ["BKN04"]) == [code_view.Mark { line: 2, start: 6, end: 11 }]
+}
