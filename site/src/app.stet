@@ -5,8 +5,10 @@ import widgets/tooltips
 import ./office
 import ./views/shift_dialog { ShiftDialog }
 import ./views/shift_screen { ShiftScreen }
+import ./views/standards_dialog { StandardsDialog }
 import ./views/top_bar { TopBar }
 
+type Form = new_shift | standards
 type Shortcut = undo | redo
 
 const commands: List<shortcuts.Command<Shortcut>> = [
@@ -16,7 +18,7 @@ const commands: List<shortcuts.Command<Shortcut>> = [
 
 view Page() {
   var listener = shortcuts.Listener()
-  var is_starting = false
+  var open_form: Form? = none
 
   fn run(shortcut: Shortcut) {
     match shortcut {
@@ -29,7 +31,7 @@ view Page() {
     class="app"
     on.keydown={if @listener.press(event, commands) is some(shortcut) { run(shortcut) }}
   >
-    <TopBar on.new_shift={@is_starting = true}/>
+    <TopBar on.new_shift={@open_form = :new_shift} on.edit_standards={@open_form = :standards}/>
     <main>
       if office.open_shift is some(shift) {
         <ShiftScreen key={office.open_id} shift={shift}/>
@@ -37,12 +39,13 @@ view Page() {
         <section class="panel welcome">
           <h1>"No shifts yet"</h1>
           <p>"Enter a forecast and its observations, and see where it was wrong, early or late."</p>
-          <button class="primary" on.click={@is_starting = true}>"Start a shift"</button>
+          <button class="primary" on.click={@open_form = :new_shift}>"Start a shift"</button>
         </section>
       }
     </main>
-    if @is_starting {
-      <ShiftDialog original={none} on.close={@is_starting = false}/>
+    if @open_form == :standards { <StandardsDialog on.close={@open_form = none}/> }
+    if @open_form == :new_shift {
+      <ShiftDialog original={none} on.close={@open_form = none}/>
     }
     <dialog.ConfirmDialog/>
     <tooltips.Tooltips/>

@@ -9,6 +9,7 @@ import ./rules/observations { Observation }
 import ./rules/pairing { Decision, Link }
 import ./rules/review { review_all }
 import ./rules/shift { Shift }
+import ./rules/standards { Standards }
 import ./rules/weather { Amount, Element, PerElement }
 import ./samples { sample_archive }
 
@@ -69,6 +70,8 @@ fn restore(restored: Archive) {
   @store.set(restored)
   if changed is some(id) { open(id) }
 }
+
+pub fn set_standards(new: Standards) { change(it => it.standards = new) }
 
 pub fn add_shift(new: Shift) {
   id = page.uuid()

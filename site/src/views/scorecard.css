@@ -5,8 +5,7 @@
   flex: 1 0 auto;
   flex-direction: column-reverse;
   gap: 0.125rem;
-  min-width: 6.5rem;
-  padding: 0.5rem 0.875rem;
+  padding: 0.5rem 0.7rem;
   border-radius: var(--radius);
   background: color-mix(in srgb, var(--tone) 13%, var(--card));
   color: var(--tone-text);

@@ -3,7 +3,7 @@ import icons { Icon }
 import ../office
 import ../wording { shift_text }
 
-pub view TopBar(on.new_shift) {
+pub view TopBar(on.new_shift, on.edit_standards) {
   <header class="top-bar dark">
     <span class="logo"><Icon name={icons.cloud_fog}/>"Hindsight"</span>
     if office.open_id is some(open_id) {
@@ -15,6 +15,7 @@ pub view TopBar(on.new_shift) {
     }
     <button class="primary" on.click={on.new_shift()}><Icon name={icons.plus}/>"New shift"</button>
     <div class="tools">
+      <button class="ghost" on.click={on.edit_standards()}><Icon name={icons.sliders_horizontal}/>"Thresholds"</button>
       <button
         class="ghost icon"
         aria-label="Undo"

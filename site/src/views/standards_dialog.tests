@@ -1,0 +1,25 @@
+import test_tabs { css, open_tab }
+import ../helpers { fill, problem, scorecard }
+
+with test_tabs
+
+test "new thresholds are previewed, and change nothing until they're saved" {
+  tab = open_tab("/")
+  tab.click("Thresholds")
+  fill(tab, [("A forecast is on time within", "80"), ("A temporary spell may take up", "67")])
+  expect tab.texts(css("dialog .scorecard dd")) == ["3", "0", "2", "1", "0"]
+  tab.click("Cancel")
+  expect scorecard(tab) == "2 1 2 1 1"
+}
+
+test "a higher wind threshold leaves only the strongest gusts as bad weather" {
+  tab = open_tab("/")
+  tab.click("Thresholds")
+  tab.type("Wind from", "")
+  tab.click("Save")
+  expect problem(tab) == "“Wind from” has to be a whole number from 1 to 250."
+  tab.type("Wind from", "35")
+  tab.click("Save")
+  expect tab.is_visible("Bad from 35 kt") and tab.is_visible("Observed 12:20–12:50")
+  expect scorecard(tab) == "1 1 3 1 0"
+}
