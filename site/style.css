@@ -46,11 +46,14 @@ body { background: var(--desk); font-variant-numeric: tabular-nums }
 }
 
 .top-bar select { width: auto; max-width: 100% }
+.top-bar [role="tablist"] { margin-right: 0.75rem; border: 0; box-shadow: none }
 .tools { display: flex; align-items: center; gap: 0.25rem; margin-left: auto }
 .logo { display: flex; align-items: center; gap: 0.5rem; margin-right: 1rem; font-size: 1.15rem; font-weight: 700 }
 .logo svg { width: 1.5rem; height: 1.5rem; color: #f8ca6b }
 
-main {
+.screen, .column {
+  margin: 0;
+  padding: 0;
   display: grid;
   grid-template-columns: minmax(0, 1fr);
   gap: 1rem;
@@ -72,6 +75,7 @@ main { max-width: 104rem; margin: 0 auto; padding: 1rem 1.25rem 3rem }
 .panel { min-width: 0; border: 1px solid var(--border); border-radius: 12px; background: var(--card) }
 .panel > header { display: flex; flex-wrap: wrap; align-items: center; gap: 0.25rem 0.5rem; min-height: 2.9rem; padding: 0.4rem 1rem }
 .panel h2 { margin: 0 auto 0 0; font-size: 1.05rem }
+.archive { padding: 1rem }
 .welcome { display: grid; justify-items: center; gap: 1rem; padding: 5rem 1rem; text-align: center }
 .welcome > * { margin: 0 }
 .nothing { margin: 0; padding: 1.5rem 1rem 2rem; color: var(--muted-foreground); text-align: center }

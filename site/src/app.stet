@@ -1,8 +1,10 @@
 // Hindsight checks an airfield's forecast against what was observed.
 import widgets/dialog
 import widgets/shortcuts
+import widgets/tabs
 import widgets/tooltips
 import ./office
+import ./views/archive_screen { ArchiveScreen }
 import ./views/shift_dialog { ShiftDialog }
 import ./views/shift_screen { ShiftScreen }
 import ./views/standards_dialog { StandardsDialog }
@@ -33,15 +35,16 @@ view Page() {
   >
     <TopBar on.new_shift={@open_form = :new_shift} on.edit_standards={@open_form = :standards}/>
     <main>
-      if office.open_shift is some(shift) {
-        <ShiftScreen key={office.open_id} shift={shift}/>
-      } else {
-        <section class="panel welcome">
-          <h1>"No shifts yet"</h1>
-          <p>"Enter a forecast and its observations, and see where it was wrong, early or late."</p>
-          <button class="primary" on.click={@open_form = :new_shift}>"Start a shift"</button>
-        </section>
-      }
+      <tabs.Panel id="screens" class="screen">
+        if office.open_shift is some(shift) {
+          match office.screen {
+            :review => <ShiftScreen key={office.open_id} shift={shift}/>
+            :list => <ArchiveScreen/>
+          }
+        } else {
+          <Welcome on.start={@open_form = :new_shift}/>
+        }
+      </tabs.Panel>
     </main>
     if @open_form == :standards { <StandardsDialog on.close={@open_form = none}/> }
     if @open_form == :new_shift {
@@ -50,4 +53,12 @@ view Page() {
     <dialog.ConfirmDialog/>
     <tooltips.Tooltips/>
   </div>
+}
+
+view Welcome(on.start) {
+  <section class="panel welcome">
+    <h1>"No shifts yet"</h1>
+    <p>"Enter a forecast and its observations, and see where it was wrong, early or late."</p>
+    <button class="primary" on.click={on.start()}>"Start a shift"</button>
+  </section>
 }

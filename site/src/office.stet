@@ -13,10 +13,17 @@ import ./rules/standards { Standards }
 import ./rules/weather { Amount, Element, PerElement }
 import ./samples { sample_archive }
 
+pub table Screen | label: Str {
+  review         | "Review"
+  list           | "All shifts"
+}
+
 // Undo would erase another tab's work, so the history is forgotten when that tab saves.
 live store = storage.slot("archive", sample_archive(), on.outside_change: @history.clear())
 live chosen = storage.slot<Text>("open shift", "", area: :tab)
 var history = undo.History<Archive>.new(max_steps: 100)
+
+pub var screen = Screen.review
 
 pub live saved = @store.value
 pub live standards = @saved.standards
@@ -36,10 +43,15 @@ pub live can_redo = @history.can_redo()
 task hold_open_shift {
   restart on @open_id
 
-  if @open_id is some(id) { open(id) }
+  if @open_id is some(id) { @chosen.set(id) }
 }
 
-pub fn open(id: Str) { @chosen.set(id) }
+pub fn show(new: Screen) { @screen = new }
+
+pub fn open(id: Str) {
+  @chosen.set(id)
+  @screen = :review
+}
 
 // Every change goes through here, so that each is saved at once and is one step for Undo.
 fn change(make_change: pure fn(edit Archive)) {

@@ -19,6 +19,16 @@ pub fn summarize(reviews: [Review]) -> Summary {
   }
 }
 
+pub fn combine(parts: [Summary]) -> Summary {
+  Summary {
+    on_time: parts.sum(it => it.on_time),
+    mistimed: parts.sum(it => it.mistimed),
+    misses: parts.sum(it => it.misses),
+    false_alarms: parts.sum(it => it.false_alarms),
+    flagged: parts.sum(it => it.flagged),
+  }
+}
+
 // The share of the scored minutes that were right, or none if none were scored. It's rounded down,
 // so that 100% means no mistakes at all.
 pub fn percent_right(classes: [Class]) -> Int? {

@@ -4,9 +4,11 @@ import widgets/dialog
 import ../office
 import ../rules/shift { Shift }
 import ../rules/summary { summarize }
+import ../rules/totals { Totals }
 import ../wording { date_text, span_text }
 import ./findings_panel { FindingsPanel }
 import ./forecast_panel { ForecastPanel }
+import ./minutes_panel { MinutesPanel }
 import ./observations_panel { ObservationsPanel }
 import ./scorecard { Scorecard }
 import ./shift_dialog { ShiftDialog }
@@ -37,7 +39,12 @@ pub view ShiftScreen(shift: Shift) {
 
   // Until there's something to review, entering it comes first.
   <div class="entries" class.first={not shift.is_ready()}>
-    <ForecastPanel shift={shift}/>
+    <div class="column">
+      <ForecastPanel shift={shift}/>
+      if shift.is_ready() {
+        <MinutesPanel parts={office.reviews.map(it => Totals.of(it))}/>
+      }
+    </div>
     <ObservationsPanel shift={shift}/>
   </div>
   if @is_editing {

@@ -1,12 +1,22 @@
 // The bar along the top, with the controls that belong to no one shift.
 import icons { Icon }
+import widgets/tabs
 import ../office
 import ../wording { shift_text }
 
 pub view TopBar(on.new_shift, on.edit_standards) {
   <header class="top-bar dark">
     <span class="logo"><Icon name={icons.cloud_fog}/>"Hindsight"</span>
-    if office.open_id is some(open_id) {
+    <tabs.Tabs
+      id="screens"
+      aria-label="Screens"
+      items={office.Screen.all}
+      selected={office.screen}
+      on.select={office.show(value)}
+    >
+      view label(screen) { {screen.label} }
+    </tabs.Tabs>
+    if office.screen == :review and office.open_id is some(open_id) {
       <select aria-label="Open shift" value={open_id} on.change={office.open(value)}>
         for id in office.saved.newest_first() {
           <option value={id}>{shift_text(office.saved.shifts[id])}</option>
@@ -15,7 +25,9 @@ pub view TopBar(on.new_shift, on.edit_standards) {
     }
     <button class="primary" on.click={on.new_shift()}><Icon name={icons.plus}/>"New shift"</button>
     <div class="tools">
-      <button class="ghost" on.click={on.edit_standards()}><Icon name={icons.sliders_horizontal}/>"Thresholds"</button>
+      <button class="ghost" on.click={on.edit_standards()}>
+        <Icon name={icons.sliders_horizontal}/>"Thresholds"
+      </button>
       <button
         class="ghost icon"
         aria-label="Undo"
