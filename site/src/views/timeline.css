@@ -1,9 +1,8 @@
-.timeline { container-type: inline-size; print-color-adjust: exact }
+.timeline { --gutter: 4.5rem; container-type: inline-size; print-color-adjust: exact }
 
 .lane {
   display: grid;
-  grid-template-columns: 3.9rem minmax(0, 1fr);
-  column-gap: 0.6rem;
+  grid-template-columns: var(--gutter) minmax(0, 1fr);
   padding: 0.5rem 1.6rem 0.35rem 1rem;
   border-top: 1px solid var(--border);
 }
@@ -12,6 +11,15 @@
 h3 { margin: 0; font-size: 1rem }
 .score { margin-left: auto; color: var(--muted-foreground) }
 .score strong { color: var(--foreground); font-size: 1rem }
+
+/* The plots' labels hang out to the left, so that the pointer is measured across the plots alone. */
+.plots { position: relative; display: grid; grid-column: 2; grid-template-columns: 0 minmax(0, 1fr) }
+.plots > :global(:is(.scale, .captions, .caption)) { justify-self: end; width: var(--gutter); margin-right: 0.5rem }
+
+.cursor { position: absolute; inset-block: 0; border-left: 1px solid var(--foreground); opacity: 0.55; pointer-events: none }
+.readout { display: flex; flex: 1 1 0; gap: 0.7rem; min-width: 0; margin-left: 0.5rem; overflow: hidden; white-space: nowrap }
+.scrubber { align-items: center; padding-block: 0.35rem }
+.scrubber .caption { margin-right: 0.5rem }
 
 .caption { color: var(--muted-foreground); font-size: 0.72rem; line-height: 0.8rem; text-align: right }
 .strip { display: flex; height: 0.8rem; overflow: hidden; border-radius: 3px }
@@ -30,6 +38,7 @@ h3 { margin: 0; font-size: 1rem }
 .key.observed { width: 7px; height: 7px; border-radius: 50%; background: var(--observed) }
 
 @container (max-width: 40rem) {
-  .lane { grid-template-columns: 3.2rem minmax(0, 1fr); column-gap: 0.4rem; padding-inline: 0.6rem 1.2rem }
+  .lane { --gutter: 3.7rem; padding-inline: 0.6rem 1.2rem }
+  .readout { flex: 1 0 100%; flex-wrap: wrap; order: 1; gap: 0 0.6rem; margin: 0; white-space: normal }
   .axis span:not(:nth-child(3n + 1)) { display: none }
 }

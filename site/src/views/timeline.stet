@@ -10,8 +10,11 @@ import ../rules/weather { Element }
 import ../wording { clock_text, span_text, threshold_text }
 import ./chart { Chart }
 import ./episode_rows { EpisodeRows }
+import ./inspector { Readout, Scrubber, minute_at }
 
 pub view Timeline(shift: Shift) {
+  var cursor: Int? = none
+
   <section class="panel timeline" aria-label="Timeline">
     <header>
       <h2>"Timeline"</h2>
@@ -22,34 +25,52 @@ pub view Timeline(shift: Shift) {
         <li><i class="key observed"></i>"Observed"</li>
       </ul>
     </header>
-    <div class="lanes">
-      for element in Element.all { <Lane shift={shift} element={element}/> }
+    <div on.pointerleave={if not event.touch { @cursor = none }}>
+      for element in Element.all {
+        <Lane shift={shift} element={element} cursor={edit @cursor}/>
+      }
+    </div>
+    <div class="lane scrubber">
+      <span class="caption">"Inspect"</span>
+      <Scrubber hours={shift.hours} cursor={edit @cursor}/>
     </div>
     <ul class="legend classes">
       for class in Class.all {
-        <li title={class.meaning}><i class="swatch tone-{class.name}"></i>{class.label}</li>
+        <li data-tip={class.meaning}><i class="swatch tone-{class.name}"></i>{class.label}</li>
       }
     </ul>
   </section>
 }
 
-view Lane(shift: Shift, element: Element) {
+view Lane(shift: Shift, element: Element, edit cursor: Int?) {
   live review = office.reviews.first_where(it => it.element == element)
 
   <div class="lane lane-{element.name}">
     <header>
       <h3>{element.label}</h3>
       <span class="muted">{threshold_text(office.standards.threshold(element))}</span>
+      <span class="readout">
+        if @cursor is some(at) and shift.hours.has(at) {
+          <Readout shift={shift} element={element} at={at}/>
+        }
+      </span>
       if @review is some(review) and percent_right(review.classes) is some(percent) {
-        <span class="score"><strong>"{percent}%"</strong> " of scored minutes right"</span>
+        <span class="score" data-tip="The share of the scored minutes">
+          <strong>"{percent}%"</strong> " right"
+        </span>
       }
     </header>
-    <Chart shift={shift} element={element}/>
-    if @review is some(review) {
-      <EpisodeRows hours={shift.hours} review={review}/>
-      <span class="caption">"Minutes"</span>
-      <Strip hours={shift.hours} review={review}/>
-    }
+    <div class="plots" on.pointermove={@cursor = minute_at(shift.hours, event.x / event.width)}>
+      <Chart shift={shift} element={element}/>
+      if @review is some(review) {
+        <EpisodeRows hours={shift.hours} review={review}/>
+        <span class="caption">"Minutes"</span>
+        <Strip hours={shift.hours} review={review}/>
+      }
+      if @cursor is some(at) and shift.hours.has(at) {
+        <div class="cursor" style.left="{across(shift.hours, at)}%"></div>
+      }
+    </div>
     <Axis hours={shift.hours}/>
   </div>
 }
