@@ -63,7 +63,8 @@ main { max-width: 104rem; margin: 0 auto; padding: 1rem 1.25rem 3rem }
 
 .heading { display: flex; flex-wrap: wrap; align-items: center; justify-content: space-between; gap: 0.75rem 2rem }
 .heading h1 { margin: 0; font-size: 1.7rem }
-.heading p { display: flex; flex-wrap: wrap; align-items: center; gap: 0.25rem; margin: 0; color: var(--muted-foreground) }
+.subheading > span { margin-right: 0.5rem }
+.subheading { display: flex; flex-wrap: wrap; align-items: center; gap: 0.25rem; margin: 0; color: var(--muted-foreground) }
 
 .review { display: grid; grid-template-columns: minmax(0, 1fr) 25rem; gap: 1rem; align-items: start }
 
@@ -76,6 +77,8 @@ main { max-width: 104rem; margin: 0 auto; padding: 1rem 1.25rem 3rem }
 .panel > header { display: flex; flex-wrap: wrap; align-items: center; gap: 0.25rem 0.5rem; min-height: 2.9rem; padding: 0.4rem 1rem }
 .panel h2 { margin: 0 auto 0 0; font-size: 1.05rem }
 .archive { padding: 1rem }
+.note { gap: 0.3rem; padding: 0.7rem 1rem; font-weight: 600 }
+.note textarea { min-height: 0; padding: 0.3rem 0.5rem; border-color: var(--border); font-size: 0.9rem; font-weight: 400; resize: none }
 .welcome { display: grid; justify-items: center; gap: 1rem; padding: 5rem 1rem; text-align: center }
 .welcome > * { margin: 0 }
 .nothing { margin: 0; padding: 1.5rem 1rem 2rem; color: var(--muted-foreground); text-align: center }
@@ -118,4 +121,11 @@ button.chip:hover { background: var(--muted) }
 
 @media (max-width: 68rem) {
   .review, .entries { grid-template-columns: minmax(0, 1fr) }
+}
+
+@media print {
+  body { background: none }
+  .top-bar, .subheading button, .panel > header button, .row-buttons, .finding .link, .lane.scrubber, .footnote, .note.blank { display: none !important }
+  .review, .entries { grid-template-columns: minmax(0, 1fr) }
+  .lane, .finding, .minutes { break-inside: avoid }
 }

@@ -2,9 +2,11 @@
 import widgets/dialog
 import widgets/shortcuts
 import widgets/tabs
+import widgets/toasts
 import widgets/tooltips
 import ./office
 import ./views/archive_screen { ArchiveScreen }
+import ./views/export_menu { RestoreButton }
 import ./views/shift_dialog { ShiftDialog }
 import ./views/shift_screen { ShiftScreen }
 import ./views/standards_dialog { StandardsDialog }
@@ -51,6 +53,7 @@ view Page() {
       <ShiftDialog original={none} on.close={@open_form = none}/>
     }
     <dialog.ConfirmDialog/>
+    <toasts.ToastList/>
     <tooltips.Tooltips/>
   </div>
 }
@@ -60,5 +63,6 @@ view Welcome(on.start) {
     <h1>"No shifts yet"</h1>
     <p>"Enter a forecast and its observations, and see where it was wrong, early or late."</p>
     <button class="primary" on.click={on.start()}>"Start a shift"</button>
+    <RestoreButton/>
   </section>
 }

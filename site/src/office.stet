@@ -83,6 +83,10 @@ fn restore(restored: Archive) {
   if changed is some(id) { open(id) }
 }
 
+pub fn replace_archive(new: Archive) { change(it => it = new) }
+
+pub fn set_note(text: Str) { change_shift(it => it.note = copy text) }
+
 pub fn set_standards(new: Standards) { change(it => it.standards = new) }
 
 pub fn add_shift(new: Shift) {

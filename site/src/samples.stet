@@ -13,7 +13,7 @@ const stratus: Str = embed "samples/stratus.txt"
 pub fn sample_archive() -> Archive {
   var foggy = sample(7, fog)
   foggy.logbook.set_excluded(10 * 60 + 50, :visibility, true)
-  foggy.note = "This is a sample. The 68 kt gust at 04:20 looks like a faulty sensor: exclude it, and its miss goes away."
+  foggy.note = "This is a sample. The 68 kt gust at 04:20 looks like a faulty sensor. Click its dot to exclude it, or click an episode to change its pairing."
 
   var shifts = Map<Text, Shift>()
   shifts["sample-stratus"] = sample(4, stratus)

@@ -9,6 +9,7 @@ import ../rules/standards { Standards }
 import ../rules/summary { Summary, combine, percent_right, summarize }
 import ../rules/totals { Totals }
 import ../wording { date_text, percent_text, shift_text, span_text }
+import ./export_menu { BackupButton, RestoreButton }
 import ./minutes_panel { MinutesPanel }
 import ./scorecard { Scorecard }
 
@@ -57,10 +58,14 @@ pub view ArchiveScreen() {
   live matching = @table.matching_rows()
 
   <header class="heading">
-    <hgroup>
+    <div>
       <h1>"All shifts"</h1>
-      <p>"Totals for {@matching.size} of {@rows.size.with_noun("shift", "shifts")}"</p>
-    </hgroup>
+      <div class="subheading">
+        <span>"Totals for {@matching.size} of {@rows.size.with_noun("shift", "shifts")}"</span>
+        <BackupButton/>
+        <RestoreButton/>
+      </div>
+    </div>
     <Scorecard summary={combine(@matching.map(row => row.counts))}/>
   </header>
   <MinutesPanel parts={@matching.flat_map(row => row.parts)}/>

@@ -6,6 +6,7 @@ import ../rules/shift { Shift }
 import ../rules/summary { summarize }
 import ../rules/totals { Totals }
 import ../wording { date_text, span_text }
+import ./export_menu { ExportMenu }
 import ./findings_panel { FindingsPanel }
 import ./forecast_panel { ForecastPanel }
 import ./minutes_panel { MinutesPanel }
@@ -18,33 +19,44 @@ pub view ShiftScreen(shift: Shift) {
   var is_editing = false
 
   <header class="heading">
-    <hgroup>
+    <div>
       <h1>"{shift.airfield} · {date_text(shift.date)}"</h1>
-      <p>
-        "{span_text(shift.hours)} UTC"
+      <div class="subheading">
+        <span>"{span_text(shift.hours)} UTC"</span>
         <button class="ghost small" on.click={@is_editing = true}>
           <Icon name={icons.pencil}/>"Edit shift"
         </button>
         <button class="ghost small" on.click={await delete_open_shift()}>
           <Icon name={icons.trash_2}/>"Delete shift"
         </button>
-      </p>
-    </hgroup>
+        <ExportMenu shift={shift}/>
+      </div>
+    </div>
     <Scorecard summary={summarize(office.reviews)}/>
   </header>
   <div class="review">
-    <Timeline shift={shift}/>
-    <FindingsPanel shift={shift}/>
-  </div>
-
-  // Until there's something to review, entering it comes first.
-  <div class="entries" class.first={not shift.is_ready()}>
     <div class="column">
-      <ForecastPanel shift={shift}/>
+      <Timeline shift={shift}/>
       if shift.is_ready() {
         <MinutesPanel parts={office.reviews.map(it => Totals.of(it))}/>
       }
     </div>
+    <div class="column">
+      <label class="panel note" class.blank={shift.note.is_blank()}>
+        "Reviewer's note"
+        <textarea
+          placeholder="What should the next shift learn from this one?"
+          value={shift.note}
+          on.change={office.set_note(value)}
+        ></textarea>
+      </label>
+      <FindingsPanel shift={shift}/>
+    </div>
+  </div>
+
+  // Until there's something to review, entering it comes first.
+  <div class="entries" class.first={not shift.is_ready()}>
+    <ForecastPanel shift={shift}/>
     <ObservationsPanel shift={shift}/>
   </div>
   if @is_editing {

@@ -1,0 +1,64 @@
+import test_tabs { css, open_tab, role }
+import ../helpers { scorecard }
+
+with test_tabs
+
+test "the copied review has the findings, the adjustments and the note" {
+  tab = open_tab("/")
+  tab.click("Unpair cloud base 04:00–08:20")
+  tab.type("Reviewer's note", "Fog was slow.")
+  tab.click("Share review")
+  tab.click(role(:menuitem, "Copy as text"))
+  expect tab.copied() == """
+    Forecast review: XMPL, 7 Jan 2027, 03:00–15:00 UTC
+
+    Wind. Bad from 25 kt.
+    - Miss (observed 04:20–04:50). Bad weather went unforecast for 30 min.
+    - On time (forecast 11:00–14:00, observed 11:20–13:20). The forecast was right for the start, and was right for the end.
+    - Spell flagged (11:00–14:00). It was bad for 120 of the 180 observed minutes. That's 67%, and 50% is allowed.
+    Minutes: 510 right, good; 180 either allowed; 30 missed.
+
+    Visibility. Bad below 1,500 m.
+    - Early (forecast 04:00–08:00, observed 05:50–09:20). The forecast was 50 min early for the start, and was 1 h 20 min early for the end.
+    - False alarm (forecast 13:00–15:00). It was forecast to be bad at times, and was never seen to be.
+    - Excluded as faulty: 50 m at 10:50.
+    Minutes: 250 right, good; 70 right, bad; 240 either allowed; 130 early or late; 30 not scored.
+
+    Cloud base. Bad below 500 ft.
+    - Acceptable (forecast 04:00–08:00, pairing adjusted). It has no partner, but the forecast allowed all that was observed.
+    - Miss (observed 04:50–08:20, pairing adjusted). Bad weather went unforecast for 20 min.
+    - Miss (observed 13:20–14:20). Bad weather went unforecast for 1 h.
+    Minutes: 400 right, good; 120 right, bad; 120 either allowed; 80 missed.
+
+    Note: Fog was slow.
+
+    """
+}
+
+test "a note stays with its own shift" {
+  tab = open_tab("/")
+  tab.type("Reviewer's note", "Fog was slow.")
+  tab.type("Open shift", "XMPL, 5 Jan 2027, 18:00–06:00")
+  expect tab.value("Reviewer's note") == ""
+  tab.type("Open shift", "XMPL, 7 Jan 2027, 03:00–15:00")
+  expect tab.value("Reviewer's note") == "Fog was slow."
+}
+
+test "a backup carries the work to another browser, and a damaged one changes nothing" {
+  tab = open_tab("/")
+  tab.click("Wind dot at 04:20")
+  tab.click("All shifts")
+  tab.click("Download a backup")
+  backup = tab.downloads()[0].text()
+
+  other = open_tab("/", browser: "other")
+  other.click("All shifts")
+  other.add_file("bad.json", "application/json", backup.replace(`"at":200`, `"at":100`).bytes)
+  other.type(css("input[type=file]"), "bad.json")
+  expect other.is_visible("That file isn't a Hindsight backup, or it's damaged.")
+  expect scorecard(other) == "5 2 2 1 1"
+  other.add_file("good.json", "application/json", backup.bytes)
+  other.type(css("input[type=file]"), "good.json")
+  other.click("Replace")
+  expect scorecard(other) == "5 2 1 1 1"
+}
