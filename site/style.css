@@ -30,7 +30,8 @@
   background: repeating-linear-gradient(135deg, var(--tone) 0 1px, transparent 1px 4px);
 }
 
-body { background: var(--desk); font-variant-numeric: tabular-nums }
+html, body { background: var(--desk) }
+body { font-variant-numeric: tabular-nums }
 
 /* The frame */
 
@@ -104,9 +105,11 @@ button.chip:hover { background: var(--muted) }
 
 /* Tables and forms */
 
-.panel:has(table) { --background: var(--card); overflow: clip }
+.panel:has(table) { overflow: clip }
+.panel tr { --row-background: var(--card) }
+.panel th { background: var(--card) }
 .panel :is(th, td):first-child { padding-left: 1rem }
-.panel td { padding-block: 0.3rem }
+.entries td { padding-block: 0.15rem }
 .below { display: block; color: var(--muted-foreground); font-size: 0.8rem }
 .below.danger { color: var(--danger-text) }
 .row-buttons { display: flex }
@@ -114,6 +117,7 @@ button.chip:hover { background: var(--muted) }
 .form-dialog { --code-min-height: 9rem; --code-max-height: 18rem; width: min(34rem, 100vw - 2rem) }
 .form-dialog:has(textarea) { width: min(46rem, 100vw - 2rem); max-width: none }
 .form-dialog form { grid-template-columns: minmax(0, 1fr) }
+.form-dialog .alert { display: block; overflow-wrap: anywhere }
 .form-dialog h2 { margin: 0 }
 .fields { display: grid; grid-auto-columns: minmax(0, 1fr); grid-auto-flow: column; align-items: end; gap: 0.75rem }
 .fields input { width: 100%; min-width: 0 }
@@ -121,11 +125,28 @@ button.chip:hover { background: var(--muted) }
 
 @media (max-width: 68rem) {
   .review, .entries { grid-template-columns: minmax(0, 1fr) }
+  .review .column { display: contents }
+  .review .minutes { order: 1 }
+}
+
+@media (max-width: 44rem) {
+  .top-bar, main { padding-inline: 0.6rem }
+  .top-bar select { flex: 1 1 12rem; order: 1; min-width: 0 }
+  .top-bar .primary { order: 1 }
+  .top-bar [role="tablist"] { margin: 0 }
+  .logo { margin-right: 0.25rem }
+  .heading > * { flex: 1 1 100% }
+  .subheading > span { flex-basis: 100% }
+  .entries table { width: 100% !important; min-width: 0 !important; font-size: 0.8rem }
+  .entries :is(th, td) { width: auto !important; min-width: 0 !important; padding-inline: 0.2rem; white-space: normal }
+  .entries :is(th, td):first-child { width: 5.8rem !important; padding-left: 0.6rem }
+  .entries .reading { margin-right: -0.2rem; padding-inline: 0.2rem }
+  .entries h2 { flex-basis: 100% }
 }
 
 @media print {
-  body { background: none }
-  .top-bar, .subheading button, .panel > header button, .row-buttons, .finding .link, .lane.scrubber, .footnote, .note.blank { display: none !important }
+  html, body { background: none }
+  .top-bar, .subheading button, .panel > header button, .row-buttons, .finding .link, .lane.scrubber, .readout, .cursor, .footnote, .note.blank { display: none !important }
   .review, .entries { grid-template-columns: minmax(0, 1fr) }
   .lane, .finding, .minutes { break-inside: avoid }
 }

@@ -28,3 +28,16 @@ test "the first visit reviews a sample shift" {
   expect tab.texts(css(".finding.tone-early .chip"))
     == ["Forecast 04:00–08:00", "Observed 05:50–09:20"]
 }
+
+test "both screens fit a phone" {
+  tab = open_tab("/")
+  tab.resize(390, 800)
+  expect not tab.overflows_horizontally(css("html"))
+  tab.click("All shifts")
+  expect not tab.overflows_horizontally(css("html"))
+}
+
+test "random clicks and typing never break the page" {
+  set_time_limit(120s)
+  open_tab("/").run_random_steps(40)
+}

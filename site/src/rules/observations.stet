@@ -1,6 +1,6 @@
 // The timed observations, and which reading stands for any one minute.
 import json { Json }
-import ./clock { Time }
+import ./clock { Span, Time }
 import ./weather { Amount, Element, PerElement, per_element }
 
 // A faulty reading is excluded and not deleted, so that it stays on the record.
@@ -67,6 +67,16 @@ pub fn Logbook.set_excluded(edit self, at: Int, element: Element, is_excluded: B
   reading = observation.readings.of(element) else return
   observation.readings.of(element) = Reading { ..reading, is_excluded }
   @put(observation)
+}
+
+// The strongest wind, or the lowest visibility or cloud, that stood for any minute of a span.
+pub fn Logbook.worst(self, element: Element, span: Span, hold: Int) -> Amount? {
+  var amounts = List<Amount>()
+  for at in span.from..span.to {
+    if @amount_at(element, at, hold) is some(amount) { amounts.push(amount) }
+  }
+
+  if element == :wind { amounts.max() } else { amounts.min() }
 }
 
 // The amount that stands for a minute, or none if it has no valid observation. A reading stands

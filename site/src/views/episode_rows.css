@@ -30,6 +30,7 @@ polygon { fill: var(--tone); opacity: 0.45 }
   line-height: 1;
   text-overflow: ellipsis;
   white-space: nowrap;
+  transition: none;
 }
 
 .observed .bar, .bar:hover { background: color-mix(in srgb, var(--tone) 30%, var(--card)) }

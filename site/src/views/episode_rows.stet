@@ -1,19 +1,26 @@
 // A lane's predicted episodes above its observed ones, with a ribbon between each pair.
+import ../office
 import ../plot { across, width }
 import ../rules/clock { Span }
 import ../rules/episodes { Side }
 import ../rules/findings { Verdict }
 import ../rules/pairing { Link }
 import ../rules/review { Review }
-import ../wording { span_text }
+import ../rules/shift { Shift }
+import ../rules/weather { Element }
+import ../wording { amount_text, span_text }
 import ./episode_menu { EpisodeMenu }
 
-pub view EpisodeRows(hours: Span, review: Review) {
+pub view EpisodeRows(shift: Shift, review: Review) {
   <div class="captions" aria-hidden="true">
     for side in Side.all { <span>{side.label}</span> }
   </div>
   <div class="rows">
-    <svg viewBox="{hours.from} 0 {hours.length()} 10" preserveAspectRatio="none" aria-hidden="true">
+    <svg
+      viewBox="{shift.hours.from} 0 {shift.hours.length()} 10"
+      preserveAspectRatio="none"
+      aria-hidden="true"
+    >
       for link in review.links key link {
         <polygon
           class="tone-{review.verdict_on(:predicted, link.predicted).name}"
@@ -24,7 +31,7 @@ pub view EpisodeRows(hours: Span, review: Review) {
     for side in Side.all {
       for span in review.episodes.spans(side) key span.from {
         <Bar
-          hours={hours}
+          shift={shift}
           review={review}
           side={side}
           span={span}
@@ -39,11 +46,19 @@ fn ribbon(link: Link) -> Text {
   "{link.predicted.from},0 {link.predicted.to},0 {link.observed.to},10 {link.observed.from},10"
 }
 
-view Bar(hours: Span, review: Review, side: Side, span: Span, verdict: Verdict) {
+view Bar(shift: Shift, review: Review, side: Side, span: Span, verdict: Verdict) {
+  // It's the forecast that's early or late, so the weather that it's paired with says how bad it
+  // got.
+  live caption = if side == :observed and verdict != :miss {
+    worst_text(shift, review.element, span)
+  } else {
+    copy verdict.label
+  }
+
   <div
     class="place {side.name} tone-{verdict.name}"
-    style.left="{across(hours, span.from)}%"
-    style.width="{width(hours, span)}%"
+    style.left="{across(shift.hours, span.from)}%"
+    style.width="{width(shift.hours, span)}%"
   >
     <EpisodeMenu
       review={review}
@@ -51,9 +66,14 @@ view Bar(hours: Span, review: Review, side: Side, span: Span, verdict: Verdict) 
       span={span}
       class="bar"
       aria-label="{review.element.label} {side.label.lower_ascii()} {span_text(span)}"
-      data-tip="{verdict.label}, {span_text(span)}. Click to change its pairing."
+      data-tip="{@caption}, {span_text(span)}. Click to change its pairing."
     >
-      {verdict.label}
+      {@caption}
     </EpisodeMenu>
   </div>
+}
+
+fn worst_text(shift: Shift, element: Element, span: Span) -> Text {
+  worst = shift.logbook.worst(element, span, office.standards.hold) else return ""
+  "{if element == :wind { "Up to" } else { "Down to" }} {amount_text(element, worst)}"
 }

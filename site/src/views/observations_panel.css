@@ -8,6 +8,7 @@
   background: none;
   box-shadow: none;
   font: inherit;
+  white-space: nowrap;
 }
 
 .reading:hover { background: var(--wash) }
@@ -21,5 +22,5 @@
 }
 
 @media screen {
-  .scrolls { max-height: 34rem }
+  .scrolls { max-height: 26rem }
 }

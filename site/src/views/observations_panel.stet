@@ -47,14 +47,14 @@ pub view ObservationsPanel(shift: Shift) {
   </section>
 }
 
-pub data Row { at: Time }
+pub data Row { at: Time, time: Text }
 pub Row is fields.Fields
 
 view ObservationsTable(shift: Shift, on.edit: Observation) {
-  live columns = [data_table.column("at", "Time")].list()
+  live columns = [data_table.column("time", "Time", sortable: false)].list()
     + Element.all.map(it => data_table.column(it.name, it.label, numeric: true, has_data: false))
     + [data_table.actions_column("Actions", width: 84)]
-  live rows = shift.logbook.entries.map(it => Row { at: it.at })
+  live rows = shift.logbook.entries.map(it => Row { at: it.at, time: moment_text(it.at, shift) })
   live table = data_table.table(@rows, row => "{row.at}", @columns, is_paged: false)
 
   <data_table.Table table={@table} label="Observed weather" cards={false} class="scrolls">
@@ -64,8 +64,8 @@ view ObservationsTable(shift: Shift, on.edit: Observation) {
         if observation.readings.of(element) is some(reading) {
           <ReadingButton at={row.at} element={element} reading={reading}/>
         }
-      } else if field == "at" {
-        <strong>{moment_text(row.at, shift)}</strong>
+      } else if field == "time" {
+        <strong>{row.time}</strong>
       } else {
         <RowButtons
           name="observation at {clock_text(row.at)}"

@@ -1,9 +1,9 @@
-.scorecard { display: flex; flex-wrap: wrap; gap: 0.5rem; margin: 0 }
+.scorecard { display: grid; grid-auto-columns: minmax(0, 1fr); grid-auto-flow: column; gap: 0.4rem; margin: 0 }
 
 .scorecard > div {
   display: flex;
-  flex: 1 0 auto;
   flex-direction: column-reverse;
+  justify-content: flex-end;
   gap: 0.125rem;
   padding: 0.5rem 0.7rem;
   border-radius: var(--radius);
@@ -11,6 +11,6 @@
   color: var(--tone-text);
 }
 
-.scorecard > .zero { background: var(--muted); color: var(--muted-foreground) }
-dt { margin: 0; color: inherit; font-size: 0.8rem; font-weight: 500 }
+.scorecard > .zero { background: var(--card); color: var(--muted-foreground) }
+dt { margin: 0; color: inherit; font-size: 0.8rem; font-weight: 500; line-height: 1.25 }
 dd { margin: 0; font-size: 1.75rem; font-weight: 700; line-height: 1.1 }

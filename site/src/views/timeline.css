@@ -7,7 +7,7 @@
   border-top: 1px solid var(--border);
 }
 
-.lane > header { display: flex; flex-wrap: wrap; grid-column: 1 / -1; align-items: baseline; gap: 0 0.6rem; margin-bottom: 0.65rem; font-size: 0.85rem }
+.lane > header { position: relative; display: flex; flex-wrap: wrap; grid-column: 1 / -1; align-items: baseline; gap: 0 0.6rem; margin-bottom: 0.65rem; font-size: 0.85rem }
 h3 { margin: 0; font-size: 1rem }
 .score { margin-left: auto; color: var(--muted-foreground) }
 .score strong { color: var(--foreground); font-size: 1rem }
@@ -37,8 +37,12 @@ h3 { margin: 0; font-size: 1rem }
 .key.temporary { border: 1px dashed var(--forecast); background: var(--hatching) }
 .key.observed { width: 7px; height: 7px; border-radius: 50%; background: var(--observed) }
 
+/* Where there's no room beside the heading, the readout covers it, so that the plots never move. */
+@container (max-width: 54rem) {
+  .readout { position: absolute; inset: -0.3rem -0.5rem -0.3rem 5.5rem; flex-wrap: wrap; align-content: center; gap: 0 0.5rem; margin: 0; background: var(--card); font-size: 0.75rem; line-height: 1.2 }
+}
+
 @container (max-width: 40rem) {
   .lane { --gutter: 3.7rem; padding-inline: 0.6rem 1.2rem }
-  .readout { flex: 1 0 100%; flex-wrap: wrap; order: 1; gap: 0 0.6rem; margin: 0; white-space: normal }
   .axis span:not(:nth-child(3n + 1)) { display: none }
 }

@@ -49,11 +49,9 @@ view Lane(shift: Shift, element: Element, edit cursor: Int?) {
     <header>
       <h3>{element.label}</h3>
       <span class="muted">{threshold_text(office.standards.threshold(element))}</span>
-      <span class="readout">
-        if @cursor is some(at) and shift.hours.has(at) {
-          <Readout shift={shift} element={element} at={at}/>
-        }
-      </span>
+      if @cursor is some(at) and shift.hours.has(at) {
+        <span class="readout"><Readout shift={shift} element={element} at={at}/></span>
+      }
       if @review is some(review) and percent_right(review.classes) is some(percent) {
         <span class="score" data-tip="The share of the scored minutes">
           <strong>"{percent}%"</strong> " right"
@@ -63,7 +61,7 @@ view Lane(shift: Shift, element: Element, edit cursor: Int?) {
     <div class="plots" on.pointermove={@cursor = minute_at(shift.hours, event.x / event.width)}>
       <Chart shift={shift} element={element}/>
       if @review is some(review) {
-        <EpisodeRows hours={shift.hours} review={review}/>
+        <EpisodeRows shift={shift} review={review}/>
         <span class="caption">"Minutes"</span>
         <Strip hours={shift.hours} review={review}/>
       }

@@ -58,3 +58,11 @@ test "changes are drawn as bands, and an excluded reading breaks the line" {
   expect observed.contains("H470M500 0.0")
   expect tab.count(css(".lane-visibility .dot.excluded")) == 1
 }
+
+test "each episode is a bar over its own minutes, with its verdict or its worst reading" {
+  tab = open_tab("/")
+  expect tab.texts(css(".lane-wind .bar")) == ["On time", "Miss", "Up to 37 kt"]
+  expect tab.texts(css(".lane-visibility .bar")) == ["Early", "False alarm", "Down to 200 m"]
+  bars = boxes(tab, "visibility", ".bar").map(box => box.words().list().map(it => copy it))
+  expect bars.map(it => "{it[0]} {it[2]}") == ["8 33", "83 17", "24 29"]
+}

@@ -6,7 +6,9 @@ import ../wording { shift_text }
 
 pub view TopBar(on.new_shift, on.edit_standards) {
   <header class="top-bar dark">
-    <span class="logo"><Icon name={icons.cloud_fog}/>"Hindsight"</span>
+    <span class="logo">
+      <Icon name={icons.cloud_fog}/><span class="wide-only">"Hindsight"</span>
+    </span>
     <tabs.Tabs
       id="screens"
       aria-label="Screens"
@@ -25,8 +27,8 @@ pub view TopBar(on.new_shift, on.edit_standards) {
     }
     <button class="primary" on.click={on.new_shift()}><Icon name={icons.plus}/>"New shift"</button>
     <div class="tools">
-      <button class="ghost" on.click={on.edit_standards()}>
-        <Icon name={icons.sliders_horizontal}/>"Thresholds"
+      <button class="ghost" aria-label="Thresholds" on.click={on.edit_standards()}>
+        <Icon name={icons.sliders_horizontal}/><span class="wide-only">"Thresholds"</span>
       </button>
       <button
         class="ghost icon"
