@@ -38,6 +38,11 @@ view Page() {
     <TopBar on.new_shift={@open_form = :new_shift} on.edit_standards={@open_form = :standards}/>
     <main>
       <tabs.Panel id="screens" class="screen">
+        if office.is_unreadable {
+          <p class="alert danger" role="alert">
+            "The shifts saved in this browser can't be read, so these are the samples. If you have a backup, restore it from All shifts."
+          </p>
+        }
         if office.open_shift is some(shift) {
           match office.screen {
             :review => <ShiftScreen key={office.open_id} shift={shift}/>

@@ -36,6 +36,7 @@ pub live open_id: Text? = if @saved.shifts.has(@chosen.value) {
 
 pub live open_shift = if @open_id is some(id) { @saved.shifts.get(id) } else { none }
 pub live reviews = if @open_shift is some(found) { review_all(found, @standards) } else { [] }
+pub live is_unreadable = @store.is_unreadable
 pub live can_undo = @history.can_undo()
 pub live can_redo = @history.can_redo()
 

@@ -37,3 +37,11 @@ test "two tabs keep each other's changes, and neither can undo the other's" {
   expect strip(first, "cloud").has("13:20–13:50 Not scored")
   expect first.is_disabled("Undo") and not second.is_disabled("Undo")
 }
+
+test "the page says so if what was saved can't be read" {
+  tab = open_tab("/")
+  expect tab.count(css("main .alert")) == 0
+  tab.store(:local, "archive", "\{")
+  tab.reload()
+  expect tab.has_text(css("main .alert"), "can't be read")
+}

@@ -90,7 +90,9 @@ fn add_change(edit taf: Taf, section: [Text], date: time.Date) {
     }
   }
 
-  if Element.all.any(element => change.gives(element)) { taf.forecast.changes.push(change) }
+  // A change of nothing that's scored is dropped, and so is one that's written twice.
+  is_scored = Element.all.any(element => change.gives(element))
+  if is_scored and not taf.forecast.changes.has(change) { taf.forecast.changes.push(change) }
   taf.unread.append(conditions.unread)
 }
 

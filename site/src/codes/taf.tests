@@ -55,6 +55,11 @@ test "a TAF that can't be used is refused with the reason" {
     == "BECMG 0709/0711 overlaps another lasting change to the same element."
 }
 
+test "a spell that's written twice is only reviewed once" {
+  taf = read_taf("0706/0718 24010KT CAVOK TEMPO 0706/0709 0800 TEMPO 0706/0709 0800", date)
+  expect taf.forecast.changes.size == 1
+}
+
 type Pick = Int where 0 <= it < 10
 
 test "no order of groups makes the reader panic" (picks: List<Pick>) {

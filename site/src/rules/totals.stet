@@ -11,8 +11,11 @@ pub data Totals {
 }
 
 pub fn Totals.of(review: Review) -> Totals {
-  // A start that wasn't observed has no known error, and would pull the average toward zero.
-  starts = review.findings.filter_map(it => it.timing?.start).filter(it => it.unobserved == 0)
+  // Weather that was already bad as the shift began, or whose start wasn't observed, has no known
+  // error, and would pull the average toward zero.
+  begun =
+    review.findings.filter(it => it.group.observed.all(span => span.from > review.minutes[0].at))
+  starts = begun.filter_map(it => it.timing?.start).filter(it => it.unobserved == 0)
   Totals {
     element: review.element,
     minutes: Class.all.map(class => tally(review.classes, class)),

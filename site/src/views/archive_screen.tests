@@ -28,6 +28,9 @@ test "all the shifts are listed and added up" {
   ]
   expect scorecard(tab) == "5 2 2 1 1"
   expect tab.texts(css(".of-wind .hint")) == ["2 starts timed: 35 min late on average."]
+
+  // The stratus of 4 January was there before its shift began, so its start isn't timed.
+  expect tab.texts(css(".of-cloud .hint")) == ["2 starts timed: on time on average."]
   expect tab.texts(css(".total dd")) == ["2,160", "2,160", "2,160"]
   tab.click("Open XMPL, 5 Jan 2027, 18:00–06:00")
   expect heading(tab) == "XMPL · 5 Jan 2027"

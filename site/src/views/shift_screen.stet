@@ -60,7 +60,7 @@ pub view ShiftScreen(shift: Shift) {
     <ObservationsPanel shift={shift}/>
   </div>
   if @is_editing {
-    <ShiftDialog original={shift} on.close={@is_editing = false}/>
+    <ShiftDialog original={copy shift} on.close={@is_editing = false}/>
   }
 }
 

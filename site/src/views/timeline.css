@@ -39,7 +39,8 @@ h3 { margin: 0; font-size: 1rem }
 
 /* Where there's no room beside the heading, the readout covers it, so that the plots never move. */
 @container (max-width: 54rem) {
-  .readout { position: absolute; inset: -0.3rem -0.5rem -0.3rem 5.5rem; flex-wrap: wrap; align-content: center; gap: 0 0.5rem; margin: 0; background: var(--card); font-size: 0.75rem; line-height: 1.2 }
+  .muted:has(+ .readout) { visibility: hidden }
+  .readout { position: absolute; inset: -0.3rem -0.5rem -0.3rem 5.9rem; flex-wrap: wrap; align-content: center; gap: 0 0.5rem; margin: 0; background: var(--card); font-size: 0.75rem; line-height: 1.2 }
 }
 
 @container (max-width: 40rem) {
