@@ -68,6 +68,14 @@ pub fn Forecast.outlook(self, threshold: Threshold, at: Int) -> Outlook {
         or @changes.any(it => it.brings(state, threshold, at)))
   }
 
+  // A spell is charged with a minute just if nothing else in the forecast allows its weather.
+  claim every state: State {
+    (result == :at_times(state))
+      == (state != threshold.state_of(@prevailing(threshold.element, at))
+        and @changes.any(it => it.kind == :temporary and it.brings(state, threshold, at))
+        and not @changes.any(it => it.kind == :gradual and it.brings(state, threshold, at)))
+  }
+
   prevailing = threshold.state_of(@prevailing(threshold.element, at))
   other: State = if prevailing == :good { :bad } else { :good }
   if @changes.any(it => it.kind == :gradual and it.brings(other, threshold, at)) {

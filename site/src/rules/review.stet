@@ -37,6 +37,10 @@ pub fn review(shift: Shift, forecast: Forecast, element: Element, standards: Sta
     }
   }
 
+  // Spells are checked against these same minutes, by the office's own share.
+  claim result.minutes == compare(shift.hours, forecast, shift.logbook, threshold, standards.hold)
+  claim result.spells == check_spells(forecast, threshold, result.minutes, standards.spell_share)
+
   minutes =
     compare(shift.hours, forecast, shift.logbook, standards.threshold(element), standards.hold)
   episodes = Group {

@@ -47,6 +47,12 @@ pub fn check_spells(
     }
   }
 
+  // Nothing is listed but a temporary change, as it was checked.
+  claim every spell in result {
+    spell == check(spell.span, spell.brings, minutes, share)
+      and forecast.changes.any(it => it.kind == :temporary and it.span == spell.span)
+  }
+
   forecast.changes.filter_map(change => {
     if change.kind != :temporary { return none }
     brings = threshold.state_of(try change.amounts.of(threshold.element))
