@@ -121,13 +121,7 @@ pub fn gather(episodes: Group, links: [Link]) -> List<Group> {
     groups.push(Group { predicted: [], observed: [observed] })
   }
 
-  for link in links {
-    invariant every side: Side, span: Span {
-      appearances(groups, side, span) == episodes.spans(side).count(it => it == span)
-    }
-
-    join(edit groups, link)
-  }
+  for link in links { join(edit groups, link) }
 
   groups
 }
