@@ -72,6 +72,7 @@ These hold for every input on which the review returns. The claims are in site/s
 ## What's only tested
 
 - Which side of a threshold an amount is on, and which of two changes wins if they end together.
+- That the review passes the right thresholds and decisions to the rules for episodes and pairing.
 - That the nearest episodes pair first, that paired episodes share a finding, which times a forecast
   allowed for a start or an end, and whether a wrong minute is put down to timing.
 - Reading TAFs, METARs and the forms, the scorecard and the totals, saving, undo, and all that the

@@ -67,6 +67,9 @@ pub fn judge_predicted(span: Span, minutes: [Minute]) -> Verdict {
 
 pub fn judge(group: Group, minutes: [Minute], tolerance: Size) -> Finding {
   claim result.group == group
+  claim if result.verdict == :false_alarm {
+    extent(group.predicted) is some(span) and judge_predicted(span, minutes) == :false_alarm
+  }
 
   match (extent(group.predicted), extent(group.observed)) {
     (some(predicted), some(observed)) => {

@@ -13,6 +13,10 @@ test "a shift's minutes are counted by class, and add up to its length" {
     "Not scored 30",
     "All minutes 720",
   ]
+  whole = tab.bounding_box(css(".of-visibility .shares")).width
+  bars = tab.bounding_boxes(css(".of-visibility .shares span"))
+  expect bars.map(bar => (bar.width / whole * 720.0).to_fixed(0))
+    == ["250", "70", "240", "130", "30"]
   expect tab.texts(css(".of-visibility .hint")) == ["1 start timed: 50 min early."]
 }
 

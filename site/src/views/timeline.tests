@@ -66,3 +66,25 @@ test "each episode is a bar over its own minutes, with its verdict or its worst 
   bars = boxes(tab, "visibility", ".bar").map(box => box.words().list().map(it => copy it))
   expect bars.map(it => "{it[0]} {it[2]}") == ["8 33", "83 17", "24 29"]
 }
+
+// Where the middle of each element is, as a percentage of the way across the wind's chart.
+fn middles(tab: BrowserTab, target: Str) -> List<Text> {
+  chart = tab.bounding_box(css(".lane-wind .chart svg"))
+  tab.bounding_boxes(target)
+    .map(box => ((box.x + box.width / 2.0 - chart.x) * 100.0 / chart.width).to_fixed(0))
+}
+
+test "the dots, the strip and the hours all line up with the chart" {
+  tab = open_tab("/")
+
+  // The shift is 03:00 to 15:00, so 04:20 is 11% of the way across, and 04:35 is 13%.
+  expect middles(tab, "Wind dot at 04:20") == ["11"]
+  expect middles(tab, css(".lane-wind .stretch")) == ["6", "13", "41", "79", "96"]
+  expect middles(tab, css(".lane-wind .axis span", text: "06:00")) == ["25"]
+}
+
+test "excluding a wild gust brings the wind's scale back down" {
+  tab = open_tab("/")
+  tab.click("Wind dot at 04:20")
+  expect tab.texts(css(".lane-wind .scale span")) == ["40", "25"]
+}
