@@ -1,12 +1,15 @@
 // Tries the review on generated shifts, against a plain model and against harms that it mustn't do.
 import time
 import ./classes { Class }
+import ./episodes { Side }
+import ./findings { Verdict }
 import ./forecast { Kind }
 import ./helpers { change, forecast_of, logbook_of, span }
 import ./pairing { Decision, Link }
 import ./review { Review, review }
 import ./shift { Shift }
 import ./standards { Standards }
+import ./summary { summarize }
 import ./weather { Amount }
 
 // A short shift makes the changes and the readings meet often.
@@ -27,6 +30,7 @@ data Scene {
   hold: Short,
   lull: Short,
   reach: Short,
+  tolerance: Short,
 }
 
 fn visibility(is_foggy: Bool) -> Amount {
@@ -55,7 +59,7 @@ fn Scene.reviewed(self) -> Review {
 
   date = time.Date { year: 2027, month: 1, day: 7 }
   shift = Shift { airfield: "XMPL", date, hours: span(0, length), logbook, decisions }
-  office = Standards { hold: @hold, lull: @lull, reach: @reach, tolerance: 1 }
+  office = Standards { hold: @hold, lull: @lull, reach: @reach, tolerance: @tolerance }
   review(shift, forecast_of(visibility(@opens_foggy), changes), :visibility, office)
 }
 
@@ -135,5 +139,79 @@ test "two episodes share a finding if they're paired, and never without a pairin
   for finding in found.findings.filter(it => it.group.predicted.size + it.group.observed.size > 1) {
     expect finding.group.predicted.all(episode => found.links.any(it => it.predicted == episode))
     expect finding.group.observed.all(episode => found.links.any(it => it.observed == episode))
+  }
+}
+
+// A scene with a forecast for every three minutes and a sighting for every two. Few generated
+// scenes have a long pair by themselves, and most of these do.
+data Busy { scene: Scene, periods: [Period; 10], skies: [Sky; 15] }
+type Period = clear | foggy | patchy
+type Sky = clear | foggy | faulty
+
+fn Busy.filled(self) -> Scene {
+  var steps = List<Step>(), sightings = List<Sighting>()
+  for i, period in @periods {
+    steps.push(Step { kind: :sudden, at: 3 * i, lasts: 0, is_foggy: period == :foggy })
+    if period == :patchy {
+      steps.push(Step { kind: :temporary, at: 3 * i, lasts: 2, is_foggy: true })
+    }
+  }
+
+  for i, sky in @skies {
+    sightings.push(Sighting { at: 2 * i, is_foggy: sky == :foggy, is_excluded: sky == :faulty })
+  }
+
+  Scene { ..@scene, steps, sightings, hold: 2, tolerance: @scene.tolerance / 2 }
+}
+
+// The model's misses or false alarms: one for each lone episode with that verdict, and one for each
+// long stretch of that class in a pair's episodes.
+fn Scene.modeled_count(self, found: Review, side: Side, class: Class, verdict: Verdict) -> Int {
+  var count = 0
+  for finding in found.findings {
+    if finding.timing is none {
+      if finding.verdict == verdict { count += 1 }
+      continue
+    }
+
+    var wrong = 0, quiet = 0
+    for now in 0..length {
+      if found.classes[now] == class and finding.group.spans(side).any(it => it.has(now)) {
+        (wrong, quiet) = (wrong + 1, 0)
+        if wrong == @tolerance + 1 { count += 1 }
+      } else {
+        quiet += 1
+        if quiet > @lull { wrong = 0 }
+      }
+    }
+  }
+
+  count
+}
+
+test "the misses and false alarms that are counted agree with the model" (busy: Busy) {
+  for scene in [busy.scene, busy.filled()] {
+    found = scene.reviewed()
+    summary = summarize([found])
+    expect summary.misses == scene.modeled_count(found, :observed, :missed, :miss)
+    expect summary.false_alarms
+      == scene.modeled_count(found, :predicted, :false_alarm, :false_alarm)
+  }
+}
+
+fn has_run(classes: [Class], size: Int, is_member: fn(Class) -> Bool) -> Bool {
+  for from in 0..=classes.size - size {
+    if classes[from..from + size].all(is_member) { return true }
+  }
+
+  false
+}
+
+test "a long run of missed or false alarm minutes is counted, paired or not" (busy: Busy) {
+  for scene in [busy.scene, busy.filled()] {
+    found = scene.reviewed()
+    (summary, long) = (summarize([found]), scene.tolerance + 1)
+    if has_run(found.classes, long, it => it == :missed) { expect summary.misses > 0 }
+    if has_run(found.classes, long, it => it == :false_alarm) { expect summary.false_alarms > 0 }
   }
 }
