@@ -44,6 +44,12 @@ defaults that the office can change. A change applies to every shift, past ones 
   time that the forecast allowed. A pair is on time if both errors are small (30 min), though each
   minute that it was off is still classed as early or late. If not, the start decides between early
   and late, and then the end.
+- **A long error within a pair is a finding of its own.** The missed minutes in a pair's episodes are
+  grouped into stretches, with the same break as an episode (30 min). A stretch with more of them
+  than a forecast may be off and still be on time (30 min) is a miss, and false alarm minutes make a
+  false alarm in the same way. It runs from its first such minute to the end of its last, and its
+  duration counts only those minutes. It counts like any other miss or false alarm, but can't be
+  paired or unpaired. The pair keeps its own verdict and its errors.
 - **A shift has one forecast,** and lasts up to 24 hours. Review an amended TAF as a shift of its
   own. PROB groups and a METAR's trend aren't scored. Two lasting changes to one element may not
   overlap.

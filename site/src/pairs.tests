@@ -1,6 +1,6 @@
 // Whole shifts, entered as a forecaster would, in which a forecast has a partner and is still
 // wrong.
-import test_tabs { BrowserTab, css, open_tab }
+import test_tabs { BrowserTab, css, open_tab, role }
 import ./helpers { findings, scorecard, start_shift, table_rows }
 
 with test_tabs
@@ -16,15 +16,23 @@ fn review_fog(taf: Str, fogs: [(Int, Int)]) -> BrowserTab {
   tab = open_tab("/")
   start_shift(tab, "EGXX", "2027-01-08", "06:00", "18:00")
   tab.click("Paste TAF")
-  tab.type("TAF", "TAF EGXX 0806/0906 24008KT {taf}")
+  tab.paste("TAF", "TAF EGXX 0806/0906 24008KT {taf}")
   tab.click("Use this forecast")
   tab.click("Paste METARs")
-  tab.type("METARs", reports.join("\n"))
+  tab.paste("METARs", reports.join("\n"))
   tab.click("Add them")
   tab
 }
 
 fn minutes(tab: BrowserTab) -> List<Text> { tab.texts(css(".of-visibility dl > div:not(.total)")) }
+
+// The report's lines on misses and false alarms within a pair.
+fn reported(tab: BrowserTab) -> List<Text> {
+  tab.click("Share review")
+  tab.click(role(:menuitem, "Copy as text"))
+  report = tab.copied() else panic("the review was copied")
+  report.lines().filter(line => line.contains("within a pair")).map(line => copy line)
+}
 
 const clears_and_returns = "0300 FG BKN020 BECMG 0808/0809 9999 BECMG 0816/0817 0300 FG"
 
@@ -33,6 +41,36 @@ test "fog that never cleared is a miss, though its pair is on time" {
   expect minutes(tab) == ["Right, bad 180", "Either allowed 120", "Missed 420"]
   expect scorecard(tab) == "1 0 1 0 0"
   expect findings(tab) == ["On time Visibility", "Miss Visibility"]
+  expect tab.texts(css(".finding p")) == [
+    "The forecast was right for the start, and was right for the end. It was wrong for 7 h in between.",
+    "Bad weather went unforecast for 7 h.",
+  ]
+  expect tab.texts(css(".finding.tone-miss .chip")) == ["Within a pair, 09:00–16:00"]
+  expect tab.count(css(".finding.tone-miss button")) == 0
+  expect reported(tab)
+    == ["- Miss (within a pair, 09:00–16:00). Bad weather went unforecast for 7 h."]
   tab.click("All shifts")
+  expect scorecard(tab) == "6 2 3 1 1"
   expect table_rows(tab, "archive")[0] == "8 Jan 2027 06:00–18:00 EGXX 1 0 1 0 0 80%"
+}
+
+test "an excluded reading shortens a miss within a pair, and doesn't split it" {
+  tab = review_fog(clears_and_returns, [(600, 1800)])
+  tab.click("Visibility dot at 12:00")
+  expect scorecard(tab) == "1 0 1 0 0"
+  expect reported(tab)
+    == ["- Miss (within a pair, 09:00–16:00). Bad weather went unforecast for 6 h 30 min."]
+  expect minutes(tab) == ["Right, bad 180", "Either allowed 120", "Missed 390", "Not scored 30"]
+}
+
+test "a break in forecast fog is only a false alarm if it's longer than the tolerance" {
+  tab = review_fog("0300 FG BKN020", [(600, 1200), (1230, 1800)])
+  expect scorecard(tab) == "1 0 0 0 0" and minutes(tab) == ["Right, bad 690", "False alarm 30"]
+  tab.click("Paste METARs")
+  tab.paste("METARs", "EGXX 081230Z 24008KT 9999 BKN020")
+  tab.click("Add them")
+  expect scorecard(tab) == "1 0 0 1 0"
+  expect reported(tab) == [
+    "- False alarm (within a pair, 12:00–13:00). It was forecast to be bad, and was good for 1 h.",
+  ]
 }

@@ -2,11 +2,13 @@
 import ./rules/classes { Class, tally }
 import ./rules/episodes { Side }
 import ./rules/findings { Finding }
+import ./rules/lapses { Lapse }
 import ./rules/review { Review }
 import ./rules/shift { Shift }
 import ./rules/standards { Standards }
 import ./wording {
-  amount_text, clock_text, finding_text, shift_text, span_text, spell_text, threshold_text,
+  amount_text, clock_text, finding_text, lapse_text, shift_text, span_text, spell_text,
+  threshold_text,
 }
 
 pub fn report_text(shift: Shift, reviews: [Review], given: Standards) -> Text {
@@ -20,7 +22,13 @@ pub fn report_text(shift: Shift, reviews: [Review], given: Standards) -> Text {
 fn element_text(shift: Shift, review: Review, given: Standards) -> Text {
   element = review.element
   var lines: List<Text> = ["{element.label}. {threshold_text(given.threshold(element))}."]
-  for finding in review.in_order() { lines.push(finding_line(finding, review)) }
+  for item in review.in_order() {
+    lines.push(match item {
+      :finding(finding) => finding_line(finding, review)
+      :lapse(lapse) => lapse_line(lapse)
+    })
+  }
+
   for spell in review.spells.filter(it => it.is_flagged) {
     lines.push("- Spell flagged ({span_text(spell.span)}). {spell_text(spell, given.spell_share)}")
   }
@@ -45,4 +53,8 @@ fn finding_line(finding: Finding, review: Review) -> Text {
   )
   if review.is_adjusted(finding) { facts.push("pairing adjusted") }
   "- {finding.verdict.label} ({facts.join(", ")}). {finding_text(finding, review)}"
+}
+
+fn lapse_line(lapse: Lapse) -> Text {
+  "- {lapse.verdict().label} (within a pair, {span_text(lapse.span)}). {lapse_text(lapse)}"
 }

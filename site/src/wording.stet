@@ -3,6 +3,7 @@ import time
 import ./codes/groups { clear_visibility }
 import ./rules/clock { Span, minutes_a_day }
 import ./rules/findings { Finding }
+import ./rules/lapses { Lapse }
 import ./rules/review { Review }
 import ./rules/shift { Shift }
 import ./rules/spells { Spell }
@@ -70,6 +71,16 @@ fn offset_text(offset: Offset, edge: Str) -> Text {
   "was {hedge}{duration_text(offset.late_by.abs())} {direction} for the {edge}"
 }
 
+fn miss_text(wrong: Int) -> Text { "Bad weather went unforecast for {duration_text(wrong)}." }
+
+fn false_alarm_text(wrong: Int) -> Text {
+  "It was forecast to be bad, and was good for {duration_text(wrong)}."
+}
+
+pub fn lapse_text(lapse: Lapse) -> Text {
+  if lapse.verdict() == :miss { miss_text(lapse.wrong) } else { false_alarm_text(lapse.wrong) }
+}
+
 pub fn finding_text(finding: Finding, review: Review) -> Text {
   if finding.timing is some(timing) {
     sentence =
@@ -84,9 +95,9 @@ pub fn finding_text(finding: Finding, review: Review) -> Text {
 
   wrong = review.wrong_minutes(finding)
   match finding.verdict {
-    :miss => "Bad weather went unforecast for {duration_text(wrong)}."
+    :miss => miss_text(wrong)
     :false_alarm if wrong == 0 => "It was forecast to be bad at times, and was never seen to be."
-    :false_alarm => "It was forecast to be bad, and was good for {duration_text(wrong)}."
+    :false_alarm => false_alarm_text(wrong)
     :unverified => "There was no valid observation while it was due."
     else => "It has no partner, but the forecast allowed all that was observed."
   }

@@ -1,4 +1,5 @@
 // Gives each minute its one class.
+import ./episodes { Side }
 import ./findings { Finding, extent }
 import ./minutes { Minute }
 
@@ -15,6 +16,11 @@ pub table Class | label: Str       | meaning: Str {
 pub fn Class.is_right(self) -> Bool { self is :good | :bad | :either }
 
 pub fn Class.is_wrong(self) -> Bool { self is :missed | :false_alarm }
+
+// The class of a wrong minute in an episode on this side, unless it's put down to timing.
+pub fn wrong_class(side: Side) -> Class {
+  if side == :observed { :missed } else { :false_alarm }
+}
 
 // Whether a minute is in an episode that has a partner, but comes before or after that partner. A
 // mistake in the midst of both isn't a matter of timing.

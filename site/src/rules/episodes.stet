@@ -1,5 +1,5 @@
 // Groups minutes of bad weather into episodes, both those predicted and those observed.
-import ./clock { Span }
+import ./clock { Span, Time }
 import ./minutes { Minute }
 
 pub table Side | label: Str {
@@ -45,13 +45,17 @@ pub fn find_episodes(minutes: [Minute], side: Side, lull: Size) -> List<Span> {
     }
   }
 
+  find_stretches(minutes.filter(it => is_bad(it, side)).map(it => it.at), lull)
+}
+
+// Groups the minutes that begin at these times, which are in order.
+pub fn find_stretches(times: [Time], lull: Size) -> List<Span> {
   var spans = List<Span>()
-  for minute in minutes {
-    if not is_bad(minute, side) { continue }
-    if spans.last() is some(last) and minute.at - last.to <= lull {
-      spans[spans.size - 1] = Span { from: last.from, to: minute.at + 1 }
+  for at in times {
+    if spans.last() is some(last) and at - last.to <= lull {
+      spans[spans.size - 1] = Span { from: last.from, to: at + 1 }
     } else {
-      spans.push(Span { from: minute.at, to: minute.at + 1 })
+      spans.push(Span { from: at, to: at + 1 })
     }
   }
 

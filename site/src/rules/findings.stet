@@ -1,5 +1,6 @@
 // Gives a verdict on each group of paired episodes, and on each episode that has no partner.
 import ./clock { Span }
+import ./episodes { Side }
 import ./minutes { Minute }
 import ./pairing { Group }
 import ./timing { Timing, measure }
@@ -24,6 +25,11 @@ pub fn extent(spans: [Span]) -> Span? {
 
 pub fn Finding.span(self) -> Span {
   extent(@group.predicted + @group.observed) else panic("a group has an episode")
+}
+
+// Whether this is a pair, and one of its episodes on this side has the minute.
+pub fn Finding.is_pair_over(self, side: Side, at: Int) -> Bool {
+  @timing is not none and @group.spans(side).any(span => span.has(at))
 }
 
 // The start matters most to pilots, so the end only decides if the start was on time.

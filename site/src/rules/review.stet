@@ -4,6 +4,7 @@ import ./clock { Span }
 import ./episodes { Side, find_episodes }
 import ./findings { Finding, Verdict, judge, judge_observed, judge_predicted }
 import ./forecast { Forecast }
+import ./lapses { Lapse, find_lapses }
 import ./minutes { Minute, compare }
 import ./pairing { Group, Link, all_links, decide, gather, propose }
 import ./shift { Shift }
@@ -19,6 +20,7 @@ pub data Review {
   proposed: List<Link>,  // What would be paired if the forecaster had decided nothing.
   links: List<Link>,
   findings: List<Finding>,
+  lapses: List<Lapse>,
   spells: List<Spell>,
 }
 
@@ -53,8 +55,9 @@ pub fn review(shift: Shift, forecast: Forecast, element: Element, standards: Sta
   links = decide(candidates, proposed, element, shift.decisions)
   findings = gather(episodes, links).map(group => judge(group, minutes, standards.tolerance))
   classes = minutes.map(minute => classify(minute, findings))
+  lapses = Side.all.flat_map(side => find_lapses(side, findings, minutes, classes, standards))
   spells = check_spells(forecast, standards.threshold(element), minutes, standards.spell_share)
-  Review { element, minutes, classes, episodes, proposed, links, findings, spells }
+  Review { element, minutes, classes, episodes, proposed, links, findings, lapses, spells }
 }
 
 // Episodes that don't overlap may only pair by themselves if they'd otherwise be a false alarm and
@@ -85,8 +88,16 @@ pub fn Review.wrong_minutes(self, finding: Finding) -> Int {
   wrong
 }
 
-pub fn Review.in_order(self) -> List<Finding> {
-  @findings.sorted_by(finding => finding.span().from)
+// One item in the list of what a review found.
+pub type Item = finding(Finding) | lapse(Lapse)
+
+// The items go by their starts, and a pair comes before a lapse that starts with it.
+pub fn Review.in_order(self) -> List<Item> {
+  items = @findings.map(it => Item.finding(it)) + @lapses.map(it => Item.lapse(it))
+  items.sorted_by(item => match item {
+    :finding(finding) => finding.span().from
+    :lapse(lapse) => lapse.span.from
+  })
 }
 
 pub fn Review.verdict_on(self, side: Side, episode: Span) -> Verdict {

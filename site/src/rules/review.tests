@@ -65,7 +65,9 @@ test "several showers in one temporary spell are all on time" {
 
 test "a long break in the midst of paired fog is still a false alarm" {
   readings: List<(Time, Amount)> = [(0, 9999), (100, 400), (150, 9999), (250, 400), (300, 9999)]
-  expect outcome(reviewed(fog(100, 300), readings)) == "on_time: 0 0 100"
+  found = reviewed(fog(100, 300), readings)
+  expect outcome(found) == "on_time: 0 0 100"
+  expect found.lapses == [Lapse { side: :predicted, span: span(150, 250), wrong: 100 }]
 }
 
 test "a forecast that nobody observed isn't paired with later fog" {

@@ -6,7 +6,10 @@ import ./review { Review }
 pub data Summary { on_time: Int, mistimed: Int, misses: Int, false_alarms: Int, flagged: Int }
 
 fn count_verdict(reviews: [Review], verdict: Verdict) -> Int {
-  reviews.sum(review => review.findings.count(finding => finding.verdict == verdict))
+  reviews.sum(review => {
+    review.findings.count(finding => finding.verdict == verdict)
+      + review.lapses.count(lapse => lapse.verdict() == verdict)
+  })
 }
 
 pub fn summarize(reviews: [Review]) -> Summary {

@@ -2,11 +2,13 @@
 import ../office
 import ../rules/episodes { Side }
 import ../rules/findings { Finding }
-import ../rules/review { Review }
+import ../rules/lapses { Lapse }
+import ../rules/pairing { Group }
+import ../rules/review { Item, Review }
 import ../rules/shift { Shift }
 import ../rules/spells { Spell }
 import ../rules/weather { Element }
-import ../wording { finding_text, span_text, spell_text }
+import ../wording { finding_text, lapse_text, span_text, spell_text }
 import ./episode_menu { EpisodeMenu }
 
 pub view FindingsPanel(shift: Shift) {
@@ -32,8 +34,11 @@ pub view FindingsPanel(shift: Shift) {
     }
     <ul tabindex="-1">
       for review in office.reviews key review.element {
-        for finding in review.in_order() key finding.group {
-          <FindingCard finding={finding} review={review}/>
+        for item in review.in_order() key key_of(item) {
+          match item {
+            :finding(finding) => <FindingCard finding={finding} review={review}/>
+            :lapse(lapse) => <LapseCard lapse={lapse} element={review.element}/>
+          }
         }
         for i, spell in review.spells key i {
           if spell.is_flagged { <SpellCard spell={spell} element={review.element}/> }
@@ -41,6 +46,15 @@ pub view FindingsPanel(shift: Shift) {
       }
     </ul>
   </section>
+}
+
+// A finding keeps its card, and any menu that's open in it, for as long as it has the same
+// episodes.
+fn key_of(item: Item) -> (Group?, Lapse?) {
+  match item {
+    :finding(finding) => (finding.group, none)
+    :lapse(lapse) => (none, lapse)
+  }
 }
 
 view FindingCard(finding: Finding, review: Review) {
@@ -70,6 +84,14 @@ view FindingCard(finding: Finding, review: Review) {
         }
       }
     </div>
+  </li>
+}
+
+view LapseCard(lapse: Lapse, element: Element) {
+  <li class="finding tone-{lapse.verdict().name}">
+    <h3><span class="verdict">{lapse.verdict().label}</span> " {element.label}"</h3>
+    <p>{lapse_text(lapse)}</p>
+    <div class="episodes"><span class="chip">"Within a pair, {span_text(lapse.span)}"</span></div>
   </li>
 }
 
