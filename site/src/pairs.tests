@@ -26,6 +26,17 @@ fn review_fog(taf: Str, fogs: [(Int, Int)]) -> BrowserTab {
 
 fn minutes(tab: BrowserTab) -> List<Text> { tab.texts(css(".of-visibility dl > div:not(.total)")) }
 
+// Each mark's words, and then its left edge and its width in minutes, as measured on the chart.
+fn marks(tab: BrowserTab) -> List<Text> {
+  chart = tab.bounding_box(css(".lane-visibility .chart svg"))
+  target = css(".lane-visibility .lapses .bar")
+  (words, boxes) = (tab.texts(target), tab.bounding_boxes(target))
+  List.filled_by(boxes.size, i => {
+    lengths = [boxes[i].x - chart.x, boxes[i].width]
+    "{words[i]} {lengths.map(it => (it * 720.0 / chart.width).to_fixed(0)).join(" ")}"
+  })
+}
+
 // The report's lines on misses and false alarms within a pair.
 fn reported(tab: BrowserTab) -> List<Text> {
   tab.click("Share review")
@@ -46,7 +57,9 @@ test "fog that never cleared is a miss, though its pair is on time" {
     "Bad weather went unforecast for 7 h.",
   ]
   expect tab.texts(css(".finding.tone-miss .chip")) == ["Within a pair, 09:00–16:00"]
-  expect tab.count(css(".finding.tone-miss button")) == 0
+  expect marks(tab) == ["Miss 180 420"]
+  expect tab.is_visible(role(:img, "Miss within a pair, 09:00–16:00"))
+  expect tab.count(css(".finding.tone-miss button, .lapses button")) == 0
   expect reported(tab)
     == ["- Miss (within a pair, 09:00–16:00). Bad weather went unforecast for 7 h."]
   tab.click("All shifts")
@@ -66,10 +79,11 @@ test "an excluded reading shortens a miss within a pair, and doesn't split it" {
 test "a break in forecast fog is only a false alarm if it's longer than the tolerance" {
   tab = review_fog("0300 FG BKN020", [(600, 1200), (1230, 1800)])
   expect scorecard(tab) == "1 0 0 0 0" and minutes(tab) == ["Right, bad 690", "False alarm 30"]
+  expect tab.count(css(".lapses")) == 0
   tab.click("Paste METARs")
   tab.paste("METARs", "EGXX 081230Z 24008KT 9999 BKN020")
   tab.click("Add them")
-  expect scorecard(tab) == "1 0 0 1 0"
+  expect scorecard(tab) == "1 0 0 1 0" and marks(tab) == ["False alarm 360 60"]
   expect reported(tab) == [
     "- False alarm (within a pair, 12:00–13:00). It was forecast to be bad, and was good for 1 h.",
   ]

@@ -1,11 +1,10 @@
 .captions, .rows { height: 3rem; margin-bottom: 0.4rem }
-.captions { display: grid; align-content: space-between; color: var(--muted-foreground); font-size: 0.72rem; line-height: 1.15rem; text-align: right }
+.captions { display: grid; align-content: space-between }
+.captions, .caption { color: var(--muted-foreground); font-size: 0.72rem; line-height: 1.15rem; text-align: right }
 
-.rows {
-  --track: color-mix(in srgb, var(--muted) 75%, transparent);
-  position: relative;
-  background: linear-gradient(var(--track) 1.15rem, transparent 0 1.85rem, var(--track) 0);
-}
+.rows, .lapses { --track: color-mix(in srgb, var(--muted) 75%, transparent); position: relative }
+.rows { background: linear-gradient(var(--track) 1.15rem, transparent 0 1.85rem, var(--track) 0) }
+.lapses { height: 1.15rem; margin-bottom: 0.4rem; background: var(--track) }
 
 svg { position: absolute; top: 1.15rem; width: 100%; height: 0.7rem }
 polygon { fill: var(--tone); opacity: 0.45 }
@@ -33,7 +32,8 @@ polygon { fill: var(--tone); opacity: 0.45 }
   transition: none;
 }
 
-.observed .bar, .bar:hover { background: color-mix(in srgb, var(--tone) 30%, var(--card)) }
+.lapses .bar { align-content: center; text-align: center }
+.observed .bar, .lapses .bar, .bar:hover { background: color-mix(in srgb, var(--tone) 30%, var(--card)) }
 
 @container (max-width: 1.8rem) {
   .bar { color: transparent }

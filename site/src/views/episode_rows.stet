@@ -4,11 +4,12 @@ import ../plot { across, width }
 import ../rules/clock { Span }
 import ../rules/episodes { Side }
 import ../rules/findings { Verdict }
+import ../rules/lapses { Lapse }
 import ../rules/pairing { Link }
 import ../rules/review { Review }
 import ../rules/shift { Shift }
 import ../rules/weather { Element }
-import ../wording { amount_text, span_text }
+import ../wording { amount_text, lapse_text, span_text }
 import ./episode_menu { EpisodeMenu }
 
 pub view EpisodeRows(shift: Shift, review: Review) {
@@ -39,6 +40,31 @@ pub view EpisodeRows(shift: Shift, review: Review) {
         />
       }
     }
+  </div>
+
+  // A miss and a false alarm can interleave, so each kind has a row of its own.
+  for side in Side.all {
+    lapses = review.lapses.filter(it => it.side == side)
+    if lapses.is_empty() { continue }
+
+    <span class="caption">"In a pair"</span>
+    <div class="lapses">
+      for lapse in lapses key lapse.span.from { <LapseMark hours={shift.hours} lapse={lapse}/> }
+    </div>
+  }
+}
+
+view LapseMark(hours: Span, lapse: Lapse) {
+  live name = "{lapse.verdict().label} within a pair, {span_text(lapse.span)}"
+
+  <div
+    class="place tone-{lapse.verdict().name}"
+    style.left="{across(hours, lapse.span.from)}%"
+    style.width="{width(hours, lapse.span)}%"
+  >
+    <span class="bar" role="img" aria-label={@name} data-tip="{@name}. {lapse_text(lapse)}">
+      {lapse.verdict().label}
+    </span>
   </div>
 }
 
