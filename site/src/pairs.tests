@@ -88,3 +88,32 @@ test "a break in forecast fog is only a false alarm if it's longer than the tole
     "- False alarm (within a pair, 12:00–13:00). It was forecast to be bad, and was good for 1 h.",
   ]
 }
+
+test "twelve hours of forecast fog, of which 30 minutes came, are mostly false alarms" {
+  tab = review_fog("0300 FG BKN020", [(1100, 1130)])
+  expect minutes(tab) == ["Right, bad 30", "Early or late 360", "False alarm 330"]
+  expect scorecard(tab) == "0 1 0 2 0"
+  expect findings(tab) == ["Early Visibility", "False alarm Visibility", "False alarm Visibility"]
+  expect tab.texts(css(".finding.tone-early p"))
+    == ["The forecast was 5 h early for the start, and was 6 h 30 min late for the end."]
+  expect marks(tab) == ["False alarm 0 120", "False alarm 510 210"]
+  expect reported(tab) == [
+    "- False alarm (within a pair, 06:00–08:00). It was forecast to be bad, and was good for 2 h.",
+    "- False alarm (within a pair, 14:30–18:00). It was forecast to be bad, and was good for 3 h 30 min.",
+  ]
+}
+
+test "a temporary spell of an hour doesn't cover ten hours of fog" {
+  tab = review_fog("9999 BKN020 TEMPO 0807/0808 0300 FG", [(700, 1700)])
+  expect minutes(tab) == ["Right, good 120", "Either allowed 60", "Early or late 180", "Missed 360"]
+  expect scorecard(tab) == "0 1 1 0 1"
+  expect findings(tab) == ["Early Visibility", "Miss Visibility", "Spell flagged Visibility"]
+  expect reported(tab)
+    == ["- Miss (within a pair, 11:00–17:00). Bad weather went unforecast for 6 h."]
+
+  // Unscored minutes use up none of the limit.
+  tab.click("Visibility dot at 09:00")
+  expect minutes(tab).has("Early or late 180")
+  expect reported(tab)
+    == ["- Miss (within a pair, 11:30–17:00). Bad weather went unforecast for 5 h 30 min."]
+}
