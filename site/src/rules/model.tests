@@ -10,7 +10,7 @@ import ./review { Review, review }
 import ./shift { Shift }
 import ./standards { Standards }
 import ./summary { summarize }
-import ./weather { Amount }
+import ./weather { Amount, State }
 
 // A short shift makes the changes and the readings meet often.
 const length = 30
@@ -199,9 +199,9 @@ test "the misses and false alarms that are counted agree with the model" (busy: 
   }
 }
 
-fn has_run(classes: [Class], size: Int, is_member: fn(Class) -> Bool) -> Bool {
-  for from in 0..=classes.size - size {
-    if classes[from..from + size].all(is_member) { return true }
+fn has_run<T>(items: [T], size: Int, is_member: fn(T) -> Bool) -> Bool {
+  for from in 0..=items.size - size {
+    if items[from..from + size].all(is_member) { return true }
   }
 
   false
@@ -213,5 +213,51 @@ test "a long run of missed or false alarm minutes is counted, paired or not" (bu
     (summary, long) = (summarize([found]), scene.tolerance + 1)
     if has_run(found.classes, long, it => it == :missed) { expect summary.misses > 0 }
     if has_run(found.classes, long, it => it == :false_alarm) { expect summary.false_alarms > 0 }
+  }
+}
+
+// The model walks away from each end of a partner, and spends the limit on the errors that it
+// meets.
+fn Scene.modeled_mistimed(self, found: Review) -> List<Int> {
+  names = @modeled()
+  var mistimed = List<Int>()
+  for finding in found.findings.filter(it => it.timing is not none) {
+    for (own, partners, state) in [
+      (finding.group.observed[..], finding.group.predicted[..], State.bad),
+      (finding.group.predicted[..], finding.group.observed[..], State.good),
+    ] {
+      for (first, step) in [(partners[0].from - 1, -1), (Int(partners[partners.size - 1].to), 1)] {
+        var now: Int = first, left: Int = @reach
+        while 0 <= now < length and left > 0 {
+          if names[now] == "error"
+              and found.minutes[now].observed == state
+              and own.any(it => it.has(now)) {
+            mistimed.push(now)
+            left -= 1
+          }
+
+          now += step
+        }
+      }
+    }
+  }
+
+  mistimed
+}
+
+test "the minutes that are put down to timing agree with the model" (busy: Busy) {
+  for scene in [busy.scene, busy.filled()] {
+    found = scene.reviewed()
+    mistimed = scene.modeled_mistimed(found)
+    for at, class in found.classes { expect (class == :mistimed) == mistimed.has(at) }
+  }
+}
+
+test "a forecast that's wrong for longer than timing can excuse is counted as wrong" (busy: Busy) {
+  for scene in [busy.scene, busy.filled()] {
+    found = scene.reviewed()
+    (summary, long) = (summarize([found]), scene.reach + scene.tolerance + 1)
+    if has_run(found.minutes, long, it => it.is_missed()) { expect summary.misses > 0 }
+    if has_run(found.minutes, long, it => it.is_false_alarm()) { expect summary.false_alarms > 0 }
   }
 }
