@@ -41,9 +41,12 @@ defaults that the office can change. A change applies to every shift, past ones 
   alarm that are left over pair if they're near (180 min), the nearest first. The forecaster's
   decisions overrule that, and follow the episodes if their edges move.
 - **A timing error** counts the observed minutes between the weather's start or end and the nearest
-  time that the forecast allowed. A pair is on time if both errors are small (30 min), though each
-  minute that it was off is still classed as early or late. If not, the start decides between early
-  and late, and then the end.
+  time that the forecast allowed. A pair is on time if both errors are small (30 min). If not, the
+  start decides between early and late, and then the end.
+- **Timing has a limit,** which is the distance at which episodes pair (180 min). At each end of a
+  pair, even one that's on time or was made by hand, that many wrong minutes are classed as early or
+  late: those nearest to the partner. Unscored minutes use up none of it. The pair's other wrong
+  minutes are missed if the weather was bad, and a false alarm if it was good.
 - **A long error within a pair is a finding of its own.** The missed minutes in a pair's episodes are
   grouped into stretches, with the same break as an episode (30 min). A stretch with more of them
   than a forecast may be off and still be on time (30 min) is a miss, and false alarm minutes make a

@@ -18,10 +18,14 @@ fn review_fog(taf: Str, fogs: [(Int, Int)]) -> BrowserTab {
   tab.click("Paste TAF")
   tab.paste("TAF", "TAF EGXX 0806/0906 24008KT {taf}")
   tab.click("Use this forecast")
-  tab.click("Paste METARs")
-  tab.paste("METARs", reports.join("\n"))
-  tab.click("Add them")
+  add_reports(tab, reports.join("\n"))
   tab
+}
+
+fn add_reports(tab: BrowserTab, reports: Str) {
+  tab.click("Paste METARs")
+  tab.paste("METARs", reports)
+  tab.click("Add them")
 }
 
 fn minutes(tab: BrowserTab) -> List<Text> { tab.texts(css(".of-visibility dl > div:not(.total)")) }
@@ -80,9 +84,7 @@ test "a break in forecast fog is only a false alarm if it's longer than the tole
   tab = review_fog("0300 FG BKN020", [(600, 1200), (1230, 1800)])
   expect scorecard(tab) == "1 0 0 0 0" and minutes(tab) == ["Right, bad 690", "False alarm 30"]
   expect tab.count(css(".lapses")) == 0
-  tab.click("Paste METARs")
-  tab.paste("METARs", "EGXX 081230Z 24008KT 9999 BKN020")
-  tab.click("Add them")
+  add_reports(tab, "EGXX 081230Z 24008KT 9999 BKN020")
   expect scorecard(tab) == "1 0 0 1 0" and marks(tab) == ["False alarm 360 60"]
   expect reported(tab) == [
     "- False alarm (within a pair, 12:00–13:00). It was forecast to be bad, and was good for 1 h.",
@@ -116,4 +118,34 @@ test "a temporary spell of an hour doesn't cover ten hours of fog" {
   expect minutes(tab).has("Early or late 180")
   expect reported(tab)
     == ["- Miss (within a pair, 11:30–17:00). Bad weather went unforecast for 5 h 30 min."]
+}
+
+test "the timing limit is the office's pairing distance" {
+  tab = review_fog("0300 FG BKN020", [(1100, 1130)])
+  tab.click("Thresholds")
+  tab.type("Episodes pair when apart by up to", "400")
+  expect tab.texts(css("dialog .scorecard dd")) == ["0", "1", "0", "0", "0"]
+  tab.click("Save")
+  expect scorecard(tab) == "0 1 0 0 0" and minutes(tab) == ["Right, bad 30", "Early or late 690"]
+}
+
+test "fog that outlasts the limit is missed, and is a miss once that's over the tolerance" {
+  tab = review_fog("0300 FG BKN020 BECMG 0808/0809 9999", [(600, 1200)])
+  expect scorecard(tab) == "0 1 0 0 0" and minutes(tab)[3..] == ["Early or late 180"]
+  add_reports(tab, "EGXX 081200Z 24008KT 0300 BKN020")
+  expect scorecard(tab) == "0 1 0 0 0" and minutes(tab)[3..] == ["Early or late 180", "Missed 30"]
+  expect tab.texts(css(".finding p"))
+    == ["The forecast was right for the start, and was 3 h 30 min early for the end."]
+  add_reports(tab, "EGXX 081230Z 24008KT 0300 BKN020")
+  expect scorecard(tab) == "0 1 1 0 0"
+  expect reported(tab)
+    == ["- Miss (within a pair, 12:00–13:00). Bad weather went unforecast for 1 h."]
+}
+
+test "unpairing leaves one false alarm, and nothing within a pair" {
+  tab = review_fog("0300 FG BKN020", [(1100, 1130)])
+  tab.click("Unpair visibility 06:00–18:00")
+  expect scorecard(tab) == "0 0 0 1 0" and reported(tab).is_empty()
+  expect findings(tab) == ["False alarm Visibility", "Acceptable Visibility"]
+  expect tab.is_visible("It was forecast to be bad, and was good for 11 h 30 min.")
 }

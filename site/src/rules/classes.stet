@@ -1,6 +1,6 @@
 // Gives each minute its one class.
+import ./clock { Time }
 import ./episodes { Side }
-import ./findings { Finding, extent }
 import ./minutes { Minute }
 
 pub table Class | label: Str       | meaning: Str {
@@ -22,32 +22,12 @@ pub fn wrong_class(side: Side) -> Class {
   if side == :observed { :missed } else { :false_alarm }
 }
 
-// Whether a minute is in an episode that has a partner, but comes before or after that partner. A
-// mistake in the midst of both isn't a matter of timing.
-fn explains(finding: Finding, minute: Minute) -> Bool {
-  claim if result {
-    not finding.group.predicted.is_empty() and not finding.group.observed.is_empty()
-  }
-
-  (own, partners) = if minute.observed == :bad {
-    (finding.group.observed[..], finding.group.predicted[..])
-  } else {
-    (finding.group.predicted[..], finding.group.observed[..])
-  }
-
-  own.any(span => span.has(minute.at))
-    and extent(partners) is some(whole)
-    and not whole.has(minute.at)
-}
-
-pub fn classify(minute: Minute, findings: [Finding]) -> Class {
+pub fn classify(minute: Minute, mistimed: Set<Time>) -> Class {
   claim (result == :unscored) == (minute.observed is none)
   claim result.is_right() == (minute.observed is some(state) and minute.outlook.accepts(state))
   claim if result == :missed { minute.observed == :bad }
   claim if result == :false_alarm { minute.observed == :good }
-  claim if result == :mistimed {
-    findings.any(it => not it.group.predicted.is_empty() and not it.group.observed.is_empty())
-  }
+  claim if result == :mistimed { mistimed.has(minute.at) }
 
   observed = minute.observed else return :unscored
   :steady(expected) = minute.outlook else return :either
@@ -55,7 +35,7 @@ pub fn classify(minute: Minute, findings: [Finding]) -> Class {
     return if observed == :good { :good } else { :bad }
   }
 
-  if findings.any(finding => explains(finding, minute)) { return :mistimed }
+  if mistimed.has(minute.at) { return :mistimed }
   if observed == :bad { :missed } else { :false_alarm }
 }
 

@@ -19,6 +19,11 @@ pub fn is_bad(minute: Minute, side: Side) -> Bool {
   }
 }
 
+// Whether the weather was bad on this side alone.
+pub fn is_wrong(minute: Minute, side: Side) -> Bool {
+  if side == :observed { minute.is_missed() } else { minute.is_false_alarm() }
+}
+
 // A new episode begins after each break of more than `lull` minutes.
 pub fn find_episodes(minutes: [Minute], side: Side, lull: Size) -> List<Span> {
   proved require every i, minute in minutes { minute.at == minutes[0].at + i }

@@ -29,7 +29,7 @@ pub fn Finding.span(self) -> Span {
 
 // Whether this is a pair, and one of its episodes on this side has the minute.
 pub fn Finding.is_pair_over(self, side: Side, at: Int) -> Bool {
-  @timing is not none and @group.spans(side).any(span => span.has(at))
+  @timing is not none and @group.has(side, at)
 }
 
 // The start matters most to pilots, so the end only decides if the start was on time.

@@ -88,6 +88,8 @@ pub fn Group.spans(self, side: Side) -> [Span] {
   if side == :predicted { @predicted } else { @observed }
 }
 
+pub fn Group.has(self, side: Side, at: Int) -> Bool { @spans(side).any(span => span.has(at)) }
+
 spec fn appearances(groups: [Group], side: Side, span: Span) -> Int {
   groups.sum(group => group.spans(side).count(it => it == span))
 }

@@ -2,10 +2,11 @@
 import ./classes { Class, classify }
 import ./clock { Span }
 import ./episodes { Side, find_episodes }
-import ./findings { Finding, Verdict, judge, judge_observed, judge_predicted }
+import ./findings { Finding, Verdict, extent, judge, judge_observed, judge_predicted }
 import ./forecast { Forecast }
 import ./lapses { Lapse, find_lapses }
 import ./minutes { Minute, compare }
+import ./mistimed { find_mistimed }
 import ./pairing { Group, Link, all_links, decide, gather, propose }
 import ./shift { Shift }
 import ./spells { Spell, check_spells }
@@ -39,6 +40,13 @@ pub fn review(shift: Shift, forecast: Forecast, element: Element, standards: Sta
     }
   }
 
+  // Nothing is early or late unless there's a pair.
+  claim if result.classes.has(Class.mistimed) {
+    result.findings.any(
+      it => not it.group.predicted.is_empty() and not it.group.observed.is_empty()
+    )
+  }
+
   // Spells are checked against these same minutes, by the office's own share.
   claim result.minutes == compare(shift.hours, forecast, shift.logbook, threshold, standards.hold)
   claim result.spells == check_spells(forecast, threshold, result.minutes, standards.spell_share)
@@ -54,7 +62,8 @@ pub fn review(shift: Shift, forecast: Forecast, element: Element, standards: Sta
   proposed = propose(candidates, strays(episodes, minutes), standards.reach)
   links = decide(candidates, proposed, element, shift.decisions)
   findings = gather(episodes, links).map(group => judge(group, minutes, standards.tolerance))
-  classes = minutes.map(minute => classify(minute, findings))
+  mistimed = Set.of(find_mistimed(findings, minutes, standards.reach))
+  classes = minutes.map(minute => classify(minute, mistimed))
   lapses = Side.all.flat_map(side => find_lapses(side, findings, minutes, classes, standards))
   spells = check_spells(forecast, standards.threshold(element), minutes, standards.spell_share)
   Review { element, minutes, classes, episodes, proposed, links, findings, lapses, spells }
@@ -75,14 +84,15 @@ pub fn review_all(shift: Shift, standards: Standards) -> List<Review> {
   Element.all.map(element => review(shift, forecast, element, standards))
 }
 
-// How many minutes of a finding's episodes were missed or a false alarm.
+// How many minutes of a finding's episodes were missed or a false alarm. Those at a pair's ends are
+// left out, since its timing errors already speak for them.
 pub fn Review.wrong_minutes(self, finding: Finding) -> Int {
   var wrong = 0
   for i, minute in @minutes {
     side: Side = if minute.observed == :bad { :observed } else { :predicted }
-    if @classes[i].is_wrong() and finding.group.spans(side).any(span => span.has(minute.at)) {
-      wrong += 1
-    }
+    if not @classes[i].is_wrong() or not finding.group.has(side, minute.at) { continue }
+    partner = extent(finding.group.spans(side.opposite()))
+    if partner?.has(minute.at) else true { wrong += 1 }
   }
 
   wrong

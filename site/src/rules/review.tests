@@ -78,3 +78,26 @@ test "a shift with no observations scores nothing" {
   found = reviewed(fog(100, 200), [])
   expect outcome(found) == "unverified: 0 0 0" and tally(found.classes, :unscored) == 400
 }
+
+test "a pair made by hand has the same limit at each end, and a lapse is listed by its start" {
+  paired = decision(span(250, 400), span(0, 130), true)
+  found = reviewed(fog(250, 400), [(0, 400), (130, 9999)], decisions: [paired])
+  expect outcome(found) == "late: 200 30 50"
+  expect found.in_order() == [
+    :finding(found.findings[0]),
+    :lapse(Lapse { side: :observed, span: span(0, 30), wrong: 30 }),
+    :lapse(Lapse { side: :predicted, span: span(350, 400), wrong: 50 }),
+  ]
+}
+
+test "only a pair's wrong minutes that aren't at its ends are in between" {
+  found = reviewed(fog(0, 400), [(0, 9999), (150, 400), (160, 9999), (180, 400), (200, 9999)])
+  expect outcome(found) == "early: 200 0 170" and found.wrong_minutes(found.findings[0]) == 20
+}
+
+test "a lone miss in the gap between a pair's forecasts isn't counted again within the pair" {
+  readings: List<(Time, Amount)> = [(0, 400), (100, 9999), (150, 400), (250, 9999), (300, 400)]
+  joined = decision(span(0, 100), span(300, 400), true)
+  found = reviewed(fog(0, 100) + fog(300, 400), readings, decisions: [joined])
+  expect outcome(found) == "on_time miss: 0 100 0" and found.lapses.is_empty()
+}

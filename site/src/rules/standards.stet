@@ -11,8 +11,11 @@ pub data Standards {
   spell_share: Percent = 50,  // How much of a temporary spell its weather may take up.
   hold: Minutes = 60,         // How long a reading stands if no other follows it.
   lull: Minutes = 30,         // The longest break that doesn't end an episode.
-  tolerance: Minutes = 30,    // The largest timing error that's still on time.
-  reach: Minutes = 180,       // How far apart two episodes can be, and still pair by themselves.
+  tolerance: Minutes = 30,    // The largest error that's on time, or is no lapse within a pair.
+
+  // How far apart two episodes can be, and still pair by themselves. It's also how many wrong
+  // minutes at each end of a pair can be put down to timing.
+  reach: Minutes = 180,
 }
 
 pub fn Standards.threshold(self, element: Element) -> Threshold {
