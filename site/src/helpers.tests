@@ -21,6 +21,20 @@ pub fn table_rows(tab: BrowserTab, panel: Str) -> List<Text> {
   tab.texts(css(".{panel} tbody tr:has(td)")).filter(it => not it.is_blank())
 }
 
+// The forecast's rows whose kind is wider than its cell has room for. The line below it fills that
+// room. Words that only reach into the padding get a "…" too, and `overflows_horizontally` misses those.
+pub fn cut_kinds(tab: BrowserTab) -> List<Text> {
+  kinds = css(".forecast td:first-child strong")
+  (words, boxes) = (tab.texts(kinds), tab.bounding_boxes(kinds))
+  rooms = tab.bounding_boxes(css(".forecast td:first-child .below"))
+  var cut = List<Text>()
+  for i, word in words {
+    if boxes[i].width > rooms[i].width { cut.push(word) }
+  }
+
+  cut
+}
+
 pub fn problem(tab: BrowserTab) -> Text { tab.texts(css("dialog .alert")).join(" ") }
 
 pub fn start_shift(tab: BrowserTab, airfield: Str, date: Str, from: Str, to: Str) {

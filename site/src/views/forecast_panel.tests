@@ -1,5 +1,5 @@
 import test_tabs { open_tab }
-import ../helpers { fill, findings, problem, scorecard, table_rows }
+import ../helpers { cut_kinds, fill, findings, problem, scorecard, table_rows }
 
 with test_tabs
 
@@ -13,6 +13,12 @@ test "the table lists the forecast, with the share that each spell took up" {
     "Temporary spell 11:00–14:00 34 kt Seen 67%, flagged",
     "Temporary spell 13:00–15:00 1,200 m Seen 0%",
   ]
+}
+
+test "the table's words are whole in a window 1,280 pixels wide" {
+  tab = open_tab("/")
+  tab.resize(1280, 800)
+  expect cut_kinds(tab) == []
 }
 
 test "a new temporary spell turns a miss into a hit" {
