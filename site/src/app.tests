@@ -1,5 +1,5 @@
-import test_tabs { css, open_tab }
-import ./helpers { findings, scorecard }
+import test_tabs { BrowserTab, css, open_tab }
+import ./helpers { cut_kinds, findings, scorecard }
 
 with test_tabs
 
@@ -35,6 +35,36 @@ test "both screens fit a phone" {
   expect not tab.overflows_horizontally(css("html"))
   tab.click("All shifts")
   expect not tab.overflows_horizontally(css("html"))
+}
+
+fn spills(tab: BrowserTab, panel: Str) -> Bool {
+  tab.overflows_horizontally(css(".{panel} :is(td, .below)"))
+}
+
+test "no table cuts off a cell, at any width" {
+  set_time_limit(120s)
+  tab = open_tab("/")
+
+  // These make the longest cells: a spell that's wholly used, and a period on other days.
+  tab.click("Paste TAF")
+  tab.paste(
+    "TAF",
+    "TAF XMPL 0703/0809 14005KT CAVOK TEMPO 0706/0707 0300 OVC001 FM072000 24120KT 9999 SKC BECMG 0723/0801 4000",
+  )
+  tab.click("Replace the forecast")
+  expect tab.has_text(css(".forecast table"), "Seen 100%, flagged")
+
+  var cut = List<Text>()
+  for width in [320, 360, 390, 704, 705, 900, 1088, 1089, 1180, 1280, 1440, 1920] {
+    tab.resize(width, 800)
+    if spills(tab, "forecast") or not cut_kinds(tab).is_empty() { cut.push("forecast {width}") }
+    if spills(tab, "observations") { cut.push("observations {width}") }
+    tab.click("All shifts")
+    if spills(tab, "archive") { cut.push("archive {width}") }
+    tab.click("Review")
+  }
+
+  expect cut == []
 }
 
 test "random clicks and typing never break the page" {
