@@ -109,7 +109,11 @@ button.chip:hover { background: var(--muted) }
 .panel tr { --row-background: var(--card) }
 .panel th { background: var(--card) }
 .panel :is(th, td):first-child { padding-left: 1rem }
+
+/* A data table shares out its width evenly and cuts off what doesn't fit. These fit their cells. */
+.entries table { min-width: 0; table-layout: auto }
 .entries td { padding-block: 0.15rem }
+.entries td :is(strong, .below) { white-space: normal }
 .below { display: block; color: var(--muted-foreground); font-size: 0.8rem }
 .below.danger { color: var(--danger-text) }
 .row-buttons { display: flex }
@@ -137,7 +141,7 @@ button.chip:hover { background: var(--muted) }
   .logo { margin-right: 0.25rem }
   .heading > * { flex: 1 1 100% }
   .subheading > span { flex-basis: 100% }
-  .entries table { width: 100% !important; min-width: 0 !important; font-size: 0.8rem }
+  .entries table { width: 100% !important; font-size: 0.8rem }
   .entries :is(th, td) { width: auto !important; min-width: 0 !important; padding-inline: 0.2rem; white-space: normal }
   .entries :is(th, td):first-child { width: 5.8rem !important; padding-left: 0.6rem }
   .entries .reading { margin-right: -0.2rem; padding-inline: 0.2rem }
