@@ -53,8 +53,25 @@ pub fn find_episodes(minutes: [Minute], side: Side, lull: Size) -> List<Span> {
   find_stretches(minutes.filter(it => is_bad(it, side)).map(it => it.at), lull)
 }
 
-// Groups the minutes that begin at these times, which are in order.
+pub spec fn is_rising(times: [Time]) -> Bool {
+  every later in 0..times.size {
+    every earlier in 0..later { times[earlier] < times[later] }
+  }
+}
+
+// Groups the minutes that begin at these times, and breaks wherever more than `lull` are left out.
 pub fn find_stretches(times: [Time], lull: Size) -> List<Span> {
+  proved require is_rising(times)
+  claim every at in times { result.any(span => span.has(at)) }
+  claim every span in result { times.has(span.from) and times.any(at => at + 1 == span.to) }
+  claim every later in 0..result.size {
+    every earlier in 0..later { result[earlier].to + lull < result[later].from }
+  }
+
+  claim every span in result {
+    every at in span.from..span.to { times.any(it => it <= at <= it + lull) }
+  }
+
   var spans = List<Span>()
   for at in times {
     if spans.last() is some(last) and at - last.to <= lull {

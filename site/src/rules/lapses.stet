@@ -22,6 +22,8 @@ pub fn find_lapses(
   classes: [Class],
   standards: Standards,
 ) -> List<Lapse> {
+  proved require every i, minute in minutes { minute.at == minutes[0].at + i }
+
   var times = List<Time>()
   for i, minute in minutes {
     if classes[i] == wrong_class(side) and findings.any(it => it.is_pair_over(side, minute.at)) {
