@@ -22,7 +22,8 @@ pub fn table_rows(tab: BrowserTab, panel: Str) -> List<Text> {
 }
 
 // The forecast's rows whose kind is wider than its cell has room for. The line below it fills that
-// room. Words that only reach into the padding get a "…" too, and `overflows_horizontally` misses those.
+// room. Words that only reach into the padding get a "…" too, and `overflows_horizontally` misses
+// those.
 pub fn cut_kinds(tab: BrowserTab) -> List<Text> {
   kinds = css(".forecast td:first-child strong")
   (words, boxes) = (tab.texts(kinds), tab.bounding_boxes(kinds))

@@ -27,7 +27,8 @@ pub fn classify(minute: Minute, mistimed: Set<Time>) -> Class {
   claim result.is_right() == (minute.observed is some(state) and minute.outlook.accepts(state))
   claim if result == :missed { minute.observed == :bad }
   claim if result == :false_alarm { minute.observed == :good }
-  claim if result == :mistimed { mistimed.has(minute.at) }
+  claim (result == :mistimed)
+    == ((minute.is_missed() or minute.is_false_alarm()) and mistimed.has(minute.at))
 
   observed = minute.observed else return :unscored
   :steady(expected) = minute.outlook else return :either

@@ -1,14 +1,50 @@
 // Decides which of a pair's wrong minutes are put down to timing.
 import ./clock { Time }
-import ./episodes { Side, is_wrong }
+import ./episodes { Side, is_rising, is_wrong }
 import ./findings { Finding, extent }
 import ./minutes { Minute }
 
+spec fn wrong_between(finding: Finding, side: Side, minutes: [Minute], from: Int, to: Int) -> Int {
+  minutes.count(it => from <= it.at < to and is_wrong(it, side) and finding.group.has(side, it.at))
+}
+
 // At each end of a pair, timing explains the `reach` wrong minutes that are nearest to the partner.
 // A mistake in the midst of both isn't a matter of timing.
+pub spec fn explains(finding: Finding, minute: Minute, minutes: [Minute], reach: Int) -> Bool {
+  side: Side = if minute.observed == :bad { :observed } else { :predicted }
+  partner = extent(finding.group.spans(side.opposite())) else return false
+  if not is_wrong(minute, side) or not finding.group.has(side, minute.at) { return false }
+  if minute.at < partner.from {
+    wrong_between(finding, side, minutes, minute.at, partner.from) <= reach
+  } else {
+    minute.at >= partner.to
+      and wrong_between(finding, side, minutes, partner.to, minute.at + 1) <= reach
+  }
+}
+
+pub fn find_mistimed(findings: [Finding], minutes: [Minute], reach: Size) -> List<Time> {
+  proved require every i, minute in minutes { minute.at == minutes[0].at + i }
+  claim every minute in minutes {
+    result.has(minute.at) == findings.any(it => explains(it, minute, minutes, reach))
+  }
+
+  var times = List<Time>()
+  for i, finding in findings {
+    invariant every minute in minutes {
+      times.has(minute.at) == findings[..i].any(it => explains(it, minute, minutes, reach))
+    }
+
+    times.extend(mistimed_in(finding, :predicted, minutes, reach))
+    times.extend(mistimed_in(finding, :observed, minutes, reach))
+  }
+
+  times
+}
+
 fn mistimed_in(finding: Finding, side: Side, minutes: [Minute], reach: Size) -> List<Time> {
-  claim if not result.is_empty() {
-    not finding.group.predicted.is_empty() and not finding.group.observed.is_empty()
+  proved require every i, minute in minutes { minute.at == minutes[0].at + i }
+  claim every minute in minutes {
+    result.has(minute.at) == (is_wrong(minute, side) and explains(finding, minute, minutes, reach))
   }
 
   partner = extent(finding.group.spans(side.opposite())) else return []
@@ -16,15 +52,51 @@ fn mistimed_in(finding: Finding, side: Side, minutes: [Minute], reach: Size) -> 
     minutes.filter(it => is_wrong(it, side) and finding.group.has(side, it.at)).map(it => it.at)
   before = wrong.filter(at => at < partner.from)
   after = wrong.filter(at => at >= partner.to)
-  before[max(0, before.size - reach)..].list() + after[..min(reach, after.size)].list()
-}
-
-pub fn find_mistimed(findings: [Finding], minutes: [Minute], reach: Size) -> List<Time> {
-  claim if not result.is_empty() {
-    findings.any(it => not it.group.predicted.is_empty() and not it.group.observed.is_empty())
+  prove is_rising(wrong)
+  prove every minute in minutes {
+    wrong.has(minute.at) == (is_wrong(minute, side) and finding.group.has(side, minute.at))
   }
 
-  findings.flat_map(
-    it => mistimed_in(it, :predicted, minutes, reach) + mistimed_in(it, :observed, minutes, reach)
-  )
+  prove every minute in minutes {
+    before.count(it => it >= minute.at)
+      == wrong_between(finding, side, minutes, minute.at, partner.from)
+  }
+
+  prove every minute in minutes {
+    after.count(it => it <= minute.at)
+      == wrong_between(finding, side, minutes, partner.to, minute.at + 1)
+  }
+
+  latest(before, reach) + earliest(after, reach)
+}
+
+fn earliest(times: [Time], most: Size) -> List<Time> {
+  proved require is_rising(times)
+  claim every at: Time {
+    result.has(at) == (times.has(at) and times.count(it => it <= at) <= most)
+  }
+
+  prove every i, at in times { times.count(it => it <= at) == i + 1 } by { rank(times, i) }
+  times[..min(most, times.size)].list()
+}
+
+fn latest(times: [Time], most: Size) -> List<Time> {
+  proved require is_rising(times)
+  claim every at: Time {
+    result.has(at) == (times.has(at) and times.count(it => it >= at) <= most)
+  }
+
+  prove every i, at in times { times.count(it => it >= at) == times.size - i } by { rank(times, i) }
+  times[max(0, times.size - most)..].list()
+}
+
+proof fn rank(times: [Time], i: Int) {
+  require is_rising(times) and 0 <= i < times.size
+  claim times.count(it => it <= times[i]) == i + 1
+  claim times.count(it => it >= times[i]) == times.size - i
+
+  prove times[..i].count(it => it <= times[i]) == i
+  prove times[i + 1..].count(it => it <= times[i]) == 0
+  prove times[..i].count(it => it >= times[i]) == 0
+  prove times[i..].count(it => it >= times[i]) == times.size - i
 }

@@ -6,7 +6,7 @@ import ./findings { Finding, Verdict, extent, judge, judge_observed, judge_predi
 import ./forecast { Forecast }
 import ./lapses { Lapse, find_lapses }
 import ./minutes { Minute, compare }
-import ./mistimed { find_mistimed }
+import ./mistimed { explains, find_mistimed }
 import ./pairing { Group, Link, all_links, decide, gather, propose }
 import ./shift { Shift }
 import ./spells { Spell, check_spells }
@@ -38,6 +38,12 @@ pub fn review(shift: Shift, forecast: Forecast, element: Element, standards: Sta
       some(amount) => class != :unscored
         and class.is_right() == forecast.outlook(threshold, at).accepts(threshold.state_of(amount))
     }
+  }
+
+  // A minute is early or late just if it's within the office's limit at an end of a pair.
+  claim every i, minute in result.minutes {
+    (result.classes[i] == :mistimed)
+      == result.findings.any(it => explains(it, minute, result.minutes, standards.reach))
   }
 
   // Nothing is early or late unless there's a pair.
