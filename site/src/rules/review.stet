@@ -4,7 +4,7 @@ import ./clock { Span }
 import ./episodes { Side, find_episodes }
 import ./findings { Finding, Verdict, extent, judge, judge_observed, judge_predicted }
 import ./forecast { Forecast }
-import ./lapses { Lapse, find_lapses }
+import ./lapses { Lapse, find_lapses, wrong_in_pairs }
 import ./minutes { Minute, compare }
 import ./mistimed { explains, find_mistimed }
 import ./pairing { Group, Link, all_links, decide, gather, propose }
@@ -70,7 +70,11 @@ pub fn review(shift: Shift, forecast: Forecast, element: Element, standards: Sta
   findings = gather(episodes, links).map(group => judge(group, minutes, standards.tolerance))
   mistimed = Set.of(find_mistimed(findings, minutes, standards.reach))
   classes = minutes.map(minute => classify(minute, mistimed))
-  lapses = Side.all.flat_map(side => find_lapses(side, findings, minutes, classes, standards))
+  lapses = Side.all.flat_map(side => {
+    times = wrong_in_pairs(side, findings, minutes, classes)
+    find_lapses(side, times, standards.lull, standards.tolerance)
+  })
+
   spells = check_spells(forecast, standards.threshold(element), minutes, standards.spell_share)
   Review { element, minutes, classes, episodes, proposed, links, findings, lapses, spells }
 }
