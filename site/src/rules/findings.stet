@@ -1,6 +1,6 @@
 // Gives a verdict on each group of paired episodes, and on each episode that has no partner.
 import ./clock { Span }
-import ./episodes { Side }
+import ./episodes { Side, is_wrong }
 import ./minutes { Minute }
 import ./pairing { Group }
 import ./timing { Timing, measure }
@@ -13,6 +13,11 @@ pub table Verdict | label: Str {
   false_alarm     | "False alarm"
   acceptable      | "Acceptable"
   unverified      | "Not verified"
+}
+
+// The verdict on bad weather that only this side had.
+pub fn wrong_verdict(side: Side) -> Verdict {
+  if side == :observed { :miss } else { :false_alarm }
 }
 
 // Only a finding that has episodes on both sides has a timing.
@@ -73,6 +78,16 @@ pub fn judge_predicted(span: Span, minutes: [Minute]) -> Verdict {
 
 pub fn judge(group: Group, minutes: [Minute], tolerance: Size) -> Finding {
   claim result.group == group
+
+  // A pair is never a miss or a false alarm itself, and a lone episode with a wrong minute always
+  // is.
+  claim if result.timing is not none { result.verdict is :on_time | :early | :late }
+  claim every side: Side {
+    if result.timing is none and minutes.any(it => group.has(side, it.at) and is_wrong(it, side)) {
+      result.verdict == wrong_verdict(side)
+    }
+  }
+
   claim if result.verdict == :false_alarm {
     extent(group.predicted) is some(span) and judge_predicted(span, minutes) == :false_alarm
   }

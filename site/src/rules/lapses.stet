@@ -2,16 +2,15 @@
 import ./classes { Class, wrong_class }
 import ./clock { Span, Time }
 import ./episodes { Side, find_stretches, is_rising }
-import ./findings { Finding, Verdict }
+import ./findings { Finding, Verdict, wrong_verdict }
 import ./minutes { Minute }
+import ./standards { Standards }
 
 // A miss within a pair's observed episodes, or a false alarm within its predicted ones. It's no
 // episode, so it can't be paired. `wrong` counts its wrong minutes, and leaves out its breaks.
 pub data Lapse { side: Side, span: Span, wrong: Int }
 
-pub fn Lapse.verdict(self) -> Verdict {
-  if @side == :observed { :miss } else { :false_alarm }
-}
+pub fn Lapse.verdict(self) -> Verdict { wrong_verdict(@side) }
 
 // The times of the minutes in pairs' episodes that were missed, or on the other side a false alarm.
 pub fn wrong_in_pairs(
@@ -41,8 +40,9 @@ pub fn wrong_in_pairs(
 
 // All the pairs' times are grouped together. Episodes are more than a lull apart, so no stretch
 // runs from one pair into another.
-pub fn find_lapses(side: Side, times: [Time], lull: Size, tolerance: Size) -> List<Lapse> {
+pub fn find_lapses(side: Side, times: [Time], standards: Standards) -> List<Lapse> {
   proved require is_rising(times)
+  spec tolerance = standards.tolerance
 
   // A lapse counts its wrong minutes and no others, and there are more than the tolerance.
   claim every lapse in result {
@@ -52,8 +52,8 @@ pub fn find_lapses(side: Side, times: [Time], lull: Size, tolerance: Size) -> Li
   }
 
   // The lapses are just the stretches that have so many.
-  claim every lapse in result { find_stretches(times, lull).has(lapse.span) }
-  claim every span in find_stretches(times, lull) {
+  claim every lapse in result { find_stretches(times, standards.lull).has(lapse.span) }
+  claim every span in find_stretches(times, standards.lull) {
     if times.count(at => span.has(at)) > tolerance { result.any(it => it.span == span) }
   }
 
@@ -67,7 +67,7 @@ pub fn find_lapses(side: Side, times: [Time], lull: Size, tolerance: Size) -> Li
     if has_run(times, from, tolerance + 1) { result.any(it => it.span.has(from)) }
   }
 
-  stretches = find_stretches(times, lull)
+  stretches = find_stretches(times, standards.lull)
   prove every from in times {
     if has_run(times, from, tolerance + 1) {
       stretches.any(span => span.has(from) and times.count(at => span.has(at)) > tolerance)
@@ -83,7 +83,7 @@ pub fn find_lapses(side: Side, times: [Time], lull: Size, tolerance: Size) -> Li
 
   stretches
     .map(span => Lapse { side, span, wrong: times.count(at => span.has(at)) })
-    .filter(lapse => lapse.wrong > tolerance)
+    .filter(lapse => lapse.wrong > standards.tolerance)
 }
 
 pub spec fn has_run(times: [Time], from: Int, length: Int) -> Bool {

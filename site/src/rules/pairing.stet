@@ -90,7 +90,7 @@ pub fn Group.spans(self, side: Side) -> [Span] {
 
 pub fn Group.has(self, side: Side, at: Int) -> Bool { @spans(side).any(span => span.has(at)) }
 
-spec fn appearances(groups: [Group], side: Side, span: Span) -> Int {
+pub spec fn appearances(groups: [Group], side: Side, span: Span) -> Int {
   groups.sum(group => group.spans(side).count(it => it == span))
 }
 

@@ -1,5 +1,8 @@
 // Reviews one element of a shift, by putting the other rules together.
-import ./classes { Class, classify }
+import ./blame {
+  blame, findings_partition, is_assembled, is_blamed_once, long_run_is_blamed, sides_stay_apart,
+}
+import ./classes { Class, classify, wrong_class }
 import ./clock { Span }
 import ./episodes { Side, find_episodes }
 import ./findings { Finding, Verdict, extent, judge, judge_observed, judge_predicted }
@@ -53,6 +56,23 @@ pub fn review(shift: Shift, forecast: Forecast, element: Element, standards: Sta
     )
   }
 
+  // Paired or not, a run of missed minutes that's longer than the tolerance shows as a miss, and
+  // one of false alarm minutes as a false alarm. No minute is in two misses, or in two false
+  // alarms.
+  claim every side: Side {
+    every from in 0..result.classes.size - standards.tolerance {
+      if every i in from..=from + standards.tolerance { result.classes[i] == wrong_class(side) } {
+        any i in from..=from + standards.tolerance { blame(result, side, result.minutes[i].at) > 0 }
+      }
+    }
+  } by {
+    long_run_is_blamed(result, side, standards, from)
+  }
+
+  claim every side: Side, at: Int { blame(result, side, at) <= 1 } by {
+    is_blamed_once(result, side, standards, at)
+  }
+
   // Spells are checked against these same minutes, by the office's own share.
   claim result.minutes == compare(shift.hours, forecast, shift.logbook, threshold, standards.hold)
   claim result.spells == check_spells(forecast, threshold, result.minutes, standards.spell_share)
@@ -67,16 +87,25 @@ pub fn review(shift: Shift, forecast: Forecast, element: Element, standards: Sta
   candidates = all_links(episodes.predicted, episodes.observed)
   proposed = propose(candidates, strays(episodes, minutes), standards.reach)
   links = decide(candidates, proposed, element, shift.decisions)
-  findings = gather(episodes, links).map(group => judge(group, minutes, standards.tolerance))
+  groups = gather(episodes, links)
+  findings = groups.map(group => judge(group, minutes, standards.tolerance))
+  proof findings_partition(minutes, episodes.observed, groups, findings, :observed, standards.lull)
+  proof findings_partition(
+    minutes, episodes.predicted, groups, findings, :predicted, standards.lull,
+  )
   mistimed = Set.of(find_mistimed(findings, minutes, standards.reach))
   classes = minutes.map(minute => classify(minute, mistimed))
-  lapses = Side.all.flat_map(side => {
-    times = wrong_in_pairs(side, findings, minutes, classes)
-    find_lapses(side, times, standards.lull, standards.tolerance)
-  })
+  misses = find_lapses(:observed, wrong_in_pairs(:observed, findings, minutes, classes), standards)
+  false_alarms =
+    find_lapses(:predicted, wrong_in_pairs(:predicted, findings, minutes, classes), standards)
+  proof sides_stay_apart(false_alarms, misses)
+  lapses = false_alarms + misses
 
   spells = check_spells(forecast, standards.threshold(element), minutes, standards.spell_share)
-  Review { element, minutes, classes, episodes, proposed, links, findings, lapses, spells }
+  found = Review { element, minutes, classes, episodes, proposed, links, findings, lapses, spells }
+  prove is_assembled(found, :observed, standards)
+  prove is_assembled(found, :predicted, standards)
+  found
 }
 
 // Episodes that don't overlap may only pair by themselves if they'd otherwise be a false alarm and

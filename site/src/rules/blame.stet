@@ -1,0 +1,162 @@
+// Lemmas for the two harms that a review mustn't do: to pass over a long error, or to count one
+// twice.
+import ./classes { wrong_class }
+import ./clock { Span }
+import ./episodes { Side, is_bad, is_wrong }
+import ./findings { Finding, wrong_verdict }
+import ./lapses { Lapse, find_lapses, has_run, wrong_in_pairs }
+import ./minutes { Minute }
+import ./pairing { Group, appearances }
+import ./review { Review }
+import ./standards { Standards }
+
+// How many of a review's misses cover a minute, or on the predicted side how many false alarms.
+pub spec fn blame(review: Review, side: Side, at: Int) -> Int {
+  review.findings.count(it => it.verdict == wrong_verdict(side) and it.group.has(side, at))
+    + review.lapses.count(it => it.side == side and it.span.has(at))
+}
+
+// Each bad minute on a side is in a finding.
+pub spec fn cover(findings: [Finding], side: Side, minutes: [Minute]) -> Bool {
+  every minute in minutes {
+    if is_bad(minute, side) { findings.any(it => it.group.has(side, minute.at)) }
+  }
+}
+
+// No two findings have minutes on a side that are within a lull of each other.
+pub spec fn are_apart(findings: [Finding], side: Side, lull: Int) -> Bool {
+  every i, one in findings {
+    every j, other in findings {
+      every a in one.group.spans(side) {
+        every b in other.group.spans(side) {
+          i == j or a.to + lull < b.from or b.to + lull < a.from
+        }
+      }
+    }
+  }
+}
+
+pub proof fn findings_partition(
+  minutes: [Minute],
+  episodes: [Span],
+  groups: [Group],
+  findings: [Finding],
+  side: Side,
+  lull: Size,
+) {
+  require every minute in minutes {
+    if is_bad(minute, side) { episodes.any(span => span.has(minute.at)) }
+  }
+
+  require every later in 0..episodes.size {
+    every earlier in 0..later { episodes[earlier].to + lull < episodes[later].from }
+  }
+
+  require every span: Span {
+    appearances(groups, side, span) == episodes.count(it => it == span)
+  }
+
+  require findings.size == groups.size and every i, group in groups { findings[i].group == group }
+  claim cover(findings, side, minutes)
+  claim are_apart(findings, side, lull)
+
+  prove every span in episodes { groups.any(it => it.spans(side).has(span)) } by {
+    prove appearances(groups, side, span) > 0
+  }
+
+  prove every group in groups {
+    every span in group.spans(side) { episodes.has(span) }
+  } by {
+    prove appearances(groups, side, span) > 0
+  }
+
+  prove every span: Span { episodes.count(it => it == span) <= 1 }
+  prove every j, other in groups {
+    every i in 0..j {
+      every span in other.spans(side) { not groups[i].spans(side).has(span) }
+    }
+  } by {
+    prove appearances(groups, side, span)
+      == appearances(groups[..j], side, span) + appearances(groups[j..], side, span)
+    prove appearances(groups[j..], side, span) > 0
+    prove appearances(groups[..j], side, span) == 0
+  }
+}
+
+pub proof fn sides_stay_apart(false_alarms: [Lapse], misses: [Lapse]) {
+  require false_alarms.all(it => it.side == :predicted) and misses.all(it => it.side == :observed)
+  claim (false_alarms + misses).filter(it => it.side == :predicted) == false_alarms
+  claim (false_alarms + misses).filter(it => it.side == :observed) == misses
+}
+
+// What `review` has established by the time that it returns.
+pub spec fn is_assembled(review: Review, side: Side, standards: Standards) -> Bool {
+  (minutes, classes, findings) = (review.minutes, review.classes, review.findings)
+  (every i, minute in minutes { minute.at == minutes[0].at + i })
+    and classes.size == minutes.size
+    and (every i, minute in minutes {
+      if classes[i] == wrong_class(side) { is_wrong(minute, side) }
+    })
+    and cover(findings, side, minutes)
+    and are_apart(findings, side, standards.lull)
+    and (every it in findings { it.timing is none or it.verdict != wrong_verdict(side) })
+    and (every it in findings {
+      every minute in minutes {
+        if it.timing is none and it.group.has(side, minute.at) and is_wrong(minute, side) {
+          it.verdict == wrong_verdict(side)
+        }
+      }
+    })
+    and find_lapses(side, wrong_in_pairs(side, findings, minutes, classes), standards) returns _
+    and review.lapses.filter(it => it.side == side)
+      == find_lapses(side, wrong_in_pairs(side, findings, minutes, classes), standards)
+}
+
+pub proof fn is_blamed_once(review: Review, side: Side, standards: Standards, at: Int) {
+  require is_assembled(review, side, standards)
+  claim blame(review, side, at) <= 1
+
+  spec times = wrong_in_pairs(side, review.findings, review.minutes, review.classes)
+  spec lapses = find_lapses(side, times, standards)
+  prove review.lapses.count(it => it.side == side and it.span.has(at))
+    == lapses.count(it => it.span.has(at))
+  prove lapses.count(it => it.span.has(at)) <= 1
+  prove review.findings.count(it => it.verdict == wrong_verdict(side) and it.group.has(side, at))
+    <= 1
+  if lapses.first_where(it => it.span.has(at)) is some(lapse) {
+    prove times.any(it => it <= at <= it + standards.lull)
+    if times.first_where(it => it <= at <= it + standards.lull) is some(near) {
+      prove review.findings.any(it => it.is_pair_over(side, near))
+      prove every it in review.findings {
+        not (it.verdict == wrong_verdict(side) and it.group.has(side, at))
+      }
+    }
+  }
+}
+
+pub proof fn long_run_is_blamed(review: Review, side: Side, standards: Standards, from: Int) {
+  require is_assembled(review, side, standards)
+  require 0 <= from and from + standards.tolerance < review.classes.size
+  require every i in from..=from + standards.tolerance { review.classes[i] == wrong_class(side) }
+  claim any i in from..=from + standards.tolerance { blame(review, side, review.minutes[i].at) > 0 }
+
+  spec times = wrong_in_pairs(side, review.findings, review.minutes, review.classes)
+  spec lapses = find_lapses(side, times, standards)
+  spec first = review.minutes[from].at
+  prove every i in from..=from + standards.tolerance {
+    times.has(review.minutes[i].at) or blame(review, side, review.minutes[i].at) > 0
+  } by {
+    prove is_bad(review.minutes[i], side)
+    prove review.findings.any(it => it.group.has(side, review.minutes[i].at))
+  }
+
+  if every i in from..=from + standards.tolerance { times.has(review.minutes[i].at) } {
+    prove every at in first..first + standards.tolerance + 1 { times.any(it => it == at) } by {
+      prove times.has(review.minutes[from + at - first].at)
+    }
+
+    prove has_run(times, first, standards.tolerance + 1)
+    prove lapses.any(it => it.span.has(first))
+    prove blame(review, side, first) > 0
+  }
+}
