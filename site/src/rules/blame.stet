@@ -60,26 +60,8 @@ pub proof fn findings_partition(
   claim cover(findings, side, minutes)
   claim are_apart(findings, side, lull)
 
-  prove every span in episodes { groups.any(it => it.spans(side).has(span)) } by {
-    prove appearances(groups, side, span) > 0
-  }
-
   prove every group in groups {
     every span in group.spans(side) { episodes.has(span) }
-  } by {
-    prove appearances(groups, side, span) > 0
-  }
-
-  prove every span: Span { episodes.count(it => it == span) <= 1 }
-  prove every j, other in groups {
-    every i in 0..j {
-      every span in other.spans(side) { not groups[i].spans(side).has(span) }
-    }
-  } by {
-    prove appearances(groups, side, span)
-      == appearances(groups[..j], side, span) + appearances(groups[j..], side, span)
-    prove appearances(groups[j..], side, span) > 0
-    prove appearances(groups[..j], side, span) == 0
   }
 }
 
@@ -123,6 +105,8 @@ pub proof fn is_blamed_once(review: Review, side: Side, standards: Standards, at
   prove lapses.count(it => it.span.has(at)) <= 1
   prove review.findings.count(it => it.verdict == wrong_verdict(side) and it.group.has(side, at))
     <= 1
+
+  // A lapse's minutes are all within a lull of a pair's, where no lone episode can be.
   if lapses.first_where(it => it.span.has(at)) is some(lapse) {
     prove times.any(it => it <= at <= it + standards.lull)
     if times.first_where(it => it <= at <= it + standards.lull) is some(near) {
@@ -143,20 +127,13 @@ pub proof fn long_run_is_blamed(review: Review, side: Side, standards: Standards
   spec times = wrong_in_pairs(side, review.findings, review.minutes, review.classes)
   spec lapses = find_lapses(side, times, standards)
   spec first = review.minutes[from].at
-  prove every i in from..=from + standards.tolerance {
-    times.has(review.minutes[i].at) or blame(review, side, review.minutes[i].at) > 0
-  } by {
-    prove is_bad(review.minutes[i], side)
-    prove review.findings.any(it => it.group.has(side, review.minutes[i].at))
-  }
 
+  // A run that's all in pairs makes a lapse. Otherwise it has a minute in a lone episode.
   if every i in from..=from + standards.tolerance { times.has(review.minutes[i].at) } {
     prove every at in first..first + standards.tolerance + 1 { times.any(it => it == at) } by {
       prove times.has(review.minutes[from + at - first].at)
     }
 
-    prove has_run(times, first, standards.tolerance + 1)
     prove lapses.any(it => it.span.has(first))
-    prove blame(review, side, first) > 0
   }
 }

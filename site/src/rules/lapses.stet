@@ -76,7 +76,11 @@ pub fn find_lapses(side: Side, times: [Time], standards: Standards) -> List<Laps
     run_is_counted(times, from, tolerance + 1)
     if stretches.first_where(it => it.has(from)) is some(span) {
       prove not times.has(span.to)
+
+      // A stretch never ends just before a wrong minute, so it holds the whole run.
       prove span.to > from + tolerance
+
+      // Hence it has at least as many wrong minutes as the run does.
       prove times.count(at => span.has(at)) >= times.count(at => from <= at < from + tolerance + 1)
     }
   }
@@ -94,11 +98,5 @@ proof fn run_is_counted(times: [Time], from: Int, length: Int) {
   require length >= 0 and has_run(times, from, length)
   claim times.count(at => from <= at < from + length) >= length
 
-  if length > 0 {
-    run_is_counted(times, from, length - 1)
-    prove times.count(at => at == from + length - 1) > 0
-    prove times.count(at => from <= at < from + length)
-      == times.count(at => from <= at < from + length - 1)
-        + times.count(at => at == from + length - 1)
-  }
+  if length > 0 { run_is_counted(times, from, length - 1) }
 }

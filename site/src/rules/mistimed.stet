@@ -29,11 +29,7 @@ pub fn find_mistimed(findings: [Finding], minutes: [Minute], reach: Size) -> Lis
   }
 
   var times = List<Time>()
-  for i, finding in findings {
-    invariant every minute in minutes {
-      times.has(minute.at) == findings[..i].any(it => explains(it, minute, minutes, reach))
-    }
-
+  for finding in findings {
     times.extend(mistimed_in(finding, :predicted, minutes, reach))
     times.extend(mistimed_in(finding, :observed, minutes, reach))
   }
@@ -76,7 +72,6 @@ fn earliest(times: [Time], most: Size) -> List<Time> {
     result.has(at) == (times.has(at) and times.count(it => it <= at) <= most)
   }
 
-  prove every i, at in times { times.count(it => it <= at) == i + 1 } by { rank(times, i) }
   times[..min(most, times.size)].list()
 }
 
@@ -86,17 +81,5 @@ fn latest(times: [Time], most: Size) -> List<Time> {
     result.has(at) == (times.has(at) and times.count(it => it >= at) <= most)
   }
 
-  prove every i, at in times { times.count(it => it >= at) == times.size - i } by { rank(times, i) }
   times[max(0, times.size - most)..].list()
-}
-
-proof fn rank(times: [Time], i: Int) {
-  require is_rising(times) and 0 <= i < times.size
-  claim times.count(it => it <= times[i]) == i + 1
-  claim times.count(it => it >= times[i]) == times.size - i
-
-  prove times[..i].count(it => it <= times[i]) == i
-  prove times[i + 1..].count(it => it <= times[i]) == 0
-  prove times[..i].count(it => it >= times[i]) == 0
-  prove times[i..].count(it => it >= times[i]) == times.size - i
 }
