@@ -131,7 +131,8 @@ pub fn Review.wrong_minutes(self, finding: Finding) -> Int {
     side: Side = if minute.observed == :bad { :observed } else { :predicted }
     if not @classes[i].is_wrong() or not finding.group.has(side, minute.at) { continue }
     partner = extent(finding.group.spans(side.opposite()))
-    if partner?.has(minute.at) else true { wrong += 1 }
+    is_at_end = partner is some(whole) and not whole.has(minute.at)
+    if not is_at_end { wrong += 1 }
   }
 
   wrong
