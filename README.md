@@ -52,7 +52,9 @@ defaults that the office can change. A change applies to every shift, past ones 
   than a forecast may be off and still be on time (30 min) is a miss, and false alarm minutes make a
   false alarm in the same way. It runs from its first such minute to the end of its last, and its
   duration counts only those minutes. It counts like any other miss or false alarm, but can't be
-  paired or unpaired. The pair keeps its own verdict and its errors.
+  paired or unpaired, and the timeline marks it in a row headed "In a pair". The pair keeps its own
+  verdict and its errors. The two kinds are never added together, so 30 missed minutes beside 30 of
+  false alarm make no finding.
 - **A shift has one forecast,** and lasts up to 24 hours. Review an amended TAF as a shift of its
   own. PROB groups and a METAR's trend aren't scored. Two lasting changes to one element may not
   overlap.
@@ -71,19 +73,27 @@ These hold for every input on which the review returns. The claims are in site/s
 - **A temporary spell is flagged just if it exceeds its share.** The minutes charged to it are those
   whose weather nothing but a spell allows. It's never flagged for weather that wasn't seen
   (spells.stet, forecast.stet).
+- **A wrong minute is early or late just if it's within the timing limit** at an end of a pair
+  (mistimed.stet, review.stet).
+- **A long error always shows, paired or not.** An unbroken run of missed minutes that's longer than
+  a forecast may be off has a miss, and such a run of false alarm minutes has a false alarm. No
+  minute is in two misses, or in two false alarms (review.stet, blame.stet).
+- The misses and false alarms within pairs are just the stretches with enough wrong minutes. Each
+  counts only the minutes of its own class, and so never an unscored one (lapses.stet).
 - Every bad minute is in one episode, and episodes are split at the long breaks and nowhere else
   (episodes.stet).
 - The forecaster's latest decision about two episodes overrules the automatic pairing, and gathering
   paired episodes neither loses one nor repeats it (pairing.stet).
-- An episode is only called a false alarm if good weather was observed in it outside a gradual
+- A lone episode is only called a false alarm if good weather was observed in it outside a gradual
   change. A timing error, where there is one, is a count of scored minutes (findings.stet, timing.stet).
 
 ## What's only tested
 
 - Which side of a threshold an amount is on, and which of two changes wins if they end together.
-- That the review passes the right thresholds and decisions to the rules for episodes and pairing.
+- That the review passes the right thresholds and decisions to the rules for episodes and pairing,
+  and the right minutes and break to the rule for errors within a pair.
 - That the nearest episodes pair first, that paired episodes share a finding, which times a forecast
-  allowed for a start or an end, and whether a wrong minute is put down to timing.
+  allowed for a start or an end, and which minutes a pair's sentence calls "in between".
 - Reading TAFs, METARs and the forms, the scorecard and the totals, saving, undo, and all that the
   page draws. Page tests compare its figures and drawings with answers that were worked out by hand.
 
@@ -94,7 +104,7 @@ excluded reading says never changes a review.
 
 | In site/src | |
 |-|-|
-| rules/ | The scoring, with no vars or views. Start at review.stet |
+| rules/ | The scoring, with no vars or views. Start at review.stet. A *lapse* is a miss or a false alarm within a pair |
 | codes/ | The readers for TAFs and METARs |
 | entry.stet, settings.stet | The readers for the forms |
 | plot.stet, wording.stet, report.stet | The charts' geometry, and the page's words |
