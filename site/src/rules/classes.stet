@@ -25,6 +25,9 @@ pub fn wrong_class(side: Side) -> Class {
 pub fn classify(minute: Minute, mistimed: Set<Time>) -> Class {
   claim (result == :unscored) == (minute.observed is none)
   claim result.is_right() == (minute.observed is some(state) and minute.outlook.accepts(state))
+  claim (result == :good) == (minute.observed == :good and minute.outlook == :steady(:good))
+  claim (result == :bad) == (minute.observed == :bad and minute.outlook == :steady(:bad))
+  claim (result == :either) == (minute.observed is not none and minute.outlook is not :steady(_))
   claim if result == :missed { minute.observed == :bad }
   claim if result == :false_alarm { minute.observed == :good }
   claim (result == :mistimed)

@@ -24,6 +24,19 @@ pub fn Span.within(self, other: Span) -> Span? {
   if from < to { Span { from, to } } else { none }
 }
 
+// Most claims are written with these methods, so this says what they mean by the minutes alone.
+pub proof fn spans_go_by_their_minutes(one: Span, other: Span) {
+  require one.from < one.to and other.from < other.to
+  claim every at: Int { one.has(at) == (at >= one.from and at <= one.to - 1) }
+  claim one.has(one.from + one.length() - 1) and not one.has(one.from + one.length())
+  claim one.overlaps(other) == any at in one.from..one.to { other.has(at) }
+  claim one.gap(other) == other.gap(one)
+  claim if one.overlaps(other) { one.gap(other) == 0 }
+  claim if one.to <= other.from { one.to + one.gap(other) == other.from }
+
+  prove if one.overlaps(other) { other.has(max(one.from, other.from)) }
+}
+
 test "a span has its first minute and not its last" {
   span = Span { from: 60, to: 120 }
   expect span.has(60) and span.has(119) and not span.has(59) and not span.has(120)

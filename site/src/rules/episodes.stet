@@ -24,6 +24,16 @@ pub fn is_wrong(minute: Minute, side: Side) -> Bool {
   if side == :observed { minute.is_missed() } else { minute.is_false_alarm() }
 }
 
+// The claims about episodes and errors share `is_bad` and `is_wrong` with the code.
+pub proof fn sides_mean_what_they_say(minute: Minute) {
+  claim is_bad(minute, :predicted) == (minute.outlook != :steady(:good))
+  claim is_bad(minute, :observed) == (minute.observed == :bad)
+  claim is_wrong(minute, :predicted)
+    == (minute.outlook == :steady(:bad) and minute.observed == :good)
+  claim is_wrong(minute, :observed)
+    == (minute.outlook == :steady(:good) and minute.observed == :bad)
+}
+
 // A new episode begins after each break of more than `lull` minutes.
 pub fn find_episodes(minutes: [Minute], side: Side, lull: Size) -> List<Span> {
   proved require every i, minute in minutes { minute.at == minutes[0].at + i }

@@ -31,6 +31,10 @@ pub fn Change.gives(self, element: Element) -> Bool { @amounts.of(element) is no
 
 // Whether this change is under way, and brings weather in this state.
 pub fn Change.brings(self, state: State, threshold: Threshold, at: Int) -> Bool {
+  claim result
+    == (@span.from <= at < @span.to
+      and @amounts.of(threshold.element).map(it => threshold.state_of(it)) == state)
+
   @span.has(at)
     and @amounts.of(threshold.element) is some(amount)
     and threshold.state_of(amount) == state
@@ -50,7 +54,9 @@ pub fn Forecast.prevailing(self, element: Element, at: Int) -> Amount {
     result == @opening.of(element)
   } else {
     any latest in settled {
-      latest.amounts.of(element) == result and settled.all(it => it.span.to <= latest.span.to)
+      latest.amounts.of(element) == result
+        and settled.all(it => it.span.to <= latest.span.to)
+        and settled.all(it => it.span.to < latest.span.to or it.span.from <= latest.span.from)
     }
   }
 

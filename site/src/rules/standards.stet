@@ -19,5 +19,16 @@ pub data Standards {
 }
 
 pub fn Standards.threshold(self, element: Element) -> Threshold {
+  claim result.element == element
+
+  // Wind is bad from the office's limit, and visibility and cloud are bad below theirs.
+  claim every amount: Amount {
+    (result.state_of(amount) == :bad) == match element {
+      :wind => amount >= @limits.wind
+      :visibility => amount < @limits.visibility
+      :cloud => amount < @limits.cloud
+    }
+  }
+
   Threshold { element, limit: @limits.of(element) }
 }

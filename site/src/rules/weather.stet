@@ -22,6 +22,13 @@ pub fn PerElement.of(self, element: Element) -> edit T {
   }
 }
 
+// Claims look up amounts with `of`, as the code does, so they'd never notice if it mixed them up.
+pub proof fn each_element_has_its_own(amounts: PerElement<Amount>) {
+  claim amounts.of(:wind) == amounts.wind
+  claim amounts.of(:visibility) == amounts.visibility
+  claim amounts.of(:cloud) == amounts.cloud
+}
+
 pub fn per_element<T>(make: fn(Element) -> T) -> PerElement<T> {
   PerElement { wind: make(:wind), visibility: make(:visibility), cloud: make(:cloud) }
 }
@@ -34,6 +41,14 @@ pub data Threshold { element: Element, limit: Amount }
 pub fn Threshold.state_of(self, amount: Amount) -> State {
   is_bad = if @element == :wind { amount >= @limit } else { amount < @limit }
   if is_bad { :bad } else { :good }
+}
+
+// Worse weather is never judged better, and neither a calm nor a clear sky can be bad weather.
+pub proof fn worse_is_never_better(threshold: Threshold, mild: Amount, severe: Amount) {
+  require if threshold.element == :wind { severe >= mild } else { severe <= mild }
+  claim if threshold.state_of(mild) == :bad { threshold.state_of(severe) == :bad }
+  claim if threshold.element == :wind and threshold.limit > 0 { threshold.state_of(0) == :good }
+  claim if threshold.element == :cloud { threshold.state_of(no_ceiling) == :good }
 }
 
 test "wind is bad at its limit, and visibility and cloud only below theirs" {
