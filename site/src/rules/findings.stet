@@ -3,7 +3,7 @@ import ./clock { Span }
 import ./episodes { Side, is_wrong }
 import ./minutes { Minute }
 import ./pairing { Group }
-import ./timing { Timing, measure }
+import ./timing { Timing, is_timed, measure }
 
 pub table Verdict | label: Str {
   on_time         | "On time"
@@ -25,6 +25,13 @@ pub data Finding { group: Group, verdict: Verdict, timing: Timing? = none }
 
 // The span from the start of the first to the end of the last.
 pub fn extent(spans: [Span]) -> Span? {
+  claim (result is none) == spans.is_empty()
+  claim if result is some(whole) {
+    spans.all(it => whole.from <= it.from and it.to <= whole.to)
+      and spans.any(it => it.from == whole.from)
+      and spans.any(it => it.to == whole.to)
+  }
+
   Span { from: try spans.map(it => it.from).min(), to: try spans.map(it => it.to).max() }
 }
 
@@ -42,6 +49,9 @@ fn judge_timing(timing: Timing, tolerance: Size) -> Verdict {
   claim result is :on_time | :early | :late
   claim (result == :on_time)
     == (timing.start.late_by.abs() <= tolerance and timing.end.late_by.abs() <= tolerance)
+  claim (result == :late)
+    == (timing.start.late_by > tolerance
+      or (timing.start.late_by.abs() <= tolerance and timing.end.late_by > tolerance))
 
   for offset in [timing.start, timing.end] {
     if offset.late_by > tolerance { return :late }
@@ -53,6 +63,7 @@ fn judge_timing(timing: Timing, tolerance: Size) -> Verdict {
 
 // The verdict on an observed episode that has no partner.
 pub fn judge_observed(span: Span, minutes: [Minute]) -> Verdict {
+  claim result is :miss | :acceptable
   claim (result == :miss)
     == minutes.any(it => span.has(it.at) and it.observed == :bad and it.outlook == :steady(:good))
 
@@ -68,6 +79,31 @@ pub fn judge_predicted(span: Span, minutes: [Minute]) -> Verdict {
 
   claim if minutes.any(it => span.has(it.at) and it.is_false_alarm()) { result == :false_alarm }
 
+  // With no wrong minute, it's a false alarm just if it was watched for in a spell and never came.
+  spec came = minutes.any(it => span.has(it.at) and it.observed == :bad)
+  claim if not minutes.any(it => span.has(it.at) and it.is_false_alarm()) {
+    (result == :false_alarm)
+      == (not came
+        and minutes.any(
+          it => span.has(it.at) and it.observed == :good and it.outlook is :at_times(_)
+        ))
+  }
+
+  // It's only acceptable if something was observed, and only unverified if nothing was while bad
+  // weather was due.
+  claim result is :false_alarm | :acceptable | :unverified
+  claim if result == :acceptable {
+    minutes.any(it => span.has(it.at) and it.observed is not none)
+  }
+
+  claim if result == :unverified {
+    every it in minutes {
+      if span.has(it.at) and it.observed is some(state) {
+        state == :good and it.outlook is :changing | :steady(:good)
+      }
+    }
+  }
+
   within = minutes.filter(it => span.has(it.at))
   due = within.filter(it => it.outlook is :steady(:bad) | :at_times(_))
   if within.any(it => it.is_false_alarm()) { return :false_alarm }
@@ -76,8 +112,25 @@ pub fn judge_predicted(span: Span, minutes: [Minute]) -> Verdict {
   if due.is_empty() and within.any(it => it.is_scored()) { :acceptable } else { :unverified }
 }
 
+// A pair is timed from its first start to its last end, and is judged by its two errors. An episode
+// with no partner is judged by its own minutes.
+pub spec fn is_judged(finding: Finding, minutes: [Minute], tolerance: Size) -> Bool {
+  match (extent(finding.group.predicted), extent(finding.group.observed), finding.timing) {
+    (some(predicted), some(observed), some(timing)) => is_timed(
+      timing, :start, predicted, observed, minutes,
+    )
+      and is_timed(timing, :end, predicted, observed, minutes)
+      and finding.verdict == judge_timing(timing, tolerance)
+    (some(predicted), none, none) => finding.verdict == judge_predicted(predicted, minutes)
+    (none, some(observed), none) => finding.verdict == judge_observed(observed, minutes)
+    else => false
+  }
+}
+
 pub fn judge(group: Group, minutes: [Minute], tolerance: Size) -> Finding {
+  proved require every i, minute in minutes { minute.at == minutes[0].at + i }
   claim result.group == group
+  claim is_judged(result, minutes, tolerance)
 
   // A pair is never a miss or a false alarm itself, and a lone episode with a wrong minute always
   // is.
