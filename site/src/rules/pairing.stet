@@ -10,6 +10,13 @@ pub data Link { predicted: Span, observed: Span }
 pub data Decision { element: Element, link: Link, is_paired: Bool }
 
 pub fn Decision.is_about(self, element: Element, link: Link) -> Bool {
+  claim result
+    == (@element == element
+      and @link.predicted.from < link.predicted.to
+      and link.predicted.from < @link.predicted.to
+      and @link.observed.from < link.observed.to
+      and link.observed.from < @link.observed.to)
+
   @element == element
     and @link.predicted.overlaps(link.predicted)
     and @link.observed.overlaps(link.observed)
@@ -24,6 +31,10 @@ fn Link.shares_episode(self, other: Link) -> Bool {
 }
 
 pub fn all_links(predicted: [Span], observed: [Span]) -> List<Link> {
+  claim every link: Link {
+    result.has(link) == (predicted.has(link.predicted) and observed.has(link.observed))
+  }
+
   predicted.flat_map(first => observed.map(second => Link { predicted: first, observed: second }))
 }
 
@@ -38,13 +49,36 @@ pub fn propose(candidates: [Link], strays: [Link], reach: Size) -> List<Link> {
     link.overlaps() or (strays.has(link) and link.gap() <= reach)
   }
 
-  // No miss and false alarm are left apart that could have been one timing error.
+  claim every link in result { candidates.has(link) or strays.has(link) }
+
+  // An episode that pairs with one that it doesn't overlap has no other partner.
+  claim every link in result {
+    every other in result {
+      link.overlaps() or other == link or not other.shares_episode(link)
+    }
+  }
+
+  // No miss and false alarm are left apart that could have been one timing error, unless one of
+  // them has a partner that's at least as near.
   claim every link in strays {
-    if link.gap() <= reach { result.any(it => it.shares_episode(link)) }
+    if link.gap() <= reach {
+      result.any(it => it.shares_episode(link) and it.gap() <= link.gap())
+    }
   }
 
   var links = candidates.filter(link => link.overlaps())
-  for link in strays.sorted_by(link => link.gap()) {
+  nearest_first = strays.sorted_by(link => link.gap())
+  for i, link in nearest_first {
+    invariant every taken in links {
+      every later in nearest_first[i..] { taken.gap() <= later.gap() }
+    }
+
+    invariant every tried in nearest_first[..i] {
+      if tried.gap() <= reach {
+        links.any(it => it.shares_episode(tried) and it.gap() <= tried.gap())
+      }
+    }
+
     if link.gap() <= reach and not links.any(it => it.shares_episode(link)) { links.push(link) }
   }
 
@@ -94,11 +128,41 @@ pub spec fn appearances(groups: [Group], side: Side, span: Span) -> Int {
   groups.sum(group => group.spans(side).count(it => it == span))
 }
 
+pub spec fn Group.holds(self, link: Link) -> Bool {
+  @predicted.has(link.predicted) and @observed.has(link.observed)
+}
+
+// Whether a chain of links leads from each of a group's episodes to every other. If so, any part
+// that takes both ends of a link or neither has to take all of the group or none of it.
+pub spec fn Group.is_chained(self, links: [Link]) -> Bool {
+  every part: Group { links.any(link => part.cuts(link)) or not part.splits(self) }
+}
+
+spec fn Group.cuts(self, link: Link) -> Bool {
+  @predicted.has(link.predicted) != @observed.has(link.observed)
+}
+
+spec fn Group.splits(self, whole: Group) -> Bool {
+  (whole.predicted.any(it => @predicted.has(it)) or whole.observed.any(it => @observed.has(it)))
+    and not (whole.predicted.all(it => @predicted.has(it))
+      and whole.observed.all(it => @observed.has(it)))
+}
+
+pub spec fn Group.size(self) -> Int { @predicted.size + @observed.size }
+
 pub fn gather(episodes: Group, links: [Link]) -> List<Group> {
   // No episode is lost, and none is reviewed twice.
   claim every side: Side, span: Span {
     appearances(result, side, span) == episodes.spans(side).count(it => it == span)
   }
+
+  // Paired episodes share a group, and no others do unless a chain of pairings joins them.
+  claim every link in links {
+    if episodes.holds(link) { result.any(group => group.holds(link)) }
+  }
+
+  claim every group in result { group.is_chained(links) }
+  claim every group in result { group.size() > 0 }
 
   var groups = List<Group>()
   for i, predicted in episodes.predicted {
@@ -123,7 +187,22 @@ pub fn gather(episodes: Group, links: [Link]) -> List<Group> {
     groups.push(Group { predicted: [], observed: [observed] })
   }
 
-  for link in links { join(edit groups, link) }
+  for i, link in links {
+    invariant every joined in links[..i] {
+      if episodes.holds(joined) { groups.any(group => group.holds(joined)) }
+    }
+
+    invariant every group in groups { group.is_chained(links) }
+    invariant every side: Side, span: Span {
+      appearances(groups, side, span) == episodes.spans(side).count(it => it == span)
+    }
+
+    join(edit groups, link)
+    prove if episodes.holds(link) {
+      appearances(groups, :predicted, link.predicted) > 0
+        and appearances(groups, :observed, link.observed) > 0
+    }
+  }
 
   groups
 }
@@ -133,6 +212,23 @@ fn join(edit groups: List<Group>, link: Link) {
   claim every side: Side, span: Span {
     appearances(groups, side, span) == appearances(old groups, side, span)
   }
+
+  claim if appearances(groups, :predicted, link.predicted) > 0
+      and appearances(groups, :observed, link.observed) > 0 {
+    groups.any(group => group.holds(link))
+  }
+
+  claim every other: Link {
+    if (old groups).any(group => group.holds(other)) { groups.any(group => group.holds(other)) }
+  }
+
+  claim every part: Group {
+    if not part.cuts(link) and (old groups).all(it => not part.splits(it)) {
+      groups.all(it => not part.splits(it))
+    }
+  }
+
+  claim if (old groups).all(it => it.size() > 0) { groups.all(it => it.size() > 0) }
 
   first = groups.find_where(group => group.predicted.has(link.predicted)) else return
   second = groups.find_where(group => group.observed.has(link.observed)) else return
@@ -145,6 +241,11 @@ fn Group.merged_with(self, other: Group) -> Group {
   claim every side: Side, span: Span {
     result.spans(side).count(it => it == span)
       == @spans(side).count(it => it == span) + other.spans(side).count(it => it == span)
+  }
+
+  claim every span: Span {
+    result.predicted.has(span) == (@predicted.has(span) or other.predicted.has(span))
+      and result.observed.has(span) == (@observed.has(span) or other.observed.has(span))
   }
 
   Group {
