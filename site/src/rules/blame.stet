@@ -3,10 +3,9 @@
 import ./classes { wrong_class }
 import ./clock { Span }
 import ./episodes { Side, is_bad, is_wrong }
-import ./findings { Finding, wrong_verdict }
+import ./findings { Finding, listings, wrong_verdict }
 import ./lapses { Lapse, find_lapses, has_run, wrong_in_pairs }
 import ./minutes { Minute }
-import ./pairing { Group, appearances }
 import ./review { Review }
 import ./standards { Standards }
 
@@ -39,7 +38,6 @@ pub spec fn are_apart(findings: [Finding], side: Side, lull: Int) -> Bool {
 pub proof fn findings_partition(
   minutes: [Minute],
   episodes: [Span],
-  groups: [Group],
   findings: [Finding],
   side: Side,
   lull: Size,
@@ -53,15 +51,14 @@ pub proof fn findings_partition(
   }
 
   require every span: Span {
-    appearances(groups, side, span) == episodes.count(it => it == span)
+    listings(findings, side, span) == episodes.count(it => it == span)
   }
 
-  require findings.size == groups.size and every i, group in groups { findings[i].group == group }
   claim cover(findings, side, minutes)
   claim are_apart(findings, side, lull)
 
-  prove every group in groups {
-    every span in group.spans(side) { episodes.has(span) }
+  prove every finding in findings {
+    every span in finding.group.spans(side) { episodes.has(span) }
   }
 }
 

@@ -2,7 +2,7 @@
 import ./clock { Span }
 import ./episodes { Side, is_wrong }
 import ./minutes { Minute }
-import ./pairing { Group }
+import ./pairing { Group, Link, gather }
 import ./timing { Timing, is_timed, measure }
 
 pub table Verdict | label: Str {
@@ -154,4 +154,39 @@ pub fn judge(group: Group, minutes: [Minute], tolerance: Size) -> Finding {
     (none, some(observed)) => Finding { group, verdict: judge_observed(observed, minutes) }
     (none, none) => panic("a group has an episode")
   }
+}
+
+pub spec fn listings(findings: [Finding], side: Side, span: Span) -> Int {
+  findings.sum(finding => finding.group.spans(side).count(it => it == span))
+}
+
+// Each episode is in one finding, with those that pairings join it to and no others.
+pub spec fn are_findings_of(
+  findings: [Finding],
+  episodes: Group,
+  links: [Link],
+  minutes: [Minute],
+  tolerance: Size,
+) -> Bool {
+  (every side: Side, span: Span {
+    listings(findings, side, span) == episodes.spans(side).count(it => it == span)
+  })
+    and (every link in links {
+      if episodes.holds(link) { findings.any(it => it.group.holds(link)) }
+    })
+    and (every it in findings { it.group.is_chained(links) })
+    and (every it in findings { is_judged(it, minutes, tolerance) })
+}
+
+pub fn judge_all(
+  episodes: Group,
+  links: [Link],
+  minutes: [Minute],
+  tolerance: Size,
+) -> List<Finding> {
+  proved require every i, minute in minutes { minute.at == minutes[0].at + i }
+  claim are_findings_of(result, episodes, links, minutes, tolerance)
+  claim every it in result { it == judge(it.group, minutes, tolerance) }
+
+  gather(episodes, links).map(group => judge(group, minutes, tolerance))
 }

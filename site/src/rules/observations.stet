@@ -82,7 +82,7 @@ pub fn Logbook.worst(self, element: Element, span: Span, hold: Int) -> Amount? {
 // The amount that stands for a minute, or none if it has no valid observation. A reading stands
 // until the next one of its element, but for no more than `hold` minutes. An excluded reading
 // leaves a gap, since the one before it can't speak for weather that came later.
-pub fn Logbook.amount_at(self, element: Element, at: Int, hold: Int) -> Amount? {
+pub fn Logbook.amount_at(self, element: Element, at: Time, hold: Int) -> Amount? {
   claim every amount: Amount {
     (result == amount) == @entries.any(it => {
       it.readings.of(element) == Reading { amount, is_excluded: false }

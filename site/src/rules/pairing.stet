@@ -26,7 +26,7 @@ pub fn Link.overlaps(self) -> Bool { @predicted.overlaps(@observed) }
 
 pub fn Link.gap(self) -> Int { @predicted.gap(@observed) }
 
-fn Link.shares_episode(self, other: Link) -> Bool {
+pub fn Link.shares_episode(self, other: Link) -> Bool {
   @predicted == other.predicted or @observed == other.observed
 }
 

@@ -5,12 +5,13 @@ import ./blame {
 import ./classes { Class, classify, wrong_class }
 import ./clock { Span }
 import ./episodes { Side, find_episodes }
-import ./findings { Finding, Verdict, extent, judge, judge_observed, judge_predicted }
+import ./findings { Finding, Verdict, are_findings_of, extent, judge_all }
 import ./forecast { Forecast }
 import ./lapses { Lapse, find_lapses, wrong_in_pairs }
 import ./minutes { Minute, compare }
 import ./mistimed { explains, find_mistimed }
-import ./pairing { Group, Link, all_links, decide, gather, propose }
+import ./pairing { Group, Link, all_links, decide }
+import ./proposal { is_proposal, proposal }
 import ./shift { Shift }
 import ./spells { Spell, check_spells }
 import ./standards { Standards }
@@ -77,6 +78,33 @@ pub fn review(shift: Shift, forecast: Forecast, element: Element, standards: Sta
   claim result.minutes == compare(shift.hours, forecast, shift.logbook, threshold, standards.hold)
   claim result.spells == check_spells(forecast, threshold, result.minutes, standards.spell_share)
 
+  // So are the episodes found in them, and the long errors within pairs, by the office's own break.
+  claim result.element == element
+  claim every side: Side {
+    result.episodes.spans(side) == find_episodes(result.minutes, side, standards.lull)
+  }
+
+  claim every side: Side {
+    result.lapses.filter(it => it.side == side) == find_lapses(
+      side,
+      wrong_in_pairs(side, result.findings, result.minutes, result.classes),
+      standards,
+    )
+  }
+
+  // Two episodes are paired as the forecaster last decided, or else as the office's reach has it.
+  claim is_proposal(result.proposed, result.episodes, result.minutes, standards.reach)
+  claim every link: Link {
+    spec decision = shift.decisions.last_where(it => it.is_about(element, link))
+    result.links.has(link)
+      == (result.episodes.holds(link) and (decision?.is_paired else result.proposed.has(link)))
+  }
+
+  // The findings are of these episodes and pairings, and are judged by the office's own tolerance.
+  claim are_findings_of(
+    result.findings, result.episodes, result.links, result.minutes, standards.tolerance,
+  )
+
   minutes =
     compare(shift.hours, forecast, shift.logbook, standards.threshold(element), standards.hold)
   episodes = Group {
@@ -84,15 +112,12 @@ pub fn review(shift: Shift, forecast: Forecast, element: Element, standards: Sta
     observed: find_episodes(minutes, :observed, standards.lull),
   }
 
-  candidates = all_links(episodes.predicted, episodes.observed)
-  proposed = propose(candidates, strays(episodes, minutes), standards.reach)
-  links = decide(candidates, proposed, element, shift.decisions)
-  groups = gather(episodes, links)
-  findings = groups.map(group => judge(group, minutes, standards.tolerance))
-  proof findings_partition(minutes, episodes.observed, groups, findings, :observed, standards.lull)
-  proof findings_partition(
-    minutes, episodes.predicted, groups, findings, :predicted, standards.lull,
-  )
+  proposed = proposal(episodes, minutes, standards.reach)
+  links =
+    decide(all_links(episodes.predicted, episodes.observed), proposed, element, shift.decisions)
+  findings = judge_all(episodes, links, minutes, standards.tolerance)
+  proof findings_partition(minutes, episodes.observed, findings, :observed, standards.lull)
+  proof findings_partition(minutes, episodes.predicted, findings, :predicted, standards.lull)
   mistimed = Set.of(find_mistimed(findings, minutes, standards.reach))
   classes = minutes.map(minute => classify(minute, mistimed))
   misses = find_lapses(:observed, wrong_in_pairs(:observed, findings, minutes, classes), standards)
@@ -106,15 +131,6 @@ pub fn review(shift: Shift, forecast: Forecast, element: Element, standards: Sta
   prove is_assembled(found, :observed, standards)
   prove is_assembled(found, :predicted, standards)
   found
-}
-
-// Episodes that don't overlap may only pair by themselves if they'd otherwise be a false alarm and
-// a miss. A forecast that nobody saw fail isn't called early or late.
-fn strays(episodes: Group, minutes: [Minute]) -> List<Link> {
-  all_links(
-    episodes.predicted.filter(span => judge_predicted(span, minutes) == :false_alarm),
-    episodes.observed.filter(span => judge_observed(span, minutes) == :miss),
-  )
 }
 
 // A review of each element, or no reviews if the shift has no forecast yet.
