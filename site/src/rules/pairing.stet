@@ -142,7 +142,7 @@ spec fn Group.cuts(self, link: Link) -> Bool {
   @predicted.has(link.predicted) != @observed.has(link.observed)
 }
 
-spec fn Group.splits(self, whole: Group) -> Bool {
+pub spec fn Group.splits(self, whole: Group) -> Bool {
   (whole.predicted.any(it => @predicted.has(it)) or whole.observed.any(it => @observed.has(it)))
     and not (whole.predicted.all(it => @predicted.has(it))
       and whole.observed.all(it => @observed.has(it)))

@@ -5,6 +5,7 @@ import ./blame {
 import ./classes { Class, classify, wrong_class }
 import ./clock { Span }
 import ./episodes { Side, find_episodes }
+import ./fairness { episodes_differ, is_gathered, is_timed_if_paired, right_is_never_faulted }
 import ./findings { Finding, Verdict, are_findings_of, extent, judge_all }
 import ./forecast { Forecast }
 import ./lapses { Lapse, find_lapses, wrong_in_pairs }
@@ -105,6 +106,25 @@ pub fn review(shift: Shift, forecast: Forecast, element: Element, standards: Sta
     result.findings, result.episodes, result.links, result.minutes, standards.tolerance,
   )
 
+  // An episode that's paired is always timed. One that isn't is a finding by itself, and never is.
+  claim every finding in result.findings {
+    (finding.timing is not none) == result.links.any(it => finding.group.holds(it))
+      and (finding.timing is not none or finding.group.size() == 1)
+  } by {
+    is_timed_if_paired(result, standards, finding)
+  }
+
+  // A forecast that was right in every scored minute has no miss, and isn't early or late, unless
+  // the forecaster pairs something herself.
+  claim every finding in result.findings {
+    if result.classes.all(it => it.is_right() or it == :unscored)
+        and shift.decisions.all(it => not it.is_paired) {
+      finding.verdict is not :miss | :early | :late
+    }
+  } by {
+    right_is_never_faulted(result, standards, finding)
+  }
+
   minutes =
     compare(shift.hours, forecast, shift.logbook, standards.threshold(element), standards.hold)
   episodes = Group {
@@ -112,6 +132,8 @@ pub fn review(shift: Shift, forecast: Forecast, element: Element, standards: Sta
     observed: find_episodes(minutes, :observed, standards.lull),
   }
 
+  proof episodes_differ(episodes.predicted, standards.lull)
+  proof episodes_differ(episodes.observed, standards.lull)
   proposed = proposal(episodes, minutes, standards.reach)
   links =
     decide(all_links(episodes.predicted, episodes.observed), proposed, element, shift.decisions)
@@ -130,6 +152,7 @@ pub fn review(shift: Shift, forecast: Forecast, element: Element, standards: Sta
   found = Review { element, minutes, classes, episodes, proposed, links, findings, lapses, spells }
   prove is_assembled(found, :observed, standards)
   prove is_assembled(found, :predicted, standards)
+  prove is_gathered(found, standards)
   found
 }
 

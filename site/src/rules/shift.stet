@@ -24,6 +24,12 @@ pub const lead_in = 120
 pub fn Shift.admits(self, at: Int) -> Bool { @hours.from - lead_in <= at <= @hours.to }
 
 pub fn Shift.decide(edit self, decision: Decision) {
+  // It's the latest, and replaces only an earlier one about the very same episodes.
+  claim @decisions
+    == (old @decisions).filter(it => it.element != decision.element or it.link != decision.link)
+      + [decision]
+  claim identical(self, Shift { ..old self, decisions: @decisions })
+
   @decisions.retain(it => it.element != decision.element or it.link != decision.link)
   @decisions.push(decision)
 }
