@@ -3,10 +3,11 @@
 import ./classes { wrong_class }
 import ./clock { Span }
 import ./episodes { Side, is_bad, is_wrong }
-import ./findings { Finding, listings, wrong_verdict }
+import ./findings { Finding, is_judged, listings, wrong_verdict }
 import ./lapses { Lapse, find_lapses, has_run, wrong_in_pairs }
 import ./minutes { Minute }
-import ./review { Review }
+import ./mistimed { explains }
+import ./review { Review, is_charged }
 import ./standards { Standards }
 
 // How many of a review's misses cover a minute, or on the predicted side how many false alarms.
@@ -132,5 +133,35 @@ pub proof fn long_run_is_blamed(review: Review, side: Side, standards: Standards
     }
 
     prove lapses.any(it => it.span.has(first))
+  }
+}
+
+pub proof fn lone_error_lasts(review: Review, side: Side, standards: Standards, finding: Finding) {
+  require are_apart(review.findings, side, standards.lull)
+  require review.findings.has(finding) and finding.verdict == wrong_verdict(side)
+  require is_judged(finding, review.minutes, standards.tolerance)
+  require every i, minute in review.minutes {
+    review.classes[i].is_wrong()
+      == ((minute.is_missed() or minute.is_false_alarm())
+        and not review.findings.any(it => explains(it, minute, review.minutes, standards.reach)))
+  }
+
+  claim review.wrong_minutes(finding)
+    == review.minutes.count(it => finding.group.has(side, it.at) and is_wrong(it, side))
+
+  prove finding.group.spans(side.opposite()).is_empty()
+
+  // No other finding has its minutes, so no pair puts one of them down to timing.
+  prove every minute in review.minutes {
+    if finding.group.has(side, minute.at) and is_wrong(minute, side) {
+      every other in review.findings {
+        not explains(other, minute, review.minutes, standards.reach)
+      }
+    }
+  }
+
+  prove every i, minute in review.minutes {
+    is_charged(finding, minute, review.classes[i])
+      == (finding.group.has(side, minute.at) and is_wrong(minute, side))
   }
 }

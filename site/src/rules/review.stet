@@ -1,12 +1,13 @@
 // Reviews one element of a shift, by putting the other rules together.
 import ./blame {
-  blame, findings_partition, is_assembled, is_blamed_once, long_run_is_blamed, sides_stay_apart,
+  blame, findings_partition, is_assembled, is_blamed_once, lone_error_lasts, long_run_is_blamed,
+  sides_stay_apart,
 }
 import ./classes { Class, classify, wrong_class }
 import ./clock { Span }
-import ./episodes { Side, find_episodes }
+import ./episodes { Side, find_episodes, is_wrong }
 import ./fairness { episodes_differ, is_gathered, is_timed_if_paired, right_is_never_faulted }
-import ./findings { Finding, Verdict, are_findings_of, extent, judge_all }
+import ./findings { Finding, Verdict, are_findings_of, extent, judge_all, wrong_verdict }
 import ./forecast { Forecast }
 import ./lapses { Lapse, find_lapses, wrong_in_pairs }
 import ./minutes { Minute, compare }
@@ -28,7 +29,7 @@ pub data Review {
   findings: List<Finding>,
   lapses: List<Lapse>,
   spells: List<Spell>,
-}
+} where classes.size == minutes.size
 
 pub fn review(shift: Shift, forecast: Forecast, element: Element, standards: Standards) -> Review {
   spec threshold = standards.threshold(element)
@@ -125,6 +126,19 @@ pub fn review(shift: Shift, forecast: Forecast, element: Element, standards: Sta
     right_is_never_faulted(result, standards, finding)
   }
 
+  // A lone miss lasts for the minutes of its episode in which bad weather was observed and not
+  // forecast, and a lone false alarm for the opposite. So neither counts an unscored minute.
+  claim every side: Side {
+    every finding in result.findings {
+      if finding.verdict == wrong_verdict(side) {
+        result.wrong_minutes(finding)
+          == result.minutes.count(it => finding.group.has(side, it.at) and is_wrong(it, side))
+      }
+    }
+  } by {
+    lone_error_lasts(result, side, standards, finding)
+  }
+
   minutes =
     compare(shift.hours, forecast, shift.logbook, standards.threshold(element), standards.hold)
   episodes = Group {
@@ -162,11 +176,32 @@ pub fn review_all(shift: Shift, standards: Standards) -> List<Review> {
   Element.all.map(element => review(shift, forecast, element, standards))
 }
 
+// A missed minute is charged to the finding whose observed episode it's in, and a false alarm to
+// the one whose predicted episode it's in. In a pair, it has to be in the midst of the other side's
+// too.
+pub spec fn is_charged(finding: Finding, minute: Minute, class: Class) -> Bool {
+  (own, others) = if minute.observed == :bad {
+    (finding.group.observed, finding.group.predicted)
+  } else {
+    (finding.group.predicted, finding.group.observed)
+  }
+
+  class is :missed | :false_alarm
+    and own.any(it => it.has(minute.at))
+    and (others.is_empty()
+      or (others.any(it => it.from <= minute.at) and others.any(it => minute.at < it.to)))
+}
+
 // How many minutes of a finding's episodes were missed or a false alarm. Those at a pair's ends are
 // left out, since its timing errors already speak for them.
 pub fn Review.wrong_minutes(self, finding: Finding) -> Int {
+  claim result
+    == range_list(0, @minutes.size).count(i => is_charged(finding, @minutes[i], @classes[i]))
+
   var wrong = 0
   for i, minute in @minutes {
+    invariant wrong == range_list(0, i).count(j => is_charged(finding, @minutes[j], @classes[j]))
+
     side: Side = if minute.observed == :bad { :observed } else { :predicted }
     if not @classes[i].is_wrong() or not finding.group.has(side, minute.at) { continue }
     partner = extent(finding.group.spans(side.opposite()))
