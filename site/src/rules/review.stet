@@ -172,6 +172,15 @@ pub fn review(shift: Shift, forecast: Forecast, element: Element, standards: Sta
 
 // A review of each element, or no reviews if the shift has no forecast yet.
 pub fn review_all(shift: Shift, standards: Standards) -> List<Review> {
+  claim match shift.forecast {
+    none => result.is_empty()
+    some(given) => result == [
+      review(shift, given, :wind, standards),
+      review(shift, given, :visibility, standards),
+      review(shift, given, :cloud, standards),
+    ]
+  }
+
   forecast = shift.forecast else return []
   Element.all.map(element => review(shift, forecast, element, standards))
 }
@@ -215,8 +224,22 @@ pub fn Review.wrong_minutes(self, finding: Finding) -> Int {
 // One item in the list of what a review found.
 pub type Item = finding(Finding) | lapse(Lapse)
 
+pub spec fn Item.verdict(self) -> Verdict {
+  match self {
+    :finding(finding) => finding.verdict
+    :lapse(lapse) => if lapse.side == :observed { :miss } else { :false_alarm }
+  }
+}
+
+// Each of a review's findings and lapses, once.
+pub spec fn Review.items(self) -> [Item] {
+  @findings.map(it => Item.finding(it)) + @lapses.map(it => Item.lapse(it))
+}
+
 // The items go by their starts, and a pair comes before a lapse that starts with it.
 pub fn Review.in_order(self) -> List<Item> {
+  claim is_permutation(result, @items())
+
   items = @findings.map(it => Item.finding(it)) + @lapses.map(it => Item.lapse(it))
   items.sorted_by(item => match item {
     :finding(finding) => finding.span().from

@@ -1,6 +1,6 @@
 // Checks each temporary spell against the share of its period that its weather may take up.
 import ./clock { Span }
-import ./forecast { Forecast }
+import ./forecast { Change, Forecast }
 import ./minutes { Minute, count_scored }
 import ./standards { Percent }
 import ./weather { State, Threshold }
@@ -21,6 +21,9 @@ fn check(span: Span, brings: State, minutes: [Minute], share: Percent) -> Spell 
   )
   claim result.is_flagged == (result.used * 100 > result.scored * share)
 
+  // The share that's shown is over the allowed one just if the spell is flagged.
+  claim result.is_flagged == (result.percent() > share)
+
   // Nobody is flagged for a spell whose weather was never seen.
   claim if result.is_flagged { minutes.any(it => span.has(it.at) and it.observed == brings) }
 
@@ -29,6 +32,17 @@ fn check(span: Span, brings: State, minutes: [Minute], share: Percent) -> Spell 
     it => span.has(it.at) and it.outlook == :at_times(brings) and it.observed == brings
   )
   Spell { span, brings, scored, used, is_flagged: used * 100 > scored * share }
+}
+
+spec fn is_over_share(
+  change: Change,
+  threshold: Threshold,
+  minutes: [Minute],
+  share: Percent,
+) -> Bool {
+  change.kind == :temporary
+    and change.amounts.of(threshold.element) is some(amount)
+    and check(change.span, threshold.state_of(amount), minutes, share).is_flagged
 }
 
 // A spell that never crosses the threshold during the shift has nothing to answer for, and is left
@@ -52,6 +66,10 @@ pub fn check_spells(
     spell == check(spell.span, spell.brings, minutes, share)
       and forecast.changes.any(it => it.kind == :temporary and it.span == spell.span)
   }
+
+  // Each is flagged once.
+  claim result.count(it => it.is_flagged)
+    == forecast.changes.count(it => is_over_share(it, threshold, minutes, share))
 
   forecast.changes.filter_map(change => {
     if change.kind != :temporary { return none }

@@ -1,11 +1,18 @@
 // Adds up reviews, whether they're of one shift or of many.
 import ./classes { Class }
 import ./findings { Verdict }
-import ./review { Review }
+import ./review { Item, Review }
 
 pub data Summary { on_time: Int, mistimed: Int, misses: Int, false_alarms: Int, flagged: Int }
 
+// How many of the items that these reviews list have this verdict.
+pub spec fn listed(reviews: [Review], verdict: Verdict) -> Int {
+  reviews.sum(review => review.items().count(item => item.verdict() == verdict))
+}
+
 fn count_verdict(reviews: [Review], verdict: Verdict) -> Int {
+  claim result == listed(reviews, verdict)
+
   reviews.sum(review => {
     review.findings.count(finding => finding.verdict == verdict)
       + review.lapses.count(lapse => lapse.verdict() == verdict)
@@ -13,6 +20,22 @@ fn count_verdict(reviews: [Review], verdict: Verdict) -> Int {
 }
 
 pub fn summarize(reviews: [Review]) -> Summary {
+  claim result.on_time == listed(reviews, :on_time)
+  claim result.mistimed == listed(reviews, :early) + listed(reviews, :late)
+  claim result.misses == listed(reviews, :miss)
+  claim result.false_alarms == listed(reviews, :false_alarm)
+  claim result.flagged == reviews.flat_map(it => it.spells).count(it => it.is_flagged)
+
+  // No item is counted twice, and only those that are acceptable or not verified are left out.
+  claim result.on_time
+      + result.mistimed
+      + result.misses
+      + result.false_alarms
+      + listed(reviews, :acceptable)
+      + listed(reviews, :unverified)
+    == reviews.sum(it => it.findings.size + it.lapses.size)
+
+  proof listings_add_up(reviews)
   Summary {
     on_time: count_verdict(reviews, :on_time),
     mistimed: count_verdict(reviews, :early) + count_verdict(reviews, :late),
@@ -22,7 +45,42 @@ pub fn summarize(reviews: [Review]) -> Summary {
   }
 }
 
+proof fn listings_add_up(reviews: [Review]) {
+  claim listed(reviews, :on_time)
+      + listed(reviews, :early)
+      + listed(reviews, :late)
+      + listed(reviews, :miss)
+      + listed(reviews, :false_alarm)
+      + listed(reviews, :acceptable)
+      + listed(reviews, :unverified)
+    == reviews.sum(it => it.findings.size + it.lapses.size)
+
+  if reviews.last() is some(last) {
+    listings_add_up(reviews[..reviews.size - 1])
+    verdicts_add_up(last.items())
+  }
+}
+
+proof fn verdicts_add_up(items: [Item]) {
+  claim items.count(it => it.verdict() == :on_time)
+      + items.count(it => it.verdict() == :early)
+      + items.count(it => it.verdict() == :late)
+      + items.count(it => it.verdict() == :miss)
+      + items.count(it => it.verdict() == :false_alarm)
+      + items.count(it => it.verdict() == :acceptable)
+      + items.count(it => it.verdict() == :unverified)
+    == items.size
+
+  if items.size > 0 { verdicts_add_up(items[..items.size - 1]) }
+}
+
 pub fn combine(parts: [Summary]) -> Summary {
+  claim result.on_time == parts.sum(it => it.on_time)
+  claim result.mistimed == parts.sum(it => it.mistimed)
+  claim result.misses == parts.sum(it => it.misses)
+  claim result.false_alarms == parts.sum(it => it.false_alarms)
+  claim result.flagged == parts.sum(it => it.flagged)
+
   Summary {
     on_time: parts.sum(it => it.on_time),
     mistimed: parts.sum(it => it.mistimed),
@@ -42,6 +100,9 @@ pub fn percent_right(classes: [Class]) -> Int? {
     } else {
       some(classes.count(class => class.is_right()) * 100 / scored)
     }
+
+  claim (result == 100)
+    == (scored > 0 and classes.all(class => class is :good | :bad | :either | :unscored))
 
   total = classes.count(class => class != :unscored)
   if total == 0 { return none }

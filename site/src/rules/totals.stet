@@ -1,5 +1,5 @@
 // The minutes of each class, and the lean of the timing errors, over any number of reviews.
-import ./classes { Class, tally }
+import ./classes { Class, tallies_add_up, tally }
 import ./review { Review }
 import ./weather { Element }
 
@@ -11,6 +11,16 @@ pub data Totals {
 }
 
 pub fn Totals.of(review: Review) -> Totals {
+  // Each minute is counted once, under its own class.
+  claim result.element == review.element
+  claim every class: Class {
+    result.minutes_of(class) == review.classes.count(it => it == class)
+  }
+
+  claim result.minutes.sum() == review.minutes.size
+
+  proof tallies_add_up(review.classes)
+
   // Weather that was already bad as the shift began, or whose start wasn't observed, has no known
   // error, and would pull the average toward zero.
   begun =
@@ -24,6 +34,12 @@ pub fn Totals.of(review: Review) -> Totals {
 }
 
 pub fn add_up(parts: [Totals], element: Element) -> Totals {
+  claim result.element == element and result.minutes.size == Class.all.size
+  claim every class: Class {
+    result.minutes_of(class)
+      == parts.sum(it => if it.element == element { it.minutes_of(class) } else { 0 })
+  }
+
   own = parts.filter(it => it.element == element)
   Totals {
     element,
