@@ -7,5 +7,7 @@ pub data Archive { standards: Standards, shifts: Map<Text, Shift> }
 pub Archive is Json
 
 pub fn Archive.newest_first(self) -> List<Text> {
+  claim is_permutation(result, @shifts.keys())
+
   @shifts.keys().sorted_by(id => (@shifts[id].date, @shifts[id].hours.from)).reversed()
 }

@@ -3,10 +3,9 @@ import fields
 import time
 import extra/data_table
 import ../office
-import ../rules/review { review_all }
+import ../rules/scores { Score, score_all }
 import ../rules/shift { Shift }
-import ../rules/standards { Standards }
-import ../rules/summary { Summary, combine, percent_right, summarize }
+import ../rules/summary { Summary, combine }
 import ../rules/totals { Totals }
 import ../wording { date_text, percent_text, shift_text, span_text }
 import ./export_menu { BackupButton, RestoreButton }
@@ -26,17 +25,16 @@ pub data Row {
 
 pub Row is fields.Fields
 
-fn row_of(id: Str, shift: Shift, given: Standards) -> Row {
-  reviews = review_all(shift, given)
+fn row_of(score: Score, shift: Shift) -> Row {
   Row {
-    id,
+    id: score.id,
     title: shift_text(shift),
     date: shift.date,
     hours: span_text(shift.hours),
     airfield: shift.airfield,
-    counts: summarize(reviews),
-    right: percent_right(reviews.flat_map(it => it.classes)),
-    parts: reviews.map(it => Totals.of(it)),
+    counts: score.counts,
+    right: score.right,
+    parts: score.parts,
   }
 }
 
@@ -52,8 +50,7 @@ pub view ArchiveScreen() {
     data_table.column("counts.flagged", "Spells flagged", searchable: false),
     data_table.column("right", "Minutes right", numeric: true, searchable: false),
   ]
-  live rows =
-    office.saved.newest_first().map(id => row_of(id, office.saved.shifts[id], office.standards))
+  live rows = score_all(office.saved).map(score => row_of(score, office.saved.shifts[score.id]))
   live table = data_table.table(@rows, row => row.id, @columns)
   live matching = @table.matching_rows()
 

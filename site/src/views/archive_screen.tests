@@ -50,3 +50,30 @@ test "the totals follow the search, and a new shift opens from the list" {
   wait(1s)
   expect tab.is_visible("Totals for 1 of 4 shifts") and scorecard(tab) == "0 0 0 0 0"
 }
+
+test "a new threshold rescores the past shifts too" {
+  tab = open_tab("/")
+  tab.click("All shifts")
+  tab.click("Thresholds")
+  tab.type("A forecast is on time within", "80")
+  tab.type("A temporary spell may take up", "20")
+  tab.click("Save")
+
+  // The fog of 7 January was 80 minutes out, and the gale of 5 January 70. The spells of 5 January
+  // took up 31% for both visibility and cloud, and that of 4 January took up 25%.
+  expect table_rows(tab, "archive") == [
+    "7 Jan 2027 03:00–15:00 XMPL 3 0 2 1 1 88%",
+    "5 Jan 2027 18:00–06:00 XMPL 3 0 0 0 2 93%",
+    "4 Jan 2027 06:00–18:00 XMPL 1 0 0 0 1 100%",
+  ]
+  expect scorecard(tab) == "7 0 2 1 4"
+}
+
+test "the totals are those of the shifts that match the search" {
+  tab = open_tab("/")
+  tab.click("All shifts")
+  tab.type(css("input[type=search]"), "18:00–06:00")
+  wait(1s)
+  expect tab.is_visible("Totals for 1 of 3 shifts") and scorecard(tab) == "2 1 0 0 0"
+  expect tab.texts(css(".total dd")) == ["720", "720", "720"]
+}
