@@ -129,6 +129,8 @@ pub spec fn is_judged(finding: Finding, minutes: [Minute], tolerance: Size) -> B
 
 pub fn judge(group: Group, minutes: [Minute], tolerance: Size) -> Finding {
   proved require every i, minute in minutes { minute.at == minutes[0].at + i }
+  proved require group.size() > 0
+  claim never panics
   claim result.group == group
   claim is_judged(result, minutes, tolerance)
 
@@ -185,6 +187,7 @@ pub fn judge_all(
   tolerance: Size,
 ) -> List<Finding> {
   proved require every i, minute in minutes { minute.at == minutes[0].at + i }
+  claim never panics
   claim are_findings_of(result, episodes, links, minutes, tolerance)
   claim every it in result { it == judge(it.group, minutes, tolerance) }
 

@@ -34,6 +34,9 @@ pub data Review {
 pub fn review(shift: Shift, forecast: Forecast, element: Element, standards: Standards) -> Review {
   spec threshold = standards.threshold(element)
 
+  // Every shift can be reviewed, so the other claims leave out no input.
+  claim never panics
+
   // Every minute of the shift has one class. It's scored just if it has a valid observation, and
   // right just if the forecast accepts that.
   claim result.classes.size == shift.hours.length()
@@ -172,6 +175,7 @@ pub fn review(shift: Shift, forecast: Forecast, element: Element, standards: Sta
 
 // A review of each element, or no reviews if the shift has no forecast yet.
 pub fn review_all(shift: Shift, standards: Standards) -> List<Review> {
+  claim never panics
   claim match shift.forecast {
     none => result.is_empty()
     some(given) => result == [
