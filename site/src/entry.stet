@@ -2,7 +2,7 @@
 import time
 import ./codes/groups { clear_visibility, shape }
 import ./rules/clock { Span, Time, minutes_a_day }
-import ./rules/forecast { Change, Kind }
+import ./rules/forecast { Change, Kind, can_coexist }
 import ./rules/observations { Observation }
 import ./rules/shift { Shift }
 import ./rules/weather { Amount, Element, PerElement, no_ceiling, per_element }
@@ -122,6 +122,10 @@ fn TypedChange.read_span(self, hours: Span) -> Span {
 
 // Reads a new change, or one that's to replace `original`.
 pub fn TypedChange.read(self, shift: Shift, original: Change?) -> Change {
+  claim if succeeds and shift.forecast is some(given) {
+    given.changes.all(other => other == original or can_coexist(other, result))
+  }
+
   // A change from a TAF may be on any day, which the form doesn't show. So untouched times are
   // kept.
   kept = TypedChange.of(original)
@@ -135,7 +139,10 @@ pub fn TypedChange.read(self, shift: Shift, original: Change?) -> Change {
   change = Change { kind: @kind, span, amounts: @amounts.read() }
 
   forecast = shift.forecast else return change
-  for other in forecast.changes.filter(it => it != original) {
+  others = forecast.changes.filter(it => it != original)
+  for i, other in others {
+    invariant others[..i].all(it => can_coexist(it, change))
+
     if other == change {
       fail Problem { message: "The forecast already has that change." }
     }

@@ -15,6 +15,9 @@ pub data Taf {
 }
 
 pub fn read_taf(text: Str, date: time.Date) -> Taf {
+  // No change is there twice, and no two lasting changes to one element overlap.
+  claim if succeeds { result.forecast.is_coherent() }
+
   sections = split_sections(words_of(text))
   var taf = read_opening(sections[0], date)
   for section in sections[1..] {
@@ -69,6 +72,8 @@ fn read_opening(words: [Text], date: time.Date) -> Taf {
 }
 
 fn add_change(edit taf: Taf, section: [Text], date: time.Date) {
+  claim if (old taf).forecast.is_coherent() { taf.forecast.is_coherent() }
+
   kind: Kind = match section[0] {
     "BECMG" => :gradual
     "TEMPO" => :temporary
@@ -124,6 +129,13 @@ fn read_instant(word: Str, date: time.Date) -> Span {
 
 // Reads a TAF, and makes sure that it's a forecast for this shift's airfield and all of its hours.
 pub fn read_taf_for(text: Str, shift: Shift) -> Taf {
+  claim if succeeds {
+    result.forecast.is_coherent()
+      and (result.airfield.is_empty() or result.airfield == shift.airfield)
+      and result.validity.from <= shift.hours.from
+      and shift.hours.to <= result.validity.to
+  }
+
   taf = read_taf(text, shift.date)
   if not taf.airfield.is_empty() and taf.airfield != shift.airfield {
     fail Unreadable { reason: "This TAF is for {taf.airfield}, and not {shift.airfield}." }

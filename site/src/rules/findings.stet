@@ -41,6 +41,8 @@ pub fn Finding.span(self) -> Span {
 
 // Whether this is a pair, and one of its episodes on this side has the minute.
 pub fn Finding.is_pair_over(self, side: Side, at: Int) -> Bool {
+  claim result == (@timing is not none and @group.spans(side).any(it => it.from <= at < it.to))
+
   @timing is not none and @group.has(side, at)
 }
 

@@ -119,13 +119,36 @@ pub proof fn gradual_change_accepts_both(
 // Two lasting changes to one element can't be under way together, or begin together, since nobody
 // could say which was the old condition and which the new.
 pub fn Change.clashes_with(self, other: Change) -> Bool {
+  claim can_coexist(self, other) == (self != other and not result)
+
   are_lasting = @kind != :temporary and other.kind != :temporary
   coincide = @span.overlaps(other.span) or @span == other.span
   are_lasting and coincide and Element.all.any(element => @gives(element) and other.gives(element))
 }
 
+// Whether two changes can be in one forecast. A spell that was in it twice would be flagged twice.
+pub spec fn can_coexist(one: Change, other: Change) -> Bool {
+  one != other and every element: Element {
+    if one.kind != :temporary
+        and other.kind != :temporary
+        and one.amounts.of(element) is not none
+        and other.amounts.of(element) is not none {
+      one.span != other.span and (one.span.to <= other.span.from or other.span.to <= one.span.from)
+    }
+  }
+}
+
+pub spec fn Forecast.is_coherent(self) -> Bool {
+  every later in 0..@changes.size {
+    every earlier in 0..later { can_coexist(@changes[earlier], @changes[later]) }
+  }
+}
+
 // Adds a change, in place of the one that it's an edit of.
 pub fn Forecast.put(edit self, change: Change, replacing: Change?) {
+  claim @opening == old @opening
+  claim is_permutation(@changes, (old @changes).filter(it => it != replacing) + [change])
+
   @changes.retain(it => it != replacing)
   @changes.push(change)
   @changes.sort_by(it => it.span.from)

@@ -23,6 +23,15 @@ pub fn Observation.amounts(self) -> PerElement<Amount?> {
 
 // A faulty reading that's entered again is still faulty, but one that's been corrected isn't.
 pub fn Observation.keeping_exclusions(self, earlier: Observation?) -> Observation {
+  claim result.at == @at
+  claim every element: Element {
+    spec (before, now) = (earlier?.readings.of(element), @readings.of(element))
+    spec kept = result.readings.of(element)
+    kept?.amount == now?.amount
+      and kept?.is_excluded
+        == if before?.amount == now?.amount { before?.is_excluded } else { now?.is_excluded }
+  }
+
   readings = per_element(element => {
     (before, now) = (earlier?.readings.of(element), @readings.of(element))
     if before?.amount == now?.amount { before } else { now }
@@ -48,6 +57,7 @@ pub fn Logbook.find(self, at: Int) -> Observation? { @entries.first_where(it => 
 pub fn Logbook.put(edit self, observation: Observation) {
   claim @entries.has(observation)
   claim every other in old @entries { other.at == observation.at or @entries.has(other) }
+  claim every entry in @entries { entry == observation or (old @entries).has(entry) }
 
   position = @entries.find_where(it => it.at >= observation.at) else @entries.size
   if position < @entries.size and @entries[position].at == observation.at {
@@ -58,11 +68,28 @@ pub fn Logbook.put(edit self, observation: Observation) {
 }
 
 pub fn Logbook.remove(edit self, at: Int) {
+  claim every entry: Observation {
+    @entries.has(entry) == ((old @entries).has(entry) and entry.at != at)
+  }
+
   position = @entries.find_where(it => it.at == at) else return
   _ = @entries.remove(position)
 }
 
 pub fn Logbook.set_excluded(edit self, at: Int, element: Element, is_excluded: Bool) {
+  // Only that reading's mark changes. No amount does, and no observation comes or goes.
+  claim @entries.size == (old @entries).size
+  claim every i, before in old @entries {
+    @entries[i].at == before.at and every other: Element {
+      @entries[i].readings.of(other)
+        == before.readings.of(other).map(it => if before.at == at and other == element {
+          Reading { ..it, is_excluded }
+        } else {
+          it
+        })
+    }
+  }
+
   var observation = @find(at) else return
   reading = observation.readings.of(element) else return
   observation.readings.of(element) = Reading { ..reading, is_excluded }
@@ -89,6 +116,13 @@ pub fn Logbook.amount_at(self, element: Element, at: Time, hold: Int) -> Amount?
         and it.at <= at < it.at + hold
         and not @entries.any(next => it.at < next.at <= at and next.reads(element))
     })
+  }
+
+  // A reading that's been excluded never stands, and nor does an earlier one in its place.
+  claim every it in @entries {
+    if it.at == at and it.readings.of(element) is some(reading) and reading.is_excluded {
+      result is none
+    }
   }
 
   latest = try @entries.last_where(it => it.at <= at and it.reads(element))

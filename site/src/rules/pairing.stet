@@ -266,3 +266,19 @@ pub fn link_from(side: Side, own: Span, partner: Span) -> Link {
 pub fn Group.touches(self, link: Link) -> Bool {
   @predicted.has(link.predicted) or @observed.has(link.observed)
 }
+
+// The claims about pairings and findings share these methods with the code.
+pub proof fn links_go_by_their_spans(link: Link, other: Link) {
+  spec (predicted, observed) = (link.predicted, link.observed)
+  claim link.overlaps() == predicted.overlaps(observed) and link.gap() == predicted.gap(observed)
+  claim link.shares_episode(other) == (other.predicted == predicted or other.observed == observed)
+  claim link_from(:predicted, predicted, observed) == link
+    and link_from(:observed, observed, predicted) == link
+}
+
+pub proof fn groups_go_by_their_sides(group: Group, at: Int) {
+  claim group.spans(:predicted) == group.predicted and group.spans(:observed) == group.observed
+  claim group.has(:predicted, at) == group.predicted.any(it => it.from <= at < it.to)
+  claim group.has(:observed, at) == group.observed.any(it => it.from <= at < it.to)
+  claim every side: Side { side.opposite() != side }
+}
