@@ -1,16 +1,16 @@
 // Tries the review on generated shifts, against a plain model and against harms that it mustn't do.
 import time
 import ./classes { Class }
-import ./episodes { Side }
-import ./findings { Verdict }
+import ./clock { Span }
 import ./forecast { Kind }
 import ./helpers { change, forecast_of, logbook_of, span }
 import ./pairing { Decision, Link }
+import ./plain { Case, Choice, Fact, Office, Run, cases_of }
 import ./review { Review, review }
 import ./shift { Shift }
-import ./standards { Standards }
-import ./summary { summarize }
-import ./weather { Amount, State }
+import ./standards { Percent, Standards }
+import ./summary { Summary, summarize }
+import ./weather { Amount }
 
 // A short shift makes the changes and the readings meet often.
 const length = 30
@@ -31,6 +31,7 @@ data Scene {
   lull: Short,
   reach: Short,
   tolerance: Short,
+  share: Percent,
 }
 
 fn visibility(is_foggy: Bool) -> Amount {
@@ -59,13 +60,20 @@ fn Scene.reviewed(self) -> Review {
 
   date = time.Date { year: 2027, month: 1, day: 7 }
   shift = Shift { airfield: "XMPL", date, hours: span(0, length), logbook, decisions }
-  office = Standards { hold: @hold, lull: @lull, reach: @reach, tolerance: @tolerance }
+  office = Standards {
+    hold: @hold,
+    lull: @lull,
+    reach: @reach,
+    tolerance: @tolerance,
+    spell_share: @share,
+  }
+
   review(shift, forecast_of(visibility(@opens_foggy), changes), :visibility, office)
 }
 
 // The model lets the clock run, and remembers the latest forecast and the latest sighting.
-fn Scene.modeled(self) -> List<Text> {
-  var is_foggy = @opens_foggy, latest: Sighting? = none, names = List<Text>()
+fn Scene.facts(self) -> List<Fact> {
+  var is_foggy = @opens_foggy, latest: Sighting? = none, facts = List<Fact>()
   for now in -3..length {
     for step in @steps.sorted_by(it => it.at) {
       if step.kind != :temporary and step.end() == now { is_foggy = step.is_foggy }
@@ -76,24 +84,38 @@ fn Scene.modeled(self) -> List<Text> {
     }
 
     if now < 0 { continue }
-    names.push(match latest {
-      some(seen) if not seen.is_excluded and now - seen.at < @hold => {
-        is_open = @steps.any(it => it.at <= now < it.end() and it.is_foggy != is_foggy)
-        if is_open {
-          "either"
-        } else if seen.is_foggy != is_foggy {
-          "error"
-        } else if is_foggy {
-          "bad"
-        } else {
-          "good"
-        }
-      }
-      else => "unscored"
+    open = @steps.filter(it => it.at <= now < it.end() and it.is_foggy != is_foggy)
+    facts.push(Fact {
+      prevails: is_foggy,
+      is_changing: open.any(it => it.kind == :gradual),
+      is_patchy: open.any(it => it.kind == :temporary),
+      seen: match latest {
+        some(seen) if not seen.is_excluded and now - seen.at < @hold => seen.is_foggy
+        else => none
+      },
     })
   }
 
-  names
+  facts
+}
+
+fn Scene.modeled(self) -> List<Text> {
+  @facts().map(fact => match fact.seen {
+    none => "unscored"
+    some(_) if fact.is_changing or fact.is_patchy => "either"
+    some(is_foggy) if is_foggy != fact.prevails => "error"
+    some(is_foggy) => if is_foggy { "bad" } else { "good" }
+  })
+}
+
+fn Scene.cases(self) -> List<Case> {
+  choices = @rulings.map(it => Choice {
+    forecast: Run { from: it.predicted, to: it.predicted + 3 },
+    seen: Run { from: it.observed, to: it.observed + 3 },
+    is_paired: it.is_paired,
+  })
+
+  cases_of(@facts(), choices, Office { lull: @lull, reach: @reach, tolerance: @tolerance })
 }
 
 test "each minute's class agrees with the model" (scene: Scene) {
@@ -164,19 +186,42 @@ fn Busy.filled(self) -> Scene {
   Scene { ..@scene, steps, sightings, hold: 2, tolerance: @scene.tolerance / 2 }
 }
 
-// The model's misses or false alarms: one for each lone episode with that verdict, and one for each
-// long stretch of that class in a pair's episodes.
-fn Scene.modeled_count(self, found: Review, side: Side, class: Class, verdict: Verdict) -> Int {
+fn runs_of(spans: [Span]) -> List<Run> { spans.map(it => Run { from: it.from, to: it.to }) }
+
+test "the episodes, pairings, verdicts and errors agree with the model" (busy: Busy) {
+  for scene in [busy.scene, busy.filled()] {
+    found = scene.reviewed()
+    cases = found.findings.map(finding => Case {
+      forecast: runs_of(finding.group.predicted),
+      seen: runs_of(finding.group.observed),
+      verdict: finding.verdict.name,
+      errors: finding.timing.map(it => (it.start.late_by, it.end.late_by)),
+      lasts: if finding.timing is none { found.wrong_minutes(finding) } else { none },
+    })
+
+    expect cases.sorted_by(it => (it.forecast.is_empty(), (it.forecast + it.seen)[0].from))
+      == scene.cases()
+  }
+}
+
+// The model's misses, or its false alarms: one for each lone episode with that verdict, and one for
+// each long stretch of such minutes in a pair's episodes.
+fn Scene.modeled_count(self, is_miss: Bool) -> Int {
+  (facts, names, mistimed) = (@facts(), @modeled(), @modeled_mistimed())
   var count = 0
-  for finding in found.findings {
-    if finding.timing is none {
-      if finding.verdict == verdict { count += 1 }
+  for case in @cases() {
+    if case.errors is none {
+      if case.verdict == if is_miss { "miss" } else { "false_alarm" } { count += 1 }
       continue
     }
 
+    own = if is_miss { case.seen } else { case.forecast }
     var wrong = 0, quiet = 0
     for now in 0..length {
-      if found.classes[now] == class and finding.group.spans(side).any(it => it.has(now)) {
+      if names[now] == "error"
+          and facts[now].seen == is_miss
+          and not mistimed.has(now)
+          and own.any(it => it.has(now)) {
         (wrong, quiet) = (wrong + 1, 0)
         if wrong == @tolerance + 1 { count += 1 }
       } else {
@@ -189,13 +234,27 @@ fn Scene.modeled_count(self, found: Review, side: Side, class: Class, verdict: V
   count
 }
 
-test "the misses and false alarms that are counted agree with the model" (busy: Busy) {
+fn Scene.modeled_flags(self) -> Int {
+  facts = @facts()
+  @steps.count(step => {
+    during = facts[step.at.clamp(0, length)..step.end().clamp(0, length)]
+    used = during.count(
+      it => it.seen == step.is_foggy and it.prevails != step.is_foggy and not it.is_changing
+    )
+    step.kind == :temporary and used * 100 > @share * during.count(it => it.seen is not none)
+  })
+}
+
+test "the scorecard agrees with the model" (busy: Busy) {
   for scene in [busy.scene, busy.filled()] {
-    found = scene.reviewed()
-    summary = summarize([found])
-    expect summary.misses == scene.modeled_count(found, :observed, :missed, :miss)
-    expect summary.false_alarms
-      == scene.modeled_count(found, :predicted, :false_alarm, :false_alarm)
+    cases = scene.cases()
+    expect summarize([scene.reviewed()]) == Summary {
+      on_time: cases.count(it => it.verdict == "on_time"),
+      mistimed: cases.count(it => it.verdict is "early" | "late"),
+      misses: scene.modeled_count(true),
+      false_alarms: scene.modeled_count(false),
+      flagged: scene.modeled_flags(),
+    }
   }
 }
 
@@ -218,20 +277,18 @@ test "a long run of missed or false alarm minutes is counted, paired or not" (bu
 
 // The model walks away from each end of a partner, and spends the limit on the errors that it
 // meets.
-fn Scene.modeled_mistimed(self, found: Review) -> List<Int> {
-  names = @modeled()
+fn Scene.modeled_mistimed(self) -> List<Int> {
+  (facts, names) = (@facts(), @modeled())
   var mistimed = List<Int>()
-  for finding in found.findings.filter(it => it.timing is not none) {
-    for (own, partners, state) in [
-      (finding.group.observed[..], finding.group.predicted[..], State.bad),
-      (finding.group.predicted[..], finding.group.observed[..], State.good),
+  for case in @cases().filter(it => it.errors is not none) {
+    for (own, partners, is_foggy) in [
+      (case.seen[..], case.forecast[..], true),
+      (case.forecast[..], case.seen[..], false),
     ] {
-      for (first, step) in [(partners[0].from - 1, -1), (Int(partners[partners.size - 1].to), 1)] {
+      for (first, step) in [(partners[0].from - 1, -1), (partners[partners.size - 1].to, 1)] {
         var now: Int = first, left: Int = @reach
         while 0 <= now < length and left > 0 {
-          if names[now] == "error"
-              and found.minutes[now].observed == state
-              and own.any(it => it.has(now)) {
+          if names[now] == "error" and facts[now].seen == is_foggy and own.any(it => it.has(now)) {
             mistimed.push(now)
             left -= 1
           }
@@ -248,7 +305,7 @@ fn Scene.modeled_mistimed(self, found: Review) -> List<Int> {
 test "the minutes that are put down to timing agree with the model" (busy: Busy) {
   for scene in [busy.scene, busy.filled()] {
     found = scene.reviewed()
-    mistimed = scene.modeled_mistimed(found)
+    mistimed = scene.modeled_mistimed()
     for at, class in found.classes { expect (class == :mistimed) == mistimed.has(at) }
   }
 }
