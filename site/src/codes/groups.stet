@@ -14,6 +14,7 @@ pub data Conditions { amounts: PerElement<Amount?>, unread: List<Text> }
 pub const clear_visibility = 10_000
 
 const meters_a_mile = 1609
+const meters_a_sea_mile = 1852
 
 const phenomena =
   "VC RE MI BC PR DR BL SH TS FZ DZ RA SN SG IC PL GR GS UP BR FG FU VA DU SA HZ PY PO SQ FC SS DS"
@@ -50,14 +51,17 @@ fn number(digits: Str) -> Int? {
   digits.parse_digits(10)
 }
 
-// The strongest wind, which is the gust if there is one.
+// The strongest wind, which is the gust if there is one, to the nearest knot.
 fn read_wind(word: Str) -> Amount? {
-  for (unit, millis) in [("KT", 1000), ("MPS", 1944), ("KMH", 540)] {
+  for (unit, meters_an_hour) in [("KT", meters_a_sea_mile), ("MPS", 3600), ("KMH", 1000)] {
     body = word.strip_suffix(unit) else continue
-    if not shape(body).starts_with("999") and not body.starts_with("VRB") { return none }
+    if not ["999", "VRB", "///"].any(direction => shape(body).starts_with(direction)) {
+      return none
+    }
+
     (mean, gust) = body[3..].cut('G')
     speed = max(try read_speed(mean), try read_speed(gust else mean))
-    return Amount.of((speed * millis + 500) / 1000)
+    return Amount.of((speed * meters_an_hour + meters_a_sea_mile / 2) / meters_a_sea_mile)
   }
 
   none

@@ -39,3 +39,11 @@ test "no words make the reader panic" (first: Text, second: Text) {
   ending = each("", "KT", "SM")
   _ = read_conditions(words_of("{first} {second}{ending}"))
 }
+
+test "a wind whose direction wasn't measured still has its speed" {
+  expect amounts("///28G41KT").wind == 41
+}
+
+test "a speed that's just under half a knot over is rounded down" {
+  expect amounts("VRB05G125KMH").wind == 67 and amounts("18025KMH").wind == 13
+}

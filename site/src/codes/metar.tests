@@ -1,6 +1,7 @@
 import time
 import ../rules/clock { Span }
 import ../rules/weather { PerElement }
+import ./drawn { Airfield, Day, Weather }
 
 const morning = Shift {
   airfield: "EGNX",
@@ -39,4 +40,58 @@ test "lines that can't be used are skipped, each with its reason" {
     "5: It has no time, such as 070650Z.",
     "6: It has no wind, visibility or cloud.",
   ]
+}
+
+table Heading | before: Str        | after: Str {
+  bare        | ""                 | ""
+  routine     | "METAR"            | ""
+  special     | "SPECI"            | "AUTO"
+  corrected   | "METAR COR"        | ""
+  logged      | "2027/01/07 06:50" | "COR"
+}
+
+table Extras | code: Str {
+  nothing    | ""
+  european   | "R27/0600U 05/M01 Q0998 RESN WS ALL RWY"
+  american   | "R28L/2400V4000FT M02/M03 A2992"
+  unmeasured | "///// Q1013"
+}
+
+type Ending = plain | settled | becoming(Weather) | at_times(Weather) | remark(Weather)
+
+// A night shift, from 22:00 to 10:00, admits reports from two hours before it until its end.
+type Admitted = Int where 1200 <= it <= 2040
+
+data Report { heading: Heading, at: Admitted, weather: Weather, extras: Extras, ending: Ending }
+
+fn Report.written(self, airfield: Airfield, day: Day) -> Text {
+  ending = match @ending {
+    :plain => "="
+    :settled => " NOSIG="
+    :becoming(weather) => " BECMG {weather.written()}"
+    :at_times(weather) => " TEMPO TL1130 {weather.written()}="
+    :remark(weather) => " RMK AO2 {weather.written()} SLP134"
+  }
+
+  heading = "{@heading.before} {airfield.code} {day.stamp(@at)}Z {@heading.after}"
+  "{heading} {@weather.written()} {@extras.code}{ending}"
+}
+
+test "reports that are written out read back the same" (
+  airfield: Airfield,
+  day: Day,
+  reports: List<Report>,
+  is_lower_case: Bool,
+) {
+  shift = Shift { airfield: airfield.code, date: day.date(), hours: Span { from: 1320, to: 2040 } }
+  text = reports.map(it => it.written(airfield, day)).join("\r\n")
+  read = read_metars(if is_lower_case { text.lower_ascii() } else { text }, shift)
+
+  usable = reports.filter(it => not it.weather.is_blank())
+  expect read.observations.map(it => (Int(it.at), it.amounts()))
+    == usable.map(it => (Int(it.at), it.weather.amounts()))
+  expect read.observations.all(
+    it => Element.all.all(element => it.readings.of(element)?.is_excluded != true)
+  )
+  expect read.skipped.size == reports.size - usable.size and read.unread == []
 }
