@@ -128,12 +128,12 @@ fn Cloud.amount(self) -> Amount {
   }
 }
 
-table Phenomenon | code: Str {
-  dry            | ""
-  fog            | "FZFG"
-  storm          | "+TSRAGR VCSH"
-  drizzle        | "-DZ BR"
-  over           | "NSW"
+pub table Phenomenon | code: Str {
+  dry                | ""
+  fog                | "FZFG"
+  storm              | "+TSRAGR VCSH"
+  drizzle            | "-DZ BR"
+  over               | "NSW"
 }
 
 // CAVOK is written in place of the visibility, the phenomenon and the cloud.

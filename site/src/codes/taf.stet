@@ -31,6 +31,8 @@ pub fn read_taf(text: Str, date: time.Date) -> Taf {
   taf
 }
 
+fn is_period(word: Str) -> Bool { shape(word) == "9999/9999" }
+
 // Splits the words before each change, and drops any remarks. The first section is the opening.
 fn split_sections(words: [Text]) -> List<List<Text>> {
   var sections = List<List<Text>>(), section = List<Text>()
@@ -38,7 +40,10 @@ fn split_sections(words: [Text]) -> List<List<Text>> {
     if word == "RMK" { break }
     is_chance = word == "TEMPO" and section.size == 1 and section[0].starts_with("PROB")
     opens = word is "BECMG" | "TEMPO" or word.starts_with("PROB") or word.starts_with("FM")
-    if opens and not is_chance { sections.push(replace(edit section, [])) }
+
+    // An airfield's code may begin as a change does, but it comes before the TAF's period.
+    is_airfield = word.size == 4 and sections.is_empty() and not section.any(it => is_period(it))
+    if opens and not is_chance and not is_airfield { sections.push(replace(edit section, [])) }
     section.push(word)
   }
 
@@ -47,7 +52,7 @@ fn split_sections(words: [Text]) -> List<List<Text>> {
 }
 
 fn read_opening(words: [Text], date: time.Date) -> Taf {
-  at = words.find_where(word => shape(word) == "9999/9999") else fail Unreadable {
+  at = words.find_where(word => is_period(word)) else fail Unreadable {
     reason: "A TAF needs the period that it's valid for, such as 0706/0806.",
   }
 
@@ -102,7 +107,7 @@ fn add_change(edit taf: Taf, section: [Text], date: time.Date) {
 }
 
 fn read_period(word: Str, date: time.Date) -> Span {
-  if shape(word) != "9999/9999" {
+  if not is_period(word) {
     fail Unreadable { reason: "BECMG and TEMPO need a period, such as 0706/0709." }
   }
 

@@ -1,4 +1,5 @@
 import ../rules/weather { no_ceiling }
+import ./drawn { Airfield, Cloud, Day, Visibility, Weather, Wind }
 
 const date = time.Date { year: 2027, month: 1, day: 7 }
 
@@ -60,6 +61,12 @@ test "a spell that's written twice is only reviewed once" {
   expect taf.forecast.changes.size == 1
 }
 
+test "an airfield whose code begins with FM isn't taken for a change" {
+  taf = read_taf("TAF FMEE 070500Z 0706/0718 12015KT CAVOK FM070900 12025KT 4000 BKN010", date)
+  expect taf.airfield == "FMEE" and taf.forecast.changes.map(it => it.span.from) == [540]
+  expect refusal("FMEE 0706/0718 12015KT CAVOK FM09 0800").starts_with("FM09 isn't a time")
+}
+
 type Pick = Int where 0 <= it < 10
 
 test "no order of groups makes the reader panic" (picks: List<Pick>) {
@@ -67,4 +74,111 @@ test "no order of groups makes the reader panic" (picks: List<Pick>) {
     "0706/0718", "24010KT", "CAVOK", "TEMPO", "BECMG", "PROB30", "FM070900", "RMK", "0800", "FM",
   ]
   _ = refusal("0706/0718 24010KT CAVOK " + picks.map(i => vocabulary[i]).join(" "))
+}
+
+type Hour = Int where 0 <= it < 24
+type Few = Int where 1 <= it <= 4
+type Wait = Int where 1 <= it <= 240
+
+// A lasting change comes some time after the one before it, so that none overlap. The others may
+// come at any hour of the forecast's first day.
+type Clause =
+  | becoming(wait: Few, hours: Few, weather: Weather)
+  | from(wait: Wait, weather: Weather)
+  | at_times(hour: Hour, hours: Few, weather: Weather)
+  | chance(hour: Hour, is_temporary: Bool, weather: Weather)
+
+type Clauses = List<Clause> where it.size <= 6
+
+table Issue | before: Str | after: Str {
+  bare      | ""          | ""
+  routine   | "TAF"       | "TX15/0714Z TNM02/0805Z"
+  amended   | "TAF AMD"   | "WS020/27045KT"
+}
+
+data Draft {
+  issue: Issue,
+  airfield: Airfield,
+  day: Day,
+  hour: Hour,
+  began_the_day_before: Bool,
+  wind: Wind,
+  visibility: Visibility,
+  cloud: Cloud,
+  is_cavok: Bool,
+  clauses: Clauses,
+  remark: Weather?,
+}
+
+// A period that ends at midnight ends at 24 on the day before.
+fn Draft.period(self, span: Span) -> Text {
+  end = if span.to % 1440 == 0 {
+    "{@day.stamp(span.to - 1)[..2]}24"
+  } else {
+    copy @day.stamp(span.to)[..4]
+  }
+
+  "{@day.stamp(span.from)[..4]}/{end}"
+}
+
+// Its text, and what that should be read as.
+fn Draft.written(self) -> (Text, Taf) {
+  start = 60 * @hour - if @began_the_day_before { 1440 } else { 0 }
+  validity = Span { from: start, to: start + 30 * 60 }
+  first = Weather {
+    wind: @wind,
+    visibility: @visibility,
+    phenomenon: :dry,
+    cloud: @cloud,
+    is_cavok: @is_cavok,
+  }
+
+  PerElement { wind: some(wind), visibility: some(visibility), cloud: some(cloud) } =
+    first.amounts() else panic("it has all three")
+
+  heading = "{@issue.before} {@airfield.code} {@day.stamp(start - 65)}Z {@period(validity)}"
+  var lines: List<Text> = ["{heading} {first.written()} {@issue.after}"]
+  var changes = List<Change>(), left_out = List<Text>(), settled = start
+  for clause in @clauses {
+    (kind, span, weather): (Kind, Span, Weather) = match clause {
+      :becoming(wait, hours, weather) => {
+        from = 60 * (settled.floor_div(60) + wait)
+        (:gradual, Span { from, to: from + 60 * hours }, weather)
+      }
+      :from(wait, weather) => (:sudden, Span { from: settled + wait, to: settled + wait }, weather)
+      :at_times(hour, hours, weather) =>
+        (:temporary, Span { from: start + 60 * hour, to: start + 60 * (hour + hours) }, weather)
+      :chance(hour, is_temporary, weather) => {
+        period = @period(Span { from: start + 60 * hour, to: start + 60 * (hour + 2) })
+        line = "{if is_temporary { "PROB40 TEMPO" } else { "PROB30" }} {period} {weather.written()}"
+        left_out.push(line.words().list().join(" "))
+        lines.push(line)
+        continue
+      }
+    }
+
+    when = match kind {
+      :gradual => "BECMG {@period(span)}"
+      :temporary => "TEMPO {@period(span)}"
+      :sudden => "FM{@day.stamp(span.from)}"
+    }
+
+    lines.push("{when} {weather.written()}")
+    if kind != :temporary { settled = span.to }
+    change = Change { kind, span, amounts: weather.amounts() }
+    if not weather.is_blank() and not changes.has(change) { changes.push(change) }
+  }
+
+  if @remark is some(weather) { lines.push("RMK {weather.written()} NXT FCST BY 071200Z") }
+  forecast = Forecast { opening: PerElement { wind, visibility, cloud }, changes }
+  (
+    "{lines.join("\n  ")}=",
+    Taf { airfield: @airfield.code, validity, forecast, left_out, unread: [] },
+  )
+}
+
+test "a TAF that's written out reads back the same" (draft: Draft, is_lower_case: Bool) {
+  (text, expected) = draft.written()
+  expect read_taf(if is_lower_case { text.lower_ascii() } else { text }, draft.day.date())
+    == expected
 }

@@ -118,14 +118,23 @@ fn timed(forecast: List<Run>, seen: List<Run>, facts: [Fact], tolerance: Int) ->
   start = error(facts, all_forecast, all_seen, true)
   end = error(facts, all_forecast, all_seen, false)
   deciding = if start.abs() > tolerance { start } else { end }
-  verdict = if deciding.abs() <= tolerance { "on_time" } else if deciding > 0 { "late" } else { "early" }
+  verdict = if deciding.abs() <= tolerance {
+    "on_time"
+  } else if deciding > 0 {
+    "late"
+  } else {
+    "early"
+  }
+
   Case { forecast, seen, verdict, errors: (start, end) }
 }
 
 // The pairings that a chain leads to from one predicted episode.
 fn chained_to(first: Run, taken: [(Run, Run)]) -> List<(Run, Run)> {
   var chain = taken.filter(it => it.0 == first)
-  for _ in taken { chain = taken.filter(pair => chain.any(it => it.0 == pair.0 or it.1 == pair.1)) }
+  for _ in taken {
+    chain = taken.filter(pair => chain.any(it => it.0 == pair.0 or it.1 == pair.1))
+  }
 
   chain
 }
