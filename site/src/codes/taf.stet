@@ -4,7 +4,7 @@ import ../rules/clock { Span }
 import ../rules/forecast { Change, Forecast, Kind }
 import ../rules/shift { Shift }
 import ../rules/weather { Element, PerElement }
-import ./groups { Unreadable, read_conditions, read_time, shape, words_of }
+import ./groups { Conditions, Unreadable, read_conditions, read_time, shape, words_of }
 
 pub data Taf {
   airfield: Text,
@@ -51,13 +51,27 @@ fn split_sections(words: [Text]) -> List<List<Text>> {
   sections
 }
 
+// A time among a section's conditions belongs to a change that's misspelled or unknown, such as
+// INTER. The weather after it isn't this section's, so none of that is read.
+fn read_own_conditions(words: [Text]) -> Conditions {
+  end = words.find_where(word => has_time(word)) else words.size
+  own = read_conditions(words[..end])
+  Conditions { ..own, unread: own.unread + words[end..].list() }
+}
+
+// Six digits alone aren't a time, but a military TAF's icing or turbulence.
+fn has_time(word: Str) -> Bool {
+  form = shape(word)
+  form.ends_with("9999/9999") or (form.ends_with("999999") and form != "999999")
+}
+
 fn read_opening(words: [Text], date: time.Date) -> Taf {
   at = words.find_where(word => is_period(word)) else fail Unreadable {
     reason: "A TAF needs the period that it's valid for, such as 0706/0806.",
   }
 
   airfield = words[..at].first_where(word => word.size == 4) else ""
-  conditions = read_conditions(words[at + 1..])
+  conditions = read_own_conditions(words[at + 1..])
   PerElement {
     wind: some(wind),
     visibility: some(visibility),
@@ -92,7 +106,7 @@ fn add_change(edit taf: Taf, section: [Text], date: time.Date) {
     read_period(heading[heading.size - 1], date)
   }
 
-  conditions = read_conditions(section[heading.size..])
+  conditions = read_own_conditions(section[heading.size..])
   change = Change { kind, span, amounts: conditions.amounts }
   if taf.forecast.changes.any(other => other.clashes_with(change)) {
     fail Unreadable {

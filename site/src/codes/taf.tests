@@ -67,6 +67,20 @@ test "an airfield whose code begins with FM isn't taken for a change" {
   expect refusal("FMEE 0706/0718 12015KT CAVOK FM09 0800").starts_with("FM09 isn't a time")
 }
 
+test "the weather after an unknown or misspelled change is pointed out, and changes no other" {
+  heading = each("TEMP0 0706/0709", "TEMPO0706/0709", "INTER 0706/0709", "FN070900")
+  earlier = each("", "BECMG 0706/0707 24020KT")
+  opening = "EGNX 0706/0718 24010KT 9999 BKN030 {earlier}"
+  taf = read_taf("{opening} {heading} 0800 BKN002 FM071200 24010KT CAVOK", date)
+  expect taf.forecast == read_taf("{opening} FM071200 24010KT CAVOK", date).forecast
+  expect taf.unread.join(" ") == "{heading} 0800 BKN002"
+}
+
+test "a group for icing is pointed out, and the weather after it is still read" {
+  taf = read_taf("0706/0718 24010KT 9999 620304 BKN004", date)
+  expect taf.forecast.opening.cloud == 400 and taf.unread == ["620304"]
+}
+
 type Pick = Int where 0 <= it < 10
 
 test "no order of groups makes the reader panic" (picks: List<Pick>) {
