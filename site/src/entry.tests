@@ -53,3 +53,45 @@ test "amounts are whole numbers within their element's range" {
   expect typed(each("", "251", "-1", "1,5", "2.5", "calm")).read() fails Problem { .. }
   expect typed("5", cloud: "100000").read() fails Problem { .. }
 }
+
+type TimeOfDay = Int where 0 <= it < minutes_a_day
+type Length = Int where 1 <= it <= minutes_a_day
+
+test "any times in any shift that are typed as they're shown read back the same" (
+  start: TimeOfDay,
+  length: Length,
+  first: TimeOfDay,
+  second: TimeOfDay,
+) {
+  shift = Shift { ..night, hours: Span { from: start, to: start + length } }
+  expect TypedShift.of(shift).read(none) == shift
+
+  (from, last) = (min(first % length, second % length), max(first % length, second % length))
+  span = Span { from: start + from, to: start + last + 1 }
+  expect span_of(clock_text(span.from), clock_text(span.to), shift: shift) == span
+  observation = TypedObservation { at: clock_text(span.from), amounts: typed("30") }
+  expect observation.read(shift, none).at == span.from
+}
+
+type Knots = Int where 0 <= it <= 250
+type Distance = Int where 0 <= it <= 99_999
+
+test "any amounts that are typed as they're shown read back the same" (
+  wind: Knots?,
+  visibility: Distance?,
+  cloud: Amount?,
+) {
+  amounts = PerElement<Amount?> {
+    wind: wind.map(it => it),
+    visibility: visibility.map(it => it),
+    cloud,
+  }
+
+  if amounts == no_amounts {
+    expect TypedAmounts.of(amounts).read() fails Problem { .. }
+  } else if visibility == 9999 {
+    expect TypedAmounts.of(amounts).read() == PerElement { ..amounts, visibility: 10_000 }
+  } else {
+    expect TypedAmounts.of(amounts).read() == amounts
+  }
+}
