@@ -149,8 +149,6 @@ pub proof fn lone_error_lasts(review: Review, side: Side, standards: Standards, 
   claim review.wrong_minutes(finding)
     == review.minutes.count(it => finding.group.has(side, it.at) and is_wrong(it, side))
 
-  prove finding.group.spans(side.opposite()).is_empty()
-
   // No other finding has its minutes, so no pair puts one of them down to timing.
   prove every minute in review.minutes {
     if finding.group.has(side, minute.at) and is_wrong(minute, side) {
@@ -158,10 +156,5 @@ pub proof fn lone_error_lasts(review: Review, side: Side, standards: Standards, 
         not explains(other, minute, review.minutes, standards.reach)
       }
     }
-  }
-
-  prove every i, minute in review.minutes {
-    is_charged(finding, minute, review.classes[i])
-      == (finding.group.has(side, minute.at) and is_wrong(minute, side))
   }
 }

@@ -33,8 +33,6 @@ pub proof fn spans_go_by_their_minutes(one: Span, other: Span) {
   claim one.gap(other) == other.gap(one)
   claim if one.overlaps(other) { one.gap(other) == 0 }
   claim if one.to <= other.from { one.to + one.gap(other) == other.from }
-
-  prove if one.overlaps(other) { other.has(max(one.from, other.from)) }
 }
 
 test "a span has its first minute and not its last" {

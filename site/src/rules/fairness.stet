@@ -60,10 +60,14 @@ pub proof fn is_timed_if_paired(review: Review, standards: Standards, finding: F
   } else if group.predicted.first() is some(first) {
     // No link cuts off one episode from the rest, so there can be no rest.
     prove not Group { predicted: [first], observed: [] }.splits(group)
+
+    // And that episode is only listed once.
     prove listings(review.findings, :predicted, first) <= 1
     prove group.predicted.count(it => it == first) == group.predicted.size
   } else if group.observed.first() is some(first) {
     prove not Group { predicted: [], observed: [first] }.splits(group)
+
+    // And that episode is only listed once.
     prove listings(review.findings, :observed, first) <= 1
     prove group.observed.count(it => it == first) == group.observed.size
   }
@@ -79,8 +83,5 @@ pub proof fn right_is_never_faulted(review: Review, standards: Standards, findin
   if review.links.first_where(it => finding.group.holds(it)) is some(link) {
     // There's no miss to pair from afar, so the episodes overlap.
     prove link.overlaps()
-    prove extent(finding.group.predicted) is some(predicted)
-      and extent(finding.group.observed) is some(observed)
-      and predicted.overlaps(observed)
   }
 }

@@ -213,8 +213,6 @@ pub fn Review.wrong_minutes(self, finding: Finding) -> Int {
 
   var wrong = 0
   for i, minute in @minutes {
-    invariant wrong == range_list(0, i).count(j => is_charged(finding, @minutes[j], @classes[j]))
-
     side: Side = if minute.observed == :bad { :observed } else { :predicted }
     if not @classes[i].is_wrong() or not finding.group.has(side, minute.at) { continue }
     partner = extent(finding.group.spans(side.opposite()))

@@ -1,7 +1,7 @@
 // Adds up reviews, whether they're of one shift or of many.
 import ./classes { Class }
 import ./findings { Verdict }
-import ./review { Item, Review }
+import ./review { Review }
 
 pub data Summary { on_time: Int, mistimed: Int, misses: Int, false_alarms: Int, flagged: Int }
 
@@ -55,23 +55,7 @@ proof fn listings_add_up(reviews: [Review]) {
       + listed(reviews, :unverified)
     == reviews.sum(it => it.findings.size + it.lapses.size)
 
-  if reviews.last() is some(last) {
-    listings_add_up(reviews[..reviews.size - 1])
-    verdicts_add_up(last.items())
-  }
-}
-
-proof fn verdicts_add_up(items: [Item]) {
-  claim items.count(it => it.verdict() == :on_time)
-      + items.count(it => it.verdict() == :early)
-      + items.count(it => it.verdict() == :late)
-      + items.count(it => it.verdict() == :miss)
-      + items.count(it => it.verdict() == :false_alarm)
-      + items.count(it => it.verdict() == :acceptable)
-      + items.count(it => it.verdict() == :unverified)
-    == items.size
-
-  if items.size > 0 { verdicts_add_up(items[..items.size - 1]) }
+  if reviews.last() is some(last) { listings_add_up(reviews[..reviews.size - 1]) }
 }
 
 pub fn combine(parts: [Summary]) -> Summary {
