@@ -114,7 +114,9 @@ pub fn Logbook.amount_at(self, element: Element, at: Time, hold: Int) -> Amount?
     (result == amount) == @entries.any(it => {
       it.readings.of(element) == Reading { amount, is_excluded: false }
         and it.at <= at < it.at + hold
-        and not @entries.any(next => it.at < next.at <= at and next.reads(element))
+        and not @entries.any(
+          next => it.at < next.at <= at and next.readings.of(element) is not none
+        )
     })
   }
 
