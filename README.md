@@ -34,15 +34,19 @@ defaults that the office can change. A change applies to every shift, past ones 
   reading leaves a gap, which the reading before it doesn't fill.
 - **A temporary spell** accepts its own weather or the prevailing weather. Its share (50%) is taken
   of the *observed* minutes of its period within the shift, for each element. A spell that goes over
-  is flagged, but its minutes still count as right. One whose bad weather never came is a false alarm.
+  is flagged, but its minutes still count as right. One whose bad weather never came is a false
+  alarm, if it's an episode by itself and has no partner.
 - **An episode** is a run of bad minutes, which may break briefly (30 min). A predicted one is
   wherever the forecast would accept bad weather.
 - **Episodes pair** if they overlap, so one spell can pair with several showers. A miss and a false
-  alarm that are left over pair if they're near (180 min), the nearest first. The forecaster's
-  decisions overrule that, and follow the episodes if their edges move.
+  alarm that are left over pair if they're near (180 min), the nearest first, and of equals the
+  earliest. The forecaster's decisions overrule that, and follow the episodes if their edges move.
 - **A timing error** counts the observed minutes between the weather's start or end and the nearest
-  time that the forecast allowed. A pair is on time if both errors are small (30 min). If not, the
-  start decides between early and late, and then the end.
+  time that the forecast allowed. That's any time from the pair's first predicted minute to its
+  last which leaves out no minute that had to be bad. If the two sides overlap and none of the
+  minutes between was wrong, there's no error. A pair is on time if both errors are small (30 min),
+  as they are if those minutes weren't observed. If not, the start decides between early and late,
+  and then the end.
 - **Timing has a limit,** which is the distance at which episodes pair (180 min). At each end of a
   pair, even one that's on time or was made by hand, that many wrong minutes are classed as early or
   late: those nearest to the partner. Unscored minutes use up none of it. The pair's other wrong
@@ -58,47 +62,101 @@ defaults that the office can change. A change applies to every shift, past ones 
 - **A shift has one forecast,** and lasts up to 24 hours. Review an amended TAF as a shift of its
   own. PROB groups and a METAR's trend aren't scored. Two lasting changes to one element may not
   overlap.
+- **A pasted wind** is taken to the nearest knot, and a mile is 1,609 m, rounded down. So 3SM is
+  4,827 m. After a change that's misspelled or unknown, such as INTER, a TAF's weather is pointed
+  out and ignored until the next change.
 
 ## What's proved
 
-These hold for every input on which the review returns. The claims are in site/src/rules.
+No shift makes the review panic, so these hold for every forecast, logbook, list of decisions and
+set of thresholds. The claims are in site/src/rules, unless another folder is named.
 
-- **Every minute of a shift has exactly one class for each element,** and the classes' counts add
-  up to the number of minutes (review.stet, classes.stet).
+**Minutes**
+
+- **Every minute of a shift has exactly one class for each element** (review.stet, classes.stet).
 - **A minute is scored just if it has a valid observation:** the latest reading of its element is
-  neither excluded nor too old (observations.stet, review.stet).
+  neither excluded nor too old. Excluding a reading changes nothing else in the logbook
+  (observations.stet, review.stet).
+- Wind is bad from the office's limit, and visibility and cloud are bad below theirs
+  (standards.stet).
 - **A scored minute is right just if its weather prevails, or a change that's under way brings it.**
   So a gradual change accepts the new condition throughout, and the old one too unless another
-  change has replaced that meanwhile (forecast.stet, review.stet).
-- **A temporary spell is flagged just if it exceeds its share.** The minutes charged to it are those
-  whose weather nothing but a spell allows. It's never flagged for weather that wasn't seen
-  (spells.stet, forecast.stet).
+  change has replaced that meanwhile. Of two that end together, the later to begin prevails
+  (forecast.stet, review.stet).
+- **A temporary spell is flagged just if it exceeds its share,** and only once for an element. The
+  minutes charged to it are those whose weather nothing but a spell allows. It's never flagged for
+  weather that wasn't seen (spells.stet, forecast.stet).
+
+**Episodes and pairs**
+
+- Every bad minute is in one episode, and episodes are split at breaks longer than the office's and
+  nowhere else (episodes.stet, review.stet).
+- **Two episodes are paired as the forecaster last decided.** If she hasn't, they're paired if they
+  overlap. The only others that pair are a miss and a false alarm within the office's distance, and
+  those do unless one has a partner that's at least as near (proposal.stet, review.stet).
+- Each episode is in one finding, with those that a chain of pairings joins it to and no others. A
+  finding is timed just if it's a pair (pairing.stet, findings.stet, review.stet).
+
+**Verdicts**
+
+- **A timing error is measured from the nearest time that the forecast allowed,** and the verdict
+  follows from the two errors and the office's tolerance (timing.stet, findings.stet, review.stet).
+- **A real error is never given as none, or the wrong way round.** A missed minute before or after
+  a pair's forecast, or a false alarm minute before or after its weather, makes an error at that end
+  (timing.stet).
 - **A wrong minute is early or late just if it's within the timing limit** at an end of a pair
   (mistimed.stet, review.stet).
+- A lone observed episode is a miss just if it has a missed minute. A lone predicted one is a false
+  alarm just if it has a false alarm minute, or was observed during a spell and never seen to be bad
+  (findings.stet, review.stet).
+- The misses and false alarms within pairs are just the stretches with enough wrong minutes
+  (lapses.stet, review.stet).
+- **The duration of a miss or a false alarm, lone or in a pair, counts only its own wrong minutes,**
+  and so never an unscored one. A pair's minutes "in between" are its missed and false alarm minutes
+  that lie between the other side's first start and last end (lapses.stet, review.stet).
 - **A long error always shows, paired or not.** An unbroken run of missed minutes that's longer than
   a forecast may be off has a miss, and such a run of false alarm minutes has a false alarm. No
   minute is in two misses, or in two false alarms (review.stet, blame.stet).
-- The misses and false alarms within pairs are just the stretches with enough wrong minutes. Each
-  counts only the minutes of its own class, and so never an unscored one (lapses.stet).
-- Every bad minute is in one episode, and episodes are split at the long breaks and nowhere else
-  (episodes.stet).
-- The forecaster's latest decision about two episodes overrules the automatic pairing, and gathering
-  paired episodes neither loses one nor repeats it (pairing.stet).
-- A lone episode is only called a false alarm if good weather was observed in it outside a gradual
-  change. A timing error, where there is one, is a count of scored minutes (findings.stet, timing.stet).
+- **A forecast that was right in every scored minute** has no miss and is never early or late,
+  unless the forecaster pairs something by hand (review.stet, fairness.stet).
+
+**Totals and entries.** These hold for every call that returns. That one does is only tested.
+
+- **The scorecard counts each finding and flagged spell once,** under its own verdict, and leaves
+  out only what's acceptable or not verified. The totals count each minute once, under its class
+  and element. 100% means that no scored minute was wrong (summary.stet, totals.stet).
+- **All shifts scores each shift once,** by the office's present thresholds, and its scorecard is
+  the sum of the rows that it's given (scores.stet, summary.stet).
+- A TAF that's accepted is valid for the whole shift, and the airfield that was read from it, if
+  any, is the shift's. Neither it nor the form for a change can give a forecast the same change
+  twice, or two lasting changes to one element that overlap (codes/taf.stet, entry.stet). A backup
+  that's been edited by hand isn't checked for those.
 
 ## What's only tested
 
-- Which side of a threshold an amount is on, and which of two changes wins if they end together.
-- That the review passes the right thresholds and decisions to the rules for episodes and pairing,
-  and the right minutes and break to the rule for errors within a pair.
-- That the nearest episodes pair first, that paired episodes share a finding, which times a forecast
-  allowed for a start or an end, and which minutes a pair's sentence calls "in between".
-- Reading TAFs, METARs and the forms, the scorecard and the totals, saving, undo, and all that the
-  page draws. Page tests compare its figures and drawings with answers that were worked out by hand.
+The proofs begin with a shift as it's saved, and end with the figures that the views are given.
 
-site/src/rules/model.tests also compares generated shifts with a plain model, and checks that what an
-excluded reading says never changes a review.
+- **That a TAF, a METAR or a form is read as it was meant.** Tests write out generated forecasts,
+  reports, times and amounts, read them back and compare. They only know the groups that they write,
+  and weren't compared with another decoder.
+- **All that the page draws and says,** and that it passes the open shift, the office's thresholds
+  and the rows that match a search to the rules. Page tests compare its figures and drawings with
+  answers that were worked out by hand.
+- Which of two equally near episodes pairs first, and which of two changes with the same period
+  prevails. Whether a lone forecast that's no false alarm is acceptable or not verified is only
+  proved in part.
+- The order of findings and shifts, the mark on an adjusted pairing, an episode's worst reading, and
+  the average error of a start.
+- Saving, backups and undo.
+
+site/src/rules/model.tests also compares generated shifts with a plain model, from each minute's
+class to the scorecard. The model uses none of the rules' code, and takes nothing from the review.
+Another test there checks that what an excluded reading says never changes a review.
+
+## What's checked as it runs
+
+As a backup or the saved shifts are read, their times, amounts and thresholds have to be in range,
+and their observations in order. If they aren't, the page says that it can't read them.
 
 ## The code
 
