@@ -149,3 +149,18 @@ test "unpairing leaves one false alarm, and nothing within a pair" {
   expect findings(tab) == ["False alarm Visibility", "Acceptable Visibility"]
   expect tab.is_visible("It was forecast to be bad, and was good for 11 h 30 min.")
 }
+
+test "a pair whose start can't be timed to within the tolerance isn't verified" {
+  tab = review_fog("9999 BKN020 FM081000 24008KT 0300 BKN020", [(1100, 1800)])
+  expect scorecard(tab) == "0 1 0 0 0"
+
+  // The fog still came an hour late, for all that anyone knows.
+  tab.click("Visibility dot at 10:00")
+  expect findings(tab) == ["Not verified Visibility"] and scorecard(tab) == "0 0 0 0 0"
+  expect tab.texts(css(".finding p"))
+    == ["The forecast was at least 30 min early for the start, and was right for the end."]
+
+  // Here it can't have been more than 30 minutes late.
+  add_reports(tab, "EGXX 081030Z 24008KT 0300 BKN020")
+  expect scorecard(tab) == "1 0 0 0 0"
+}

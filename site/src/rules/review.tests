@@ -101,3 +101,19 @@ test "a lone miss in the gap between a pair's forecasts isn't counted again with
   found = reviewed(fog(0, 100) + fog(300, 400), readings, decisions: [joined])
   expect outcome(found) == "on_time miss: 0 100 0" and found.lapses.is_empty()
 }
+
+test "a pair isn't on time for minutes that nobody observed" {
+  // Fog was due from 20 to 30, and came at 130. Nothing was observed in between.
+  readings: List<(Time, Amount)> = [(0, 9999), (30, 9999), (130, 400), (140, 9999)]
+  var shift = Shift {
+    airfield: "XMPL",
+    date: time.Date { year: 2027, month: 1, day: 7 },
+    hours: span(0, 400),
+    logbook: logbook_of(readings),
+  }
+
+  forecast = forecast_of(9999, fog(20, 30))
+  expect outcome(review(shift, forecast, :visibility, strict)) == "early: 20 0 0"
+  shift.logbook.set_excluded(30, :visibility, true)
+  expect outcome(review(shift, forecast, :visibility, strict)) == "unverified: 20 0 0"
+}
