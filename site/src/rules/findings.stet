@@ -3,7 +3,7 @@ import ./clock { Span }
 import ./episodes { Side, is_wrong }
 import ./minutes { Minute }
 import ./pairing { Group, Link, gather }
-import ./timing { Timing, is_timed, measure }
+import ./timing { Edge, Timing, is_borne_out, is_timed, measure }
 
 pub table Verdict | label: Str {
   on_time         | "On time"
@@ -127,6 +127,20 @@ pub spec fn is_judged(finding: Finding, minutes: [Minute], tolerance: Size) -> B
     (none, some(observed), none) => finding.verdict == judge_observed(observed, minutes)
     else => false
   }
+}
+
+// A gap in the observations never earns credit. However a pair came to be judged on time, the
+// observations bear that out at both of its ends.
+pub proof fn on_time_takes_evidence(
+  finding: Finding,
+  minutes: [Minute],
+  tolerance: Size,
+  edge: Edge,
+) {
+  require is_judged(finding, minutes, tolerance) and finding.verdict == :on_time
+  claim extent(finding.group.predicted) is some(predicted)
+    and extent(finding.group.observed) is some(observed)
+    and is_borne_out(edge, predicted, observed, minutes, tolerance)
 }
 
 pub fn judge(group: Group, minutes: [Minute], tolerance: Size) -> Finding {

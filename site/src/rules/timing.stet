@@ -63,6 +63,25 @@ pub spec fn is_timed(
   }
 }
 
+// Whether the observations show that an edge came near to a time that was allowed. All but
+// `tolerance` of the minutes between the two have to have been observed, and right.
+pub spec fn is_borne_out(
+  edge: Edge,
+  predicted: Span,
+  observed: Span,
+  minutes: [Minute],
+  tolerance: Int,
+) -> Bool {
+  actual = if edge == :start { observed.from } else { observed.to }
+  any allowed: Time {
+    (from, to) = (min(allowed, actual), max(allowed, actual))
+    right = minutes.count(
+      it => from <= it.at < to and it.observed is some(state) and it.outlook.accepts(state)
+    )
+    allows(predicted, minutes, edge, allowed) and to - from - right <= tolerance
+  }
+}
+
 // The forecast allowed the edge to come at any time from `earliest` to `latest`. If the episodes
 // overlap, it's only off if some minute between was wrong, since a temporary spell may have allowed
 // them all.
