@@ -44,9 +44,10 @@ defaults that the office can change. A change applies to every shift, past ones 
 - **A timing error** counts the observed minutes between the weather's start or end and the nearest
   time that the forecast allowed. That's any time from the pair's first predicted minute to its
   last which leaves out no minute that had to be bad. If the two sides overlap and none of the
-  minutes between was wrong, there's no error. A pair is on time if both errors are small (30 min),
-  as they are if those minutes weren't observed. If not, the start decides between early and late,
-  and then the end.
+  minutes between was wrong, there's no error. If an error isn't small (30 min), the pair is early
+  or late: the start decides, and then the end. It's on time if both errors would still be small
+  with the unobserved minutes between added to them. Otherwise it's not verified, and the scorecard
+  leaves it out.
 - **Timing has a limit,** which is the distance at which episodes pair (180 min). At each end of a
   pair, even one that's on time or was made by hand, that many wrong minutes are classed as early or
   late: those nearest to the partner. Unscored minutes use up none of it. The pair's other wrong
@@ -101,6 +102,8 @@ set of thresholds. The claims are in site/src/rules, unless another folder is na
 
 - **A timing error is measured from the nearest time that the forecast allowed,** and the verdict
   follows from the two errors and the office's tolerance (timing.stet, findings.stet, review.stet).
+- **A pair is never on time for minutes that weren't observed.** At each end, all but the tolerance
+  of the minutes between the weather and an allowed time were observed, and right (findings.stet).
 - **A real error is never given as none, or the wrong way round.** A missed minute before or after
   a pair's forecast, or a false alarm minute before or after its weather, makes an error at that end
   (timing.stet).

@@ -46,21 +46,30 @@ pub fn Finding.is_pair_over(self, side: Side, at: Int) -> Bool {
   @timing is not none and @group.has(side, at)
 }
 
-// The start matters most to pilots, so the end only decides if the start was on time.
+// The start matters most to pilots, so the end only decides if the start wasn't seen to be off.
+// Unobserved minutes can't make a pair early or late, and can't make it on time either.
 fn judge_timing(timing: Timing, tolerance: Size) -> Verdict {
-  claim result is :on_time | :early | :late
-  claim (result == :on_time)
-    == (timing.start.late_by.abs() <= tolerance and timing.end.late_by.abs() <= tolerance)
+  spec start = timing.start
+  spec end = timing.end
+  claim result is :on_time | :early | :late | :unverified
+  claim (result is :early | :late)
+    == (start.late_by.abs() > tolerance or end.late_by.abs() > tolerance)
   claim (result == :late)
-    == (timing.start.late_by > tolerance
-      or (timing.start.late_by.abs() <= tolerance and timing.end.late_by > tolerance))
+    == (start.late_by > tolerance or (start.late_by.abs() <= tolerance and end.late_by > tolerance))
+  claim if result is not :early | :late {
+    (result == :on_time)
+      == (start.late_by.abs() + start.unobserved <= tolerance
+        and end.late_by.abs() + end.unobserved <= tolerance)
+  }
 
-  for offset in [timing.start, timing.end] {
+  offsets = [timing.start, timing.end]
+  for offset in offsets {
     if offset.late_by > tolerance { return :late }
     if offset.late_by < -tolerance { return :early }
   }
 
-  :on_time
+  is_sure = offsets.all(it => it.unobserved <= tolerance - it.late_by.abs())
+  if is_sure { :on_time } else { :unverified }
 }
 
 // The verdict on an observed episode that has no partner.
@@ -152,7 +161,7 @@ pub fn judge(group: Group, minutes: [Minute], tolerance: Size) -> Finding {
 
   // A pair is never a miss or a false alarm itself, and a lone episode with a wrong minute always
   // is.
-  claim if result.timing is not none { result.verdict is :on_time | :early | :late }
+  claim if result.timing is not none { result.verdict is not :miss | :false_alarm | :acceptable }
   claim every side: Side {
     if result.timing is none and minutes.any(it => group.has(side, it.at) and is_wrong(it, side)) {
       result.verdict == wrong_verdict(side)

@@ -140,8 +140,9 @@ test "every error shows in a finding, and no miss is without a missed minute" (s
   found = scene.reviewed()
   for at, class in found.classes {
     if class.is_right() or class == :unscored { continue }
-    spans =
-      found.findings.filter(it => it.verdict is not :acceptable | :unverified).map(it => it.span())
+    spans = found.findings
+      .filter(it => it.timing is not none or it.verdict is :miss | :false_alarm)
+      .map(it => it.span())
     expect spans.any(it => it.has(at))
   }
 

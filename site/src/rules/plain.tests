@@ -96,8 +96,9 @@ fn pairs(
 }
 
 // Tries every time at which the fog could start, or end, without leaving out a minute that has to
-// be foggy. Then it walks from the real time to the nearest of those.
-fn error(facts: [Fact], forecast: Run, seen: Run, is_start: Bool) -> Int {
+// be foggy. Then it walks from the real time to the nearest of those. It gives the error, and the
+// minutes on the way that nobody saw.
+fn error(facts: [Fact], forecast: Run, seen: Run, is_start: Bool) -> (Int, Int) {
   var allowed = List<Int>()
   for now in forecast.from..=forecast.to {
     left_out = if is_start { facts[forecast.from..now] } else { facts[now..forecast.to] }
@@ -107,19 +108,22 @@ fn error(facts: [Fact], forecast: Run, seen: Run, is_start: Bool) -> Int {
   real = if is_start { seen.from } else { seen.to }
   nearest = allowed.min_by(now => (now - real).abs()) else panic("its own edge is allowed")
   between = facts[min(real, nearest)..max(real, nearest)]
-  if forecast.meets(seen) and not between.any(it => it.is_wrong()) { return 0 }
-  observed = between.count(it => it.seen is not none)
-  if nearest > real { observed } else { -observed }
+  unseen = between.count(it => it.seen is none)
+  if forecast.meets(seen) and not between.any(it => it.is_wrong()) { return (0, unseen) }
+  observed = between.size - unseen
+  (if nearest > real { observed } else { -observed }, unseen)
 }
 
 fn timed(forecast: List<Run>, seen: List<Run>, facts: [Fact], tolerance: Int) -> Case {
   all_forecast = Run { from: forecast[0].from, to: forecast[forecast.size - 1].to }
   all_seen = Run { from: seen[0].from, to: seen[seen.size - 1].to }
-  start = error(facts, all_forecast, all_seen, true)
-  end = error(facts, all_forecast, all_seen, false)
+  (start, unseen_start) = error(facts, all_forecast, all_seen, true)
+  (end, unseen_end) = error(facts, all_forecast, all_seen, false)
   deciding = if start.abs() > tolerance { start } else { end }
-  verdict = if deciding.abs() <= tolerance {
+  verdict = if max(start.abs() + unseen_start, end.abs() + unseen_end) <= tolerance {
     "on_time"
+  } else if deciding.abs() <= tolerance {
+    "unverified"
   } else if deciding > 0 {
     "late"
   } else {
