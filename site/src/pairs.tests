@@ -164,3 +164,10 @@ test "a pair whose start can't be timed to within the tolerance isn't verified" 
   add_reports(tab, "EGXX 081030Z 24008KT 0300 BKN020")
   expect scorecard(tab) == "1 0 0 0 0"
 }
+
+test "a start that follows a gap in the observations is left out of the average" {
+  tab = review_fog("9999 BKN020 FM081000 24008KT 0300 BKN020", [(1000, 1800)])
+  expect tab.texts(css(".of-visibility .hint")) == ["1 start timed: on time."]
+  tab.click("Visibility dot at 09:30")
+  expect tab.texts(css(".of-visibility .hint")) == []
+}
