@@ -10,6 +10,7 @@ import ./review { Review, review }
 import ./shift { Shift }
 import ./standards { Percent, Standards }
 import ./summary { Summary, summarize }
+import ./totals { Totals }
 import ./weather { Amount }
 
 // A short shift makes the changes and the readings meet often.
@@ -256,6 +257,17 @@ test "the scorecard agrees with the model" (busy: Busy) {
       false_alarms: scene.modeled_count(false),
       flagged: scene.modeled_flags(),
     }
+  }
+}
+
+test "a start is only averaged if good weather was seen to turn bad" (busy: Busy) {
+  for scene in [busy.scene, busy.filled()] {
+    (facts, found) = (scene.facts(), scene.reviewed())
+    watched = found.findings.filter(
+      it => it.group.observed.first() is some(first) and facts.get(first.from - 1)?.seen == false
+    )
+    starts = watched.filter_map(it => it.timing?.start).filter(it => it.unobserved == 0)
+    expect Totals.of(found).start_errors == starts.map(it => it.late_by)
   }
 }
 
