@@ -48,6 +48,8 @@ defaults that the office can change. A change applies to every shift, past ones 
   or late: the start decides, and then the end. It's on time if both errors would still be small
   with the unobserved minutes between added to them. Otherwise it's not verified, and the scorecard
   leaves it out.
+- **The average error of a start** only takes those where good weather was seen to turn bad, and
+  every minute between that and the forecast was observed.
 - **Timing has a limit,** which is the distance at which episodes pair (180 min). At each end of a
   pair, even one that's on time or was made by hand, that many wrong minutes are classed as early or
   late: those nearest to the partner. Unscored minutes use up none of it. The pair's other wrong

@@ -1,5 +1,6 @@
 // The minutes of each class, and the lean of the timing errors, over any number of reviews.
 import ./classes { Class, tallies_add_up, tally }
+import ./findings { extent }
 import ./review { Review }
 import ./weather { Element }
 
@@ -21,10 +22,13 @@ pub fn Totals.of(review: Review) -> Totals {
 
   proof tallies_add_up(review.classes)
 
-  // Weather that was already bad as the shift began, or whose start wasn't observed, has no known
+  // Weather that was already bad as the shift began, or as the observations resumed, has no known
   // error, and would pull the average toward zero.
-  begun =
-    review.findings.filter(it => it.group.observed.all(span => span.from > review.minutes[0].at))
+  begun = review.findings.filter(finding => {
+    weather = extent(finding.group.observed) else return false
+    review.minutes.any(it => it.at + 1 == weather.from and it.is_scored())
+  })
+
   starts = begun.filter_map(it => it.timing?.start).filter(it => it.unobserved == 0)
   Totals {
     element: review.element,
