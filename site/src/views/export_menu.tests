@@ -44,6 +44,13 @@ test "a note stays with its own shift" {
   expect tab.value("Reviewer's note") == "Fog was slow."
 }
 
+test "a note that's still being typed outlasts a reload" {
+  tab = open_tab("/")
+  tab.type("Reviewer's note", "Fog was slow.")
+  tab.reload()
+  expect tab.value("Reviewer's note") == "Fog was slow."
+}
+
 test "a backup carries the work to another browser, and a damaged one changes nothing" {
   tab = open_tab("/")
   tab.click("Wind dot at 04:20")
