@@ -51,6 +51,30 @@ test "a note that's still being typed outlasts a reload" {
   expect tab.value("Reviewer's note") == "Fog was slow."
 }
 
+test "a note is saved however it's left" {
+  set_time_limit(120s)
+  tab = open_tab("/")
+  tab.type("Reviewer's note", "Fog was")
+  tab.type("Reviewer's note", "Fog was slow.")
+  match each("close", "hide", "tab", "click") {
+    "close" => tab.close()
+    "hide" => tab.hide()
+    "tab" => tab.press("tab")
+    else => tab.click("All shifts")
+  }
+
+  expect open_tab("/").value("Reviewer's note") == "Fog was slow."
+}
+
+test "a note is one step for Undo, however many keys it took" {
+  tab = open_tab("/")
+  before = tab.value("Reviewer's note")
+  for text in ["Fog", "Fog was", "Fog was slow."] { tab.type("Reviewer's note", text) }
+  tab.press("tab")
+  tab.click("Undo")
+  expect tab.value("Reviewer's note") == before and tab.is_disabled("Undo")
+}
+
 test "a backup carries the work to another browser, and a damaged one changes nothing" {
   tab = open_tab("/")
   tab.click("Wind dot at 04:20")
