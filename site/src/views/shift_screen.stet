@@ -42,14 +42,7 @@ pub view ShiftScreen(shift: Shift) {
       }
     </div>
     <div class="column">
-      <label class="panel note" class.blank={shift.note.is_blank()}>
-        "Reviewer's note"
-        <textarea
-          placeholder="What should the next shift learn from this one?"
-          value={shift.note}
-          on.change={office.set_note(value)}
-        ></textarea>
-      </label>
+      <Note saved={shift.note}/>
       <FindingsPanel shift={shift}/>
     </div>
   </div>
@@ -62,6 +55,34 @@ pub view ShiftScreen(shift: Shift) {
   if @is_editing {
     <ShiftDialog original={copy shift} on.close={@is_editing = false}/>
   }
+}
+
+// Saving writes every shift, which is too slow to do at each key. So a note is saved when its field
+// is left, or the page is.
+view Note(saved: Str) {
+  var draft: Text? = none
+  live text = @draft else saved
+
+  fn save() {
+    if @draft.take() is some(typed) { office.set_note(typed) }
+  }
+
+  task save_on_leaving {
+    loop {
+      await Window.wait_for(["pagehide", "visibilitychange"])
+      save()
+    }
+  }
+
+  <label class="panel note" class.blank={@text.is_blank()}>
+    "Reviewer's note"
+    <textarea
+      placeholder="What should the next shift learn from this one?"
+      value={@text}
+      on.input={@draft = value}
+      on.blur={save()}
+    ></textarea>
+  </label>
 }
 
 fn delete_open_shift() {
