@@ -52,6 +52,22 @@ test "pasting a report again neither doubles it nor puts back its excluded readi
   expect scorecard(tab) == "2 1 2 1 1" and tab.is_disabled("Undo")
 }
 
+test "a correction stands though its report comes after it, and keeps its exclusion" {
+  newest_first =
+    "METAR COR XMPL 070620Z 24012KT 0300 BKN025\nMETAR XMPL 070620Z 24012KT 3000 BKN025"
+  oldest_first = newest_first.lines().reversed().join("\n")
+  tab = open_tab("/")
+  start_shift(tab, "XMPL", "2027-01-07", "06:00", "12:00")
+  for reports in [newest_first[..], oldest_first[..]] {
+    tab.click("Paste METARs")
+    tab.type("METARs", reports)
+    tab.click("Add them")
+    expect table_rows(tab, "observations") == ["06:20 12 kt 300 m 2,500 ft"]
+    if reports == newest_first { tab.click("Visibility dot at 06:20") }
+    expect tab.count(css(".dot.excluded")) == 1
+  }
+}
+
 test "a word that isn't understood is marked only where it stands alone" {
   expect marks("BKN040\n9999  bkn04=", ["BKN04"]) == [code_view.Mark { line: 2, start: 6, end: 11 }]
 }
