@@ -95,3 +95,35 @@ test "reports that are written out read back the same" (
   )
   expect read.skipped.size == reports.size - usable.size and read.unread == []
 }
+
+// Canada letters its corrections, and others mark them before the airfield or after the time.
+table Issue | before: Str | after: Str | rank: Int {
+  first     | "METAR"     | "AUTO"     | 0
+  special   | "SPECI"     | ""         | 0
+  european  | "METAR COR" | ""         | 1
+  american  | "METAR"     | "COR"      | 1
+  canadian  | "METAR"     | "CCA"      | 1
+  second    | "METAR"     | "CCB"      | 2
+}
+
+test "each time gets its latest correction, or else its last report" (issues: List<(Issue, Bool)>) {
+  // Each report's visibility is its line's number.
+  lines = List.filled_by(issues.size, i => {
+    (issue, is_later) = issues[i]
+    "{issue.before} EGNX 0706{if is_later { 50 } else { 20 }}Z {issue.after} {(i + 1).zero_pad(4)}"
+  })
+
+  read = read_metars(lines.join("\n"), morning)
+  for (at, is_later) in [(380, false), (410, true)] {
+    numbers = List.filled_by(issues.size, i => i + 1).filter(it => issues[it - 1].1 == is_later)
+    best = numbers.max_by(number => (issues[number - 1].0.rank, number))
+    found =
+      read.observations.filter(it => it.at == at).map(it => Int(it.amounts().visibility else 0))
+    expect found == numbers.filter(it => it == best)
+    for number in numbers {
+      expect read.skipped.any(it => it.line_number == number) == (number != best)
+    }
+  }
+
+  expect read.unread == []
+}
