@@ -65,6 +65,8 @@ defaults that the office can change. A change applies to every shift, past ones 
 - **A shift has one forecast,** and lasts up to 24 hours. Review an amended TAF as a shift of its
   own. PROB groups and a METAR's trend aren't scored. Two lasting changes to one element may not
   overlap.
+- **Of two reports for one time** in a paste, a correction (COR, CCA) stands, and otherwise the
+  later line. A later paste replaces what was entered for that time, and says so first.
 - **A pasted wind** is taken to the nearest knot, and a mile is 1,609 m, rounded down. So 3SM is
   4,827 m. After a change that's misspelled or unknown, such as INTER, a TAF's weather is pointed
   out and ignored until the next change.

@@ -1,4 +1,5 @@
 // Reads aerodrome weather reports, one to a line.
+import ../rules/clock { Time }
 import ../rules/observations { Observation }
 import ../rules/shift { Shift }
 import ../rules/weather { Element }
@@ -12,19 +13,46 @@ pub data Reports {
   unread: List<Text> = [],
 }
 
+// `correction` is 0 for a report as it was first issued.
+data Line { number: Int, correction: Int, observation: Observation, unread: List<Text> }
+
+// Reports may be listed in any order, so of those for one time the latest correction stands, and of
+// equals the last.
 pub fn read_metars(text: Str, shift: Shift) -> Reports {
-  var reports = Reports {}
+  var reports = Reports {}, lines = List<Line>()
   for index, line in text.lines() {
     if line.is_blank() { continue }
-    reports.add(words_of(line), shift) catch e {
+    lines.push(read_line(index + 1, words_of(line), shift) catch e {
       reports.skipped.push(Skipped { line_number: index + 1, reason: e.reason })
+      continue
+    })
+  }
+
+  var standing = Map<Time, Int>()
+  for line in lines.sorted_by(it => it.correction) { standing[line.observation.at] = line.number }
+  for line in lines {
+    best = standing[line.observation.at]
+    if best == line.number {
+      reports.observations.push(line.observation)
+      reports.unread.extend(line.unread)
+    } else {
+      reason = "Line {best} is used for that time."
+      reports.skipped.push(Skipped { line_number: line.number, reason })
     }
   }
 
+  reports.skipped.sort_by(it => it.line_number)
   reports
 }
 
-fn Reports.add(edit self, words: [Text], shift: Shift) {
+// Canada letters its corrections, from CCA. Elsewhere they're all marked COR.
+fn read_correction(word: Str) -> Int? {
+  if word == "COR" { return 1 }
+  letter = try word.strip_prefix("CC")
+  if letter.size == 1 and letter[0] is 'A'..='Z' { Int(letter[0] - 'A') + 1 } else { none }
+}
+
+fn read_line(number: Int, words: [Text], shift: Shift) -> Line {
   stamp = words.find_where(word => shape(word) == "999999Z")
     else fail Unreadable { reason: "It has no time, such as {shift.date.day.zero_pad(2)}0650Z." }
   if words[..stamp].last_where(word => word.size == 4) is some(airfield)
@@ -39,12 +67,12 @@ fn Reports.add(edit self, words: [Text], shift: Shift) {
   // What follows the report is a remark or a forecast, and wasn't observed.
   rest = words[stamp + 1..]
   end = rest.find_where(word => word is "RMK" | "NOSIG" | "TEMPO" | "BECMG") else rest.size
-  conditions = read_conditions(rest[..end])
+  conditions = read_conditions(rest[..end].filter(word => read_correction(word) is none))
   observation = Observation.of(at, conditions.amounts)
   if not Element.all.any(element => observation.reads(element)) {
     fail Unreadable { reason: "It has no wind, visibility or cloud." }
   }
 
-  @observations.push(observation)
-  @unread.append(conditions.unread)
+  correction = words[..stamp + 1 + end].filter_map(word => read_correction(word)).max() else 0
+  Line { number, correction, observation, unread: conditions.unread }
 }

@@ -64,6 +64,8 @@ type Admitted = Int where 1200 <= it <= 2040
 
 data Report { heading: Heading, at: Admitted, weather: Weather, extras: Extras, ending: Ending }
 
+fn Report.is_correction(self) -> Bool { @heading is :corrected | :logged }
+
 fn Report.written(self, airfield: Airfield, day: Day) -> Text {
   ending = match @ending {
     :plain => "="
@@ -87,7 +89,14 @@ test "reports that are written out read back the same" (
   text = reports.map(it => it.written(airfield, day)).join("\r\n")
   read = read_metars(if is_lower_case { text.lower_ascii() } else { text }, shift)
 
-  usable = reports.filter(it => not it.weather.is_blank())
+  var usable = List<Report>()
+  for report in reports.filter(it => not it.weather.is_blank()) {
+    if report.is_correction() or not usable.any(it => it.at == report.at and it.is_correction()) {
+      usable.retain(it => it.at != report.at)
+      usable.push(report)
+    }
+  }
+
   expect read.observations.map(it => (Int(it.at), it.amounts()))
     == usable.map(it => (Int(it.at), it.weather.amounts()))
   expect read.observations.all(
