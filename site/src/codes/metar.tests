@@ -136,3 +136,23 @@ test "each time gets its latest correction, or else its last report" (issues: Li
 
   expect read.unread == []
 }
+
+test "a forecast isn't taken for an observation" {
+  reports = read_metars("TAF AMD EGNX 070620Z 0706/0806 24012KT 0300 FG BKN001", morning)
+  expect reports.observations == []
+  expect reports.skipped.map(it => it.reason) == ["It's a forecast, and not a report."]
+}
+
+test "the weather in a misspelled or unmarked trend isn't taken as observed" {
+  trend = each("TEMP0", "05/04 Q1013 BLU")
+  reports = read_metars("EGNX 070620Z 24012KT 9999 BKN030 {trend} 0500 BKN001", morning)
+  expect reports.observations.map(it => it.amounts().cloud) == [some(3000)]
+  expect reports.unread.has("BKN001")
+}
+
+test "two reports on one line are neither merged nor dropped without a word" {
+  ending = each("=", " NOSIG=", " RMK AO2")
+  reports = read_metars("EGNX 070620Z 24012KT BKN030{ending} EGNX 070650Z 0300 BKN001", morning)
+  expect reports.observations == []
+  expect reports.skipped.map(it => it.reason) == ["It has two reports. Put each on its own line."]
+}

@@ -81,6 +81,23 @@ test "a group for icing is pointed out, and the weather after it is still read" 
   expect taf.forecast.opening.cloud == 400 and taf.unread == ["620304"]
 }
 
+test "what's pasted beside a TAF is no part of it" {
+  own = "TAF EGNX 070500Z 0706/0806 24010KT 9999 BKN030 BECMG 0708/0709 24020KT"
+  after = each(
+    "TAF EGLL 070500Z 0706/0806 24010KT 9999 BKN030 TEMPO 0706/0709 0300",
+    "EGNX 070650Z 24012KT 0300 BKN001",
+    "LAST NO AMDS AFT 0712 NEXT 0803",
+    "TEMP0 0706-0709 0300 BKN001",
+  )
+  taf = read_taf("{own}\n{after}", date)
+  expect taf.forecast == read_taf(own, date).forecast and taf.unread.join(" ") == after
+}
+
+test "a TAF isn't taken to be from the airfield of a report before it" {
+  taf = read_taf("EGNX 070450Z 24012KT CAVOK\nTAF EGLL 070500Z 0706/0806 24010KT CAVOK", date)
+  expect taf.airfield == "EGLL"
+}
+
 type Pick = Int where 0 <= it < 10
 
 test "no order of groups makes the reader panic" (picks: List<Pick>) {
