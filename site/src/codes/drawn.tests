@@ -163,3 +163,15 @@ pub fn Weather.amounts(self) -> PerElement<Amount?> {
 pub fn Weather.is_blank(self) -> Bool {
   @wind is none and @visibility is none and @cloud is none and not @is_cavok
 }
+
+// Words that bring in weather which isn't that of the report or the change before them.
+pub table Intruder | code: Str {
+  misspelled       | "TEMP0"
+  unknown          | "INTER 0706/0709"
+  spelled_out      | "BECOMING 0706-0709"
+  run_together     | "TEMPO0706/0709"
+  other_report     | "EGLL 070650Z"
+  headed_report    | "METAR K8B0 070650Z"
+  other_forecast   | "TAF EGLL 070500Z 0706/0806"
+  next_forecast    | "= EGLL 0706/0806"
+}

@@ -1,7 +1,7 @@
 import time
 import ../rules/clock { Span }
 import ../rules/weather { PerElement }
-import ./drawn { Airfield, Day, Weather }
+import ./drawn { Airfield, Day, Intruder, Weather }
 
 const morning = Shift {
   airfield: "EGNX",
@@ -155,4 +155,16 @@ test "two reports on one line are neither merged nor dropped without a word" {
   reports = read_metars("EGNX 070620Z 24012KT BKN030{ending} EGNX 070650Z 0300 BKN001", morning)
   expect reports.observations == []
   expect reports.skipped.map(it => it.reason) == ["It has two reports. Put each on its own line."]
+}
+
+test "other weather on a report's line never changes what was observed, and is never passed over" (
+  report: Report,
+  intruder: Intruder,
+  other: Weather,
+) {
+  shift = Shift { ..morning, hours: Span { from: 1320, to: 2040 } }
+  own = Report { ..report, ending: :plain }.written(:midlands, :ordinary).replace("=", "")
+  read = read_metars("{own} {intruder.code} {other.written()}", shift)
+  expect read.observations == [] or read.observations == read_metars(own, shift).observations
+  expect not read.skipped.is_empty() or not read.unread.is_empty()
 }

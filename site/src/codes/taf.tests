@@ -1,5 +1,5 @@
 import ../rules/weather { no_ceiling }
-import ./drawn { Airfield, Cloud, Day, Visibility, Weather, Wind }
+import ./drawn { Airfield, Cloud, Day, Intruder, Visibility, Weather, Wind }
 
 const date = time.Date { year: 2027, month: 1, day: 7 }
 
@@ -212,4 +212,18 @@ test "a TAF that's written out reads back the same" (draft: Draft, is_lower_case
   (text, expected) = draft.written()
   expect read_taf(if is_lower_case { text.lower_ascii() } else { text }, draft.day.date())
     == expected
+}
+
+test "other weather after a TAF never changes it, and is never passed over" (
+  draft: Draft,
+  intruder: Intruder,
+  other: Weather,
+) {
+  (text, expected) = Draft { ..draft, remark: none }.written()
+  is_forecast = intruder is :other_forecast | :next_forecast
+  change = if is_forecast { "TEMPO {draft.period(expected.validity)} 0100" } else { "" }
+  after = "{intruder.code} {other.written()} {change}"
+  taf = read_taf("{text.replace("=", "")} {after}", draft.day.date())
+  expect taf.forecast == expected.forecast
+  expect taf.unread != [] or taf.left_out != expected.left_out
 }
