@@ -36,6 +36,11 @@ pub fn shape(word: Str) -> Text {
   found
 }
 
+pub fn is_period(word: Str) -> Bool { shape(word) == "9999/9999" }
+
+// Whether this is the time at which a report or a forecast was issued.
+pub fn is_stamp(word: Str) -> Bool { shape(word) == "999999Z" }
+
 // Reads a day of the month and a time, as ddhh or ddhhmm. It's none if the day isn't near `date`.
 pub fn read_time(digits: Str, date: time.Date) -> Time? {
   if shape(digits) is not "9999" | "999999" { return none }
@@ -110,7 +115,37 @@ fn is_unscored(word: Str) -> Bool {
       and weather.bytes.chunks(2).all(pair => phenomena.words().list().any(it => it.bytes == pair)))
 }
 
+// Six digits alone aren't a time, but a military TAF's icing or turbulence.
+fn has_time(word: Str) -> Bool {
+  form = shape(word)
+  is_stamp(word) or form.ends_with("9999/9999") or (form.ends_with("999999") and form != "999999")
+}
+
+// A word such as INTER, TEMP0 or an airfield's code, as against a mistyped group such as BKN04.
+fn is_unknown_heading(word: Str) -> Bool {
+  word.size >= 4
+    and word.bytes.all(c => c is 'A'..='Z' | '0'..='9')
+    and word.bytes.count(c => c.is_digit()) < 2
+    and not is_unscored(word)
+    and read_visibility(word, "") is none
+}
+
+// A report gives its temperature and pressure after all of its weather.
+fn ends_conditions(word: Str) -> Bool {
+  has_time(word)
+    or is_unknown_heading(word)
+    or shape(word) is "99/99" | "99/M99" | "M99/M99" | "Q9999" | "A9999"
+}
+
+// Any weather after the end of the conditions belongs to something else, such as a misspelled
+// change or another report. So it's pointed out, and not read.
 pub fn read_conditions(words: [Text]) -> Conditions {
+  end = words.find_where(word => ends_conditions(word)) else words.size
+  own = read_groups(words[..end])
+  Conditions { ..own, unread: own.unread + words[end..].filter(word => not is_unscored(word)) }
+}
+
+fn read_groups(words: [Text]) -> Conditions {
   var amounts: PerElement<Amount?> = PerElement { wind: none, visibility: none, cloud: none }
   var unread = List<Text>()
   for i, word in words {

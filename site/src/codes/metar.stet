@@ -3,7 +3,7 @@ import ../rules/clock { Time }
 import ../rules/observations { Observation }
 import ../rules/shift { Shift }
 import ../rules/weather { Element }
-import ./groups { Unreadable, read_conditions, read_time, shape, words_of }
+import ./groups { Unreadable, is_period, is_stamp, read_conditions, read_time, words_of }
 
 pub data Skipped { line_number: Int, reason: Text }
 
@@ -52,12 +52,31 @@ fn read_correction(word: Str) -> Int? {
   if letter.size == 1 and letter[0] is 'A'..='Z' { Int(letter[0] - 'A') + 1 } else { none }
 }
 
+// A remark may have a time in it, so there it takes the airfield's code too to begin a report.
+fn has_report(words: [Text], airfield: Str) -> Bool {
+  remarks = words.find_where(word => word == "RMK") else words.size
+  for i, word in words {
+    if is_stamp(word) and (i < remarks or words[i - 1] == airfield) { return true }
+  }
+
+  false
+}
+
 fn read_line(number: Int, words: [Text], shift: Shift) -> Line {
-  stamp = words.find_where(word => shape(word) == "999999Z")
+  stamp = words.find_where(word => is_stamp(word))
     else fail Unreadable { reason: "It has no time, such as {shift.date.day.zero_pad(2)}0650Z." }
   if words[..stamp].last_where(word => word.size == 4) is some(airfield)
       and airfield != shift.airfield {
     fail Unreadable { reason: "It's from {airfield}, and not {shift.airfield}." }
+  }
+
+  rest = words[stamp + 1..]
+  if rest.first() is some(first) and is_period(first) {
+    fail Unreadable { reason: "It's a forecast, and not a report." }
+  }
+
+  if has_report(rest, shift.airfield) {
+    fail Unreadable { reason: "It has two reports. Put each on its own line." }
   }
 
   outside = Unreadable { reason: "{words[stamp]} is outside the shift." }
@@ -65,12 +84,12 @@ fn read_line(number: Int, words: [Text], shift: Shift) -> Line {
   if not shift.admits(at) { fail outside }
 
   // What follows the report is a remark or a forecast, and wasn't observed.
-  rest = words[stamp + 1..]
   end = rest.find_where(word => word is "RMK" | "NOSIG" | "TEMPO" | "BECMG") else rest.size
   conditions = read_conditions(rest[..end].filter(word => read_correction(word) is none))
   observation = Observation.of(at, conditions.amounts)
   if not Element.all.any(element => observation.reads(element)) {
-    fail Unreadable { reason: "It has no wind, visibility or cloud." }
+    cause = if conditions.unread is [first, _, ..] { " before {first}" } else { "" }
+    fail Unreadable { reason: "It has no wind, visibility or cloud{cause}." }
   }
 
   correction = words[..stamp + 1 + end].filter_map(word => read_correction(word)).max() else 0

@@ -168,3 +168,8 @@ test "other weather on a report's line never changes what was observed, and is n
   expect read.observations == [] or read.observations == read_metars(own, shift).observations
   expect not read.skipped.is_empty() or not read.unread.is_empty()
 }
+
+test "a line is skipped with the word that kept its weather from being read" {
+  expect read_metars("EGNX 070620Z CALM 0300 BKN001", morning).skipped.map(it => it.reason)
+    == ["It has no wind, visibility or cloud before CALM."]
+}

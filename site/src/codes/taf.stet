@@ -4,7 +4,7 @@ import ../rules/clock { Span }
 import ../rules/forecast { Change, Forecast, Kind }
 import ../rules/shift { Shift }
 import ../rules/weather { Element, PerElement }
-import ./groups { Conditions, Unreadable, read_conditions, read_time, shape, words_of }
+import ./groups { Unreadable, is_period, is_stamp, read_conditions, read_time, shape, words_of }
 
 pub data Taf {
   airfield: Text,
@@ -18,7 +18,8 @@ pub fn read_taf(text: Str, date: time.Date) -> Taf {
   // No change is there twice, and no two lasting changes to one element overlap.
   claim if succeeds { result.forecast.is_coherent() }
 
-  sections = split_sections(words_of(text))
+  (own, others) = cut_at_end(text)
+  sections = split_sections(own)
   var taf = read_opening(sections[0], date)
   for section in sections[1..] {
     if section[0].starts_with("PROB") {
@@ -28,10 +29,28 @@ pub fn read_taf(text: Str, date: time.Date) -> Taf {
     }
   }
 
+  taf.unread.extend(others)
   taf
 }
 
-fn is_period(word: Str) -> Bool { shape(word) == "9999/9999" }
+// The words up to the end of the first TAF, and those after it. It ends at an equals sign, or at
+// the heading of another message. A time in its remarks is no heading.
+fn cut_at_end(text: Str) -> (List<Text>, List<Text>) {
+  var own = List<Text>(), others = List<Text>()
+  var has_begun = false, is_remark = false, has_ended = false
+  for part in text.split('=') {
+    for word in words_of(part) {
+      if has_begun and (word == "TAF" or (is_stamp(word) and not is_remark)) { has_ended = true }
+      if has_ended { others.push(word) } else { own.push(word) }
+      if is_period(word) { has_begun = true }
+      if word == "RMK" { is_remark = true }
+    }
+
+    has_ended = has_begun
+  }
+
+  (own, others)
+}
 
 // Splits the words before each change, and drops any remarks. The first section is the opening.
 fn split_sections(words: [Text]) -> List<List<Text>> {
@@ -51,27 +70,13 @@ fn split_sections(words: [Text]) -> List<List<Text>> {
   sections
 }
 
-// A time among a section's conditions belongs to a change that's misspelled or unknown, such as
-// INTER. The weather after it isn't this section's, so none of that is read.
-fn read_own_conditions(words: [Text]) -> Conditions {
-  end = words.find_where(word => has_time(word)) else words.size
-  own = read_conditions(words[..end])
-  Conditions { ..own, unread: own.unread + words[end..].list() }
-}
-
-// Six digits alone aren't a time, but a military TAF's icing or turbulence.
-fn has_time(word: Str) -> Bool {
-  form = shape(word)
-  form.ends_with("9999/9999") or (form.ends_with("999999") and form != "999999")
-}
-
 fn read_opening(words: [Text], date: time.Date) -> Taf {
   at = words.find_where(word => is_period(word)) else fail Unreadable {
     reason: "A TAF needs the period that it's valid for, such as 0706/0806.",
   }
 
-  airfield = words[..at].first_where(word => word.size == 4) else ""
-  conditions = read_own_conditions(words[at + 1..])
+  airfield = words[..at].last_where(word => word.size == 4) else ""
+  conditions = read_conditions(words[at + 1..])
   PerElement {
     wind: some(wind),
     visibility: some(visibility),
@@ -106,7 +111,7 @@ fn add_change(edit taf: Taf, section: [Text], date: time.Date) {
     read_period(heading[heading.size - 1], date)
   }
 
-  conditions = read_own_conditions(section[heading.size..])
+  conditions = read_conditions(section[heading.size..])
   change = Change { kind, span, amounts: conditions.amounts }
   if taf.forecast.changes.any(other => other.clashes_with(change)) {
     fail Unreadable {
