@@ -47,3 +47,9 @@ test "a wind whose direction wasn't measured still has its speed" {
 test "a speed that's just under half a knot over is rounded down" {
   expect amounts("VRB05G125KMH").wind == 67 and amounts("18025KMH").wind == 13
 }
+
+test "a layer that may be the ceiling, and can't be read, leaves the cloud base unknown" {
+  layer = each("BKN///", "OVC///CB", "BKN04", "///004")
+  expect amounts("FEW002 {layer}").cloud is none and amounts("{layer} OVC030").cloud is none
+  expect read_conditions(words_of("FEW002 {layer}")).unread == [layer]
+}
