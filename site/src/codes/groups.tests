@@ -53,3 +53,29 @@ test "a layer that may be the ceiling, and can't be read, leaves the cloud base 
   expect amounts("FEW002 {layer}").cloud is none and amounts("{layer} OVC030").cloud is none
   expect read_conditions(words_of("FEW002 {layer}")).unread == [layer]
 }
+
+type Cover = few | sct | bkn | ovc
+type Damage = whole | no_height | no_cover | short
+
+test "damage to a sky's layers may lose its cloud base, but never changes it" (
+  layers: List<(Cover, Damage)>,
+) {
+  // The layers rise by 100 ft each, as they're written from the lowest up.
+  var sound = "", damaged = "", is_hidden = false, has_ceiling = false
+  for i, (cover, damage) in layers[..min(layers.size, 4)] {
+    (code, height) = (cover.name.upper_ascii(), (i + 1).zero_pad(3))
+    sound.add(" {code}{height}")
+    damaged.add(match damage {
+      :whole => " {code}{height}"
+      :no_height => " {code}///"
+      :no_cover => " ///{height}"
+      :short => " {code}{height[1..]}"
+    })
+
+    if damage != :whole and not has_ceiling { is_hidden = true }
+    if cover is :bkn | :ovc { has_ceiling = true }
+  }
+
+  found = amounts(damaged).cloud
+  expect found == amounts(sound).cloud or (is_hidden and found is none)
+}
