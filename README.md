@@ -29,7 +29,8 @@ defaults that the office can change. A change applies to every shift, past ones 
 
 - **Weather is good or bad,** and only that is scored. Wind is bad from its threshold (25 kt),
   counting gusts but not direction. Visibility (1,500 m) and cloud base (500 ft) are bad below
-  theirs. The cloud base is that of the lowest broken or overcast layer.
+  theirs. The cloud base is that of the lowest broken or overcast layer. If a layer that may be
+  that one can't be read, such as BKN///, no cloud base is taken.
 - **A reading stands** until the next one of its element, up to a limit (60 min). An excluded
   reading leaves a gap, which the reading before it doesn't fill.
 - **A temporary spell** accepts its own weather or the prevailing weather. Its share (50%) is taken

@@ -104,6 +104,11 @@ fn read_cloud(word: Str) -> Amount? {
   none
 }
 
+// An automatic station writes slashes for a cover or a height that it couldn't measure.
+fn may_be_ceiling(word: Str) -> Bool {
+  ["BKN", "OVC", "VV", "///999"].any(it => shape(word).starts_with(it))
+}
+
 fn is_unscored(word: Str) -> Bool {
   form = shape(word)
   weather = word.strip_prefix("+") else word.strip_prefix("-") else word
@@ -147,7 +152,7 @@ pub fn read_conditions(words: [Text]) -> Conditions {
 
 fn read_groups(words: [Text]) -> Conditions {
   var amounts: PerElement<Amount?> = PerElement { wind: none, visibility: none, cloud: none }
-  var unread = List<Text>()
+  var unread = List<Text>(), is_base_unknown = false
   for i, word in words {
     wind = read_wind(word)
     visibility = read_visibility(word, if i > 0 { words[i - 1] } else { "" })
@@ -160,8 +165,15 @@ fn read_groups(words: [Text]) -> Conditions {
 
     is_whole_miles = shape(word) == "9" and words.get(i + 1) is some(next) and next.ends_with("SM")
     is_read = wind is not none or visibility is not none or cloud is not none or is_whole_miles
-    if not is_read and not is_unscored(word) { unread.push(word) }
+    if is_read { continue }
+    if may_be_ceiling(word) or not is_unscored(word) { unread.push(word) }
+
+    // Layers go from the lowest up, so one that comes after a ceiling makes no difference.
+    if may_be_ceiling(word) and (amounts.cloud else no_ceiling) == no_ceiling {
+      is_base_unknown = true
+    }
   }
 
+  if is_base_unknown { amounts.cloud = none }
   Conditions { amounts, unread }
 }
