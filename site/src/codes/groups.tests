@@ -79,3 +79,8 @@ test "damage to a sky's layers may lose its cloud base, but never changes it" (
   found = amounts(damaged).cloud
   expect found == amounts(sound).cloud or (is_hidden and found is none)
 }
+
+test "three miles isn't below 4,828 m, and a fraction that has lost its space isn't read" {
+  expect amounts("3SM").visibility == 4828
+  expect amounts("11/4SM").visibility is none
+}
