@@ -84,3 +84,17 @@ test "three miles isn't below 4,828 m, and a fraction that has lost its space is
   expect amounts("3SM").visibility == 4828
   expect amounts("11/4SM").visibility is none
 }
+
+test "a visibility in miles is below just the limits that the true distance is below" {
+  for sixteenths in 0..=6 * 16 {
+    (whole, part) = (sixteenths / 16, sixteenths % 16)
+    text = if part == 0 { "{whole}SM" } else { "{whole} {part}/16SM" }
+
+    // A mile is 63,360 inches, and an inch is 25.4 mm.
+    tenths_of_a_millimeter = sixteenths * 63_360 / 16 * 254
+    meters = Int(amounts(text).visibility else panic("it can be read"))
+    for limit in [meters, meters + 1] {
+      expect (meters < limit) == (tenths_of_a_millimeter < limit * 10_000)
+    }
+  }
+}
