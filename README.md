@@ -68,8 +68,8 @@ defaults that the office can change. A change applies to every shift, past ones 
   overlap.
 - **Of two reports for one time** in a paste, a correction (COR, CCA) stands, and otherwise the
   later line. A later paste replaces what was entered for that time, and says so first.
-- **A pasted wind** is taken to the nearest knot, and a mile is 1,609 m, rounded down. So 3SM is
-  4,827 m.
+- **A pasted wind** is taken to the nearest knot, and a visibility in miles is rounded down to a
+  whole meter. So 3SM is 4,828 m.
 - **Weather that may belong to something else is pointed out and ignored.** That's whatever follows
   an unknown word such as INTER or TEMP0, up to the next change, and whatever follows a report's
   temperature or the end of the first TAF. Among METARs, a line with a TAF or with two reports is

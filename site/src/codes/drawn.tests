@@ -61,8 +61,8 @@ table Miles         | code: Str | meters: Amount {
   five_eighths      | "5/8SM"   | 1005
   one               | "1SM"     | 1609
   one_and_a_quarter | "1 1/4SM" | 2011
-  two_and_a_half    | "2 1/2SM" | 4022
-  six               | "6SM"     | 9654
+  two_and_a_half    | "2 1/2SM" | 4023
+  six               | "6SM"     | 9656
   over_six          | "P6SM"    | 10_000
   fifteen           | "15SM"    | 10_000
 }

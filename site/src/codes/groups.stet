@@ -13,7 +13,7 @@ pub data Conditions { amounts: PerElement<Amount?>, unread: List<Text> }
 // The codes say no more of any visibility than that it's at least this.
 pub const clear_visibility = 10_000
 
-const meters_a_mile = 1609
+const millimeters_a_mile = 1_609_344
 const meters_a_sea_mile = 1852
 
 const phenomena =
@@ -84,9 +84,12 @@ fn read_visibility(word: Str, before: Str) -> Amount? {
   miles = try word.strip_suffix("SM")
   (above, below) = (miles.strip_prefix("M") else miles).cut('/')
   (numerator, denominator) = (try number(above), try number(below else "1"))
-  if denominator == 0 { return none }
+
+  // 11/4SM is 1 1/4SM with its space lost, for all that anyone can tell.
+  if below is not none and numerator >= denominator { return none }
   whole = if shape(before) == "9" { try number(before) } else { 0 }
-  Amount.of(min(clear_visibility, (whole * denominator + numerator) * meters_a_mile / denominator))
+  meters = (whole * denominator + numerator) * millimeters_a_mile / (denominator * 1000)
+  Amount.of(min(clear_visibility, meters))
 }
 
 // Only a broken or overcast layer is a ceiling, or a sky that can't be seen.

@@ -11,7 +11,7 @@ test "the wind is the gust if there is one, in knots" {
 test "the visibility is the prevailing one, in meters" {
   expect amounts("0800").visibility == 800 and amounts("9999").visibility == 10_000
   expect amounts("2000 0800NE").visibility == 2000 and amounts("2000 0800").visibility == 2000
-  expect amounts("1/2SM").visibility == 804 and amounts("1 1/2SM").visibility == 2413
+  expect amounts("1/2SM").visibility == 804 and amounts("1 1/2SM").visibility == 2414
   expect amounts("M1/4SM").visibility == 402 and amounts("10SM").visibility == 10_000
   expect amounts("1/0SM").visibility is none
 }
