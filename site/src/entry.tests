@@ -95,3 +95,9 @@ test "any amounts that are typed as they're shown read back the same" (
     expect TypedAmounts.of(amounts).read() == amounts
   }
 }
+
+test "an observation from before a 24-hour shift stays there when its time is corrected" {
+  shift = Shift { ..night, hours: Span { from: 360, to: 1800 } }
+  original = Observation.of(350, typed("30").read())
+  expect TypedObservation { at: "05:45", amounts: typed("30") }.read(shift, original).at == 345
+}

@@ -44,6 +44,17 @@ test "editing a change replaces it, and lengthening a spell lifts its flag" {
   expect scorecard(tab) == "2 1 2 1 0" and table_rows(tab, "forecast").size == 6
 }
 
+test "a change on the next day stays there when its time is corrected" {
+  tab = open_tab("/")
+  tab.click("Paste TAF")
+  tab.type("TAF", "TAF XMPL 0703/0809 14005KT CAVOK BECMG 0804/0806 0300")
+  tab.click("Replace the forecast")
+  tab.click("Edit gradual change 8 Jan 04:00–8 Jan 06:00")
+  tab.type("Until", "07:00")
+  tab.click("Save")
+  expect table_rows(tab, "forecast")[1] == "Gradual change 8 Jan 04:00–8 Jan 07:00 300 m"
+}
+
 test "a change that clashes is refused, and what was typed stays until it's canceled" {
   tab = open_tab("/")
   tab.click("Add change")
