@@ -101,3 +101,44 @@ test "an observation from before a 24-hour shift stays there when its time is co
   original = Observation.of(350, typed("30").read())
   expect TypedObservation { at: "05:45", amounts: typed("30") }.read(shift, original).at == 345
 }
+
+type Nudge = Int where -120 <= it <= 120
+type Onset = Int where -minutes_a_day <= it <= 2 * minutes_a_day
+type Lasting = Int where 1 <= it <= 30 * 60
+
+test "a time that's corrected by an hour or two moves by just that much, on any day" (
+  start: TimeOfDay,
+  length: Length,
+  from: Onset,
+  lasts: Lasting,
+  first: Nudge,
+  second: Nudge,
+) {
+  shift = Shift { ..night, hours: Span { from: start, to: start + length } }
+  amounts = typed("30")
+  original = Change {
+    kind: :temporary,
+    span: Span { from, to: from + lasts },
+    amounts: amounts.read(),
+  }
+
+  (new_from, new_to) = (from + first, from + lasts + second)
+  edited = TypedChange {
+    kind: :temporary,
+    from: clock_text(new_from),
+    to: clock_text(new_to),
+    amounts,
+  }
+
+  if new_from >= new_to or (from < shift.hours.to and new_from >= shift.hours.to) {
+    expect edited.read(shift, original) fails Problem { .. }
+  } else {
+    expect edited.read(shift, original).span == Span { from: new_from, to: new_to }
+  }
+
+  at = start - 120 + lasts % (length + 121)
+  if shift.admits(at + first) {
+    moved = TypedObservation { at: clock_text(at + first), amounts }
+    expect moved.read(shift, Observation.of(at, amounts.read())).at == at + first
+  }
+}
