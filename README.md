@@ -66,6 +66,8 @@ defaults that the office can change. A change applies to every shift, past ones 
 - **A shift has one forecast,** and lasts up to 24 hours. Review an amended TAF as a shift of its
   own. PROB groups and a METAR's trend aren't scored. Two lasting changes to one element may not
   overlap.
+- **A typed time** is taken to be in the shift, or as near to it as it can be. One that's edited by
+  up to six hours stays beside where it was, even on another day.
 - **Of two reports for one time** in a paste, a correction (COR, CCA) stands, and otherwise the
   later line. A later paste replaces what was entered for that time, and says so first.
 - **A pasted wind** is taken to the nearest knot, and a visibility in miles is rounded down to a

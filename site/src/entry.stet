@@ -21,7 +21,7 @@ pub fn read_clock(typed: Str) -> Int {
 }
 
 // The first time after `after` at which the clock shows this time of day.
-pub fn next_time(after: Time, clock: Int) -> Time {
+pub fn next_time(after: Time, clock: Int) -> Int {
   after + 1 + (clock - after - 1).floor_mod(minutes_a_day)
 }
 
@@ -30,6 +30,16 @@ fn time_near(hours: Span, clock: Int) -> Time {
   later = next_time(hours.from - 1, clock)
   earlier = later - minutes_a_day
   if later - hours.to <= hours.from - earlier { later } else { earlier }
+}
+
+const longest_correction = 6 * 60
+
+// The forms don't show a time's day. So one that's edited by no more than a few hours is taken to
+// be beside the `original`, whichever day that's on.
+fn time_beside(original: Time?, clock: Int) -> Time? {
+  before = try original
+  moved = (clock - before + longest_correction).floor_mod(minutes_a_day) - longest_correction
+  if moved <= longest_correction { Time.of(before + moved) } else { none }
 }
 
 pub data TypedAmounts { texts: PerElement<Text>, has_no_ceiling: Bool }
@@ -103,20 +113,27 @@ pub fn TypedChange.of(change: Change?) -> TypedChange {
   }
 }
 
-fn TypedChange.read_span(self, hours: Span) -> Span {
-  from = time_near(hours, read_clock(@from))
-  if from >= hours.to {
+fn TypedChange.read_span(self, hours: Span, original: Span?) -> Span {
+  corrected = time_beside(original?.from, read_clock(@from))
+  from = corrected else time_near(hours, read_clock(@from))
+
+  // A TAF may have changes after the shift, and those can be edited where they are.
+  was_after = corrected is not none and original is some(before) and before.from >= hours.to
+  if from >= hours.to and not was_after {
     fail Problem { message: "It has to begin before the shift ends, at {clock_text(hours.to)}." }
   }
 
   if @kind == :sudden { return Span { from, to: from } }
 
-  // An end that comes earlier in the shift is a slip, and doesn't mean the next day.
-  to = next_time(from, read_clock(@to))
-  if to > hours.to and to - minutes_a_day >= min(from, hours.from) {
-    fail Problem { message: "It has to end after it begins." }
+  backward = Problem { message: "It has to end after it begins." }
+  if corrected is not none and time_beside(original?.to, read_clock(@to)) is some(end) {
+    if end <= from { fail backward }
+    return Span { from, to: end }
   }
 
+  // An end that comes earlier in the shift is a slip, and doesn't mean the next day.
+  to = next_time(from, read_clock(@to))
+  if to > hours.to and to - minutes_a_day >= min(from, hours.from) { fail backward }
   Span { from, to }
 }
 
@@ -126,16 +143,7 @@ pub fn TypedChange.read(self, shift: Shift, original: Change?) -> Change {
     given.changes.all(other => other == original or can_coexist(other, result))
   }
 
-  // A change from a TAF may be on any day, which the form doesn't show. So untouched times are
-  // kept.
-  kept = TypedChange.of(original)
-  is_untouched = (@from, @to, @kind == :sudden) == (kept.from, kept.to, kept.kind == :sudden)
-  span = if is_untouched and original is some(before) {
-    before.span
-  } else {
-    @read_span(shift.hours)
-  }
-
+  span = @read_span(shift.hours, original?.span)
   change = Change { kind: @kind, span, amounts: @amounts.read() }
 
   forecast = shift.forecast else return change
@@ -166,10 +174,10 @@ pub fn TypedObservation.of(observation: Observation?) -> TypedObservation {
 
 // Reads a new observation, or one that's to replace `original`.
 pub fn TypedObservation.read(self, shift: Shift, original: Observation?) -> Observation {
-  at = if original is some(before) and clock_text(before.at) == @at {
-    before.at
-  } else {
-    time_near(shift.hours, read_clock(@at))
+  clock = read_clock(@at)
+  at = match time_beside(original?.at, clock) {
+    some(near) if near == original?.at or shift.admits(near) => near
+    else => time_near(shift.hours, clock)
   }
 
   if at != original?.at {
