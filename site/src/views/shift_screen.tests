@@ -1,5 +1,5 @@
 import test_tabs { css, open_tab }
-import ../helpers { fill, findings, heading, problem, scorecard, start_shift, strip }
+import ../helpers { fill, findings, heading, problem, scorecard, start_shift, strip, table_rows }
 
 with test_tabs
 
@@ -45,6 +45,37 @@ test "a shift needs an airfield's code, and its hours can't move away from its e
   tab.type("From (UTC)", "10:00")
   tab.click("Save")
   expect heading(tab) == "EGLL · 7 Jan 2027" and scorecard(tab) == "1 0 1 1 1"
+}
+
+test "a shift's start can cross midnight, and its entries keep their dates" {
+  tab = open_tab("/")
+  start_shift(tab, "EGNX", "2027-01-08", "00:00", "00:00")
+  tab.click("Paste METARs")
+  tab.type("METARs", "EGNX 080600Z 24030KT\nEGNX 082310Z 24010KT")
+  tab.click("Add them")
+  tab.click("Edit shift")
+  fill(tab, [("Date", "2027-01-07"), ("From (UTC)", "23:00"), ("Until (UTC)", "23:00")])
+  tab.click("Save")
+  expect table_rows(tab, "observations") == ["06:00 30 kt", "8 Jan 23:10 10 kt"]
+}
+
+test "the part of a night shift that's after midnight can be reviewed by itself" {
+  tab = open_tab("/")
+  tab.type("Open shift", "XMPL, 5 Jan 2027, 18:00–06:00")
+  tab.click("Edit shift")
+  fill(tab, [("Date", "2027-01-06"), ("From (UTC)", "00:00")])
+  tab.click("Save")
+  expect heading(tab) == "XMPL · 6 Jan 2027"
+  expect strip(tab, "wind")
+    == ["00:00–02:50 Right, bad", "02:50–04:00 Early or late", "04:00–06:00 Right, good"]
+}
+
+test "a wrong date can be corrected, and the entries go with it" {
+  tab = open_tab("/")
+  tab.click("Edit shift")
+  tab.type("Date", "2027-01-08")
+  tab.click("Save")
+  expect heading(tab) == "XMPL · 8 Jan 2027" and scorecard(tab) == "2 1 2 1 1"
 }
 
 test "undo goes back to the shift that was changed" {
