@@ -216,11 +216,12 @@ pub fn TypedShift.read(self, original: Shift?) -> Shift {
   date = @date else fail Problem { message: "Give the date that the shift began on." }
   from = read_clock(@from)
   hours = Span { from, to: next_time(from, read_clock(@to)) }
-  if original is some(before) and before.has_entries() and not hours.overlaps(before.hours) {
+  details = Shift { airfield, date, hours }
+  if original is some(before) and before.with_details(details) is none {
     fail Problem {
       message: "Those hours would leave out all that's been entered. Start a new shift for them.",
     }
   }
 
-  Shift { airfield, date, hours }
+  details
 }

@@ -97,9 +97,7 @@ pub fn add_shift(new: Shift) {
 }
 
 pub fn set_details(details: Shift) {
-  change_shift(
-    it => (it.airfield, it.date, it.hours) = (details.airfield, details.date, details.hours)
-  )
+  change_shift(it => if it.with_details(details) is some(edited) { it = edited })
 }
 
 pub fn remove_shift(id: Str) { change(it => it.shifts.retain((other, _) => other != id)) }

@@ -34,6 +34,13 @@ pub fn Shift.decide(edit self, decision: Decision) {
   @decisions.push(decision)
 }
 
+// This shift with another's airfield, date and hours, or none if those leave out all of its
+// entries.
+pub fn Shift.with_details(self, details: Shift) -> Shift? {
+  if @has_entries() and not details.hours.overlaps(@hours) { return none }
+  Shift { ..self, airfield: details.airfield, date: details.date, hours: details.hours }
+}
+
 pub fn Shift.has_entries(self) -> Bool { @forecast is not none or not @logbook.entries.is_empty() }
 
 pub fn Shift.is_ready(self) -> Bool { @forecast is not none and not @logbook.entries.is_empty() }
