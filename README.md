@@ -68,6 +68,8 @@ defaults that the office can change. A change applies to every shift, past ones 
   overlap.
 - **A typed time** is taken to be in the shift, or as near to it as it can be. One that's edited by
   up to six hours stays beside where it was, even on another day.
+- **When a shift is edited** to hours that share a minute with its old ones, each entry keeps its
+  date and time. Any other new date is taken as a correction, and the entries go with it.
 - **Of two reports for one time** in a paste, a correction (COR, CCA) stands, and otherwise the
   later line. A later paste replaces what was entered for that time, and says so first.
 - **A pasted wind** is taken to the nearest knot, and a visibility in miles is rounded down to a

@@ -219,7 +219,7 @@ pub fn TypedShift.read(self, original: Shift?) -> Shift {
   details = Shift { airfield, date, hours }
   if original is some(before) and before.with_details(details) is none {
     fail Problem {
-      message: "Those hours would leave out all that's been entered. Start a new shift for them.",
+      message: "Those hours would leave out what's been entered. Start a new shift for them.",
     }
   }
 

@@ -24,6 +24,11 @@ pub fn Span.within(self, other: Span) -> Span? {
   if from < to { Span { from, to } } else { none }
 }
 
+// The same span so many minutes later, or none if that's out of range.
+pub fn Span.moved(self, minutes: Int) -> Span? {
+  Span { from: try Time.of(@from + minutes), to: try Time.of(@to + minutes) }
+}
+
 // Most claims are written with these methods, so this says what they mean by the minutes alone.
 pub proof fn spans_go_by_their_minutes(one: Span, other: Span) {
   require one.from < one.to and other.from < other.to

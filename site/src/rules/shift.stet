@@ -1,8 +1,8 @@
 // Everything that a forecaster enters about one shift.
 import time
-import ./clock { Span, minutes_a_day }
+import ./clock { Span, Time, minutes_a_day }
 import ./forecast { Forecast }
-import ./observations { Logbook }
+import ./observations { Logbook, Observation }
 import ./pairing { Decision }
 
 // A shift begins on its date, and lasts for up to a day.
@@ -34,11 +34,37 @@ pub fn Shift.decide(edit self, decision: Decision) {
   @decisions.push(decision)
 }
 
-// This shift with another's airfield, date and hours, or none if those leave out all of its
-// entries.
+// This shift with another's airfield, date and hours, or none if those can't hold its entries. If
+// the new hours share a minute with the old, each entry keeps its date and time. Otherwise a new
+// date corrects a wrong one, and the entries go with it.
 pub fn Shift.with_details(self, details: Shift) -> Shift? {
-  if @has_entries() and not details.hours.overlaps(@hours) { return none }
-  Shift { ..self, airfield: details.airfield, date: details.date, hours: details.hours }
+  (airfield, date, hours) = (details.airfield, details.date, details.hours)
+  offset = (@date.day_number() - date.day_number()) * minutes_a_day
+  if @hours.moved(offset) is some(before) and before.overlaps(hours) {
+    return Shift { ..self, airfield, date, hours }.with_entries_moved(offset)
+  }
+
+  if @has_entries() and not hours.overlaps(@hours) { return none }
+  Shift { ..self, airfield, date, hours }
+}
+
+// It's none if that would put a time out of range.
+fn Shift.with_entries_moved(self, minutes: Int) -> Shift? {
+  var moved = Shift { ..self, logbook: Logbook() }
+  for entry in @logbook.entries {
+    moved.logbook.put(Observation { ..entry, at: try Time.of(entry.at + minutes) })
+  }
+
+  if edit moved.forecast is some(forecast) {
+    for edit change in forecast.changes { change.span = try change.span.moved(minutes) }
+  }
+
+  for edit decision in moved.decisions {
+    decision.link.predicted = try decision.link.predicted.moved(minutes)
+    decision.link.observed = try decision.link.observed.moved(minutes)
+  }
+
+  moved
 }
 
 pub fn Shift.has_entries(self) -> Bool { @forecast is not none or not @logbook.entries.is_empty() }
