@@ -93,3 +93,25 @@ test "a backup carries the work to another browser, and a damaged one changes no
   other.click("Replace")
   expect scorecard(other) == "5 2 1 1 1"
 }
+
+test "a backup is refused if it has what no form would take" {
+  tab = open_tab("/")
+  tab.click("All shifts")
+  tab.click("Download a backup")
+  (sound, edited, reason) = each(
+    (
+      `"from":420,"to":480`,
+      `"from":270,"to":480`,
+      "In that backup, XMPL, 7 Jan 2027, 03:00–15:00 has changes that overlap or repeat.",
+    ),
+    (
+      `"visibility":1500`,
+      `"visibility":15000`,
+      "In that backup, “Visibility below” is out of range.",
+    ),
+  )
+  backup = tab.downloads()[0].text().replace(sound, edited)
+  tab.add_file("edited.json", "application/json", backup.bytes)
+  tab.type(css("input[type=file]"), "edited.json")
+  expect tab.is_visible(reason) and not tab.is_visible("Replace")
+}
