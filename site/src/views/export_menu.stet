@@ -6,9 +6,9 @@ import uploads
 import widgets/dialog
 import widgets/menus
 import widgets/toasts
+import ../backup { read_backup }
 import ../office
 import ../report { report_text }
-import ../rules/archive { Archive }
 import ../rules/shift { Shift }
 
 pub view ExportMenu(shift: Shift) {
@@ -58,8 +58,8 @@ action restore(file: File) {
   skip if running
 
   text = await Files.read_text(file) else ""
-  backup = json.try_decode<Archive>(text) else {
-    toasts.show("That file isn't a Hindsight backup, or it's damaged.", kind: :error)
+  backup = read_backup(text) catch e {
+    toasts.show(e.message, kind: :error)
     return
   }
 
