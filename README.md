@@ -143,9 +143,9 @@ set of thresholds. The claims are in site/src/rules, unless another folder is na
 - **All shifts scores each shift once,** by the office's present thresholds, and its scorecard is
   the sum of the rows that it's given (scores.stet, summary.stet).
 - A TAF that's accepted is valid for the whole shift, and the airfield that was read from it, if
-  any, is the shift's. Neither it nor the form for a change can give a forecast the same change
-  twice, or two lasting changes to one element that overlap (codes/taf.stet, entry.stet). A backup
-  that's been edited by hand isn't checked for those.
+  any, is the shift's. Neither it, the form for a change nor a backup can give a forecast the same
+  change twice, or two lasting changes to one element that overlap (codes/taf.stet, entry.stet,
+  backup.stet).
 
 ## What's only tested
 
@@ -171,7 +171,8 @@ Another test there checks that what an excluded reading says never changes a rev
 ## What's checked as it runs
 
 As a backup or the saved shifts are read, their times, amounts and thresholds have to be in range,
-and their observations in order. If they aren't, the page says that it can't read them.
+and their observations in order. If they aren't, the page says that it can't read them. A backup's
+thresholds also have to be ones that their form would take.
 
 ## The code
 
@@ -179,7 +180,7 @@ and their observations in order. If they aren't, the page says that it can't rea
 |-|-|
 | rules/ | The scoring, with no vars or views. Start at review.stet. A *lapse* is a miss or a false alarm within a pair |
 | codes/ | The readers for TAFs and METARs |
-| entry.stet, settings.stet | The readers for the forms |
+| entry.stet, settings.stet, backup.stet | The readers for the forms, and for a backup |
 | plot.stet, wording.stet, report.stet | The charts' geometry, and the page's words |
 | office.stet | The state, with saving and undo |
 | app.stet, views/ | The markup |

@@ -1,8 +1,10 @@
 // Reads a backup, which may have been damaged or edited since it was downloaded.
 import json
+import ./codes/groups { clear_visibility }
 import ./entry { Problem }
 import ./rules/archive { Archive }
-import ./codes/groups { clear_visibility }
+import ./settings { Setting }
+import ./wording { shift_text }
 
 pub fn read_backup(text: Str) -> Archive {
   // No change is there twice, and no two lasting changes to one element overlap.
@@ -19,6 +21,19 @@ pub fn read_backup(text: Str) -> Archive {
       and result.standards.hold > 0
   }
 
-  json.try_decode<Archive>(text)
+  archive = json.try_decode<Archive>(text)
     else fail Problem { message: "That file isn't a Hindsight backup, or it's damaged." }
+  if Setting.all.first_where(it => not it.allows(archive.standards)) is some(setting) {
+    fail Problem { message: "In that backup, “{setting.label}” is out of range." }
+  }
+
+  for _, shift in archive.shifts {
+    if shift.forecast is some(forecast) and forecast.has_conflict() {
+      fail Problem {
+        message: "In that backup, {shift_text(shift)} has changes that overlap or repeat.",
+      }
+    }
+  }
+
+  archive
 }

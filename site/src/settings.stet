@@ -28,6 +28,8 @@ fn Setting.value_in(self, given: Standards) -> Int {
   }
 }
 
+pub fn Setting.allows(self, given: Standards) -> Bool { @least <= @value_in(given) <= @most }
+
 // A text for each setting, in the order of `Setting.all`.
 pub fn typed_settings(given: Standards) -> List<Text> {
   Setting.all.map(setting => "{setting.value_in(given)}")

@@ -144,6 +144,16 @@ pub spec fn Forecast.is_coherent(self) -> Bool {
   }
 }
 
+pub fn Forecast.has_conflict(self) -> Bool {
+  claim result == not @is_coherent()
+
+  for later, change in @changes {
+    if @changes[..later].any(it => it == change or it.clashes_with(change)) { return true }
+  }
+
+  false
+}
+
 // Adds a change, in place of the one that it's an edit of.
 pub fn Forecast.put(edit self, change: Change, replacing: Change?) {
   claim @opening == old @opening
