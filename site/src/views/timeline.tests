@@ -1,4 +1,4 @@
-import test_tabs { BrowserTab, css, open_tab }
+import test_tabs { BrowserTab, css, open_tab, wait }
 import ../helpers { strip }
 
 with test_tabs
@@ -87,4 +87,12 @@ test "excluding a wild gust brings the wind's scale back down" {
   tab = open_tab("/")
   tab.click("Wind dot at 04:20")
   expect tab.texts(css(".lane-wind .scale span")) == ["40", "25"]
+}
+
+test "the keyboard can reach what a class of minute means" {
+  tab = open_tab("/")
+  tab.focus("Minute to inspect")
+  tab.press("tab")
+  wait(1s)
+  expect tab.is_visible("Good weather was forecast and observed.")
 }
