@@ -96,3 +96,11 @@ test "the keyboard can reach what a class of minute means" {
   wait(1s)
   expect tab.is_visible("Good weather was forecast and observed.")
 }
+
+test "every tooltip can take the focus, or repeats something that the page also has" {
+  tab = open_tab("/")
+
+  // A dot has its button in the table of observations, and a lapse has its card.
+  unreachable = css(`[data-tip]:not(button:not([tabindex="-1"]), [tabindex="0"], .dot, .lapses *)`)
+  expect tab.count(css("[data-tip]")) > 0 and tab.texts(unreachable) == []
+}
