@@ -36,7 +36,9 @@ pub view Timeline(shift: Shift) {
     </div>
     <ul class="legend classes">
       for class in Class.all {
-        <li data-tip={class.meaning}><i class="swatch tone-{class.name}"></i>{class.label}</li>
+        <li tabindex="0" data-tip={class.meaning}>
+          <i class="swatch tone-{class.name}"></i>{class.label}
+        </li>
       }
     </ul>
   </section>
@@ -53,7 +55,7 @@ view Lane(shift: Shift, element: Element, edit cursor: Int?) {
         <span class="readout"><Readout shift={shift} element={element} at={at}/></span>
       }
       if @review is some(review) and percent_right(review.classes) is some(percent) {
-        <span class="score" data-tip="The share of the scored minutes">
+        <span class="score" tabindex="0" data-tip="The share of the scored minutes">
           <strong>"{percent}%"</strong> " right"
         </span>
       }
