@@ -23,3 +23,11 @@ test "a higher wind threshold leaves only the strongest gusts as bad weather" {
   expect tab.is_visible("Bad from 35 kt") and tab.is_visible("Observed 12:20–12:50")
   expect scorecard(tab) == "1 1 3 1 0"
 }
+
+test "a threshold can be typed as the page shows it" {
+  tab = open_tab("/")
+  tab.click("Thresholds")
+  tab.type("Visibility below", "1,600")
+  tab.click("Save")
+  expect tab.is_visible("Bad below 1,600 m")
+}
