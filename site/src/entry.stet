@@ -55,14 +55,14 @@ pub fn TypedAmounts.of(amounts: PerElement<Amount?>) -> TypedAmounts {
 
 pub const no_amounts: PerElement<Amount?> = PerElement { wind: none, visibility: none, cloud: none }
 
-pub fn read_amount(element: Element, typed: Str) -> Amount {
-  digits = if shape(typed.trim()) is "9,999" | "99,999" {
-    typed.trim().replace(",", "")
-  } else {
-    copy typed.trim()
-  }
+// Reads a whole number, which may have a comma as those that the page shows do.
+pub fn read_number(typed: Str) -> Int? {
+  text = typed.trim()
+  if shape(text) is "9,999" | "99,999" { text.replace(",", "").to_int() } else { text.to_int() }
+}
 
-  if digits.to_int() is some(number) and 0 <= number <= element.most { return number }
+pub fn read_amount(element: Element, typed: Str) -> Amount {
+  if read_number(typed) is some(number) and 0 <= number <= element.most { return number }
   fail Problem {
     message: "{element.label} has to be a whole number from 0 to {element.most.with_commas()} {element.unit}.",
   }

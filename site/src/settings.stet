@@ -1,6 +1,6 @@
 // The office's standards as the fields of a form.
 import ./codes/groups { clear_visibility }
-import ./entry { Problem }
+import ./entry { Problem, read_number }
 import ./rules/standards { Standards }
 import ./rules/weather { Amount, PerElement }
 
@@ -36,7 +36,7 @@ pub fn typed_settings(given: Standards) -> List<Text> {
 }
 
 fn Setting.read(self, typed: [Text]) -> Int {
-  if typed[Int(self)].trim().to_int() is some(number) and @least <= number <= @most {
+  if read_number(typed[Int(self)]) is some(number) and @least <= number <= @most {
     return number
   }
 
