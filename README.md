@@ -10,6 +10,19 @@ tried in Chromium.
     stet test           # runs the tests, for which it needs Chromium
     stet release        # writes the site to site/dist
 
+## Questions for the owner
+
+- **Should a forecast be scored after its TAF has run out?** A TAF has to cover the shift when it's
+  pasted, but its period isn't saved. If the shift is then lengthened, its last conditions are
+  scored in the new hours, and can get a miss. Saving the period would let the page refuse that
+  edit, or leave those minutes unscored.
+- **Should a spell be flagged on part of its period?** Its share is of the minutes observed in the
+  shift. So 40 minutes of fog flag a six-hour spell if only its last hour is in the shift. Taking
+  the share of the whole period would flag only what's certain, and miss some that went over.
+- **Should a TAF be refused if a change is dated outside its period?** It's taken as written. So a
+  BECMG that's mistyped as the day before prevails from the start, and only its date in the table
+  shows why.
+
 ## Using it
 
 The first visit opens on a sample, at an imaginary airfield. For a shift of your own:
@@ -55,11 +68,11 @@ defaults that the office can change. A change applies to every shift, past ones 
   pair, even one that's on time or was made by hand, that many wrong minutes are classed as early or
   late: those nearest to the partner. Unscored minutes use up none of it. The pair's other wrong
   minutes are missed if the weather was bad, and a false alarm if it was good.
-- **A long error within a pair is a finding of its own.** The missed minutes in a pair's episodes are
-  grouped into stretches, with the same break as an episode (30 min). A stretch with more of them
-  than a forecast may be off and still be on time (30 min) is a miss, and false alarm minutes make a
-  false alarm in the same way. It runs from its first such minute to the end of its last, and its
-  duration counts only those minutes. It counts like any other miss or false alarm, but can't be
+- **A long error within a pair is a finding of its own.** The missed minutes in a pair's episodes
+  are grouped into stretches, with the same break as an episode (30 min). A stretch with more of
+  them than a forecast may be off and still be on time (30 min) is a miss, and false alarm minutes
+  make a false alarm in the same way. It runs from its first such minute to the end of its last, and
+  its duration counts only those minutes. It counts like any other miss or false alarm, but can't be
   paired or unpaired, and the timeline marks it in a row headed "In a pair". The pair keeps its own
   verdict and its errors. The two kinds are never added together, so 30 missed minutes beside 30 of
   false alarm make no finding.
@@ -113,9 +126,12 @@ set of thresholds. The claims are in site/src/rules, unless another folder is na
 **Verdicts**
 
 - **A timing error is measured from the nearest time that the forecast allowed,** and the verdict
-  follows from the two errors and the office's tolerance (timing.stet, findings.stet, review.stet).
-- **A pair is never on time for minutes that weren't observed.** At each end, all but the tolerance
-  of the minutes between the weather and an allowed time were observed, and right (findings.stet).
+  follows from the two errors, their unobserved minutes and the office's tolerance (timing.stet,
+  findings.stet, review.stet).
+- **A gap between a forecast and its weather can't make a pair on time.** At each end of one that
+  is, all but the tolerance of the minutes between the weather and an allowed time were observed,
+  and right (findings.stet). Weather that's first seen at an allowed time has no error, even if it
+  follows a gap.
 - **A real error is never given as none, or the wrong way round.** A missed minute before or after
   a pair's forecast, or a false alarm minute before or after its weather, makes an error at that end
   (timing.stet).
@@ -143,9 +159,9 @@ set of thresholds. The claims are in site/src/rules, unless another folder is na
 - **All shifts scores each shift once,** by the office's present thresholds, and its scorecard is
   the sum of the rows that it's given (scores.stet, summary.stet).
 - A TAF that's accepted is valid for the whole shift, and the airfield that was read from it, if
-  any, is the shift's. Neither it, the form for a change nor a backup can give a forecast the same
-  change twice, or two lasting changes to one element that overlap (codes/taf.stet, entry.stet,
-  backup.stet).
+  any, is the shift's. That isn't checked again if the shift is edited.
+- Neither a TAF, the form for a change nor a backup can give a forecast the same change twice, or
+  two lasting changes to one element that overlap (codes/taf.stet, entry.stet, backup.stet).
 
 ## What's only tested
 
@@ -153,7 +169,9 @@ The proofs begin with a shift as it's saved, and end with the figures that the v
 
 - **That a TAF, a METAR or a form is read as it was meant.** Tests write out generated forecasts,
   reports, times and amounts, read them back and compare. They only know the groups that they write,
-  and weren't compared with another decoder.
+  and weren't compared with another decoder. Others add damaged layers, corrections and other
+  messages to what's pasted.
+- That editing a time, or a shift's hours, leaves the entries on their own days.
 - **All that the page draws and says,** and that it passes the open shift, the office's thresholds
   and the rows that match a search to the rules. Page tests compare its figures and drawings with
   answers that were worked out by hand.
@@ -162,7 +180,7 @@ The proofs begin with a shift as it's saved, and end with the figures that the v
   proved in part.
 - The order of findings and shifts, the mark on an adjusted pairing, an episode's worst reading, and
   the average error of a start.
-- Saving, backups and undo.
+- Saving, backups and undo. A note is saved when its field or the page is left.
 
 site/src/rules/model.tests also compares generated shifts with a plain model, from each minute's
 class to the scorecard. The model uses none of the rules' code, and takes nothing from the review.
@@ -172,7 +190,8 @@ Another test there checks that what an excluded reading says never changes a rev
 
 As a backup or the saved shifts are read, their times, amounts and thresholds have to be in range,
 and their observations in order. If they aren't, the page says that it can't read them. A backup's
-thresholds also have to be ones that their form would take.
+thresholds also have to be ones that their form would take. Saved shifts that can't be read are
+replaced at the next change, and their text is kept in the browser under "archive.unread".
 
 ## The code
 

@@ -36,9 +36,7 @@ pub fn typed_settings(given: Standards) -> List<Text> {
 }
 
 fn Setting.read(self, typed: [Text]) -> Int {
-  if read_number(typed[Int(self)]) is some(number) and @least <= number <= @most {
-    return number
-  }
+  if read_number(typed[Int(self)]) is some(number) and @least <= number <= @most { return number }
 
   fail Problem {
     message: "“{@label}” has to be a whole number from {@least} to {@most.with_commas()}.",

@@ -138,8 +138,8 @@ pub spec fn is_judged(finding: Finding, minutes: [Minute], tolerance: Size) -> B
   }
 }
 
-// A gap in the observations never earns credit. However a pair came to be judged on time, the
-// observations bear that out at both of its ends.
+// A gap between a forecast and its weather never earns credit. However a pair came to be judged on
+// time, the observations bear that out at both of its ends.
 pub proof fn on_time_takes_evidence(
   finding: Finding,
   minutes: [Minute],
