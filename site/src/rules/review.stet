@@ -126,7 +126,17 @@ pub fn review(shift: Shift, forecast: Forecast, element: Element, standards: Sta
       finding.verdict is not :miss | :early | :late
     }
   } by {
-    right_is_never_faulted(result, standards, finding)
+    if result.classes.all(it => it.is_right() or it == :unscored)
+        and shift.decisions.all(it => not it.is_paired) {
+      // The lemma's premises are spelled out, since the prover is slow to find them.
+      prove result.links.all(it => result.proposed.has(it))
+      prove every i, minute in result.minutes {
+        result.classes[i].is_right() or result.classes[i] == :unscored
+      }
+
+      prove result.minutes.all(it => not it.is_missed() and not it.is_false_alarm())
+      right_is_never_faulted(result, standards, finding)
+    }
   }
 
   // A lone miss lasts for the minutes of its episode in which bad weather was observed and not
