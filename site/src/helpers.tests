@@ -1,5 +1,5 @@
 // Steps and questions that the page's tests share.
-import test_tabs { BrowserTab, css }
+import test_tabs { BrowserTab, css, open_tab, role }
 
 // The counts of on time, early or late, misses, false alarms and flagged spells.
 pub fn scorecard(tab: BrowserTab) -> Text { tab.texts(css(".scorecard dd")).join(" ") }
@@ -45,3 +45,42 @@ pub fn start_shift(tab: BrowserTab, airfield: Str, date: Str, from: Str, to: Str
 }
 
 pub fn heading(tab: BrowserTab) -> Text { tab.texts(css("h1")).join(" ") }
+
+// Starts a shift at EGXX on 8 January 2027. The TAF is given from its period on.
+pub fn open_with_taf(from: Str, to: Str, taf: Str) -> BrowserTab {
+  tab = open_tab("/")
+  start_shift(tab, "EGXX", "2027-01-08", from, to)
+  tab.click("Paste TAF")
+  tab.paste("TAF", "TAF EGXX {taf}")
+  tab.click("Use this forecast")
+  tab
+}
+
+pub fn add_reports(tab: BrowserTab, reports: Str) {
+  tab.click("Paste METARs")
+  tab.paste("METARs", reports)
+  tab.click("Add them")
+}
+
+// Adds a report for every 30 minutes from 06:00 to 17:30. Each fog's times are as in 1130.
+pub fn add_fog(tab: BrowserTab, fogs: [(Int, Int)]) {
+  reports = List.filled_by(24, i => {
+    at = 600 + i / 2 * 100 + i % 2 * 30
+    visibility = if fogs.any(((from, to)) => from <= at < to) { "0300" } else { "9999" }
+    "EGXX 08{at.zero_pad(4)}Z 24008KT {visibility} BKN020"
+  })
+
+  add_reports(tab, reports.join("\n"))
+}
+
+// How many minutes of visibility fell in each class.
+pub fn minutes(tab: BrowserTab) -> List<Text> {
+  tab.texts(css(".of-visibility dl > div:not(.total)"))
+}
+
+pub fn report_lines(tab: BrowserTab) -> List<Text> {
+  tab.click("Share review")
+  tab.click(role(:menuitem, "Copy as text"))
+  report = tab.copied() else panic("the review was copied")
+  report.lines().map(line => copy line)
+}

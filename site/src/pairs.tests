@@ -1,34 +1,18 @@
 // Whole shifts, entered as a forecaster would, in which a forecast has a partner and is still
 // wrong.
-import test_tabs { BrowserTab, css, open_tab, role }
-import ./helpers { findings, scorecard, start_shift, table_rows }
+import test_tabs { BrowserTab, css, role }
+import ./helpers {
+  add_fog, add_reports, findings, minutes, open_with_taf, report_lines, scorecard, table_rows,
+}
 
 with test_tabs
 
-// Reviews 06:00–18:00 at EGXX, with a report every 30 minutes. Each fog's times are as in 1130.
+// Reviews 06:00–18:00 at EGXX.
 fn review_fog(taf: Str, fogs: [(Int, Int)]) -> BrowserTab {
-  reports = List.filled_by(24, i => {
-    at = 600 + i / 2 * 100 + i % 2 * 30
-    visibility = if fogs.any(((from, to)) => from <= at < to) { "0300" } else { "9999" }
-    "EGXX 08{at.zero_pad(4)}Z 24008KT {visibility} BKN020"
-  })
-
-  tab = open_tab("/")
-  start_shift(tab, "EGXX", "2027-01-08", "06:00", "18:00")
-  tab.click("Paste TAF")
-  tab.paste("TAF", "TAF EGXX 0806/0906 24008KT {taf}")
-  tab.click("Use this forecast")
-  add_reports(tab, reports.join("\n"))
+  tab = open_with_taf("06:00", "18:00", "0806/0906 24008KT {taf}")
+  add_fog(tab, fogs)
   tab
 }
-
-fn add_reports(tab: BrowserTab, reports: Str) {
-  tab.click("Paste METARs")
-  tab.paste("METARs", reports)
-  tab.click("Add them")
-}
-
-fn minutes(tab: BrowserTab) -> List<Text> { tab.texts(css(".of-visibility dl > div:not(.total)")) }
 
 // Each mark's words, and then its left edge and its width in minutes, as measured on the chart.
 fn marks(tab: BrowserTab) -> List<Text> {
@@ -43,10 +27,7 @@ fn marks(tab: BrowserTab) -> List<Text> {
 
 // The report's lines on misses and false alarms within a pair.
 fn reported(tab: BrowserTab) -> List<Text> {
-  tab.click("Share review")
-  tab.click(role(:menuitem, "Copy as text"))
-  report = tab.copied() else panic("the review was copied")
-  report.lines().filter(line => line.contains("within a pair")).map(line => copy line)
+  report_lines(tab).filter(line => line.contains("within a pair"))
 }
 
 const clears_and_returns = "0300 FG BKN020 BECMG 0808/0809 9999 BECMG 0816/0817 0300 FG"
