@@ -1,0 +1,119 @@
+// Whole shifts, entered as a forecaster would, that reach beyond the period of their TAF.
+import test_tabs { BrowserTab, css, open_tab }
+import ./helpers {
+  add_fog, fill, findings, minutes, open_with_taf, scorecard, start_shift, strip, table_rows,
+}
+
+with test_tabs
+
+fn edit_shift(tab: BrowserTab, entries: [(Str, Str)]) {
+  tab.click("Edit shift")
+  fill(tab, entries)
+  tab.click("Save")
+}
+
+// The TAF is for good weather until 15:00, and the shift runs on to 18:00.
+fn lengthened(fog: (Int, Int)) -> BrowserTab {
+  tab = open_with_taf("06:00", "15:00", "0806/0815 24008KT 9999 BKN020")
+  edit_shift(tab, [("Until (UTC)", "18:00")])
+  add_fog(tab, [fog])
+  tab
+}
+
+fn restored(backup: Str) -> BrowserTab {
+  tab = open_tab("/", browser: "other")
+  tab.click("All shifts")
+  tab.add_file("backup.json", "application/json", backup.bytes)
+  tab.type(css("input[type=file]"), "backup.json")
+  tab.click("Replace")
+  tab.click("Open EGXX, 8 Jan 2027, 06:00–18:00")
+  tab
+}
+
+fn outcome(tab: BrowserTab) -> Text {
+  "{scorecard(tab)}: {(findings(tab) + tab.texts(css(".finding .chip")) + minutes(tab)).join("; ")}"
+}
+
+test "fog after a TAF has run out is no miss, even after a reload or from a backup" {
+  set_time_limit(120s)
+  expected = "0 0 0 0 0: Right, good 540; Not scored 180"
+  tab = lengthened((1600, 1800))
+  expect outcome(tab) == expected
+  tab.reload()
+  expect outcome(tab) == expected
+  tab.click("All shifts")
+  expect table_rows(tab, "archive")[0] == "8 Jan 2027 06:00–18:00 EGXX 0 0 0 0 0 100%"
+  tab.click("Download a backup")
+  expect outcome(restored(tab.downloads()[0].text())) == expected
+}
+
+test "a miss ends where its TAF does" {
+  tab = lengthened((1400, 1800))
+  expect outcome(tab)
+    == "0 0 1 0 0: Miss Visibility; Observed 14:00–15:00; Right, good 480; Missed 60; Not scored 180"
+  expect tab.texts(css(".finding p")) == ["Bad weather went unforecast for 1 h."]
+}
+
+test "neither end of a shift is scored outside the period, whatever else is edited" {
+  expected = "1 0 0 0 0: On time Visibility; Forecast 09:00–15:00; Observed 09:00–15:00; Right, bad 360; Not scored 360"
+  tab = open_with_taf("09:00", "15:00", "0809/0815 24008KT 0300 FG BKN020")
+  edit_shift(tab, [("From (UTC)", "06:00"), ("Until (UTC)", "18:00")])
+  add_fog(tab, [(900, 1500)])
+  expect outcome(tab) == expected
+  expect strip(tab, "visibility")
+    == ["06:00–09:00 Not scored", "09:00–15:00 Right, bad", "15:00–18:00 Not scored"]
+
+  tab.click("Edit opening conditions")
+  tab.type("Wind (kt)", "10")
+  tab.click("Save")
+  expect outcome(tab) == expected
+
+  tab.click("Add change")
+  fill(tab, [("From", "16:00"), ("Until", "17:00"), ("Wind (kt)", "40")])
+  tab.click("Save")
+  expect outcome(tab) == expected
+  tab.click("Delete gradual change 16:00–17:00")
+  expect outcome(tab) == expected
+
+  edit_shift(tab, [("Date", "2027-01-09")])
+  expect tab.is_visible("EGXX · 9 Jan 2027") and outcome(tab) == expected
+}
+
+const missed = "0 0 1 0 0: Miss Visibility; Observed 16:00–18:00; Right, good 600; Missed 120"
+
+test "another TAF brings its own period, and still has to cover the shift" {
+  tab = lengthened((1600, 1800))
+  tab.click("Paste TAF")
+  tab.type("TAF", "TAF EGXX 0806/0815 24008KT 9999 BKN020")
+  expect tab.is_disabled("Replace the forecast")
+  tab.type("TAF", "TAF EGXX 0806/0906 24008KT 9999 BKN020")
+  tab.click("Replace the forecast")
+  expect outcome(tab) == missed
+}
+
+test "a typed forecast covers any hours" {
+  tab = open_tab("/")
+  start_shift(tab, "EGXX", "2027-01-08", "06:00", "15:00")
+  tab.click("Enter forecast")
+  fill(tab, [("Wind (kt)", "8"), ("Visibility (m)", "9999"), ("Cloud base (ft)", "2000")])
+  tab.click("Save")
+  edit_shift(tab, [("Until (UTC)", "18:00")])
+  add_fog(tab, [(1600, 1800)])
+  expect outcome(tab) == missed
+}
+
+// A TAF for 06:00–15:00 in a shift that was then lengthened, as it was saved before periods were.
+const saved_without_period = `{"standards":{"limits":{"wind":25,"visibility":1500,"cloud":500},"spell_share":50,"hold":60,"lull":30,"tolerance":30,"reach":180},"shifts":{"old":{"airfield":"EGXX","date":"2027-01-08","hours":{"from":360,"to":1080},"forecast":{"opening":{"wind":8,"visibility":10000,"cloud":2000},"changes":[]},"logbook":{"entries":[]},"decisions":[],"note":""}}}`
+
+test "a forecast that was saved without a period still opens, and covers any hours" {
+  set_time_limit(120s)
+  tab = open_tab("/")
+  tab.store(:local, "archive", saved_without_period)
+  tab.reload()
+  add_fog(tab, [(1600, 1800)])
+  expect outcome(tab) == missed
+
+  other = restored(saved_without_period)
+  add_fog(other, [(1600, 1800)])
+  expect outcome(other) == missed
+}
