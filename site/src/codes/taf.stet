@@ -1,7 +1,7 @@
 // Reads a terminal aerodrome forecast.
 import time
 import ../rules/clock { Span }
-import ../rules/forecast { Change, Forecast, Kind }
+import ../rules/forecast { Change, Forecast, Kind, Period }
 import ../rules/shift { Shift }
 import ../rules/weather { Element, PerElement }
 import ./groups { Unreadable, is_period, is_stamp, read_conditions, read_time, shape, words_of }
@@ -85,14 +85,9 @@ fn read_opening(words: [Text], date: time.Date) -> Taf {
     reason: "A TAF has to open with a wind, a visibility and cloud, such as 24010KT 9999 BKN020.",
   }
 
-  forecast = Forecast { opening: PerElement { wind, visibility, cloud } }
-  Taf {
-    airfield,
-    validity: read_period(words[at], date),
-    forecast,
-    left_out: [],
-    unread: conditions.unread,
-  }
+  validity = read_period(words[at], date)
+  forecast = Forecast { opening: PerElement { wind, visibility, cloud }, period: validity }
+  Taf { airfield, validity, forecast, left_out: [], unread: conditions.unread }
 }
 
 fn add_change(edit taf: Taf, section: [Text], date: time.Date) {
@@ -125,7 +120,7 @@ fn add_change(edit taf: Taf, section: [Text], date: time.Date) {
   taf.unread.append(conditions.unread)
 }
 
-fn read_period(word: Str, date: time.Date) -> Span {
+fn read_period(word: Str, date: time.Date) -> Period {
   if not is_period(word) {
     fail Unreadable { reason: "BECMG and TEMPO need a period, such as 0706/0709." }
   }
@@ -156,6 +151,7 @@ pub fn read_taf_for(text: Str, shift: Shift) -> Taf {
   claim if succeeds {
     result.forecast.is_coherent()
       and (result.airfield.is_empty() or result.airfield == shift.airfield)
+      and result.forecast.period == result.validity
       and result.validity.from <= shift.hours.from
       and shift.hours.to <= result.validity.to
   }

@@ -201,7 +201,7 @@ fn Draft.written(self) -> (Text, Taf) {
   }
 
   if @remark is some(weather) { lines.push("RMK {weather.written()} NXT FCST BY 071200Z") }
-  forecast = Forecast { opening: PerElement { wind, visibility, cloud }, changes }
+  forecast = Forecast { opening: PerElement { wind, visibility, cloud }, changes, period: validity }
   (
     "{lines.join("\n  ")}=",
     Taf { airfield: @airfield.code, validity, forecast, left_out, unread: [] },

@@ -12,7 +12,20 @@ pub table Kind | label: Str        | code: Str {
 pub data Change { kind: Kind, span: Span, amounts: PerElement<Amount?> }
   where (kind == :sudden) == (span.from == span.to)
 
-pub data Forecast { opening: PerElement<Amount>, changes: List<Change> = [] }
+pub type Period = Span where it.from < it.to
+
+// Only a TAF has a period. A forecast without one covers any hours.
+pub data Forecast {
+  opening: PerElement<Amount>,
+  changes: List<Change> = [],
+  period: Period? = none,
+}
+
+pub fn Forecast.covers(self, at: Int) -> Bool {
+  claim result == if @period is some(period) { period.from <= at < period.to }
+
+  @period?.has(at) else true
+}
 
 // What a forecast says about one element in one minute.
 pub type Outlook =
@@ -156,7 +169,7 @@ pub fn Forecast.has_conflict(self) -> Bool {
 
 // Adds a change, in place of the one that it's an edit of.
 pub fn Forecast.put(edit self, change: Change, replacing: Change?) {
-  claim @opening == old @opening
+  claim @opening == old @opening and @period == old @period
   claim is_permutation(@changes, (old @changes).filter(it => it != replacing) + [change])
 
   @changes.retain(it => it != replacing)

@@ -2,7 +2,7 @@
 import time
 import ./classes { Class }
 import ./clock { Span }
-import ./forecast { Kind }
+import ./forecast { Forecast, Kind }
 import ./helpers { change, forecast_of, logbook_of, span }
 import ./pairing { Decision, Link }
 import ./plain { Case, Choice, Fact, Office, Run, cases_of }
@@ -19,12 +19,16 @@ const length = 30
 type Tick = Int where -3 <= it <= length + 3
 type Short = Int where 0 <= it <= 8
 
+// A TAF's period may begin and end inside the shift or outside it, and may miss it altogether.
+data Validity { at: Tick, lasts: Tick } where lasts > 0
+
 data Step { kind: Kind, at: Tick, lasts: Short, is_foggy: Bool }
 data Sighting { at: Tick, is_foggy: Bool, is_excluded: Bool }
 data Ruling { predicted: Tick, observed: Tick, is_paired: Bool }
 
 data Scene {
   opens_foggy: Bool,
+  validity: Validity?,
   steps: List<Step>,
   sightings: List<Sighting>,
   rulings: List<Ruling>,
@@ -43,7 +47,11 @@ fn Step.end(self) -> Int {
   if @kind == :sudden { @at } else { @at + @lasts + 1 }
 }
 
-fn Scene.reviewed(self) -> Review {
+fn Scene.covers(self, now: Int) -> Bool {
+  @validity.map(it => it.at <= now < it.at + it.lasts) else true
+}
+
+fn Scene.reviewed(self, hours: Span = span(0, length)) -> Review {
   changes = @steps.map(it => change(it.kind, it.at, it.end(), visibility(it.is_foggy)))
   var logbook = logbook_of(@sightings.map(it => (it.at, visibility(it.is_foggy))))
   for sighting in @sightings {
@@ -60,7 +68,7 @@ fn Scene.reviewed(self) -> Review {
   })
 
   date = time.Date { year: 2027, month: 1, day: 7 }
-  shift = Shift { airfield: "XMPL", date, hours: span(0, length), logbook, decisions }
+  shift = Shift { airfield: "XMPL", date, hours, logbook, decisions }
   office = Standards {
     hold: @hold,
     lull: @lull,
@@ -69,7 +77,12 @@ fn Scene.reviewed(self) -> Review {
     spell_share: @share,
   }
 
-  review(shift, forecast_of(visibility(@opens_foggy), changes), :visibility, office)
+  forecast = Forecast {
+    ..forecast_of(visibility(@opens_foggy), changes),
+    period: @validity.map(it => span(it.at, it.at + it.lasts)),
+  }
+
+  review(shift, forecast, :visibility, office)
 }
 
 // The model lets the clock run, and remembers the latest forecast and the latest sighting.
@@ -85,6 +98,11 @@ fn Scene.facts(self) -> List<Fact> {
     }
 
     if now < 0 { continue }
+    if not @covers(now) {
+      facts.push(Fact { prevails: false, is_changing: false, is_patchy: false, seen: none })
+      continue
+    }
+
     open = @steps.filter(it => it.at <= now < it.end() and it.is_foggy != is_foggy)
     facts.push(Fact {
       prevails: is_foggy,
@@ -203,6 +221,16 @@ test "the episodes, pairings, verdicts and errors agree with the model" (busy: B
 
     expect cases.sorted_by(it => (it.forecast.is_empty(), (it.forecast + it.seen)[0].from))
       == scene.cases()
+  }
+}
+
+test "hours that a TAF doesn't cover add nothing to its review" (busy: Busy, validity: Validity) {
+  covered = span(validity.at, validity.at + validity.lasts).within(span(0, length)) else return
+  for given in [busy.scene, busy.filled()] {
+    whole = Scene { ..given, validity }.reviewed()
+    part = Scene { ..given, validity: none }.reviewed(hours: covered)
+    expect (whole.findings, whole.lapses, whole.spells) == (part.findings, part.lapses, part.spells)
+    expect whole.classes[covered.from..covered.to] == part.classes
   }
 }
 

@@ -49,6 +49,17 @@ pub fn review(shift: Shift, forecast: Forecast, element: Element, standards: Sta
     }
   }
 
+  // Whatever the shift's hours are, no minute outside a TAF's period is scored or in an episode.
+  claim if forecast.period is some(period) {
+    every i, class in result.classes { period.has(shift.hours.from + i) or class == :unscored }
+  }
+
+  claim every side: Side {
+    every episode in result.episodes.spans(side) {
+      if forecast.period is some(period) { period.from <= episode.from and episode.to <= period.to }
+    }
+  }
+
   // A minute is early or late just if it's within the office's limit at an end of a pair.
   claim every i, minute in result.minutes {
     (result.classes[i] == :mistimed)

@@ -10,7 +10,9 @@ const date = time.Date { year: 2027, month: 1, day: 1 }
 // Every time in a shift, in minutes from the midnight that begins `date`.
 fn moments(shift: Shift) -> List<Int> {
   midnight = (shift.date.day_number() - date.day_number()) * minutes_a_day
+  period = shift.forecast?.period else panic("a TAF keeps its period")
   spans = (shift.forecast?.changes else []).map(it => it.span)
+    + [Span { from: period.from, to: period.to }]
     + shift.decisions.flat_map(it => [it.link.predicted, it.link.observed])
   times = shift.logbook.entries.map(it => it.at) + spans.flat_map(it => [it.from, it.to])
   times.map(at => midnight + at)
@@ -27,7 +29,10 @@ test "a shift can take any hours that share a minute with its own, and no entry 
     airfield: "XMPL",
     date,
     hours,
-    forecast: forecast_of(9999, [change(:temporary, start - 600, hours.to + 600, 400)]),
+    forecast: Forecast {
+      ..forecast_of(9999, [change(:temporary, start - 600, hours.to + 600, 400)]),
+      period: span(start - 360, hours.to + 360),
+    },
     logbook: logbook_of([(start - lead_in, 400), (hours.to, 9999)]),
     decisions: [
       Decision {
