@@ -12,10 +12,6 @@ tried in Chromium.
 
 ## Questions for the owner
 
-- **Should a forecast be scored after its TAF has run out?** A TAF has to cover the shift when it's
-  pasted, but its period isn't saved. If the shift is then lengthened, its last conditions are
-  scored in the new hours, and can get a miss. Saving the period would let the page refuse that
-  edit, or leave those minutes unscored.
 - **Should a spell be flagged on part of its period?** Its share is of the minutes observed in the
   shift. So 40 minutes of fog flag a six-hour spell if only its last hour is in the shift. Taking
   the share of the whole period would flag only what's certain, and miss some that went over.
@@ -46,6 +42,10 @@ defaults that the office can change. A change applies to every shift, past ones 
   that one can't be read, such as BKN///, no cloud base is taken.
 - **A reading stands** until the next one of its element, up to a limit (60 min). An excluded
   reading leaves a gap, which the reading before it doesn't fill.
+- **A pasted TAF is only judged on its own period.** It has to cover the shift when it's pasted. If
+  the shift is then edited, its minutes outside that period are not scored and are in no episode.
+  The period stays when the forecast is edited, and only another TAF replaces it. A typed forecast,
+  or one that was saved before periods were kept, has none and covers any hours.
 - **A temporary spell** accepts its own weather or the prevailing weather. Its share (50%) is taken
   of the *observed* minutes of its period within the shift, for each element. A spell that goes over
   is flagged, but its minutes still count as right. One whose bad weather never came is a false
@@ -82,7 +82,8 @@ defaults that the office can change. A change applies to every shift, past ones 
 - **A typed time** is taken to be in the shift, or as near to it as it can be. One that's edited by
   up to six hours stays beside where it was, even on another day.
 - **When a shift is edited** to hours that share a minute with its old ones, each entry keeps its
-  date and time. Any other new date is taken as a correction, and the entries go with it.
+  date and time. Any other new date is taken as a correction, and the entries go with it. A TAF's
+  period is treated as an entry.
 - **Of two reports for one time** in a paste, a correction (COR, CCA) stands, and otherwise the
   later line. A later paste replaces what was entered for that time, and says so first.
 - **A pasted wind** is taken to the nearest knot, and a visibility in miles is rounded down to a
@@ -100,9 +101,11 @@ set of thresholds. The claims are in site/src/rules, unless another folder is na
 **Minutes**
 
 - **Every minute of a shift has exactly one class for each element** (review.stet, classes.stet).
-- **A minute is scored just if it has a valid observation:** the latest reading of its element is
-  neither excluded nor too old. Excluding a reading changes nothing else in the logbook
-  (observations.stet, review.stet).
+- **A minute is scored just if the forecast covers it and it has a valid observation:** the latest
+  reading of its element is neither excluded nor too old. Excluding a reading changes nothing else
+  in the logbook (observations.stet, review.stet).
+- **No minute outside a TAF's period is scored or is in an episode,** whatever the shift's hours are
+  (review.stet).
 - Wind is bad from the office's limit, and visibility and cloud are bad below theirs
   (standards.stet).
 - **A scored minute is right just if its weather prevails, or a change that's under way brings it.**
@@ -159,7 +162,8 @@ set of thresholds. The claims are in site/src/rules, unless another folder is na
 - **All shifts scores each shift once,** by the office's present thresholds, and its scorecard is
   the sum of the rows that it's given (scores.stet, summary.stet).
 - A TAF that's accepted is valid for the whole shift, and the airfield that was read from it, if
-  any, is the shift's. That isn't checked again if the shift is edited.
+  any, is the shift's. That isn't checked again if the shift is edited. Its forecast has its period,
+  and editing the shift never removes that or changes its length (codes/taf.stet, shift.stet).
 - Neither a TAF, the form for a change nor a backup can give a forecast the same change twice, or
   two lasting changes to one element that overlap (codes/taf.stet, entry.stet, backup.stet).
 
@@ -171,7 +175,8 @@ The proofs begin with a shift as it's saved, and end with the figures that the v
   reports, times and amounts, read them back and compare. They only know the groups that they write,
   and weren't compared with another decoder. Others add damaged layers, corrections and other
   messages to what's pasted.
-- That editing a time, or a shift's hours, leaves the entries on their own days.
+- That editing a time, or a shift's hours, leaves the entries and a TAF's period on their own days,
+  and that the period outlasts an edit to the forecast, a reload and a backup.
 - **All that the page draws and says,** and that it passes the open shift, the office's thresholds
   and the rows that match a search to the rules. Page tests compare its figures and drawings with
   answers that were worked out by hand.
@@ -184,7 +189,8 @@ The proofs begin with a shift as it's saved, and end with the figures that the v
 
 site/src/rules/model.tests also compares generated shifts with a plain model, from each minute's
 class to the scorecard. The model uses none of the rules' code, and takes nothing from the review.
-Another test there checks that what an excluded reading says never changes a review.
+Other tests there check that what an excluded reading says never changes a review, and that hours
+outside a TAF's period add nothing to one.
 
 ## What's checked as it runs
 

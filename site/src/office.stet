@@ -105,7 +105,7 @@ pub fn remove_shift(id: Str) { change(it => it.shifts.retain((other, _) => other
 pub fn set_forecast(new: Forecast) { change_shift(it => it.forecast = new) }
 
 pub fn set_opening(opening: PerElement<Amount>) {
-  change_shift(it => it.forecast = Forecast { opening, changes: it.forecast?.changes else [] })
+  change_shift(it => it.forecast = Forecast { ..(it.forecast else Forecast { opening }), opening })
 }
 
 pub fn put_change(new: Change, replacing: Change?) {

@@ -26,7 +26,7 @@ pub fn is_wrong(minute: Minute, side: Side) -> Bool {
 
 // The claims about episodes and errors share `is_bad` and `is_wrong` with the code.
 pub proof fn sides_mean_what_they_say(minute: Minute) {
-  claim is_bad(minute, :predicted) == (minute.outlook != :steady(:good))
+  claim is_bad(minute, :predicted) == (minute.outlook is not :steady(:good) | :silent)
   claim is_bad(minute, :observed) == (minute.observed == :bad)
   claim is_wrong(minute, :predicted)
     == (minute.outlook == :steady(:bad) and minute.observed == :good)

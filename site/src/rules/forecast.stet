@@ -32,11 +32,13 @@ pub type Outlook =
   | steady(State)
   | changing         // A gradual change is crossing the threshold.
   | at_times(State)  // A temporary spell may bring this state, though the other one prevails.
+  | silent           // The minute is outside the TAF's period.
 
 pub fn Outlook.accepts(self, state: State) -> Bool {
   match self {
     :steady(expected) => state == expected
     :changing | :at_times(_) => true
+    :silent => false
   }
 }
 
@@ -80,21 +82,27 @@ pub fn Forecast.prevailing(self, element: Element, at: Int) -> Amount {
 }
 
 pub fn Forecast.outlook(self, threshold: Threshold, at: Int) -> Outlook {
-  // Weather is acceptable just if it prevails, or a change that's under way brings it.
+  claim (result == :silent) == not @covers(at)
+
+  // In its period, weather is acceptable just if it prevails, or a change that's under way brings
+  // it.
   claim every state: State {
     result.accepts(state)
-      == (state == threshold.state_of(@prevailing(threshold.element, at))
-        or @changes.any(it => it.brings(state, threshold, at)))
+      == (@covers(at)
+        and (state == threshold.state_of(@prevailing(threshold.element, at))
+          or @changes.any(it => it.brings(state, threshold, at))))
   }
 
   // A spell is charged with a minute just if nothing else in the forecast allows its weather.
   claim every state: State {
     (result == :at_times(state))
-      == (state != threshold.state_of(@prevailing(threshold.element, at))
+      == (@covers(at)
+        and state != threshold.state_of(@prevailing(threshold.element, at))
         and @changes.any(it => it.kind == :temporary and it.brings(state, threshold, at))
         and not @changes.any(it => it.kind == :gradual and it.brings(state, threshold, at)))
   }
 
+  if not @covers(at) { return :silent }
   prevailing = threshold.state_of(@prevailing(threshold.element, at))
   other: State = if prevailing == :good { :bad } else { :good }
   if @changes.any(it => it.kind == :gradual and it.brings(other, threshold, at)) {
@@ -117,6 +125,7 @@ pub proof fn gradual_change_accepts_both(
   at: Int,
 ) {
   require forecast.changes.has(change) and change.kind == :gradual and change.span.has(at)
+  require forecast.covers(at)
 
   spec element = threshold.element
   spec outlook = forecast.outlook(threshold, at)

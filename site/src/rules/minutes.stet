@@ -4,8 +4,9 @@ import ./forecast { Forecast, Outlook }
 import ./observations { Logbook }
 import ./weather { State, Threshold }
 
-// `observed` is none if the minute has no valid observation.
+// `observed` is none if the minute has no valid observation, or no forecast to set one beside.
 pub data Minute { at: Time, outlook: Outlook, observed: State? }
+  where outlook != :silent or observed is none
 
 pub fn Minute.is_scored(self) -> Bool { @observed is not none }
 
@@ -25,12 +26,16 @@ pub fn compare(
     minute.at == hours.from + i
       and minute.outlook == forecast.outlook(threshold, minute.at)
       and minute.observed
-        == logbook.amount_at(threshold.element, minute.at, hold).map(it => threshold.state_of(it))
+        == if forecast.covers(minute.at) {
+          logbook.amount_at(threshold.element, minute.at, hold).map(it => threshold.state_of(it))
+        } else {
+          none
+        }
   }
 
   List.filled_by(hours.length(), i => {
     at = hours.from + i
-    amount = logbook.amount_at(threshold.element, at, hold)
+    amount = if forecast.covers(at) { logbook.amount_at(threshold.element, at, hold) } else { none }
     Minute {
       at,
       outlook: forecast.outlook(threshold, at),

@@ -37,14 +37,14 @@ pub fn review(shift: Shift, forecast: Forecast, element: Element, standards: Sta
   // Every shift can be reviewed, so the other claims leave out no input.
   claim never panics
 
-  // Every minute of the shift has one class. It's scored just if it has a valid observation, and
-  // right just if the forecast accepts that.
+  // Every minute of the shift has one class. It's scored just if it has a valid observation and the
+  // forecast covers it, and right just if the forecast accepts what was observed.
   claim result.classes.size == shift.hours.length()
   claim every i, class in result.classes {
     spec at = shift.hours.from + i
     match shift.logbook.amount_at(element, at, standards.hold) {
       none => class == :unscored
-      some(amount) => class != :unscored
+      some(amount) => (class != :unscored) == forecast.covers(at)
         and class.is_right() == forecast.outlook(threshold, at).accepts(threshold.state_of(amount))
     }
   }

@@ -38,6 +38,11 @@ pub fn Shift.decide(edit self, decision: Decision) {
 // the new hours share a minute with the old, each entry keeps its date and time. Otherwise a new
 // date corrects a wrong one, and the entries go with it.
 pub fn Shift.with_details(self, details: Shift) -> Shift? {
+  // No edit takes a TAF's period away, or makes it longer or shorter.
+  claim if result is some(edited) {
+    edited.forecast?.period?.length() == @forecast?.period?.length()
+  }
+
   (airfield, date, hours) = (details.airfield, details.date, details.hours)
   offset = (@date.day_number() - date.day_number()) * minutes_a_day
   if @hours.moved(offset) is some(before) and before.overlaps(hours) {
@@ -57,6 +62,7 @@ fn Shift.with_entries_moved(self, minutes: Int) -> Shift? {
 
   if edit moved.forecast is some(forecast) {
     for edit change in forecast.changes { change.span = try change.span.moved(minutes) }
+    if forecast.period is some(period) { forecast.period = try period.moved(minutes) }
   }
 
   for edit decision in moved.decisions {

@@ -139,7 +139,7 @@ pub fn measure(predicted: Span, observed: Span, minutes: [Minute]) -> Timing {
     }
   }
 
-  required = minutes.filter(it => predicted.has(it.at) and not it.outlook.accepts(:good))
+  required = minutes.filter(it => predicted.has(it.at) and it.outlook == :steady(:bad))
   latest_start = required.first()?.at else predicted.to
   earliest_end = required.last().map(it => it.at + 1) else predicted.from
   overlaps = predicted.overlaps(observed)
