@@ -85,6 +85,7 @@ main { max-width: 104rem; margin: 0 auto; padding: 1rem 1.25rem 3rem }
 .nothing { margin: 0; padding: 1.5rem 1rem 2rem; color: var(--muted-foreground); text-align: center }
 
 .panel .footnote { padding: 0.6rem 1rem }
+.panel .coverage { padding: 0 1rem 0.6rem }
 
 .chip {
   min-height: 0;

@@ -1,7 +1,8 @@
 // Whole shifts, entered as a forecaster would, that reach beyond the period of their TAF.
 import test_tabs { BrowserTab, css, open_tab }
 import ./helpers {
-  add_fog, fill, findings, minutes, open_with_taf, scorecard, start_shift, strip, table_rows,
+  add_fog, fill, findings, minutes, open_with_taf, report_lines, scorecard, start_shift, strip,
+  table_rows,
 }
 
 with test_tabs
@@ -79,6 +80,40 @@ test "neither end of a shift is scored outside the period, whatever else is edit
   expect tab.is_visible("EGXX · 9 Jan 2027") and outcome(tab) == expected
 }
 
+fn coverage(tab: BrowserTab, panel: Str) -> List<Text> { tab.texts(css(".{panel} .coverage")) }
+
+test "the page and the report give a TAF's period, and say why other hours aren't scored" {
+  period = "The TAF's period is 8 Jan 06:00–15:00."
+  reason = "The minutes of 15:00–18:00 are outside the TAF's period, so they aren't scored."
+  tab = lengthened((1600, 1800))
+  expect coverage(tab, "forecast") == [period] and coverage(tab, "findings") == [reason]
+  expect tab.texts(css(".findings .nothing"))
+    == ["In the hours that were reviewed, no bad weather was forecast, and none was observed."]
+  expect report_lines(tab)[1..6] == ["", period, "", reason, ""]
+  tab.type("Minute to inspect", "899")
+  expect tab.texts(css(".lane-visibility .readout > *"))
+    == ["14:59", "Forecast 10 km+", "Observed 10 km+", "Right, good"]
+  tab.type("Minute to inspect", "900")
+  expect tab.texts(css(".lane-visibility .readout > *"))
+    == ["15:00", "Outside the TAF's period", "Observed 10 km+", "Not scored"]
+
+  edit_shift(tab, [("Date", "2027-01-09"), ("From (UTC)", "05:00")])
+  expect coverage(tab, "forecast") == ["The TAF's period is 9 Jan 06:00–15:00."]
+  expect coverage(tab, "findings") == [
+    "The minutes of 05:00–06:00 and 15:00–18:00 are outside the TAF's period, so they aren't scored.",
+  ]
+}
+
+test "the chart draws no forecast outside its period" {
+  tab = open_with_taf("09:00", "15:00", "0809/0815 24010KT CAVOK TEMPO 0814/0817 24030KT")
+  edit_shift(tab, [("From (UTC)", "06:00"), ("Until (UTC)", "18:00")])
+  expect tab.attribute(css(".lane-wind .forecast-line"), "d") == "M180 75.0H540"
+  (chart, band) =
+    (tab.bounding_box(css(".lane-wind .chart svg")), tab.bounding_box(css(".lane-wind .band")))
+  expect [band.x - chart.x, band.width].map(it => (it * 720.0 / chart.width).to_fixed(0))
+    == ["480", "60"]
+}
+
 const missed = "0 0 1 0 0: Miss Visibility; Observed 16:00–18:00; Right, good 600; Missed 120"
 
 test "another TAF brings its own period, and still has to cover the shift" {
@@ -88,7 +123,8 @@ test "another TAF brings its own period, and still has to cover the shift" {
   expect tab.is_disabled("Replace the forecast")
   tab.type("TAF", "TAF EGXX 0806/0906 24008KT 9999 BKN020")
   tab.click("Replace the forecast")
-  expect outcome(tab) == missed
+  expect outcome(tab) == missed and coverage(tab, "findings") == []
+  expect coverage(tab, "forecast") == ["The TAF's period is 8 Jan 06:00–9 Jan 06:00."]
 }
 
 test "a typed forecast covers any hours" {
@@ -99,7 +135,8 @@ test "a typed forecast covers any hours" {
   tab.click("Save")
   edit_shift(tab, [("Until (UTC)", "18:00")])
   add_fog(tab, [(1600, 1800)])
-  expect outcome(tab) == missed
+  expect outcome(tab) == missed and tab.count(css(".coverage")) == 0
+  expect not report_lines(tab).any(line => line.contains("TAF"))
 }
 
 // A TAF for 06:00–15:00 in a shift that was then lengthened, as it was saved before periods were.

@@ -92,10 +92,10 @@ pub fn Plot.observed_line(self, logbook: Logbook, hold: Int) -> Text {
   @steps(at => logbook.amount_at(@element, at, hold))
 }
 
-// The line stops for each gradual change, which is drawn as a band.
+// The line stops for each gradual change, which is drawn as a band, and outside a TAF's period.
 pub fn Plot.forecast_line(self, forecast: Forecast) -> Text {
   gradual = forecast.changes.filter(it => it.kind == :gradual and it.gives(@element))
-  @steps(at => if gradual.any(it => it.span.has(at)) {
+  @steps(at => if not forecast.covers(at) or gradual.any(it => it.span.has(at)) {
     none
   } else {
     forecast.prevailing(@element, at)
@@ -111,7 +111,7 @@ pub fn Plot.bands(self, forecast: Forecast) -> List<Band> {
 
 fn Plot.bands_of(self, change: Change, forecast: Forecast) -> List<Band> {
   amount = change.amounts.of(@element) else return []
-  visible = change.span.within(@hours) else return []
+  visible = change.span.within(@hours)?.within(forecast.period else @hours) else return []
   runs(visible, at => forecast.prevailing(@element, at)).map(run => {
     (before, after) = (@down(run.value), @down(amount))
     Band {

@@ -8,12 +8,14 @@ import ./rules/shift { Shift }
 import ./rules/standards { Standards }
 import ./wording {
   amount_text, clock_text, finding_text, lapse_text, shift_text, span_text, spell_text,
-  threshold_text,
+  threshold_text, uncovered_text, validity_text,
 }
 
 pub fn report_text(shift: Shift, reviews: [Review], given: Standards) -> Text {
   var parts: List<Text> = ["Forecast review: {shift_text(shift)} UTC"]
   if reviews.is_empty() { parts.push("No forecast has been entered.") }
+  if validity_text(shift) is some(validity) { parts.push(validity) }
+  if uncovered_text(shift) is some(uncovered) { parts.push(uncovered) }
   for review in reviews { parts.push(element_text(shift, review, given)) }
   if not shift.note.is_blank() { parts.push("Note: {shift.note.trim()}") }
   parts.join("\n\n") + "\n"

@@ -1,6 +1,7 @@
 // Puts times, amounts and findings into words.
 import time
 import ./codes/groups { clear_visibility }
+import ./plot { runs }
 import ./rules/clock { Span, minutes_a_day }
 import ./rules/findings { Finding }
 import ./rules/lapses { Lapse }
@@ -30,16 +31,36 @@ pub fn shift_text(shift: Shift) -> Text {
   "{shift.airfield}, {date_text(shift.date)}, {span_text(shift.hours)}"
 }
 
-// A time, with its day if it's outside the shift.
-pub fn moment_text(at: Int, shift: Shift) -> Text {
-  if shift.admits(at) { return clock_text(at) }
+fn dated_text(at: Int, shift: Shift) -> Text {
   date = shift.date.plus_days(at.floor_div(minutes_a_day)) else return clock_text(at)
   "{day_text(date)} {clock_text(at)}"
+}
+
+// A time, with its day if it's outside the shift.
+pub fn moment_text(at: Int, shift: Shift) -> Text {
+  if shift.admits(at) { clock_text(at) } else { dated_text(at, shift) }
 }
 
 pub fn period_text(span: Span, shift: Shift) -> Text {
   if span.length() == 0 { return "from {moment_text(span.from, shift)}" }
   "{moment_text(span.from, shift)}–{moment_text(span.to, shift)}"
+}
+
+// The period of a shift's TAF, or none if its forecast has none.
+pub fn validity_text(shift: Shift) -> Text? {
+  period = try shift.forecast?.period
+  is_one_day = period.from.floor_div(minutes_a_day) == period.to.floor_div(minutes_a_day)
+  end = if is_one_day { clock_text(period.to) } else { dated_text(period.to, shift) }
+  "The TAF's period is {dated_text(period.from, shift)}–{end}."
+}
+
+// Which of a shift's hours its TAF doesn't cover, or none if it covers them all.
+pub fn uncovered_text(shift: Shift) -> Text? {
+  forecast = try shift.forecast
+  left_out = runs(shift.hours, at => forecast.covers(at)).filter(it => not it.value)
+  if left_out.is_empty() { return none }
+  hours = left_out.map(it => span_text(it.span)).join(" and ")
+  "The minutes of {hours} are outside the TAF's period, so they aren't scored."
 }
 
 pub fn amount_text(element: Element, amount: Amount) -> Text {

@@ -12,6 +12,8 @@ test "the copied review has the findings, the adjustments and the note" {
   expect tab.copied() == """
     Forecast review: XMPL, 7 Jan 2027, 03:00–15:00 UTC
 
+    The TAF's period is 7 Jan 03:00–15:00.
+
     Wind. Bad from 25 kt.
     - Miss (observed 04:20–04:50). Bad weather went unforecast for 30 min.
     - On time (forecast 11:00–14:00, observed 11:20–13:20). The forecast was right for the start, and was right for the end.

@@ -8,10 +8,12 @@ import ../rules/review { Item, Review }
 import ../rules/shift { Shift }
 import ../rules/spells { Spell }
 import ../rules/weather { Element }
-import ../wording { finding_text, lapse_text, span_text, spell_text }
+import ../wording { finding_text, lapse_text, span_text, spell_text, uncovered_text }
 import ./episode_menu { EpisodeMenu }
 
 pub view FindingsPanel(shift: Shift) {
+  live uncovered = uncovered_text(shift)
+
   <section class="panel findings" aria-label="Findings">
     <header>
       <h2>"Findings"</h2>
@@ -21,12 +23,15 @@ pub view FindingsPanel(shift: Shift) {
         </button>
       }
     </header>
+    if @uncovered is some(reason) { <p class="hint coverage">{reason}</p> }
     if shift.forecast is none {
       <p class="nothing">"Enter the forecast, and its review appears here."</p>
     } else if office.reviews.all(review => review.findings.is_empty()) {
       <p class="nothing">
         if shift.logbook.entries.is_empty() {
           "Enter the observations, and the review appears here."
+        } else if @uncovered is not none {
+          "In the hours that were reviewed, no bad weather was forecast, and none was observed."
         } else {
           "No bad weather was forecast, and none was observed."
         }

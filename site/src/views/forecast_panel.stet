@@ -6,7 +6,7 @@ import ../office
 import ../rules/forecast { Change, Forecast }
 import ../rules/shift { Shift }
 import ../rules/weather { Amount, Element }
-import ../wording { amount_text, period_text }
+import ../wording { amount_text, period_text, validity_text }
 import ./forecast_dialogs { ChangeDialog, OpeningDialog }
 import ./paste_dialogs { TafDialog }
 import ./row_buttons { RowButtons }
@@ -30,6 +30,7 @@ pub view ForecastPanel(shift: Shift) {
         if shift.forecast is none { "Enter forecast" } else { "Add change" }
       </button>
     </header>
+    if validity_text(shift) is some(validity) { <p class="hint coverage">{validity}</p> }
     if shift.forecast is some(forecast) {
       <ForecastTable shift={shift} forecast={forecast} on.edit={@editor = value}/>
     } else {

@@ -12,7 +12,8 @@ pub fn minute_at(hours: Span, share: F64) -> Int {
 }
 
 fn forecast_text(given: Forecast, element: Element, at: Int) -> Text {
-  var text = amount_text(element, given.prevailing(element, at))
+  if not given.covers(at) { return "Outside the TAF's period" }
+  var text = "Forecast {amount_text(element, given.prevailing(element, at))}"
   for change in given.changes.filter(it => it.span.has(at)) {
     amount = change.amounts.of(element) else continue
     text.add(if change.kind == :gradual { " becoming " } else { ", at times " })
@@ -25,7 +26,7 @@ fn forecast_text(given: Forecast, element: Element, at: Int) -> Text {
 pub view Readout(shift: Shift, element: Element, at: Int) {
   <strong>{clock_text(at)}</strong>
   if shift.forecast is some(given) {
-    <span class="expected">"Forecast {forecast_text(given, element, at)}"</span>
+    <span class="expected">{forecast_text(given, element, at)}</span>
   }
   if shift.logbook.amount_at(element, at, office.standards.hold) is some(amount) {
     <span>"Observed {amount_text(element, amount)}"</span>
