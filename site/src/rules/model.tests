@@ -271,7 +271,13 @@ fn Scene.modeled_flags(self) -> Int {
     used = during.count(
       it => it.seen == step.is_foggy and it.prevails != step.is_foggy and not it.is_changing
     )
-    step.kind == :temporary and used * 100 > @share * during.count(it => it.seen is not none)
+    var outside = 0
+    for now in step.at..step.end() {
+      if now < 0 or now >= length or not @covers(now) { outside += 1 }
+    }
+
+    seen = during.count(it => it.seen is not none)
+    step.kind == :temporary and used * 100 > @share * (seen + outside)
   })
 }
 
@@ -284,6 +290,19 @@ test "the scorecard agrees with the model" (busy: Busy) {
       misses: scene.modeled_count(true),
       false_alarms: scene.modeled_count(false),
       flagged: scene.modeled_flags(),
+    }
+  }
+}
+
+test "a spell that's flagged on part of a shift is flagged on all of it" (
+  busy: Busy,
+  part: Validity,
+) {
+  hours = span(part.at, part.at + part.lasts).within(span(0, length)) else return
+  for scene in [busy.scene, busy.filled()] {
+    whole = scene.reviewed().spells.filter(it => it.is_flagged)
+    for spell in scene.reviewed(hours: hours).spells.filter(it => it.is_flagged) {
+      expect whole.any(it => it.span == spell.span and it.brings == spell.brings)
     }
   }
 }

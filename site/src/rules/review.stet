@@ -94,6 +94,14 @@ pub fn review(shift: Shift, forecast: Forecast, element: Element, standards: Sta
   claim result.minutes == compare(shift.hours, forecast, shift.logbook, threshold, standards.hold)
   claim result.spells == check_spells(forecast, threshold, result.minutes, standards.spell_share)
 
+  // A spell is flagged just if it's over its share of its observed minutes and those outside the
+  // shift or the TAF's period, together.
+  claim every spell in result.spells {
+    spec outside = range_list(spell.span.from, spell.span.to)
+      .count(at => not shift.hours.has(at) or not forecast.covers(at))
+    spell.is_flagged == (spell.used * 100 > (spell.scored + outside) * standards.spell_share)
+  }
+
   // So are the episodes found in them, and the long errors within pairs, by the office's own break.
   claim result.element == element
   claim every side: Side {
