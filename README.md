@@ -12,9 +12,6 @@ tried in Chromium.
 
 ## Questions for the owner
 
-- **Should a spell be flagged on part of its period?** Its share is of the minutes observed in the
-  shift. So 40 minutes of fog flag a six-hour spell if only its last hour is in the shift. Taking
-  the share of the whole period would flag only what's certain, and miss some that went over.
 - **Should a TAF be refused if a change is dated outside its period?** It's taken as written. So a
   BECMG that's mistyped as the day before prevails from the start, and only its date in the table
   shows why.
@@ -46,10 +43,14 @@ defaults that the office can change. A change applies to every shift, past ones 
   the shift is then edited, its minutes outside that period are not scored and are in no episode.
   The period stays when the forecast is edited, and only another TAF replaces it. A typed forecast,
   or one that was saved before periods were kept, has none and covers any hours.
-- **A temporary spell** accepts its own weather or the prevailing weather. Its share (50%) is taken
-  of the *observed* minutes of its period within the shift, for each element. A spell that goes over
-  is flagged, but its minutes still count as right. One whose bad weather never came is a false
-  alarm, if it's an episode by itself and has no partner.
+- **A temporary spell** accepts its own weather or the prevailing weather. One whose bad weather
+  never came is a false alarm, if it's an episode by itself and has no partner.
+- **A spell is flagged** if its weather took more than its share (50%) of its *observed* minutes and
+  its *outside* minutes together, for each element. The outside minutes are those outside the shift
+  or the TAF's period. One that's only over without them is a "Spell in doubt", which is listed, and
+  which no scorecard counts. Either way its minutes still count as right, and the share that's shown
+  is of the observed minutes. Each shift is judged by itself, so a spell that's split between two
+  shifts may be in doubt in both.
 - **An episode** is a run of bad minutes, which may break briefly (30 min). A predicted one is
   wherever the forecast would accept bad weather.
 - **Episodes pair** if they overlap, so one spell can pair with several showers. A miss and a false
@@ -112,9 +113,10 @@ set of thresholds. The claims are in site/src/rules, unless another folder is na
   So a gradual change accepts the new condition throughout, and the old one too unless another
   change has replaced that meanwhile. Of two that end together, the later to begin prevails
   (forecast.stet, review.stet).
-- **A temporary spell is flagged just if it exceeds its share,** and only once for an element. The
-  minutes charged to it are those whose weather nothing but a spell allows. It's never flagged for
-  weather that wasn't seen (spells.stet, forecast.stet).
+- **A temporary spell that's over its share of the observed minutes is listed, and only once** for
+  an element. It's flagged just if it's still over with its outside minutes added, and otherwise
+  it's in doubt. The minutes charged to it are those whose weather nothing but a spell allows. It's
+  never flagged or in doubt for weather that wasn't seen (spells.stet, review.stet, forecast.stet).
 
 **Episodes and pairs**
 
@@ -157,8 +159,8 @@ set of thresholds. The claims are in site/src/rules, unless another folder is na
 **Totals and entries.** These hold for every call that returns. That one does is only tested.
 
 - **The scorecard counts each finding and flagged spell once,** under its own verdict, and leaves
-  out only what's acceptable or not verified. The totals count each minute once, under its class
-  and element. 100% means that no scored minute was wrong (summary.stet, totals.stet).
+  out only what's acceptable, not verified or in doubt. The totals count each minute once, under its
+  class and element. 100% means that no scored minute was wrong (summary.stet, totals.stet).
 - **All shifts scores each shift once,** by the office's present thresholds, and its scorecard is
   the sum of the rows that it's given (scores.stet, summary.stet).
 - A TAF that's accepted is valid for the whole shift, and the airfield that was read from it, if
@@ -189,8 +191,8 @@ The proofs begin with a shift as it's saved, and end with the figures that the v
 
 site/src/rules/model.tests also compares generated shifts with a plain model, from each minute's
 class to the scorecard. The model uses none of the rules' code, and takes nothing from the review.
-Other tests there check that what an excluded reading says never changes a review, and that hours
-outside a TAF's period add nothing to one.
+Other tests there check that what an excluded reading says never changes a review, that hours outside
+a TAF's period add nothing to one, and that reviewing more of a spell never lifts its flag.
 
 ## What's checked as it runs
 

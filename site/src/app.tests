@@ -1,5 +1,5 @@
 import test_tabs { BrowserTab, css, open_tab }
-import ./helpers { cut_kinds, findings, scorecard }
+import ./helpers { add_reports, cut_kinds, findings, scorecard }
 
 with test_tabs
 
@@ -45,14 +45,16 @@ test "no table cuts off a cell, at any width" {
   set_time_limit(120s)
   tab = open_tab("/")
 
-  // These make the longest cells: a spell that's wholly used, and a period on other days.
+  // These make the longest cells: spells that are wholly used, and a period on other days.
   tab.click("Paste TAF")
   tab.paste(
     "TAF",
-    "TAF XMPL 0703/0809 14005KT CAVOK TEMPO 0706/0707 0300 OVC001 FM072000 24120KT 9999 SKC BECMG 0723/0801 4000",
+    "TAF XMPL 0703/0809 14005KT CAVOK TEMPO 0706/0707 0300 OVC001 TEMPO 0714/0718 OVC001 FM072000 24120KT 9999 SKC BECMG 0723/0801 4000",
   )
   tab.click("Replace the forecast")
+  add_reports(tab, "XMPL 071420Z 27015KT 7000 OVC001\nXMPL 071450Z 27013KT 9999 OVC001")
   expect tab.has_text(css(".forecast table"), "Seen 100%, flagged")
+  expect tab.has_text(css(".forecast table"), "Seen 100%, in doubt")
 
   var cut = List<Text>()
   for width in [320, 360, 390, 704, 705, 900, 1088, 1089, 1180, 1280, 1440, 1920] {

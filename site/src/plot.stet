@@ -111,7 +111,7 @@ pub fn Plot.bands(self, forecast: Forecast) -> List<Band> {
 
 fn Plot.bands_of(self, change: Change, forecast: Forecast) -> List<Band> {
   amount = change.amounts.of(@element) else return []
-  visible = change.span.within(@hours)?.within(forecast.period else @hours) else return []
+  visible = forecast.part_of(@hours)?.within(change.span) else return []
   runs(visible, at => forecast.prevailing(@element, at)).map(run => {
     (before, after) = (@down(run.value), @down(amount))
     Band {

@@ -31,8 +31,9 @@ fn element_text(shift: Shift, review: Review, given: Standards) -> Text {
     })
   }
 
-  for spell in review.spells.filter(it => it.is_flagged) {
-    lines.push("- Spell flagged ({span_text(spell.span)}). {spell_text(spell, given.spell_share)}")
+  for spell in review.spells.filter(it => it.standing != :allowed) {
+    heading = "Spell {spell.standing.label} ({span_text(spell.span)})"
+    lines.push("- {heading}. {spell_text(spell, given.spell_share)}")
   }
 
   for observation in shift.logbook.entries {

@@ -125,7 +125,10 @@ pub fn finding_text(finding: Finding, review: Review) -> Text {
 }
 
 pub fn spell_text(spell: Spell, allowed: Int) -> Text {
-  "It was {spell.brings.name} for {spell.used} of the {spell.scored} observed minutes. That's {spell.percent()}%, and {allowed}% is allowed."
+  seen = "It was {spell.brings.name} for {spell.used} of the {spell.scored} observed minutes. That's {spell.percent()}%, and {allowed}% is allowed."
+  if spell.standing != :in_doubt { return seen }
+  if spell.outside == 1 { return "{seen} Another minute of it wasn't reviewed." }
+  "{seen} Another {spell.outside} minutes of it weren't reviewed."
 }
 
 test "times wrap round midnight, and durations are in hours and minutes" {
@@ -138,4 +141,10 @@ test "a timing error says when observations were missing" {
   expect offset_text(Offset { late_by: -20, unobserved: 5 }, "end")
     == "was at least 20 min early for the end"
   expect offset_text(Offset { late_by: 0, unobserved: 5 }, "end") == "can't be timed for the end"
+}
+
+test "a spell that's in doubt by one minute says so in the singular" {
+  span = Span { from: 0, to: 2 }
+  spell = Spell { span, brings: :bad, scored: 1, used: 1, outside: 1, standing: :in_doubt }
+  expect spell_text(spell, 50).ends_with("is allowed. Another minute of it wasn't reviewed.")
 }

@@ -27,6 +27,15 @@ pub fn Forecast.covers(self, at: Int) -> Bool {
   @period?.has(at) else true
 }
 
+// The part of these hours that the forecast covers, or none if it covers no minute of them.
+pub fn Forecast.part_of(self, hours: Span) -> Span? {
+  claim every at: Int {
+    (result?.has(at) else false) == (hours.has(at) and @covers(at))
+  }
+
+  hours.within(@period else hours)
+}
+
 // What a forecast says about one element in one minute.
 pub type Outlook =
   | steady(State)

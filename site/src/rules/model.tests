@@ -264,9 +264,10 @@ fn Scene.modeled_count(self, is_miss: Bool) -> Int {
   count
 }
 
-fn Scene.modeled_flags(self) -> Int {
+// The spells that are over their share of the observed minutes, and whether each is flagged.
+fn Scene.modeled_spells(self) -> List<(Span, Bool)> {
   facts = @facts()
-  @steps.count(step => {
+  @steps.filter_map(step => {
     during = facts[step.at.clamp(0, length)..step.end().clamp(0, length)]
     used = during.count(
       it => it.seen == step.is_foggy and it.prevails != step.is_foggy and not it.is_changing
@@ -277,8 +278,16 @@ fn Scene.modeled_flags(self) -> Int {
     }
 
     seen = during.count(it => it.seen is not none)
-    step.kind == :temporary and used * 100 > @share * (seen + outside)
+    if step.kind != :temporary or used * 100 <= @share * seen { return none }
+    (span(step.at, step.end()), used * 100 > @share * (seen + outside))
   })
+}
+
+test "the spells that are flagged or in doubt agree with the model" (busy: Busy) {
+  for scene in [busy.scene, busy.filled()] {
+    shown = scene.reviewed().spells.filter(it => it.standing != :allowed)
+    expect shown.map(it => (it.span, it.standing == :flagged)) == scene.modeled_spells()
+  }
 }
 
 test "the scorecard agrees with the model" (busy: Busy) {
@@ -289,7 +298,7 @@ test "the scorecard agrees with the model" (busy: Busy) {
       mistimed: cases.count(it => it.verdict is "early" | "late"),
       misses: scene.modeled_count(true),
       false_alarms: scene.modeled_count(false),
-      flagged: scene.modeled_flags(),
+      flagged: scene.modeled_spells().count(it => it.1),
     }
   }
 }
@@ -300,8 +309,8 @@ test "a spell that's flagged on part of a shift is flagged on all of it" (
 ) {
   hours = span(part.at, part.at + part.lasts).within(span(0, length)) else return
   for scene in [busy.scene, busy.filled()] {
-    whole = scene.reviewed().spells.filter(it => it.is_flagged)
-    for spell in scene.reviewed(hours: hours).spells.filter(it => it.is_flagged) {
+    whole = scene.reviewed().spells.filter(it => it.standing == :flagged)
+    for spell in scene.reviewed(hours: hours).spells.filter(it => it.standing == :flagged) {
       expect whole.any(it => it.span == spell.span and it.brings == spell.brings)
     }
   }

@@ -92,14 +92,19 @@ pub fn review(shift: Shift, forecast: Forecast, element: Element, standards: Sta
 
   // Spells are checked against these same minutes, by the office's own share.
   claim result.minutes == compare(shift.hours, forecast, shift.logbook, threshold, standards.hold)
-  claim result.spells == check_spells(forecast, threshold, result.minutes, standards.spell_share)
+  claim result.spells
+    == check_spells(shift.hours, forecast, threshold, result.minutes, standards.spell_share)
 
   // A spell is flagged just if it's over its share of its observed minutes and those outside the
-  // shift or the TAF's period, together.
+  // shift or the TAF's period, together. It's in doubt just if it's only over without the latter.
   claim every spell in result.spells {
     spec outside = range_list(spell.span.from, spell.span.to)
       .count(at => not shift.hours.has(at) or not forecast.covers(at))
-    spell.is_flagged == (spell.used * 100 > (spell.scored + outside) * standards.spell_share)
+    spec (taken, share) = (spell.used * 100, standards.spell_share)
+    spell.outside == outside
+      and (spell.standing == :flagged) == (taken > (spell.scored + outside) * share)
+      and (spell.standing == :in_doubt)
+        == (spell.scored * share < taken <= (spell.scored + outside) * share)
   }
 
   // So are the episodes found in them, and the long errors within pairs, by the office's own break.
@@ -194,7 +199,13 @@ pub fn review(shift: Shift, forecast: Forecast, element: Element, standards: Sta
   proof sides_stay_apart(false_alarms, misses)
   lapses = false_alarms + misses
 
-  spells = check_spells(forecast, standards.threshold(element), minutes, standards.spell_share)
+  spells = check_spells(
+    shift.hours,
+    forecast,
+    standards.threshold(element),
+    minutes,
+    standards.spell_share,
+  )
   found = Review { element, minutes, classes, episodes, proposed, links, findings, lapses, spells }
   prove is_assembled(found, :observed, standards)
   prove is_assembled(found, :predicted, standards)

@@ -5,72 +5,117 @@ import ./minutes { Minute, count_scored }
 import ./standards { Percent }
 import ./weather { State, Threshold }
 
+pub table Standing | label: Str {
+  allowed          | "allowed"
+  in_doubt         | "in doubt"
+  flagged          | "flagged"
+}
+
 pub data Spell {
   span: Span,
   brings: State,
-  scored: Int,  // The minutes of its period that have a valid observation.
-  used: Int,    // Those of them whose weather nothing but a temporary spell allows.
-  is_flagged: Bool,
+  scored: Int,   // The minutes of its period that are scored.
+  used: Int,     // Those of them whose weather nothing but a temporary spell allows.
+  outside: Int,  // The minutes of its period that are outside the shift or the TAF's period.
+  standing: Standing,
 }
 
-fn check(span: Span, brings: State, minutes: [Minute], share: Percent) -> Spell {
+// `reviewed` is the part of the shift that the forecast covers.
+fn check(span: Span, brings: State, reviewed: Span?, minutes: [Minute], share: Percent) -> Spell {
   claim result.span == span and result.brings == brings
   claim result.scored == minutes.count(it => span.has(it.at) and it.observed is not none)
   claim result.used == minutes.count(
     it => span.has(it.at) and it.outlook == :at_times(brings) and it.observed == brings
   )
-  claim result.is_flagged == (result.used * 100 > result.scored * share)
+  claim result.outside
+    == range_list(span.from, span.to).count(at => not (reviewed?.has(at) else false))
+  claim (result.standing == :flagged)
+    == (result.used * 100 > (result.scored + result.outside) * share)
 
-  // The share that's shown is over the allowed one just if the spell is flagged.
-  claim result.is_flagged == (result.percent() > share)
+  // It's flagged or in doubt just if it's over its share of the observed minutes, and so just if
+  // the share that's shown is over the allowed one.
+  claim (result.standing != :allowed) == (result.used * 100 > result.scored * share)
+  claim (result.standing != :allowed) == (result.percent() > share)
 
-  // Nobody is flagged for a spell whose weather was never seen.
-  claim if result.is_flagged { minutes.any(it => span.has(it.at) and it.observed == brings) }
+  // Nobody is flagged or doubted for a spell whose weather was never seen.
+  claim if result.standing != :allowed {
+    minutes.any(it => span.has(it.at) and it.observed == brings)
+  }
 
   scored = count_scored(minutes, span)
   used = minutes.count(
     it => span.has(it.at) and it.outlook == :at_times(brings) and it.observed == brings
   )
-  Spell { span, brings, scored, used, is_flagged: used * 100 > scored * share }
+  proof count_outside(span.from, span.to, reviewed)
+  outside = span.length() - (reviewed?.within(span)?.length() else 0)
+  standing: Standing = if used * 100 > (scored + outside) * share {
+    :flagged
+  } else if used * 100 > scored * share {
+    :in_doubt
+  } else {
+    :allowed
+  }
+
+  Spell { span, brings, scored, used, outside, standing }
 }
 
-spec fn is_over_share(
+proof fn count_outside(from: Int, to: Int, reviewed: Span?) {
+  require from <= to
+  spec inside = if reviewed is some(it) { max(0, min(to, it.to) - max(from, it.from)) } else { 0 }
+  claim range_list(from, to).count(at => not (reviewed?.has(at) else false)) == to - from - inside
+  decreases to - from
+
+  if from < to { count_outside(from, to - 1, reviewed) }
+}
+
+spec fn has_standing(
   change: Change,
+  standing: Standing,
   threshold: Threshold,
+  reviewed: Span?,
   minutes: [Minute],
   share: Percent,
 ) -> Bool {
   change.kind == :temporary
     and change.amounts.of(threshold.element) is some(amount)
-    and check(change.span, threshold.state_of(amount), minutes, share).is_flagged
+    and check(change.span, threshold.state_of(amount), reviewed, minutes, share).standing
+      == standing
 }
 
-// A spell that never crosses the threshold during the shift has nothing to answer for, and is left
-// out.
+// A spell that never crosses the threshold in the hours that are reviewed has nothing to answer
+// for, and is left out.
 pub fn check_spells(
+  hours: Span,
   forecast: Forecast,
   threshold: Threshold,
   minutes: [Minute],
   share: Percent,
 ) -> List<Spell> {
+  spec covered = forecast.part_of(hours)
   claim every change in forecast.changes {
     if change.kind == :temporary and change.amounts.of(threshold.element) is some(amount) {
       spec brings = threshold.state_of(amount)
-      spec spell = check(change.span, brings, minutes, share)
-      if spell.is_flagged { result.has(spell) }
+      spec spell = check(change.span, brings, covered, minutes, share)
+      if spell.standing != :allowed { result.has(spell) }
     }
   }
 
   // Nothing is listed but a temporary change, as it was checked.
   claim every spell in result {
-    spell == check(spell.span, spell.brings, minutes, share)
+    spell == check(spell.span, spell.brings, covered, minutes, share)
       and forecast.changes.any(it => it.kind == :temporary and it.span == spell.span)
   }
 
-  // Each is flagged once.
-  claim result.count(it => it.is_flagged)
-    == forecast.changes.count(it => is_over_share(it, threshold, minutes, share))
+  // Each that's flagged or in doubt is listed once.
+  claim every standing: Standing {
+    if standing != :allowed {
+      result.count(it => it.standing == standing) == forecast.changes.count(
+        it => has_standing(it, standing, threshold, covered, minutes, share)
+      )
+    }
+  }
 
+  reviewed = forecast.part_of(hours)
   forecast.changes.filter_map(change => {
     if change.kind != :temporary { return none }
     brings = threshold.state_of(try change.amounts.of(threshold.element))
@@ -78,12 +123,12 @@ pub fn check_spells(
       return none
     }
 
-    check(change.span, brings, minutes, share)
+    check(change.span, brings, reviewed, minutes, share)
   })
 }
 
-// The share that the spell's weather took up. It's rounded up, so that a flagged spell never shows
-// a share that's allowed.
+// The share of its observed minutes that the spell's weather took up. It's rounded up, so that a
+// spell that's flagged or in doubt never shows a share that's allowed.
 pub fn Spell.percent(self) -> Int {
   if @scored == 0 { 0 } else { (@used * 100).ceil_div(@scored) }
 }

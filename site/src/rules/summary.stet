@@ -24,7 +24,7 @@ pub fn summarize(reviews: [Review]) -> Summary {
   claim result.mistimed == listed(reviews, :early) + listed(reviews, :late)
   claim result.misses == listed(reviews, :miss)
   claim result.false_alarms == listed(reviews, :false_alarm)
-  claim result.flagged == reviews.flat_map(it => it.spells).count(it => it.is_flagged)
+  claim result.flagged == reviews.flat_map(it => it.spells).count(it => it.standing == :flagged)
 
   // No item is counted twice, and only those that are acceptable or not verified are left out.
   claim result.on_time
@@ -41,7 +41,7 @@ pub fn summarize(reviews: [Review]) -> Summary {
     mistimed: count_verdict(reviews, :early) + count_verdict(reviews, :late),
     misses: count_verdict(reviews, :miss),
     false_alarms: count_verdict(reviews, :false_alarm),
-    flagged: reviews.sum(review => review.spells.count(spell => spell.is_flagged)),
+    flagged: reviews.sum(review => review.spells.count(spell => spell.standing == :flagged)),
   }
 }
 

@@ -1,4 +1,4 @@
-// The review in words: a card for each finding, and one for each spell that's flagged.
+// The review in words: a card for each finding, and one for each spell that's over its share.
 import ../office
 import ../rules/episodes { Side }
 import ../rules/findings { Finding }
@@ -46,7 +46,7 @@ pub view FindingsPanel(shift: Shift) {
           }
         }
         for i, spell in review.spells key i {
-          if spell.is_flagged { <SpellCard spell={spell} element={review.element}/> }
+          if spell.standing != :allowed { <SpellCard spell={spell} element={review.element}/> }
         }
       }
     </ul>
@@ -101,8 +101,8 @@ view LapseCard(lapse: Lapse, element: Element) {
 }
 
 view SpellCard(spell: Spell, element: Element) {
-  <li class="finding tone-flagged">
-    <h3><span class="verdict">"Spell flagged"</span> " {element.label}"</h3>
+  <li class="finding tone-{spell.standing.name}">
+    <h3><span class="verdict">"Spell {spell.standing.label}"</span> " {element.label}"</h3>
     <p>{spell_text(spell, office.standards.spell_share)}</p>
     <div class="episodes"><span class="chip">"Temporary {span_text(spell.span)}"</span></div>
   </li>

@@ -105,8 +105,8 @@ view SpellShare(change: Change, element: Element) {
     it => it.span == change.span and it.brings == brings and it.scored > 0
   ) else return
 
-  <small class="below share" class.danger={spell.is_flagged}>
+  <small class="below share" class.danger={spell.standing == :flagged}>
     "Seen {spell.percent()}%"
-    if spell.is_flagged { ", flagged" }
+    if spell.standing != :allowed { ", {spell.standing.label}" }
   </small>
 }
