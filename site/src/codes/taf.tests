@@ -56,6 +56,42 @@ test "a TAF that can't be used is refused with the reason" {
     == "BECMG 0709/0711 overlaps another lasting change to the same element."
 }
 
+fn with_change(heading: Str) -> Text { "TAF EGXX 0706/0806 24008KT 9999 BKN020 {heading} 0300 FG" }
+
+test "a change that's dated outside its TAF's period is refused" {
+  heading = each(
+    "BECMG 0614/0616",
+    "TEMPO 0704/0706",
+    "TEMPO 0806/0808",
+    "FM070559",
+    "FM080600",
+    "BECMG 1714/1716",
+    "TEMPO 0423/0501",
+    "FM171400",
+  )
+  expect refusal(with_change(heading)) == "{heading} is outside this TAF's period, 0706/0806."
+}
+
+test "a misdated change is refused even if it changes nothing that's scored" {
+  expect refusal("0706/0724 24008KT CAVOK BECMG 0614/0616 NSW")
+    == "BECMG 0614/0616 is outside this TAF's period, 0706/0724."
+}
+
+test "a change that's only partly outside is taken as written, and a chance isn't checked" {
+  headings = ["TEMPO 0705/0707", "BECMG 0805/0807", "FM070600", "FM080559"]
+  expect headings
+      .flat_map(it => read_taf(with_change(it), date).forecast.changes)
+      .map(it => (Int(it.span.from), Int(it.span.to)))
+    == [(300, 420), (1740, 1860), (360, 360), (1799, 1799)]
+  chance = each("PROB30 0614/0616", "PROB40 TEMPO 0614/0616")
+  expect read_taf(with_change(chance), date).left_out == ["{chance} 0300 FG"]
+}
+
+test "a time that's miswritten on one of the TAF's own days isn't called outside it" {
+  expect refusal(with_change("FM070860")).starts_with("FM070860 isn't a time")
+  expect refusal(with_change("TEMPO 0710/1712")).starts_with("0710/1712 isn't a period")
+}
+
 test "a spell that's written twice is only reviewed once" {
   taf = read_taf("0706/0718 24010KT CAVOK TEMPO 0706/0709 0800 TEMPO 0706/0709 0800", date)
   expect taf.forecast.changes.size == 1

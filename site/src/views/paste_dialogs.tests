@@ -42,6 +42,23 @@ test "a TAF for another airfield or other hours is refused" {
   expect scorecard(tab) == "0 0 5 0 0"
 }
 
+test "a TAF with a misdated change is refused, and the message names it" {
+  tab = open_tab("/")
+  start_shift(tab, "EGXX", "2027-01-08", "06:00", "18:00")
+  tab.click("Paste TAF")
+  opening = "TAF EGXX 0806/0906 24008KT 9999 BKN020"
+  for heading in ["BECMG 0714/0716", "TEMPO 0804/0806", "TEMPO 0906/0908", "FM080559", "FM090600"] {
+    tab.type("TAF", "{opening} {heading} 0300 FG")
+    expect problem(tab) == "{heading} is outside this TAF's period, 0806/0906."
+    expect tab.is_disabled("Use this forecast")
+  }
+
+  for heading in ["TEMPO 0805/0807", "FM080600", "PROB30 0714/0716"] {
+    tab.type("TAF", "{opening} {heading} 0300 FG")
+    expect not tab.is_disabled("Use this forecast")
+  }
+}
+
 test "pasting a report again neither doubles it nor puts back its excluded reading" {
   tab = open_tab("/")
   tab.click("Paste METARs")
