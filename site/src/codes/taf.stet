@@ -14,9 +14,22 @@ pub data Taf {
   unread: List<Text>,
 }
 
+// Whether a change is under way in some minute of a period, or a sudden one comes in one.
+spec fn falls_in(change: Change, period: Span) -> Bool {
+  any at: Int {
+    period.has(at)
+      and if change.kind == :sudden { at == change.span.from } else { change.span.has(at) }
+  }
+}
+
 pub fn read_taf(text: Str, date: time.Date) -> Taf {
   // No change is there twice, and no two lasting changes to one element overlap.
   claim if succeeds { result.forecast.is_coherent() }
+
+  // No change is dated outside the TAF's period.
+  claim if succeeds {
+    result.forecast.changes.all(it => falls_in(it, result.validity))
+  }
 
   (own, others) = cut_at_end(text)
   sections = split_sections(own)
@@ -151,6 +164,7 @@ pub fn read_taf_for(text: Str, shift: Shift) -> Taf {
   claim if succeeds {
     result.forecast.is_coherent()
       and (result.airfield.is_empty() or result.airfield == shift.airfield)
+      and result.forecast.changes.all(it => falls_in(it, result.validity))
       and result.forecast.period == result.validity
       and result.validity.from <= shift.hours.from
       and shift.hours.to <= result.validity.to

@@ -250,6 +250,40 @@ test "a TAF that's written out reads back the same" (draft: Draft, is_lower_case
     == expected
 }
 
+type AnyHour = Int where -10 * 24 <= it <= 10 * 24
+type NearHour = Int where -30 <= it <= 60
+type Hours = Int where 1 <= it <= 24
+
+test "a change on any day is read just if it has a minute of the period" (
+  draft: Draft,
+  kind: Kind,
+  near: NearHour,
+  far: AnyHour,
+  lasts: Hours,
+  minute: Hour,
+) {
+  (text, expected) = Draft { ..draft, clauses: [], remark: none }.written()
+  (day, validity) = (draft.day, expected.validity)
+  for hour in [Int(near), far] {
+    from = 60 * hour + if kind == :sudden { minute } else { 0 }
+    to = from + if kind == :sudden { 1 } else { 60 * lasts }
+    heading = if kind == :sudden {
+      "FM{day.stamp(from)}"
+    } else {
+      "{kind.code} {day.stamp(from)[..4]}/{day.stamp(to)[..4]}"
+    }
+
+    pasted = text.replace("=", " {heading} 0300")
+    if max(from, validity.from) < min(to, validity.to) {
+      expect read_taf(pasted, day.date()).forecast.changes.map(it => Int(it.span.from)) == [from]
+    } else {
+      expect read_taf(pasted, day.date()) fails Unreadable {
+        reason: "{heading} is outside this TAF's period, {draft.period(validity)}.",
+      }
+    }
+  }
+}
+
 test "other weather after a TAF never changes it, and is never passed over" (
   draft: Draft,
   intruder: Intruder,
