@@ -10,12 +10,6 @@ tried in Chromium.
     stet test           # runs the tests, for which it needs Chromium
     stet release        # writes the site to site/dist
 
-## Questions for the owner
-
-- **Should a TAF be refused if a change is dated outside its period?** It's taken as written. So a
-  BECMG that's mistyped as the day before prevails from the start, and only its date in the table
-  shows why.
-
 ## Using it
 
 The first visit opens on a sample, at an imaginary airfield. For a shift of your own:
@@ -80,6 +74,9 @@ defaults that the office can change. A change applies to every shift, past ones 
 - **A shift has one forecast,** and lasts up to 24 hours. Review an amended TAF as a shift of its
   own. PROB groups and a METAR's trend aren't scored. Two lasting changes to one element may not
   overlap.
+- **A TAF with a misdated change is refused:** a BECMG or TEMPO that shares no minute with its
+  period, or an FM whose time isn't one of its minutes. A change that's only partly outside is taken
+  as written. PROB groups aren't checked, and nor are forecasts that are typed or already saved.
 - **A typed time** is taken to be in the shift, or as near to it as it can be. One that's edited by
   up to six hours stays beside where it was, even on another day.
 - **When a shift is edited** to hours that share a minute with its old ones, each entry keeps its
@@ -166,6 +163,8 @@ set of thresholds. The claims are in site/src/rules, unless another folder is na
 - A TAF that's accepted is valid for the whole shift, and the airfield that was read from it, if
   any, is the shift's. That isn't checked again if the shift is edited. Its forecast has its period,
   and editing the shift never removes that or changes its length (codes/taf.stet, shift.stet).
+- Every change that's read from a TAF has a minute of its period (codes/taf.stet). That no other
+  TAF is refused as misdated is only tested.
 - Neither a TAF, the form for a change nor a backup can give a forecast the same change twice, or
   two lasting changes to one element that overlap (codes/taf.stet, entry.stet, backup.stet).
 

@@ -1,6 +1,6 @@
 // Reads a terminal aerodrome forecast.
 import time
-import ../rules/clock { Span }
+import ../rules/clock { Span, minutes_a_day }
 import ../rules/forecast { Change, Forecast, Kind, Period }
 import ../rules/shift { Shift }
 import ../rules/weather { Element, PerElement }
@@ -8,7 +8,8 @@ import ./groups { Unreadable, is_period, is_stamp, read_conditions, read_time, s
 
 pub data Taf {
   airfield: Text,
-  validity: Span,
+  validity: Period,
+  validity_code: Text,  // The period as it was written, such as 0706/0806.
   forecast: Forecast,
   left_out: List<Text>,  // The PROB groups, since a chance can't be right or wrong in one shift.
   unread: List<Text>,
@@ -16,9 +17,10 @@ pub data Taf {
 
 // Whether a change is under way in some minute of a period, or a sudden one comes in one.
 spec fn falls_in(change: Change, period: Span) -> Bool {
-  any at: Int {
-    period.has(at)
-      and if change.kind == :sudden { at == change.span.from } else { change.span.has(at) }
+  if change.kind == :sudden {
+    period.from <= change.span.from < period.to
+  } else {
+    max(change.span.from, period.from) < min(change.span.to, period.to)
   }
 }
 
@@ -35,6 +37,8 @@ pub fn read_taf(text: Str, date: time.Date) -> Taf {
   sections = split_sections(own)
   var taf = read_opening(sections[0], date)
   for section in sections[1..] {
+    invariant taf.forecast.changes.all(it => falls_in(it, taf.validity))
+
     if section[0].starts_with("PROB") {
       taf.left_out.push(section.join(" "))
     } else {
@@ -100,11 +104,22 @@ fn read_opening(words: [Text], date: time.Date) -> Taf {
 
   validity = read_period(words[at], date)
   forecast = Forecast { opening: PerElement { wind, visibility, cloud }, period: validity }
-  Taf { airfield, validity, forecast, left_out: [], unread: conditions.unread }
+  Taf {
+    airfield,
+    validity,
+    validity_code: words[at],
+    forecast,
+    left_out: [],
+    unread: conditions.unread,
+  }
 }
 
 fn add_change(edit taf: Taf, section: [Text], date: time.Date) {
   claim if (old taf).forecast.is_coherent() { taf.forecast.is_coherent() }
+  claim taf.validity == (old taf).validity
+  claim taf.forecast.changes.all(
+    it => (old taf).forecast.changes.has(it) or falls_in(it, taf.validity)
+  )
 
   kind: Kind = match section[0] {
     "BECMG" => :gradual
@@ -113,11 +128,17 @@ fn add_change(edit taf: Taf, section: [Text], date: time.Date) {
   }
 
   heading = section[..min(section.size, if kind == :sudden { 1 } else { 2 })]
-  span = if kind == :sudden {
-    read_instant(section[0], date)
-  } else {
-    read_period(heading[heading.size - 1], date)
+  when = heading[heading.size - 1]
+  outside = Unreadable {
+    reason: "{heading.join(" ")} is outside this TAF's period, {taf.validity_code}.",
   }
+
+  // A day that's far from the shift can't be read at all, and is misdated just as a near one is.
+  span = read_span(kind, when, date) catch e {
+    fail if is_on_other_days(when, taf.validity, date) { outside } else { e }
+  }
+
+  if not (taf.validity.has(span.from) or taf.validity.overlaps(span)) { fail outside }
 
   conditions = read_conditions(section[heading.size..])
   change = Change { kind, span, amounts: conditions.amounts }
@@ -131,6 +152,22 @@ fn add_change(edit taf: Taf, section: [Text], date: time.Date) {
   is_scored = Element.all.any(element => change.gives(element))
   if is_scored and not taf.forecast.changes.has(change) { taf.forecast.changes.push(change) }
   taf.unread.append(conditions.unread)
+}
+
+// Whether this is a change's period or time, and names none of the days of the TAF's period.
+fn is_on_other_days(word: Str, validity: Span, date: time.Date) -> Bool {
+  days: List<Str> = match shape(word) {
+    "9999/9999" => [word[..2], word[5..7]]
+    "FM999999" => [word[2..4]]
+    else => return false
+  }
+
+  midnights = days.filter_map(day => read_time("{day}00", date))
+  midnights.all(it => it + minutes_a_day <= validity.from or it >= validity.to)
+}
+
+fn read_span(kind: Kind, word: Str, date: time.Date) -> Span {
+  if kind == :sudden { read_instant(word, date) } else { read_period(word, date) }
 }
 
 fn read_period(word: Str, date: time.Date) -> Period {

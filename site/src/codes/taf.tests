@@ -191,7 +191,9 @@ fn Draft.period(self, span: Span) -> Text {
 // Its text, and what that should be read as.
 fn Draft.written(self) -> (Text, Taf) {
   start = 60 * @hour - if @began_the_day_before { 1440 } else { 0 }
-  validity = Span { from: start, to: start + 30 * 60 }
+
+  // A lasting change ends up to eight hours after the one before, and the period has room for all.
+  validity = Span { from: start, to: start + 60 * max(30, 8 * @clauses.size) }
   first = Weather {
     wind: @wind,
     visibility: @visibility,
@@ -240,7 +242,14 @@ fn Draft.written(self) -> (Text, Taf) {
   forecast = Forecast { opening: PerElement { wind, visibility, cloud }, changes, period: validity }
   (
     "{lines.join("\n  ")}=",
-    Taf { airfield: @airfield.code, validity, forecast, left_out, unread: [] },
+    Taf {
+      airfield: @airfield.code,
+      validity,
+      validity_code: @period(validity),
+      forecast,
+      left_out,
+      unread: [],
+    },
   )
 }
 
