@@ -35,6 +35,14 @@ test "a period that's backward or after the shift is refused" {
   }
 }
 
+test "a change may run across the end of a 24-hour shift, if it lasts up to six hours" {
+  day = Shift { ..night, hours: Span { from: 360, to: 1800 } }
+  expect span_of("05:00", "07:00", shift: day) == Span { from: 1740, to: 1860 }
+  expect span_of("05:00", "11:00", shift: day) == Span { from: 1740, to: 2100 }
+  (from, to) = each(("05:00", "11:01"), ("14:00", "12:00"))
+  expect span_of(from, to, shift: day) fails Problem { message: "It has to end after it begins." }
+}
+
 test "a change on another day keeps its times if only its weather is edited" {
   original = Change {
     kind: :gradual,

@@ -1,5 +1,5 @@
 import test_tabs { open_tab }
-import ../helpers { cut_kinds, fill, findings, problem, scorecard, table_rows }
+import ../helpers { cut_kinds, fill, findings, open_with_taf, problem, scorecard, table_rows }
 
 with test_tabs
 
@@ -53,6 +53,18 @@ test "a change on the next day stays there when its time is corrected" {
   tab.type("Until", "07:00")
   tab.click("Save")
   expect table_rows(tab, "forecast")[1] == "Gradual change 8 Jan 04:00–8 Jan 07:00 300 m"
+}
+
+test "a change can be typed across the end of a 24-hour shift" {
+  tab = open_with_taf("06:00", "06:00", "0806/0912 24008KT 9999 BKN020")
+  tab.click("Add change")
+  fill(tab, [("From", "14:00"), ("Until", "12:00"), ("Visibility (m)", "300")])
+  tab.click("Save")
+  expect problem(tab) == "It has to end after it begins."
+  fill(tab, [("From", "05:00"), ("Until", "07:00")])
+  tab.click("Save")
+  expect problem(tab) == ""
+  expect table_rows(tab, "forecast")[1] == "Gradual change 05:00–9 Jan 07:00 300 m"
 }
 
 test "a change that clashes is refused, and what was typed stays until it's canceled" {
