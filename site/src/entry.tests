@@ -150,3 +150,48 @@ test "a time that's corrected by an hour or two moves by just that much, on any 
     expect moved.read(shift, Observation.of(at, amounts.read())).at == at + first
   }
 }
+
+type Brief = Int where 1 <= it <= 6 * 60
+
+test "a change of up to six hours that begins in any shift is taken as typed, wherever it ends" (
+  start: TimeOfDay,
+  length: Length,
+  before_end: TimeOfDay,
+  lasts: Brief,
+) {
+  shift = Shift { ..night, hours: Span { from: start, to: start + length } }
+  from = shift.hours.to - 1 - before_end % length
+  expect span_of(clock_text(from), clock_text(from + lasts), shift: shift)
+    == Span { from, to: from + lasts }
+}
+
+test "any change can be edited into one of up to six hours that runs across the shift's end" (
+  start: TimeOfDay,
+  length: Length,
+  before_end: TimeOfDay,
+  lasts: Brief,
+  original_from: Onset,
+  original_lasts: Lasting,
+) {
+  shift = Shift { ..night, hours: Span { from: start, to: start + length } }
+  from = shift.hours.to - 1 - before_end % length
+  amounts = typed("30")
+  original = Change {
+    kind: :temporary,
+    span: Span { from: original_from, to: original_from + original_lasts },
+    amounts: amounts.read(),
+  }
+
+  edited = TypedChange {
+    kind: :temporary,
+    from: clock_text(from),
+    to: clock_text(from + lasts),
+    amounts,
+  }
+
+  // It may stay beside the original, on another day.
+  if from + lasts > shift.hours.to {
+    expect span_text(edited.read(shift, original).span)
+      == span_text(Span { from, to: from + lasts })
+  }
+}
