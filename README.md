@@ -78,7 +78,9 @@ defaults that the office can change. A change applies to every shift, past ones 
   period, or an FM whose time isn't one of its minutes. A change that's only partly outside is taken
   as written. PROB groups aren't checked, and nor are forecasts that are typed or already saved.
 - **A typed time** is taken to be in the shift, or as near to it as it can be. One that's edited by
-  up to six hours stays beside where it was, even on another day.
+  up to six hours stays beside where it was, even on another day. A change's end that's earlier in
+  the shift than its start is refused as a slip, unless the change would then last up to six hours.
+  So 05:00–07:00 runs across the end of a 06:00–06:00 shift, and 14:00–12:00 is refused.
 - **When a shift is edited** to hours that share a minute with its old ones, each entry keeps its
   date and time. Any other new date is taken as a correction, and the entries go with it. A TAF's
   period is treated as an entry.

@@ -113,6 +113,8 @@ pub fn TypedChange.of(change: Change?) -> TypedChange {
   }
 }
 
+const longest_short_change = 6 * 60
+
 fn TypedChange.read_span(self, hours: Span, original: Span?) -> Span {
   corrected = time_beside(original?.from, read_clock(@from))
   from = corrected else time_near(hours, read_clock(@from))
@@ -131,9 +133,11 @@ fn TypedChange.read_span(self, hours: Span, original: Span?) -> Span {
     return Span { from, to: end }
   }
 
-  // An end that comes earlier in the shift is a slip, and doesn't mean the next day.
-  to = next_time(from, read_clock(@to))
-  if to > hours.to and to - minutes_a_day >= min(from, hours.from) { fail backward }
+  // An end that comes earlier in the shift is a slip, and only means the next day if that makes a
+  // short change.
+  to = Time.of(next_time(from, read_clock(@to))) else fail backward
+  is_earlier = to > hours.to and to - minutes_a_day >= min(from, hours.from)
+  if is_earlier and to - from > longest_short_change { fail backward }
   Span { from, to }
 }
 

@@ -54,6 +54,18 @@ test "a change on another day keeps its times if only its weather is edited" {
   expect edited.span == original.span and edited.amounts.wind == 40
 }
 
+test "a change on the last day that a time can have isn't edited past it" {
+  original = Change {
+    kind: :gradual,
+    span: Span { from: 5700, to: 5760 },
+    amounts: typed("30").read(),
+  }
+
+  expect TypedChange { ..TypedChange.of(original), to: "01:00" }.read(
+    night, original,
+  ) fails Problem { .. }
+}
+
 test "amounts are whole numbers within their element's range" {
   expect typed("0", visibility: "1,500").read()
     == PerElement { wind: 0, visibility: 1500, cloud: none }
