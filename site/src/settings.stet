@@ -15,6 +15,13 @@ pub table Setting | label: Str                          | unit: Str | least: Int
   reach           | "Episodes pair when apart by up to" | "min"     | 0          | 1440
 }
 
+// What a setting decides besides what its label says.
+pub table second_job(setting: Setting) -> Str? {
+  :tolerance => "It's also how many wrong minutes a stretch in a pair may have without being a finding."
+  :reach     => "It's also the most minutes that count as early or late at each end of a pair."
+  else       => none
+}
+
 fn Setting.value_in(self, given: Standards) -> Int {
   match self {
     :wind => given.limits.wind

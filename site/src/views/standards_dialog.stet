@@ -3,7 +3,7 @@ import ../office
 import ../rules/review { review_all }
 import ../rules/standards { Standards }
 import ../rules/summary { summarize }
-import ../settings { Setting, read_settings, typed_settings }
+import ../settings { Setting, read_settings, second_job, typed_settings }
 import ./forms { FormDialog }
 import ./scorecard { Scorecard }
 
@@ -40,9 +40,15 @@ pub view StandardsDialog(on.close) {
           id="setting-{setting.name}"
           inputmode="numeric"
           autocomplete="off"
+          aria-describedby={
+            if second_job(setting) is none { none } else { "second-job-{setting.name}" }
+          }
           value={edit @typed[i]}
         />
         <span class="muted">{setting.unit}</span>
+        if second_job(setting) is some(job) {
+          <p class="hint" id="second-job-{setting.name}">{job}</p>
+        }
       }
     </div>
     if office.open_shift is some(shift) and try_reading(@typed) is some(trial) {

@@ -31,3 +31,22 @@ test "a threshold can be typed as the page shows it" {
   tab.click("Save")
   expect tab.is_visible("Bad below 1,600 m")
 }
+
+test "the two settings that have a second job say so, and a phone cuts nothing off" {
+  tab = open_tab("/")
+  tab.resize(390, 800)
+  tab.click("Thresholds")
+  jobs = ["A forecast is on time within", "Episodes pair when apart by up to"].flat_map(
+    label => tab.texts(css("#{tab.attribute(label, "aria-describedby") else "none"}"))
+  )
+  expect jobs == [
+    "It's also how many wrong minutes a stretch in a pair may have without being a finding.",
+    "It's also the most minutes that count as early or late at each end of a pair.",
+  ]
+  expect tab.texts(css(".settings .hint")) == jobs
+  expect not tab.overflows_horizontally(css("dialog, .settings, .settings > :is(label, p)"))
+  expect tab.bounding_boxes(css("dialog, .settings > *"))
+    .all(it => it.x >= 0.0 and it.x + it.width <= 390.0)
+  tab.click("Save")
+  expect tab.count(css("dialog")) == 0
+}
