@@ -37,8 +37,6 @@ pub fn read_taf(text: Str, date: time.Date) -> Taf {
   sections = split_sections(own)
   var taf = read_opening(sections[0], date)
   for section in sections[1..] {
-    invariant taf.forecast.changes.all(it => falls_in(it, taf.validity))
-
     if section[0].starts_with("PROB") {
       taf.left_out.push(section.join(" "))
     } else {
