@@ -82,8 +82,8 @@ defaults that the office can change. A change applies to every shift, past ones 
   the shift than its start is refused as a slip, unless the change would then last up to six hours.
   So 05:00–07:00 runs across the end of a 06:00–06:00 shift, and 14:00–12:00 is refused.
 - **When a shift is edited** to hours that share a minute with its old ones, each entry keeps its
-  date and time. Any other new date is taken as a correction, and the entries go with it. A TAF's
-  period is treated as an entry.
+  date and time. Any other new date is taken as a correction, and the entries go with it. In both
+  cases a TAF's period does as the entries do.
 - **Of two reports for one time** in a paste, a correction (COR, CCA) stands, and otherwise the
   later line. A later paste replaces what was entered for that time, and says so first.
 - **A pasted wind** is taken to the nearest knot, and a visibility in miles is rounded down to a
@@ -180,6 +180,7 @@ The proofs begin with a shift as it's saved, and end with the figures that the v
   messages to what's pasted.
 - That editing a time, or a shift's hours, leaves the entries and a TAF's period on their own days,
   and that the period outlasts an edit to the forecast, a reload and a backup.
+- That a short change can always be typed across the end of a shift.
 - **All that the page draws and says,** and that it passes the open shift, the office's thresholds
   and the rows that match a search to the rules. Page tests compare its figures and drawings with
   answers that were worked out by hand.
@@ -192,8 +193,8 @@ The proofs begin with a shift as it's saved, and end with the figures that the v
 
 site/src/rules/model.tests also compares generated shifts with a plain model, from each minute's
 class to the scorecard. The model uses none of the rules' code, and takes nothing from the review.
-Other tests there check that what an excluded reading says never changes a review, that hours outside
-a TAF's period add nothing to one, and that reviewing more of a spell never lifts its flag.
+Other tests there check that what an excluded reading says never changes a review, that hours
+outside a TAF's period add nothing to one, and that reviewing more of a spell never lifts its flag.
 
 ## What's checked as it runs
 
@@ -218,5 +219,5 @@ file button, code field and undo. It leaves out extra/zoomable, since that magni
 and the timeline has a cursor for single minutes instead, and extra/panes, since the page scrolls as
 a document and has no panes that fill the window. Stet has no part for charts.
 
-The browser gives the page about 5 MB, which holds some 1,500 shifts of half-hourly observations.
+The browser gives the page about 5 MB, which holds some 1,000 shifts like the first sample.
 With 730 of them, a change took about 0.2 s and All shifts took about 1 s to open.
