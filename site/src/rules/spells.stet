@@ -61,8 +61,10 @@ fn check(span: Span, brings: State, reviewed: Span?, minutes: [Minute], share: P
 
 proof fn count_outside(from: Int, to: Int, reviewed: Span?) {
   require from <= to
+
   spec inside = if reviewed is some(it) { max(0, min(to, it.to) - max(from, it.from)) } else { 0 }
   claim range_list(from, to).count(at => not (reviewed?.has(at) else false)) == to - from - inside
+
   decreases to - from
 
   if from < to { count_outside(from, to - 1, reviewed) }
