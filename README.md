@@ -15,7 +15,7 @@ tried in Chromium.
 The first visit opens on a sample, at an imaginary airfield. For a shift of your own:
 
 1. Press **New shift**, and give the airfield and the hours. All times are UTC.
-2. Paste the TAF and the METARs, or type in the forecast and the observations.
+2. Paste the TAFs and the METARs, or type in the forecast and the observations.
 3. Click a faulty reading to exclude it. Click an episode to pair it with another, or to unpair it.
 4. Read the findings, add a note, and copy or print the review from **Share review**.
 
@@ -33,18 +33,26 @@ defaults that the office can change. A change applies to every shift, past ones 
   that one can't be read, such as BKN///, no cloud base is taken.
 - **A reading stands** until the next one of its element, up to a limit (60 min). An excluded
   reading leaves a gap, which the reading before it doesn't fill.
-- **A pasted TAF is only judged on its own period.** It has to cover the shift when it's pasted. If
-  the shift is then edited, its minutes outside that period are not scored and are in no episode.
-  The period stays when the forecast is edited, and only another TAF replaces it. A typed forecast,
-  or one that was saved before periods were kept, has none and covers any hours.
+- **A shift holds all of its TAFs,** and lasts up to 24 hours. They needn't cover all of it. Each
+  keeps its issue time and its period when it's edited. A typed forecast, one that was saved before
+  issue times were kept, or a TAF without one counts as issued before all others. A shift has one
+  such at most, so another replaces it. A forecast that has no period covers any hours.
+- **A TAF takes over** at its issue time or the start of its period, whichever is later. Each minute
+  is judged by the latest issued of those that have taken over, and nothing carries over from an
+  earlier one. Episodes and pairs run on across a handover.
+- **None is in force** if that TAF's period has ended or it's a cancellation (CNL), and an earlier
+  one never comes back. Such minutes are not scored. An episode may bridge them like any brief
+  break, but never begins or ends in one.
 - **A temporary spell** accepts its own weather or the prevailing weather. One whose bad weather
   never came is a false alarm, if it's an episode by itself and has no partner.
 - **A spell is flagged** if its weather took more than its share (50%) of its *observed* minutes and
-  its *outside* minutes together, for each element. The outside minutes are those outside the shift
-  or the TAF's period. One that's only over without them is a "Spell in doubt", which is listed, and
-  which no scorecard counts. Either way its minutes still count as right, and the share that's shown
-  is of the observed minutes. Each shift is judged by itself, so a spell that's split between two
-  shifts may be in doubt in both.
+  its *outside* minutes together, for each element. The outside minutes are those outside the shift,
+  or in which its own TAF wasn't in force. One that's only over without them is a "Spell in doubt",
+  which is listed, and which no scorecard counts. Either way its minutes still count as right, and
+  the share that's shown is of the observed minutes.
+- **A spell that two TAFs repeat is judged once in each,** and each shift is judged by itself. So a
+  spell that's split between two TAFs or two shifts may be in doubt in both, though its weather
+  lasted throughout.
 - **An episode** is a run of bad minutes, which may break briefly (30 min). A predicted one is
   wherever the forecast would accept bad weather.
 - **Episodes pair** if they overlap, so one spell can pair with several showers. A miss and a false
@@ -57,12 +65,21 @@ defaults that the office can change. A change applies to every shift, past ones 
   or late: the start decides, and then the end. It's on time if both errors would still be small
   with the unobserved minutes between added to them. Otherwise it's not verified, and the scorecard
   leaves it out.
+- **A pair is "After the event"** if the TAF in force at its first predicted minute was issued later
+  than its first observed minute. That replaces its other verdict, even if it was paired by hand,
+  and has its own count. Its finding says how much later, by the clock.
 - **The average error of a start** only takes those where good weather was seen to turn bad, and
-  every minute between that and the forecast was observed.
+  every minute between that and the forecast was observed. It leaves out a pair that's after the
+  event.
 - **Timing has a limit,** which is the distance at which episodes pair (180 min). At each end of a
   pair, even one that's on time or was made by hand, that many wrong minutes are classed as early or
   late: those nearest to the partner. Unscored minutes use up none of it. The pair's other wrong
   minutes are missed if the weather was bad, and a false alarm if it was good.
+- **Hindsight excuses no minute.** A missed minute before the forecast of a pair that's after the
+  event stays missed, unless the TAF then in force, read as if never replaced, allowed bad weather
+  at most the pairing distance (180 min) after that minute. That may be after the shift, but not
+  after that TAF's period. Then the limit above decides, and the minutes that stay missed use it up
+  like any others.
 - **A long error within a pair is a finding of its own.** The missed minutes in a pair's episodes
   are grouped into stretches, with the same break as an episode (30 min). A stretch with more of
   them than a forecast may be off and still be on time (30 min) is a miss, and false alarm minutes
@@ -71,9 +88,12 @@ defaults that the office can change. A change applies to every shift, past ones 
   paired or unpaired, and the timeline marks it in a row headed "In a pair". The pair keeps its own
   verdict and its errors. The two kinds are never added together, so 30 missed minutes beside 30 of
   false alarm make no finding.
-- **A shift has one forecast,** and lasts up to 24 hours. Review an amended TAF as a shift of its
-  own. PROB groups and a METAR's trend aren't scored. Two lasting changes to one element may not
-  overlap.
+- **PROB groups and a METAR's trend aren't scored.** Two lasting changes to one element may not
+  overlap in one forecast.
+- **A paste may hold several TAFs,** in any order. One whose period and issue time leave it no
+  minute of the shift is left out and named, and its weather isn't read. So it replaces nothing,
+  even if it's a cancellation. Any other refusal, including another airfield or an issue time that
+  can't be read, refuses the whole paste and says which TAF it was.
 - **A TAF with a misdated change is refused:** a BECMG or TEMPO that shares no minute with its
   period, or an FM whose time isn't one of its minutes. A change that's only partly outside is taken
   as written. PROB groups aren't checked, and nor are forecasts that are typed or already saved.
@@ -83,15 +103,16 @@ defaults that the office can change. A change applies to every shift, past ones 
   So 05:00–07:00 runs across the end of a 06:00–06:00 shift, and 14:00–12:00 is refused.
 - **When a shift is edited** to hours that share a minute with its old ones, each entry keeps its
   date and time. Any other new date is taken as a correction, and the entries go with it. In both
-  cases a TAF's period does as the entries do.
-- **Of two reports for one time** in a paste, a correction (COR, CCA) stands, and otherwise the
-  later line. A later paste replaces what was entered for that time, and says so first.
+  cases a TAF's issue time and period do as the entries do.
+- **Of two reports for one time** in a paste, or two TAFs with one issue time, a correction (COR,
+  CCA) stands, and otherwise the later. A later paste replaces what was entered for that time, and
+  says so first.
 - **A pasted wind** is taken to the nearest knot, and a visibility in miles is rounded down to a
   whole meter. So 3SM is 4,828 m.
 - **Weather that may belong to something else is pointed out and ignored.** That's whatever follows
-  an unknown word such as INTER or TEMP0, up to the next change, and whatever follows a report's
-  temperature or the end of the first TAF. Among METARs, a line with a TAF or with two reports is
-  skipped.
+  an unknown word such as INTER or TEMP0, up to the next change, whatever follows a report's
+  temperature, and any message among TAFs that isn't one. Among METARs, a line with a TAF or with
+  two reports is skipped.
 
 ## What's proved
 
