@@ -2,6 +2,7 @@
 import ./clock { Span, Time }
 import ./forecast { Change, Forecast, Kind }
 import ./observations { Logbook, Observation, Reading }
+import ./series { Bulletin, Series }
 import ./weather { Amount, PerElement, Threshold, no_ceiling }
 
 pub const fog_limit = Threshold { element: :visibility, limit: 1500 }
@@ -31,3 +32,14 @@ pub fn logbook_of(visibilities: [(Time, Amount)]) -> Logbook {
 }
 
 pub fn span(from: Time, to: Time) -> Span { Span { from, to } }
+
+// A TAF that forecasts one visibility throughout.
+pub fn taf(issued: Time?, period: Span, visibility: Amount) -> Bulletin {
+  Bulletin { issued, content: :forecast(Forecast { ..forecast_of(visibility, []), period }) }
+}
+
+pub fn series_of(bulletins: [Bulletin]) -> Series {
+  var series = Series()
+  for bulletin in bulletins { series.put(bulletin) }
+  series
+}

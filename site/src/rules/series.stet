@@ -1,0 +1,129 @@
+// All the TAFs of a shift, and which of them is in force in any one minute.
+import json { Json }
+import ./clock { Span, Time }
+import ./forecast { Forecast, Outlook, Period }
+import ./weather { Threshold }
+
+pub type Content = forecast(Forecast) | cancellation(Period)
+
+// A TAF or a typed forecast. One with no issue time counts as issued before all others.
+pub data Bulletin { issued: Time?, content: Content }
+
+pub fn Bulletin.forecast(self) -> read Forecast? {
+  if @content is :forecast(forecast) { forecast } else { none }
+}
+
+pub fn Bulletin.period(self) -> Period? {
+  match @content {
+    :forecast(forecast) => forecast.period
+    :cancellation(period) => period
+  }
+}
+
+pub fn Bulletin.precedes(self, other: Bulletin) -> Bool {
+  claim result == match (@issued, other.issued) {
+    (_, none) => false
+    (none, some(_)) => true
+    (some(first), some(second)) => first < second
+  }
+
+  later = other.issued else return false
+  @issued.map(it => it < later) else true
+}
+
+// The first minute from `from` on by which this has taken over.
+fn Bulletin.takeover(self, from: Int) -> Int {
+  max(from, max(@issued else from, @period()?.from else from))
+}
+
+pub fn Bulletin.has_taken_over(self, at: Int) -> Bool {
+  // It takes over at its issue time or the start of its period, whichever is later.
+  claim result
+    == ((if @issued is some(issued) { issued <= at })
+      and (if @period() is some(period) { period.from <= at }))
+
+  @takeover(at) == at
+}
+
+// The bulletins are in order of issue, and no two have the same issue time or both have none.
+pub type Series { pub readonly bulletins: List<Bulletin> }
+  // allow(slow-guard): A shift has a handful of TAFs.
+  claim every later in 0..@bulletins.size {
+    every earlier in 0..later { @bulletins[earlier].precedes(@bulletins[later]) }
+  }
+
+pub Series is Json
+
+pub fn Series.new() -> Series { Series { bulletins: [] } }
+
+// A series of just one forecast, which has no issue time.
+pub fn Series.of(take forecast: Forecast) -> Series {
+  Series { bulletins: [Bulletin { issued: none, content: :forecast(forecast) }] }
+}
+
+pub fn Series.is_empty(self) -> Bool { @bulletins.is_empty() }
+
+pub fn Series.find(self, issued: Time?) -> read Bulletin? {
+  @bulletins.first_where(it => it.issued == issued)
+}
+
+// Adds a bulletin, in place of any that has the same issue time.
+pub fn Series.put(edit self, bulletin: Bulletin) {
+  claim every other: Bulletin {
+    @bulletins.has(other)
+      == (other == bulletin or ((old @bulletins).has(other) and other.issued != bulletin.issued))
+  }
+
+  @bulletins = @bulletins.filter(it => it.precedes(bulletin))
+    + [bulletin]
+    + @bulletins.filter(it => bulletin.precedes(it))
+}
+
+pub fn Series.remove(edit self, issued: Time?) {
+  claim @bulletins == (old @bulletins).filter(it => it.issued != issued)
+
+  @bulletins.retain(it => it.issued != issued)
+}
+
+// The latest issued of those that have taken over. It may have run out, or be a cancellation.
+pub fn Series.latest(self, at: Int) -> read Bulletin? {
+  claim every bulletin: Bulletin {
+    (result == bulletin)
+      == (@bulletins.has(bulletin)
+        and bulletin.has_taken_over(at)
+        and not @bulletins.any(it => bulletin.precedes(it) and it.has_taken_over(at)))
+  }
+
+  @bulletins.last_where(it => it.has_taken_over(at))
+}
+
+pub fn Series.in_force(self, at: Int) -> read Forecast? {
+  // If the latest has run out or is a cancellation, an earlier one never comes back.
+  claim result == match @latest(at)?.content {
+    some(:forecast(forecast)) if forecast.covers(at) => some(forecast)
+    else => none
+  }
+
+  forecast = try (try @latest(at)).forecast()
+  if forecast.covers(at) { forecast } else { none }
+}
+
+pub fn Series.outlook(self, threshold: Threshold, at: Int) -> Outlook {
+  claim (result == :silent) == (@in_force(at) is none)
+
+  @in_force(at)?.outlook(threshold, at) else :silent
+}
+
+// The part of these hours in which a bulletin is the latest to have taken over, if there's any.
+pub fn Series.turn_of(self, bulletin: Bulletin, hours: Span) -> Span? {
+  claim if @bulletins.has(bulletin) {
+    every at: Int {
+      (result?.has(at) else false) == (hours.has(at) and @latest(at) == bulletin)
+    }
+  }
+
+  from = bulletin.takeover(hours.from)
+  next = @bulletins.filter(it => bulletin.precedes(it)).map(it => it.takeover(hours.from)).min()
+  to = min(hours.to, next else hours.to)
+  if from < to { Span { from, to } } else { none }
+}
