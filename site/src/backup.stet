@@ -10,7 +10,9 @@ pub fn read_backup(text: Str) -> Archive {
   // No change is there twice, and no two lasting changes to one element overlap.
   claim if succeeds {
     every _, shift in result.shifts {
-      if shift.forecast is some(forecast) { forecast.is_coherent() }
+      every bulletin in shift.series.bulletins {
+        if bulletin.content is :forecast(forecast) { forecast.is_coherent() }
+      }
     }
   }
 
@@ -28,7 +30,7 @@ pub fn read_backup(text: Str) -> Archive {
   }
 
   for _, shift in archive.shifts {
-    if shift.forecast is some(forecast) and forecast.has_conflict() {
+    if shift.series.has_conflict() {
       fail Problem {
         message: "In that backup, {shift_text(shift)} has changes that overlap or repeat.",
       }

@@ -141,17 +141,16 @@ fn TypedChange.read_span(self, hours: Span, original: Span?) -> Span {
   Span { from, to }
 }
 
-// Reads a new change, or one that's to replace `original`.
-pub fn TypedChange.read(self, shift: Shift, original: Change?) -> Change {
-  claim if succeeds and shift.forecast is some(given) {
-    given.changes.all(other => other == original or can_coexist(other, result))
+// Reads a new change to a forecast, or one that's to replace `original`.
+pub fn TypedChange.read(self, hours: Span, changes: [Change], original: Change?) -> Change {
+  claim if succeeds {
+    changes.all(other => other == original or can_coexist(other, result))
   }
 
-  span = @read_span(shift.hours, original?.span)
+  span = @read_span(hours, original?.span)
   change = Change { kind: @kind, span, amounts: @amounts.read() }
 
-  forecast = shift.forecast else return change
-  others = forecast.changes.filter(it => it != original)
+  others = changes.filter(it => it != original)
   for i, other in others {
     invariant others[..i].all(it => can_coexist(it, change))
 

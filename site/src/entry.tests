@@ -9,7 +9,7 @@ fn typed(wind: Str, visibility: Str = "", cloud: Str = "") -> TypedAmounts {
 }
 
 fn span_of(from: Str, to: Str, shift: Shift = night) -> Span {
-  TypedChange { kind: :temporary, from, to, amounts: typed("30") }.read(shift, none).span
+  TypedChange { kind: :temporary, from, to, amounts: typed("30") }.read(shift.hours, [], none).span
 }
 
 test "a time can be written with or without its colon" {
@@ -50,7 +50,8 @@ test "a change on another day keeps its times if only its weather is edited" {
     amounts: typed("30").read(),
   }
 
-  edited = TypedChange { ..TypedChange.of(original), amounts: typed("40") }.read(night, original)
+  edited =
+    TypedChange { ..TypedChange.of(original), amounts: typed("40") }.read(night.hours, [], original)
   expect edited.span == original.span and edited.amounts.wind == 40
 }
 
@@ -62,7 +63,9 @@ test "a change on the last day that a time can have isn't edited past it" {
   }
 
   expect TypedChange { ..TypedChange.of(original), to: "01:00" }.read(
-    night, original,
+    night.hours,
+    [],
+    original,
   ) fails Problem { .. }
 }
 
@@ -151,9 +154,9 @@ test "a time that's corrected by an hour or two moves by just that much, on any 
   }
 
   if new_from >= new_to or (from < shift.hours.to and new_from >= shift.hours.to) {
-    expect edited.read(shift, original) fails Problem { .. }
+    expect edited.read(shift.hours, [], original) fails Problem { .. }
   } else {
-    expect edited.read(shift, original).span == Span { from: new_from, to: new_to }
+    expect edited.read(shift.hours, [], original).span == Span { from: new_from, to: new_to }
   }
 
   at = start - 120 + lasts % (length + 121)
@@ -203,7 +206,7 @@ test "any change can be edited into one of up to six hours that runs across the 
 
   // It may stay beside the original, on another day.
   if from + lasts > shift.hours.to {
-    expect span_text(edited.read(shift, original).span)
+    expect span_text(edited.read(shift.hours, [], original).span)
       == span_text(Span { from, to: from + lasts })
   }
 }

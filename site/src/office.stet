@@ -4,10 +4,11 @@ import storage
 import extra/undo
 import ./rules/archive { Archive }
 import ./rules/clock { Time }
-import ./rules/forecast { Change, Forecast }
+import ./rules/forecast { Change }
 import ./rules/observations { Observation }
 import ./rules/pairing { Decision, Link }
 import ./rules/review { review_all }
+import ./rules/series { Bulletin }
 import ./rules/shift { Shift }
 import ./rules/standards { Standards }
 import ./rules/weather { Amount, Element, PerElement }
@@ -102,20 +103,23 @@ pub fn set_details(details: Shift) {
 
 pub fn remove_shift(id: Str) { change(it => it.shifts.retain((other, _) => other != id)) }
 
-pub fn set_forecast(new: Forecast) { change_shift(it => it.forecast = new) }
-
-pub fn set_opening(opening: PerElement<Amount>) {
-  change_shift(it => it.forecast = Forecast { ..(it.forecast else Forecast { opening }), opening })
+pub fn add_bulletins(added: [Bulletin]) {
+  change_shift(it => for new in added { it.series.put(new) })
 }
 
-pub fn put_change(new: Change, replacing: Change?) {
-  change_shift(it => if edit it.forecast is some(found) { found.put(new, replacing) })
+// Each of these edits the forecast that has the issue time.
+pub fn set_opening(issued: Time?, opening: PerElement<Amount>) {
+  change_shift(it => it.series.revise(issued, found => found.opening = opening))
 }
 
-pub fn remove_change(removed: Change) {
-  change_shift(it => if edit it.forecast is some(found) {
-    found.changes.retain(other => other != removed)
-  })
+pub fn put_change(issued: Time?, new: Change, replacing: Change?) {
+  change_shift(it => it.series.revise(issued, found => found.put(new, replacing)))
+}
+
+pub fn remove_change(issued: Time?, removed: Change) {
+  change_shift(
+    it => it.series.revise(issued, found => found.changes.retain(other => other != removed))
+  )
 }
 
 pub fn put_observation(new: Observation, replacing: Observation?) {

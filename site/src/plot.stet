@@ -3,6 +3,7 @@ import ./codes/groups { clear_visibility }
 import ./rules/clock { Span }
 import ./rules/forecast { Change, Forecast, Kind }
 import ./rules/observations { Logbook }
+import ./rules/series { Series }
 import ./rules/shift { Shift }
 import ./rules/weather { Amount, Element, Threshold }
 
@@ -54,11 +55,14 @@ pub fn Plot.new(shift: Shift, threshold: Threshold) -> Plot {
   }
 }
 
-// An excluded reading doesn't count, so that one wild gust can't flatten the rest.
+// An excluded reading doesn't count, so that one wild gust can't flatten the rest. Nor does a TAF
+// that isn't drawn.
 fn strongest_wind(shift: Shift) -> Int {
   readings = shift.logbook.entries.filter_map(it => it.readings.wind)
   var winds = readings.filter(it => not it.is_excluded).map(it => it.amount)
-  if shift.forecast is some(forecast) {
+  for bulletin in shift.series.bulletins {
+    forecast = bulletin.forecast() else continue
+    if shift.series.time_in_force(bulletin, shift.hours) is none { continue }
     winds.push(forecast.opening.wind)
     winds.append(forecast.changes.filter_map(it => it.amounts.wind))
   }
@@ -92,12 +96,14 @@ pub fn Plot.observed_line(self, logbook: Logbook, hold: Int) -> Text {
   @steps(at => logbook.amount_at(@element, at, hold))
 }
 
-// The line stops for each gradual change, which is drawn as a band, and outside a TAF's period.
-pub fn Plot.forecast_line(self, forecast: Forecast) -> Text {
-  gradual = forecast.changes.filter(it => it.kind == :gradual and it.gives(@element))
-  @steps(at => if not forecast.covers(at) or gradual.any(it => it.span.has(at)) {
-    none
-  } else {
+// The line stops for each gradual change, which is drawn as a band, and while no TAF is in force.
+pub fn Plot.forecast_line(self, series: Series) -> Text {
+  @steps(at => {
+    forecast = try series.in_force(at)
+    if forecast.changes.any(it => it.kind == :gradual and it.gives(@element) and it.span.has(at)) {
+      return none
+    }
+
     forecast.prevailing(@element, at)
   })
 }
@@ -105,13 +111,17 @@ pub fn Plot.forecast_line(self, forecast: Forecast) -> Text {
 // A box that reaches from the prevailing amount to the one that a change brings.
 pub data Band { kind: Kind, span: Span, top: F64, height: F64, is_rising: Bool }
 
-pub fn Plot.bands(self, forecast: Forecast) -> List<Band> {
-  forecast.changes.flat_map(change => @bands_of(change, forecast))
+pub fn Plot.bands(self, series: Series) -> List<Band> {
+  series.bulletins.flat_map(bulletin => {
+    forecast = bulletin.forecast() else return []
+    in_force = series.time_in_force(bulletin, @hours) else return []
+    forecast.changes.flat_map(change => @bands_of(change, forecast, in_force))
+  })
 }
 
-fn Plot.bands_of(self, change: Change, forecast: Forecast) -> List<Band> {
+fn Plot.bands_of(self, change: Change, forecast: Forecast, in_force: Span) -> List<Band> {
   amount = change.amounts.of(@element) else return []
-  visible = forecast.part_of(@hours)?.within(change.span) else return []
+  visible = in_force.within(change.span) else return []
   runs(visible, at => forecast.prevailing(@element, at)).map(run => {
     (before, after) = (@down(run.value), @down(amount))
     Band {

@@ -3,6 +3,7 @@ import time
 import ./codes/metar { read_metars }
 import ./codes/taf { read_taf }
 import ./rules/archive { Archive }
+import ./rules/series { Series }
 import ./rules/shift { Shift }
 import ./rules/standards { Standards }
 
@@ -27,7 +28,13 @@ fn sample(day: time.Day, text: Str) -> Shift {
   date = time.Date { year: 2027, month: 1, day }
   (coded_forecast, some(coded_reports)) = text.cut_text("\n\n") else panic("a sample has two parts")
   taf = read_taf(coded_forecast, date) catch _ { panic("a sample's TAF can be read") }
-  var shift = Shift { airfield: taf.airfield, date, hours: taf.validity, forecast: taf.forecast }
+  var shift = Shift {
+    airfield: taf.airfield,
+    date,
+    hours: taf.validity,
+    series: Series.of(taf.forecast),
+  }
+
   for observation in read_metars(coded_reports, shift).observations {
     shift.logbook.put(observation)
   }

@@ -48,7 +48,7 @@ pub fn period_text(span: Span, shift: Shift) -> Text {
 
 // The period of a shift's TAF, or none if its forecast has none.
 pub fn validity_text(shift: Shift) -> Text? {
-  period = try shift.forecast?.period
+  period = try shift.series.find(none)?.period()
   is_one_day = period.from.floor_div(minutes_a_day) == period.to.floor_div(minutes_a_day)
   end = if is_one_day { clock_text(period.to) } else { dated_text(period.to, shift) }
   "The TAF's period is {dated_text(period.from, shift)}–{end}."
@@ -56,8 +56,9 @@ pub fn validity_text(shift: Shift) -> Text? {
 
 // Which of a shift's hours its TAF doesn't cover, or none if it covers them all.
 pub fn uncovered_text(shift: Shift) -> Text? {
-  forecast = try shift.forecast
-  left_out = runs(shift.hours, at => forecast.covers(at)).filter(it => not it.value)
+  if shift.series.is_empty() { return none }
+  left_out =
+    runs(shift.hours, at => shift.series.in_force(at) is not none).filter(it => not it.value)
   if left_out.is_empty() { return none }
   hours = left_out.map(it => span_text(it.span)).join(" and ")
   "The minutes of {hours} are outside the TAF's period, so they aren't scored."

@@ -4,7 +4,7 @@ import ./shift { Shift }
 import ./standards { Standards }
 
 pub data Archive { standards: Standards, shifts: Map<Text, Shift> }
-pub Archive is Json
+pub Archive is Json { is_saved = true }
 
 pub fn Archive.newest_first(self) -> List<Text> {
   claim is_permutation(result, @shifts.keys())

@@ -10,7 +10,7 @@ pub table Class | label: Str       | meaning: Str {
   mistimed      | "Early or late"  | "The forecast had the right weather at the wrong time."
   missed        | "Missed"         | "Bad weather was observed and not forecast."
   false_alarm   | "False alarm"    | "Bad weather was forecast and not observed."
-  unscored      | "Not scored"     | "There was no valid observation, or it was outside the TAF's period."
+  unscored      | "Not scored"     | "There was no valid observation, or no TAF was in force."
 }
 
 pub fn Class.is_right(self) -> Bool { self is :good | :bad | :either }

@@ -36,12 +36,20 @@ pub fn Forecast.part_of(self, hours: Span) -> Span? {
   hours.within(@period else hours)
 }
 
+// The same forecast so many minutes later, or none if that would put a time out of range.
+pub fn Forecast.moved(self, minutes: Int) -> Forecast? {
+  var changes = copy @changes
+  for edit change in changes { change.span = try change.span.moved(minutes) }
+  period: Period? = if @period is some(given) { try given.moved(minutes) } else { none }
+  Forecast { ..self, changes, period }
+}
+
 // What a forecast says about one element in one minute.
 pub type Outlook =
   | steady(State)
   | changing         // A gradual change is crossing the threshold.
   | at_times(State)  // A temporary spell may bring this state, though the other one prevails.
-  | silent           // The minute is outside the TAF's period.
+  | silent           // No TAF is in force, or the minute is outside this one's period.
 
 pub fn Outlook.accepts(self, state: State) -> Bool {
   match self {

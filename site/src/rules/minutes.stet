@@ -1,7 +1,8 @@
 // Sets the forecast beside the observations, one minute at a time.
 import ./clock { Span, Time }
-import ./forecast { Forecast, Outlook }
+import ./forecast { Outlook }
 import ./observations { Logbook }
+import ./series { Series }
 import ./weather { State, Threshold }
 
 // `observed` is none if the minute has no valid observation, or no forecast to set one beside.
@@ -16,7 +17,7 @@ pub fn Minute.is_false_alarm(self) -> Bool { @observed == :good and not @outlook
 
 pub fn compare(
   hours: Span,
-  forecast: Forecast,
+  series: Series,
   logbook: Logbook,
   threshold: Threshold,
   hold: Int,
@@ -24,9 +25,9 @@ pub fn compare(
   claim result.size == hours.length()
   claim every i, minute in result {
     minute.at == hours.from + i
-      and minute.outlook == forecast.outlook(threshold, minute.at)
+      and minute.outlook == series.outlook(threshold, minute.at)
       and minute.observed
-        == if forecast.covers(minute.at) {
+        == if series.in_force(minute.at) is not none {
           logbook.amount_at(threshold.element, minute.at, hold).map(it => threshold.state_of(it))
         } else {
           none
@@ -35,12 +36,9 @@ pub fn compare(
 
   List.filled_by(hours.length(), i => {
     at = hours.from + i
-    amount = if forecast.covers(at) { logbook.amount_at(threshold.element, at, hold) } else { none }
-    Minute {
-      at,
-      outlook: forecast.outlook(threshold, at),
-      observed: amount.map(it => threshold.state_of(it)),
-    }
+    outlook = series.outlook(threshold, at)
+    amount = if outlook == :silent { none } else { logbook.amount_at(threshold.element, at, hold) }
+    Minute { at, outlook, observed: amount.map(it => threshold.state_of(it)) }
   })
 }
 

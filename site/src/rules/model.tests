@@ -7,6 +7,7 @@ import ./helpers { change, forecast_of, logbook_of, span }
 import ./pairing { Decision, Link }
 import ./plain { Case, Choice, Fact, Office, Run, cases_of }
 import ./review { Review, review }
+import ./series { Series }
 import ./shift { Shift }
 import ./standards { Percent, Standards }
 import ./summary { Summary, summarize }
@@ -82,7 +83,7 @@ fn Scene.reviewed(self, hours: Span = span(0, length)) -> Review {
     period: @validity.map(it => span(it.at, it.at + it.lasts)),
   }
 
-  review(shift, forecast, :visibility, office)
+  review(Shift { ..shift, series: Series.of(forecast) }, :visibility, office)
 }
 
 // The model lets the clock run, and remembers the latest forecast and the latest sighting.

@@ -8,14 +8,13 @@ import ./clock { Span }
 import ./episodes { Side, find_episodes, is_wrong }
 import ./fairness { episodes_differ, is_gathered, is_timed_if_paired, right_is_never_faulted }
 import ./findings { Finding, Verdict, are_findings_of, extent, judge_all, wrong_verdict }
-import ./forecast { Forecast }
 import ./lapses { Lapse, find_lapses, wrong_in_pairs }
 import ./minutes { Minute, compare }
 import ./mistimed { explains, find_mistimed }
 import ./pairing { Group, Link, all_links, decide }
 import ./proposal { is_proposal, proposal }
 import ./shift { Shift }
-import ./spells { Spell, check_spells }
+import ./spells { Spell, is_judged_in_force, spells_of }
 import ./standards { Standards }
 import ./weather { Element }
 
@@ -31,32 +30,35 @@ pub data Review {
   spells: List<Spell>,
 } where classes.size == minutes.size
 
-pub fn review(shift: Shift, forecast: Forecast, element: Element, standards: Standards) -> Review {
+pub fn review(shift: Shift, element: Element, standards: Standards) -> Review {
   spec threshold = standards.threshold(element)
+  spec series = shift.series
 
   // Every shift can be reviewed, so the other claims leave out no input.
   claim never panics
 
-  // Every minute of the shift has one class. It's scored just if it has a valid observation and the
-  // forecast covers it, and right just if the forecast accepts what was observed.
+  // Every minute of the shift has one class. It's scored just if it has a valid observation and a
+  // TAF is in force, and right just if that one TAF accepts what was observed.
   claim result.classes.size == shift.hours.length()
   claim every i, class in result.classes {
     spec at = shift.hours.from + i
-    match shift.logbook.amount_at(element, at, standards.hold) {
-      none => class == :unscored
-      some(amount) => (class != :unscored) == forecast.covers(at)
+    match (shift.logbook.amount_at(element, at, standards.hold), series.in_force(at)) {
+      (some(amount), some(forecast)) => class != :unscored
         and class.is_right() == forecast.outlook(threshold, at).accepts(threshold.state_of(amount))
+      else => class == :unscored
     }
   }
 
-  // Whatever the shift's hours are, no minute outside a TAF's period is scored or in an episode.
-  claim if forecast.period is some(period) {
-    every i, class in result.classes { period.has(shift.hours.from + i) or class == :unscored }
+  // Whatever the shift's hours are, no minute outside the latest TAF's period is scored.
+  claim every i, class in result.classes {
+    spec at = shift.hours.from + i
+    if series.latest(at)?.period() is some(period) { period.has(at) or class == :unscored }
   }
 
+  // No episode begins or ends in a minute when no TAF is in force.
   claim every side: Side {
     every episode in result.episodes.spans(side) {
-      if forecast.period is some(period) { period.from <= episode.from and episode.to <= period.to }
+      series.in_force(episode.from) is not none and series.in_force(episode.to - 1) is not none
     }
   }
 
@@ -91,20 +93,14 @@ pub fn review(shift: Shift, forecast: Forecast, element: Element, standards: Sta
   }
 
   // Spells are checked against these same minutes, by the office's own share.
-  claim result.minutes == compare(shift.hours, forecast, shift.logbook, threshold, standards.hold)
-  claim result.spells
-    == check_spells(shift.hours, forecast, threshold, result.minutes, standards.spell_share)
+  claim result.minutes == compare(shift.hours, series, shift.logbook, threshold, standards.hold)
+  claim result.spells == series.bulletins.flat_map(
+    it => spells_of(it, series, shift.hours, threshold, result.minutes, standards.spell_share)
+  )
 
-  // A spell is flagged just if it's over its share of its observed minutes and those outside the
-  // shift or the TAF's period, together. It's in doubt just if it's only over without the latter.
+  // A spell is only judged while its own TAF is in force.
   claim every spell in result.spells {
-    spec outside = range_list(spell.span.from, spell.span.to)
-      .count(at => not shift.hours.has(at) or not forecast.covers(at))
-    spec (taken, share) = (spell.used * 100, standards.spell_share)
-    spell.outside == outside
-      and (spell.standing == :flagged) == (taken > (spell.scored + outside) * share)
-      and (spell.standing == :in_doubt)
-        == (spell.scored * share < taken <= (spell.scored + outside) * share)
+    is_judged_in_force(spell, series, shift.hours, result.minutes, standards.spell_share)
   }
 
   // So are the episodes found in them, and the long errors within pairs, by the office's own break.
@@ -177,7 +173,7 @@ pub fn review(shift: Shift, forecast: Forecast, element: Element, standards: Sta
   }
 
   minutes =
-    compare(shift.hours, forecast, shift.logbook, standards.threshold(element), standards.hold)
+    compare(shift.hours, shift.series, shift.logbook, standards.threshold(element), standards.hold)
   episodes = Group {
     predicted: find_episodes(minutes, :predicted, standards.lull),
     observed: find_episodes(minutes, :observed, standards.lull),
@@ -199,12 +195,15 @@ pub fn review(shift: Shift, forecast: Forecast, element: Element, standards: Sta
   proof sides_stay_apart(false_alarms, misses)
   lapses = false_alarms + misses
 
-  spells = check_spells(
-    shift.hours,
-    forecast,
-    standards.threshold(element),
-    minutes,
-    standards.spell_share,
+  spells = shift.series.bulletins.flat_map(
+    it => spells_of(
+      it,
+      shift.series,
+      shift.hours,
+      standards.threshold(element),
+      minutes,
+      standards.spell_share,
+    )
   )
   found = Review { element, minutes, classes, episodes, proposed, links, findings, lapses, spells }
   prove is_assembled(found, :observed, standards)
@@ -216,17 +215,18 @@ pub fn review(shift: Shift, forecast: Forecast, element: Element, standards: Sta
 // A review of each element, or no reviews if the shift has no forecast yet.
 pub fn review_all(shift: Shift, standards: Standards) -> List<Review> {
   claim never panics
-  claim match shift.forecast {
-    none => result.is_empty()
-    some(given) => result == [
-      review(shift, given, :wind, standards),
-      review(shift, given, :visibility, standards),
-      review(shift, given, :cloud, standards),
+  claim if shift.series.bulletins.is_empty() {
+    result.is_empty()
+  } else {
+    result == [
+      review(shift, :wind, standards),
+      review(shift, :visibility, standards),
+      review(shift, :cloud, standards),
     ]
   }
 
-  forecast = shift.forecast else return []
-  Element.all.map(element => review(shift, forecast, element, standards))
+  if shift.series.is_empty() { return [] }
+  Element.all.map(element => review(shift, element, standards))
 }
 
 // A missed minute is charged to the finding whose observed episode it's in, and a false alarm to

@@ -4,6 +4,7 @@ import ./clock { Time }
 import ./forecast { Change }
 import ./helpers { change, forecast_of, logbook_of, span }
 import ./pairing { Decision }
+import ./series { Series }
 import ./weather { Amount }
 
 const strict = Standards { hold: 400, lull: 10, tolerance: 10, reach: 100 }
@@ -17,11 +18,12 @@ fn reviewed(
     airfield: "XMPL",
     date: time.Date { year: 2027, month: 1, day: 7 },
     hours: span(0, 400),
+    series: Series.of(forecast_of(9999, changes)),
     logbook: logbook_of(readings),
     decisions,
   }
 
-  review(shift, forecast_of(9999, changes), :visibility, strict)
+  review(shift, :visibility, strict)
 }
 
 fn fog(from: Time, to: Time) -> List<Change> {
@@ -109,11 +111,11 @@ test "a pair isn't on time for minutes that nobody observed" {
     airfield: "XMPL",
     date: time.Date { year: 2027, month: 1, day: 7 },
     hours: span(0, 400),
+    series: Series.of(forecast_of(9999, fog(20, 30))),
     logbook: logbook_of(readings),
   }
 
-  forecast = forecast_of(9999, fog(20, 30))
-  expect outcome(review(shift, forecast, :visibility, strict)) == "early: 20 0 0"
+  expect outcome(review(shift, :visibility, strict)) == "early: 20 0 0"
   shift.logbook.set_excluded(30, :visibility, true)
-  expect outcome(review(shift, forecast, :visibility, strict)) == "unverified: 20 0 0"
+  expect outcome(review(shift, :visibility, strict)) == "unverified: 20 0 0"
 }

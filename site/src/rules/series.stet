@@ -45,6 +45,25 @@ pub fn Bulletin.has_taken_over(self, at: Int) -> Bool {
   @takeover(at) == at
 }
 
+// Whether the issue time and the period are just so many minutes later, or are still missing.
+pub spec fn is_moved(before: Bulletin, after: Bulletin, minutes: Int) -> Bool {
+  after.issued.map(it => Int(it)) == before.issued.map(it => it + minutes)
+    and after.period().map(it => (Int(it.from), Int(it.to)))
+      == before.period().map(it => (it.from + minutes, it.to + minutes))
+}
+
+fn Bulletin.moved(self, minutes: Int) -> Bulletin? {
+  claim if result is some(moved) { is_moved(self, moved, minutes) }
+
+  issued: Time? = if @issued is some(at) { try Time.of(at + minutes) } else { none }
+  content: Content = match @content {
+    :forecast(forecast) => :forecast(try forecast.moved(minutes))
+    :cancellation(period) => :cancellation(try period.moved(minutes))
+  }
+
+  Bulletin { issued, content }
+}
+
 // The bulletins are in order of issue, and no two have the same issue time or both have none.
 pub type Series { pub readonly bulletins: List<Bulletin> }
   // allow(slow-guard): A shift has a handful of TAFs.
@@ -62,6 +81,10 @@ pub fn Series.of(take forecast: Forecast) -> Series {
 }
 
 pub fn Series.is_empty(self) -> Bool { @bulletins.is_empty() }
+
+pub fn Series.has_conflict(self) -> Bool {
+  @bulletins.any(it => it.forecast()?.has_conflict() else false)
+}
 
 pub fn Series.find(self, issued: Time?) -> read Bulletin? {
   @bulletins.first_where(it => it.issued == issued)
@@ -83,6 +106,25 @@ pub fn Series.remove(edit self, issued: Time?) {
   claim @bulletins == (old @bulletins).filter(it => it.issued != issued)
 
   @bulletins.retain(it => it.issued != issued)
+}
+
+// Edits the forecast that has this issue time, if there is one.
+pub fn Series.revise(edit self, issued: Time?, make_change: pure fn(edit Forecast)) {
+  var forecast = copy (@find(issued)?.forecast() else return)
+  make_change(edit forecast)
+  @put(Bulletin { issued, content: :forecast(forecast) })
+}
+
+// The same bulletins so many minutes later, or none if that would put a time out of range.
+pub fn Series.moved(self, minutes: Int) -> Series? {
+  claim if result is some(moved) {
+    moved.bulletins.size == @bulletins.size
+      and every i, before in @bulletins { is_moved(before, moved.bulletins[i], minutes) }
+  }
+
+  var bulletins = List<Bulletin>()
+  for bulletin in @bulletins { bulletins.push(try bulletin.moved(minutes)) }
+  Series { bulletins }
 }
 
 // The latest issued of those that have taken over. It may have run out, or be a cancellation.
@@ -126,4 +168,16 @@ pub fn Series.turn_of(self, bulletin: Bulletin, hours: Span) -> Span? {
   next = @bulletins.filter(it => bulletin.precedes(it)).map(it => it.takeover(hours.from)).min()
   to = min(hours.to, next else hours.to)
   if from < to { Span { from, to } } else { none }
+}
+
+// The part of these hours in which a bulletin's forecast is in force, if there's any.
+pub fn Series.time_in_force(self, bulletin: Bulletin, hours: Span) -> Span? {
+  claim if @bulletins.has(bulletin) {
+    every at: Int {
+      (result?.has(at) else false)
+        == (hours.has(at) and @latest(at) == bulletin and @in_force(at) is not none)
+    }
+  }
+
+  (try bulletin.forecast()).part_of(try @turn_of(bulletin, hours))
 }

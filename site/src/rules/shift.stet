@@ -1,9 +1,11 @@
 // Everything that a forecaster enters about one shift.
+import json { Json }
 import time
 import ./clock { Span, Time, minutes_a_day }
 import ./forecast { Forecast }
 import ./observations { Logbook, Observation }
 import ./pairing { Decision }
+import ./series { Series, is_moved }
 
 // A shift begins on its date, and lasts for up to a day.
 pub type Hours = Span where 0 <= it.from < minutes_a_day and 0 < it.to - it.from <= minutes_a_day
@@ -12,11 +14,46 @@ pub data Shift {
   airfield: Text,
   date: time.Date,
   hours: Hours,
+  series: Series = Series(),
+  logbook: Logbook = Logbook(),
+  decisions: List<Decision> = [],
+  note: Text = "",
+}
+
+pub Shift is Json {
+  version = 2
+
+  fn upgrade(take old: ShiftV1) -> Shift {
+    // The one forecast that it had stays as it was, and has no issue time.
+    claim result.series.bulletins.map(it => (it.issued, it.content)) == match old.forecast {
+      some(forecast) => [(none, :forecast(forecast))]
+      none => []
+    }
+
+    Shift {
+      airfield: old.airfield,
+      date: old.date,
+      hours: old.hours,
+      series: old.forecast.map(it => Series.of(it)) else Series(),
+      logbook: old.logbook,
+      decisions: old.decisions,
+      note: old.note,
+    }
+  }
+}
+
+// A shift as it was saved when it could only hold one forecast.
+data ShiftV1 {
+  airfield: Text,
+  date: time.Date,
+  hours: Hours,
   forecast: Forecast? = none,
   logbook: Logbook = Logbook(),
   decisions: List<Decision> = [],
   note: Text = "",
 }
+
+pub ShiftV1 is Json
 
 // An observation from shortly before a shift may still stand as the shift begins.
 pub const lead_in = 120
@@ -38,9 +75,11 @@ pub fn Shift.decide(edit self, decision: Decision) {
 // the new hours share a minute with the old, each entry keeps its date and time. Otherwise a new
 // date corrects a wrong one, and the entries go with it.
 pub fn Shift.with_details(self, details: Shift) -> Shift? {
-  // No edit takes a TAF's period away, or makes it longer or shorter.
+  // No edit takes away a TAF, its issue time or its period, and all those times move together.
   claim if result is some(edited) {
-    edited.forecast?.period?.length() == @forecast?.period?.length()
+    edited.series.bulletins.size == @series.bulletins.size and any minutes: Int {
+      every i, before in @series.bulletins { is_moved(before, edited.series.bulletins[i], minutes) }
+    }
   }
 
   (airfield, date, hours) = (details.airfield, details.date, details.hours)
@@ -55,14 +94,9 @@ pub fn Shift.with_details(self, details: Shift) -> Shift? {
 
 // It's none if that would put a time out of range.
 fn Shift.with_entries_moved(self, minutes: Int) -> Shift? {
-  var moved = Shift { ..self, logbook: Logbook() }
+  var moved = Shift { ..self, series: try @series.moved(minutes), logbook: Logbook() }
   for entry in @logbook.entries {
     moved.logbook.put(Observation { ..entry, at: try Time.of(entry.at + minutes) })
-  }
-
-  if edit moved.forecast is some(forecast) {
-    for edit change in forecast.changes { change.span = try change.span.moved(minutes) }
-    if forecast.period is some(period) { forecast.period = try period.moved(minutes) }
   }
 
   for edit decision in moved.decisions {
@@ -73,6 +107,6 @@ fn Shift.with_entries_moved(self, minutes: Int) -> Shift? {
   moved
 }
 
-pub fn Shift.has_entries(self) -> Bool { @forecast is not none or not @logbook.entries.is_empty() }
+pub fn Shift.has_entries(self) -> Bool { not @series.is_empty() or not @logbook.entries.is_empty() }
 
-pub fn Shift.is_ready(self) -> Bool { @forecast is not none and not @logbook.entries.is_empty() }
+pub fn Shift.is_ready(self) -> Bool { not @series.is_empty() and not @logbook.entries.is_empty() }

@@ -1,7 +1,8 @@
 // Checks each temporary spell against the share of its period that its weather may take up.
-import ./clock { Span }
+import ./clock { Span, Time }
 import ./forecast { Change, Forecast }
 import ./minutes { Minute, count_scored }
+import ./series { Bulletin, Series }
 import ./standards { Percent }
 import ./weather { State, Threshold }
 
@@ -14,13 +15,15 @@ pub table Standing | label: Str {
 pub data Spell {
   span: Span,
   brings: State,
-  scored: Int,   // The minutes of its period that are scored.
-  used: Int,     // Those of them whose weather nothing but a temporary spell allows.
-  outside: Int,  // The minutes of its period that are outside the shift or the TAF's period.
+  scored: Int,  // The minutes of its period that are scored.
+  used: Int,    // Those of them whose weather nothing but a temporary spell allows.
+  // The minutes of its period that are outside the shift, or its TAF's time in force.
+  outside: Int,
   standing: Standing,
+  issued: Time? = none,  // The issue time of its TAF.
 }
 
-// `reviewed` is the part of the shift that the forecast covers.
+// `reviewed` is the part of the shift in which the spell's TAF is in force.
 fn check(span: Span, brings: State, reviewed: Span?, minutes: [Minute], share: Percent) -> Spell {
   claim result.span == span and result.brings == brings
   claim result.scored == minutes.count(it => span.has(it.at) and it.observed is not none)
@@ -127,6 +130,66 @@ pub fn check_spells(
 
     check(change.span, brings, reviewed, minutes, share)
   })
+}
+
+// A TAF's spells are only judged on the minutes of its own turn.
+pub fn spells_of(
+  bulletin: Bulletin,
+  series: Series,
+  hours: Span,
+  threshold: Threshold,
+  minutes: [Minute],
+  share: Percent,
+) -> List<Spell> {
+  claim result == match (bulletin.forecast(), series.turn_of(bulletin, hours)) {
+    (some(given), some(during)) => check_spells(
+      during,
+      given,
+      threshold,
+      minutes.filter(it => during.has(it.at)),
+      share,
+    ).map(it => Spell { ..it, issued: bulletin.issued })
+    else => []
+  }
+
+  claim every spell in result { spell.issued == bulletin.issued }
+  claim if series.bulletins.has(bulletin) {
+    every spell in result { is_judged_in_force(spell, series, hours, minutes, share) }
+  }
+
+  forecast = bulletin.forecast() else return []
+  turn = series.turn_of(bulletin, hours) else return []
+  check_spells(turn, forecast, threshold, minutes.filter(it => turn.has(it.at)), share)
+    .map(it => Spell { ..it, issued: bulletin.issued })
+}
+
+// A spell's observed minutes are those in the shift while its own TAF is in force, and any that
+// aren't in that time are outside. It's flagged just if it's over its share of both together, and
+// in doubt just if it's only over without the latter.
+pub spec fn is_judged_in_force(
+  spell: Spell,
+  series: Series,
+  hours: Span,
+  minutes: [Minute],
+  share: Percent,
+) -> Bool {
+  outside = range_list(spell.span.from, spell.span.to)
+    .count(at => not is_own(spell.issued, series, hours, at))
+  scored = minutes.count(
+    it => spell.span.has(it.at) and is_own(spell.issued, series, hours, it.at) and it.is_scored()
+  )
+  taken = spell.used * 100
+  spell.outside == outside
+    and spell.scored == scored
+    and (spell.standing == :flagged) == (taken > (scored + outside) * share)
+    and (spell.standing == :in_doubt) == (scored * share < taken <= (scored + outside) * share)
+}
+
+spec fn is_own(issued: Time?, series: Series, hours: Span, at: Int) -> Bool {
+  hours.has(at)
+    and series.in_force(at) is not none
+    and series.latest(at) is some(bulletin)
+    and bulletin.issued == issued
 }
 
 // The share of its observed minutes that the spell's weather took up. It's rounded up, so that a

@@ -25,17 +25,15 @@ pub view Chart(shift: Shift, element: Element) {
     for at in ticks(shift.hours) {
       <div class="hour" style.left="{across(shift.hours, at)}%"></div>
     }
-    if shift.forecast is some(forecast) {
-      for i, band in @frame.bands(forecast) key i { <ChangeBand frame={@frame} band={band}/> }
-    }
+    for i, band in @frame.bands(shift.series) key i { <ChangeBand frame={@frame} band={band}/> }
     <svg
       viewBox="0 0 {shift.hours.length()} 100"
       preserveAspectRatio="none"
       role="img"
       aria-label="{element.label}, as forecast and as observed"
     >
-      if shift.forecast is some(forecast) {
-        <path class="forecast-line" d={@frame.forecast_line(forecast)}/>
+      if not shift.series.is_empty() {
+        <path class="forecast-line" d={@frame.forecast_line(shift.series)}/>
       }
       <path class="observed-line" d={@frame.observed_line(shift.logbook, office.standards.hold)}/>
     </svg>

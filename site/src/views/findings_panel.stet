@@ -24,7 +24,7 @@ pub view FindingsPanel(shift: Shift) {
       }
     </header>
     if @uncovered is some(reason) { <p class="hint coverage">{reason}</p> }
-    if shift.forecast is none {
+    if shift.series.is_empty() {
       <p class="nothing">"Enter the forecast, and its review appears here."</p>
     } else if office.reviews.all(review => review.findings.is_empty()) {
       <p class="nothing">

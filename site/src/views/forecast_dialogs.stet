@@ -1,13 +1,17 @@
 // The forms for a forecast's opening conditions and for one of its changes.
 import ../entry { TypedAmounts, TypedChange }
 import ../office
-import ../rules/forecast { Change, Kind }
+import ../rules/clock { Time }
+import ../rules/forecast { Change, Forecast, Kind }
+import ../rules/series { Bulletin }
 import ../rules/shift { Shift }
 import ../rules/weather { Amount, per_element }
 import ./forms { AmountFields, FormDialog, TimeField }
 
-pub view OpeningDialog(shift: Shift, on.close) {
-  var typed = TypedAmounts.of(per_element<Amount?>(element => shift.forecast?.opening.of(element)))
+// `original` is the forecast to edit, or none to type in a new one.
+pub view OpeningDialog(original: Bulletin?, on.close) {
+  var typed =
+    TypedAmounts.of(per_element<Amount?>(element => original?.forecast()?.opening.of(element)))
   var problem: Text? = none
 
   fn save() {
@@ -16,7 +20,12 @@ pub view OpeningDialog(shift: Shift, on.close) {
       return
     }
 
-    office.set_opening(opening)
+    if original is some(edited) {
+      office.set_opening(edited.issued, opening)
+    } else {
+      office.add_bulletins([Bulletin { issued: none, content: :forecast(Forecast { opening }) }])
+    }
+
     on.close()
   }
 
@@ -31,18 +40,19 @@ table explain(kind: Kind) -> Str {
   :sudden    => "The new weather is expected from this minute on."
 }
 
-// `original` is the change to edit, or none to add one.
-pub view ChangeDialog(shift: Shift, original: Change?, on.close) {
+// `original` is the change to edit, or none to add one to the forecast that has this issue time.
+pub view ChangeDialog(shift: Shift, issued: Time?, original: Change?, on.close) {
   var typed = TypedChange.of(original)
   var problem: Text? = none
 
   fn save() {
-    change = @typed.read(shift, original) catch e {
+    changes = shift.series.find(issued)?.forecast()?.changes else []
+    change = @typed.read(shift.hours, changes, original) catch e {
       @problem = e.message
       return
     }
 
-    office.put_change(change, original)
+    office.put_change(issued, change, original)
     on.close()
   }
 

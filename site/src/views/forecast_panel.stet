@@ -24,22 +24,26 @@ pub view ForecastPanel(shift: Shift) {
       </button>
       <button
         class="small"
-        on.click={@editor = if shift.forecast is none { :opening } else { :change(none) }}
+        on.click={@editor = if shift.series.is_empty() { :opening } else { :change(none) }}
       >
         <Icon name={icons.plus}/>
-        if shift.forecast is none { "Enter forecast" } else { "Add change" }
+        if shift.series.is_empty() { "Enter forecast" } else { "Add change" }
       </button>
     </header>
     if validity_text(shift) is some(validity) { <p class="hint coverage">{validity}</p> }
-    if shift.forecast is some(forecast) {
+    if shift.series.find(none)?.forecast() is some(forecast) {
       <ForecastTable shift={shift} forecast={forecast} on.edit={@editor = value}/>
     } else {
       <p class="nothing">"Paste the TAF, or enter the conditions that the forecast opened with."</p>
     }
     match @editor {
-      some(:opening) => <OpeningDialog shift={shift} on.close={@editor = none}/>
+      some(:opening) => <OpeningDialog
+        original={copy shift.series.find(none)}
+        on.close={@editor = none}
+      />
       some(:change(original)) => <ChangeDialog
         shift={shift}
+        issued={none}
         original={original}
         on.close={@editor = none}
       />
@@ -79,7 +83,7 @@ view ForecastTable(shift: Shift, forecast: Forecast, on.edit: Editor) {
           name="{row.kind.lower_ascii()} {row.period}"
           can_delete={change is not none}
           on.edit={on.edit(if change is none { :opening } else { :change(change) })}
-          on.delete={if change is some(given) { office.remove_change(given) }}
+          on.delete={if change is some(given) { office.remove_change(none, given) }}
         />
       }
     }

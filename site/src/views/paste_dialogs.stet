@@ -3,6 +3,7 @@ import extra/code_view
 import ../codes/metar { read_metars }
 import ../codes/taf { Taf, read_taf_for }
 import ../office
+import ../rules/series { Series }
 import ../rules/shift { Shift }
 import ./forms { FormDialog }
 
@@ -21,13 +22,13 @@ pub view TafDialog(shift: Shift, on.close) {
 
   fn save() {
     :read(found) = @outcome else return
-    office.set_forecast(found.forecast)
+    office.add_bulletins(Series.of(found.forecast).bulletins)
     on.close()
   }
 
   <FormDialog
     title="Paste a TAF"
-    accept={if shift.forecast is none { "Use this forecast" } else { "Replace the forecast" }}
+    accept={if shift.series.is_empty() { "Use this forecast" } else { "Replace the forecast" }}
     problem={if @outcome is :refused(reason) { reason } else { none }}
     can_save={@outcome is :read(_)}
     on.save={save()}
