@@ -49,7 +49,7 @@ test "no table cuts off a cell, at any width" {
   tab.click("Paste TAF")
   tab.paste(
     "TAF",
-    "TAF XMPL 0703/0809 14005KT CAVOK TEMPO 0706/0707 0300 OVC001 TEMPO 0714/0718 OVC001 FM072000 24120KT 9999 SKC BECMG 0723/0801 4000",
+    "TAF XMPL 070200Z 0703/0809 14005KT CAVOK TEMPO 0706/0707 0300 OVC001 TEMPO 0714/0718 OVC001 FM072000 24120KT 9999 SKC BECMG 0723/0801 4000",
   )
   tab.click("Replace the forecast")
   add_reports(tab, "XMPL 071420Z 27015KT 7000 OVC001\nXMPL 071450Z 27013KT 9999 OVC001")

@@ -116,11 +116,9 @@ test "the chart draws no forecast outside its period" {
 
 const missed = "0 0 1 0 0: Miss Visibility; Observed 16:00–18:00; Right, good 600; Missed 120"
 
-test "another TAF brings its own period, and still has to cover the shift" {
+test "another TAF with no issue time replaces the first, and brings its own period" {
   tab = lengthened((1600, 1800))
   tab.click("Paste TAF")
-  tab.type("TAF", "TAF EGXX 0806/0815 24008KT 9999 BKN020")
-  expect tab.is_disabled("Replace the forecast")
   tab.type("TAF", "TAF EGXX 0806/0906 24008KT 9999 BKN020")
   tab.click("Replace the forecast")
   expect outcome(tab) == missed and coverage(tab, "findings") == []

@@ -1,9 +1,10 @@
 // Three shifts at an imaginary airfield, so that the first visit has something to review.
 import time
+import ./codes/groups { words_of }
 import ./codes/metar { read_metars }
+import ./codes/paste { read_tafs }
 import ./codes/taf { read_taf }
 import ./rules/archive { Archive }
-import ./rules/series { Series }
 import ./rules/shift { Shift }
 import ./rules/standards { Standards }
 
@@ -27,14 +28,10 @@ pub fn sample_archive() -> Archive {
 fn sample(day: time.Day, text: Str) -> Shift {
   date = time.Date { year: 2027, month: 1, day }
   (coded_forecast, some(coded_reports)) = text.cut_text("\n\n") else panic("a sample has two parts")
-  taf = read_taf(coded_forecast, date) catch _ { panic("a sample's TAF can be read") }
-  var shift = Shift {
-    airfield: taf.airfield,
-    date,
-    hours: taf.validity,
-    series: Series.of(taf.forecast),
-  }
-
+  taf = read_taf(words_of(coded_forecast), date) catch _ { panic("a sample's TAF can be read") }
+  var shift = Shift { airfield: taf.airfield, date, hours: taf.validity }
+  paste = read_tafs(coded_forecast, shift) catch _ { panic("a sample's TAF is for its shift") }
+  for bulletin in paste.bulletins { shift.series.put(bulletin) }
   for observation in read_metars(coded_reports, shift).observations {
     shift.logbook.put(observation)
   }

@@ -6,6 +6,7 @@ import ./rules/clock { Span, minutes_a_day }
 import ./rules/findings { Finding }
 import ./rules/lapses { Lapse }
 import ./rules/review { Review }
+import ./rules/series { Bulletin }
 import ./rules/shift { Shift }
 import ./rules/spells { Spell }
 import ./rules/timing { Offset }
@@ -46,9 +47,27 @@ pub fn period_text(span: Span, shift: Shift) -> Text {
   "{moment_text(span.from, shift)}–{moment_text(span.to, shift)}"
 }
 
+fn kind_text(bulletin: Bulletin) -> Str {
+  match bulletin.content {
+    :forecast(forecast) => if forecast.period is none { "forecast" } else { "TAF" }
+    :cancellation(_) => "cancellation"
+  }
+}
+
+// A name such as "TAF of 05:00". It has the day too if the clock alone could mean another.
+pub fn bulletin_text(bulletin: Bulletin, shift: Shift) -> Text {
+  at = bulletin.issued else return "{kind_text(bulletin)} with no issue time"
+  is_twice = shift.admits(at - minutes_a_day) or shift.admits(at + minutes_a_day)
+  "{kind_text(bulletin)} of {if is_twice { dated_text(at, shift) } else { moment_text(at, shift) }}"
+}
+
+pub fn replacing_text(replaced: [Bulletin], shift: Shift) -> Text {
+  "That replaces {replaced.map(it => "the {bulletin_text(it, shift)}").join(" and ")}."
+}
+
 // The period of a shift's TAF, or none if its forecast has none.
 pub fn validity_text(shift: Shift) -> Text? {
-  period = try shift.series.find(none)?.period()
+  period = try shift.series.bulletins.first()?.period()
   is_one_day = period.from.floor_div(minutes_a_day) == period.to.floor_div(minutes_a_day)
   end = if is_one_day { clock_text(period.to) } else { dated_text(period.to, shift) }
   "The TAF's period is {dated_text(period.from, shift)}–{end}."

@@ -43,12 +43,25 @@ pub fn is_stamp(word: Str) -> Bool { shape(word) == "999999Z" }
 
 // Reads a day of the month and a time, as ddhh or ddhhmm. It's none if the day isn't near `date`.
 pub fn read_time(digits: Str, date: time.Date) -> Time? {
+  (day, clock) = try read_day_and_clock(digits)
+  days_later = try [0, 1, -1, 2, -2, 3].first_where(days => date.plus_days(days)?.day == day)
+  Time.of(days_later * minutes_a_day + clock)
+}
+
+// The same, as a day of any month and the minutes since its midnight.
+pub fn read_day_and_clock(digits: Str) -> (Int, Int)? {
   if shape(digits) is not "9999" | "999999" { return none }
   (day, hour) = (try number(digits[..2]), try number(digits[2..4]))
   minute = number(digits[4..]) else 0
-  if minute > 59 or hour * 60 + minute > minutes_a_day { return none }
-  days_later = try [0, 1, -1, 2, -2, 3].first_where(days => date.plus_days(days)?.day == day)
-  Time.of(days_later * minutes_a_day + hour * 60 + minute)
+  if day < 1 or day > 31 or minute > 59 or hour * 60 + minute > minutes_a_day { return none }
+  (day, hour * 60 + minute)
+}
+
+// Canada letters its corrections, from CCA. Elsewhere they're all marked COR.
+pub fn read_correction(word: Str) -> Int? {
+  if word == "COR" { return 1 }
+  letter = try word.strip_prefix("CC")
+  if letter.size == 1 and letter[0] is 'A'..='Z' { Int(letter[0] - 'A') + 1 } else { none }
 }
 
 fn number(digits: Str) -> Int? {
@@ -57,7 +70,7 @@ fn number(digits: Str) -> Int? {
 }
 
 // The strongest wind, which is the gust if there is one, to the nearest knot.
-fn read_wind(word: Str) -> Amount? {
+pub fn read_wind(word: Str) -> Amount? {
   for (unit, meters_an_hour) in [("KT", meters_a_sea_mile), ("MPS", 3600), ("KMH", 1000)] {
     body = word.strip_suffix(unit) else continue
     if not ["999", "VRB", "///"].any(direction => shape(body).starts_with(direction)) {
@@ -130,7 +143,7 @@ fn has_time(word: Str) -> Bool {
 }
 
 // A word such as INTER, TEMP0 or an airfield's code, as against a mistyped group such as BKN04.
-fn is_unknown_heading(word: Str) -> Bool {
+pub fn is_unknown_heading(word: Str) -> Bool {
   word.size >= 4
     and word.bytes.all(c => c is 'A'..='Z' | '0'..='9')
     and word.bytes.count(c => c.is_digit()) < 2

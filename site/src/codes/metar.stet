@@ -3,7 +3,9 @@ import ../rules/clock { Time }
 import ../rules/observations { Observation }
 import ../rules/shift { Shift }
 import ../rules/weather { Element }
-import ./groups { Unreadable, is_period, is_stamp, read_conditions, read_time, words_of }
+import ./groups {
+  Unreadable, is_period, is_stamp, read_conditions, read_correction, read_time, words_of,
+}
 
 pub data Skipped { line_number: Int, reason: Text }
 
@@ -43,13 +45,6 @@ pub fn read_metars(text: Str, shift: Shift) -> Reports {
 
   reports.skipped.sort_by(it => it.line_number)
   reports
-}
-
-// Canada letters its corrections, from CCA. Elsewhere they're all marked COR.
-fn read_correction(word: Str) -> Int? {
-  if word == "COR" { return 1 }
-  letter = try word.strip_prefix("CC")
-  if letter.size == 1 and letter[0] is 'A'..='Z' { Int(letter[0] - 'A') + 1 } else { none }
 }
 
 // A remark may have a time in it, so there it takes the airfield's code too to begin a report.

@@ -1,10 +1,16 @@
 // Reads a terminal aerodrome forecast.
 import time
-import ../rules/clock { Span, minutes_a_day }
+import ../rules/clock { Span, Time, minutes_a_day }
 import ../rules/forecast { Change, Forecast, Kind, Period }
+import ../rules/series { Bulletin }
 import ../rules/shift { Shift }
 import ../rules/weather { Element, PerElement }
-import ./groups { Unreadable, is_period, is_stamp, read_conditions, read_time, shape, words_of }
+import ./groups {
+  Unreadable, is_period, is_stamp, read_conditions, read_correction, read_day_and_clock, read_time,
+  shape,
+}
+
+pub const no_period = "A TAF needs the period that it's valid for, such as 0706/0806."
 
 pub data Taf {
   airfield: Text,
@@ -24,7 +30,8 @@ spec fn falls_in(change: Change, period: Span) -> Bool {
   }
 }
 
-pub fn read_taf(text: Str, date: time.Date) -> Taf {
+// Reads the weather in the words of one TAF.
+pub fn read_taf(words: [Text], date: time.Date) -> Taf {
   // No change is there twice, and no two lasting changes to one element overlap.
   claim if succeeds { result.forecast.is_coherent() }
 
@@ -33,8 +40,7 @@ pub fn read_taf(text: Str, date: time.Date) -> Taf {
     result.forecast.changes.all(it => falls_in(it, result.validity))
   }
 
-  (own, others) = cut_at_end(text)
-  sections = split_sections(own)
+  sections = split_sections(words)
   var taf = read_opening(sections[0], date)
   for section in sections[1..] {
     if section[0].starts_with("PROB") {
@@ -44,27 +50,7 @@ pub fn read_taf(text: Str, date: time.Date) -> Taf {
     }
   }
 
-  taf.unread.extend(others)
   taf
-}
-
-// The words up to the end of the first TAF, and those after it. It ends at an equals sign, or at
-// the heading of another message. A time in its remarks is no heading.
-fn cut_at_end(text: Str) -> (List<Text>, List<Text>) {
-  var own = List<Text>(), others = List<Text>()
-  var has_begun = false, is_remark = false, has_ended = false
-  for part in text.split('=') {
-    for word in words_of(part) {
-      if has_begun and (word == "TAF" or (is_stamp(word) and not is_remark)) { has_ended = true }
-      if has_ended { others.push(word) } else { own.push(word) }
-      if is_period(word) { has_begun = true }
-      if word == "RMK" { is_remark = true }
-    }
-
-    has_ended = has_begun
-  }
-
-  (own, others)
 }
 
 // Splits the words before each change, and drops any remarks. The first section is the opening.
@@ -85,12 +71,14 @@ fn split_sections(words: [Text]) -> List<List<Text>> {
   sections
 }
 
-fn read_opening(words: [Text], date: time.Date) -> Taf {
-  at = words.find_where(word => is_period(word)) else fail Unreadable {
-    reason: "A TAF needs the period that it's valid for, such as 0706/0806.",
-  }
+fn find_period(opening: [Text]) -> Size {
+  opening.find_where(word => is_period(word)) else fail Unreadable { reason: no_period }
+}
 
-  airfield = words[..at].last_where(word => word.size == 4) else ""
+fn airfield_in(heading: [Text]) -> Text { heading.last_where(word => word.size == 4) else "" }
+
+fn read_opening(words: [Text], date: time.Date) -> Taf {
+  at = find_period(words)
   conditions = read_conditions(words[at + 1..])
   PerElement {
     wind: some(wind),
@@ -103,7 +91,7 @@ fn read_opening(words: [Text], date: time.Date) -> Taf {
   validity = read_period(words[at], date)
   forecast = Forecast { opening: PerElement { wind, visibility, cloud }, period: validity }
   Taf {
-    airfield,
+    airfield: airfield_in(words[..at]),
     validity,
     validity_code: words[at],
     forecast,
@@ -194,27 +182,89 @@ fn read_instant(word: Str, date: time.Date) -> Span {
   }
 }
 
-// Reads a TAF, and makes sure that it's a forecast for this shift's airfield and all of its hours.
-pub fn read_taf_for(text: Str, shift: Shift) -> Taf {
-  claim if succeeds {
-    result.forecast.is_coherent()
-      and (result.airfield.is_empty() or result.airfield == shift.airfield)
-      and result.forecast.changes.all(it => falls_in(it, result.validity))
-      and result.forecast.period == result.validity
-      and result.validity.from <= shift.hours.from
-      and shift.hours.to <= result.validity.to
-  }
+// The word that's meant as the issue time, however it's miswritten. A bulletin's header may have a
+// time of its own, but that comes before "TAF" and the airfield.
+fn stamp_in(heading: [Text]) -> Text? {
+  start = heading.find_last_where(word => word == "TAF")
+    else heading.find_last_where(word => word.size == 4)
+    else 0
+  heading[start..].last_where(
+    word => word.size != 4 and (word.ends_with("Z") or shape(word).contains("9"))
+  )
+}
 
-  taf = read_taf(text, shift.date)
-  if not taf.airfield.is_empty() and taf.airfield != shift.airfield {
-    fail Unreadable { reason: "This TAF is for {taf.airfield}, and not {shift.airfield}." }
+// Whether this is a period that's too far from the shift to be read, as last week's is.
+fn is_far_from(code: Str, shift: Shift) -> Bool {
+  (first, last) = (code[..4], code[5..])
+  if read_day_and_clock(first) is none or read_day_and_clock(last) is none { return false }
+  match (read_time(first, shift.date), read_time(last, shift.date)) {
+    (none, none) => true
+    (some(from), none) => from >= shift.hours.to
+    (none, some(to)) => to <= shift.hours.from
+    (some(_), some(_)) => false
   }
+}
 
-  if taf.validity.within(shift.hours) != shift.hours {
-    fail Unreadable {
-      reason: "This TAF isn't valid for the whole shift. To review part of one, edit the shift's hours first.",
+// `correction` is 0 for a TAF as it was first issued.
+pub data Received {
+  airfield: Text,
+  correction: Int,
+  bulletin: Bulletin,
+  left_out: List<Text>,
+  unread: List<Text>,
+}
+
+// Whether a TAF's period and issue time leave it a minute of these hours, and its changes are
+// sound.
+pub spec fn is_fit_for(bulletin: Bulletin, hours: Span) -> Bool {
+  bulletin.period() is some(period)
+    and max(max(hours.from, period.from), bulletin.issued else period.from)
+      < min(hours.to, period.to)
+    and if bulletin.content is :forecast(forecast) {
+      forecast.is_coherent() and forecast.changes.all(it => falls_in(it, period))
     }
+}
+
+// Reads a TAF or a cancellation, and makes sure that it's for this shift's airfield. It's none if
+// its period and issue time leave it no minute of the shift.
+pub fn read_taf_for(words: [Text], shift: Shift) -> Received? {
+  claim if succeeds and result is some(found) {
+    is_fit_for(found.bulletin, shift.hours)
+      and (found.airfield.is_empty() or found.airfield == shift.airfield)
   }
 
-  taf
+  opening = split_sections(words)[0]
+  at = find_period(opening)
+  (heading, code) = (opening[..at], opening[at])
+  airfield = airfield_in(heading)
+  if not airfield.is_empty() and airfield != shift.airfield {
+    fail Unreadable { reason: "This TAF is for {airfield}, and not {shift.airfield}." }
+  }
+
+  stamp = stamp_in(heading)
+  is_well_written =
+    stamp.map(it => is_stamp(it) and read_day_and_clock(it[..6]) is not none) else true
+  if is_well_written and is_far_from(code, shift) { return none }
+  issued: Time? = if stamp is some(word) { read_issue(word, shift.date) } else { none }
+  period = read_period(code, shift.date)
+  during = try period.within(shift.hours)
+  if issued is some(moment) and moment >= during.to { return none }
+
+  correction = heading.filter_map(word => read_correction(word)).max() else 0
+  if opening.get(at + 1) == "CNL" {
+    bulletin = Bulletin { issued, content: :cancellation(period) }
+    unread = words[at + 2..words.find_where(word => word == "RMK") else words.size].list()
+    return Received { airfield, correction, bulletin, left_out: [], unread }
+  }
+
+  taf = read_taf(words, shift.date)
+  bulletin = Bulletin { issued, content: :forecast(taf.forecast) }
+  Received { airfield, correction, bulletin, left_out: taf.left_out, unread: taf.unread }
+}
+
+fn read_issue(word: Str, date: time.Date) -> Time {
+  if is_stamp(word) and read_time(word[..6], date) is some(at) { return at }
+  fail Unreadable {
+    reason: "{word} isn't an issue time near this shift, such as {date.day.zero_pad(2)}0500Z.",
+  }
 }

@@ -1,15 +1,19 @@
 import ../rules/weather { no_ceiling }
 import ./drawn { Airfield, Cloud, Day, Intruder, Visibility, Weather, Wind }
+import ./groups { words_of }
+import ./paste { read_tafs }
 
 const date = time.Date { year: 2027, month: 1, day: 7 }
 
+fn read_text(text: Str, day: time.Date) -> Taf { read_taf(words_of(text), day) }
+
 fn refusal(text: Str) -> Text {
-  _ = read_taf(text, date) catch e { return e.reason }
+  _ = read_text(text, date) catch e { return e.reason }
   "It was read."
 }
 
 test "a TAF is read with each kind of change" {
-  taf = read_taf(
+  taf = read_text(
     """
       TAF AMD EGNX 070455Z 0706/0806 24010KT 9999 SCT020
         TEMPO 0706/0709 0800 FG
@@ -80,11 +84,11 @@ test "a misdated change is refused even if it changes nothing that's scored" {
 test "a change that's only partly outside is taken as written, and a chance isn't checked" {
   headings = ["TEMPO 0705/0707", "BECMG 0805/0807", "FM070600", "FM080559"]
   expect headings
-      .flat_map(it => read_taf(with_change(it), date).forecast.changes)
+      .flat_map(it => read_text(with_change(it), date).forecast.changes)
       .map(it => (Int(it.span.from), Int(it.span.to)))
     == [(300, 420), (1740, 1860), (360, 360), (1799, 1799)]
   chance = each("PROB30 0614/0616", "PROB40 TEMPO 0614/0616")
-  expect read_taf(with_change(chance), date).left_out == ["{chance} 0300 FG"]
+  expect read_text(with_change(chance), date).left_out == ["{chance} 0300 FG"]
 }
 
 test "a time that's miswritten on one of the TAF's own days isn't called outside it" {
@@ -93,12 +97,12 @@ test "a time that's miswritten on one of the TAF's own days isn't called outside
 }
 
 test "a spell that's written twice is only reviewed once" {
-  taf = read_taf("0706/0718 24010KT CAVOK TEMPO 0706/0709 0800 TEMPO 0706/0709 0800", date)
+  taf = read_text("0706/0718 24010KT CAVOK TEMPO 0706/0709 0800 TEMPO 0706/0709 0800", date)
   expect taf.forecast.changes.size == 1
 }
 
 test "an airfield whose code begins with FM isn't taken for a change" {
-  taf = read_taf("TAF FMEE 070500Z 0706/0718 12015KT CAVOK FM070900 12025KT 4000 BKN010", date)
+  taf = read_text("TAF FMEE 070500Z 0706/0718 12015KT CAVOK FM070900 12025KT 4000 BKN010", date)
   expect taf.airfield == "FMEE" and taf.forecast.changes.map(it => it.span.from) == [540]
   expect refusal("FMEE 0706/0718 12015KT CAVOK FM09 0800").starts_with("FM09 isn't a time")
 }
@@ -107,31 +111,14 @@ test "the weather after an unknown or misspelled change is pointed out, and chan
   heading = each("TEMP0 0706/0709", "TEMPO0706/0709", "INTER 0706/0709", "FN070900")
   earlier = each("", "BECMG 0706/0707 24020KT")
   opening = "EGNX 0706/0718 24010KT 9999 BKN030 {earlier}"
-  taf = read_taf("{opening} {heading} 0800 BKN002 FM071200 24010KT CAVOK", date)
-  expect taf.forecast == read_taf("{opening} FM071200 24010KT CAVOK", date).forecast
+  taf = read_text("{opening} {heading} 0800 BKN002 FM071200 24010KT CAVOK", date)
+  expect taf.forecast == read_text("{opening} FM071200 24010KT CAVOK", date).forecast
   expect taf.unread.join(" ") == "{heading} 0800 BKN002"
 }
 
 test "a group for icing is pointed out, and the weather after it is still read" {
-  taf = read_taf("0706/0718 24010KT 9999 620304 BKN004", date)
+  taf = read_text("0706/0718 24010KT 9999 620304 BKN004", date)
   expect taf.forecast.opening.cloud == 400 and taf.unread == ["620304"]
-}
-
-test "what's pasted beside a TAF is no part of it" {
-  own = "TAF EGNX 070500Z 0706/0806 24010KT 9999 BKN030 BECMG 0708/0709 24020KT"
-  after = each(
-    "TAF EGLL 070500Z 0706/0806 24010KT 9999 BKN030 TEMPO 0706/0709 0300",
-    "EGNX 070650Z 24012KT 0300 BKN001",
-    "LAST NO AMDS AFT 0712 NEXT 0803",
-    "TEMP0 0706-0709 0300 BKN001",
-  )
-  taf = read_taf("{own}\n{after}", date)
-  expect taf.forecast == read_taf(own, date).forecast and taf.unread.join(" ") == after
-}
-
-test "a TAF isn't taken to be from the airfield of a report before it" {
-  taf = read_taf("EGNX 070450Z 24012KT CAVOK\nTAF EGLL 070500Z 0706/0806 24010KT CAVOK", date)
-  expect taf.airfield == "EGLL"
 }
 
 type Pick = Int where 0 <= it < 10
@@ -255,7 +242,7 @@ fn Draft.written(self) -> (Text, Taf) {
 
 test "a TAF that's written out reads back the same" (draft: Draft, is_lower_case: Bool) {
   (text, expected) = draft.written()
-  expect read_taf(if is_lower_case { text.lower_ascii() } else { text }, draft.day.date())
+  expect read_text(if is_lower_case { text.lower_ascii() } else { text }, draft.day.date())
     == expected
 }
 
@@ -284,13 +271,19 @@ test "a change on any day is read just if it has a minute of the period" (
 
     pasted = text.replace("=", " {heading} 0300")
     if max(from, validity.from) < min(to, validity.to) {
-      expect read_taf(pasted, day.date()).forecast.changes.map(it => Int(it.span.from)) == [from]
+      expect read_text(pasted, day.date()).forecast.changes.map(it => Int(it.span.from)) == [from]
     } else {
-      expect read_taf(pasted, day.date()) fails Unreadable {
+      expect read_text(pasted, day.date()) fails Unreadable {
         reason: "{heading} is outside this TAF's period, {draft.period(validity)}.",
       }
     }
   }
+}
+
+// A shift that begins with the TAF's period.
+fn Draft.shift(self) -> Shift {
+  hours = Span { from: 60 * @hour, to: 60 * @hour + 60 }
+  Shift { airfield: @airfield.code, date: @day.date(), hours }
 }
 
 test "other weather after a TAF never changes it, and is never passed over" (
@@ -301,8 +294,38 @@ test "other weather after a TAF never changes it, and is never passed over" (
   (text, expected) = Draft { ..draft, remark: none }.written()
   is_forecast = intruder is :other_forecast | :next_forecast
   change = if is_forecast { "TEMPO {draft.period(expected.validity)} 0100" } else { "" }
-  after = "{intruder.code} {other.written()} {change}"
-  taf = read_taf("{text.replace("=", "")} {after}", draft.day.date())
-  expect taf.forecast == expected.forecast
-  expect taf.unread != [] or taf.left_out != expected.left_out
+  pasted = "{text.replace("=", "")} {intruder.code} {other.written()} {change}"
+  if is_forecast {
+    expect read_tafs(pasted, draft.shift()) fails Unreadable { .. }
+    return
+  }
+
+  paste = read_tafs(pasted, draft.shift())
+  expect paste.bulletins.map(it => it.content) == [:forecast(expected.forecast)]
+  expect paste.unread != [] or paste.chances != expected.left_out
+}
+
+test "TAFs that are pasted together read as they do alone, with or without an equals sign" (
+  first: Draft,
+  second: Draft,
+  has_signs: Bool,
+) {
+  drafts = [
+    Draft { ..first, began_the_day_before: false },
+    Draft {
+      ..second,
+      airfield: first.airfield,
+      day: first.day,
+      hour: first.hour,
+      began_the_day_before: true,
+    },
+  ]
+  text = drafts.map(it => it.written().0.replace("=", if has_signs { "=" } else { "" })).join("\n")
+  paste = read_tafs(text, first.shift())
+  expect paste.bulletins == drafts.map(draft => {
+    taf = draft.written().1
+    Bulletin { issued: taf.validity.from - 65, content: :forecast(taf.forecast) }
+  })
+
+  expect paste.skipped == [] and paste.unread == []
 }

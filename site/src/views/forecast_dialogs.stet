@@ -6,10 +6,11 @@ import ../rules/forecast { Change, Forecast, Kind }
 import ../rules/series { Bulletin }
 import ../rules/shift { Shift }
 import ../rules/weather { Amount, per_element }
+import ../wording { replacing_text }
 import ./forms { AmountFields, FormDialog, TimeField }
 
 // `original` is the forecast to edit, or none to type in a new one.
-pub view OpeningDialog(original: Bulletin?, on.close) {
+pub view OpeningDialog(shift: Shift, original: Bulletin?, on.close) {
   var typed =
     TypedAmounts.of(per_element<Amount?>(element => original?.forecast()?.opening.of(element)))
   var problem: Text? = none
@@ -31,6 +32,9 @@ pub view OpeningDialog(original: Bulletin?, on.close) {
 
   <FormDialog title="Opening conditions" problem={@problem} on.save={save()} on.close={on.close()}>
     <AmountFields typed={edit @typed}/>
+    if original is none and shift.series.find(none) is some(replaced) {
+      <p role="status">{replacing_text([replaced], shift)}</p>
+    }
   </FormDialog>
 }
 

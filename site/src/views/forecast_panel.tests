@@ -47,7 +47,7 @@ test "editing a change replaces it, and lengthening a spell lifts its flag" {
 test "a change on the next day stays there when its time is corrected" {
   tab = open_tab("/")
   tab.click("Paste TAF")
-  tab.type("TAF", "TAF XMPL 0703/0809 14005KT CAVOK BECMG 0804/0806 0300")
+  tab.type("TAF", "TAF XMPL 070200Z 0703/0809 14005KT CAVOK BECMG 0804/0806 0300")
   tab.click("Replace the forecast")
   tab.click("Edit gradual change 8 Jan 04:00–8 Jan 06:00")
   tab.type("Until", "07:00")

@@ -1,17 +1,18 @@
 // Dialogs that read a TAF or METARs as they're pasted, and say what they make of them.
 import extra/code_view
 import ../codes/metar { read_metars }
-import ../codes/taf { Taf, read_taf_for }
+import ../codes/paste { Paste, read_tafs }
 import ../office
-import ../rules/series { Series }
+import ../rules/series { Bulletin }
 import ../rules/shift { Shift }
+import ../wording { replacing_text }
 import ./forms { FormDialog }
 
-type Attempt = blank | read(Taf) | refused(Text)
+type Attempt = blank | read(Paste) | refused(Text)
 
 fn attempt(text: Str, shift: Shift) -> Attempt {
   if text.is_blank() { return :blank }
-  found = read_taf_for(text, shift) catch e { return :refused(e.reason) }
+  found = read_tafs(text, shift) catch e { return :refused(e.reason) }
   :read(found)
 }
 
@@ -20,34 +21,57 @@ pub view TafDialog(shift: Shift, on.close) {
   live outcome = attempt(@text, shift)
   live unread = if @outcome is :read(found) { found.unread } else { [] }
 
+  live added = if @outcome is :read(found) { found.bulletins } else { [] }
+  live replaced = shift.series.bulletins.filter(it => @added.any(new => new.issued == it.issued))
+
   fn save() {
-    :read(found) = @outcome else return
-    office.add_bulletins(Series.of(found.forecast).bulletins)
+    if @added.is_empty() { return }
+    office.add_bulletins(@added)
     on.close()
   }
 
   <FormDialog
-    title="Paste a TAF"
-    accept={if shift.series.is_empty() { "Use this forecast" } else { "Replace the forecast" }}
+    title="Paste TAFs"
+    accept={accept_text(@added.size, @replaced.size)}
     problem={if @outcome is :refused(reason) { reason } else { none }}
-    can_save={@outcome is :read(_)}
+    can_save={not @added.is_empty()}
     on.save={save()}
     on.close={on.close()}
   >
     <CodeBox label="TAF" text={edit @text} unread={@unread}/>
     if @outcome is :read(found) {
       <p role="status">
-        "Read the opening conditions and {found.forecast.changes.size.with_noun("change", "changes")}."
+        {read_text(@added)}
+        if not @replaced.is_empty() { " {replacing_text(@replaced, shift)}" }
       </p>
-      if not found.left_out.is_empty() {
+      if not found.skipped.is_empty() {
+        <div class="alert warning">
+          for i, sentence in found.skipped key i { <div>{sentence}</div> }
+        </div>
+      }
+      if not found.chances.is_empty() {
         <p class="alert warning">
-          "A chance isn't scored, so this is left out: {found.left_out.join(", ")}."
+          "A chance isn't scored, so this is left out: {found.chances.join(", ")}."
         </p>
       }
     } else if @outcome is :blank {
-      <p class="hint">"BECMG, TEMPO and FM groups are read, with visibility in meters or miles."</p>
+      <p class="hint">
+        "Paste one TAF or several, in any order. BECMG, TEMPO and FM groups are read, with visibility in meters or miles."
+      </p>
     }
   </FormDialog>
+}
+
+table accept_text(added: Int, replaced: Int) -> Str {
+  0 or 1 | 0 => "Use this forecast"
+  1      | _ => "Replace the forecast"
+  _      | _ => "Use these forecasts"
+}
+
+fn read_text(added: [Bulletin]) -> Text {
+  [only] = added else return "Read {added.size} TAFs."
+  forecast = only.forecast() else return "Read a cancellation."
+  "Read the opening conditions and {forecast.changes.size.with_noun("change", "changes")}."
 }
 
 const most_skips_listed = 4

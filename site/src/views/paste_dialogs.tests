@@ -29,15 +29,15 @@ test "a shift can be reviewed from a pasted TAF and its METARs" {
   expect findings(tab) == ["Miss Visibility", "Not verified Visibility"]
 }
 
-test "a TAF for another airfield or other hours is refused" {
+test "a TAF for another airfield is refused, and one for other hours is left out" {
   tab = open_tab("/")
   tab.click("Paste TAF")
   tab.type("TAF", "TAF EGLL 0703/0715 24010KT CAVOK")
   expect problem(tab) == "This TAF is for EGLL, and not XMPL."
-  tab.type("TAF", "TAF XMPL 0704/0715 24010KT CAVOK")
-  expect problem(tab).starts_with("This TAF isn't valid for the whole shift.")
-  expect tab.is_disabled("Replace the forecast")
-  tab.type("TAF", "TAF XMPL 0703/0715 24010KT CAVOK")
+  tab.type("TAF", "TAF XMPL 0715/0721 24010KT CAVOK")
+  expect problem(tab) == "TAF 1 (XMPL 0715/0721) is left out. It has no minute of this shift."
+  expect tab.is_disabled("Use this forecast")
+  tab.type("TAF", "TAF XMPL 070200Z 0703/0715 24010KT CAVOK")
   tab.click("Replace the forecast")
   expect scorecard(tab) == "0 0 5 0 0"
 }
