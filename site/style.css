@@ -151,7 +151,7 @@ button.chip:hover { background: var(--muted) }
 
 @media print {
   html, body { background: none }
-  .top-bar, .subheading button, .panel > header button, .row-buttons, .finding .link, .lane.scrubber, .readout, .cursor, .footnote, .note.blank { display: none !important }
+  .top-bar, .subheading button, .panel > header button, .bulletin > header button, .row-buttons, .finding .link, .lane.scrubber, .readout, .cursor, .footnote, .note.blank { display: none !important }
   .review, .entries { grid-template-columns: minmax(0, 1fr) }
   .lane, .finding, .minutes { break-inside: avoid }
 }

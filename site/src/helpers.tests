@@ -84,3 +84,65 @@ pub fn report_lines(tab: BrowserTab) -> List<Text> {
   report = tab.copied() else panic("the review was copied")
   report.lines().map(line => copy line)
 }
+
+pub fn edit_shift(tab: BrowserTab, entries: [(Str, Str)]) {
+  tab.click("Edit shift")
+  fill(tab, entries)
+  tab.click("Save")
+}
+
+pub fn restored(backup: Str) -> BrowserTab {
+  tab = open_tab("/", browser: "other")
+  tab.click("All shifts")
+  tab.add_file("backup.json", "application/json", backup.bytes)
+  tab.type(css("input[type=file]"), "backup.json")
+  tab.click("Replace")
+  tab.click("Open EGXX, 8 Jan 2027, 06:00–18:00")
+  tab
+}
+
+pub fn outcome(tab: BrowserTab) -> Text {
+  "{scorecard(tab)}: {(findings(tab) + tab.texts(css(".finding .chip")) + minutes(tab)).join("; ")}"
+}
+
+pub fn coverage(tab: BrowserTab, panel: Str) -> List<Text> { tab.texts(css(".{panel} .coverage")) }
+
+// The ticket's shorthand: GOOD and FOG stand for a TAF's opening conditions.
+pub fn spelled_out(tafs: [Str]) -> Text {
+  tafs.join("\n").replace("GOOD", "24008KT 9999 BKN020").replace("FOG", "24008KT 0300 FG BKN020")
+}
+
+pub const morning_taf = "TAF EGXX 080500Z 0806/0906 GOOD"
+pub const noon_taf = "TAF EGXX 081100Z 0812/0912 GOOD BECMG 0813/0814 0300 FG"
+
+pub fn offer_tafs(tab: BrowserTab, tafs: [Str]) {
+  tab.click("Paste TAF")
+  tab.paste("TAF", spelled_out(tafs))
+}
+
+pub fn accept(tab: BrowserTab) { tab.click(css("dialog button.primary")) }
+
+pub fn add_tafs(tab: BrowserTab, tafs: [Str]) {
+  offer_tafs(tab, tafs)
+  accept(tab)
+}
+
+// Starts a shift at EGXX on 8 January 2027, 06:00–18:00, with its reports.
+pub fn open_day(fogs: [(Int, Int)]) -> BrowserTab {
+  tab = open_tab("/")
+  start_shift(tab, "EGXX", "2027-01-08", "06:00", "18:00")
+  add_fog(tab, fogs)
+  tab
+}
+
+pub fn review_tafs(tafs: [Str], fogs: [(Int, Int)]) -> BrowserTab {
+  tab = open_day(fogs)
+  add_tafs(tab, tafs)
+  tab
+}
+
+// What the Forecast panel says of each TAF.
+pub fn listed(tab: BrowserTab) -> List<Text> {
+  (names, details) = (tab.texts(css(".forecast h3")), coverage(tab, "forecast"))
+  List.filled_by(names.size, i => "{names[i]}. {details[i]}")
+}

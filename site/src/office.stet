@@ -107,6 +107,8 @@ pub fn add_bulletins(added: [Bulletin]) {
   change_shift(it => for new in added { it.series.put(new) })
 }
 
+pub fn remove_bulletin(issued: Time?) { change_shift(it => it.series.remove(issued)) }
+
 // Each of these edits the forecast that has the issue time.
 pub fn set_opening(issued: Time?, opening: PerElement<Amount>) {
   change_shift(it => it.series.revise(issued, found => found.opening = opening))

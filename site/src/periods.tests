@@ -1,17 +1,11 @@
 // Whole shifts, entered as a forecaster would, that reach beyond the period of their TAF.
 import test_tabs { BrowserTab, css, open_tab }
 import ./helpers {
-  add_fog, fill, findings, minutes, open_with_taf, report_lines, scorecard, start_shift, strip,
-  table_rows,
+  add_fog, coverage, edit_shift, fill, open_with_taf, outcome, report_lines, restored, start_shift,
+  strip, table_rows,
 }
 
 with test_tabs
-
-fn edit_shift(tab: BrowserTab, entries: [(Str, Str)]) {
-  tab.click("Edit shift")
-  fill(tab, entries)
-  tab.click("Save")
-}
 
 // The TAF is for good weather until 15:00, and the shift runs on to 18:00.
 fn lengthened(fog: (Int, Int)) -> BrowserTab {
@@ -19,20 +13,6 @@ fn lengthened(fog: (Int, Int)) -> BrowserTab {
   edit_shift(tab, [("Until (UTC)", "18:00")])
   add_fog(tab, [fog])
   tab
-}
-
-fn restored(backup: Str) -> BrowserTab {
-  tab = open_tab("/", browser: "other")
-  tab.click("All shifts")
-  tab.add_file("backup.json", "application/json", backup.bytes)
-  tab.type(css("input[type=file]"), "backup.json")
-  tab.click("Replace")
-  tab.click("Open EGXX, 8 Jan 2027, 06:00–18:00")
-  tab
-}
-
-fn outcome(tab: BrowserTab) -> Text {
-  "{scorecard(tab)}: {(findings(tab) + tab.texts(css(".finding .chip")) + minutes(tab)).join("; ")}"
 }
 
 test "fog after a TAF has run out is no miss, even after a reload or from a backup" {
@@ -80,16 +60,14 @@ test "neither end of a shift is scored outside the period, whatever else is edit
   expect tab.is_visible("EGXX · 9 Jan 2027") and outcome(tab) == expected
 }
 
-fn coverage(tab: BrowserTab, panel: Str) -> List<Text> { tab.texts(css(".{panel} .coverage")) }
-
 test "the page and the report give a TAF's period, and say why other hours aren't scored" {
-  period = "The TAF's period is 8 Jan 06:00–15:00."
+  period = "Its period is 8 Jan 06:00–15:00. It was in force 06:00–15:00."
   reason = "The minutes of 15:00–18:00 are outside the TAF's period, so they aren't scored."
   tab = lengthened((1600, 1800))
   expect coverage(tab, "forecast") == [period] and coverage(tab, "findings") == [reason]
   expect tab.texts(css(".findings .nothing"))
     == ["In the hours that were reviewed, no bad weather was forecast, and none was observed."]
-  expect report_lines(tab)[1..6] == ["", period, "", reason, ""]
+  expect report_lines(tab)[1..6] == ["", "TAF with no issue time. {period}", "", reason, ""]
   tab.type("Minute to inspect", "899")
   expect tab.texts(css(".lane-visibility .readout > *"))
     == ["14:59", "Forecast 10 km+", "Observed 10 km+", "Right, good"]
@@ -98,7 +76,8 @@ test "the page and the report give a TAF's period, and say why other hours aren'
     == ["15:00", "Outside the TAF's period", "Observed 10 km+", "Not scored"]
 
   edit_shift(tab, [("Date", "2027-01-09"), ("From (UTC)", "05:00")])
-  expect coverage(tab, "forecast") == ["The TAF's period is 9 Jan 06:00–15:00."]
+  expect coverage(tab, "forecast")
+    == ["Its period is 9 Jan 06:00–15:00. It was in force 06:00–15:00."]
   expect coverage(tab, "findings") == [
     "The minutes of 05:00–06:00 and 15:00–18:00 are outside the TAF's period, so they aren't scored.",
   ]
@@ -122,7 +101,8 @@ test "another TAF with no issue time replaces the first, and brings its own peri
   tab.type("TAF", "TAF EGXX 0806/0906 24008KT 9999 BKN020")
   tab.click("Replace the forecast")
   expect outcome(tab) == missed and coverage(tab, "findings") == []
-  expect coverage(tab, "forecast") == ["The TAF's period is 8 Jan 06:00–9 Jan 06:00."]
+  expect coverage(tab, "forecast")
+    == ["Its period is 8 Jan 06:00–9 Jan 06:00. It was in force 06:00–18:00."]
 }
 
 test "a typed forecast covers any hours" {
@@ -133,7 +113,8 @@ test "a typed forecast covers any hours" {
   tab.click("Save")
   edit_shift(tab, [("Until (UTC)", "18:00")])
   add_fog(tab, [(1600, 1800)])
-  expect outcome(tab) == missed and tab.count(css(".coverage")) == 0
+  expect outcome(tab) == missed and coverage(tab, "findings") == []
+  expect coverage(tab, "forecast") == ["It covers any hours. It was in force 06:00–18:00."]
   expect not report_lines(tab).any(line => line.contains("TAF"))
 }
 

@@ -7,14 +7,15 @@ import ./rules/review { Review }
 import ./rules/shift { Shift }
 import ./rules/standards { Standards }
 import ./wording {
-  amount_text, clock_text, finding_text, lapse_text, shift_text, span_text, spell_text,
-  threshold_text, uncovered_text, validity_text,
+  amount_text, clock_text, coverage_text, finding_text, issue_text, lapse_text, shift_text, source_text, span_text, spell_text,
+  threshold_text, uncovered_text,
 }
 
 pub fn report_text(shift: Shift, reviews: [Review], given: Standards) -> Text {
   var parts: List<Text> = ["Forecast review: {shift_text(shift)} UTC"]
   if reviews.is_empty() { parts.push("No forecast has been entered.") }
-  if validity_text(shift) is some(validity) { parts.push(validity) }
+  listed = shift.series.bulletins.map(it => "{issue_text(it, shift)}. {coverage_text(it, shift)}")
+  if not listed.is_empty() { parts.push(listed.join("\n")) }
   if uncovered_text(shift) is some(uncovered) { parts.push(uncovered) }
   for review in reviews { parts.push(element_text(shift, review, given)) }
   if not shift.note.is_blank() { parts.push("Note: {shift.note.trim()}") }
@@ -33,7 +34,8 @@ fn element_text(shift: Shift, review: Review, given: Standards) -> Text {
 
   for spell in review.spells.filter(it => it.standing != :allowed) {
     heading = "Spell {spell.standing.label} ({span_text(spell.span)})"
-    lines.push("- {heading}. {spell_text(spell, given.spell_share)}")
+    source = source_text(spell, shift).map(it => " It's from the {it}.") else ""
+    lines.push("- {heading}. {spell_text(spell, given.spell_share)}{source}")
   }
 
   for observation in shift.logbook.entries {

@@ -65,22 +65,65 @@ pub fn replacing_text(replaced: [Bulletin], shift: Shift) -> Text {
   "That replaces {replaced.map(it => "the {bulletin_text(it, shift)}").join(" and ")}."
 }
 
-// The period of a shift's TAF, or none if its forecast has none.
-pub fn validity_text(shift: Shift) -> Text? {
-  period = try shift.series.bulletins.first()?.period()
-  is_one_day = period.from.floor_div(minutes_a_day) == period.to.floor_div(minutes_a_day)
-  end = if is_one_day { clock_text(period.to) } else { dated_text(period.to, shift) }
-  "The TAF's period is {dated_text(period.from, shift)}–{end}."
+pub fn capitalized(text: Str) -> Text { text[..1].upper_ascii() + text[1..] }
+
+// A bulletin's heading in the list of them.
+pub fn issue_text(bulletin: Bulletin, shift: Shift) -> Text {
+  at = bulletin.issued else return capitalized(bulletin_text(bulletin, shift))
+  "{capitalized(kind_text(bulletin))} issued {dated_text(at, shift)}"
 }
 
-// Which of a shift's hours its TAF doesn't cover, or none if it covers them all.
+fn validity_text(period: Span, shift: Shift) -> Text {
+  is_one_day = period.from.floor_div(minutes_a_day) == period.to.floor_div(minutes_a_day)
+  end = if is_one_day { clock_text(period.to) } else { dated_text(period.to, shift) }
+  "Its period is {dated_text(period.from, shift)}–{end}."
+}
+
+fn force_text(bulletin: Bulletin, shift: Shift) -> Text {
+  if bulletin.forecast() is none {
+    turn = shift.series.turn_of(bulletin, shift.hours)
+      else return "It applied to none of the shift."
+    return "It left no TAF in force {span_text(turn)}."
+  }
+
+  during = shift.series.time_in_force(bulletin, shift.hours)
+  "It was in force {during.map(it => span_text(it)) else "in none of the shift"}."
+}
+
+// A bulletin's period, and when in the shift it was in force.
+pub fn coverage_text(bulletin: Bulletin, shift: Shift) -> Text {
+  validity = bulletin.period().map(it => validity_text(it, shift)) else "It covers any hours."
+  "{validity} {force_text(bulletin, shift)}"
+}
+
+// Why no TAF is in force in a minute, or none if one is.
+pub fn absence_text(shift: Shift, at: Int) -> Text? {
+  series = shift.series
+  if series.is_empty() or series.in_force(at) is not none { return none }
+  latest = series.latest(at)
+  if latest is some(last) and last.forecast() is none {
+    return "after the {bulletin_text(last, shift)}"
+  }
+
+  if latest is none and series.bulletins.first_where(it => it.period()?.has(at) else false) is some(next) {
+    return "before the {bulletin_text(next, shift)} was issued"
+  }
+
+  if series.bulletins.size == 1 { return "outside the TAF's period" }
+  latest.map(it => "after the {bulletin_text(it, shift)} ran out") else "before any TAF's period"
+}
+
+// Which of a shift's hours have no TAF in force and why, or none if they all have one.
 pub fn uncovered_text(shift: Shift) -> Text? {
-  if shift.series.is_empty() { return none }
-  left_out =
-    runs(shift.hours, at => shift.series.in_force(at) is not none).filter(it => not it.value)
-  if left_out.is_empty() { return none }
-  hours = left_out.map(it => span_text(it.span)).join(" and ")
-  "The minutes of {hours} are outside the TAF's period, so they aren't scored."
+  var by_reason = Map<Text, List<Text>>()
+  for run in runs(shift.hours, at => absence_text(shift, at)) {
+    if run.value is some(reason) { by_reason.get_or_insert(reason, []).push(span_text(run.span)) }
+  }
+
+  if by_reason.size == 0 { return none }
+  by_reason
+    .map((reason, hours) => "The minutes of {hours.join(" and ")} are {reason}, so they aren't scored.")
+    .join(" ")
 }
 
 pub fn amount_text(element: Element, amount: Amount) -> Text {
@@ -149,6 +192,12 @@ pub fn spell_text(spell: Spell, allowed: Int) -> Text {
   if spell.standing != :in_doubt { return seen }
   if spell.outside == 1 { return "{seen} Another minute of it wasn't reviewed." }
   "{seen} Another {spell.outside} minutes of it weren't reviewed."
+}
+
+// The name of a spell's TAF, or none if the shift has no other.
+pub fn source_text(spell: Spell, shift: Shift) -> Text? {
+  if shift.series.bulletins.size == 1 { return none }
+  bulletin_text(try shift.series.find(spell.issued), shift)
 }
 
 test "times wrap round midnight, and durations are in hours and minutes" {

@@ -12,7 +12,7 @@ test "the copied review has the findings, the adjustments and the note" {
   expect tab.copied() == """
     Forecast review: XMPL, 7 Jan 2027, 03:00–15:00 UTC
 
-    The TAF's period is 7 Jan 03:00–15:00.
+    TAF issued 7 Jan 02:00. Its period is 7 Jan 03:00–15:00. It was in force 03:00–15:00.
 
     Wind. Bad from 25 kt.
     - Miss (observed 04:20–04:50). Bad weather went unforecast for 30 min.

@@ -8,7 +8,7 @@ import ../rules/review { Item, Review }
 import ../rules/shift { Shift }
 import ../rules/spells { Spell }
 import ../rules/weather { Element }
-import ../wording { finding_text, lapse_text, span_text, spell_text, uncovered_text }
+import ../wording { capitalized, finding_text, lapse_text, source_text, span_text, spell_text, uncovered_text }
 import ./episode_menu { EpisodeMenu }
 
 pub view FindingsPanel(shift: Shift) {
@@ -46,7 +46,7 @@ pub view FindingsPanel(shift: Shift) {
           }
         }
         for i, spell in review.spells key i {
-          if spell.standing != :allowed { <SpellCard spell={spell} element={review.element}/> }
+          if spell.standing != :allowed { <SpellCard shift={shift} spell={spell} element={review.element}/> }
         }
       }
     </ul>
@@ -100,10 +100,13 @@ view LapseCard(lapse: Lapse, element: Element) {
   </li>
 }
 
-view SpellCard(spell: Spell, element: Element) {
+view SpellCard(shift: Shift, spell: Spell, element: Element) {
   <li class="finding tone-{spell.standing.name}">
     <h3><span class="verdict">"Spell {spell.standing.label}"</span> " {element.label}"</h3>
     <p>{spell_text(spell, office.standards.spell_share)}</p>
-    <div class="episodes"><span class="chip">"Temporary {span_text(spell.span)}"</span></div>
+    <div class="episodes">
+      <span class="chip">"Temporary {span_text(spell.span)}"</span>
+      if source_text(spell, shift) is some(name) { <span class="chip">{capitalized(name)}</span> }
+    </div>
   </li>
 }

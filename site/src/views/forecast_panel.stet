@@ -8,10 +8,10 @@ import ../rules/forecast { Change, Forecast }
 import ../rules/series { Bulletin }
 import ../rules/shift { Shift }
 import ../rules/weather { Amount, Element }
-import ../wording { amount_text, bulletin_text, period_text, validity_text }
+import ../wording { amount_text, bulletin_text, coverage_text, issue_text, period_text }
 import ./forecast_dialogs { ChangeDialog, OpeningDialog }
 import ./paste_dialogs { TafDialog }
-import ./row_buttons { RowButtons }
+import ./row_buttons { DeleteButton, RowButtons }
 
 // `opening` has the forecast to edit, or none for a new one. `change` has its forecast's issue
 // time.
@@ -58,15 +58,24 @@ pub view ForecastPanel(shift: Shift) {
 
 view BulletinSection(shift: Shift, bulletin: Bulletin, on.edit: Editor) {
   <section class="bulletin">
-    if validity_text(shift) is some(validity) { <p class="hint coverage">{validity}</p> }
+    <header>
+      <h3>{issue_text(bulletin, shift)}</h3>
+      if bulletin.forecast() is not none {
+        <button
+          class="ghost small"
+          aria-label="Add change{whose(bulletin, shift)}"
+          on.click={on.edit(:change(bulletin.issued, none))}
+        >
+          <Icon name={icons.plus}/>"Add change"
+        </button>
+      }
+      <DeleteButton
+        name="the {bulletin_text(bulletin, shift)}"
+        on.delete={office.remove_bulletin(bulletin.issued)}
+      />
+    </header>
+    <p class="hint coverage">{coverage_text(bulletin, shift)}</p>
     if bulletin.forecast() is some(forecast) {
-      <button
-        class="ghost small"
-        aria-label="Add change{whose(bulletin, shift)}"
-        on.click={on.edit(:change(bulletin.issued, none))}
-      >
-        <Icon name={icons.plus}/>"Add change"
-      </button>
       <ForecastTable
         shift={shift}
         bulletin={bulletin}

@@ -1,17 +1,17 @@
 // A cursor that picks out one minute, and says why it was classed as it was.
 import ../office
 import ../rules/clock { Span }
+import ../rules/forecast { Forecast }
 import ../rules/shift { Shift }
 import ../rules/weather { Element }
-import ../wording { amount_text, clock_text }
+import ../wording { absence_text, amount_text, capitalized, clock_text }
 
 // The minute that's `share` of the way through the shift.
 pub fn minute_at(hours: Span, share: F64) -> Int {
   hours.from + (share * F64(hours.length())).floor().to_int_clamped(0, hours.length() - 1)
 }
 
-fn forecast_text(shift: Shift, element: Element, at: Int) -> Text {
-  given = shift.series.in_force(at) else return "Outside the TAF's period"
+fn forecast_text(given: Forecast, element: Element, at: Int) -> Text {
   var text = "Forecast {amount_text(element, given.prevailing(element, at))}"
   for change in given.changes.filter(it => it.span.has(at)) {
     amount = change.amounts.of(element) else continue
@@ -24,8 +24,10 @@ fn forecast_text(shift: Shift, element: Element, at: Int) -> Text {
 
 pub view Readout(shift: Shift, element: Element, at: Int) {
   <strong>{clock_text(at)}</strong>
-  if not shift.series.is_empty() {
-    <span class="expected">{forecast_text(shift, element, at)}</span>
+  if shift.series.in_force(at) is some(given) {
+    <span class="expected">{forecast_text(given, element, at)}</span>
+  } else if absence_text(shift, at) is some(reason) {
+    <span class="expected">{capitalized(reason)}</span>
   }
   if shift.logbook.amount_at(element, at, office.standards.hold) is some(amount) {
     <span>"Observed {amount_text(element, amount)}"</span>
