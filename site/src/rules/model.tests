@@ -1,13 +1,13 @@
 // Tries the review on generated shifts, against a plain model and against harms that it mustn't do.
 import time
 import ./classes { Class }
-import ./clock { Span }
+import ./clock { Span, Time }
 import ./forecast { Forecast, Kind }
-import ./helpers { change, forecast_of, logbook_of, span }
+import ./helpers { change, forecast_of, logbook_of, series_of, span }
 import ./pairing { Decision, Link }
 import ./plain { Case, Choice, Fact, Office, Run, cases_of }
 import ./review { Review, review }
-import ./series { Series }
+import ./series { Bulletin }
 import ./shift { Shift }
 import ./standards { Percent, Standards }
 import ./summary { Summary, summarize }
@@ -27,10 +27,17 @@ data Step { kind: Kind, at: Tick, lasts: Short, is_foggy: Bool }
 data Sighting { at: Tick, is_foggy: Bool, is_excluded: Bool }
 data Ruling { predicted: Tick, observed: Tick, is_paired: Bool }
 
+// A TAF or a cancellation, as it's pasted after the scene's first forecast.
+data Reissue { issued: Tick, validity: Validity, opens_foggy: Bool?, steps: List<Step> }
+
+// Either of those. `opens_foggy` is none for a cancellation.
+data Draft { issued: Int?, validity: Validity?, opens_foggy: Bool?, steps: List<Step> }
+
 data Scene {
   opens_foggy: Bool,
   validity: Validity?,
   steps: List<Step>,
+  reissues: List<Reissue>,
   sightings: List<Sighting>,
   rulings: List<Ruling>,
   hold: Short,
@@ -48,12 +55,32 @@ fn Step.end(self) -> Int {
   if @kind == :sudden { @at } else { @at + @lasts + 1 }
 }
 
-fn Scene.covers(self, now: Int) -> Bool {
+fn Draft.covers(self, now: Int) -> Bool {
   @validity.map(it => it.at <= now < it.at + it.lasts) else true
 }
 
-fn Scene.reviewed(self, hours: Span = span(0, length)) -> Review {
+fn Scene.pasted(self) -> List<Draft> {
+  [Draft { issued: none, validity: @validity, opens_foggy: @opens_foggy, steps: @steps }].list()
+    + @reissues.map(it => Draft {
+      issued: it.issued,
+      validity: it.validity,
+      opens_foggy: it.opens_foggy,
+      steps: it.steps,
+    })
+}
+
+fn Draft.bulletin(self) -> Bulletin {
+  issued = @issued.map(it => Time.of(it) else panic("it's a tick"))
+  period = @validity.map(it => span(it.at, it.at + it.lasts))
+  is_foggy = @opens_foggy
+    else return Bulletin { issued, content: :cancellation(period else panic("it has a period")) }
   changes = @steps.map(it => change(it.kind, it.at, it.end(), visibility(it.is_foggy)))
+  forecast = Forecast { ..forecast_of(visibility(is_foggy), changes), period: period.map(it => it) }
+  Bulletin { issued, content: :forecast(forecast) }
+}
+
+fn Scene.reviewed(self, hours: Span = span(0, length)) -> Review {
+  series = series_of(@pasted().map(it => it.bulletin()))
   var logbook = logbook_of(@sightings.map(it => (it.at, visibility(it.is_foggy))))
   for sighting in @sightings {
     logbook.set_excluded(sighting.at, :visibility, sighting.is_excluded)
@@ -69,7 +96,7 @@ fn Scene.reviewed(self, hours: Span = span(0, length)) -> Review {
   })
 
   date = time.Date { year: 2027, month: 1, day: 7 }
-  shift = Shift { airfield: "XMPL", date, hours, logbook, decisions }
+  shift = Shift { airfield: "XMPL", date, hours, series, logbook, decisions }
   office = Standards {
     hold: @hold,
     lull: @lull,
@@ -78,37 +105,74 @@ fn Scene.reviewed(self, hours: Span = span(0, length)) -> Review {
     spell_share: @share,
   }
 
-  forecast = Forecast {
-    ..forecast_of(visibility(@opens_foggy), changes),
-    period: @validity.map(it => span(it.at, it.at + it.lasts)),
-  }
-
-  review(Shift { ..shift, series: Series.of(forecast) }, :visibility, office)
+  review(shift, :visibility, office)
 }
 
-// The model lets the clock run, and remembers the latest forecast and the latest sighting.
-fn Scene.facts(self) -> List<Fact> {
-  var is_foggy = @opens_foggy, latest: Sighting? = none, facts = List<Fact>()
+// In order of issue, without those that a later paste replaced.
+fn Scene.drafts(self) -> List<Draft> {
+  var drafts = List<Draft>()
+  for draft in @pasted() {
+    drafts.retain(it => it.issued != draft.issued)
+    drafts.push(draft)
+  }
+
+  drafts.sorted_by(it => it.issued else -100)
+}
+
+// What a TAF says of a minute by itself, or none if it says nothing.
+fn Draft.says(self, now: Int) -> Fact? {
+  var is_foggy = try @opens_foggy
+  if not @covers(now) { return none }
+  for step in @steps.sorted_by(it => (it.end(), it.at)) {
+    if step.kind != :temporary and step.end() <= now { is_foggy = step.is_foggy }
+  }
+
+  open = @steps.filter(it => it.at <= now < it.end() and it.is_foggy != is_foggy)
+  Fact {
+    prevails: is_foggy,
+    is_changing: open.any(it => it.kind == :gradual),
+    is_patchy: open.any(it => it.kind == :temporary),
+    seen: none,
+  }
+}
+
+// The model lets the clock run, and hands over to each TAF as its moment comes. This gives the one
+// that's in force in each minute.
+fn Scene.rulers(self) -> List<Draft?> {
+  drafts = @drafts()
+  var current = -1, rulers = List<Draft?>()
   for now in -3..length {
-    for step in @steps.sorted_by(it => it.at) {
-      if step.kind != :temporary and step.end() == now { is_foggy = step.is_foggy }
+    for i, draft in drafts {
+      if i > current and now == max(draft.issued else -3, draft.validity?.at else -3) {
+        current = i
+      }
     }
 
+    is_live = current >= 0 and drafts[current].says(now) is not none
+    if now >= 0 {
+      rulers.push(if is_live { drafts[current] } else { none })
+    }
+  }
+
+  rulers
+}
+
+fn Scene.facts(self) -> List<Fact> {
+  rulers = @rulers()
+  var latest: Sighting? = none, facts = List<Fact>()
+  for now in -3..length {
     for sighting in @sightings {
       if sighting.at == now { latest = sighting }
     }
 
     if now < 0 { continue }
-    if not @covers(now) {
+    said = rulers[now]?.says(now) else {
       facts.push(Fact { prevails: false, is_changing: false, is_patchy: false, seen: none })
       continue
     }
 
-    open = @steps.filter(it => it.at <= now < it.end() and it.is_foggy != is_foggy)
     facts.push(Fact {
-      prevails: is_foggy,
-      is_changing: open.any(it => it.kind == :gradual),
-      is_patchy: open.any(it => it.kind == :temporary),
+      ..said,
       seen: match latest {
         some(seen) if not seen.is_excluded and now - seen.at < @hold => seen.is_foggy
         else => none
@@ -138,10 +202,28 @@ fn Scene.cases(self) -> List<Case> {
   cases_of(@facts(), choices, Office { lull: @lull, reach: @reach, tolerance: @tolerance })
 }
 
-test "each minute's class agrees with the model" (scene: Scene) {
-  names: List<Text> = scene.reviewed().classes
-    .map(class => if class.is_wrong() or class == :mistimed { "error" } else { class.name })
-  expect names == scene.modeled()
+test "each minute's class agrees with the model" (busy: Busy) {
+  for scene in busy.scenes() {
+    names: List<Text> = scene.reviewed().classes
+      .map(class => if class.is_wrong() or class == :mistimed { "error" } else { class.name })
+    expect names == scene.modeled()
+  }
+}
+
+test "the order of pasting makes no difference to the review" (scene: Scene) {
+  reissues = scene.reissues.filter(one => scene.reissues.count(it => it.issued == one.issued) == 1)
+  expect Scene { ..scene, reissues }.reviewed()
+    == Scene { ..scene, reissues: reissues.reversed() }.reviewed()
+}
+
+test "no TAF changes whether a minute before its issue was right" (busy: Busy, added: Reissue) {
+  before = added.issued.clamp(0, length)
+  for scene in busy.scenes() {
+    (plain, more) =
+      (scene.reviewed(), Scene { ..scene, reissues: scene.reissues + [added] }.reviewed())
+    expect plain.classes[..before].map(it => (it.is_right(), it == :unscored))
+      == more.classes[..before].map(it => (it.is_right(), it == :unscored))
+  }
 }
 
 test "what an excluded reading says makes no difference to the review" (scene: Scene) {
@@ -187,9 +269,12 @@ test "two episodes share a finding if they're paired, and never without a pairin
 
 // A scene with a forecast for every three minutes and a sighting for every two. Few generated
 // scenes have a long pair by themselves, and most of these do.
-data Busy { scene: Scene, periods: [Period; 10], skies: [Sky; 15] }
+data Busy { scene: Scene, periods: [Period; 10], skies: [Sky; 15], amendments: [Amendment; 3] }
 type Period = clear | foggy | patchy
 type Sky = clear | foggy | faulty
+
+// It's issued in its own third of the shift, and turns the other way some time later.
+data Amendment { wait: Short, opens_foggy: Bool, turns_after: Short }
 
 fn Busy.filled(self) -> Scene {
   var steps = List<Step>(), sightings = List<Sighting>()
@@ -204,13 +289,33 @@ fn Busy.filled(self) -> Scene {
     sightings.push(Sighting { at: 2 * i, is_foggy: sky == :foggy, is_excluded: sky == :faulty })
   }
 
-  Scene { ..@scene, steps, sightings, hold: 2, tolerance: @scene.tolerance / 2 }
+  Scene { ..@scene, steps, reissues: [], sightings, hold: 2, tolerance: @scene.tolerance / 2 }
+}
+
+fn Busy.amended(self) -> Scene {
+  reissues = List.filled_by(3, i => {
+    (it, issued) = (@amendments[i], 2 + 9 * i + @amendments[i].wait)
+    at = min(length, issued + 2 * it.turns_after)
+    turn = Step { kind: :sudden, at, lasts: 0, is_foggy: not it.opens_foggy }
+    Reissue {
+      issued,
+      validity: Validity { at: 0, lasts: length + 3 },
+      opens_foggy: it.opens_foggy,
+      steps: [turn],
+    }
+  })
+
+  Scene { ..@filled(), reissues }
+}
+
+fn Busy.scenes(self) -> List<Scene> {
+  [@scene, @filled(), @amended(), Scene { ..@filled(), reissues: @scene.reissues }]
 }
 
 fn runs_of(spans: [Span]) -> List<Run> { spans.map(it => Run { from: it.from, to: it.to }) }
 
 test "the episodes, pairings, verdicts and errors agree with the model" (busy: Busy) {
-  for scene in [busy.scene, busy.filled()] {
+  for scene in busy.scenes() {
     found = scene.reviewed()
     cases = found.findings.map(finding => Case {
       forecast: runs_of(finding.group.predicted),
@@ -225,9 +330,12 @@ test "the episodes, pairings, verdicts and errors agree with the model" (busy: B
   }
 }
 
-test "hours that a TAF doesn't cover add nothing to its review" (busy: Busy, validity: Validity) {
+test "hours that a lone TAF doesn't cover add nothing to its review" (
+  busy: Busy,
+  validity: Validity,
+) {
   covered = span(validity.at, validity.at + validity.lasts).within(span(0, length)) else return
-  for given in [busy.scene, busy.filled()] {
+  for given in [Scene { ..busy.scene, reissues: [] }, busy.filled()] {
     whole = Scene { ..given, validity }.reviewed()
     part = Scene { ..given, validity: none }.reviewed(hours: covered)
     expect (whole.findings, whole.lapses, whole.spells) == (part.findings, part.lapses, part.spells)
@@ -267,32 +375,35 @@ fn Scene.modeled_count(self, is_miss: Bool) -> Int {
 
 // The spells that are over their share of the observed minutes, and whether each is flagged.
 fn Scene.modeled_spells(self) -> List<(Span, Bool)> {
-  facts = @facts()
-  @steps.filter_map(step => {
-    during = facts[step.at.clamp(0, length)..step.end().clamp(0, length)]
+  (facts, rulers) = (@facts(), @rulers())
+  @drafts().flat_map(draft => draft.steps.filter_map(step => {
+    var during = List<Fact>(), outside = 0
+    for now in step.at..step.end() {
+      if 0 <= now < length and rulers[now] == draft {
+        during.push(facts[now])
+      } else {
+        outside += 1
+      }
+    }
+
     used = during.count(
       it => it.seen == step.is_foggy and it.prevails != step.is_foggy and not it.is_changing
     )
-    var outside = 0
-    for now in step.at..step.end() {
-      if now < 0 or now >= length or not @covers(now) { outside += 1 }
-    }
-
     seen = during.count(it => it.seen is not none)
     if step.kind != :temporary or used * 100 <= @share * seen { return none }
     (span(step.at, step.end()), used * 100 > @share * (seen + outside))
-  })
+  }))
 }
 
 test "the spells that are flagged or in doubt agree with the model" (busy: Busy) {
-  for scene in [busy.scene, busy.filled()] {
+  for scene in busy.scenes() {
     shown = scene.reviewed().spells.filter(it => it.standing != :allowed)
     expect shown.map(it => (it.span, it.standing == :flagged)) == scene.modeled_spells()
   }
 }
 
 test "the scorecard agrees with the model" (busy: Busy) {
-  for scene in [busy.scene, busy.filled()] {
+  for scene in busy.scenes() {
     cases = scene.cases()
     expect summarize([scene.reviewed()]) == Summary {
       on_time: cases.count(it => it.verdict == "on_time"),
@@ -309,7 +420,7 @@ test "a spell that's flagged on part of a shift is flagged on all of it" (
   part: Validity,
 ) {
   hours = span(part.at, part.at + part.lasts).within(span(0, length)) else return
-  for scene in [busy.scene, busy.filled()] {
+  for scene in busy.scenes() {
     whole = scene.reviewed().spells.filter(it => it.standing == :flagged)
     for spell in scene.reviewed(hours: hours).spells.filter(it => it.standing == :flagged) {
       expect whole.any(it => it.span == spell.span and it.brings == spell.brings)
@@ -318,7 +429,7 @@ test "a spell that's flagged on part of a shift is flagged on all of it" (
 }
 
 test "a start is only averaged if good weather was seen to turn bad" (busy: Busy) {
-  for scene in [busy.scene, busy.filled()] {
+  for scene in busy.scenes() {
     (facts, found) = (scene.facts(), scene.reviewed())
     watched = found.findings.filter(
       it => it.group.observed.first() is some(first) and facts.get(first.from - 1)?.seen == false
@@ -337,7 +448,7 @@ fn has_run<T>(items: [T], size: Int, is_member: fn(T) -> Bool) -> Bool {
 }
 
 test "a long run of missed or false alarm minutes is counted, paired or not" (busy: Busy) {
-  for scene in [busy.scene, busy.filled()] {
+  for scene in busy.scenes() {
     found = scene.reviewed()
     (summary, long) = (summarize([found]), scene.tolerance + 1)
     if has_run(found.classes, long, it => it == :missed) { expect summary.misses > 0 }
@@ -373,7 +484,7 @@ fn Scene.modeled_mistimed(self) -> List<Int> {
 }
 
 test "the minutes that are put down to timing agree with the model" (busy: Busy) {
-  for scene in [busy.scene, busy.filled()] {
+  for scene in busy.scenes() {
     found = scene.reviewed()
     mistimed = scene.modeled_mistimed()
     for at, class in found.classes { expect (class == :mistimed) == mistimed.has(at) }
@@ -381,7 +492,7 @@ test "the minutes that are put down to timing agree with the model" (busy: Busy)
 }
 
 test "a forecast that's wrong for longer than timing can excuse is counted as wrong" (busy: Busy) {
-  for scene in [busy.scene, busy.filled()] {
+  for scene in busy.scenes() {
     found = scene.reviewed()
     (summary, long) = (summarize([found]), scene.reach + scene.tolerance + 1)
     if has_run(found.minutes, long, it => it.is_missed()) { expect summary.misses > 0 }
