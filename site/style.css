@@ -18,6 +18,7 @@
 .tone-good { --tone: light-dark(#bfe5d1, #23503f) }
 .tone-either { --tone: light-dark(#94c4ee, #35679a) }
 .tone-early, .tone-late, .tone-mistimed { --tone: #f0a81c; --tone-text: light-dark(#7d5200, #f8ca6b) }
+.tone-after_event { --tone: #d4479b; --tone-text: light-dark(#9b1c66, #f7a1d2) }
 .tone-miss, .tone-missed { --tone: #e0403a; --tone-text: var(--danger-text) }
 .tone-false_alarm { --tone: #9657dd; --tone-text: light-dark(#6c30b0, #cfa9fa) }
 .tone-flagged { --tone: #ec6d23; --tone-text: light-dark(#9c3f08, #ffad7a) }

@@ -6,7 +6,7 @@ with test_tabs
 test "the first visit reviews a sample shift" {
   tab = open_tab("/")
   expect tab.texts(css("h1")) == ["XMPL · 7 Jan 2027"]
-  expect scorecard(tab) == "2 1 2 1 1"
+  expect scorecard(tab) == "2 1 0 2 1 1"
   expect findings(tab) == [
     "Miss Wind",
     "On time Wind",

@@ -6,13 +6,13 @@ with test_tabs
 test "excluding a faulty reading takes away its miss, and leaves its minutes unscored" {
   tab = open_tab("/")
   tab.click("Wind dot at 04:20")
-  expect scorecard(tab) == "2 1 1 1 1" and not findings(tab).has("Miss Wind")
+  expect scorecard(tab) == "2 1 0 1 1 1" and not findings(tab).has("Miss Wind")
   expect strip(tab, "wind")[1] == "04:20–04:50 Not scored"
   expect tab.texts(css(".score strong")) == ["100%", "81%", "88%"]
   tab.reload()
-  expect scorecard(tab) == "2 1 1 1 1"
+  expect scorecard(tab) == "2 1 0 1 1 1"
   tab.click("Wind dot at 04:20")
-  expect scorecard(tab) == "2 1 2 1 1"
+  expect scorecard(tab) == "2 1 0 2 1 1"
 }
 
 test "a change can be undone and redone, by button or by key" {
@@ -20,13 +20,13 @@ test "a change can be undone and redone, by button or by key" {
   expect tab.is_disabled("Undo") and tab.is_disabled("Redo")
   tab.click("Wind dot at 04:20")
   tab.click("Undo")
-  expect scorecard(tab) == "2 1 2 1 1" and tab.is_disabled("Undo")
+  expect scorecard(tab) == "2 1 0 2 1 1" and tab.is_disabled("Undo")
   tab.click("Redo")
-  expect scorecard(tab) == "2 1 1 1 1"
+  expect scorecard(tab) == "2 1 0 1 1 1"
   tab.press("ctrl+z")
-  expect scorecard(tab) == "2 1 2 1 1"
+  expect scorecard(tab) == "2 1 0 2 1 1"
   tab.press("ctrl+shift+z")
-  expect scorecard(tab) == "2 1 1 1 1"
+  expect scorecard(tab) == "2 1 0 1 1 1"
 }
 
 test "two tabs keep each other's changes, and neither can undo the other's" {

@@ -17,13 +17,13 @@ fn lengthened(fog: (Int, Int)) -> BrowserTab {
 
 test "fog after a TAF has run out is no miss, even after a reload or from a backup" {
   set_time_limit(120s)
-  expected = "0 0 0 0 0: Right, good 540; Not scored 180"
+  expected = "0 0 0 0 0 0: Right, good 540; Not scored 180"
   tab = lengthened((1600, 1800))
   expect outcome(tab) == expected
   tab.reload()
   expect outcome(tab) == expected
   tab.click("All shifts")
-  expect table_rows(tab, "archive")[0] == "8 Jan 2027 06:00–18:00 EGXX 0 0 0 0 0 100%"
+  expect table_rows(tab, "archive")[0] == "8 Jan 2027 06:00–18:00 EGXX 0 0 0 0 0 0 100%"
   tab.click("Download a backup")
   expect outcome(restored(tab.downloads()[0].text())) == expected
 }
@@ -31,12 +31,12 @@ test "fog after a TAF has run out is no miss, even after a reload or from a back
 test "a miss ends where its TAF does" {
   tab = lengthened((1400, 1800))
   expect outcome(tab)
-    == "0 0 1 0 0: Miss Visibility; Observed 14:00–15:00; Right, good 480; Missed 60; Not scored 180"
+    == "0 0 0 1 0 0: Miss Visibility; Observed 14:00–15:00; Right, good 480; Missed 60; Not scored 180"
   expect tab.texts(css(".finding p")) == ["Bad weather went unforecast for 1 h."]
 }
 
 test "neither end of a shift is scored outside the period, whatever else is edited" {
-  expected = "1 0 0 0 0: On time Visibility; Forecast 09:00–15:00; Observed 09:00–15:00; Right, bad 360; Not scored 360"
+  expected = "1 0 0 0 0 0: On time Visibility; Forecast 09:00–15:00; Observed 09:00–15:00; Right, bad 360; Not scored 360"
   tab = open_with_taf("09:00", "15:00", "0809/0815 24008KT 0300 FG BKN020")
   edit_shift(tab, [("From (UTC)", "06:00"), ("Until (UTC)", "18:00")])
   add_fog(tab, [(900, 1500)])
@@ -93,7 +93,7 @@ test "the chart draws no forecast outside its period" {
     == ["480", "60"]
 }
 
-const missed = "0 0 1 0 0: Miss Visibility; Observed 16:00–18:00; Right, good 600; Missed 120"
+const missed = "0 0 0 1 0 0: Miss Visibility; Observed 16:00–18:00; Right, good 600; Missed 120"
 
 test "another TAF with no issue time replaces the first, and brings its own period" {
   tab = lengthened((1600, 1800))

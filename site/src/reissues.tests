@@ -8,7 +8,7 @@ import ./helpers {
 
 with test_tabs
 
-const reissued = "1 0 0 0 0: On time Visibility; Forecast 13:00–18:00; Observed 14:00–18:00; Right, good 420; Right, bad 240; Either allowed 60"
+const reissued = "1 0 0 0 0 0: On time Visibility; Forecast 13:00–18:00; Observed 14:00–18:00; Right, good 420; Right, bad 240; Either allowed 60"
 
 const both: List<Text> = [
   "TAF issued 8 Jan 05:00. Its period is 8 Jan 06:00–9 Jan 06:00. It was in force 06:00–12:00.",
@@ -86,7 +86,7 @@ test "an edit changes only its own TAF, which keeps its issue time and its perio
     "Gradual change 13:30–15:00 100 m",
     "Opening conditions 12 kt 10 km+ 2,000 ft",
   ]
-  expect scorecard(tab) == "0 0 1 0 0"
+  expect scorecard(tab) == "0 0 0 1 0 0"
   tab.click("Undo")
   expect outcome(tab) == reissued
 }
@@ -100,23 +100,23 @@ test "nothing is scored after a cancellation, and an episode bridges a brief one
     [(600, 1800)],
   )
   expect outcome(tab)
-    == "1 0 0 0 0: On time Visibility; Forecast 06:00–10:00; Observed 06:00–10:00; Right, bad 240; Not scored 480"
+    == "1 0 0 0 0 0: On time Visibility; Forecast 06:00–10:00; Observed 06:00–10:00; Right, bad 240; Not scored 480"
   expect listed(tab)[1]
     == "Cancellation issued 8 Jan 10:00. Its period is 8 Jan 06:00–9 Jan 06:00. It left no TAF in force 10:00–18:00."
   expect coverage(tab, "findings") == [canceled] and report_lines(tab).has(canceled)
 
   add_tafs(tab, ["TAF AMD EGXX 081020Z 0810/0906 FOG"])
   expect outcome(tab)
-    == "1 0 0 0 0: On time Visibility; Forecast 06:00–18:00; Observed 06:00–18:00; Right, bad 700; Not scored 20"
+    == "1 0 0 0 0 0: On time Visibility; Forecast 06:00–18:00; Observed 06:00–18:00; Right, bad 700; Not scored 20"
   tab.click("Undo")
   add_tafs(tab, ["TAF EGXX 081100Z 0812/0912 FOG"])
   expect outcome(tab)
-    == "2 0 0 0 0: On time Visibility; On time Visibility; Forecast 06:00–10:00; Observed 06:00–10:00; Forecast 12:00–18:00; Observed 12:00–18:00; Right, bad 600; Not scored 120"
+    == "2 0 0 0 0 0: On time Visibility; On time Visibility; Forecast 06:00–10:00; Observed 06:00–10:00; Forecast 12:00–18:00; Observed 12:00–18:00; Right, bad 600; Not scored 120"
 }
 
 test "an earlier TAF doesn't come back when its amendment runs out" {
   tab = review_tafs([morning_taf, "TAF AMD EGXX 080900Z 0809/0815 GOOD"], [(1600, 1800)])
-  expect outcome(tab) == "0 0 0 0 0: Right, good 540; Not scored 180"
+  expect outcome(tab) == "0 0 0 0 0 0: Right, good 540; Not scored 180"
   expect coverage(tab, "findings")
     == ["The minutes of 15:00–18:00 are after the TAF of 09:00 ran out, so they aren't scored."]
   expect listed(tab)[1].ends_with("It was in force 09:00–15:00.")
@@ -124,7 +124,7 @@ test "an earlier TAF doesn't come back when its amendment runs out" {
 
 test "a TAF is only judged from its issue, and each gap has its own reason" {
   tab = review_tafs(["TAF EGXX 080620Z 0806/0906 GOOD"], [])
-  expect outcome(tab) == "0 0 0 0 0: Right, good 700; Not scored 20"
+  expect outcome(tab) == "0 0 0 0 0 0: Right, good 700; Not scored 20"
   add_tafs(tab, ["TAF AMD EGXX 081700Z 0817/0906 CNL"])
   edit_shift(tab, [("From (UTC)", "05:00")])
   expect coverage(tab, "findings") == [
@@ -144,7 +144,7 @@ test "a spell that two TAFs repeat is judged once in each" {
     [(1000, 1400)],
   )
   expect outcome(tab)
-    == "1 0 0 0 1: On time Visibility; Spell in doubt Visibility; Spell flagged Visibility; Forecast 10:00–14:00; Observed 10:00–14:00; Temporary 10:00–14:00; TAF of 05:00; Temporary 12:00–14:00; TAF of 11:00; Right, good 480; Either allowed 240"
+    == "1 0 0 0 0 1: On time Visibility; Spell in doubt Visibility; Spell flagged Visibility; Forecast 10:00–14:00; Observed 10:00–14:00; Temporary 10:00–14:00; TAF of 05:00; Temporary 12:00–14:00; TAF of 11:00; Right, good 480; Either allowed 240"
   seen = "It was bad for 120 of the 120 observed minutes. That's 100%, and 50% is allowed."
   expect report_lines(tab).filter(it => it.starts_with("- Spell")) == [
     "- Spell in doubt (10:00–14:00). {seen} Another 120 minutes of it weren't reviewed. It's from the TAF of 05:00.",
@@ -162,14 +162,14 @@ test "each TAF's table has the share of its own spell, though their periods are 
 
 test "a spell that's withdrawn is no false alarm, and excuses no fog" {
   tab = review_tafs([patchy, "TAF AMD EGXX 080900Z 0809/0906 GOOD"], [])
-  expect outcome(tab) == "0 0 0 0 0: Right, good 720"
+  expect outcome(tab) == "0 0 0 0 0 0: Right, good 720"
   add_fog(tab, [(1000, 1100)])
   expect tab.texts(css(".finding p")) == ["Bad weather went unforecast for 1 h."]
 }
 
 test "a correction stands within a paste, and a later paste says that it replaces it" {
   tab = review_tafs(["TAF COR EGXX 080500Z 0806/0906 FOG", morning_taf], [(600, 1800)])
-  expect scorecard(tab) == "1 0 0 0 0" and listed(tab).size == 1
+  expect scorecard(tab) == "1 0 0 0 0 0" and listed(tab).size == 1
   offer_tafs(tab, [morning_taf])
   expect status(tab) == "Read the opening conditions and 0 changes. That replaces the TAF of 05:00."
   tab.click("Replace the forecast")
@@ -218,7 +218,7 @@ test "a typed forecast comes before every TAF, and another says that it replaces
   type_forecast(tab, "300")
   expect status(tab) == "That replaces the forecast with no issue time."
   accept(tab)
-  expect listed(tab).size == 2 and scorecard(tab) == "1 0 0 1 0"
+  expect listed(tab).size == 2 and scorecard(tab) == "1 0 0 0 1 0"
 }
 
 // A TAF of good weather for 0806/0906, as it was saved before issue times were.
@@ -228,7 +228,7 @@ test "a TAF in an old backup scores all of its period, and comes before one that
   set_time_limit(120s)
   tab = restored(saved_without_issue)
   add_fog(tab, [])
-  expect outcome(tab) == "0 0 0 0 0: Right, good 720"
+  expect outcome(tab) == "0 0 0 0 0 0: Right, good 720"
   add_fog(tab, [(1400, 1800)])
   add_tafs(tab, [noon_taf])
   expect outcome(tab) == reissued

@@ -7,8 +7,8 @@ import ./rules/review { Review }
 import ./rules/shift { Shift }
 import ./rules/standards { Standards }
 import ./wording {
-  amount_text, clock_text, coverage_text, finding_text, issue_text, lapse_text, shift_text, source_text, span_text, spell_text,
-  threshold_text, uncovered_text,
+  amount_text, clock_text, coverage_text, finding_text, issue_text, lapse_text, shift_text,
+  source_text, span_text, spell_text, threshold_text, uncovered_text,
 }
 
 pub fn report_text(shift: Shift, reviews: [Review], given: Standards) -> Text {

@@ -18,17 +18,17 @@ fn said(tab: BrowserTab) -> List<Text> {
 test "an hour of fog leaves a six-hour spell in doubt, and no scorecard counts it" {
   reason = "It was bad for 60 of the 60 observed minutes. That's 100%, and 50% is allowed. Another 300 minutes of it weren't reviewed."
   tab = review_spell("0817/0823", (1700, 1800))
-  expect scorecard(tab) == "1 0 0 0 0"
+  expect scorecard(tab) == "1 0 0 0 0 0"
   expect findings(tab) == ["On time Visibility", "Spell in doubt Visibility"]
   expect tab.texts(css(".finding p"))[1] == reason
   expect said(tab) == ["Seen 100%, in doubt", "- Spell in doubt (17:00–23:00). {reason}"]
   tab.click("All shifts")
-  expect table_rows(tab, "archive")[0] == "8 Jan 2027 06:00–18:00 EGXX 1 0 0 0 0 100%"
+  expect table_rows(tab, "archive")[0] == "8 Jan 2027 06:00–18:00 EGXX 1 0 0 0 0 0 100%"
 }
 
 test "a spell's minutes before the shift can clear it too" {
   tab = review_spell("0802/0807", (600, 700), validity: "0800/0900")
-  expect scorecard(tab) == "1 0 0 0 0"
+  expect scorecard(tab) == "1 0 0 0 0 0"
   expect said(tab) == [
     "Seen 100%, in doubt",
     "- Spell in doubt (02:00–07:00). It was bad for 60 of the 60 observed minutes. That's 100%, and 50% is allowed. Another 240 minutes of it weren't reviewed.",
@@ -41,7 +41,7 @@ test "so can its minutes that are in the shift, and outside the TAF's period" {
   tab.type("Until (UTC)", "18:00")
   tab.click("Save")
   add_fog(tab, [(1400, 1700)])
-  expect scorecard(tab) == "1 0 0 0 0"
+  expect scorecard(tab) == "1 0 0 0 0 0"
   expect said(tab)[1]
     == "- Spell in doubt (14:00–17:00). It was bad for 60 of the 60 observed minutes. That's 100%, and 50% is allowed. Another 120 minutes of it weren't reviewed."
 }
@@ -53,15 +53,15 @@ test "a spell that's within its share of the observed minutes isn't in doubt" {
 
 test "a spell is flagged once its outside minutes couldn't clear it" {
   tab = review_spell("0814/0820", (1500, 1800))
-  expect scorecard(tab) == "1 0 0 0 0" and said(tab)[0] == "Seen 75%, in doubt"
+  expect scorecard(tab) == "1 0 0 0 0 0" and said(tab)[0] == "Seen 75%, in doubt"
 
   // A minute in the shift that has no valid observation isn't outside, so this is 180 of 330.
   tab.click("Visibility dot at 14:00")
-  expect scorecard(tab) == "1 0 0 0 1" and said(tab)[0] == "Seen 86%, flagged"
+  expect scorecard(tab) == "1 0 0 0 0 1" and said(tab)[0] == "Seen 86%, flagged"
   tab.click("Visibility dot at 14:00")
 
   add_fog(tab, [(1430, 1800)])
-  expect scorecard(tab) == "1 0 0 0 1"
+  expect scorecard(tab) == "1 0 0 0 0 1"
   expect findings(tab) == ["On time Visibility", "Spell flagged Visibility"]
   expect said(tab) == [
     "Seen 88%, flagged",

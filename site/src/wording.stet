@@ -81,8 +81,8 @@ fn validity_text(period: Span, shift: Shift) -> Text {
 
 fn force_text(bulletin: Bulletin, shift: Shift) -> Text {
   if bulletin.forecast() is none {
-    turn = shift.series.turn_of(bulletin, shift.hours)
-      else return "It applied to none of the shift."
+    turn =
+      shift.series.turn_of(bulletin, shift.hours) else return "It applied to none of the shift."
     return "It left no TAF in force {span_text(turn)}."
   }
 
@@ -105,7 +105,8 @@ pub fn absence_text(shift: Shift, at: Int) -> Text? {
     return "after the {bulletin_text(last, shift)}"
   }
 
-  if latest is none and series.bulletins.first_where(it => it.period()?.has(at) else false) is some(next) {
+  if latest is none
+      and series.bulletins.first_where(it => it.period()?.has(at) else false) is some(next) {
     return "before the {bulletin_text(next, shift)} was issued"
   }
 
@@ -117,12 +118,16 @@ pub fn absence_text(shift: Shift, at: Int) -> Text? {
 pub fn uncovered_text(shift: Shift) -> Text? {
   var by_reason = Map<Text, List<Text>>()
   for run in runs(shift.hours, at => absence_text(shift, at)) {
-    if run.value is some(reason) { by_reason.get_or_insert(reason, []).push(span_text(run.span)) }
+    if run.value is some(reason) {
+      by_reason.get_or_insert(reason, []).push(span_text(run.span))
+    }
   }
 
   if by_reason.size == 0 { return none }
   by_reason
-    .map((reason, hours) => "The minutes of {hours.join(" and ")} are {reason}, so they aren't scored.")
+    .map(
+      (reason, hours) => "The minutes of {hours.join(" and ")} are {reason}, so they aren't scored."
+    )
     .join(" ")
 }
 
@@ -167,8 +172,13 @@ pub fn lapse_text(lapse: Lapse) -> Text {
 
 pub fn finding_text(finding: Finding, review: Review) -> Text {
   if finding.timing is some(timing) {
-    sentence =
-      "The forecast {offset_text(timing.start, "start")}, and {offset_text(timing.end, "end")}."
+    start = if finding.verdict == :after_event {
+      "The TAF was issued {duration_text(finding.issued_after)} after the weather began"
+    } else {
+      "The forecast {offset_text(timing.start, "start")}"
+    }
+
+    sentence = "{start}, and {offset_text(timing.end, "end")}."
     wrong = review.wrong_minutes(finding)
     return if wrong == 0 {
       sentence

@@ -9,6 +9,7 @@ pub table Verdict | label: Str {
   on_time         | "On time"
   early           | "Early"
   late            | "Late"
+  after_event     | "After the event"
   miss            | "Miss"
   false_alarm     | "False alarm"
   acceptable      | "Acceptable"
@@ -20,8 +21,9 @@ pub fn wrong_verdict(side: Side) -> Verdict {
   if side == :observed { :miss } else { :false_alarm }
 }
 
-// Only a finding that has episodes on both sides has a timing.
-pub data Finding { group: Group, verdict: Verdict, timing: Timing? = none }
+// Only a finding that has episodes on both sides has a timing. `issued_after` is how many minutes
+// after its weather began a pair's TAF was issued, and is 0 unless it's after the event.
+pub data Finding { group: Group, verdict: Verdict, timing: Timing? = none, issued_after: Int = 0 }
 
 // The span from the start of the first to the end of the last.
 pub fn extent(spans: [Span]) -> Span? {
@@ -70,6 +72,13 @@ fn judge_timing(timing: Timing, tolerance: Size) -> Verdict {
 
   is_sure = offsets.all(it => it.unobserved <= tolerance - it.late_by.abs())
   if is_sure { :on_time } else { :unverified }
+}
+
+// How long after the first observed minute the TAF of the first predicted one was issued, or 0 if
+// it was issued by then.
+fn issue_delay(predicted: Span, observed: Span, minutes: [Minute]) -> Int {
+  issued = minutes.first_where(it => it.at == predicted.from)?.issued else return 0
+  max(0, issued - observed.from)
 }
 
 // The verdict on an observed episode that has no partner.
@@ -123,15 +132,17 @@ pub fn judge_predicted(span: Span, minutes: [Minute]) -> Verdict {
   if due.is_empty() and within.any(it => it.is_scored()) { :acceptable } else { :unverified }
 }
 
-// A pair is timed from its first start to its last end, and is judged by its two errors. An episode
-// with no partner is judged by its own minutes.
+// A pair is timed from its first start to its last end, and is judged by its two errors unless it's
+// after the event. An episode with no partner is judged by its own minutes.
 pub spec fn is_judged(finding: Finding, minutes: [Minute], tolerance: Size) -> Bool {
   match (extent(finding.group.predicted), extent(finding.group.observed), finding.timing) {
     (some(predicted), some(observed), some(timing)) => is_timed(
       timing, :start, predicted, observed, minutes,
     )
       and is_timed(timing, :end, predicted, observed, minutes)
-      and finding.verdict == judge_timing(timing, tolerance)
+      and finding.issued_after == issue_delay(predicted, observed, minutes)
+      and finding.verdict
+        == if finding.issued_after > 0 { :after_event } else { judge_timing(timing, tolerance) }
     (some(predicted), none, none) => finding.verdict == judge_predicted(predicted, minutes)
     (none, some(observed), none) => finding.verdict == judge_observed(observed, minutes)
     else => false
@@ -175,7 +186,14 @@ pub fn judge(group: Group, minutes: [Minute], tolerance: Size) -> Finding {
   match (extent(group.predicted), extent(group.observed)) {
     (some(predicted), some(observed)) => {
       timing = measure(predicted, observed, minutes)
-      Finding { group, verdict: judge_timing(timing, tolerance), timing }
+      issued_after = issue_delay(predicted, observed, minutes)
+      verdict: Verdict = if issued_after > 0 {
+        :after_event
+      } else {
+        judge_timing(timing, tolerance)
+      }
+
+      Finding { group, verdict, timing, issued_after }
     }
     (some(predicted), none) => Finding { group, verdict: judge_predicted(predicted, minutes) }
     (none, some(observed)) => Finding { group, verdict: judge_observed(observed, minutes) }

@@ -6,7 +6,8 @@ import ./series { Series }
 import ./weather { State, Threshold }
 
 // `observed` is none if the minute has no valid observation, or no forecast to set one beside.
-pub data Minute { at: Time, outlook: Outlook, observed: State? }
+// `issued` is the issue time of the latest TAF to have taken over.
+pub data Minute { at: Time, outlook: Outlook, observed: State?, issued: Time? = none }
   where outlook != :silent or observed is none
 
 pub fn Minute.is_scored(self) -> Bool { @observed is not none }
@@ -26,6 +27,7 @@ pub fn compare(
   claim every i, minute in result {
     minute.at == hours.from + i
       and minute.outlook == series.outlook(threshold, minute.at)
+      and minute.issued == series.latest(minute.at)?.issued
       and minute.observed
         == if series.in_force(minute.at) is not none {
           logbook.amount_at(threshold.element, minute.at, hold).map(it => threshold.state_of(it))
@@ -38,7 +40,8 @@ pub fn compare(
     at = hours.from + i
     outlook = series.outlook(threshold, at)
     amount = if outlook == :silent { none } else { logbook.amount_at(threshold.element, at, hold) }
-    Minute { at, outlook, observed: amount.map(it => threshold.state_of(it)) }
+    observed = amount.map(it => threshold.state_of(it))
+    Minute { at, outlook, observed, issued: series.latest(at)?.issued }
   })
 }
 

@@ -133,6 +133,7 @@ fn Draft.says(self, now: Int) -> Fact? {
     is_changing: open.any(it => it.kind == :gradual),
     is_patchy: open.any(it => it.kind == :temporary),
     seen: none,
+    issued: @issued,
   }
 }
 
@@ -408,6 +409,7 @@ test "the scorecard agrees with the model" (busy: Busy) {
     expect summarize([scene.reviewed()]) == Summary {
       on_time: cases.count(it => it.verdict == "on_time"),
       mistimed: cases.count(it => it.verdict is "early" | "late"),
+      after_event: cases.count(it => it.verdict == "after_event"),
       misses: scene.modeled_count(true),
       false_alarms: scene.modeled_count(false),
       flagged: scene.modeled_spells().count(it => it.1),
@@ -428,13 +430,19 @@ test "a spell that's flagged on part of a shift is flagged on all of it" (
   }
 }
 
-test "a start is only averaged if good weather was seen to turn bad" (busy: Busy) {
+test "a start is only averaged if good weather was seen to turn bad, and its TAF came first" (
+  busy: Busy,
+) {
   for scene in busy.scenes() {
     (facts, found) = (scene.facts(), scene.reviewed())
     watched = found.findings.filter(
       it => it.group.observed.first() is some(first) and facts.get(first.from - 1)?.seen == false
     )
-    starts = watched.filter_map(it => it.timing?.start).filter(it => it.unobserved == 0)
+    chased = scene.cases().filter(it => it.verdict == "after_event").map(it => it.seen)
+    starts = watched
+      .filter(it => not chased.has(runs_of(it.group.observed)))
+      .filter_map(it => it.timing?.start)
+      .filter(it => it.unobserved == 0)
     expect Totals.of(found).start_errors == starts.map(it => it.late_by)
   }
 }

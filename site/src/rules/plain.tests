@@ -1,8 +1,14 @@
 // A plain model of episodes, pairings and verdicts, written from the README. It uses none of the
 // rules' code, so that a slip there can't be in both.
 
-// What the forecast said of one minute's fog, and what was seen.
-pub data Fact { prevails: Bool, is_changing: Bool, is_patchy: Bool, seen: Bool? }
+// What the forecast said of one minute's fog, when it was issued, and what was seen.
+pub data Fact {
+  prevails: Bool,
+  is_changing: Bool,
+  is_patchy: Bool,
+  seen: Bool?,
+  issued: Int? = none,
+}
 
 pub data Run { from: Int, to: Int }
 pub data Choice { forecast: Run, seen: Run, is_paired: Bool }
@@ -120,7 +126,9 @@ fn timed(forecast: List<Run>, seen: List<Run>, facts: [Fact], tolerance: Int) ->
   (start, unseen_start) = error(facts, all_forecast, all_seen, true)
   (end, unseen_end) = error(facts, all_forecast, all_seen, false)
   deciding = if start.abs() > tolerance { start } else { end }
-  verdict = if max(start.abs() + unseen_start, end.abs() + unseen_end) <= tolerance {
+  verdict = if facts[all_forecast.from].issued is some(issued) and issued > all_seen.from {
+    "after_event"
+  } else if max(start.abs() + unseen_start, end.abs() + unseen_end) <= tolerance {
     "on_time"
   } else if deciding.abs() <= tolerance {
     "unverified"

@@ -130,6 +130,32 @@ pub fn review(shift: Shift, element: Element, standards: Standards) -> Review {
     result.findings, result.episodes, result.links, result.minutes, standards.tolerance,
   )
 
+  // A pair is after the event just if the TAF in force at its first predicted minute was issued
+  // later than its first observed minute, and it says how much later.
+  claim every finding in result.findings {
+    match (extent(finding.group.predicted), extent(finding.group.observed)) {
+      (some(predicted), some(observed)) => match series.latest(predicted.from)?.issued {
+        some(issued) if issued > observed.from =>
+          finding.verdict == :after_event and finding.issued_after == issued - observed.from
+        else => finding.verdict != :after_event
+      }
+      else => finding.verdict != :after_event
+    }
+  }
+
+  // Hindsight earns nothing. However a pair came to be on time, early or late, a TAF that was out
+  // by the time that its weather began allowed bad weather in its first predicted minute.
+  claim every finding in result.findings {
+    if finding.verdict is :on_time | :early | :late {
+      extent(finding.group.predicted) is some(predicted)
+        and series.bulletins.any(
+          it => it.content is :forecast(forecast)
+            and forecast.outlook(threshold, predicted.from).accepts(:bad)
+            and finding.group.observed.all(weather => (it.issued else weather.from) <= weather.from)
+        )
+    }
+  }
+
   // An episode that's paired is always timed. One that isn't is a finding by itself, and never is.
   claim every finding in result.findings {
     (finding.timing is not none) == result.links.any(it => finding.group.holds(it))

@@ -3,7 +3,14 @@ import ./classes { Class }
 import ./findings { Verdict }
 import ./review { Review }
 
-pub data Summary { on_time: Int, mistimed: Int, misses: Int, false_alarms: Int, flagged: Int }
+pub data Summary {
+  on_time: Int,
+  mistimed: Int,
+  after_event: Int,
+  misses: Int,
+  false_alarms: Int,
+  flagged: Int,
+}
 
 // How many of the items that these reviews list have this verdict.
 pub spec fn listed(reviews: [Review], verdict: Verdict) -> Int {
@@ -22,6 +29,7 @@ fn count_verdict(reviews: [Review], verdict: Verdict) -> Int {
 pub fn summarize(reviews: [Review]) -> Summary {
   claim result.on_time == listed(reviews, :on_time)
   claim result.mistimed == listed(reviews, :early) + listed(reviews, :late)
+  claim result.after_event == listed(reviews, :after_event)
   claim result.misses == listed(reviews, :miss)
   claim result.false_alarms == listed(reviews, :false_alarm)
   claim result.flagged == reviews.flat_map(it => it.spells).count(it => it.standing == :flagged)
@@ -29,6 +37,7 @@ pub fn summarize(reviews: [Review]) -> Summary {
   // No item is counted twice, and only those that are acceptable or not verified are left out.
   claim result.on_time
       + result.mistimed
+      + result.after_event
       + result.misses
       + result.false_alarms
       + listed(reviews, :acceptable)
@@ -39,6 +48,7 @@ pub fn summarize(reviews: [Review]) -> Summary {
   Summary {
     on_time: count_verdict(reviews, :on_time),
     mistimed: count_verdict(reviews, :early) + count_verdict(reviews, :late),
+    after_event: count_verdict(reviews, :after_event),
     misses: count_verdict(reviews, :miss),
     false_alarms: count_verdict(reviews, :false_alarm),
     flagged: reviews.sum(review => review.spells.count(spell => spell.standing == :flagged)),
@@ -49,6 +59,7 @@ proof fn listings_add_up(reviews: [Review]) {
   claim listed(reviews, :on_time)
       + listed(reviews, :early)
       + listed(reviews, :late)
+      + listed(reviews, :after_event)
       + listed(reviews, :miss)
       + listed(reviews, :false_alarm)
       + listed(reviews, :acceptable)
@@ -61,6 +72,7 @@ proof fn listings_add_up(reviews: [Review]) {
 pub fn combine(parts: [Summary]) -> Summary {
   claim result.on_time == parts.sum(it => it.on_time)
   claim result.mistimed == parts.sum(it => it.mistimed)
+  claim result.after_event == parts.sum(it => it.after_event)
   claim result.misses == parts.sum(it => it.misses)
   claim result.false_alarms == parts.sum(it => it.false_alarms)
   claim result.flagged == parts.sum(it => it.flagged)
@@ -68,6 +80,7 @@ pub fn combine(parts: [Summary]) -> Summary {
   Summary {
     on_time: parts.sum(it => it.on_time),
     mistimed: parts.sum(it => it.mistimed),
+    after_event: parts.sum(it => it.after_event),
     misses: parts.sum(it => it.misses),
     false_alarms: parts.sum(it => it.false_alarms),
     flagged: parts.sum(it => it.flagged),

@@ -23,8 +23,9 @@ pub fn Totals.of(review: Review) -> Totals {
   proof tallies_add_up(review.classes)
 
   // Weather that was already bad as the shift began, or as the observations resumed, has no known
-  // error, and would pull the average toward zero.
+  // error, and would pull the average toward zero. A forecast made after the event has none either.
   begun = review.findings.filter(finding => {
+    if finding.verdict == :after_event { return false }
     weather = extent(finding.group.observed) else return false
     review.minutes.any(it => it.at + 1 == weather.from and it.is_scored())
   })

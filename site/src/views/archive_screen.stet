@@ -45,6 +45,7 @@ pub view ArchiveScreen() {
     data_table.column("airfield", "Airfield", filter: true),
     data_table.column("counts.on_time", "On time", searchable: false),
     data_table.column("counts.mistimed", "Early or late", searchable: false),
+    data_table.column("counts.after_event", "After the event", searchable: false),
     data_table.column("counts.misses", "Misses", searchable: false),
     data_table.column("counts.false_alarms", "False alarms", searchable: false),
     data_table.column("counts.flagged", "Spells flagged", searchable: false),

@@ -26,11 +26,11 @@ test "all the shifts are listed and added up" {
 
   // Of their scored minutes, 1,890 of 2,130 were right, 2,020 of 2,160 and 1,800 of 1,800.
   expect table_rows(tab, "archive") == [
-    "7 Jan 2027 03:00–15:00 XMPL 2 1 2 1 1 88%",
-    "5 Jan 2027 18:00–06:00 XMPL 2 1 0 0 0 93%",
-    "4 Jan 2027 06:00–18:00 XMPL 1 0 0 0 0 100%",
+    "7 Jan 2027 03:00–15:00 XMPL 2 1 0 2 1 1 88%",
+    "5 Jan 2027 18:00–06:00 XMPL 2 1 0 0 0 0 93%",
+    "4 Jan 2027 06:00–18:00 XMPL 1 0 0 0 0 0 100%",
   ]
-  expect scorecard(tab) == "5 2 2 1 1"
+  expect scorecard(tab) == "5 2 0 2 1 1"
   expect tab.texts(css(".of-wind .hint")) == ["2 starts timed: 35 min late on average."]
 
   // The stratus of 4 January was there before its shift began, so its start isn't timed.
@@ -48,7 +48,7 @@ test "the totals follow the search, and a new shift opens from the list" {
   tab.click("All shifts")
   tab.type(css("input[type=search]"), "EGNX")
   wait(1s)
-  expect tab.is_visible("Totals for 1 of 4 shifts") and scorecard(tab) == "0 0 0 0 0"
+  expect tab.is_visible("Totals for 1 of 4 shifts") and scorecard(tab) == "0 0 0 0 0 0"
 }
 
 test "a new threshold rescores the past shifts too" {
@@ -62,11 +62,11 @@ test "a new threshold rescores the past shifts too" {
   // The fog of 7 January was 80 minutes out, and the gale of 5 January 70. The spells of 5 January
   // took up 31% for both visibility and cloud, and that of 4 January took up 25%.
   expect table_rows(tab, "archive") == [
-    "7 Jan 2027 03:00–15:00 XMPL 3 0 2 1 1 88%",
-    "5 Jan 2027 18:00–06:00 XMPL 3 0 0 0 2 93%",
-    "4 Jan 2027 06:00–18:00 XMPL 1 0 0 0 1 100%",
+    "7 Jan 2027 03:00–15:00 XMPL 3 0 0 2 1 1 88%",
+    "5 Jan 2027 18:00–06:00 XMPL 3 0 0 0 0 2 93%",
+    "4 Jan 2027 06:00–18:00 XMPL 1 0 0 0 0 1 100%",
   ]
-  expect scorecard(tab) == "7 0 2 1 4"
+  expect scorecard(tab) == "7 0 0 2 1 4"
 }
 
 test "the totals are those of the shifts that match the search" {
@@ -74,6 +74,6 @@ test "the totals are those of the shifts that match the search" {
   tab.click("All shifts")
   tab.type(css("input[type=search]"), "18:00–06:00")
   wait(1s)
-  expect tab.is_visible("Totals for 1 of 3 shifts") and scorecard(tab) == "2 1 0 0 0"
+  expect tab.is_visible("Totals for 1 of 3 shifts") and scorecard(tab) == "2 1 0 0 0 0"
   expect tab.texts(css(".total dd")) == ["720", "720", "720"]
 }

@@ -89,11 +89,11 @@ test "a backup carries the work to another browser, and a damaged one changes no
   other.add_file("bad.json", "application/json", backup.replace(`"at":200`, `"at":100`).bytes)
   other.type(css("input[type=file]"), "bad.json")
   expect other.is_visible("That file isn't a Hindsight backup, or it's damaged.")
-  expect scorecard(other) == "5 2 2 1 1"
+  expect scorecard(other) == "5 2 0 2 1 1"
   other.add_file("good.json", "application/json", backup.bytes)
   other.type(css("input[type=file]"), "good.json")
   other.click("Replace")
-  expect scorecard(other) == "5 2 1 1 1"
+  expect scorecard(other) == "5 2 0 1 1 1"
 }
 
 test "a backup is refused if it has what no form would take" {

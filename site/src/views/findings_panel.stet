@@ -8,7 +8,9 @@ import ../rules/review { Item, Review }
 import ../rules/shift { Shift }
 import ../rules/spells { Spell }
 import ../rules/weather { Element }
-import ../wording { capitalized, finding_text, lapse_text, source_text, span_text, spell_text, uncovered_text }
+import ../wording {
+  capitalized, finding_text, lapse_text, source_text, span_text, spell_text, uncovered_text,
+}
 import ./episode_menu { EpisodeMenu }
 
 pub view FindingsPanel(shift: Shift) {
@@ -46,7 +48,9 @@ pub view FindingsPanel(shift: Shift) {
           }
         }
         for i, spell in review.spells key i {
-          if spell.standing != :allowed { <SpellCard shift={shift} spell={spell} element={review.element}/> }
+          if spell.standing != :allowed {
+            <SpellCard shift={shift} spell={spell} element={review.element}/>
+          }
         }
       }
     </ul>

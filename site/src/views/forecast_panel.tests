@@ -31,7 +31,7 @@ test "a new temporary spell turns a miss into a hit" {
     ("Cloud base (ft)", "300"),
   ])
   tab.click("Save")
-  expect findings(tab).last() == "On time Cloud base" and scorecard(tab) == "3 1 1 1 1"
+  expect findings(tab).last() == "On time Cloud base" and scorecard(tab) == "3 1 0 1 1 1"
   expect table_rows(tab, "forecast").last() == "Temporary spell 13:00–15:00 300 ft Seen 50%"
 }
 
@@ -41,7 +41,7 @@ test "editing a change replaces it, and lengthening a spell lifts its flag" {
   expect tab.value("Wind (kt)") == "34" and tab.value("From") == "11:00"
   tab.type("Until", "15:00")
   tab.click("Save")
-  expect scorecard(tab) == "2 1 2 1 0" and table_rows(tab, "forecast").size == 6
+  expect scorecard(tab) == "2 1 0 2 1 0" and table_rows(tab, "forecast").size == 6
 }
 
 test "a change on the next day stays there when its time is corrected" {
@@ -98,5 +98,5 @@ test "the opening conditions need all three elements, and editing them keeps the
 test "a double click deletes one change" {
   tab = open_tab("/")
   tab.double_click("Delete temporary spell 11:00–14:00")
-  expect table_rows(tab, "forecast").size == 5 and scorecard(tab) == "1 1 3 1 0"
+  expect table_rows(tab, "forecast").size == 5 and scorecard(tab) == "1 1 0 3 1 0"
 }

@@ -52,5 +52,5 @@ test "a time that's taken or outside the shift is refused" {
 test "once an observation is deleted, the one before it stands for longer" {
   tab = open_tab("/")
   tab.click("Delete observation at 04:20")
-  expect scorecard(tab) == "2 1 1 1 1" and strip(tab, "wind")[0] == "03:00–11:00 Right, good"
+  expect scorecard(tab) == "2 1 0 1 1 1" and strip(tab, "wind")[0] == "03:00–11:00 Right, good"
 }

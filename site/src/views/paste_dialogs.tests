@@ -39,7 +39,7 @@ test "a TAF for another airfield is refused, and one for other hours is left out
   expect tab.is_disabled("Use this forecast")
   tab.type("TAF", "TAF XMPL 070200Z 0703/0715 24010KT CAVOK")
   tab.click("Replace the forecast")
-  expect scorecard(tab) == "0 0 5 0 0"
+  expect scorecard(tab) == "0 0 0 5 0 0"
 }
 
 test "a TAF with a misdated change is refused, and the message names it" {
@@ -66,7 +66,7 @@ test "pasting a report again neither doubles it nor puts back its excluded readi
   expect tab.texts(css("dialog [role=status]"))
     == ["Read 1 observation. That replaces 1 already entered."]
   tab.click("Add them")
-  expect scorecard(tab) == "2 1 2 1 1" and tab.is_disabled("Undo")
+  expect scorecard(tab) == "2 1 0 2 1 1" and tab.is_disabled("Undo")
 }
 
 test "a correction stands though its report comes after it, and keeps its exclusion" {

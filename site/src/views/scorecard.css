@@ -14,3 +14,7 @@
 .scorecard > .zero { background: var(--card); color: var(--muted-foreground) }
 dt { margin: 0; color: inherit; font-size: 0.8rem; font-weight: 500; line-height: 1.25 }
 dd { margin: 0; font-size: 1.75rem; font-weight: 700; line-height: 1.1 }
+
+@media (max-width: 44rem) {
+  .scorecard { grid-template-columns: repeat(3, minmax(0, 1fr)); grid-auto-flow: row }
+}

@@ -6,7 +6,7 @@ with test_tabs
 test "a night shift can be entered by hand and reviewed" {
   tab = open_tab("/")
   start_shift(tab, "egnx", "2026-12-31", "22:00", "04:00")
-  expect heading(tab) == "EGNX · 31 Dec 2026" and scorecard(tab) == "0 0 0 0 0"
+  expect heading(tab) == "EGNX · 31 Dec 2026" and scorecard(tab) == "0 0 0 0 0 0"
   tab.click("Enter forecast")
   fill(tab, [("Wind (kt)", "10"), ("Visibility (m)", "9999"), ("Cloud base (ft)", "3000")])
   tab.click("Save")
@@ -44,7 +44,7 @@ test "a shift needs an airfield's code, and its hours can't move away from its e
   expect problem(tab).starts_with("Those hours would leave out")
   tab.type("From (UTC)", "10:00")
   tab.click("Save")
-  expect heading(tab) == "EGLL · 7 Jan 2027" and scorecard(tab) == "1 0 1 1 1"
+  expect heading(tab) == "EGLL · 7 Jan 2027" and scorecard(tab) == "1 0 0 1 1 1"
 }
 
 test "a shift's start can cross midnight, and its entries keep their dates" {
@@ -75,7 +75,7 @@ test "a wrong date can be corrected, and the entries go with it" {
   tab.click("Edit shift")
   tab.type("Date", "2027-01-08")
   tab.click("Save")
-  expect heading(tab) == "XMPL · 8 Jan 2027" and scorecard(tab) == "2 1 2 1 1"
+  expect heading(tab) == "XMPL · 8 Jan 2027" and scorecard(tab) == "2 1 0 2 1 1"
 }
 
 test "undo goes back to the shift that was changed" {
@@ -84,7 +84,7 @@ test "undo goes back to the shift that was changed" {
   tab.type("Open shift", "XMPL, 5 Jan 2027, 18:00–06:00")
   expect heading(tab) == "XMPL · 5 Jan 2027"
   tab.click("Undo")
-  expect heading(tab) == "XMPL · 7 Jan 2027" and scorecard(tab) == "2 1 2 1 1"
+  expect heading(tab) == "XMPL · 7 Jan 2027" and scorecard(tab) == "2 1 0 2 1 1"
 }
 
 test "deleting every shift leaves a way to start, and can be undone" {

@@ -7,9 +7,9 @@ test "new thresholds are previewed, and change nothing until they're saved" {
   tab = open_tab("/")
   tab.click("Thresholds")
   fill(tab, [("A forecast is on time within", "80"), ("A temporary spell may take up", "67")])
-  expect tab.texts(css("dialog .scorecard dd")) == ["3", "0", "2", "1", "0"]
+  expect tab.texts(css("dialog .scorecard dd")) == ["3", "0", "0", "2", "1", "0"]
   tab.click("Cancel")
-  expect scorecard(tab) == "2 1 2 1 1"
+  expect scorecard(tab) == "2 1 0 2 1 1"
 }
 
 test "a higher wind threshold leaves only the strongest gusts as bad weather" {
@@ -21,7 +21,7 @@ test "a higher wind threshold leaves only the strongest gusts as bad weather" {
   tab.type("Wind from", "35")
   tab.click("Save")
   expect tab.is_visible("Bad from 35 kt") and tab.is_visible("Observed 12:20–12:50")
-  expect scorecard(tab) == "1 1 3 1 0"
+  expect scorecard(tab) == "1 1 0 3 1 0"
 }
 
 test "a threshold can be typed as the page shows it" {

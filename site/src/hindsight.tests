@@ -1,0 +1,50 @@
+// Whole shifts, entered as a forecaster would, in which a TAF is amended as the fog comes.
+import test_tabs { BrowserTab, css, role }
+import ./helpers {
+  findings, minutes, morning_taf, report_lines, review_tafs, scorecard, table_rows,
+}
+
+with test_tabs
+
+fn chased(times: Str) -> BrowserTab {
+  review_tafs([morning_taf, "TAF AMD EGXX {times} FOG BECMG 0813/0815 9999"], [(1000, 1400)])
+}
+
+fn reported(tab: BrowserTab) -> List<Text> { report_lines(tab).filter(it => it.starts_with("- ")) }
+
+test "an amendment that chases the fog is after the event, and its start isn't timed" {
+  set_time_limit(120s)
+  tab = chased("081020Z 0810/0906")
+  expect scorecard(tab) == "0 0 1 0 0 0" and findings(tab) == ["After the event Visibility"]
+  expect tab.texts(css(".of-visibility .hint")) == []
+  expect reported(tab) == [
+    "- After the event (forecast 10:20–15:00, observed 10:00–14:00). The TAF was issued 20 min after the weather began, and was right for the end.",
+  ]
+  tab.click("All shifts")
+  expect table_rows(tab, "archive")[0] == "8 Jan 2027 06:00–18:00 EGXX 0 0 1 0 0 0 99%"
+  expect scorecard(tab) == "5 2 1 2 1 1"
+}
+
+test "an amendment in the fog's first minute is on time" {
+  tab = chased("081000Z 0810/0906")
+  expect scorecard(tab) == "1 0 0 0 0 0"
+  expect tab.texts(css(".of-visibility .hint")) == ["1 start timed: on time."]
+}
+
+test "a TAF that's issued as the fog comes and takes over later is simply late" {
+  tab = review_tafs([morning_taf, "TAF EGXX 081100Z 0812/0912 FOG"], [(1100, 1800)])
+  expect scorecard(tab) == "0 1 0 0 0 0" and minutes(tab).has("Early or late 60")
+  expect tab.texts(css(".finding p"))
+    == ["The forecast was 1 h late for the start, and was right for the end."]
+}
+
+test "a pair that's made by hand is after the event too" {
+  set_time_limit(120s)
+  tab = review_tafs([morning_taf, "TAF EGXX 081100Z 0812/0912 GOOD FM081600 FOG"], [(700, 800)])
+  expect scorecard(tab) == "0 0 0 1 1 0"
+  tab.click("Visibility forecast 16:00–18:00")
+  tab.click(role(:menuitemcheckbox, "Observed 07:00–08:00"))
+  expect findings(tab)[0] == "After the event Visibility"
+  expect tab.texts(css(".finding p"))[0]
+    == "The TAF was issued 4 h after the weather began, and was 10 h late for the end."
+}
