@@ -16,6 +16,7 @@ test "an amendment that chases the fog is after the event, and its start isn't t
   set_time_limit(120s)
   tab = chased("081020Z 0810/0906")
   expect scorecard(tab) == "0 0 1 0 0 0" and findings(tab) == ["After the event Visibility"]
+  expect minutes(tab) == ["Right, good 420", "Right, bad 160", "Either allowed 120", "Missed 20"]
   expect tab.texts(css(".of-visibility .hint")) == []
   expect reported(tab) == [
     "- After the event (forecast 10:20–15:00, observed 10:00–14:00). The TAF was issued 20 min after the weather began, and was right for the end.",
@@ -23,6 +24,31 @@ test "an amendment that chases the fog is after the event, and its start isn't t
   tab.click("All shifts")
   expect table_rows(tab, "archive")[0] == "8 Jan 2027 06:00–18:00 EGXX 0 0 1 0 0 0 99%"
   expect scorecard(tab) == "5 2 1 2 1 1"
+}
+
+test "the fog before a slow amendment is a miss, whenever its period begins" {
+  set_time_limit(120s)
+  tab = chased("081120Z {each("0811/0906", "0806/0906")}")
+  expect scorecard(tab) == "0 0 1 1 0 0" and minutes(tab).last() == "Missed 80"
+  expect reported(tab)[1]
+    == "- Miss (within a pair, 10:00–11:20). Bad weather went unforecast for 1 h 20 min."
+}
+
+test "fog that the replaced TAF foresaw within the pairing distance is only mistimed" {
+  tab = review_tafs(
+    ["{morning_taf} FM081400 FOG", "TAF AMD EGXX 081120Z 0811/0906 FOG"],
+    [(1000, 1800)],
+  )
+  expect scorecard(tab) == "0 0 1 1 0 0"
+  expect minutes(tab) == ["Right, good 240", "Right, bad 400", "Early or late 20", "Missed 60"]
+  expect reported(tab)[1]
+    == "- Miss (within a pair, 10:00–11:00). Bad weather went unforecast for 1 h."
+}
+
+test "what was foreseen may be after the shift" {
+  amendment = "TAF AMD EGXX 081720Z 0817/0906 FOG"
+  tab = review_tafs(["{morning_taf} TEMPO 0820/0822 0300", amendment], [(1630, 1800)])
+  expect minutes(tab)[2..] == ["Early or late 20", "Missed 30"]
 }
 
 test "an amendment in the fog's first minute is on time" {

@@ -141,9 +141,11 @@ pub proof fn lone_error_lasts(review: Review, side: Side, standards: Standards, 
   require review.findings.has(finding) and finding.verdict == wrong_verdict(side)
   require is_judged(finding, review.minutes, standards.tolerance)
   require every i, minute in review.minutes {
-    review.classes[i].is_wrong()
-      == ((minute.is_missed() or minute.is_false_alarm())
-        and not review.findings.any(it => explains(it, minute, review.minutes, standards.reach)))
+    if not review.findings.any(it => explains(it, minute, review.minutes, standards.reach)) {
+      review.classes[i].is_wrong() == (minute.is_missed() or minute.is_false_alarm())
+    } else {
+      minute.is_missed() or minute.is_false_alarm()
+    }
   }
 
   claim review.wrong_minutes(finding)

@@ -133,6 +133,23 @@ pub fn Forecast.outlook(self, threshold: Threshold, at: Int) -> Outlook {
   :steady(prevailing)
 }
 
+// The only times at which the outlook can differ from that of the minute before.
+fn Forecast.edges(self) -> List<Time> {
+  (@changes.map(it => it.span) + (@period.map(it => [it].list()) else [])).flat_map(it => [
+    it.from,
+    it.to,
+  ])
+}
+
+// Whether it accepts bad weather in any minute from `first` to `last`.
+pub fn Forecast.allows_bad(self, threshold: Threshold, first: Int, last: Int) -> Bool {
+  require first <= last
+  claim result == any at in first..=last { @outlook(threshold, at).accepts(:bad) }
+
+  @outlook(threshold, first).accepts(:bad)
+    or @edges().any(at => first < at <= last and @outlook(threshold, at).accepts(:bad))
+}
+
 // During a gradual change, either the old or the new condition is acceptable. The old one is what
 // prevailed as the change began, unless another change has replaced it since.
 pub proof fn gradual_change_accepts_both(

@@ -44,3 +44,9 @@ test "a sudden change overrules a gradual one that ends as it comes" {
   expect forecast_of(9999, [fog, clearing]).prevailing(:visibility, 120) == 8000
   expect forecast_of(9999, [clearing, fog]).prevailing(:visibility, 120) == 8000
 }
+
+test "a forecast allows bad weather from a change's first minute, but not outside its period" {
+  forecast = forecast_of(9999, [change(each(:gradual, :temporary), 60, 120, 400)])
+  expect forecast.allows_bad(fog_limit, 0, 60) and not forecast.allows_bad(fog_limit, 0, 59)
+  expect not Forecast { ..forecast, period: Span { from: 0, to: 60 } }.allows_bad(fog_limit, 0, 200)
+}

@@ -137,6 +137,12 @@ fn Draft.says(self, now: Int) -> Fact? {
   }
 }
 
+fn Draft.foresees(self, now: Int, reach: Int) -> Bool {
+  List
+    .filled_by(reach, i => @says(now + 1 + i))
+    .any(said => said is some(it) and (it.prevails or it.is_changing or it.is_patchy))
+}
+
 // The model lets the clock run, and hands over to each TAF as its moment comes. This gives the one
 // that's in force in each minute.
 fn Scene.rulers(self) -> List<Draft?> {
@@ -465,9 +471,9 @@ test "a long run of missed or false alarm minutes is counted, paired or not" (bu
 }
 
 // The model walks away from each end of a partner, and spends the limit on the errors that it
-// meets.
+// meets. Before a forecast that came after the event, it only excuses fog that had been foreseen.
 fn Scene.modeled_mistimed(self) -> List<Int> {
-  (facts, names) = (@facts(), @modeled())
+  (facts, names, rulers) = (@facts(), @modeled(), @rulers())
   var mistimed = List<Int>()
   for case in @cases().filter(it => it.errors is not none) {
     for (own, partners, is_foggy) in [
@@ -478,7 +484,11 @@ fn Scene.modeled_mistimed(self) -> List<Int> {
         var now: Int = first, left: Int = @reach
         while 0 <= now < length and left > 0 {
           if names[now] == "error" and facts[now].seen == is_foggy and own.any(it => it.has(now)) {
-            mistimed.push(now)
+            is_chased = case.verdict == "after_event" and is_foggy and step == -1
+            if not is_chased or (rulers[now]?.foresees(now, @reach) else false) {
+              mistimed.push(now)
+            }
+
             left -= 1
           }
 

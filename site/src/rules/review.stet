@@ -8,6 +8,7 @@ import ./clock { Span }
 import ./episodes { Side, find_episodes, is_wrong }
 import ./fairness { episodes_differ, is_gathered, is_timed_if_paired, right_is_never_faulted }
 import ./findings { Finding, Verdict, are_findings_of, extent, judge_all, wrong_verdict }
+import ./hindsight { stays_missed }
 import ./lapses { Lapse, find_lapses, wrong_in_pairs }
 import ./minutes { Minute, compare }
 import ./mistimed { explains, find_mistimed }
@@ -62,10 +63,12 @@ pub fn review(shift: Shift, element: Element, standards: Standards) -> Review {
     }
   }
 
-  // A minute is early or late just if it's within the office's limit at an end of a pair.
+  // A minute is early or late just if it's within the office's limit at an end of a pair, and
+  // doesn't owe that to hindsight.
   claim every i, minute in result.minutes {
     (result.classes[i] == :mistimed)
-      == result.findings.any(it => explains(it, minute, result.minutes, standards.reach))
+      == (result.findings.any(it => explains(it, minute, result.minutes, standards.reach))
+        and not stays_missed(minute, result.findings, series, threshold, standards.reach))
   }
 
   // Nothing is early or late unless there's a pair.
@@ -213,7 +216,11 @@ pub fn review(shift: Shift, element: Element, standards: Standards) -> Review {
   findings = judge_all(episodes, links, minutes, standards.tolerance)
   proof findings_partition(minutes, episodes.observed, findings, :observed, standards.lull)
   proof findings_partition(minutes, episodes.predicted, findings, :predicted, standards.lull)
-  mistimed = Set.of(find_mistimed(findings, minutes, standards.reach))
+  near = Set.of(find_mistimed(findings, minutes, standards.reach))
+  excused = minutes.filter(
+    it => near.has(it.at) and not stays_missed(it, findings, shift.series, standards.threshold(element), standards.reach)
+  )
+  mistimed = Set.of(excused.map(it => it.at))
   classes = minutes.map(minute => classify(minute, mistimed))
   misses = find_lapses(:observed, wrong_in_pairs(:observed, findings, minutes, classes), standards)
   false_alarms =
