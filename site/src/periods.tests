@@ -70,7 +70,7 @@ test "the page and the report give a TAF's period, and say why other hours aren'
   expect report_lines(tab)[1..6] == ["", "TAF with no issue time. {period}", "", reason, ""]
   tab.type("Minute to inspect", "899")
   expect tab.texts(css(".lane-visibility .readout > *"))
-    == ["14:59", "Forecast 10 km+", "Observed 10 km+", "Right, good"]
+    == ["14:59", "TAF with no issue time", "Forecast 10 km+", "Observed 10 km+", "Right, good"]
   tab.type("Minute to inspect", "900")
   expect tab.texts(css(".lane-visibility .readout > *"))
     == ["15:00", "Outside the TAF's period", "Observed 10 km+", "Not scored"]

@@ -3,7 +3,7 @@ import ./codes/groups { clear_visibility }
 import ./rules/clock { Span }
 import ./rules/forecast { Change, Forecast, Kind }
 import ./rules/observations { Logbook }
-import ./rules/series { Series }
+import ./rules/series { Bulletin, Series }
 import ./rules/shift { Shift }
 import ./rules/weather { Amount, Element, Threshold }
 
@@ -34,6 +34,28 @@ pub fn ticks(hours: Span) -> List<Int> {
   var found = List<Int>()
   for at in hours.from..=hours.to {
     if at % step == 0 { found.push(at) }
+  }
+
+  found
+}
+
+// A TAF or a cancellation that takes over during a shift. Its mark goes in the first `row` that has
+// room for it.
+pub data Handover { at: Int, bulletin: Bulletin, row: Int }
+
+// A mark's share of the width, on the narrowest screen.
+const mark_percent = 16.0
+
+pub fn handovers(shift: Shift) -> List<Handover> {
+  var found = List<Handover>(), row_ends = List<F64>()
+  for bulletin in shift.series.bulletins {
+    at = shift.series.turn_of(bulletin, shift.hours)?.from else continue
+    if at == shift.hours.from { continue }
+    left = across(shift.hours, at)
+    row = row_ends.find_where(end => end <= left) else row_ends.size
+    if row == row_ends.size { row_ends.push(0.0) }
+    row_ends[row] = left + mark_percent
+    found.push(Handover { at, bulletin, row })
   }
 
   found

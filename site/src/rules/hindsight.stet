@@ -1,4 +1,5 @@
-// Keeps an amendment that chased the weather from turning the minutes before it into a timing error.
+// Keeps an amendment that chased the weather from turning the minutes before it into a timing
+// error.
 import ./findings { Finding, extent }
 import ./minutes { Minute }
 import ./series { Series }
@@ -22,12 +23,15 @@ pub fn stays_missed(
           and not it.group.predicted.is_empty()
       )
       and if series.in_force(minute.at) is some(forecast) {
-        every at in minute.at..=minute.at + reach { not forecast.outlook(threshold, at).accepts(:bad) }
+        every at in minute.at..=minute.at + reach {
+          not forecast.outlook(threshold, at).accepts(:bad)
+        }
       })
 
   minute.is_missed()
     and findings.any(it => is_chased(it, minute.at))
-    and not (series.in_force(minute.at)?.allows_bad(threshold, minute.at, minute.at + reach) else false)
+    and not (series.in_force(minute.at)?.allows_bad(threshold, minute.at, minute.at + reach)
+      else false)
 }
 
 fn is_chased(finding: Finding, at: Int) -> Bool {

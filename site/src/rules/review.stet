@@ -218,7 +218,14 @@ pub fn review(shift: Shift, element: Element, standards: Standards) -> Review {
   proof findings_partition(minutes, episodes.predicted, findings, :predicted, standards.lull)
   near = Set.of(find_mistimed(findings, minutes, standards.reach))
   excused = minutes.filter(
-    it => near.has(it.at) and not stays_missed(it, findings, shift.series, standards.threshold(element), standards.reach)
+    it => near.has(it.at)
+      and not stays_missed(
+        it,
+        findings,
+        shift.series,
+        standards.threshold(element),
+        standards.reach,
+      )
   )
   mistimed = Set.of(excused.map(it => it.at))
   classes = minutes.map(minute => classify(minute, mistimed))

@@ -5,6 +5,7 @@
 .chart { border-block: 1px solid var(--border) }
 .chart > * { position: absolute }
 .hour { inset-block: 0; border-left: 1px solid color-mix(in srgb, var(--border) 65%, transparent) }
+.handover { inset-block: 0; border-left: 1px dashed var(--forecast) }
 
 .bad-zone { inset: auto 0 0; border: 0 dashed #e0403a99; border-top-width: 1px; background: #e0403a12 }
 .bad-zone.above { inset: 0 0 auto; border-width: 0 0 1px }

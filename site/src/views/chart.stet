@@ -1,6 +1,6 @@
 // One element's forecast and observations, drawn against its threshold.
 import ../office
-import ../plot { Band, Plot, across, ticks, width }
+import ../plot { Band, Plot, across, handovers, ticks, width }
 import ../rules/clock { Time }
 import ../rules/observations { Reading }
 import ../rules/shift { Shift }
@@ -24,6 +24,9 @@ pub view Chart(shift: Shift, element: Element) {
     ></div>
     for at in ticks(shift.hours) {
       <div class="hour" style.left="{across(shift.hours, at)}%"></div>
+    }
+    for handover in handovers(shift) key handover.at {
+      <div class="handover" style.left="{across(shift.hours, handover.at)}%"></div>
     }
     for i, band in @frame.bands(shift.series) key i { <ChangeBand frame={@frame} band={band}/> }
     <svg

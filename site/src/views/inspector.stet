@@ -4,7 +4,7 @@ import ../rules/clock { Span }
 import ../rules/forecast { Forecast }
 import ../rules/shift { Shift }
 import ../rules/weather { Element }
-import ../wording { absence_text, amount_text, capitalized, clock_text }
+import ../wording { absence_text, amount_text, bulletin_text, capitalized, clock_text }
 
 // The minute that's `share` of the way through the shift.
 pub fn minute_at(hours: Span, share: F64) -> Int {
@@ -24,7 +24,8 @@ fn forecast_text(given: Forecast, element: Element, at: Int) -> Text {
 
 pub view Readout(shift: Shift, element: Element, at: Int) {
   <strong>{clock_text(at)}</strong>
-  if shift.series.in_force(at) is some(given) {
+  if shift.series.in_force(at) is some(given) and shift.series.latest(at) is some(bulletin) {
+    <span class="expected">{capitalized(bulletin_text(bulletin, shift))}</span>
     <span class="expected">{forecast_text(given, element, at)}</span>
   } else if absence_text(shift, at) is some(reason) {
     <span class="expected">{capitalized(reason)}</span>

@@ -24,6 +24,12 @@ h3 { margin: 0; font-size: 1rem }
 .caption { color: var(--muted-foreground); font-size: 0.72rem; line-height: 0.8rem; text-align: right }
 .strip { display: flex; height: 0.8rem; overflow: hidden; border-radius: 3px }
 
+.handovers { padding-bottom: 0 }
+.handovers .caption { grid-column: 1 / -1; margin-bottom: 0.25rem; text-align: left }
+.marks { position: relative; grid-column: 2 }
+.mark { position: absolute; bottom: 0; border-left: 1px dashed var(--forecast) }
+.mark span { position: absolute; z-index: 1; translate: -50% 0; padding: 0 2px; border-radius: 3px; background: color-mix(in srgb, var(--forecast) 14%, var(--card)); color: var(--forecast); font-size: 11px; font-weight: 600; line-height: 16px }
+
 .axis { position: relative; grid-column: 2; height: 1.2rem; margin-top: 0.15rem }
 .axis span { position: absolute; translate: -50% 0; color: var(--muted-foreground); font-size: 0.72rem }
 
@@ -38,12 +44,14 @@ h3 { margin: 0; font-size: 1rem }
 .key.observed { width: 7px; height: 7px; border-radius: 50%; background: var(--observed) }
 
 /* Where there's no room beside the heading, the readout covers it, so that the plots never move. */
-@container (max-width: 54rem) {
+@container (max-width: 64rem) {
   .muted:has(+ .readout) { visibility: hidden }
   .readout { position: absolute; inset: -0.3rem -0.5rem -0.3rem 5.9rem; flex-wrap: wrap; align-content: center; gap: 0 0.5rem; margin: 0; background: var(--card); font-size: 0.75rem; line-height: 1.2 }
 }
 
 @container (max-width: 40rem) {
   .lane { --gutter: 3.7rem; padding-inline: 0.6rem 1.2rem }
+  .lane > header { margin-top: 0.9rem }
+  .readout { top: -1.2rem }
   .axis span:not(:nth-child(3n + 1)) { display: none }
 }

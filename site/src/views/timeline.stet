@@ -1,13 +1,13 @@
 // The shift from left to right, with a lane for each element.
 import ../office
-import ../plot { across, runs, ticks, width }
+import ../plot { across, handovers, runs, ticks, width }
 import ../rules/classes { Class }
 import ../rules/clock { Span }
 import ../rules/review { Review }
 import ../rules/shift { Shift }
 import ../rules/summary { percent_right }
 import ../rules/weather { Element }
-import ../wording { clock_text, span_text, threshold_text }
+import ../wording { bulletin_text, clock_text, span_text, threshold_text }
 import ./chart { Chart }
 import ./episode_rows { EpisodeRows }
 import ./inspector { Readout, Scrubber, minute_at }
@@ -25,6 +25,7 @@ pub view Timeline(shift: Shift) {
         <li><i class="key observed"></i>"Observed"</li>
       </ul>
     </header>
+    <Handovers shift={shift}/>
     <div on.pointerleave={if not event.touch { @cursor = none }}>
       for element in Element.all {
         <Lane shift={shift} element={element} cursor={edit @cursor}/>
@@ -42,6 +43,30 @@ pub view Timeline(shift: Shift) {
       }
     </ul>
   </section>
+}
+
+view Handovers(shift: Shift) {
+  live marks = handovers(shift)
+
+  last_row = @marks.map(it => it.row).max() else return
+
+  <div class="lane handovers">
+    <span class="caption">"Handovers"</span>
+    <div class="marks" style.height="{(last_row + 1) * 18 + 6}px">
+      for mark in @marks key mark.at {
+        name = "The {bulletin_text(mark.bulletin, shift)} takes over at {clock_text(mark.at)}."
+        <div
+          class="mark"
+          style.left="{across(shift.hours, mark.at)}%"
+          style.top="{mark.row * 18}px"
+        >
+          <span role="img" tabindex="0" aria-label={name} data-tip={name}>
+            {clock_text(mark.at)}
+          </span>
+        </div>
+      }
+    </div>
+  </div>
 }
 
 view Lane(shift: Shift, element: Element, edit cursor: Int?) {
