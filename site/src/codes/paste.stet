@@ -24,6 +24,10 @@ pub fn read_tafs(text: Str, shift: Shift) -> Paste {
   if tafs.is_empty() { fail Unreadable { reason: no_period } }
   var entries = List<Entry>()
   for index, words in tafs {
+    invariant entries.all(it => if it.received is some(found) {
+      is_fit_for(found.bulletin, shift.hours)
+    })
+
     name = "TAF {index + 1} ({heading_text(words)})"
     received = read_taf_for(words, shift) catch e {
       if tafs.size == 1 { fail e }
@@ -35,6 +39,8 @@ pub fn read_tafs(text: Str, shift: Shift) -> Paste {
 
   var paste = Paste {}
   for entry in entries {
+    invariant paste.bulletins.all(it => is_fit_for(it, shift.hours))
+
     received = entry.received else {
       paste.skipped.push("{entry.name} is left out. It has no minute of this shift.")
       continue

@@ -40,6 +40,13 @@ proof fn is_listed_by_one(findings: [Finding], side: Side, span: Span) {
   if findings.size > 0 { is_listed_by_one(findings[..findings.size - 1], side, span) }
 }
 
+pub proof fn holds_only_episodes(review: Review, standards: Standards, finding: Finding) {
+  require is_gathered(review, standards) and review.findings.has(finding)
+  claim every span in finding.group.predicted { review.episodes.predicted.has(span) } by {
+    prove listings(review.findings, :predicted, span) > 0
+  }
+}
+
 proof fn a_link_is_held_whole(review: Review, standards: Standards, finding: Finding, link: Link) {
   require is_gathered(review, standards) and review.findings.has(finding)
   require review.links.has(link) and finding.group.touches(link)

@@ -135,6 +135,9 @@ pub fn Forecast.outlook(self, threshold: Threshold, at: Int) -> Outlook {
 
 // The only times at which the outlook can differ from that of the minute before.
 fn Forecast.edges(self) -> List<Time> {
+  claim every change in @changes { result.has(change.span.from) and result.has(change.span.to) }
+  claim if @period is some(period) { result.has(period.from) and result.has(period.to) }
+
   (@changes.map(it => it.span) + (@period.map(it => [it].list()) else [])).flat_map(it => [
     it.from,
     it.to,
@@ -146,8 +149,39 @@ pub fn Forecast.allows_bad(self, threshold: Threshold, first: Int, last: Int) ->
   require first <= last
   claim result == any at in first..=last { @outlook(threshold, at).accepts(:bad) }
 
+  proof bad_begins_at_an_edge(self, threshold, first, last)
   @outlook(threshold, first).accepts(:bad)
     or @edges().any(at => first < at <= last and @outlook(threshold, at).accepts(:bad))
+}
+
+proof fn bad_begins_at_an_edge(forecast: Forecast, threshold: Threshold, first: Int, last: Int) {
+  require first <= last
+  claim if any at in first..=last { forecast.outlook(threshold, at).accepts(:bad) } {
+    forecast.outlook(threshold, first).accepts(:bad)
+      or forecast.edges()
+        .any(at => first < at <= last and forecast.outlook(threshold, at).accepts(:bad))
+  }
+
+  decreases last - first
+
+  if first < last {
+    bad_begins_at_an_edge(forecast, threshold, first, last - 1)
+    if forecast.changes.all(it => it.span.from != last and it.span.to != last)
+        and forecast.covers(last) == forecast.covers(last - 1) {
+      holds_between_edges(forecast, threshold, last)
+    }
+  }
+}
+
+proof fn holds_between_edges(forecast: Forecast, threshold: Threshold, at: Int) {
+  require Int.min_value() < at <= Int.max_value()
+  require forecast.changes.all(it => it.span.from != at and it.span.to != at)
+  require forecast.covers(at) == forecast.covers(at - 1)
+  claim forecast.outlook(threshold, at).accepts(:bad)
+    == forecast.outlook(threshold, at - 1).accepts(:bad)
+
+  prove forecast.changes.filter(it => it.has_settled(threshold.element, at))
+    == forecast.changes.filter(it => it.has_settled(threshold.element, at - 1))
 }
 
 // During a gradual change, either the old or the new condition is acceptable. The old one is what

@@ -6,16 +6,19 @@ import ./blame {
 import ./classes { Class, classify, wrong_class }
 import ./clock { Span }
 import ./episodes { Side, find_episodes, is_wrong }
-import ./fairness { episodes_differ, is_gathered, is_timed_if_paired, right_is_never_faulted }
+import ./fairness {
+  episodes_differ, holds_only_episodes, is_gathered, is_timed_if_paired, right_is_never_faulted,
+}
 import ./findings { Finding, Verdict, are_findings_of, extent, judge_all, wrong_verdict }
-import ./hindsight { stays_missed }
+import ./hindsight { find_excused, hindsight_earns_nothing, is_dated, stays_missed, was_foretold }
 import ./lapses { Lapse, find_lapses, wrong_in_pairs }
 import ./minutes { Minute, compare }
-import ./mistimed { explains, find_mistimed }
+import ./mistimed { explains }
 import ./pairing { Group, Link, all_links, decide }
 import ./proposal { is_proposal, proposal }
+import ./series { Bulletin, the_past_stands }
 import ./shift { Shift }
-import ./spells { Spell, is_judged_in_force, spells_of }
+import ./spells { Spell, check_all_spells, is_judged_in_force }
 import ./standards { Standards }
 import ./weather { Element }
 
@@ -97,9 +100,8 @@ pub fn review(shift: Shift, element: Element, standards: Standards) -> Review {
 
   // Spells are checked against these same minutes, by the office's own share.
   claim result.minutes == compare(shift.hours, series, shift.logbook, threshold, standards.hold)
-  claim result.spells == series.bulletins.flat_map(
-    it => spells_of(it, series, shift.hours, threshold, result.minutes, standards.spell_share)
-  )
+  claim result.spells
+    == check_all_spells(series, shift.hours, threshold, result.minutes, standards.spell_share)
 
   // A spell is only judged while its own TAF is in force.
   claim every spell in result.spells {
@@ -133,30 +135,16 @@ pub fn review(shift: Shift, element: Element, standards: Standards) -> Review {
     result.findings, result.episodes, result.links, result.minutes, standards.tolerance,
   )
 
-  // A pair is after the event just if the TAF in force at its first predicted minute was issued
-  // later than its first observed minute, and it says how much later.
+  // A pair is after the event just if its TAF was issued after its weather began. And hindsight
+  // earns nothing: however a pair came to be on time, early or late, it was forecast beforehand.
   claim every finding in result.findings {
-    match (extent(finding.group.predicted), extent(finding.group.observed)) {
-      (some(predicted), some(observed)) => match series.latest(predicted.from)?.issued {
-        some(issued) if issued > observed.from =>
-          finding.verdict == :after_event and finding.issued_after == issued - observed.from
-        else => finding.verdict != :after_event
+    is_dated(finding, series)
+      and if finding.verdict is :on_time | :early | :late {
+        was_foretold(finding, series, threshold)
       }
-      else => finding.verdict != :after_event
-    }
-  }
-
-  // Hindsight earns nothing. However a pair came to be on time, early or late, a TAF that was out
-  // by the time that its weather began allowed bad weather in its first predicted minute.
-  claim every finding in result.findings {
-    if finding.verdict is :on_time | :early | :late {
-      extent(finding.group.predicted) is some(predicted)
-        and series.bulletins.any(
-          it => it.content is :forecast(forecast)
-            and forecast.outlook(threshold, predicted.from).accepts(:bad)
-            and finding.group.observed.all(weather => (it.issued else weather.from) <= weather.from)
-        )
-    }
+  } by {
+    holds_only_episodes(result, standards, finding)
+    hindsight_earns_nothing(finding, result.minutes, series, threshold, standards.tolerance)
   }
 
   // An episode that's paired is always timed. One that isn't is a finding by itself, and never is.
@@ -216,18 +204,9 @@ pub fn review(shift: Shift, element: Element, standards: Standards) -> Review {
   findings = judge_all(episodes, links, minutes, standards.tolerance)
   proof findings_partition(minutes, episodes.observed, findings, :observed, standards.lull)
   proof findings_partition(minutes, episodes.predicted, findings, :predicted, standards.lull)
-  near = Set.of(find_mistimed(findings, minutes, standards.reach))
-  excused = minutes.filter(
-    it => near.has(it.at)
-      and not stays_missed(
-        it,
-        findings,
-        shift.series,
-        standards.threshold(element),
-        standards.reach,
-      )
+  mistimed = Set.of(
+    find_excused(findings, minutes, shift.series, standards.threshold(element), standards.reach)
   )
-  mistimed = Set.of(excused.map(it => it.at))
   classes = minutes.map(minute => classify(minute, mistimed))
   misses = find_lapses(:observed, wrong_in_pairs(:observed, findings, minutes, classes), standards)
   false_alarms =
@@ -235,21 +214,38 @@ pub fn review(shift: Shift, element: Element, standards: Standards) -> Review {
   proof sides_stay_apart(false_alarms, misses)
   lapses = false_alarms + misses
 
-  spells = shift.series.bulletins.flat_map(
-    it => spells_of(
-      it,
-      shift.series,
-      shift.hours,
-      standards.threshold(element),
-      minutes,
-      standards.spell_share,
-    )
+  spells = check_all_spells(
+    shift.series,
+    shift.hours,
+    standards.threshold(element),
+    minutes,
+    standards.spell_share,
   )
   found = Review { element, minutes, classes, episodes, proposed, links, findings, lapses, spells }
   prove is_assembled(found, :observed, standards)
   prove is_assembled(found, :predicted, standards)
   prove is_gathered(found, standards)
   found
+}
+
+// No TAF changes whether a minute before its issue was right, or whether it was scored.
+pub proof fn no_taf_rewrites_the_past(
+  shift: Shift,
+  added: Bulletin,
+  element: Element,
+  standards: Standards,
+  i: Size,
+) {
+  require i < shift.hours.length()
+    and added.issued is some(issued)
+    and shift.hours.from + i < issued
+
+  spec before = review(shift, element, standards).classes[i]
+  spec after =
+    review(Shift { ..shift, series: shift.series.adding(added) }, element, standards).classes[i]
+  claim before.is_right() == after.is_right() and (before == :unscored) == (after == :unscored)
+
+  the_past_stands(shift.series, added, shift.hours.from + i)
 }
 
 // A review of each element, or no reviews if the shift has no forecast yet.

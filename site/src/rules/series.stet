@@ -47,9 +47,14 @@ pub fn Bulletin.has_taken_over(self, at: Int) -> Bool {
 
 // Whether the issue time and the period are just so many minutes later, or are still missing.
 pub spec fn is_moved(before: Bulletin, after: Bulletin, minutes: Int) -> Bool {
-  after.issued.map(it => Int(it)) == before.issued.map(it => it + minutes)
-    and after.period().map(it => (Int(it.from), Int(it.to)))
-      == before.period().map(it => (it.from + minutes, it.to + minutes))
+  (match (before.issued, after.issued) {
+    (some(was), some(now)) => now == was + minutes
+    (was, now) => was is none and now is none
+  })
+    and match (before.period(), after.period()) {
+      (some(was), some(now)) => now.from == was.from + minutes and now.to == was.to + minutes
+      (was, now) => was is none and now is none
+    }
 }
 
 fn Bulletin.moved(self, minutes: Int) -> Bulletin? {
@@ -90,17 +95,22 @@ pub fn Series.find(self, issued: Time?) -> read Bulletin? {
   @bulletins.first_where(it => it.issued == issued)
 }
 
-// Adds a bulletin, in place of any that has the same issue time.
-pub fn Series.put(edit self, bulletin: Bulletin) {
+// This series with one more bulletin, in place of any that has the same issue time.
+pub fn Series.adding(self, bulletin: Bulletin) -> Series {
+  claim never panics
   claim every other: Bulletin {
-    @bulletins.has(other)
-      == (other == bulletin or ((old @bulletins).has(other) and other.issued != bulletin.issued))
+    result.bulletins.has(other)
+      == (other == bulletin or (@bulletins.has(other) and other.issued != bulletin.issued))
   }
 
-  @bulletins = @bulletins.filter(it => it.precedes(bulletin))
-    + [bulletin]
-    + @bulletins.filter(it => bulletin.precedes(it))
+  Series {
+    bulletins: @bulletins.filter(it => it.precedes(bulletin))
+      + [bulletin]
+      + @bulletins.filter(it => bulletin.precedes(it)),
+  }
 }
+
+pub fn Series.put(edit self, bulletin: Bulletin) { self = @adding(bulletin) }
 
 pub fn Series.remove(edit self, issued: Time?) {
   claim @bulletins == (old @bulletins).filter(it => it.issued != issued)
@@ -180,4 +190,39 @@ pub fn Series.time_in_force(self, bulletin: Bulletin, hours: Span) -> Span? {
   }
 
   (try bulletin.forecast()).part_of(try @turn_of(bulletin, hours))
+}
+
+// TAFs with different issue times make the same series in either order, and so the same review.
+pub proof fn order_makes_no_difference(series: Series, one: Bulletin, other: Bulletin) {
+  require one.issued != other.issued
+  claim series.adding(one).adding(other) == series.adding(other).adding(one)
+
+  same_members_same_order(
+    series.adding(one).adding(other).bulletins,
+    series.adding(other).adding(one).bulletins,
+  )
+}
+
+spec fn is_in_order(bulletins: [Bulletin]) -> Bool {
+  every later in 0..bulletins.size {
+    every earlier in 0..later { bulletins[earlier].precedes(bulletins[later]) }
+  }
+}
+
+proof fn same_members_same_order(ones: [Bulletin], others: [Bulletin]) {
+  require is_in_order(ones) and is_in_order(others)
+  require ones.all(it => others.has(it)) and others.all(it => ones.has(it))
+  claim ones == others
+
+  if ones.size > 0 {
+    prove others.has(ones[0]) and ones.has(others[0])
+    prove ones[0] == others[0]
+    same_members_same_order(ones[1..], others[1..])
+  }
+}
+
+// A TAF makes no difference to which forecast is in force before its issue.
+pub proof fn the_past_stands(series: Series, added: Bulletin, at: Time) {
+  require added.issued is some(issued) and at < issued
+  claim series.adding(added).in_force(at) == series.in_force(at)
 }

@@ -94,6 +94,8 @@ pub fn Shift.with_details(self, details: Shift) -> Shift? {
 
 // It's none if that would put a time out of range.
 fn Shift.with_entries_moved(self, minutes: Int) -> Shift? {
+  claim if result is some(moved) { moved.series == @series.moved(minutes) }
+
   var moved = Shift { ..self, series: try @series.moved(minutes), logbook: Logbook() }
   for entry in @logbook.entries {
     moved.logbook.put(Observation { ..entry, at: try Time.of(entry.at + minutes) })

@@ -132,8 +132,28 @@ pub fn check_spells(
   })
 }
 
-// A TAF's spells are only judged on the minutes of its own turn.
-pub fn spells_of(
+// The spells of all a shift's TAFs, in order of issue.
+pub fn check_all_spells(
+  series: Series,
+  hours: Span,
+  threshold: Threshold,
+  minutes: [Minute],
+  share: Percent,
+) -> List<Spell> {
+  claim result
+    == series.bulletins.flat_map(it => spells_of(it, series, hours, threshold, minutes, share))
+  claim every spell in result { is_judged_in_force(spell, series, hours, minutes, share) }
+
+  var spells = List<Spell>()
+  for bulletin in series.bulletins {
+    spells.append(spells_of(bulletin, series, hours, threshold, minutes, share))
+  }
+
+  spells
+}
+
+// A TAF's spells are only judged on the minutes in which it's in force.
+fn spells_of(
   bulletin: Bulletin,
   series: Series,
   hours: Span,
@@ -141,7 +161,7 @@ pub fn spells_of(
   minutes: [Minute],
   share: Percent,
 ) -> List<Spell> {
-  claim result == match (bulletin.forecast(), series.turn_of(bulletin, hours)) {
+  claim result == match (bulletin.forecast(), series.time_in_force(bulletin, hours)) {
     (some(given), some(during)) => check_spells(
       during,
       given,
@@ -152,15 +172,54 @@ pub fn spells_of(
     else => []
   }
 
-  claim every spell in result { spell.issued == bulletin.issued }
   claim if series.bulletins.has(bulletin) {
     every spell in result { is_judged_in_force(spell, series, hours, minutes, share) }
   }
 
   forecast = bulletin.forecast() else return []
-  turn = series.turn_of(bulletin, hours) else return []
-  check_spells(turn, forecast, threshold, minutes.filter(it => turn.has(it.at)), share)
-    .map(it => Spell { ..it, issued: bulletin.issued })
+  in_force = series.time_in_force(bulletin, hours) else return []
+  spells = check_spells(
+    in_force,
+    forecast,
+    threshold,
+    minutes.filter(it => in_force.has(it.at)),
+    share,
+  ).map(it => Spell { ..it, issued: bulletin.issued })
+  prove forecast.part_of(in_force) == in_force
+  prove every spell in spells {
+    if series.bulletins.has(bulletin) { is_judged_in_force(spell, series, hours, minutes, share) }
+  } by {
+    if series.bulletins.has(bulletin) {
+      is_checked_in_force(spell, bulletin, series, hours, in_force, minutes, share)
+    }
+  }
+
+  spells
+}
+
+proof fn is_checked_in_force(
+  spell: Spell,
+  bulletin: Bulletin,
+  series: Series,
+  hours: Span,
+  in_force: Span,
+  minutes: [Minute],
+  share: Percent,
+) {
+  require series.bulletins.has(bulletin) and series.time_in_force(bulletin, hours) == in_force
+  require spell == Spell {
+    ..check(spell.span, spell.brings, in_force, minutes.filter(it => in_force.has(it.at)), share),
+    issued: bulletin.issued,
+  }
+
+  claim is_judged_in_force(spell, series, hours, minutes, share)
+
+  prove every at: Int { is_own(spell.issued, series, hours, at) == in_force.has(at) }
+  prove spell.outside == range_list(spell.span.from, spell.span.to)
+    .count(at => not is_own(spell.issued, series, hours, at))
+  prove spell.scored == minutes.count(
+    it => spell.span.has(it.at) and is_own(spell.issued, series, hours, it.at) and it.is_scored()
+  )
 }
 
 // A spell's observed minutes are those in the shift while its own TAF is in force, and any that
