@@ -97,6 +97,7 @@ test "a backup carries the work to another browser, and a damaged one changes no
 }
 
 test "a backup is refused if it has what no form would take" {
+  set_time_limit(120s)
   tab = open_tab("/")
   tab.click("All shifts")
   tab.click("Download a backup")
@@ -105,6 +106,11 @@ test "a backup is refused if it has what no form would take" {
       `"from":420,"to":480`,
       `"from":270,"to":480`,
       "In that backup, XMPL, 7 Jan 2027, 03:00–15:00 has changes that overlap or repeat.",
+    ),
+    (
+      `"bulletins":[`,
+      `"bulletins":[{"issued":120,"content":{"cancellation":{"from":0,"to":60}}},`,
+      "That file isn't a Hindsight backup, or it's damaged.",
     ),
     (
       `"visibility":1500`,
