@@ -39,8 +39,6 @@ pub fn read_tafs(text: Str, shift: Shift) -> Paste {
 
   var paste = Paste {}
   for entry in entries {
-    invariant paste.bulletins.all(it => is_fit_for(it, shift.hours))
-
     received = entry.received else {
       paste.skipped.push("{entry.name} is left out. It has no minute of this shift.")
       continue

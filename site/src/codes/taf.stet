@@ -35,6 +35,13 @@ pub fn read_taf(words: [Text], date: time.Date) -> Taf {
   // No change is there twice, and no two lasting changes to one element overlap.
   claim if succeeds { result.forecast.is_coherent() }
 
+  // It has the period that's written in its heading.
+  spec opening = split_sections(words)[0]
+  claim if succeeds {
+    result.forecast.period == result.validity
+      and result.validity == read_period(opening[find_period(opening)], date)
+  }
+
   // No change is dated outside the TAF's period.
   claim if succeeds {
     result.forecast.changes.all(it => falls_in(it, result.validity))
@@ -102,7 +109,7 @@ fn read_opening(words: [Text], date: time.Date) -> Taf {
 
 fn add_change(edit taf: Taf, section: [Text], date: time.Date) {
   claim if (old taf).forecast.is_coherent() { taf.forecast.is_coherent() }
-  claim taf.validity == (old taf).validity
+  claim taf.validity == (old taf).validity and taf.forecast.period == (old taf).forecast.period
   claim taf.forecast.changes.all(
     it => (old taf).forecast.changes.has(it) or falls_in(it, taf.validity)
   )

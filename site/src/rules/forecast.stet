@@ -179,9 +179,6 @@ proof fn holds_between_edges(forecast: Forecast, threshold: Threshold, at: Int) 
   require forecast.covers(at) == forecast.covers(at - 1)
   claim forecast.outlook(threshold, at).accepts(:bad)
     == forecast.outlook(threshold, at - 1).accepts(:bad)
-
-  prove forecast.changes.filter(it => it.has_settled(threshold.element, at))
-    == forecast.changes.filter(it => it.has_settled(threshold.element, at - 1))
 }
 
 // During a gradual change, either the old or the new condition is acceptable. The old one is what

@@ -214,11 +214,7 @@ proof fn same_members_same_order(ones: [Bulletin], others: [Bulletin]) {
   require ones.all(it => others.has(it)) and others.all(it => ones.has(it))
   claim ones == others
 
-  if ones.size > 0 {
-    prove others.has(ones[0]) and ones.has(others[0])
-    prove ones[0] == others[0]
-    same_members_same_order(ones[1..], others[1..])
-  }
+  if ones.size > 0 { same_members_same_order(ones[1..], others[1..]) }
 }
 
 // A TAF makes no difference to which forecast is in force before its issue.

@@ -215,8 +215,6 @@ proof fn is_checked_in_force(
   claim is_judged_in_force(spell, series, hours, minutes, share)
 
   prove every at: Int { is_own(spell.issued, series, hours, at) == in_force.has(at) }
-  prove spell.outside == range_list(spell.span.from, spell.span.to)
-    .count(at => not is_own(spell.issued, series, hours, at))
   prove spell.scored == minutes.count(
     it => spell.span.has(it.at) and is_own(spell.issued, series, hours, it.at) and it.is_scored()
   )
