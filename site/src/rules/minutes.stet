@@ -38,10 +38,11 @@ pub fn compare(
 
   List.filled_by(hours.length(), i => {
     at = hours.from + i
-    outlook = series.outlook(threshold, at)
+    latest = series.latest(at)
+    outlook: Outlook = latest?.forecast()?.outlook(threshold, at) else :silent
     amount = if outlook == :silent { none } else { logbook.amount_at(threshold.element, at, hold) }
     observed = amount.map(it => threshold.state_of(it))
-    Minute { at, outlook, observed, issued: series.latest(at)?.issued }
+    Minute { at, outlook, observed, issued: latest?.issued }
   })
 }
 

@@ -42,7 +42,8 @@ pub fn Bulletin.has_taken_over(self, at: Int) -> Bool {
     == ((if @issued is some(issued) { issued <= at })
       and (if @period() is some(period) { period.from <= at }))
 
-  @takeover(at) == at
+  if @issued is some(issued) and at < issued { return false }
+  (@period()?.from else at) <= at
 }
 
 // Whether the issue time and the period are just so many minutes later, or are still missing.
@@ -160,7 +161,7 @@ pub fn Series.in_force(self, at: Int) -> read Forecast? {
   if forecast.covers(at) { forecast } else { none }
 }
 
-pub fn Series.outlook(self, threshold: Threshold, at: Int) -> Outlook {
+pub spec fn Series.outlook(self, threshold: Threshold, at: Int) -> Outlook {
   claim (result == :silent) == (@in_force(at) is none)
 
   @in_force(at)?.outlook(threshold, at) else :silent
