@@ -119,24 +119,35 @@ defaults that the office can change. A change applies to every shift, past ones 
 No shift makes the review panic, so these hold for every forecast, logbook, list of decisions and
 set of thresholds. The claims are in site/src/rules, unless another folder is named.
 
+**Which TAF is in force**
+
+- **A minute's TAF is the latest issued of those that have taken over,** and none is in force if
+  that one has run out or is a cancellation. No two in a shift have the same issue time, or both
+  have none (series.stet).
+- **No TAF changes whether a minute before its issue was right,** or whether it was scored
+  (review.stet).
+- **Two TAFs with different issue times give the same shift in whichever order they're added,** and
+  so the same review (series.stet). That a paste is split into the right TAFs is only tested.
+
 **Minutes**
 
 - **Every minute of a shift has exactly one class for each element** (review.stet, classes.stet).
-- **A minute is scored just if the forecast covers it and it has a valid observation:** the latest
+- **A minute is scored just if a TAF is in force and it has a valid observation:** the latest
   reading of its element is neither excluded nor too old. Excluding a reading changes nothing else
   in the logbook (observations.stet, review.stet).
-- **No minute outside a TAF's period is scored or is in an episode,** whatever the shift's hours are
-  (review.stet).
+- **No minute outside its TAF's period is scored, and no episode begins or ends while none is in
+  force,** whatever the shift's hours are (review.stet).
 - Wind is bad from the office's limit, and visibility and cloud are bad below theirs
   (standards.stet).
-- **A scored minute is right just if its weather prevails, or a change that's under way brings it.**
-  So a gradual change accepts the new condition throughout, and the old one too unless another
-  change has replaced that meanwhile. Of two that end together, the later to begin prevails
-  (forecast.stet, review.stet).
+- **A scored minute is judged by the TAF in force and no other.** It's right just if its weather
+  prevails there, or a change that's under way brings it. So a gradual change accepts the new
+  condition throughout, and the old one too unless another change has replaced that meanwhile. Of
+  two that end together, the later to begin prevails (forecast.stet, review.stet).
 - **A temporary spell that's over its share of the observed minutes is listed, and only once** for
-  an element. It's flagged just if it's still over with its outside minutes added, and otherwise
-  it's in doubt. The minutes charged to it are those whose weather nothing but a spell allows. It's
-  never flagged or in doubt for weather that wasn't seen (spells.stet, review.stet, forecast.stet).
+  an element and a TAF. Only the minutes in which that TAF is in force count as observed. It's
+  flagged just if it's still over with its outside minutes added, and otherwise it's in doubt. The
+  minutes charged to it are those whose weather nothing but a spell allows. It's never flagged or in
+  doubt for weather that wasn't seen (spells.stet, review.stet, forecast.stet).
 
 **Episodes and pairs**
 
@@ -150,9 +161,12 @@ set of thresholds. The claims are in site/src/rules, unless another folder is na
 
 **Verdicts**
 
-- **A timing error is measured from the nearest time that the forecast allowed,** and the verdict
-  follows from the two errors, their unobserved minutes and the office's tolerance (timing.stet,
-  findings.stet, review.stet).
+- **A pair is after the event just if its first predicted minute's TAF was issued later than its
+  first observed minute.** So a pair that's on time, early or late was first forecast by a TAF that
+  was out when its weather began, or has no issue time (hindsight.stet, review.stet).
+- **A timing error is measured from the nearest time that the forecast allowed,** and any other
+  pair's verdict follows from the two errors, their unobserved minutes and the office's tolerance
+  (timing.stet, findings.stet, review.stet).
 - **A gap between a forecast and its weather can't make a pair on time.** At each end of one that
   is, all but the tolerance of the minutes between the weather and an allowed time were observed,
   and right (findings.stet). Weather that's first seen at an allowed time has no error, even if it
@@ -160,8 +174,9 @@ set of thresholds. The claims are in site/src/rules, unless another folder is na
 - **A real error is never given as none, or the wrong way round.** A missed minute before or after
   a pair's forecast, or a false alarm minute before or after its weather, makes an error at that end
   (timing.stet).
-- **A wrong minute is early or late just if it's within the timing limit** at an end of a pair
-  (mistimed.stet, review.stet).
+- **A wrong minute is early or late just if it's within the timing limit** at an end of a pair,
+  unless it was missed before a forecast that came after the event, and its own TAF allowed no bad
+  weather within the pairing distance (mistimed.stet, hindsight.stet, review.stet).
 - A lone observed episode is a miss just if it has a missed minute. A lone predicted one is a false
   alarm just if it has a false alarm minute, or was observed during a spell and never seen to be bad
   (findings.stet, review.stet).
@@ -183,9 +198,11 @@ set of thresholds. The claims are in site/src/rules, unless another folder is na
   class and element. 100% means that no scored minute was wrong (summary.stet, totals.stet).
 - **All shifts scores each shift once,** by the office's present thresholds, and its scorecard is
   the sum of the rows that it's given (scores.stet, summary.stet).
-- A TAF that's accepted is valid for the whole shift, and the airfield that was read from it, if
-  any, is the shift's. That isn't checked again if the shift is edited. Its forecast has its period,
-  and editing the shift never removes that or changes its length (codes/taf.stet, shift.stet).
+- The period and issue time of a TAF that's accepted leave it a minute of the shift, and the
+  airfield that was read from it, if any, is the shift's. That isn't checked again if the shift is
+  edited. That no other is left out is only tested (codes/taf.stet, codes/paste.stet).
+- Editing a shift never removes a TAF, its issue time or its period, and moves them all by the same
+  amount. An old shift's forecast opens as it was saved, with no issue time (shift.stet).
 - Every change that's read from a TAF has a minute of its period (codes/taf.stet). That no other
   TAF is refused as misdated is only tested.
 - Neither a TAF, the form for a change nor a backup can give a forecast the same change twice, or
@@ -198,9 +215,9 @@ The proofs begin with a shift as it's saved, and end with the figures that the v
 - **That a TAF, a METAR or a form is read as it was meant.** Tests write out generated forecasts,
   reports, times and amounts, read them back and compare. They only know the groups that they write,
   and weren't compared with another decoder. Others add damaged layers, corrections and other
-  messages to what's pasted.
-- That editing a time, or a shift's hours, leaves the entries and a TAF's period on their own days,
-  and that the period outlasts an edit to the forecast, a reload and a backup.
+  messages to what's pasted, and check which of several TAFs stand, are left out or are refused.
+- That editing a time, or a shift's hours, leaves the entries and a TAF's times on their own days,
+  and that its issue time and period outlast an edit to the forecast, a reload and a backup.
 - That a short change can always be typed across the end of a shift.
 - **All that the page draws and says,** and that it passes the open shift, the office's thresholds
   and the rows that match a search to the rules. Page tests compare its figures and drawings with
@@ -209,26 +226,28 @@ The proofs begin with a shift as it's saved, and end with the figures that the v
   prevails. Whether a lone forecast that's no false alarm is acceptable or not verified is only
   proved in part.
 - The order of findings and shifts, the mark on an adjusted pairing, an episode's worst reading, and
-  the average error of a start.
+  the average error of a start, including that it leaves out a pair that's after the event.
 - Saving, backups and undo. A note is saved when its field or the page is left.
 
-site/src/rules/model.tests also compares generated shifts with a plain model, from each minute's
-class to the scorecard. The model uses none of the rules' code, and takes nothing from the review.
-Other tests there check that what an excluded reading says never changes a review, that hours
-outside a TAF's period add nothing to one, and that reviewing more of a spell never lifts its flag.
+site/src/rules/model.tests also compares generated shifts, with one TAF or several, with a plain
+model, from each minute's class to the scorecard. The model uses none of the rules' code, and takes
+nothing from the review. Other tests there check that what an excluded reading says never changes a
+review, that hours outside a lone TAF's period add nothing to one, and that reviewing more of a
+spell never lifts its flag.
 
 ## What's checked as it runs
 
 As a backup or the saved shifts are read, their times, amounts and thresholds have to be in range,
-and their observations in order. If they aren't, the page says that it can't read them. A backup's
-thresholds also have to be ones that their form would take. Saved shifts that can't be read are
-replaced at the next change, and their text is kept in the browser under "archive.unread".
+and their observations and TAFs in order. If they aren't, the page says that it can't read them. A
+backup's thresholds also have to be ones that their form would take. Saved shifts that can't be read
+are replaced at the next change, and their text is kept in the browser under "archive.unread". A
+build from before shifts held several TAFs can't read what this one saves.
 
 ## The code
 
 | In site/src | |
 |-|-|
-| rules/ | The scoring, with no vars or views. Start at review.stet. A *lapse* is a miss or a false alarm within a pair |
+| rules/ | The scoring, with no vars or views. Start at review.stet. A *lapse* is a miss or a false alarm within a pair. A *bulletin* is a TAF, a cancellation or a typed forecast, and a *series* is all those of a shift |
 | codes/ | The readers for TAFs and METARs |
 | entry.stet, settings.stet, backup.stet | The readers for the forms, and for a backup |
 | plot.stet, wording.stet, report.stet | The charts' geometry, and the page's words |
@@ -241,4 +260,5 @@ and the timeline has a cursor for single minutes instead, and extra/panes, since
 a document and has no panes that fill the window. Stet has no part for charts.
 
 The browser gives the page about 5 MB, which holds some 1,000 shifts like the first sample.
-With 730 of them, a change took about 0.2 s and All shifts took about 1 s to open.
+With 1,000 of them, a change took about 0.2 s and All shifts took about 0.6 s to open. A shift with
+144 TAFs took 0.7 s to add them, and one with a TAF for each of its 1,440 minutes took 6 s.
