@@ -10,6 +10,13 @@ tried in Chromium.
     stet test           # runs the tests, for which it needs Chromium
     stet release        # writes the site to site/dist
 
+## An open question
+
+**Should a forecast be "Still open" if it has already been wrong for a long time?** With fog from
+14:00 on (`FM081400 … FG`) and four clear hours, it's still running at 18:00. But a forecast that was
+wrong for a long stretch must always show a miss or a false alarm, so it stays a False alarm. That
+takes an unbroken run of more than 30 false alarm minutes, which a temporary spell never makes.
+
 ## Using it
 
 The first visit opens on a sample, at an imaginary airfield. For a shift of your own:
@@ -44,7 +51,7 @@ defaults that the office can change. A change applies to every shift, past ones 
   one never comes back. Such minutes are not scored. An episode may bridge them like any brief
   break, but never begins or ends in one.
 - **A temporary spell** accepts its own weather or the prevailing weather. One whose bad weather
-  never came is a false alarm, if it's an episode by itself and has no partner.
+  never came is a false alarm, if it's an episode by itself, has no partner and isn't still open.
 - **A spell is flagged** if its weather took more than its share (50%) of its *observed* minutes and
   its *outside* minutes together, for each element. The outside minutes are those outside the shift,
   or in which its own TAF wasn't in force. One that's only over without them is a "Spell in doubt",
@@ -58,6 +65,13 @@ defaults that the office can change. A change applies to every shift, past ones 
 - **Episodes pair** if they overlap, so one spell can pair with several showers. A miss and a false
   alarm that are left over pair if they're near (180 min), the nearest first, and of equals the
   earliest. The forecaster's decisions overrule that, and follow the episodes if their edges move.
+- **A forecast is "Still open"** if it has no partner and would be a false alarm, but its episode
+  lasts to the end of the shift and it runs on. It runs on if the TAF in force in the shift's last
+  minute, read as if never replaced, allows bad weather of that element in the next minute, by any
+  kind of change and within its period. Nothing is looked up in the next shift. No scorecard counts
+  it, its minutes keep their classes, and it pairs as a false alarm would.
+- **A long error is never still open.** An episode stays a false alarm if it has an unbroken run of
+  more false alarm minutes than a forecast may be off and still be on time (30 min).
 - **A timing error** counts the observed minutes between the weather's start or end and the nearest
   time that the forecast allowed. That's any time from the pair's first predicted minute to its
   last which leaves out no minute that had to be bad. If the two sides overlap and none of the
