@@ -22,7 +22,7 @@
 .tone-miss, .tone-missed { --tone: #e0403a; --tone-text: var(--danger-text) }
 .tone-false_alarm { --tone: #9657dd; --tone-text: light-dark(#6c30b0, #cfa9fa) }
 .tone-flagged { --tone: #ec6d23; --tone-text: light-dark(#9c3f08, #ffad7a) }
-.tone-acceptable, .tone-unverified, .tone-in_doubt, .tone-unscored { --tone: #8793a3; --tone-text: var(--muted-foreground) }
+.tone-still_open, .tone-acceptable, .tone-unverified, .tone-in_doubt, .tone-unscored { --tone: #8793a3; --tone-text: var(--muted-foreground) }
 
 .swatch, .stretch { background: var(--tone); print-color-adjust: exact }
 .swatch { display: inline-block; flex: none; width: 0.8rem; height: 0.8rem; border-radius: 3px }

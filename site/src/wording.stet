@@ -192,6 +192,7 @@ pub fn finding_text(finding: Finding, review: Review) -> Text {
     :miss => miss_text(wrong)
     :false_alarm if wrong == 0 => "It was forecast to be bad at times, and was never seen to be."
     :false_alarm => false_alarm_text(wrong)
+    :still_open => "The shift ended before the forecast did."
     :unverified => "There was no valid observation while it was due."
     else => "It has no partner, but the forecast allowed all that was observed."
   }

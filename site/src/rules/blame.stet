@@ -139,7 +139,7 @@ pub proof fn long_run_is_blamed(review: Review, side: Side, standards: Standards
 pub proof fn lone_error_lasts(review: Review, side: Side, standards: Standards, finding: Finding) {
   require are_apart(review.findings, side, standards.lull)
   require review.findings.has(finding) and finding.verdict == wrong_verdict(side)
-  require is_judged(finding, review.minutes, standards.tolerance)
+  require is_judged(finding, review.minutes, standards.tolerance, review.runs_on)
   require every i, minute in review.minutes {
     if not review.findings.any(it => explains(it, minute, review.minutes, standards.reach)) {
       review.classes[i].is_wrong() == (minute.is_missed() or minute.is_false_alarm())

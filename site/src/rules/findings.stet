@@ -12,6 +12,7 @@ pub table Verdict | label: Str {
   after_event     | "After the event"
   miss            | "Miss"
   false_alarm     | "False alarm"
+  still_open      | "Still open"
   acceptable      | "Acceptable"
   unverified      | "Not verified"
 }
@@ -90,7 +91,8 @@ pub fn judge_observed(span: Span, minutes: [Minute]) -> Verdict {
   if minutes.any(it => span.has(it.at) and it.is_missed()) { :miss } else { :acceptable }
 }
 
-// The verdict on a predicted episode that has no partner.
+// What its own minutes say of a predicted episode that has no partner. Pairing goes by this, so
+// being still open changes no pair.
 pub fn judge_predicted(span: Span, minutes: [Minute]) -> Verdict {
   // A false alarm takes evidence: good weather that was observed outside any gradual change.
   claim if result == :false_alarm {
@@ -132,9 +134,37 @@ pub fn judge_predicted(span: Span, minutes: [Minute]) -> Verdict {
   if due.is_empty() and within.any(it => it.is_scored()) { :acceptable } else { :unverified }
 }
 
+// Whether an episode has an unbroken run of more false alarm minutes than the tolerance.
+pub fn has_long_error(span: Span, minutes: [Minute], tolerance: Size) -> Bool {
+  claim result == any from in 0..minutes.size - tolerance {
+    every i in from..=from + tolerance { span.has(minutes[i].at) and minutes[i].is_false_alarm() }
+  }
+
+  var run = 0
+  for minute in minutes {
+    run = if span.has(minute.at) and minute.is_false_alarm() { run + 1 } else { 0 }
+    if run > tolerance { return true }
+  }
+
+  false
+}
+
+// A false alarm is still open if it lasts to the end of the shift and its forecast runs on, unless
+// that would hide a long error.
+fn judge_unpaired(span: Span, minutes: [Minute], tolerance: Size, runs_on: Bool) -> Verdict {
+  verdict = judge_predicted(span, minutes)
+  is_running = runs_on and minutes.last() is some(last) and span.has(last.at)
+  if verdict == :false_alarm and is_running and not has_long_error(span, minutes, tolerance) {
+    return :still_open
+  }
+
+  verdict
+}
+
 // A pair is timed from its first start to its last end, and is judged by its two errors unless it's
-// after the event. An episode with no partner is judged by its own minutes.
-pub spec fn is_judged(finding: Finding, minutes: [Minute], tolerance: Size) -> Bool {
+// after the event. An episode with no partner is judged by its own minutes, and by whether the
+// forecast runs on after them.
+pub spec fn is_judged(finding: Finding, minutes: [Minute], tolerance: Size, runs_on: Bool) -> Bool {
   match (extent(finding.group.predicted), extent(finding.group.observed), finding.timing) {
     (some(predicted), some(observed), some(timing)) => is_timed(
       timing, :start, predicted, observed, minutes,
@@ -143,7 +173,8 @@ pub spec fn is_judged(finding: Finding, minutes: [Minute], tolerance: Size) -> B
       and finding.issued_after == issue_delay(predicted, observed, minutes)
       and finding.verdict
         == if finding.issued_after > 0 { :after_event } else { judge_timing(timing, tolerance) }
-    (some(predicted), none, none) => finding.verdict == judge_predicted(predicted, minutes)
+    (some(predicted), none, none) =>
+      finding.verdict == judge_unpaired(predicted, minutes, tolerance, runs_on)
     (none, some(observed), none) => finding.verdict == judge_observed(observed, minutes)
     else => false
   }
@@ -155,31 +186,36 @@ pub proof fn on_time_takes_evidence(
   finding: Finding,
   minutes: [Minute],
   tolerance: Size,
+  runs_on: Bool,
   edge: Edge,
 ) {
-  require is_judged(finding, minutes, tolerance) and finding.verdict == :on_time
+  require is_judged(finding, minutes, tolerance, runs_on) and finding.verdict == :on_time
   claim extent(finding.group.predicted) is some(predicted)
     and extent(finding.group.observed) is some(observed)
     and is_borne_out(edge, predicted, observed, minutes, tolerance)
 }
 
-pub fn judge(group: Group, minutes: [Minute], tolerance: Size) -> Finding {
+pub fn judge(group: Group, minutes: [Minute], tolerance: Size, runs_on: Bool) -> Finding {
   proved require every i, minute in minutes { minute.at == minutes[0].at + i }
   proved require group.size() > 0
   claim never panics
   claim result.group == group
-  claim is_judged(result, minutes, tolerance)
+  claim is_judged(result, minutes, tolerance, runs_on)
 
   // A pair is never a miss or a false alarm itself, and a lone episode with a wrong minute always
-  // is.
-  claim if result.timing is not none { result.verdict is not :miss | :false_alarm | :acceptable }
+  // is, unless it's a forecast that's still open.
+  claim if result.timing is not none {
+    result.verdict is not :miss | :false_alarm | :still_open | :acceptable
+  }
+
   claim every side: Side {
     if result.timing is none and minutes.any(it => group.has(side, it.at) and is_wrong(it, side)) {
       result.verdict == wrong_verdict(side)
+        or (side == :predicted and result.verdict == :still_open)
     }
   }
 
-  claim if result.verdict == :false_alarm {
+  claim if result.verdict is :false_alarm | :still_open {
     extent(group.predicted) is some(span) and judge_predicted(span, minutes) == :false_alarm
   }
 
@@ -195,7 +231,10 @@ pub fn judge(group: Group, minutes: [Minute], tolerance: Size) -> Finding {
 
       Finding { group, verdict, timing, issued_after }
     }
-    (some(predicted), none) => Finding { group, verdict: judge_predicted(predicted, minutes) }
+    (some(predicted), none) => Finding {
+      group,
+      verdict: judge_unpaired(predicted, minutes, tolerance, runs_on),
+    }
     (none, some(observed)) => Finding { group, verdict: judge_observed(observed, minutes) }
     (none, none) => panic("a group has an episode")
   }
@@ -212,6 +251,7 @@ pub spec fn are_findings_of(
   links: [Link],
   minutes: [Minute],
   tolerance: Size,
+  runs_on: Bool,
 ) -> Bool {
   (every side: Side, span: Span {
     listings(findings, side, span) == episodes.spans(side).count(it => it == span)
@@ -220,7 +260,7 @@ pub spec fn are_findings_of(
       if episodes.holds(link) { findings.any(it => it.group.holds(link)) }
     })
     and (every it in findings { it.group.is_chained(links) })
-    and (every it in findings { is_judged(it, minutes, tolerance) })
+    and (every it in findings { is_judged(it, minutes, tolerance, runs_on) })
 }
 
 pub fn judge_all(
@@ -228,11 +268,12 @@ pub fn judge_all(
   links: [Link],
   minutes: [Minute],
   tolerance: Size,
+  runs_on: Bool,
 ) -> List<Finding> {
   proved require every i, minute in minutes { minute.at == minutes[0].at + i }
   claim never panics
-  claim are_findings_of(result, episodes, links, minutes, tolerance)
-  claim every it in result { it == judge(it.group, minutes, tolerance) }
+  claim are_findings_of(result, episodes, links, minutes, tolerance, runs_on)
+  claim every it in result { it == judge(it.group, minutes, tolerance, runs_on) }
 
-  gather(episodes, links).map(group => judge(group, minutes, tolerance))
+  gather(episodes, links).map(group => judge(group, minutes, tolerance, runs_on))
 }

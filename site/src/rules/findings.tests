@@ -16,7 +16,8 @@ const foggy: List<Change> = [change(:gradual, 100, 150, 400), change(:gradual, 2
 
 fn timed(changes: List<Change>, from: Time, to: Time) -> (Verdict, Int, Int) {
   minutes = minutes_of(changes, [(0, 9999), (from, 400), (to, 9999)])
-  finding = judge(Group { predicted: [span(100, 300)], observed: [span(from, to)] }, minutes, 10)
+  finding =
+    judge(Group { predicted: [span(100, 300)], observed: [span(from, to)] }, minutes, 10, false)
   timing = finding.timing else panic("they're paired")
   (finding.verdict, timing.start.late_by, timing.end.late_by)
 }

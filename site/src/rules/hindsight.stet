@@ -94,8 +94,9 @@ pub proof fn hindsight_earns_nothing(
   series: Series,
   threshold: Threshold,
   tolerance: Size,
+  runs_on: Bool,
 ) {
-  require is_judged(finding, minutes, tolerance)
+  require is_judged(finding, minutes, tolerance, runs_on)
   require minutes.all(it => it.issued == series.latest(it.at)?.issued)
   require minutes.all(it => it.outlook == series.outlook(threshold, it.at))
   require every span in finding.group.predicted {

@@ -2,6 +2,7 @@
 import time
 import ./classes { Class }
 import ./clock { Span, Time }
+import ./findings { Finding }
 import ./forecast { Forecast, Kind }
 import ./helpers { change, forecast_of, logbook_of, series_of, span }
 import ./pairing { Decision, Link }
@@ -206,7 +207,8 @@ fn Scene.cases(self) -> List<Case> {
     is_paired: it.is_paired,
   })
 
-  cases_of(@facts(), choices, Office { lull: @lull, reach: @reach, tolerance: @tolerance })
+  runs_on = @rulers()[length - 1]?.foresees(length - 1, 1) else false
+  cases_of(@facts(), runs_on, choices, Office { lull: @lull, reach: @reach, tolerance: @tolerance })
 }
 
 test "each minute's class agrees with the model" (busy: Busy) {
@@ -250,7 +252,7 @@ test "every error shows in a finding, and no miss is without a missed minute" (s
   for at, class in found.classes {
     if class.is_right() or class == :unscored { continue }
     spans = found.findings
-      .filter(it => it.timing is not none or it.verdict is :miss | :false_alarm)
+      .filter(it => it.timing is not none or it.verdict is :miss | :false_alarm | :still_open)
       .map(it => it.span())
     expect spans.any(it => it.has(at))
   }
@@ -345,8 +347,30 @@ test "hours that a lone TAF doesn't cover add nothing to its review" (
   for given in [Scene { ..busy.scene, reissues: [] }, busy.filled()] {
     whole = Scene { ..given, validity }.reviewed()
     part = Scene { ..given, validity: none }.reviewed(hours: covered)
-    expect (whole.findings, whole.lapses, whole.spells) == (part.findings, part.lapses, part.spells)
+
+    // A forecast with no period may run on where this one has run out. That changes nothing else.
+    has_run_out = validity.at + validity.lasts <= length
+    findings = part.findings.map(it => if has_run_out and it.verdict == :still_open {
+      Finding { ..it, verdict: :false_alarm }
+    } else {
+      it
+    })
+
+    expect (whole.findings, whole.lapses, whole.spells) == (findings, part.lapses, part.spells)
+    expect whole.links == part.links
     expect whole.classes[covered.from..covered.to] == part.classes
+  }
+}
+
+test "what's still open would go on if the shift were longer and no TAF replaced it" (busy: Busy) {
+  for scene in busy.scenes() {
+    kept = scene.drafts().filter(it => max(it.issued else 0, it.validity?.at else 0) < length)
+    reissues = scene.reissues.filter(one => kept.any(it => it.issued == one.issued))
+    longer = Scene { ..scene, reissues }.reviewed(hours: span(0, length + 1))
+    for finding in scene.reviewed().findings.filter(it => it.verdict == :still_open) {
+      expect finding.span().to == length
+      expect longer.episodes.predicted.has(span(finding.span().from, length + 1))
+    }
   }
 }
 

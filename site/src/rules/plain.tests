@@ -65,6 +65,18 @@ fn lone_forecast(run: Run, facts: [Fact]) -> Case {
   Case { forecast: [run], seen: [], verdict, lasts }
 }
 
+// A false alarm at the end of the shift is still open if its forecast runs on, and it was never
+// wrong for longer than the tolerance without a break.
+fn left_alone(run: Run, facts: [Fact], runs_on: Bool, tolerance: Int) -> Case {
+  case = lone_forecast(run, facts)
+  marks = facts[run.from..run.to].map(it => if it.is_wrong() and it.prevails { "x" } else { "." })
+  is_open = case.verdict == "false_alarm"
+    and run.to == facts.size
+    and runs_on
+    and not marks.join("").contains("x".repeat(tolerance + 1))
+  if is_open { Case { ..case, verdict: "still_open" } } else { case }
+}
+
 fn lone_sighting(run: Run, facts: [Fact]) -> Case {
   lasts = facts[run.from..run.to].count(it => it.is_wrong() and not it.prevails)
   Case { forecast: [], seen: [run], verdict: if lasts > 0 { "miss" } else { "acceptable" }, lasts }
@@ -152,7 +164,7 @@ fn chained_to(first: Run, taken: [(Run, Run)]) -> List<(Run, Run)> {
 }
 
 // The cases with a forecast come first, and each kind is in order of time.
-pub fn cases_of(facts: [Fact], choices: [Choice], office: Office) -> List<Case> {
+pub fn cases_of(facts: [Fact], runs_on: Bool, choices: [Choice], office: Office) -> List<Case> {
   forecast = episodes(facts.map(it => it.prevails or it.is_open()), office.lull)
   seen = episodes(facts.map(it => it.seen == true), office.lull)
   taken = pairs(forecast, seen, facts, choices, office.reach)
@@ -160,7 +172,7 @@ pub fn cases_of(facts: [Fact], choices: [Choice], office: Office) -> List<Case> 
   for run in forecast {
     chain = chained_to(run, taken)
     if chain.is_empty() {
-      cases.push(lone_forecast(run, facts))
+      cases.push(left_alone(run, facts, runs_on, office.tolerance))
     } else if not cases.any(it => it.forecast.has(run)) {
       own = forecast.filter(one => chain.any(it => it.0 == one))
       partners = seen.filter(other => chain.any(it => it.1 == other))

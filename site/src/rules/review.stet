@@ -26,6 +26,7 @@ pub data Review {
   element: Element,
   minutes: List<Minute>,
   classes: List<Class>,
+  runs_on: Bool,  // Whether the forecast goes on allowing bad weather as the shift ends.
   episodes: Group,
   proposed: List<Link>,  // What would be paired if the forecaster had decided nothing.
   links: List<Link>,
@@ -133,6 +134,7 @@ pub fn review(shift: Shift, element: Element, standards: Standards) -> Review {
   // The findings are of these episodes and pairings, and are judged by the office's own tolerance.
   claim are_findings_of(
     result.findings, result.episodes, result.links, result.minutes, standards.tolerance,
+    result.runs_on,
   )
 
   // A pair is after the event just if its TAF was issued after its weather began. And hindsight
@@ -144,7 +146,9 @@ pub fn review(shift: Shift, element: Element, standards: Standards) -> Review {
       }
   } by {
     holds_only_episodes(result, standards, finding)
-    hindsight_earns_nothing(finding, result.minutes, series, threshold, standards.tolerance)
+    hindsight_earns_nothing(
+      finding, result.minutes, series, threshold, standards.tolerance, result.runs_on,
+    )
   }
 
   // An episode that's paired is always timed. One that isn't is a finding by itself, and never is.
@@ -201,7 +205,8 @@ pub fn review(shift: Shift, element: Element, standards: Standards) -> Review {
   proposed = proposal(episodes, minutes, standards.reach)
   links =
     decide(all_links(episodes.predicted, episodes.observed), proposed, element, shift.decisions)
-  findings = judge_all(episodes, links, minutes, standards.tolerance)
+  runs_on = shift.series.runs_on(standards.threshold(element), shift.hours)
+  findings = judge_all(episodes, links, minutes, standards.tolerance, runs_on)
   proof findings_partition(minutes, episodes.observed, findings, :observed, standards.lull)
   proof findings_partition(minutes, episodes.predicted, findings, :predicted, standards.lull)
   mistimed = Set.of(
@@ -221,7 +226,19 @@ pub fn review(shift: Shift, element: Element, standards: Standards) -> Review {
     minutes,
     standards.spell_share,
   )
-  found = Review { element, minutes, classes, episodes, proposed, links, findings, lapses, spells }
+  found = Review {
+    element,
+    minutes,
+    classes,
+    runs_on,
+    episodes,
+    proposed,
+    links,
+    findings,
+    lapses,
+    spells,
+  }
+
   prove is_assembled(found, :observed, standards)
   prove is_assembled(found, :predicted, standards)
   prove is_gathered(found, standards)

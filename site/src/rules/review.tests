@@ -72,6 +72,32 @@ test "a long break in the midst of paired fog is still a false alarm" {
   expect found.lapses == [Lapse { side: :predicted, span: span(150, 250), wrong: 100 }]
 }
 
+test "a forecast that runs on is still open, until it's wrong for longer than the tolerance" {
+  expect outcome(reviewed(fog(390, 401), [(0, 9999)])) == "still_open: 0 0 10"
+  expect outcome(reviewed(fog(390, 400), [(0, 9999)])) == "false_alarm: 0 0 10"
+  expect outcome(reviewed(fog(389, 401), [(0, 9999)])) == "false_alarm: 0 0 11"
+
+  // The long error may be anywhere in the episode, and has to be unbroken.
+  spell: List<Change> = [change(:temporary, 300, 500, 400)]
+  expect outcome(reviewed(fog(289, 300) + spell, [(0, 9999)])) == "false_alarm: 0 0 11"
+  expect outcome(reviewed(fog(279, 289) + fog(290, 300) + spell, [(0, 9999)]))
+    == "still_open: 0 0 20"
+}
+
+test "only the episode that lasts to the end of the shift is still open" {
+  spells: List<Change> = [change(:temporary, 100, 200, 400), change(:temporary, 300, 500, 400)]
+  expect outcome(reviewed(spells, [(0, 9999)])) == "false_alarm still_open: 0 0 0"
+
+  // A break in the shift's last minute ends it, though a longer shift would bridge that.
+  broken: List<Change> = [change(:temporary, 300, 399, 400), change(:temporary, 400, 500, 400)]
+  expect outcome(reviewed(broken, [(0, 9999)])) == "false_alarm: 0 0 0"
+}
+
+test "a forecast that runs on and wouldn't be a false alarm keeps its verdict" {
+  expect outcome(reviewed(fog(390, 500), [])) == "unverified: 0 0 0"
+  expect outcome(reviewed([change(:gradual, 350, 450, 400)], [(0, 9999)])) == "acceptable: 0 0 0"
+}
+
 test "a forecast that nobody observed isn't paired with later fog" {
   expect outcome(reviewed(fog(20, 80), [(100, 400), (150, 9999)])) == "unverified miss: 0 50 0"
 }

@@ -167,6 +167,12 @@ pub spec fn Series.outlook(self, threshold: Threshold, at: Int) -> Outlook {
   @in_force(at)?.outlook(threshold, at) else :silent
 }
 
+// Whether the TAF in force in the last minute of these hours, read as if never replaced, allows bad
+// weather in the first minute after them.
+pub fn Series.runs_on(self, threshold: Threshold, hours: Span) -> Bool {
+  @in_force(hours.to - 1)?.outlook(threshold, hours.to).accepts(:bad) else false
+}
+
 // The part of these hours in which a bulletin is the latest to have taken over, if there's any.
 pub fn Series.turn_of(self, bulletin: Bulletin, hours: Span) -> Span? {
   claim if @bulletins.has(bulletin) {

@@ -34,12 +34,14 @@ pub fn summarize(reviews: [Review]) -> Summary {
   claim result.false_alarms == listed(reviews, :false_alarm)
   claim result.flagged == reviews.flat_map(it => it.spells).count(it => it.standing == :flagged)
 
-  // No item is counted twice, and only those that are acceptable or not verified are left out.
+  // No item is counted twice, and only those that are still open, acceptable or not verified are
+  // left out.
   claim result.on_time
       + result.mistimed
       + result.after_event
       + result.misses
       + result.false_alarms
+      + listed(reviews, :still_open)
       + listed(reviews, :acceptable)
       + listed(reviews, :unverified)
     == reviews.sum(it => it.findings.size + it.lapses.size)
@@ -62,6 +64,7 @@ proof fn listings_add_up(reviews: [Review]) {
       + listed(reviews, :after_event)
       + listed(reviews, :miss)
       + listed(reviews, :false_alarm)
+      + listed(reviews, :still_open)
       + listed(reviews, :acceptable)
       + listed(reviews, :unverified)
     == reviews.sum(it => it.findings.size + it.lapses.size)
