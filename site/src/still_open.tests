@@ -159,3 +159,21 @@ test "each element runs on by itself" {
   expect verdicts(review_tafs([fog_and_wind], []))
     == "0 0 0 0 1 0: Still open Wind; False alarm Visibility; Forecast 16:00–18:00; Forecast 16:00–18:00"
 }
+
+test "both verdicts are whole on the timeline, in a wide window and a narrow one" {
+  set_time_limit(120s)
+  tab = review_tafs([fog_and_wind], [])
+  bars = css(".predicted .bar")
+  expect tab.texts(bars) == ["Still open", "False alarm"]
+  for width in [1280, 390] {
+    tab.resize(width, 800)
+    expect not tab.overflows_horizontally(css("html, .predicted .bar, .finding"))
+
+    // Each has room for its words, in one line or two, and stays clear of the row below.
+    (boxes, rows) = (tab.bounding_boxes(bars), tab.bounding_boxes(css(".rows")))
+    for i, box in boxes {
+      expect box.width > 70.0 or (box.width > 36.0 and box.height > 24.0)
+      expect box.y + box.height < rows[i].y + 0.6 * rows[i].height
+    }
+  }
+}

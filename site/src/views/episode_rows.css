@@ -35,6 +35,18 @@ polygon { fill: var(--tone); opacity: 0.45 }
 .lapses .bar { align-content: center; text-align: center }
 .observed .bar, .lapses .bar, .bar:hover { background: color-mix(in srgb, var(--tone) 30%, var(--card)) }
 
+/* It has no right edge, since the forecast goes on. */
+.tone-still_open .bar { border-style: dashed none dashed dashed; border-radius: 3px 0 0 3px }
+
+/* These two have no ribbon, so a short one takes that room for a second line. */
+@container (max-width: 4.5rem) {
+  .predicted:is(.tone-still_open, .tone-false_alarm) .bar { height: 1.7rem; white-space: normal }
+}
+
+@container (max-width: 2.2rem) {
+  .predicted:is(.tone-still_open, .tone-false_alarm) .bar { height: 100%; color: transparent }
+}
+
 @container (max-width: 1.8rem) {
   .bar { color: transparent }
 }
