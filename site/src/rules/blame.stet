@@ -3,7 +3,7 @@
 import ./classes { wrong_class }
 import ./clock { Span }
 import ./episodes { Side, is_bad, is_wrong }
-import ./findings { Finding, is_judged, listings, wrong_verdict }
+import ./findings { Finding, extent, has_long_error, is_judged, listings, wrong_verdict }
 import ./lapses { Lapse, find_lapses, has_run, wrong_in_pairs }
 import ./minutes { Minute }
 import ./mistimed { explains }
@@ -84,6 +84,9 @@ pub spec fn is_assembled(review: Review, side: Side, standards: Standards) -> Bo
       every minute in minutes {
         if it.timing is none and it.group.has(side, minute.at) and is_wrong(minute, side) {
           it.verdict == wrong_verdict(side)
+            or (side == :predicted
+              and extent(it.group.predicted) is some(span)
+              and not has_long_error(span, minutes, standards.tolerance))
         }
       }
     })
@@ -133,6 +136,36 @@ pub proof fn long_run_is_blamed(review: Review, side: Side, standards: Standards
     }
 
     prove lapses.any(it => it.span.has(first))
+  } else {
+    // A run never leaves its episode, so one that's still open can't hold any of it.
+    prove every finding in review.findings {
+      if finding.timing is none
+          and side == :predicted
+          and extent(finding.group.predicted) is some(span)
+          and any i in from..=from + standards.tolerance { span.has(review.minutes[i].at) } {
+        has_long_error(span, review.minutes, standards.tolerance)
+      }
+    } by {
+      if extent(finding.group.predicted) is some(span) and side == :predicted {
+        prove every minute in review.minutes {
+          if is_bad(minute, side) { minute.at != span.from - 1 and minute.at != span.to }
+        }
+
+        if any i in from..=from + standards.tolerance { span.has(review.minutes[i].at) } {
+          prove span.from <= first by {
+            if first < span.from {
+              prove is_bad(review.minutes[from + span.from - 1 - first], side)
+            }
+          }
+
+          prove first + standards.tolerance < span.to by {
+            if span.to <= first + standards.tolerance {
+              prove is_bad(review.minutes[from + span.to - first], side)
+            }
+          }
+        }
+      }
+    }
   }
 }
 

@@ -140,10 +140,9 @@ pub fn has_long_error(span: Span, minutes: [Minute], tolerance: Size) -> Bool {
     every i in from..=from + tolerance { span.has(minutes[i].at) and minutes[i].is_false_alarm() }
   }
 
-  var run = 0
-  for minute in minutes {
-    run = if span.has(minute.at) and minute.is_false_alarm() { run + 1 } else { 0 }
-    if run > tolerance { return true }
+  for from in 0..minutes.size - tolerance {
+    run = minutes[from..from + tolerance + 1]
+    if run.all(it => span.has(it.at) and it.is_false_alarm()) { return true }
   }
 
   false
@@ -274,6 +273,7 @@ pub fn judge_all(
   claim never panics
   claim are_findings_of(result, episodes, links, minutes, tolerance, runs_on)
   claim every it in result { it == judge(it.group, minutes, tolerance, runs_on) }
+  claim result.map(it => it.group) == gather(episodes, links)
 
   gather(episodes, links).map(group => judge(group, minutes, tolerance, runs_on))
 }

@@ -9,7 +9,10 @@ import ./episodes { Side, find_episodes, is_wrong }
 import ./fairness {
   episodes_differ, holds_only_episodes, is_gathered, is_timed_if_paired, right_is_never_faulted,
 }
-import ./findings { Finding, Verdict, are_findings_of, extent, judge_all, wrong_verdict }
+import ./findings {
+  Finding, Verdict, are_findings_of, extent, has_long_error, judge_all, judge_predicted,
+  wrong_verdict,
+}
 import ./hindsight { find_excused, hindsight_earns_nothing, is_dated, stays_missed, was_foretold }
 import ./lapses { Lapse, find_lapses, wrong_in_pairs }
 import ./minutes { Minute, compare }
@@ -20,6 +23,7 @@ import ./series { Bulletin, the_past_stands }
 import ./shift { Shift }
 import ./spells { Spell, check_all_spells, is_judged_in_force }
 import ./standards { Standards }
+import ./still_open { outlasts, what_has_ended_is_never_open }
 import ./weather { Element }
 
 pub data Review {
@@ -73,6 +77,12 @@ pub fn review(shift: Shift, element: Element, standards: Standards) -> Review {
     (result.classes[i] == :mistimed)
       == (result.findings.any(it => explains(it, minute, result.minutes, standards.reach))
         and not stays_missed(minute, result.findings, series, threshold, standards.reach))
+  }
+
+  // That's all that the findings have to do with a minute's class.
+  claim every i, minute in result.minutes {
+    spec excused = find_excused(result.findings, result.minutes, series, threshold, standards.reach)
+    result.classes[i] == classify(minute, Set.of(excused))
   }
 
   // Nothing is early or late unless there's a pair.
@@ -148,6 +158,31 @@ pub fn review(shift: Shift, element: Element, standards: Standards) -> Review {
     holds_only_episodes(result, standards, finding)
     hindsight_earns_nothing(
       finding, result.minutes, series, threshold, standards.tolerance, result.runs_on,
+    )
+  }
+
+  // A forecast is still open just if it has no partner, would be a false alarm, lasts to the end of
+  // the shift and runs on, and has no long error.
+  claim result.runs_on == series.runs_on(threshold, shift.hours)
+  claim every finding in result.findings {
+    (finding.verdict == :still_open)
+      == (finding.group.observed.is_empty()
+        and extent(finding.group.predicted) is some(episode)
+        and judge_predicted(episode, result.minutes) == :false_alarm
+        and episode.to == shift.hours.to
+        and result.runs_on
+        and not has_long_error(episode, result.minutes, standards.tolerance))
+  } by {
+    holds_only_episodes(result, standards, finding)
+  }
+
+  // A forecast of bad weather that had ended by the end of the shift is never still open.
+  claim every finding in result.findings {
+    if finding.verdict == :still_open { outlasts(finding, series, threshold, shift.hours.to) }
+  } by {
+    holds_only_episodes(result, standards, finding)
+    what_has_ended_is_never_open(
+      finding, result.minutes, series, threshold, shift.hours, standards.tolerance,
     )
   }
 

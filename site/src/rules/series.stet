@@ -170,6 +170,12 @@ pub spec fn Series.outlook(self, threshold: Threshold, at: Int) -> Outlook {
 // Whether the TAF in force in the last minute of these hours, read as if never replaced, allows bad
 // weather in the first minute after them.
 pub fn Series.runs_on(self, threshold: Threshold, hours: Span) -> Bool {
+  claim result
+    == (@in_force(hours.to - 1) is some(forecast)
+      and forecast.covers(hours.to)
+      and (threshold.state_of(forecast.prevailing(threshold.element, hours.to)) == :bad
+        or forecast.changes.any(it => it.brings(:bad, threshold, hours.to))))
+
   @in_force(hours.to - 1)?.outlook(threshold, hours.to).accepts(:bad) else false
 }
 

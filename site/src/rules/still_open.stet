@@ -1,0 +1,130 @@
+// Lemmas for the two harms that the verdict "Still open" mustn't do: to excuse a forecast that's
+// over, or to change a minute's class or a pair.
+import ./classes { classify }
+import ./clock { Span, Time }
+import ./findings { Finding, extent, is_judged, judge, judge_all }
+import ./hindsight { find_excused, stays_missed }
+import ./minutes { Minute }
+import ./mistimed { explains }
+import ./pairing { Group, Link }
+import ./proposal { proposal }
+import ./review { review }
+import ./series { Series }
+import ./shift { Shift }
+import ./standards { Standards }
+import ./weather { Element, Threshold }
+
+// Whether a finding's forecast lasts until `end`, and one TAF allows bad weather on both sides of
+// that, within its period.
+pub spec fn outlasts(finding: Finding, series: Series, threshold: Threshold, end: Time) -> Bool {
+  finding.group.predicted.any(it => it.to == end)
+    and series.in_force(end - 1) is some(forecast)
+    and forecast.outlook(threshold, end - 1).accepts(:bad)
+    and forecast.outlook(threshold, end).accepts(:bad)
+    and if forecast.period is some(period) { end < period.to }
+}
+
+pub proof fn what_has_ended_is_never_open(
+  finding: Finding,
+  minutes: [Minute],
+  series: Series,
+  threshold: Threshold,
+  hours: Span,
+  tolerance: Size,
+) {
+  require is_judged(finding, minutes, tolerance, series.runs_on(threshold, hours))
+  require minutes.size == hours.length()
+  require every i, minute in minutes { minute.at == hours.from + i }
+  require minutes.all(it => it.outlook == series.outlook(threshold, it.at))
+  require every span in finding.group.predicted {
+    minutes.any(it => it.at + 1 == span.to and it.outlook.accepts(:bad))
+  }
+
+  claim if finding.verdict == :still_open { outlasts(finding, series, threshold, hours.to) }
+}
+
+// The pairs are proposed from the shift's own minutes. Were no forecast to run on, they'd make the
+// same findings, but for false alarms in place of those still open, and the same classes.
+pub proof fn being_open_changes_nothing_else(shift: Shift, element: Element, standards: Standards) {
+  spec found = review(shift, element, standards)
+  spec closed = judge_all(found.episodes, found.links, found.minutes, standards.tolerance, false)
+  spec excused =
+    find_excused(closed, found.minutes, shift.series, standards.threshold(element), standards.reach)
+
+  claim found.proposed == proposal(found.episodes, found.minutes, standards.reach)
+  claim closed == found.findings.map(it => close(it))
+  claim every i, minute in found.minutes { found.classes[i] == classify(minute, Set.of(excused)) }
+
+  prove found.findings
+    == judge_all(found.episodes, found.links, found.minutes, standards.tolerance, found.runs_on)
+  only_verdicts_differ(
+    found.episodes, found.links, found.minutes, standards.tolerance, found.runs_on,
+  )
+  closing_excuses_the_same(
+    found.findings,
+    found.minutes,
+    shift.series,
+    standards.threshold(element),
+    standards.reach,
+  )
+
+  spec actual = find_excused(
+    found.findings,
+    found.minutes,
+    shift.series,
+    standards.threshold(element),
+    standards.reach,
+  )
+  prove every minute in found.minutes { excused.has(minute.at) == actual.has(minute.at) }
+  prove every i, minute in found.minutes { found.classes[i] == classify(minute, Set.of(actual)) }
+  prove every minute in found.minutes {
+    classify(minute, Set.of(excused)) == classify(minute, Set.of(actual))
+  }
+}
+
+spec fn close(finding: Finding) -> Finding {
+  if finding.verdict == :still_open {
+    Finding { ..finding, verdict: :false_alarm }
+  } else {
+    finding
+  }
+}
+
+proof fn only_verdicts_differ(
+  episodes: Group,
+  links: [Link],
+  minutes: [Minute],
+  tolerance: Size,
+  runs_on: Bool,
+) {
+  require every i, minute in minutes { minute.at == minutes[0].at + i }
+  claim judge_all(episodes, links, minutes, tolerance, false)
+    == judge_all(episodes, links, minutes, tolerance, runs_on).map(it => close(it))
+
+  prove every it in judge_all(episodes, links, minutes, tolerance, runs_on) {
+    judge(it.group, minutes, tolerance, false) == close(it)
+  }
+}
+
+proof fn closing_excuses_the_same(
+  findings: [Finding],
+  minutes: [Minute],
+  series: Series,
+  threshold: Threshold,
+  reach: Size,
+) {
+  spec closed = findings.map(it => close(it))
+  claim every minute in minutes {
+    closed.any(it => explains(it, minute, minutes, reach))
+      == findings.any(it => explains(it, minute, minutes, reach))
+  } by {
+    prove every it in findings {
+      explains(close(it), minute, minutes, reach) == explains(it, minute, minutes, reach)
+    }
+  }
+
+  claim every minute in minutes {
+    stays_missed(minute, closed, series, threshold, reach)
+      == stays_missed(minute, findings, series, threshold, reach)
+  }
+}
