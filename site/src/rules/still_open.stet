@@ -117,10 +117,6 @@ proof fn closing_excuses_the_same(
   claim every minute in minutes {
     closed.any(it => explains(it, minute, minutes, reach))
       == findings.any(it => explains(it, minute, minutes, reach))
-  } by {
-    prove every it in findings {
-      explains(close(it), minute, minutes, reach) == explains(it, minute, minutes, reach)
-    }
   }
 
   claim every minute in minutes {
