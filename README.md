@@ -192,8 +192,14 @@ set of thresholds. The claims are in site/src/rules, unless another folder is na
   unless it was missed before a forecast that came after the event, and its own TAF allowed no bad
   weather within the pairing distance (mistimed.stet, hindsight.stet, review.stet).
 - A lone observed episode is a miss just if it has a missed minute. A lone predicted one is a false
-  alarm just if it has a false alarm minute, or was observed during a spell and never seen to be bad
-  (findings.stet, review.stet).
+  alarm, or still open, just if it has a false alarm minute, or was observed during a spell and
+  never seen to be bad (findings.stet, review.stet).
+- **Such a forecast is still open just if it lasts to the end of the shift, runs on, and has no long
+  error.** Nothing else is ever still open (review.stet, series.stet, findings.stet).
+- **A forecast that had ended by the end of the shift is never still open.** One TAF has to allow
+  bad weather in both the shift's last minute and the next, within its period (review.stet).
+- **Being still open changes no minute's class, and no pair.** If no forecast ran on, the findings
+  would be the same, with a false alarm for each that's still open (still_open.stet, review.stet).
 - The misses and false alarms within pairs are just the stretches with enough wrong minutes
   (lapses.stet, review.stet).
 - **The duration of a miss or a false alarm, lone or in a pair, counts only its own wrong minutes,**
@@ -208,8 +214,9 @@ set of thresholds. The claims are in site/src/rules, unless another folder is na
 **Totals and entries.** These hold for every call that returns. That one does is only tested.
 
 - **The scorecard counts each finding and flagged spell once,** under its own verdict, and leaves
-  out only what's acceptable, not verified or in doubt. The totals count each minute once, under its
-  class and element. 100% means that no scored minute was wrong (summary.stet, totals.stet).
+  out only what's still open, acceptable, not verified or in doubt. The totals count each minute
+  once, under its class and element. 100% means that no scored minute was wrong (summary.stet,
+  totals.stet).
 - **All shifts scores each shift once,** by the office's present thresholds, and its scorecard is
   the sum of the rows that it's given (scores.stet, summary.stet).
 - The period and issue time of a TAF that's accepted leave it a minute of the shift, and the
@@ -237,8 +244,8 @@ The proofs begin with a shift as it's saved, and end with the figures that the v
   and the rows that match a search to the rules. Page tests compare its figures and drawings with
   answers that were worked out by hand.
 - Which of two equally near episodes pairs first, and which of two changes with the same period
-  prevails. Whether a lone forecast that's no false alarm is acceptable or not verified is only
-  proved in part.
+  prevails. Whether a lone forecast that's neither a false alarm nor still open is acceptable or not
+  verified is only proved in part.
 - The order of findings and shifts, the mark on an adjusted pairing, an episode's worst reading, and
   the average error of a start, including that it leaves out a pair that's after the event.
 - Saving, backups and undo. A note is saved when its field or the page is left.
@@ -246,8 +253,8 @@ The proofs begin with a shift as it's saved, and end with the figures that the v
 site/src/rules/model.tests also compares generated shifts, with one TAF or several, with a plain
 model, from each minute's class to the scorecard. The model uses none of the rules' code, and takes
 nothing from the review. Other tests there check that what an excluded reading says never changes a
-review, that hours outside a lone TAF's period add nothing to one, and that reviewing more of a
-spell never lifts its flag.
+review, that hours outside a lone TAF's period add nothing to one, that reviewing more of a spell
+never lifts its flag, and that what's still open would go on in a longer shift.
 
 ## What's checked as it runs
 
