@@ -133,6 +133,12 @@ defaults that the office can change. A change applies to every shift, past ones 
 No shift makes the review panic, so these hold for every forecast, logbook, list of decisions and
 set of thresholds. The claims are in site/src/rules, unless another folder is named.
 
+They're about a shift as it was entered. That a paste is read correctly is only tested, and
+REVIEWS.md has some that aren't.
+
+Only scored minutes count as weather. So fog that came before the shift, or while no TAF was in
+force, is taken to begin at its first scored minute, whatever was reported earlier.
+
 **Which TAF is in force**
 
 - **A minute's TAF is the latest issued of those that have taken over,** and none is in force if
@@ -175,29 +181,31 @@ set of thresholds. The claims are in site/src/rules, unless another folder is na
 
 **Verdicts**
 
-- **A pair is after the event just if its first predicted minute's TAF was issued later than its
-  first observed minute.** So a pair that's on time, early or late was first forecast by a TAF that
-  was out when its weather began, or has no issue time (hindsight.stet, review.stet).
+- **A pair is after the event just if the TAF that first forecast it was issued after the first
+  scored minute of its weather.** Such a pair is never on time, early or late. A TAF with no issue
+  time is never after the event (hindsight.stet, review.stet).
 - **A timing error is measured from the nearest time that the forecast allowed,** and any other
   pair's verdict follows from the two errors, their unobserved minutes and the office's tolerance
   (timing.stet, findings.stet, review.stet).
-- **A gap between a forecast and its weather can't make a pair on time.** At each end of one that
-  is, all but the tolerance of the minutes between the weather and an allowed time were observed,
-  and right (findings.stet). Weather that's first seen at an allowed time has no error, even if it
-  follows a gap.
+- **Missing observations between a forecast and its weather can't make a pair on time.** At each end
+  of a pair that's on time, no more than the tolerance (30 min) of the minutes between them were
+  wrong or unobserved (findings.stet). But weather that's first seen at a time that the forecast
+  allowed has no error, even if nothing was observed just before.
 - **A real error is never given as none, or the wrong way round.** A missed minute before or after
   a pair's forecast, or a false alarm minute before or after its weather, makes an error at that end
   (timing.stet).
-- **A wrong minute is early or late just if it's within the timing limit** at an end of a pair,
-  unless it was missed before a forecast that came after the event, and its own TAF allowed no bad
-  weather within the pairing distance (mistimed.stet, hindsight.stet, review.stet).
-- A lone observed episode is a miss just if it has a missed minute. A lone predicted one is a false
-  alarm, or still open, just if it has a false alarm minute, or was observed during a spell and
-  never seen to be bad (findings.stet, review.stet).
+- **A wrong minute is early or late just if it's within the timing limit** at an end of a pair. The
+  one exception is under "Hindsight excuses no minute" above (mistimed.stet, hindsight.stet,
+  review.stet).
+- Bad weather with no partner is a miss just if it has a missed minute. A forecast with no partner
+  is a false alarm, or still open, just if it has a false alarm minute, or it has a spell with an
+  observed minute and its bad weather was never seen (findings.stet, review.stet).
 - **Such a forecast is still open just if it lasts to the end of the shift, runs on, and has no long
   error.** Nothing else is ever still open (review.stet, series.stet, findings.stet).
-- **A forecast that had ended by the end of the shift is never still open.** One TAF has to allow
-  bad weather in both the shift's last minute and the next, within its period (review.stet).
+- **A predicted episode that had ended by the end of the shift is never still open.** One TAF has to
+  allow bad weather in both the shift's last minute and the next, within its period (review.stet).
+  The verdict is on the whole episode, so a spell that's over can be still open if it's joined to
+  one that runs on, even across a brief break or from another TAF.
 - **Being still open changes no minute's class, and no pair.** If no forecast ran on, the findings
   would be the same, with a false alarm for each that's still open (still_open.stet, review.stet).
 - The misses and false alarms within pairs are just the stretches with enough wrong minutes
@@ -207,9 +215,11 @@ set of thresholds. The claims are in site/src/rules, unless another folder is na
   that lie between the other side's first start and last end (lapses.stet, review.stet).
 - **A long error always shows, paired or not.** An unbroken run of missed minutes that's longer than
   a forecast may be off has a miss, and such a run of false alarm minutes has a false alarm. No
-  minute is in two misses, or in two false alarms (review.stet, blame.stet).
+  minute is in two misses, or in two false alarms (review.stet, blame.stet). Minutes that are
+  classed as early or late don't count, so a forecast can be three hours late and have no miss.
 - **A forecast that was right in every scored minute** has no miss and is never early or late,
-  unless the forecaster pairs something by hand (review.stet, fairness.stet).
+  unless the forecaster pairs something by hand (review.stet, fairness.stet). Its spells can still
+  be flagged, or be false alarms.
 
 **Totals and entries.** These hold for every call that returns. That one does is only tested.
 
@@ -219,9 +229,10 @@ set of thresholds. The claims are in site/src/rules, unless another folder is na
   totals.stet).
 - **All shifts scores each shift once,** by the office's present thresholds, and its scorecard is
   the sum of the rows that it's given (scores.stet, summary.stet).
-- The period and issue time of a TAF that's accepted leave it a minute of the shift, and the
-  airfield that was read from it, if any, is the shift's. That isn't checked again if the shift is
-  edited. That no other is left out is only tested (codes/taf.stet, codes/paste.stet).
+- A TAF is only accepted if its period and issue time leave it a minute of the shift. If its
+  airfield's code was recognized, that has to be the shift's too (codes/taf.stet, codes/paste.stet).
+  Neither is checked again if the shift is edited. Recognizing the code, and accepting every TAF
+  that should be, are only tested.
 - Editing a shift never removes a TAF, its issue time or its period, and moves them all by the same
   amount. An old shift's forecast opens as it was saved, with no issue time (shift.stet).
 - Every change that's read from a TAF has a minute of its period (codes/taf.stet). That no other
