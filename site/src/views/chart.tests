@@ -1,0 +1,65 @@
+import test_tabs { BrowserTab, css, open_blank_tab, wait }
+import ../helpers { add_reports, add_tafs, morning_taf, review_tafs, start_shift }
+
+with test_tabs
+
+// Where the middle of each match is, in pixels from the top left corner of its lane.
+fn middles(tab: BrowserTab, lane: Str, target: Str) -> List<(F64, F64)> {
+  frame = tab.bounding_box(lane)
+  tab.bounding_boxes(target)
+    .map(box => (box.x + box.width / 2.0 - frame.x, box.y + box.height / 2.0 - frame.y))
+}
+
+// These go by the place, as a hand does, and so press whatever is there.
+fn click_at(tab: BrowserTab, lane: Str, place: (F64, F64)) {
+  tab.point_at(lane, place.0, place.1)
+  tab.pointer_down()
+  tab.pointer_up()
+}
+
+fn tap_at(tab: BrowserTab, lane: Str, place: (F64, F64)) {
+  tab.finger_down(lane, place.0, place.1)
+  tab.finger_up()
+}
+
+// The name of the one dot that's excluded, if there's one.
+fn excluded(tab: BrowserTab) -> Text? {
+  if tab.count(css(".dot.excluded")) == 0 { none } else { tab.name_of(css(".dot.excluded")) }
+}
+
+fn miss(tab: BrowserTab) -> Text { tab.texts(css(".finding :is(.chip, p)")).join(". ") }
+
+test "a click on a dot excludes its own reading, though another follows closely" {
+  set_time_limit(120s)
+  tab = review_tafs([morning_taf], [(1000, 1030)])
+  tab.resize(1280, 800)
+  add_reports(tab, "EGXX 080952Z 24008KT 0300 FG BKN020")
+  lane = css(".lane-visibility")
+  faulty = middles(tab, lane, "Visibility dot at 09:52")[0]
+  tab.point_at(lane, faulty.0, faulty.1)
+  wait(1s)
+  expect tab.is_visible("09:52, 300 m. Click to exclude it.")
+  click_at(tab, lane, faulty)
+  expect excluded(tab) == "Visibility dot at 09:52"
+  expect miss(tab) == "Observed 10:00–10:30. Bad weather went unforecast for 30 min."
+  click_at(tab, lane, faulty)
+  expect excluded(tab) is none
+  click_at(tab, lane, middles(tab, lane, "Visibility dot at 10:00")[0])
+  expect miss(tab) == "Observed 09:52–10:00. Bad weather went unforecast for 8 min."
+}
+
+test "a tap on a phone takes its own dot from a whole day of them" {
+  set_time_limit(120s)
+  tab = open_blank_tab()
+  tab.add_touch_screen()
+  tab.visit("/")
+  tab.resize(390, 800)
+  start_shift(tab, "EGXX", "2027-01-08", "06:00", "06:00")
+  add_tafs(tab, [morning_taf])
+  stamps =
+    List.filled_by(48, i => (8 + (i + 12) / 48) * 10_000 + (i + 12) % 48 / 2 * 100 + i % 2 * 30)
+  add_reports(tab, stamps.map(it => "EGXX {it.zero_pad(6)}Z 24008KT 9999 BKN020").join("\n"))
+  lane = css(".lane-wind")
+  tap_at(tab, lane, middles(tab, lane, "Wind dot at 10:00")[0])
+  expect excluded(tab) == "Wind dot at 10:00"
+}
