@@ -1,5 +1,6 @@
-import test_tabs { BrowserTab, css, open_blank_tab, wait }
-import ../helpers { add_reports, add_tafs, morning_taf, review_tafs, start_shift }
+import random
+import test_tabs { BrowserTab, css, open_blank_tab, role, wait }
+import ../helpers { add_reports, add_tafs, morning_taf, open_day, review_tafs, start_shift }
 
 with test_tabs
 
@@ -62,4 +63,44 @@ test "a tap on a phone takes its own dot from a whole day of them" {
   lane = css(".lane-wind")
   tap_at(tab, lane, middles(tab, lane, "Wind dot at 10:00")[0])
   expect excluded(tab) == "Wind dot at 10:00"
+}
+
+fn distance(one: (F64, F64), other: (F64, F64)) -> F64 {
+  ((one.0 - other.0) * (one.0 - other.0) + (one.1 - other.1) * (one.1 - other.1)).sqrt()
+}
+
+test "a click, a tap and the tooltip take the nearest dot of a crowd, at any width" {
+  set_time_limit(240s)
+  var rng = random.new(29)
+  tab = open_day([])
+  crowd = List.filled_by(20, i => {
+    (at, visibility) = (901 + 2 * i + i / 2 + rng.below(2), 200 + rng.below(900))
+    "EGXX 08{at.zero_pad(4)}Z 24008KT {visibility.zero_pad(4)} BKN020"
+  })
+
+  add_reports(tab, crowd.join("\n"))
+  (lane, dots) = (css(".lane-visibility"), ".lane-visibility .dot")
+  for width in [1280, 390, 800] {
+    tab.resize(width, 800)
+    places = middles(tab, lane, css(dots))
+    var tried = 0
+    while tried < 6 {
+      // The crowd comes after the seven steady reports up to 09:00.
+      near = places[7 + rng.below(20)]
+      place = (near.0.round() + F64(rng.below(11) - 5), near.1.round() + F64(rng.below(11) - 5))
+      ranked = List.filled_by(places.size, i => i).sorted_by(i => distance(places[i], place))
+
+      // A browser rounds the pointer to a pixel, so a place that's all but a tie has no answer.
+      if distance(places[ranked[1]], place) - distance(places[ranked[0]], place) < 1.5 { continue }
+      nearest = css("{dots}:nth-of-type({ranked[0] + 1})")
+      tab.point_at(lane, place.0, place.1)
+      wait(1s)
+      expect tab.texts(role(:tooltip)).first() == tab.attribute(nearest, "data-tip")
+      click_at(tab, lane, place)
+      expect excluded(tab) == tab.name_of(nearest)
+      tap_at(tab, lane, place)
+      expect excluded(tab) is none
+      tried += 1
+    }
+  }
 }
