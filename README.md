@@ -23,7 +23,8 @@ The first visit opens on a sample, at an imaginary airfield. For a shift of your
 
 1. Press **New shift**, and give the airfield and the hours. All times are UTC.
 2. Paste the TAFs and the METARs, or type in the forecast and the observations.
-3. Click a faulty reading to exclude it. Click an episode to pair it with another, or to unpair it.
+3. Click a faulty reading to exclude it. Where dots are close, a click, a tap and the tooltip take
+   the one whose middle is nearest. Click an episode to pair it with another, or to unpair it.
 4. Read the findings, add a note, and copy or print the review from **Share review**.
 
 **Thresholds** says what the office counts as bad weather. **All shifts** adds up the reviews, and
@@ -254,6 +255,7 @@ The proofs begin with a shift as it's saved, and end with the figures that the v
 - **All that the page draws and says,** and that it passes the open shift, the office's thresholds
   and the rows that match a search to the rules. Page tests compare its figures and drawings with
   answers that were worked out by hand.
+- That a click takes the nearest dot, to within the pixel by which a browser rounds the pointer.
 - Which of two equally near episodes pairs first, and which of two changes with the same period
   prevails. Whether a lone forecast that's neither a false alarm nor still open is acceptable or not
   verified is only proved in part.
@@ -282,7 +284,8 @@ build from before shifts held several TAFs can't read what this one saves.
 | rules/ | The scoring, with no vars or views. Start at review.stet. A *lapse* is a miss or a false alarm within a pair. A *bulletin* is a TAF, a cancellation or a typed forecast, and a *series* is all those of a shift |
 | codes/ | The readers for TAFs and METARs |
 | entry.stet, settings.stet, backup.stet | The readers for the forms, and for a backup |
-| plot.stet, wording.stet, report.stet | The charts' geometry, and the page's words |
+| plot.stet, targets.stet | The charts' geometry, and which dot takes the pointer |
+| wording.stet, report.stet | The page's words |
 | office.stet | The state, with saving and undo |
 | app.stet, views/ | The markup |
 

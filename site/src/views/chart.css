@@ -26,7 +26,11 @@ path { fill: none; stroke-linejoin: round; vector-effect: non-scaling-stroke }
     var(--wash);
 }
 
-.dot { display: grid; place-items: center; width: 18px; height: 18px; min-height: 0; padding: 0; translate: -50% -50%; border: 0; border-radius: 50%; background: none; box-shadow: none }
+/* Only its target takes the pointer for a dot, so it never matters which dot lies on top. */
+.dots { inset: 0; pointer-events: none }
+.target { position: absolute; inset: 0; border-radius: 50%; pointer-events: auto }
+
+.dot { position: absolute; display: grid; place-items: center; width: calc(2 * var(--reach)); height: calc(2 * var(--reach)); min-height: 0; padding: 0; translate: -50% -50%; border: 0; border-radius: 50%; background: none; box-shadow: none }
 .dot::before { content: ""; width: 7px; height: 7px; border-radius: 50%; background: var(--observed); box-shadow: 0 0 0 1.5px var(--card) }
 .dot.excluded::before { content: "✕"; width: auto; height: auto; background: none; box-shadow: none; color: #e0403a; font-size: 13px; font-weight: 700; line-height: 1 }
 .dot:hover { background: var(--wash) }

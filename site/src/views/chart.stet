@@ -1,10 +1,12 @@
 // One element's forecast and observations, drawn against its threshold.
+import browser
 import ../office
 import ../plot { Band, Plot, across, handovers, ticks, width }
 import ../rules/clock { Time }
-import ../rules/observations { Reading }
+import ../rules/observations { Logbook, Reading }
 import ../rules/shift { Shift }
 import ../rules/weather { Element }
+import ../targets { Point, reach, target_of }
 import ../wording { amount_text, clock_text }
 
 pub view Chart(shift: Shift, element: Element) {
@@ -40,12 +42,7 @@ pub view Chart(shift: Shift, element: Element) {
       }
       <path class="observed-line" d={@frame.observed_line(shift.logbook, office.standards.hold)}/>
     </svg>
-    for observation in shift.logbook.entries key observation.at {
-      if shift.hours.from <= observation.at <= shift.hours.to
-          and observation.readings.of(element) is some(reading) {
-        <Dot frame={@frame} at={observation.at} reading={reading}/>
-      }
-    }
+    <Dots frame={@frame} logbook={shift.logbook}/>
   </div>
 }
 
@@ -60,8 +57,40 @@ view ChangeBand(frame: Plot, band: Band) {
   ></div>
 }
 
+view Dots(frame: Plot, logbook: Logbook) {
+  var far_corner = Point { x: 0.0, y: 0.0 }
+  live shown = logbook.entries
+    .filter(it => frame.hours.from <= it.at <= frame.hours.to)
+    .filter_map(it => (it.at, try it.readings.of(frame.element)))
+  live middles = @shown.map(((at, reading)) => Point {
+    x: @far_corner.x * across(frame.hours, at) / 100.0,
+    y: @far_corner.y * frame.down(reading.amount) / 100.0,
+  })
+
+  // Which dot is nearest depends on the chart's size on the screen.
+  fn measure(area: HTMLElement) {
+    ResizeObserver(
+      entries => for entry in entries {
+        @far_corner = Point { x: entry.content_rect.width, y: entry.content_rect.height }
+      }
+    ).observe(area)
+  }
+
+  <div class="dots" style.--reach="{reach}px" on.mount={measure(element)}>
+    for i, (at, reading) in @shown key at {
+      <Dot frame={frame} at={at} reading={reading} outline={polygon(target_of(@middles, i))}/>
+    }
+  </div>
+}
+
+// A target as CSS writes it, from the top left corner of its dot's square.
+fn polygon(corners: [Point]) -> Text {
+  places = corners.map(it => "{(reach + it.x).to_fixed(2)}px {(reach + it.y).to_fixed(2)}px")
+  "polygon({places.join(", ")})"
+}
+
 // Dots are left out of the tab order, since there are so many and their table has the same buttons.
-view Dot(frame: Plot, at: Time, reading: Reading) {
+view Dot(frame: Plot, at: Time, reading: Reading, outline: Str) {
   live offer = if reading.is_excluded { "put it back" } else { "exclude it" }
 
   <button
@@ -74,5 +103,12 @@ view Dot(frame: Plot, at: Time, reading: Reading) {
     style.left="{across(frame.hours, at)}%"
     style.top="{frame.down(reading.amount)}%"
     on.click={office.set_excluded(at, frame.element, not reading.is_excluded)}
-  ></button>
+  >
+    // A style in markup can't hold a list, so this is drawn afresh for each new outline.
+    <span
+      class="target"
+      key={outline}
+      on.mount={element.style.set_property("clip-path", outline)}
+    ></span>
+  </button>
 }

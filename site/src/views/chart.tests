@@ -4,6 +4,9 @@ import ../helpers { add_reports, add_tafs, morning_taf, open_day, review_tafs, s
 
 with test_tabs
 
+// In a window this tall no step has to scroll to a dot, which can put its tooltip away.
+const tall = 2000
+
 // Where the middle of each match is, in pixels from the top left corner of its lane.
 fn middles(tab: BrowserTab, lane: Str, target: Str) -> List<(F64, F64)> {
   frame = tab.bounding_box(lane)
@@ -28,12 +31,14 @@ fn excluded(tab: BrowserTab) -> Text? {
   if tab.count(css(".dot.excluded")) == 0 { none } else { tab.name_of(css(".dot.excluded")) }
 }
 
-fn miss(tab: BrowserTab) -> Text { tab.texts(css(".finding :is(.chip, p)")).join(". ") }
+fn miss(tab: BrowserTab) -> Text {
+  (tab.texts(css(".finding .chip")) + tab.texts(css(".finding p"))).join(". ")
+}
 
 test "a click on a dot excludes its own reading, though another follows closely" {
   set_time_limit(120s)
   tab = review_tafs([morning_taf], [(1000, 1030)])
-  tab.resize(1280, 800)
+  tab.resize(1280, tall)
   add_reports(tab, "EGXX 080952Z 24008KT 0300 FG BKN020")
   lane = css(".lane-visibility")
   faulty = middles(tab, lane, "Visibility dot at 09:52")[0]
@@ -81,7 +86,7 @@ test "a click, a tap and the tooltip take the nearest dot of a crowd, at any wid
   add_reports(tab, crowd.join("\n"))
   (lane, dots) = (css(".lane-visibility"), ".lane-visibility .dot")
   for width in [1280, 390, 800] {
-    tab.resize(width, 800)
+    tab.resize(width, tall)
     places = middles(tab, lane, css(dots))
     var tried = 0
     while tried < 6 {
@@ -93,6 +98,9 @@ test "a click, a tap and the tooltip take the nearest dot of a crowd, at any wid
       // A browser rounds the pointer to a pixel, so a place that's all but a tie has no answer.
       if distance(places[ranked[1]], place) - distance(places[ranked[0]], place) < 1.5 { continue }
       nearest = css("{dots}:nth-of-type({ranked[0] + 1})")
+
+      // A click puts a tooltip away until the pointer has left its dot.
+      tab.hover(css(".lane-visibility h3"))
       tab.point_at(lane, place.0, place.1)
       wait(1s)
       expect tab.texts(role(:tooltip)).first() == tab.attribute(nearest, "data-tip")
