@@ -98,3 +98,16 @@ test "a visibility in miles is below just the limits that the true distance is b
     }
   }
 }
+
+test "a layer of slashes may be the ceiling" {
+  layer = each("//////", "//////CB", "//////TCU", "/////////", "///CB")
+  expect amounts("{each("FEW002", "SCT002///")} {layer}").cloud is none
+  expect amounts("{layer} BKN020").cloud is none and amounts("BKN003 {layer}").cloud == 300
+  expect read_conditions(words_of("FEW002 {layer}")).unread == [layer]
+}
+
+test "slashes for a missing wind, visibility, weather or temperature are no layer" {
+  found = read_conditions(words_of("AUTO /////KT //// // FEW002 {each("/////", "///05")} Q1013"))
+  expect found.amounts == PerElement { wind: none, visibility: none, cloud: no_ceiling }
+  expect found.unread == []
+}

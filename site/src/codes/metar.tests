@@ -1,6 +1,6 @@
 import time
 import ../rules/clock { Span }
-import ../rules/weather { PerElement }
+import ../rules/weather { PerElement, no_ceiling }
 import ./drawn { Airfield, Day, Intruder, Weather }
 
 const morning = Shift {
@@ -172,4 +172,40 @@ test "other weather on a report's line never changes what was observed, and is n
 test "a line is skipped with the word that kept its weather from being read" {
   expect read_metars("EGNX 070620Z CALM 0300 BKN001", morning).skipped.map(it => it.reason)
     == ["It has no wind, visibility or cloud before CALM."]
+}
+
+fn ceilings(text: Str) -> List<Int?> {
+  read_metars(text, morning).observations.map(it => it.amounts().cloud.map(height => Int(height)))
+}
+
+fn skips(text: Str) -> List<Text> {
+  read_metars(text, morning).skipped.map(it => "{it.line_number}: {it.reason}")
+}
+
+const few = "METAR EGNX 070600Z 24008KT 9999 FEW002"
+
+test "a report that wraps keeps the ceiling on its next line" {
+  text = "{few}{each("\n", "\r\n", " \n     ", "\n\u{a0}\u{a0}")}BKN003 05/04 Q1013{each("=", "")}"
+  expect ceilings(text) == [300] and skips(text) == []
+}
+
+test "a line doesn't continue one that's blank or ends with an equals sign" {
+  (gap, number) = each(("=\n", 2), ("= \r\n", 2), ("\n\n", 3), ("\n  \n", 3), ("\n=\n", 3))
+  text = "{few}{gap}BKN003 05/04 Q1013="
+  expect ceilings(text) == [no_ceiling]
+  expect skips(text) == ["{number}: It has no time, such as 070650Z."]
+}
+
+test "a trend on a report's next line isn't scored" {
+  text = each("{few}\nTEMPO BKN003=", "{few} TEMPO\nBKN003=")
+  expect ceilings(text) == [no_ceiling] and skips(text) == []
+}
+
+test "a report that's skipped takes its next line with it" {
+  (heading, reason) = each(
+    ("METAR EGYY 070600Z", "It's from EGYY, and not EGNX."),
+    ("METAR EGNX 071800Z", "071800Z is outside the shift."),
+  )
+  text = "{few}\n{heading} 24008KT 9999 FEW002\nBKN003 05/04 Q1013="
+  expect ceilings(text) == [no_ceiling] and skips(text) == ["2: {reason}"]
 }
