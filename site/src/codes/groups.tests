@@ -55,21 +55,24 @@ test "a layer that may be the ceiling, and can't be read, leaves the cloud base 
 }
 
 type Cover = few | sct | bkn | ovc
-type Damage = whole | no_height | no_cover | short
+type Damage = whole | no_height | no_cover | neither | short
 
 test "damage to a sky's layers may lose its cloud base, but never changes it" (
   layers: List<(Cover, Damage)>,
 ) {
+  form = each("", "CB", "TCU", "///")
+
   // The layers rise by 100 ft each, as they're written from the lowest up.
   var sound = "", damaged = "", is_hidden = false, has_ceiling = false
   for i, (cover, damage) in layers[..min(layers.size, 4)] {
     (code, height) = (cover.name.upper_ascii(), (i + 1).zero_pad(3))
     sound.add(" {code}{height}")
     damaged.add(match damage {
-      :whole => " {code}{height}"
-      :no_height => " {code}///"
-      :no_cover => " ///{height}"
-      :short => " {code}{height[1..]}"
+      :whole => " {code}{height}{form}"
+      :no_height => " {code}///{form}"
+      :no_cover => " ///{height}{form}"
+      :neither => " //////{form}"
+      :short => " {code}{height[1..]}{form}"
     })
 
     if damage != :whole and not has_ceiling { is_hidden = true }

@@ -57,7 +57,7 @@ table Extras | code: Str {
   unmeasured | "///// Q1013"
 }
 
-type Ending = plain | settled | becoming(Weather) | at_times(Weather) | remark(Weather)
+type Ending = plain | settled | becoming(Weather) | at_times(Weather) | remark(Weather) | sign_off
 
 // A night shift, from 22:00 to 10:00, admits reports from two hours before it until its end.
 type Admitted = Int where 1200 <= it <= 2040
@@ -73,6 +73,7 @@ fn Report.written(self, airfield: Airfield, day: Day) -> Text {
     :becoming(weather) => " BECMG {weather.written()}"
     :at_times(weather) => " TEMPO TL1130 {weather.written()}="
     :remark(weather) => " RMK AO2 {weather.written()} SLP134"
+    :sign_off => " RMK SC8 LAST OBS/NEXT 081200Z SLP134"
   }
 
   heading = "{@heading.before} {airfield.code} {day.stamp(@at)}Z {@heading.after}"
@@ -208,4 +209,38 @@ test "a report that's skipped takes its next line with it" {
   )
   text = "{few}\n{heading} 24008KT 9999 FEW002\nBKN003 05/04 Q1013="
   expect ceilings(text) == [no_ceiling] and skips(text) == ["2: {reason}"]
+}
+
+table Gap  | text: Str {
+  space    | " "
+  line     | "\n"
+  indented | " \r\n     "
+  unbroken | "\n\u{a0}\u{a0}"
+}
+
+type Sender = ours | unnamed | other
+
+test "reports are read the same wherever they wrap after their times" (
+  reports: List<(Report, Sender)>,
+  gaps: [Gap; 7],
+) {
+  shift = Shift { ..morning, hours: Span { from: 1320, to: 2040 } }
+  var straight = "", wrapped = "", count = 0
+  for (report, sender) in reports {
+    line = report.written(if sender == :other { :reunion } else { :midlands }, :ordinary)
+    (heading, some(body)) = line.cut_text("Z ") else panic("it has a time")
+    start = "{if sender == :unnamed { heading.replace("EGNX", "") } else { copy heading }}Z"
+    straight.add("{start} {body}\n")
+    wrapped.add(start)
+    for word in body.words() {
+      wrapped.add("{gaps[count % 7].text}{word}")
+      count += 1
+    }
+
+    wrapped.add("\n")
+  }
+
+  (expected, read) = (read_metars(straight, shift), read_metars(wrapped, shift))
+  expect read.observations == expected.observations and read.unread == expected.unread
+  expect read.skipped.size == expected.skipped.size
 }
