@@ -38,7 +38,7 @@ defaults that the office can change. A change applies to every shift, past ones 
 - **Weather is good or bad,** and only that is scored. Wind is bad from its threshold (25 kt),
   counting gusts but not direction. Visibility (1,500 m) and cloud base (500 ft) are bad below
   theirs. The cloud base is that of the lowest broken or overcast layer. If a layer that may be
-  that one can't be read, such as BKN///, no cloud base is taken.
+  that one can't be read, such as BKN/// or //////, no cloud base is taken.
 - **A reading stands** until the next one of its element, up to a limit (60 min). An excluded
   reading leaves a gap, which the reading before it doesn't fill.
 - **A shift holds all of its TAFs,** and lasts up to 24 hours. They needn't cover all of it. Each
@@ -122,12 +122,15 @@ defaults that the office can change. A change applies to every shift, past ones 
 - **Of two reports for one time** in a paste, or two TAFs with one issue time, a correction (COR,
   CCA) stands, and otherwise the later. A later paste replaces what was entered for that time, and
   says so first.
+- **A report may wrap.** A line with no time of its own, such as 080650Z, continues the line above,
+  unless that's blank or ends with "=". If the report is skipped, its continuation goes with it. A
+  time below a remark belongs to the remark, unless it has our code before it or weather after it.
 - **A pasted wind** is taken to the nearest knot, and a visibility in miles is rounded down to a
   whole meter. So 3SM is 4,828 m.
 - **Weather that may belong to something else is pointed out and ignored.** That's whatever follows
   an unknown word such as INTER or TEMP0, up to the next change, whatever follows a report's
-  temperature, and any message among TAFs that isn't one. Among METARs, a line with a TAF or with
-  two reports is skipped.
+  temperature, whatever begins with a second wind, and any message among TAFs that isn't one. Among
+  METARs, a TAF with an issue time or a line with two reports is skipped.
 
 ## What's proved
 

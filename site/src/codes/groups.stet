@@ -22,9 +22,10 @@ const phenomena =
 const unscored_shapes =
   "AUTO COR NSW WS ALL RWY 99/99 M99/99 99/M99 M99/M99 99/ M99/ Q9999 A9999 999V999"
 
-pub fn words_of(text: Str) -> List<Text> {
-  text.upper_ascii().replace("=", " ").words().list().map(word => copy word)
-}
+// The text in capitals, with plain spaces between its words. Each word stays at the same byte.
+pub fn spaced(text: Str) -> Text { text.upper_ascii().replace("=", " ").replace("\u{a0}", "  ") }
+
+pub fn words_of(text: Str) -> List<Text> { spaced(text).words().list().map(word => copy word) }
 
 // A word with each digit made a 9, so that 071150Z has the shape 999999Z.
 pub fn shape(word: Str) -> Text {
@@ -120,9 +121,20 @@ fn read_cloud(word: Str) -> Amount? {
   none
 }
 
-// An automatic station writes slashes for a cover or a height that it couldn't measure.
+// An automatic station writes slashes for a cover or a height that it couldn't measure, or for
+// both. A missing visibility, weather or temperature has fewer slashes than a layer, and no CB or
+// TCU.
 fn may_be_ceiling(word: Str) -> Bool {
   ["BKN", "OVC", "VV", "///999"].any(it => shape(word).starts_with(it))
+    or word is "//////" | "//////CB" | "//////TCU" | "/////////" | "///CB" | "///TCU"
+}
+
+// Whether this says what the weather is, or that there's none to give.
+pub fn gives_weather(word: Str) -> Bool {
+  word is "NIL" | "CNL"
+    or read_wind(word) is not none
+    or read_visibility(word, "") is not none
+    or read_cloud(word) is not none
 }
 
 fn is_unscored(word: Str) -> Bool {
@@ -158,10 +170,18 @@ fn ends_conditions(word: Str) -> Bool {
     or shape(word) is "99/99" | "99/M99" | "M99/M99" | "Q9999" | "A9999"
 }
 
+// Weather opens with its wind, so another wind further on opens other weather.
+fn find_second_wind(words: [Text]) -> Size? {
+  further = (try words.find_where(word => read_wind(word) is not none)) + 2
+  if further > words.size { return none }
+  further + (try words[further..].find_where(word => read_wind(word) is not none))
+}
+
 // Any weather after the end of the conditions belongs to something else, such as a misspelled
 // change or another report. So it's pointed out, and not read.
 pub fn read_conditions(words: [Text]) -> Conditions {
-  end = words.find_where(word => ends_conditions(word)) else words.size
+  limit = find_second_wind(words) else words.size
+  end = words[..limit].find_where(word => ends_conditions(word)) else limit
   own = read_groups(words[..end])
   Conditions { ..own, unread: own.unread + words[end..].filter(word => not is_unscored(word)) }
 }

@@ -1,10 +1,12 @@
-// Reads aerodrome weather reports, one to a line.
+// Reads aerodrome weather reports, each of which begins on a line of its own.
+import unicode
 import ../rules/clock { Time }
 import ../rules/observations { Observation }
 import ../rules/shift { Shift }
 import ../rules/weather { Element }
 import ./groups {
-  Unreadable, is_period, is_stamp, read_conditions, read_correction, read_time, words_of,
+  Unreadable, gives_weather, is_period, is_stamp, read_conditions, read_correction, read_time,
+  words_of,
 }
 
 pub data Skipped { line_number: Int, reason: Text }
@@ -22,10 +24,9 @@ data Line { number: Int, correction: Int, observation: Observation, unread: List
 // equals the last.
 pub fn read_metars(text: Str, shift: Shift) -> Reports {
   var reports = Reports {}, lines = List<Line>()
-  for index, line in text.lines() {
-    if line.is_blank() { continue }
-    lines.push(read_line(index + 1, words_of(line), shift) catch e {
-      reports.skipped.push(Skipped { line_number: index + 1, reason: e.reason })
+  for passage in join_remarks(join_wrapped(text), shift.airfield) {
+    lines.push(read_line(passage.number, passage.words, shift) catch e {
+      reports.skipped.push(Skipped { line_number: passage.number, reason: e.reason })
       continue
     })
   }
@@ -45,6 +46,51 @@ pub fn read_metars(text: Str, shift: Shift) -> Reports {
 
   reports.skipped.sort_by(it => it.line_number)
   reports
+}
+
+// The words of a line, and of those that continue it. It adjoins the line above, unless that's
+// blank or ends with an equals sign.
+data Passage { number: Int, words: List<Text>, is_adjoining: Bool }
+
+// A line with no time continues the one that it adjoins.
+fn join_wrapped(text: Str) -> List<Passage> {
+  var passages = List<Passage>(), is_adjoining = false
+  for index, line in text.lines() {
+    (words, written) = (words_of(line), unicode.trim(line))
+    if is_adjoining and not words.any(word => is_stamp(word)) {
+      passages[passages.size - 1].words.extend(words)
+    } else if not written.is_empty() {
+      passages.push(Passage { number: index + 1, words, is_adjoining })
+    }
+
+    is_adjoining = not written.is_empty() and not written.ends_with("=")
+  }
+
+  passages
+}
+
+// Remarks may wrap before a time that's no report's, as in LAST OBS NEXT 081200Z.
+fn join_remarks(passages: [Passage], airfield: Str) -> List<Passage> {
+  var joined = List<Passage>()
+  for passage in passages {
+    if passage.is_adjoining and is_remark(passage.words, joined[joined.size - 1].words, airfield) {
+      joined[joined.size - 1].words.extend(passage.words)
+    } else {
+      joined.push(passage)
+    }
+  }
+
+  joined
+}
+
+// Below a remark, it takes the airfield's code before a time, or weather after it, to begin a
+// report.
+fn is_remark(words: [Text], above: [Text], airfield: Str) -> Bool {
+  if not has_report(words, airfield) { return true }
+  stamp = words.find_where(word => is_stamp(word)) else panic("a report has a time")
+  above.has("RMK")
+    and not has_report(["RMK"] + words, airfield)
+    and not words[stamp..].any(word => gives_weather(word))
 }
 
 // A remark may have a time in it, so there it takes the airfield's code too to begin a report.
@@ -88,5 +134,10 @@ fn read_line(number: Int, words: [Text], shift: Shift) -> Line {
   }
 
   correction = words[..stamp + 1 + end].filter_map(word => read_correction(word)).max() else 0
-  Line { number, correction, observation, unread: conditions.unread }
+
+  // A report whose time is miswritten continues this one, and mustn't be lost among its remarks.
+  after = rest[end..]
+  stray =
+    after.find_where(word => word is "METAR" | "SPECI" or word == shift.airfield) else after.size
+  Line { number, correction, observation, unread: conditions.unread + after[stray..] }
 }

@@ -25,7 +25,7 @@ test "lines that can't be used are skipped, each with its reason" {
       EGLL 070620Z 24012KT CAVOK
 
       EGNX 071201Z 24012KT CAVOK
-      EGNX 062159Z 24012KT CAVOK
+      EGNX 062159Z 24012KT CAVOK=
       24012KT CAVOK
       EGNX 070650Z NIL
       071200Z 0800
@@ -243,4 +243,25 @@ test "reports are read the same wherever they wrap after their times" (
   (expected, read) = (read_metars(straight, shift), read_metars(wrapped, shift))
   expect read.observations == expected.observations and read.unread == expected.unread
   expect read.skipped.size == expected.skipped.size
+}
+
+test "a report with a miswritten time is pointed out, and changes no other" {
+  (ending, heading) = each(
+    ("", "METAR EGNX 07063OZ"),
+    ("", "0630Z"),
+    (" NOSIG", "METAR 070630"),
+    (" RMK AO2", "EGNX 0630Z"),
+  )
+  text = "{few}{ending}\n{heading} 24008KT 0300 BKN001"
+  expect ceilings(text) == [no_ceiling] and read_metars(text, morning).unread.has("BKN001")
+}
+
+test "a report below another's remarks is no part of them" {
+  expect ceilings("{few} RMK AO2\n070630Z\nAUTO 24008KT 0300 BKN001") == [no_ceiling, 100]
+  expect skips("{few} RMK AO2\nEGNX 070630Z AUTO") == ["2: It has no wind, visibility or cloud."]
+}
+
+test "a time in a remark begins no report, wherever the remark wraps" {
+  text = few + each("\nRMK NEXT 070700Z", " RMK\nNEXT 070700Z", " RMK NEXT\n070700Z SLP134")
+  expect ceilings(text) == [no_ceiling] and skips(text) == []
 }

@@ -1,5 +1,6 @@
 // Dialogs that read a TAF or METARs as they're pasted, and say what they make of them.
 import extra/code_view
+import ../codes/groups { spaced }
 import ../codes/metar { read_metars }
 import ../codes/paste { Paste, read_tafs }
 import ../office
@@ -135,7 +136,7 @@ view CodeBox(label: Str, edit text: Text, unread: [Text]) {
 // Finds the words that weren't understood, so that they can be marked where they were typed.
 fn marks(text: Str, unread: [Text]) -> List<code_view.Mark> {
   var found = List<code_view.Mark>()
-  for index, line in text.upper_ascii().replace("=", " ").lines() {
+  for index, line in spaced(text).lines() {
     var start = 0
     for word in line.split(' ') {
       if unread.any(it => it == word) {
