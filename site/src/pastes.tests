@@ -1,6 +1,9 @@
 // Whole shifts, in which what's pasted could be taken for other weather than it gives.
 import test_tabs { BrowserTab, css }
-import ./helpers { accept, findings, open_with_taf, problem, scorecard, table_rows }
+import ./helpers {
+  accept, add_tafs, findings, minutes, morning_taf, offer_tafs, open_day, open_with_taf, problem,
+  scorecard, table_rows,
+}
 
 with test_tabs
 
@@ -18,6 +21,7 @@ fn open_with_low_cloud() -> BrowserTab {
 }
 
 test "a low ceiling on a report's second line bears out its forecast" {
+  set_time_limit(120s)
   tab = open_with_low_cloud()
   expect paste_reports(tab, "METAR EGXX 080600Z 24008KT 9999 FEW002\nBKN003 05/04 Q1013=") == ""
   expect table_rows(tab, "observations") == ["06:00 8 kt 10 km+ 300 ft"]
@@ -25,9 +29,34 @@ test "a low ceiling on a report's second line bears out its forecast" {
 }
 
 test "a layer that wasn't measured leaves a forecast of low cloud not verified" {
+  set_time_limit(120s)
   tab = open_with_low_cloud()
   expect paste_reports(tab, "EGXX 080600Z AUTO 24008KT 9999 FEW002 ////// 05/05 Q1013")
     == "Not understood, and so ignored: //////."
   expect table_rows(tab, "observations") == ["06:00 8 kt 10 km+"]
   expect findings(tab) == ["Not verified Cloud base"] and scorecard(tab) == "0 0 0 0 0 0"
+}
+
+test "the time of a correction is no false alarm, but a visibility in its place is" {
+  set_time_limit(120s)
+  tab = open_day([])
+  offer_tafs(tab, ["TAF COR EGXX 080500Z 0806/0906 GOOD BECMG 0810/0812 24012KT COR 0510"])
+  expect problem(tab) == "Not understood, and so ignored: 0510."
+  accept(tab)
+  expect findings(tab) == [] and minutes(tab) == ["Right, good 720"]
+  add_tafs(tab, ["{morning_taf} BECMG 0810/0812 24012KT 0500"])
+  expect tab.texts(css(".finding p")) == ["It was forecast to be bad, and was good for 6 h."]
+}
+
+test "a date between two TAFs takes no fog away" {
+  set_time_limit(120s)
+  tab = open_day([(600, 1800)])
+  offer_tafs(tab, [
+    "TAF EGXX 080500Z 0806/0906 FOG BECMG 0807/0808 24012KT",
+    "8 Jan 2027 11:00",
+    "TAF EGXX 081100Z 0812/0912 FOG",
+  ])
+  expect problem(tab) == "Not understood, and so ignored: 8, JAN, 2027, 11:00."
+  accept(tab)
+  expect scorecard(tab) == "1 0 0 0 0 0" and minutes(tab) == ["Right, bad 720"]
 }

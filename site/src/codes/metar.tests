@@ -265,3 +265,15 @@ test "a time in a remark begins no report, wherever the remark wraps" {
   text = few + each("\nRMK NEXT 070700Z", " RMK\nNEXT 070700Z", " RMK NEXT\n070700Z SLP134")
   expect ceilings(text) == [no_ceiling] and skips(text) == []
 }
+
+test "a time or a year never stands in for a report's visibility" {
+  (groups, digits, visibility): (Str, Str, Int?) = each(
+    ("24008KT //// FEW002\n7 Jan 2027 06:30", "2027", none),
+    ("24008KT COR 0615", "0615", none),
+    ("COR 0615 24008KT 3000 FEW002", "0615", some(3000)),
+  )
+  read = read_metars("EGNX 070600Z {groups}", morning)
+  expect read.observations.map(it => it.amounts().visibility.map(amount => Int(amount)))
+    == [visibility]
+  expect read.unread.has(digits)
+}

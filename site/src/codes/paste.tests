@@ -125,3 +125,18 @@ test "no order of words makes the reader panic" (picks: List<Pick>) {
   ]
   _ = refusal(picks.map(i => vocabulary[i]).join(" "))
 }
+
+const veering = "{first} BECMG 0810/0812 24012KT"
+
+test "the time of a correction or an amendment is pointed out, and is no visibility" {
+  own = each(first, veering)
+  paste = read_tafs("{own} {each("COR", "AMD", "TX05/0814Z TN01/0906Z COR")} 0510", day_shift)
+  expect paste.bulletins == read_tafs(own, day_shift).bulletins and paste.unread.has("0510")
+}
+
+test "the year in a line between two TAFs is pointed out, and is no visibility" {
+  second = "TAF EGXX 081100Z 0812/0912 {fog}"
+  paste = read_tafs("{veering}\n8 Jan 2027 11:00\n{second}", day_shift)
+  expect paste.bulletins == read_tafs("{veering}\n{second}", day_shift).bulletins
+  expect paste.unread == ["8", "JAN", "2027", "11:00"]
+}
