@@ -175,3 +175,26 @@ pub table Intruder | code: Str {
   other_forecast   | "TAF EGLL 070500Z 0706/0806"
   next_forecast    | "= EGLL 0706/0806"
 }
+
+// What may come before a time or a year that's pasted beside a message.
+table Lead   | text: Str {
+  corrected  | "COR"
+  lettered   | "CCA"
+  amended    | "AMD"
+  extremes   | "TX05/0814Z TN01/0906Z"
+  day_first  | "8 Jan"
+  date_first | "Fri Jan 8 11:00"
+  numbered   | "08 01"
+  logged     | "202701081100"
+  issued     | "Issued at"
+}
+
+type Digits = Int where 0 <= it < 9999
+
+pub data Aside { lead: Lead, digits: Digits, is_on_own_line: Bool }
+
+pub fn Aside.number(self) -> Text { @digits.zero_pad(4) }
+
+pub fn Aside.written(self) -> Text {
+  "{if @is_on_own_line { "\n" } else { " " }}{@lead.text} {@number()}"
+}

@@ -1,7 +1,7 @@
 import time
 import ../rules/clock { Span }
 import ../rules/weather { PerElement, no_ceiling }
-import ./drawn { Airfield, Day, Intruder, Weather }
+import ./drawn { Airfield, Aside, Day, Intruder, Weather }
 
 const morning = Shift {
   airfield: "EGNX",
@@ -276,4 +276,14 @@ test "a time or a year never stands in for a report's visibility" {
   expect read.observations.map(it => it.amounts().visibility.map(amount => Int(amount)))
     == [visibility]
   expect read.unread.has(digits)
+}
+
+test "a time or a year after a report never changes it, and is always pointed out" (
+  weather: Weather,
+  aside: Aside,
+) {
+  if weather.is_blank() { return }
+  read = read_metars("EGNX 070600Z {weather.written()}{aside.written()}", morning)
+  expect read.observations.map(it => it.amounts()) == [weather.amounts()]
+  expect read.unread.has(aside.number())
 }

@@ -1,5 +1,5 @@
 import ../rules/weather { no_ceiling }
-import ./drawn { Airfield, Cloud, Day, Intruder, Visibility, Weather, Wind }
+import ./drawn { Airfield, Aside, Cloud, Day, Intruder, Visibility, Weather, Wind }
 import ./groups { words_of }
 import ./paste { read_tafs }
 
@@ -328,4 +328,14 @@ test "TAFs that are pasted together read as they do alone, with or without an eq
   })
 
   expect paste.skipped == [] and paste.unread == []
+}
+
+test "a time or a year after a TAF never changes it, and is always pointed out" (
+  draft: Draft,
+  aside: Aside,
+) {
+  (text, expected) = Draft { ..draft, remark: none }.written()
+  taf = read_text(text.replace("=", aside.written()), draft.day.date())
+  expect taf.forecast == expected.forecast
+  expect taf.unread.has(aside.number()) or taf.left_out != expected.left_out
 }
