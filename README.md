@@ -125,6 +125,11 @@ defaults that the office can change. A change applies to every shift, past ones 
 - **A report may wrap.** A line with no time of its own, such as 080650Z, continues the line above,
   unless that's blank or ends with "=". If the report is skipped, its continuation goes with it. A
   time below a remark belongs to the remark, unless it has our code before it or weather after it.
+- **Four digits are a visibility only in its place:** straight after the wind, or first in a change
+  or a report that has no wind. Anywhere else they may be a time or a year, and are pointed out and
+  ignored, unless they're 9999. The limit is that a bare time or year in that very place, as in
+  `BECMG 0810/0812 24012KT 0510`, is taken as a visibility. One that comes straight after a
+  visibility is taken as the lowest in one direction, and isn't scored.
 - **A pasted wind** is taken to the nearest knot, and a visibility in miles is rounded down to a
   whole meter. So 3SM is 4,828 m.
 - **Weather that may belong to something else is pointed out and ignored.** That's whatever follows

@@ -183,6 +183,7 @@ table Lead   | text: Str {
   amended    | "AMD"
   extremes   | "TX05/0814Z TN01/0906Z"
   day_first  | "8 Jan"
+  german     | "8 Okt"
   date_first | "Fri Jan 8 11:00"
   numbered   | "08 01"
   logged     | "202701081100"

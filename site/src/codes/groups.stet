@@ -186,10 +186,40 @@ pub fn read_conditions(words: [Text]) -> Conditions {
   Conditions { ..own, unread: own.unread + words[end..].filter(word => not is_unscored(word)) }
 }
 
+// A wind or its swing, even if that's mistyped or wasn't measured.
+fn is_meant_as_wind(word: Str) -> Bool {
+  form = shape(word)
+  ["KT", "MPS", "KMH"].any(unit => word == unit or (word.contains(unit) and form.has('9')))
+    or ["VRB", "999V", "/////"].any(it => form.starts_with(it))
+    or (form.starts_with("99999") and not form.starts_with("999999"))
+}
+
+// A visibility comes straight after the wind, or first if there's no wind.
+fn is_place_of_visibility(words: [Text], i: Int) -> Bool {
+  if i > 0 { return is_meant_as_wind(words[i - 1]) }
+  words.get(1).map(next => read_wind(next) is none) else true
+}
+
+// Four digits may as well be a time or a year, unless they're where a visibility goes. The lowest
+// in one direction goes straight after the prevailing one.
+fn is_stray_number(words: [Text], i: Int) -> Bool {
+  is_lowest =
+    i > 0 and shape(words[i - 1]) is "9999" | "9999NDV" and is_place_of_visibility(words, i - 1)
+  shape(words[i]) == "9999"
+    and words[i] != "9999"
+    and not is_place_of_visibility(words, i)
+    and not is_lowest
+}
+
 fn read_groups(words: [Text]) -> Conditions {
   var amounts: PerElement<Amount?> = PerElement { wind: none, visibility: none, cloud: none }
   var unread = List<Text>(), is_base_unknown = false
   for i, word in words {
+    if is_stray_number(words, i) {
+      unread.push(word)
+      continue
+    }
+
     wind = read_wind(word)
     visibility = read_visibility(word, if i > 0 { words[i - 1] } else { "" })
     cloud = read_cloud(word)

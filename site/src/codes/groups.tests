@@ -114,3 +114,14 @@ test "slashes for a missing wind, visibility, weather or temperature are no laye
   expect found.amounts == PerElement { wind: none, visibility: none, cloud: no_ceiling }
   expect found.unread == []
 }
+
+test "a visibility is read after a wind that's mistyped or missing" {
+  wind = each("24O08KT", "24008", "24008 KT", "VRB02", "/////KT", "/////", "24008KT 200V28O", "")
+  expect amounts("{wind} 0300 FG").visibility == 300
+}
+
+test "four digits out of a visibility's place are pointed out, unless they're 9999" {
+  found = read_conditions(words_of(each("BKN004 0800", "0800 24008KT", "24008KT FG 0800")))
+  expect found.amounts.visibility is none and found.unread == ["0800"]
+  expect amounts("NSW 9999").visibility == 10_000
+}

@@ -126,7 +126,8 @@ fn read_line(number: Int, words: [Text], shift: Shift) -> Line {
 
   // What follows the report is a remark or a forecast, and wasn't observed.
   end = rest.find_where(word => word is "RMK" | "NOSIG" | "TEMPO" | "BECMG") else rest.size
-  conditions = read_conditions(rest[..end].filter(word => read_correction(word) is none))
+  start = rest[..end].find_where(word => word != "AUTO" and read_correction(word) is none) else end
+  conditions = read_conditions(rest[start..end])
   observation = Observation.of(at, conditions.amounts)
   if not Element.all.any(element => observation.reads(element)) {
     cause = if conditions.unread is [first, _, ..] { " before {first}" } else { "" }
