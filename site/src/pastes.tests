@@ -2,7 +2,7 @@
 import test_tabs { BrowserTab, css }
 import ./helpers {
   accept, add_tafs, findings, minutes, morning_taf, offer_tafs, open_day, open_with_taf, problem,
-  scorecard, table_rows,
+  review_tafs, scorecard, table_rows,
 }
 
 with test_tabs
@@ -59,4 +59,20 @@ test "a date between two TAFs takes no fog away" {
   expect problem(tab) == "Not understood, and so ignored: 8, JAN, 2027, 11:00."
   accept(tab)
   expect scorecard(tab) == "1 0 0 0 0 0" and minutes(tab) == ["Right, bad 720"]
+}
+
+test "another airfield's fog is no miss, and its TAF is refused" {
+  set_time_limit(120s)
+  tab = review_tafs([morning_taf], [])
+  rows = """
+    EGXX,2027-01-08 09:20,EGXX 080920Z 24008KT 9999 BKN020 05/05 Q1013
+    EGYY,2027-01-08 09:20,EGYY 080920Z 24008KT 0300 FG BKN020 05/05 Q1013
+    """
+  expect paste_reports(tab, rows) == "Line 2 is skipped. It's from EGYY, and not EGXX."
+  expect findings(tab) == []
+  expect paste_reports(tab, "EGXX: 080920Z 24008KT 0300 FG BKN020") == ""
+  expect tab.texts(css(".finding p")) == ["Bad weather went unforecast for 10 min."]
+  offer_tafs(tab, [morning_taf, "SAVC 081100Z 0812/0912 FOG"])
+  expect problem(tab).ends_with("so none is added. This TAF is for SAVC, and not EGXX.")
+  expect tab.is_disabled(css("dialog button.primary"))
 }

@@ -287,3 +287,31 @@ test "a time or a year after a report never changes it, and is always pointed ou
   expect read.observations.map(it => it.amounts()) == [weather.amounts()]
   expect read.unread.has(aside.number())
 }
+
+const foggy = "070920Z 24008KT 0300 FG BKN002"
+
+test "another airfield's row of a CSV export doesn't displace ours" {
+  text = """
+    EGNX,2027-01-07 09:20,EGNX 070920Z 24008KT 9999 BKN020 05/05 Q1013
+    EGYY,2027-01-07 09:20,EGYY {foggy} 05/05 Q1013
+    """
+  expect ceilings(text) == [2000] and skips(text) == ["2: It's from EGYY, and not EGNX."]
+}
+
+test "a report's airfield is known with punctuation on it, and one with no code is ours" {
+  other = each("EGYY: {foggy}", "\"EGYY {foggy}\"", "EGYY,{foggy}")
+  expect ceilings(other) == [] and skips(other) == ["1: It's from EGYY, and not EGNX."]
+  own = each("EGNX: ", "EGNX,", "", "2027-01-07T09:20:00.000Z,", "7 Jan 2027 ") + foggy
+  expect ceilings(own) == [200] and skips(own) == []
+}
+
+test "a code that ends the line above a report's time is its airfield" {
+  text = "{few}{each("\n", "=\n", "= ", " RMK AO2\n")}{each("METAR ", "")}SAVC\n{foggy}"
+  expect ceilings(text) == [no_ceiling]
+  expect skips(text).size == 1 and skips(text)[0].ends_with("It's from SAVC, and not EGNX.")
+}
+
+test "weather or a remark that ends a report isn't the airfield of the next" {
+  text = "{few}{each(" RESN", "\nRESN", " RMK AO2 TSNO", " RMK\nAO2 TSNO")}\n{foggy}"
+  expect ceilings(text) == [no_ceiling, 200] and skips(text) == []
+}

@@ -140,3 +140,30 @@ test "the year in a line between two TAFs is pointed out, and is no visibility" 
   expect paste.bulletins == read_tafs("{veering}\n{second}", day_shift).bulletins
   expect paste.unread == ["8", "JAN", "2027", "11:00"]
 }
+
+test "another airfield's TAF refuses the paste, though its code spells weather" {
+  code = each("SAVC", "VAPO", "SARE", "FZRA")
+  expect refusal("{first}{each("\n", " ")}{code} 081100Z 0812/0912 {fog}")
+    == "TAF 2 ({code} 081100Z 0812/0912) is refused, so none is added. This TAF is for {code}, and not EGXX."
+}
+
+test "a TAF's airfield is known with punctuation on it" {
+  expect refusal("EGYY: 080500Z 0806/0906 {good}") == "This TAF is for EGYY, and not EGXX."
+  expect kept("EGXX: 080500Z 0806/0906 {good}") == ["300 10000"]
+}
+
+test "another airfield's TAF gives ours none of its changes, whatever its issue time is like" {
+  stamp = each("", "081100", "081100Z,")
+  expect refusal("{first}\nEGYY {stamp} 0812/0912 {good} TEMPO 0813/0815 0300")
+    .ends_with("This TAF is for EGYY, and not EGXX.")
+}
+
+test "a TAF's last word isn't the airfield of one that has no code" {
+  ending = each("FZFG", "-SHRA", "P6SM", "TX05/0814Z", "COR 0510", "\n8 Jan 2027", "=\n8 Jan 2027")
+  expect kept("{veering} {ending}\n081100Z 0812/0912 {fog}") == ["300 10000", "660 300"]
+}
+
+test "a misspelled change or a note with a period is no other airfield's TAF" {
+  after = each("TEMP 0810/0812 0300", "BCMG 0810/0812 {fog}", "AMD NOT SKED 0812/0818")
+  expect read_tafs("{first}\n{after}", day_shift).bulletins == read_tafs(first, day_shift).bulletins
+}
