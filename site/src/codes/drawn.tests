@@ -199,3 +199,37 @@ pub fn Aside.number(self) -> Text { @digits.zero_pad(4) }
 pub fn Aside.written(self) -> Text {
   "{if @is_on_own_line { "\n" } else { " " }}{@lead.text} {@number()}"
 }
+
+const alphabet = "ABCDEFGHIJKLMNOPQRSTUVWXYZ"
+
+type Letter = Int where 0 <= it < 26
+type Region = c | f | k | l | s | v
+type Pair = vc | re | sh | ts | fz | dz | ra | sn | br | fg | va | sa | po | sq | ss
+
+// Any airfield's code. Real ones spell weather, begin as a change does, or have digits.
+pub type Code = lettered(Region, [Letter; 3]) | spelled(Pair, Pair) | known(Airfield)
+
+pub fn Code.text(self) -> Text {
+  match self {
+    :lettered(region, letters) => region.name.upper_ascii() + letters.map(i => copy alphabet[i..i + 1]).join("")
+    :spelled(first, second) => "{first.name}{second.name}".upper_ascii()
+    :known(airfield) => airfield.code
+  }
+}
+
+// What may touch a code that's just before its message's time.
+pub table Wrapping | before: Str               | after: Str {
+  bare             | ""                        | " "
+  labeled          | ""                        | ": "
+  tight            | ""                        | ":"
+  comma            | ""                        | ","
+  quoted           | "\""                      | " "
+  curly            | "“"                       | "” "
+  bracketed        | "["                       | "] "
+  listed           | "-"                       | " - "
+  slashed          | "/"                       | "/"
+  exported         | "7,2027-01-07 09:20,"     | " "
+  amended          | "("                       | ") COR "
+}
+
+pub fn Wrapping.around(self, code: Str) -> Text { "{@before}{code}{@after}" }

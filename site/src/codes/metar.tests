@@ -1,7 +1,7 @@
 import time
 import ../rules/clock { Span }
 import ../rules/weather { PerElement, no_ceiling }
-import ./drawn { Airfield, Aside, Day, Intruder, Weather }
+import ./drawn { Airfield, Aside, Code, Day, Intruder, Weather, Wrapping }
 
 const morning = Shift {
   airfield: "EGNX",
@@ -66,8 +66,8 @@ data Report { heading: Heading, at: Admitted, weather: Weather, extras: Extras, 
 
 fn Report.is_correction(self) -> Bool { @heading is :corrected | :logged }
 
-fn Report.written(self, airfield: Airfield, day: Day) -> Text {
-  ending = match @ending {
+fn Ending.written(self) -> Text {
+  match self {
     :plain => "="
     :settled => " NOSIG="
     :becoming(weather) => " BECMG {weather.written()}"
@@ -75,9 +75,11 @@ fn Report.written(self, airfield: Airfield, day: Day) -> Text {
     :remark(weather) => " RMK AO2 {weather.written()} SLP134"
     :sign_off => " RMK SC8 LAST OBS/NEXT 081200Z SLP134"
   }
+}
 
+fn Report.written(self, airfield: Airfield, day: Day) -> Text {
   heading = "{@heading.before} {airfield.code} {day.stamp(@at)}Z {@heading.after}"
-  "{heading} {@weather.written()} {@extras.code}{ending}"
+  "{heading} {@weather.written()} {@extras.code}{@ending.written()}"
 }
 
 test "reports that are written out read back the same" (
@@ -314,4 +316,22 @@ test "a code that ends the line above a report's time is its airfield" {
 test "weather or a remark that ends a report isn't the airfield of the next" {
   text = "{few}{each(" RESN", "\nRESN", " RMK AO2 TSNO", " RMK\nAO2 TSNO")}\n{foggy}"
   expect ceilings(text) == [no_ceiling, 200] and skips(text) == []
+}
+
+test "a report is read just if its code is ours, however that's spelled and written" (
+  own: Code,
+  other: Code,
+  wrapping: Wrapping,
+  ending: Ending,
+) {
+  shift = Shift { ..morning, airfield: own.text() }
+  earlier = "{own.text()} 070600Z 24008KT 9999 FEW002{ending.written()}"
+  for code in [own.text(), other.text()] {
+    read = read_metars("{earlier}\n{wrapping.around(code)}{foggy}", shift)
+    is_ours = code == shift.airfield
+    expect read.observations
+      == read_metars(if is_ours { "{earlier}\n{foggy}" } else { earlier }, shift).observations
+    expect read.skipped.map(it => it.reason)
+      == if is_ours { [] } else { ["It's from {code}, and not {shift.airfield}."] }
+  }
 }

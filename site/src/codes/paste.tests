@@ -1,5 +1,6 @@
 import time
 import ../rules/clock { Span }
+import ./drawn { Code, Wrapping }
 
 const day_shift = Shift {
   airfield: "EGXX",
@@ -166,4 +167,31 @@ test "a TAF's last word isn't the airfield of one that has no code" {
 test "a misspelled change or a note with a period is no other airfield's TAF" {
   after = each("TEMP 0810/0812 0300", "BCMG 0810/0812 {fog}", "AMD NOT SKED 0812/0818")
   expect read_tafs("{first}\n{after}", day_shift).bulletins == read_tafs(first, day_shift).bulletins
+}
+
+test "a TAF is read just if its code is ours, however that's spelled and written" (
+  own: Code,
+  other: Code,
+  wrapping: Wrapping,
+  has_stamp: Bool,
+) {
+  shift = Shift { ..day_shift, airfield: own.text() }
+  earlier = "TAF {own.text()} 080500Z 0806/0906 {good} BECMG 0807/0808 0300 FZFG"
+  later = "{if has_stamp { "081100Z" } else { "" }} 0812/0912 {good} TEMPO 0813/0815 0300".trim()
+  (before, after) =
+    each(("", "\n{earlier}"), ("{earlier}\n", ""), ("{earlier} ", ""), ("{earlier}=", ""))
+  for code in [own.text(), other.text()] {
+    text = "{before}{wrapping.around(code)}{later}{after}"
+    if code == shift.airfield {
+      expect Set.of(read_tafs(text, shift).bulletins)
+        == Set.of(read_tafs("{earlier}= TAF {later}", shift).bulletins)
+    } else {
+      _ = read_tafs(text, shift) catch e {
+        expect e.reason.ends_with("This TAF is for {code}, and not {shift.airfield}.")
+        continue
+      }
+
+      panic("it was read")
+    }
+  }
 }
