@@ -122,6 +122,13 @@ defaults that the office can change. A change applies to every shift, past ones 
 - **Of two reports for one time** in a paste, or two TAFs with one issue time, a correction (COR,
   CCA) stands, and otherwise the later. A later paste replaces what was entered for that time, and
   says so first.
+- **A code just before a report's or a TAF's time is its airfield,** whatever it spells and whatever
+  punctuation touches it. Another airfield's report is skipped, and its TAF refuses the paste. A
+  message with no code is ours. A code is four letters or digits, but not four digits, AUTO or P6SM.
+  If none is just before the time, the last in the heading counts.
+- **A code may end the line above the time,** unless it's real weather such as FZFG, or just the
+  last word of a report's remarks. In a TAF whose issue time is missing or miswritten, it's the code
+  before the period, unless that's a misspelled change such as TEMP, or no weather follows.
 - **A report may wrap.** A line with no time of its own, such as 080650Z, continues the line above,
   unless that's blank or ends with "=". If the report is skipped, its continuation goes with it. A
   time below a remark belongs to the remark, unless it has our code before it or weather after it.

@@ -211,25 +211,26 @@ pub type Code = lettered(Region, [Letter; 3]) | spelled(Pair, Pair) | known(Airf
 
 pub fn Code.text(self) -> Text {
   match self {
-    :lettered(region, letters) => region.name.upper_ascii() + letters.map(i => copy alphabet[i..i + 1]).join("")
+    :lettered(region, letters) =>
+      region.name.upper_ascii() + letters.map(i => copy alphabet[i..i + 1]).join("")
     :spelled(first, second) => "{first.name}{second.name}".upper_ascii()
     :known(airfield) => airfield.code
   }
 }
 
 // What may touch a code that's just before its message's time.
-pub table Wrapping | before: Str               | after: Str {
-  bare             | ""                        | " "
-  labeled          | ""                        | ": "
-  tight            | ""                        | ":"
-  comma            | ""                        | ","
-  quoted           | "\""                      | " "
-  curly            | "“"                       | "” "
-  bracketed        | "["                       | "] "
-  listed           | "-"                       | " - "
-  slashed          | "/"                       | "/"
-  exported         | "7,2027-01-07 09:20,"     | " "
-  amended          | "("                       | ") COR "
+pub table Wrapping | before: Str           | after: Str {
+  bare             | ""                    | " "
+  labeled          | ""                    | ": "
+  tight            | ""                    | ":"
+  comma            | ""                    | ","
+  quoted           | "\""                  | " "
+  curly            | "“"                   | "” "
+  bracketed        | "["                   | "] "
+  listed           | "-"                   | " - "
+  slashed          | "/"                   | "/"
+  exported         | "7,2027-01-07 09:20," | " "
+  amended          | "("                   | ") COR "
 }
 
 pub fn Wrapping.around(self, code: Str) -> Text { "{@before}{code}{@after}" }

@@ -16,8 +16,9 @@ pub const clear_visibility = 10_000
 const millimeters_a_mile = 1_609_344
 const meters_a_sea_mile = 1852
 
-const phenomena =
-  "VC RE MI BC PR DR BL SH TS FZ DZ RA SN SG IC PL GR GS UP BR FG FU VA DU SA HZ PY PO SQ FC SS DS"
+// Only a qualifier or a kind of precipitation has other weather after it in one word.
+const leading_phenomena = "VC RE MI BC PR DR BL SH TS FZ DZ RA SN SG IC PL GR GS UP"
+const phenomena = "{leading_phenomena} BR FG FU VA DU SA HZ PY PO SQ FC SS DS"
 
 const unscored_shapes =
   "AUTO COR NSW WS ALL RWY 99/99 M99/99 99/M99 M99/M99 99/ M99/ Q9999 A9999 999V999"
@@ -25,7 +26,36 @@ const unscored_shapes =
 // The text in capitals, with plain spaces between its words. Each word stays at the same byte.
 pub fn spaced(text: Str) -> Text { text.upper_ascii().replace("=", " ").replace("\u{a0}", "  ") }
 
-pub fn words_of(text: Str) -> List<Text> { spaced(text).words().list().map(word => copy word) }
+pub fn words_of(text: Str) -> List<Text> {
+  spaced(text).words().list().flat_map(word => part_from_time(word))
+}
+
+// A time is a word of its own even if only punctuation comes before it, as in EGLL,070650Z.
+fn part_from_time(word: Str) -> List<Text> {
+  for ending in ["999999Z", "9999/9999"] {
+    at = word.size - ending.size
+    if at > 0
+        and shape(word).ends_with(ending)
+        and not is_plain(word[at - 1])
+        and not is_unscored(word) {
+      return [word[..at], word[at..]]
+    }
+  }
+
+  [word]
+}
+
+fn is_plain(c: u8) -> Bool { c is 'A'..='Z' | '0'..='9' }
+
+// The runs of letters and digits in a word.
+pub fn pieces(word: Str) -> List<Text> {
+  word.bytes
+    .map(c => if is_plain(c) { c } else { ' ' })
+    .utf8_lossy()
+    .words()
+    .list()
+    .map(it => copy it)
+}
 
 // A word with each digit made a 9, so that 071150Z has the shape 999999Z.
 pub fn shape(word: Str) -> Text {
@@ -92,7 +122,7 @@ fn read_speed(text: Str) -> Int? {
 }
 
 // A visibility in miles may be two words, as in 1 1/2SM, so this is also given the word before.
-fn read_visibility(word: Str, before: Str) -> Amount? {
+pub fn read_visibility(word: Str, before: Str) -> Amount? {
   if word is "9999" | "9999NDV" | "CAVOK" | "P6SM" { return clear_visibility }
   if shape(word) is "9999" | "9999NDV" { return Amount.of(try number(word[..4])) }
   miles = try word.strip_suffix("SM")
@@ -137,15 +167,25 @@ pub fn gives_weather(word: Str) -> Bool {
     or read_cloud(word) is not none
 }
 
-fn is_unscored(word: Str) -> Bool {
+fn without_strength(word: Str) -> Str {
+  word.strip_prefix("+") else word.strip_prefix("-") else word
+}
+
+pub fn is_unscored(word: Str) -> Bool {
   form = shape(word)
-  weather = word.strip_prefix("+") else word.strip_prefix("-") else word
+  weather = without_strength(word)
   unscored_shapes.words().list().has(form)
     or ["R99", "TX9", "TXM", "TN9", "TNM", "WS9", "//", "9999N", "9999S", "9999E", "9999W"].any(
       it => form.starts_with(it)
     )
     or (not weather.is_empty()
       and weather.bytes.chunks(2).all(pair => phenomena.words().list().any(it => it.bytes == pair)))
+}
+
+// Whether this is weather that can happen, as FZFG is. SAVC only spells some.
+pub fn is_weather(word: Str) -> Bool {
+  is_unscored(word)
+    and leading_phenomena.words().list().any(it => without_strength(word).starts_with(it))
 }
 
 // Six digits alone aren't a time, but a military TAF's icing or turbulence.
@@ -155,12 +195,13 @@ fn has_time(word: Str) -> Bool {
 }
 
 // A word such as INTER, TEMP0 or an airfield's code, as against a mistyped group such as BKN04.
-pub fn is_unknown_heading(word: Str) -> Bool {
-  word.size >= 4
-    and word.bytes.all(c => c is 'A'..='Z' | '0'..='9')
-    and word.bytes.count(c => c.is_digit()) < 2
+fn is_unknown_heading(word: Str) -> Bool {
+  name = pieces(word).first() else return false
+  name.size >= 4
+    and name.bytes.count(c => c.is_digit()) < 2
     and not is_unscored(word)
-    and read_visibility(word, "") is none
+    and not is_unscored(name)
+    and read_visibility(name, "") is none
 }
 
 // A report gives its temperature and pressure after all of its weather.

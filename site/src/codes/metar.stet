@@ -8,6 +8,7 @@ import ./groups {
   Unreadable, gives_weather, is_period, is_stamp, read_conditions, read_correction, read_time,
   words_of,
 }
+import ./headings { airfield_in, code_in, find_heading }
 
 pub data Skipped { line_number: Int, reason: Text }
 
@@ -54,19 +55,38 @@ data Passage { number: Int, words: List<Text>, is_adjoining: Bool }
 
 // A line with no time continues the one that it adjoins.
 fn join_wrapped(text: Str) -> List<Passage> {
-  var passages = List<Passage>(), is_adjoining = false
+  var passages = List<Passage>(), is_adjoining = false, size_above = 0
   for index, line in text.lines() {
     (words, written) = (words_of(line), unicode.trim(line))
     if is_adjoining and not words.any(word => is_stamp(word)) {
       passages[passages.size - 1].words.extend(words)
+    } else if is_adjoining and is_stamp(words[0]) {
+      edit above = passages[passages.size - 1]
+      heading = take_heading(edit above.words, size_above)
+      if above.words.is_empty() {
+        above.words = heading + words
+      } else {
+        passages.push(Passage { number: index + 1, words: heading + words, is_adjoining })
+      }
     } else if not written.is_empty() {
       passages.push(Passage { number: index + 1, words, is_adjoining })
     }
 
     is_adjoining = not written.is_empty() and not written.ends_with("=")
+    size_above = words.size
   }
 
   passages
+}
+
+// Takes away any heading that ends the line above a time. A remark may end with any word, so there
+// it has to be the whole line, or be more than a code alone.
+fn take_heading(edit words: List<Text>, line_size: Size) -> List<Text> {
+  start = find_heading(words, 0) else return []
+  if words.has("RMK") and words.size - start == 1 and line_size > 1 { return [] }
+  heading = words[start..].list()
+  words.truncate(start)
+  heading
 }
 
 // Remarks may wrap before a time that's no report's, as in LAST OBS NEXT 081200Z.
@@ -97,7 +117,7 @@ fn is_remark(words: [Text], above: [Text], airfield: Str) -> Bool {
 fn has_report(words: [Text], airfield: Str) -> Bool {
   remarks = words.find_where(word => word == "RMK") else words.size
   for i, word in words {
-    if is_stamp(word) and (i < remarks or words[i - 1] == airfield) { return true }
+    if is_stamp(word) and (i < remarks or code_in(words[i - 1]) == airfield) { return true }
   }
 
   false
@@ -106,8 +126,7 @@ fn has_report(words: [Text], airfield: Str) -> Bool {
 fn read_line(number: Int, words: [Text], shift: Shift) -> Line {
   stamp = words.find_where(word => is_stamp(word))
     else fail Unreadable { reason: "It has no time, such as {shift.date.day.zero_pad(2)}0650Z." }
-  if words[..stamp].last_where(word => word.size == 4) is some(airfield)
-      and airfield != shift.airfield {
+  if airfield_in(words[..stamp]) is some(airfield) and airfield != shift.airfield {
     fail Unreadable { reason: "It's from {airfield}, and not {shift.airfield}." }
   }
 
@@ -138,7 +157,7 @@ fn read_line(number: Int, words: [Text], shift: Shift) -> Line {
 
   // A report whose time is miswritten continues this one, and mustn't be lost among its remarks.
   after = rest[end..]
-  stray =
-    after.find_where(word => word is "METAR" | "SPECI" or word == shift.airfield) else after.size
+  stray = after.find_where(word => word is "METAR" | "SPECI" or code_in(word) == shift.airfield)
+    else after.size
   Line { number, correction, observation, unread: conditions.unread + after[stray..] }
 }

@@ -1,9 +1,8 @@
 // Reads all the TAFs in a paste, and sets aside those that the shift has no use for.
 import ../rules/series { Bulletin }
 import ../rules/shift { Shift }
-import ./groups {
-  Unreadable, is_period, is_stamp, is_unknown_heading, read_correction, read_wind, words_of,
-}
+import ./groups { Unreadable, gives_weather, is_period, is_stamp, is_weather, read_wind, words_of }
+import ./headings { airfield_in, code_in, find_heading, find_labels }
 import ./taf { Received, is_fit_for, no_period, read_taf_for }
 
 pub data Paste {
@@ -88,11 +87,12 @@ fn split_messages(text: Str, airfield: Str) -> List<List<Text>> {
   var messages = List<List<Text>>(), message = List<Text>()
   var has_begun = false, is_remark = false
   for part in text.split('=') {
-    words = words_of(part)
+    lines = part.lines().map(line => words_of(line))
+    words = lines.flat_map(line => line)
+    columns = lines.flat_map(line => List.filled_by(line.size, i => i))
     for i, word in words {
-      if has_begun and opens_message(word, words[i + 1..], airfield, is_remark) {
-        // The words that lead up to it go with it, as AMD EGLL does with an issue time.
-        cut = message.find_last_where(it => not leads_up(it, word)).map(it => it + 1) else 0
+      on_line = min(columns[i], message.size)
+      if has_begun and find_next(message, on_line, words[i..], airfield, is_remark) is some(cut) {
         messages.push(message[..cut].list())
         message.remove_range(0, cut)
         (has_begun, is_remark) = (false, false)
@@ -113,19 +113,56 @@ fn split_messages(text: Str, airfield: Str) -> List<List<Text>> {
   messages
 }
 
-// A time in a remark is no heading, unless a period follows it.
-fn opens_message(word: Str, rest: [Text], airfield: Str, is_remark: Bool) -> Bool {
-  if is_stamp(word) {
-    return not is_remark or (rest.first() is some(next) and is_period(next))
+// If the first word of `rest` opens another message, this is where that one's heading begins in the
+// message so far, as AMD EGLL comes before an issue time. The last `on_line` words share its line.
+fn find_next(
+  message: [Text],
+  on_line: Size,
+  rest: [Text],
+  airfield: Str,
+  is_remark: Bool,
+) -> Size? {
+  (word, after) = (rest[0], rest[1..min(rest.size, 3)])
+  if is_period(word) {
+    // A note such as AMD NOT SKED 0812/0818 has no weather.
+    return if after.any(it => gives_weather(it)) {
+      find_heading_of_period(message, on_line)
+    } else {
+      none
+    }
   }
 
-  word == "TAF" or (word == airfield and rest[..min(rest.size, 2)].any(it => is_period(it)))
+  // A time in a remark is no heading, unless a period follows it.
+  opens = if is_stamp(word) {
+    not is_remark or (after.first() is some(next) and is_period(next))
+  } else {
+    word == "TAF" or (code_in(word) == airfield and after.any(it => is_period(it)))
+  }
+
+  if not opens { return none }
+
+  // A row of an export may give its airfield first, and then a date.
+  line = message[message.size - on_line..]
+  if line is [first, ..]
+      and code_in(first) is not none
+      and not is_weather(first)
+      and not line.any(it => is_body(it)) {
+    return find_labels(message[..message.size - on_line])
+  }
+
+  (if is_stamp(word) { find_heading(message, on_line) } else { none }) else find_labels(message)
 }
 
-fn leads_up(word: Str, opener: Str) -> Bool {
-  word is "AMD" | "METAR" | "SPECI"
-    or read_correction(word) is not none
-    or (is_stamp(opener) and word.size == 4 and is_unknown_heading(word))
+const misspelled_changes = "TEMP TEMO TEPO TMPO BECM BECG BEMG BCMG INTR PROB"
+
+// A TAF's issue time may be missing or miswritten, and then its code is found from its period.
+fn find_heading_of_period(words: [Text], on_line: Size) -> Size? {
+  last = try words.last()
+  if is_stamp(last) { return none }
+  end = if last[0].is_digit() and code_in(last) is none { words.size - 1 } else { words.size }
+  start = try find_heading(words[..end], max(0, on_line - (words.size - end)))
+  code = try airfield_in(words[start..end])
+  if misspelled_changes.words().list().has(code) { none } else { start }
 }
 
 // The messages that are meant as TAFs, and the words of all the others. Once there's been a TAF, a
@@ -136,7 +173,8 @@ fn sort_out(messages: [List<Text>], airfield: Str) -> (List<List<Text>>, List<Te
     is_named = words.any(it => it == "TAF") and words.any(it => is_body(it))
     is_headed = words.find_where(it => is_period(it)) is some(at)
       and (tafs.is_empty()
-        or words[..at].any(it => is_stamp(it) or it == airfield)
+        or words[..at].any(it => is_stamp(it) or code_in(it) == airfield)
+        or find_heading_of_period(words[..at], at) is not none
         or words[..at].all(it => it.size <= 4))
     if is_named or is_headed { tafs.push(words) } else { strays.extend(words) }
   }

@@ -7,8 +7,9 @@ import ../rules/shift { Shift }
 import ../rules/weather { Element, PerElement }
 import ./groups {
   Unreadable, is_period, is_stamp, read_conditions, read_correction, read_day_and_clock, read_time,
-  shape,
+  shape, pieces,
 }
+import ./headings { airfield_in, code_in }
 
 pub const no_period = "A TAF needs the period that it's valid for, such as 0706/0806."
 
@@ -69,7 +70,8 @@ fn split_sections(words: [Text]) -> List<List<Text>> {
     opens = word is "BECMG" | "TEMPO" or word.starts_with("PROB") or word.starts_with("FM")
 
     // An airfield's code may begin as a change does, but it comes before the TAF's period.
-    is_airfield = word.size == 4 and sections.is_empty() and not section.any(it => is_period(it))
+    is_airfield =
+      code_in(word) is not none and sections.is_empty() and not section.any(it => is_period(it))
     if opens and not is_chance and not is_airfield { sections.push(replace(edit section, [])) }
     section.push(word)
   }
@@ -81,8 +83,6 @@ fn split_sections(words: [Text]) -> List<List<Text>> {
 fn find_period(opening: [Text]) -> Size {
   opening.find_where(word => is_period(word)) else fail Unreadable { reason: no_period }
 }
-
-fn airfield_in(heading: [Text]) -> Text { heading.last_where(word => word.size == 4) else "" }
 
 fn read_opening(words: [Text], date: time.Date) -> Taf {
   at = find_period(words)
@@ -98,7 +98,7 @@ fn read_opening(words: [Text], date: time.Date) -> Taf {
   validity = read_period(words[at], date)
   forecast = Forecast { opening: PerElement { wind, visibility, cloud }, period: validity }
   Taf {
-    airfield: airfield_in(words[..at]),
+    airfield: airfield_in(words[..at]) else "",
     validity,
     validity_code: words[at],
     forecast,
@@ -193,11 +193,12 @@ fn read_instant(word: Str, date: time.Date) -> Span {
 // time of its own, but that comes before "TAF" and the airfield.
 fn stamp_in(heading: [Text]) -> Text? {
   start = heading.find_last_where(word => word == "TAF")
-    else heading.find_last_where(word => word.size == 4)
+    else heading.find_last_where(word => word.size == 4 or code_in(word) is not none)
     else 0
-  heading[start..].last_where(
-    word => word.size != 4 and (word.ends_with("Z") or shape(word).contains("9"))
-  )
+  heading[start..].last_where(word => {
+    is_airfield = code_in(word) is some(code) and pieces(word).last() == code
+    word.size != 4 and not is_airfield and (word.ends_with("Z") or shape(word).contains("9"))
+  })
 }
 
 // Whether this is a period that's too far from the shift to be read, as last week's is.
@@ -243,7 +244,7 @@ pub fn read_taf_for(words: [Text], shift: Shift) -> Received? {
   opening = split_sections(words)[0]
   at = find_period(opening)
   (heading, code) = (opening[..at], opening[at])
-  airfield = airfield_in(heading)
+  airfield = airfield_in(heading) else ""
   if not airfield.is_empty() and airfield != shift.airfield {
     fail Unreadable { reason: "This TAF is for {airfield}, and not {shift.airfield}." }
   }

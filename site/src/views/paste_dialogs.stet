@@ -1,6 +1,6 @@
 // Dialogs that read a TAF or METARs as they're pasted, and say what they make of them.
 import extra/code_view
-import ../codes/groups { spaced }
+import ../codes/groups { spaced, words_of }
 import ../codes/metar { read_metars }
 import ../codes/paste { Paste, read_tafs }
 import ../office
@@ -139,7 +139,7 @@ fn marks(text: Str, unread: [Text]) -> List<code_view.Mark> {
   for index, line in spaced(text).lines() {
     var start = 0
     for word in line.split(' ') {
-      if unread.any(it => it == word) {
+      if words_of(word).any(it => unread.has(it)) {
         found.push(code_view.Mark { line: index + 1, start, end: start + word.size })
       }
 
