@@ -335,3 +335,8 @@ test "a report is read just if its code is ours, however that's spelled and writ
       == if is_ours { [] } else { ["It's from {code}, and not {shift.airfield}."] }
   }
 }
+
+test "a report keeps its ceiling though the next begins on the line that it wraps to" {
+  expect ceilings("{few}\nBKN003 Q1013= METAR EGNX {foggy}") == [300, 200]
+  expect ceilings("{few}\nEGYY={foggy}") == [no_ceiling]
+}
