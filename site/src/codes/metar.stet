@@ -1,4 +1,4 @@
-// Reads aerodrome weather reports, each of which begins on a line of its own.
+// Reads aerodrome weather reports, which may wrap over several lines.
 import unicode
 import ../rules/clock { Time }
 import ../rules/observations { Observation }
@@ -57,7 +57,16 @@ data Passage { number: Int, words: List<Text>, is_adjoining: Bool }
 fn join_wrapped(text: Str) -> List<Passage> {
   var passages = List<Passage>(), is_adjoining = false, size_above = 0
   for index, line in text.lines() {
-    (words, written) = (words_of(line), unicode.trim(line))
+    var written = unicode.trim(line)
+    if is_adjoining
+        and written.cut('=') is (ending, some(next))
+        and is_end_of_report(ending)
+        and words_of(next).any(word => is_stamp(word)) {
+      passages[passages.size - 1].words.extend(words_of(ending))
+      (written, is_adjoining) = (next, false)
+    }
+
+    words = words_of(written)
     if is_adjoining and not words.any(word => is_stamp(word)) {
       passages[passages.size - 1].words.extend(words)
     } else if is_adjoining and is_stamp(words[0]) {
@@ -77,6 +86,12 @@ fn join_wrapped(text: Str) -> List<Passage> {
   }
 
   passages
+}
+
+// The next report may begin on the same line, after an equals sign.
+fn is_end_of_report(text: Str) -> Bool {
+  words = words_of(text)
+  words.any(word => gives_weather(word)) and not words.any(word => is_stamp(word))
 }
 
 // Takes away any heading that ends the line above a time. A remark may end with any word, so there
