@@ -74,3 +74,68 @@ test "a pair that's made by hand is after the event too" {
   expect tab.texts(css(".finding p"))[0]
     == "The TAF was issued 4 h after the weather began, and was 10 h late for the end."
 }
+
+const cancellation = "TAF AMD EGXX 081000Z 0806/0906 CNL"
+const chaser = "TAF AMD EGXX 081120Z 0811/0906 FOG BECMG 0813/0815 9999"
+
+const after_gap = "- After the event (forecast 11:20–15:00, observed 11:20–14:00). The TAF was issued 50 min after the weather began, and was right for the end."
+
+test "fog that began with no TAF in force is forecast after the event" {
+  set_time_limit(120s)
+  tab = review_tafs([morning_taf, cancellation, chaser], [(1030, 1400)])
+  expect scorecard(tab) == "0 0 1 0 0 0" and reported(tab) == [after_gap]
+  expect minutes(tab)
+    == ["Right, good 420", "Right, bad 100", "Either allowed 120", "Not scored 80"]
+  tab.reload()
+  tab.click("All shifts")
+  expect table_rows(tab, "archive")[0] == "8 Jan 2027 06:00–18:00 EGXX 0 0 1 0 0 0 100%"
+}
+
+test "a shift's first TAF can be after the event" {
+  set_time_limit(120s)
+  tab = review_tafs([chaser], [(1030, 1400)])
+  expect reported(tab) == [after_gap] and minutes(tab).last() == "Not scored 320"
+}
+
+test "fog is traced back across a cancellation to where it was missed" {
+  set_time_limit(120s)
+  tab = review_tafs([morning_taf, cancellation, chaser], [(900, 1400)])
+  expect scorecard(tab) == "0 0 1 1 0 0"
+  expect reported(tab) == [
+    "- Miss (observed 09:00–10:00). Bad weather went unforecast for 1 h.",
+    after_gap.replace("50 min", "2 h 20 min"),
+  ]
+}
+
+test "fog isn't traced back through readings that are excluded" {
+  set_time_limit(120s)
+  tab = review_tafs([morning_taf, cancellation, chaser], [(1030, 1400)])
+  tab.click("Visibility dot at 10:30")
+  tab.click("Visibility dot at 11:00")
+  expect scorecard(tab) == "1 0 0 0 0 0"
+}
+
+test "fog isn't traced back across a long break" {
+  tab = review_tafs([morning_taf, cancellation, chaser], [(1000, 1030), (1130, 1400)])
+  expect scorecard(tab) == "1 0 0 0 0 0"
+}
+
+test "a TAF that was issued before the fog is on time, though none was in force as it came" {
+  forecast = chaser.replace("081120Z 0811/0906", "081020Z 0812/0912")
+  expect scorecard(review_tafs([morning_taf, cancellation, forecast], [(1030, 1400)]))
+    == "1 0 0 0 0 0"
+}
+
+test "fog that was forecast as it began is on time again after a cancellation" {
+  tab = review_tafs(
+    ["TAF EGXX 080500Z 0806/0906 FOG", cancellation, "TAF EGXX 081100Z 0812/0912 FOG"],
+    [(600, 1800)],
+  )
+  expect scorecard(tab) == "2 0 0 0 0 0"
+  expect tab.texts(css(".finding .chip")) == [
+    "Forecast 06:00–10:00",
+    "Observed 06:00–10:00",
+    "Forecast 12:00–18:00",
+    "Observed 12:00–18:00",
+  ]
+}
