@@ -174,18 +174,14 @@ fn Scene.facts(self) -> List<Fact> {
     }
 
     if now < 0 { continue }
-    said = rulers[now]?.says(now) else {
-      facts.push(Fact { prevails: false, is_changing: false, is_patchy: false, seen: none })
-      continue
+    seen: Bool? = match latest {
+      some(it) if not it.is_excluded and now - it.at < @hold => it.is_foggy
+      else => none
     }
 
-    facts.push(Fact {
-      ..said,
-      seen: match latest {
-        some(seen) if not seen.is_excluded and now - seen.at < @hold => seen.is_foggy
-        else => none
-      },
-    })
+    silent = Fact { prevails: false, is_changing: false, is_patchy: false, seen: none }
+    fact = rulers[now]?.says(now).map(said => Fact { ..said, seen }) else silent
+    facts.push(Fact { ..fact, is_reported: seen == true })
   }
 
   facts
@@ -317,8 +313,16 @@ fn Busy.amended(self) -> Scene {
   Scene { ..@filled(), reissues }
 }
 
+// The middle amendment is a cancellation, so fog often comes while no TAF is in force.
+fn Busy.interrupted(self) -> Scene {
+  var scene = @amended()
+  scene.reissues[1].opens_foggy = none
+  scene.reissues[1].steps = []
+  scene
+}
+
 fn Busy.scenes(self) -> List<Scene> {
-  [@scene, @filled(), @amended(), Scene { ..@filled(), reissues: @scene.reissues }]
+  [@scene, @filled(), @amended(), @interrupted(), Scene { ..@filled(), reissues: @scene.reissues }]
 }
 
 fn runs_of(spans: [Span]) -> List<Run> { spans.map(it => Run { from: it.from, to: it.to }) }
@@ -332,6 +336,7 @@ test "the episodes, pairings, verdicts and errors agree with the model" (busy: B
       verdict: finding.verdict.name,
       errors: finding.timing.map(it => (it.start.late_by, it.end.late_by)),
       lasts: if finding.timing is none { found.wrong_minutes(finding) } else { none },
+      delay: finding.issued_after,
     })
 
     expect cases.sorted_by(it => (it.forecast.is_empty(), (it.forecast + it.seen)[0].from))

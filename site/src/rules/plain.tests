@@ -1,12 +1,14 @@
 // A plain model of episodes, pairings and verdicts, written from the README. It uses none of the
 // rules' code, so that a slip there can't be in both.
 
-// What the forecast said of one minute's fog, when it was issued, and what was seen.
+// What the forecast said of one minute's fog, when it was issued, and what was seen. Fog may be
+// reported in a minute that has no forecast, and so isn't seen.
 pub data Fact {
   prevails: Bool,
   is_changing: Bool,
   is_patchy: Bool,
   seen: Bool?,
+  is_reported: Bool = false,
   issued: Int? = none,
 }
 
@@ -14,13 +16,15 @@ pub data Run { from: Int, to: Int }
 pub data Choice { forecast: Run, seen: Run, is_paired: Bool }
 pub data Office { lull: Int, reach: Int, tolerance: Int }
 
-// `errors` has a pair's timing errors, and `lasts` the wrong minutes of a lone episode.
+// `errors` has a pair's timing errors, and `lasts` the wrong minutes of a lone episode. `delay` is
+// how long after its fog began a pair was forecast.
 pub data Case {
   forecast: List<Run>,
   seen: List<Run>,
   verdict: Text,
   errors: (Int, Int)? = none,
   lasts: Int? = none,
+  delay: Int = 0,
 }
 
 pub fn Run.has(self, now: Int) -> Bool { @from <= now and now < @to }
@@ -132,13 +136,26 @@ fn error(facts: [Fact], forecast: Run, seen: Run, is_start: Bool) -> (Int, Int) 
   (if nearest > real { observed } else { -observed }, unseen)
 }
 
-fn timed(forecast: List<Run>, seen: List<Run>, facts: [Fact], tolerance: Int) -> Case {
+// Goes back through the reports to when some fog came. If it was allowed then, it's only dated from
+// when it was seen.
+fn beginning(seen: Run, facts: [Fact], lull: Int) -> Int {
+  var began = seen.from
+  for now in reverse 0..seen.from {
+    if facts[now].is_reported and began - now - 1 <= lull { began = now }
+  }
+
+  if facts[began].prevails or facts[began].is_open() { seen.from } else { began }
+}
+
+fn timed(forecast: List<Run>, seen: List<Run>, facts: [Fact], office: Office) -> Case {
+  tolerance = office.tolerance
   all_forecast = Run { from: forecast[0].from, to: forecast[forecast.size - 1].to }
   all_seen = Run { from: seen[0].from, to: seen[seen.size - 1].to }
   (start, unseen_start) = error(facts, all_forecast, all_seen, true)
   (end, unseen_end) = error(facts, all_forecast, all_seen, false)
   deciding = if start.abs() > tolerance { start } else { end }
-  verdict = if facts[all_forecast.from].issued is some(issued) and issued > all_seen.from {
+  delay = facts[all_forecast.from].issued.map(it => it - beginning(all_seen, facts, office.lull)) else 0
+  verdict = if delay > 0 {
     "after_event"
   } else if max(start.abs() + unseen_start, end.abs() + unseen_end) <= tolerance {
     "on_time"
@@ -150,7 +167,7 @@ fn timed(forecast: List<Run>, seen: List<Run>, facts: [Fact], tolerance: Int) ->
     "early"
   }
 
-  Case { forecast, seen, verdict, errors: (start, end) }
+  Case { forecast, seen, verdict, errors: (start, end), delay: max(0, delay) }
 }
 
 // The pairings that a chain leads to from one predicted episode.
@@ -176,7 +193,7 @@ pub fn cases_of(facts: [Fact], runs_on: Bool, choices: [Choice], office: Office)
     } else if not cases.any(it => it.forecast.has(run)) {
       own = forecast.filter(one => chain.any(it => it.0 == one))
       partners = seen.filter(other => chain.any(it => it.1 == other))
-      cases.push(timed(own, partners, facts, office.tolerance))
+      cases.push(timed(own, partners, facts, office))
     }
   }
 

@@ -4,7 +4,7 @@ import ./blame {
   sides_stay_apart,
 }
 import ./classes { Class, classify, wrong_class }
-import ./clock { Span }
+import ./clock { Span, Time }
 import ./episodes { Side, find_episodes, is_wrong }
 import ./fairness {
   episodes_differ, holds_only_episodes, is_gathered, is_timed_if_paired, right_is_never_faulted,
@@ -17,6 +17,7 @@ import ./hindsight { find_excused, hindsight_earns_nothing, is_dated, stays_miss
 import ./lapses { Lapse, find_lapses, wrong_in_pairs }
 import ./minutes { Minute, compare }
 import ./mistimed { explains }
+import ./onset { Record }
 import ./pairing { Group, Link, all_links, decide }
 import ./proposal { is_proposal, proposal }
 import ./series { Bulletin, the_past_stands }
@@ -42,6 +43,7 @@ pub data Review {
 pub fn review(shift: Shift, element: Element, standards: Standards) -> Review {
   spec threshold = standards.threshold(element)
   spec series = shift.series
+  spec record = Record { hours: shift.hours, logbook: shift.logbook, threshold, hold: standards.hold }
 
   // Every shift can be reviewed, so the other claims leave out no input.
   claim never panics
@@ -159,6 +161,21 @@ pub fn review(shift: Shift, element: Element, standards: Standards) -> Review {
     hindsight_earns_nothing(
       finding, result.minutes, series, threshold, standards.tolerance, result.runs_on,
     )
+  }
+
+  // A pair whose weather began in the shift, unforecast, before its forecast was issued, is never on
+  // time, early or late. That holds whether or not a TAF was in force as it began.
+  claim every finding in result.findings {
+    every began: Time {
+      if extent(finding.group.predicted) is some(predicted)
+        and extent(finding.group.observed) is some(observed)
+        and record.began_at(began, observed.from, standards.lull)
+        and not series.outlook(threshold, began).accepts(:bad)
+        and series.latest(predicted.from)?.issued is some(issued)
+        and began < issued {
+        finding.verdict is not :on_time | :early | :late
+      }
+    }
   }
 
   // A forecast is still open just if it has no partner, would be a false alarm, lasts to the end of
