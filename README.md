@@ -80,9 +80,14 @@ defaults that the office can change. A change applies to every shift, past ones 
   or late: the start decides, and then the end. It's on time if both errors would still be small
   with the unobserved minutes between added to them. Otherwise it's not verified, and the scorecard
   leaves it out.
-- **A pair is "After the event"** if the TAF in force at its first predicted minute was issued later
-  than its first observed minute. That replaces its other verdict, even if it was paired by hand,
-  and has its own count. Its finding says how much later, by the clock.
+- **A pair is "After the event"** if the TAF in force at its first predicted minute was issued after
+  its weather began. That replaces its other verdict, even if it was paired by hand, and has its own
+  count. Its finding says how much later, by the clock.
+- **For that, weather is traced back** from the pair's first observed minute through the shift's
+  valid readings, whether or not a TAF was in force, with an episode's breaks (30 min). Minutes
+  before the shift don't count. If a TAF was in force in the minute that it began, and allowed it,
+  the pair's first observed minute counts instead. Tracing scores no minute, and changes no episode
+  or pairing.
 - **The average error of a start** only takes those where good weather was seen to turn bad, and
   every minute between that and the forecast was observed. It leaves out a pair that's after the
   event.
@@ -152,8 +157,8 @@ set of thresholds. The claims are in site/src/rules, unless another folder is na
 They're about a shift as it was entered. That a paste is read correctly is only tested, and
 REVIEWS.md has some that aren't.
 
-Only scored minutes count as weather. So fog that came before the shift, or while no TAF was in
-force, is taken to begin at its first scored minute, whatever was reported earlier.
+Except in deciding what's after the event, only scored minutes count as weather. So an episode of
+fog that came before the shift, or while no TAF was in force, begins at its first scored minute.
 
 **Which TAF is in force**
 
@@ -197,9 +202,12 @@ force, is taken to begin at its first scored minute, whatever was reported earli
 
 **Verdicts**
 
-- **A pair is after the event just if the TAF that first forecast it was issued after the first
-  scored minute of its weather.** Such a pair is never on time, early or late. A TAF with no issue
-  time is never after the event (hindsight.stet, review.stet).
+- **A pair is after the event just if the TAF that first forecast it was issued after its weather
+  began,** traced back as "How it scores" says, and its figure is the minutes between the two. A TAF
+  with no issue time is never after the event (onset.stet, hindsight.stet, review.stet).
+- **A pair whose weather began in the shift, unforecast, before its forecast was issued, is never on
+  time, early or late,** whether or not a TAF was in force as it began. Weather that no valid reading
+  shows hasn't begun (hindsight.stet, review.stet).
 - **A timing error is measured from the nearest time that the forecast allowed,** and any other
   pair's verdict follows from the two errors, their unobserved minutes and the office's tolerance
   (timing.stet, findings.stet, review.stet).
@@ -281,8 +289,9 @@ The proofs begin with a shift as it's saved, and end with the figures that the v
 site/src/rules/model.tests also compares generated shifts, with one TAF or several, with a plain
 model, from each minute's class to the scorecard. The model uses none of the rules' code, and takes
 nothing from the review. Other tests there check that what an excluded reading says never changes a
-review, that hours outside a lone TAF's period add nothing to one, that reviewing more of a spell
-never lifts its flag, and that what's still open would go on in a longer shift.
+review, that hours outside the period of a lone TAF with no issue time add nothing to one, that
+reviewing more of a spell never lifts its flag, and that what's still open would go on in a longer
+shift.
 
 ## What's checked as it runs
 

@@ -46,6 +46,10 @@ pub proof fn holds_only_episodes(review: Review, standards: Standards, finding: 
   claim every span in finding.group.predicted { review.episodes.predicted.has(span) } by {
     prove listings(review.findings, :predicted, span) > 0
   }
+
+  claim every span in finding.group.observed { review.episodes.observed.has(span) } by {
+    prove listings(review.findings, :observed, span) > 0
+  }
 }
 
 proof fn a_link_is_held_whole(review: Review, standards: Standards, finding: Finding, link: Link) {

@@ -75,11 +75,13 @@ fn judge_timing(timing: Timing, tolerance: Size) -> Verdict {
   if is_sure { :on_time } else { :unverified }
 }
 
-// How long after the first observed minute the TAF of the first predicted one was issued, or 0 if
-// it was issued by then.
+// How long after a pair's weather began the TAF of its first predicted minute was issued, or 0 if
+// it was issued by then. Weather that was allowed as it began is only dated from its own episode.
 fn issue_delay(predicted: Span, observed: Span, minutes: [Minute]) -> Int {
   issued = minutes.first_where(it => it.at == predicted.from)?.issued else return 0
-  max(0, issued - observed.from)
+  began = minutes.first_where(it => it.at == observed.from)?.began else observed.from
+  was_allowed = minutes.any(it => it.at == began and it.outlook.accepts(:bad))
+  max(0, issued - if was_allowed { observed.from } else { began })
 }
 
 // The verdict on an observed episode that has no partner.

@@ -8,7 +8,14 @@ import ./weather { Amount }
 
 // Each reading stands for up to 200 minutes, in a shift of 400.
 fn minutes_of(changes: List<Change>, readings: [(Time, Amount)]) -> List<Minute> {
-  compare(span(0, 400), Series.of(forecast_of(9999, changes)), logbook_of(readings), fog_limit, 200)
+  compare(
+    span(0, 400),
+    Series.of(forecast_of(9999, changes)),
+    logbook_of(readings),
+    fog_limit,
+    200,
+    30,
+  )
 }
 
 // Fog is forecast to form between 100 and 150, and to clear between 250 and 300.

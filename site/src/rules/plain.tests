@@ -154,7 +154,8 @@ fn timed(forecast: List<Run>, seen: List<Run>, facts: [Fact], office: Office) ->
   (start, unseen_start) = error(facts, all_forecast, all_seen, true)
   (end, unseen_end) = error(facts, all_forecast, all_seen, false)
   deciding = if start.abs() > tolerance { start } else { end }
-  delay = facts[all_forecast.from].issued.map(it => it - beginning(all_seen, facts, office.lull)) else 0
+  delay =
+    facts[all_forecast.from].issued.map(it => it - beginning(all_seen, facts, office.lull)) else 0
   verdict = if delay > 0 {
     "after_event"
   } else if max(start.abs() + unseen_start, end.abs() + unseen_end) <= tolerance {

@@ -4,7 +4,7 @@ import ./blame {
   sides_stay_apart,
 }
 import ./classes { Class, classify, wrong_class }
-import ./clock { Span, Time }
+import ./clock { Span }
 import ./episodes { Side, find_episodes, is_wrong }
 import ./fairness {
   episodes_differ, holds_only_episodes, is_gathered, is_timed_if_paired, right_is_never_faulted,
@@ -13,7 +13,9 @@ import ./findings {
   Finding, Verdict, are_findings_of, extent, has_long_error, judge_all, judge_predicted,
   wrong_verdict,
 }
-import ./hindsight { find_excused, hindsight_earns_nothing, is_dated, stays_missed, was_foretold }
+import ./hindsight {
+  find_excused, hindsight_earns_nothing, is_dated, stays_missed, was_chased, was_foretold,
+}
 import ./lapses { Lapse, find_lapses, wrong_in_pairs }
 import ./minutes { Minute, compare }
 import ./mistimed { explains }
@@ -43,7 +45,12 @@ pub data Review {
 pub fn review(shift: Shift, element: Element, standards: Standards) -> Review {
   spec threshold = standards.threshold(element)
   spec series = shift.series
-  spec record = Record { hours: shift.hours, logbook: shift.logbook, threshold, hold: standards.hold }
+  spec record = Record {
+    hours: shift.hours,
+    logbook: shift.logbook,
+    threshold,
+    hold: standards.hold,
+  }
 
   // Every shift can be reviewed, so the other claims leave out no input.
   claim never panics
@@ -112,7 +119,8 @@ pub fn review(shift: Shift, element: Element, standards: Standards) -> Review {
   }
 
   // Spells are checked against these same minutes, by the office's own share.
-  claim result.minutes == compare(shift.hours, series, shift.logbook, threshold, standards.hold)
+  claim result.minutes
+    == compare(shift.hours, series, shift.logbook, threshold, standards.hold, standards.lull)
   claim result.spells
     == check_all_spells(series, shift.hours, threshold, result.minutes, standards.spell_share)
 
@@ -150,32 +158,17 @@ pub fn review(shift: Shift, element: Element, standards: Standards) -> Review {
   )
 
   // A pair is after the event just if its TAF was issued after its weather began. And hindsight
-  // earns nothing: however a pair came to be on time, early or late, it was forecast beforehand.
+  // earns nothing: however a pair came to be on time, early or late, it was forecast beforehand,
+  // and its weather hadn't begun unforecast before that, whether or not a TAF was in force then.
   claim every finding in result.findings {
-    is_dated(finding, series)
+    is_dated(finding, series, record, standards.lull)
       and if finding.verdict is :on_time | :early | :late {
         was_foretold(finding, series, threshold)
+          and not was_chased(finding, series, record, standards.lull)
       }
   } by {
     holds_only_episodes(result, standards, finding)
-    hindsight_earns_nothing(
-      finding, result.minutes, series, threshold, standards.tolerance, result.runs_on,
-    )
-  }
-
-  // A pair whose weather began in the shift, unforecast, before its forecast was issued, is never on
-  // time, early or late. That holds whether or not a TAF was in force as it began.
-  claim every finding in result.findings {
-    every began: Time {
-      if extent(finding.group.predicted) is some(predicted)
-        and extent(finding.group.observed) is some(observed)
-        and record.began_at(began, observed.from, standards.lull)
-        and not series.outlook(threshold, began).accepts(:bad)
-        and series.latest(predicted.from)?.issued is some(issued)
-        and began < issued {
-        finding.verdict is not :on_time | :early | :late
-      }
-    }
+    hindsight_earns_nothing(finding, result.minutes, series, record, standards, result.runs_on)
   }
 
   // A forecast is still open just if it has no partner, would be a false alarm, lasts to the end of
@@ -245,8 +238,14 @@ pub fn review(shift: Shift, element: Element, standards: Standards) -> Review {
     lone_error_lasts(result, side, standards, finding)
   }
 
-  minutes =
-    compare(shift.hours, shift.series, shift.logbook, standards.threshold(element), standards.hold)
+  minutes = compare(
+    shift.hours,
+    shift.series,
+    shift.logbook,
+    standards.threshold(element),
+    standards.hold,
+    standards.lull,
+  )
   episodes = Group {
     predicted: find_episodes(minutes, :predicted, standards.lull),
     observed: find_episodes(minutes, :observed, standards.lull),
