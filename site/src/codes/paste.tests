@@ -195,3 +195,9 @@ test "a TAF is read just if its code is ours, however that's spelled and written
     }
   }
 }
+
+test "a TAF reads the same if it's indented with no-break spaces" {
+  change = each("PROB30 TEMPO 0810/0812 0300 FG", "FM081200 {fog}")
+  expect read_tafs("{first}\n\u{a0}\u{a0}{change}", day_shift)
+    == read_tafs("{first}\n  {change}", day_shift)
+}

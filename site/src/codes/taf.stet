@@ -6,8 +6,8 @@ import ../rules/series { Bulletin }
 import ../rules/shift { Shift }
 import ../rules/weather { Element, PerElement }
 import ./groups {
-  Unreadable, is_period, is_stamp, read_conditions, read_correction, read_day_and_clock, read_time,
-  shape, pieces,
+  Unreadable, is_period, is_stamp, pieces, read_conditions, read_correction, read_day_and_clock,
+  read_time, shape,
 }
 import ./headings { airfield_in, code_in }
 
