@@ -10,13 +10,6 @@ tried in Chromium.
     stet test           # runs the tests, for which it needs Chromium
     stet release        # writes the site to site/dist
 
-## An open question
-
-**Should a forecast be "Still open" if it has already been wrong for a long time?** With fog from
-14:00 on (`FM081400 … FG`) and four clear hours, it's still running at 18:00. But a forecast that was
-wrong for a long stretch must always show a miss or a false alarm, so it stays a False alarm. That
-takes an unbroken run of more than 30 false alarm minutes, which a temporary spell never makes.
-
 ## Using it
 
 The first visit opens on a sample, at an imaginary airfield. For a shift of your own:
@@ -129,7 +122,7 @@ defaults that the office can change. A change applies to every shift, past ones 
   says so first.
 - **A code just before a report's or a TAF's time is its airfield,** whatever it spells and whatever
   punctuation touches it. Another airfield's report is skipped, and its TAF refuses the paste. A
-  message with no code is ours. A code is four letters or digits, but not four digits, AUTO or P6SM.
+  message with no code is ours. A code is four letters or digits, but not AUTO or a visibility.
   If none is just before the time, the last in the heading counts.
 - **A code may end the line above the time,** unless it's real weather such as FZFG, or just the
   last word of a report's remarks. In a TAF whose issue time is missing or miswritten, it's the code
@@ -154,8 +147,7 @@ defaults that the office can change. A change applies to every shift, past ones 
 No shift makes the review panic, so these hold for every forecast, logbook, list of decisions and
 set of thresholds. The claims are in site/src/rules, unless another folder is named.
 
-They're about a shift as it was entered. That a paste is read correctly is only tested, and
-REVIEWS.md has some that aren't.
+They're about a shift as it was entered. That a paste is read correctly is only tested.
 
 Except in deciding what's after the event, only scored minutes count as weather. So an episode of
 fog that came before the shift, or while no TAF was in force, begins at its first scored minute.
@@ -206,8 +198,8 @@ fog that came before the shift, or while no TAF was in force, begins at its firs
   began,** traced back as "How it scores" says, and its figure is the minutes between the two. A TAF
   with no issue time is never after the event (onset.stet, hindsight.stet, review.stet).
 - **A pair whose weather began in the shift, unforecast, before its forecast was issued, is never on
-  time, early or late,** whether or not a TAF was in force as it began. Weather that no valid reading
-  shows hasn't begun (hindsight.stet, review.stet).
+  time, early or late,** whether or not a TAF was in force as it began. Weather that no valid
+  reading shows hasn't begun (hindsight.stet, review.stet).
 - **A timing error is measured from the nearest time that the forecast allowed,** and any other
   pair's verdict follows from the two errors, their unobserved minutes and the office's tolerance
   (timing.stet, findings.stet, review.stet).
@@ -272,6 +264,9 @@ The proofs begin with a shift as it's saved, and end with the figures that the v
   reports, times and amounts, read them back and compare. They only know the groups that they write,
   and weren't compared with another decoder. Others add damaged layers, corrections and other
   messages to what's pasted, and check which of several TAFs stand, are left out or are refused.
+- That a report is read the same wherever it wraps after its time, that a time or a year beside a
+  message isn't its visibility, and that no paste adds weather that's headed with another airfield's
+  code. A code with no time after it is only an unknown word, so a change further on is still read.
 - That editing a time, or a shift's hours, leaves the entries and a TAF's times on their own days,
   and that its issue time and period outlast an edit to the forecast, a reload and a backup.
 - That a short change can always be typed across the end of a shift.
@@ -306,7 +301,7 @@ build from before shifts held several TAFs can't read what this one saves.
 | In site/src | |
 |-|-|
 | rules/ | The scoring, with no vars or views. Start at review.stet. A *lapse* is a miss or a false alarm within a pair. A *bulletin* is a TAF, a cancellation or a typed forecast, and a *series* is all those of a shift |
-| codes/ | The readers for TAFs and METARs |
+| codes/ | The readers for TAFs and METARs, which share groups.stet and headings.stet |
 | entry.stet, settings.stet, backup.stet | The readers for the forms, and for a backup |
 | plot.stet, targets.stet | The charts' geometry, and which dot takes the pointer |
 | wording.stet, report.stet | The page's words |

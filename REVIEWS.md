@@ -1,5 +1,8 @@
 # Reviews
 
+Two of the bugs below are still open: the fourth of each review. The first review's questions 1 and
+3 have been settled, as README.md's rules now say.
+
 ## 9 January 2027, of f53e49e
 
 I read all the code and its claims, and tried the page in Chromium. I tried some 50 odd pastes of
