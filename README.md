@@ -296,6 +296,17 @@ backup's thresholds also have to be ones that their form would take. Saved shift
 are replaced at the next change, and their text is kept in the browser under "archive.unread". A
 build from before shifts held several TAFs can't read what this one saves.
 
+## Known limits
+
+- A TAF issued three days before the shift, for a period two days before it, refuses the whole
+  paste.
+- Searching All shifts for `7 Jan 2027` matches other days too. `2027-01-07` works.
+- A change that's typed into a TAF isn't kept to its period, and can't begin as the shift ends.
+- Saving an observation's form undoes an exclusion that another tab made meanwhile.
+- All shifts counts a repeated shift twice, and counts the samples until they're deleted. Changing a
+  shift's airfield gives no warning.
+- The METAR paste gives only four reasons for skipped lines. `M1/4SM` is read as 402 m.
+
 ## The code
 
 | In site/src | |
