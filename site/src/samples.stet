@@ -1,6 +1,6 @@
 // Three shifts at an imaginary airfield, so that the first visit has something to review.
 import time
-import ./codes/groups { words_of }
+import ./codes/words { words_of }
 import ./codes/metar { read_metars }
 import ./codes/paste { read_tafs }
 import ./codes/taf { read_taf }

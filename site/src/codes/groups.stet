@@ -1,14 +1,7 @@
-// Reads the groups that TAFs and METARs share, such as 27015G25KT, 0800 and BKN004.
+// Reads one group of a TAF or a METAR, such as 070650Z, 27015G25KT, 0800 or BKN004.
 import time
 import ../rules/clock { Time, minutes_a_day }
-import ../rules/weather { Amount, PerElement, no_ceiling }
-
-// Why a forecast or a report can't be used, in words for whoever pasted it.
-pub data Unreadable { reason: Text }
-
-// `unread` has the words that may be mistakes. Those that just aren't scored, such as the
-// temperature, are passed over.
-pub data Conditions { amounts: PerElement<Amount?>, unread: List<Text> }
+import ../rules/weather { Amount, no_ceiling }
 
 // The codes say no more of any visibility than that it's at least this.
 pub const clear_visibility = 10_000
@@ -22,40 +15,6 @@ const phenomena = "{leading_phenomena} BR FG FU VA DU SA HZ PY PO SQ FC SS DS"
 
 const unscored_shapes =
   "AUTO COR NSW WS ALL RWY 99/99 M99/99 99/M99 M99/M99 99/ M99/ Q9999 A9999 999V999"
-
-// The text in capitals, with plain spaces between its words. Each word stays at the same byte.
-pub fn spaced(text: Str) -> Text { text.upper_ascii().replace("=", " ").replace("\u{a0}", "  ") }
-
-pub fn words_of(text: Str) -> List<Text> {
-  spaced(text).words().list().flat_map(word => part_from_time(word))
-}
-
-// A time is a word of its own even if only punctuation comes before it, as in EGLL,070650Z.
-fn part_from_time(word: Str) -> List<Text> {
-  for ending in ["999999Z", "9999/9999"] {
-    at = word.size - ending.size
-    if at > 0
-        and shape(word).ends_with(ending)
-        and not is_plain(word[at - 1])
-        and not is_unscored(word) {
-      return [word[..at], word[at..]]
-    }
-  }
-
-  [word]
-}
-
-fn is_plain(c: u8) -> Bool { c is 'A'..='Z' | '0'..='9' }
-
-// The runs of letters and digits in a word.
-pub fn pieces(word: Str) -> List<Text> {
-  word.bytes
-    .map(c => if is_plain(c) { c } else { ' ' })
-    .utf8_lossy()
-    .words()
-    .list()
-    .map(it => copy it)
-}
 
 // A word with each digit made a 9, so that 071150Z has the shape 999999Z.
 pub fn shape(word: Str) -> Text {
@@ -137,7 +96,7 @@ pub fn read_visibility(word: Str, before: Str) -> Amount? {
 }
 
 // Only a broken or overcast layer is a ceiling, or a sky that can't be seen.
-fn read_cloud(word: Str) -> Amount? {
+pub fn read_cloud(word: Str) -> Amount? {
   if word is "CAVOK" | "NSC" | "NCD" | "SKC" | "CLR" { return no_ceiling }
   if word == "VV///" { return 0 }
   for (cover, is_ceiling) in [
@@ -154,133 +113,43 @@ fn read_cloud(word: Str) -> Amount? {
 // An automatic station writes slashes for a cover or a height that it couldn't measure, or for
 // both. A missing visibility, weather or temperature has fewer slashes than a layer, and no CB or
 // TCU.
-fn may_be_ceiling(word: Str) -> Bool {
+pub fn may_be_ceiling(word: Str) -> Bool {
   ["BKN", "OVC", "VV", "///999"].any(it => shape(word).starts_with(it))
     or word is "//////" | "//////CB" | "//////TCU" | "/////////" | "///CB" | "///TCU"
 }
 
-// Whether this says what the weather is, or that there's none to give.
-pub fn gives_weather(word: Str) -> Bool {
+// Whether this is a wind, a visibility or cloud, or the NIL or CNL that stands in place of them
+// all.
+pub fn states_conditions(word: Str) -> Bool {
   word is "NIL" | "CNL"
     or read_wind(word) is not none
     or read_visibility(word, "") is not none
     or read_cloud(word) is not none
 }
 
-fn without_strength(word: Str) -> Str {
-  word.strip_prefix("+") else word.strip_prefix("-") else word
-}
-
+// Whether this is a sound group that isn't scored, such as a temperature or a phenomenon.
 pub fn is_unscored(word: Str) -> Bool {
   form = shape(word)
-  weather = without_strength(word)
   unscored_shapes.words().list().has(form)
     or ["R99", "TX9", "TXM", "TN9", "TNM", "WS9", "//", "9999N", "9999S", "9999E", "9999W"].any(
       it => form.starts_with(it)
     )
-    or (not weather.is_empty()
-      and weather.bytes.chunks(2).all(pair => phenomena.words().list().any(it => it.bytes == pair)))
+    or spells_phenomena(without_strength(word))
 }
 
-// Whether this is weather that can happen, as FZFG is. SAVC only spells some.
-pub fn is_weather(word: Str) -> Bool {
-  is_unscored(word)
-    and leading_phenomena.words().list().any(it => without_strength(word).starts_with(it))
+// Whether this joins phenomena that can come together, as FZFG does. SAVC only spells two.
+pub fn is_compound_phenomenon(word: Str) -> Bool {
+  letters = without_strength(word)
+  letters.size > 2
+    and spells_phenomena(letters)
+    and leading_phenomena.words().list().any(it => letters.starts_with(it))
 }
 
-// Six digits alone aren't a time, but a military TAF's icing or turbulence.
-fn has_time(word: Str) -> Bool {
-  form = shape(word)
-  is_stamp(word) or form.ends_with("9999/9999") or (form.ends_with("999999") and form != "999999")
+fn without_strength(word: Str) -> Str {
+  word.strip_prefix("+") else word.strip_prefix("-") else word
 }
 
-// A word such as INTER, TEMP0 or an airfield's code, as against a mistyped group such as BKN04.
-fn is_unknown_heading(word: Str) -> Bool {
-  name = pieces(word).first() else return false
-  name.size >= 4
-    and name.bytes.count(c => c.is_digit()) < 2
-    and not is_unscored(word)
-    and not is_unscored(name)
-    and read_visibility(name, "") is none
-}
-
-// A report gives its temperature and pressure after all of its weather.
-fn ends_conditions(word: Str) -> Bool {
-  has_time(word)
-    or is_unknown_heading(word)
-    or shape(word) is "99/99" | "99/M99" | "M99/M99" | "Q9999" | "A9999"
-}
-
-// Weather opens with its wind, so another wind further on opens other weather.
-fn find_second_wind(words: [Text]) -> Size? {
-  further = (try words.find_where(word => read_wind(word) is not none)) + 2
-  if further > words.size { return none }
-  further + (try words[further..].find_where(word => read_wind(word) is not none))
-}
-
-// Any weather after the end of the conditions belongs to something else, such as a misspelled
-// change or another report. So it's pointed out, and not read.
-pub fn read_conditions(words: [Text]) -> Conditions {
-  limit = find_second_wind(words) else words.size
-  end = words[..limit].find_where(word => ends_conditions(word)) else limit
-  own = read_groups(words[..end])
-  Conditions { ..own, unread: own.unread + words[end..].filter(word => not is_unscored(word)) }
-}
-
-// A wind or its swing, even if that's mistyped or wasn't measured.
-fn is_meant_as_wind(word: Str) -> Bool {
-  form = shape(word)
-  ["KT", "MPS", "KMH"].any(unit => word == unit or (word.contains(unit) and form.has('9')))
-    or ["VRB", "999V", "/////"].any(it => form.starts_with(it))
-    or (form.starts_with("99999") and not form.starts_with("999999"))
-}
-
-// A visibility comes straight after the wind, or first if there's no wind.
-fn is_place_of_visibility(words: [Text], i: Int) -> Bool {
-  if i > 0 { return is_meant_as_wind(words[i - 1]) }
-  words.get(1).map(next => read_wind(next) is none) else true
-}
-
-// Four digits may as well be a time or a year, unless they're where a visibility goes. The lowest
-// in one direction goes straight after the prevailing one.
-fn is_stray_number(words: [Text], i: Int) -> Bool {
-  is_lowest =
-    i > 0 and shape(words[i - 1]) is "9999" | "9999NDV" and is_place_of_visibility(words, i - 1)
-  shape(words[i]) == "9999"
-    and words[i] != "9999"
-    and not is_place_of_visibility(words, i)
-    and not is_lowest
-}
-
-fn read_groups(words: [Text]) -> Conditions {
-  var amounts: PerElement<Amount?> = PerElement { wind: none, visibility: none, cloud: none }
-  var unread = List<Text>(), is_base_unknown = false
-  for i, word in words {
-    if is_stray_number(words, i) {
-      unread.push(word)
-      continue
-    }
-
-    wind = read_wind(word)
-    visibility = read_visibility(word, if i > 0 { words[i - 1] } else { "" })
-    cloud = read_cloud(word)
-    if amounts.wind is none { amounts.wind = wind }
-
-    // A second visibility is the lowest in one direction, and not the prevailing one.
-    if amounts.visibility is none { amounts.visibility = visibility }
-    if cloud is some(height) { amounts.cloud = min(height, amounts.cloud else no_ceiling) }
-
-    is_whole_miles = shape(word) == "9" and words.get(i + 1) is some(next) and next.ends_with("SM")
-    is_read = wind is not none or visibility is not none or cloud is not none or is_whole_miles
-    if is_read { continue }
-    if may_be_ceiling(word) or not is_unscored(word) { unread.push(word) }
-
-    // Layers go from the lowest up, so one that comes after a ceiling makes no difference.
-    if may_be_ceiling(word) and (amounts.cloud else no_ceiling) == no_ceiling {
-      is_base_unknown = true
-    }
-  }
-
-  if is_base_unknown { amounts.cloud = none }
-  Conditions { amounts, unread }
+fn spells_phenomena(letters: Str) -> Bool {
+  not letters.is_empty()
+    and letters.bytes.chunks(2).all(pair => phenomena.words().list().any(it => it.bytes == pair))
 }

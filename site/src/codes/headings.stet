@@ -1,5 +1,6 @@
 // Finds the airfield that a TAF or a report is headed with.
-import ./groups { is_unscored, is_weather, pieces, read_correction, read_visibility, shape }
+import ./groups { is_compound_phenomenon, is_unscored, read_correction, read_visibility, shape }
+import ./words { pieces }
 
 // The last airfield's code in a word, whatever it spells and whatever punctuation touches it.
 pub fn code_in(word: Str) -> Text? {
@@ -34,6 +35,6 @@ pub fn find_labels(words: [Text]) -> Size {
 pub fn find_heading(words: [Text], on_line: Size) -> Size? {
   at = try words.find_last_where(word => not is_label(word))
   is_above = at < words.size - on_line
-  if code_in(words[at]) is none or (is_above and is_weather(words[at])) { return none }
+  if code_in(words[at]) is none or (is_above and is_compound_phenomenon(words[at])) { return none }
   find_labels(words[..at])
 }

@@ -4,10 +4,10 @@ import ../rules/clock { Time }
 import ../rules/observations { Observation }
 import ../rules/shift { Shift }
 import ../rules/weather { Element }
-import ./groups {
-  Unreadable, gives_weather, is_period, is_stamp, read_conditions, read_correction, read_time,
-  words_of,
-}
+import ./conditions { read_conditions }
+import ./groups { is_period, is_stamp, read_correction, read_time, states_conditions }
+import ./unreadable { Unreadable }
+import ./words { words_of }
 import ./headings { airfield_in, code_in, find_heading }
 
 pub data Skipped { line_number: Int, reason: Text }
@@ -91,7 +91,7 @@ fn join_wrapped(text: Str) -> List<Passage> {
 // The next report may begin on the same line, after an equals sign.
 fn is_end_of_report(text: Str) -> Bool {
   words = words_of(text)
-  words.any(word => gives_weather(word)) and not words.any(word => is_stamp(word))
+  words.any(word => states_conditions(word)) and not words.any(word => is_stamp(word))
 }
 
 // Takes away any heading that ends the line above a time. A remark may end with any word, so there
@@ -125,7 +125,7 @@ fn is_remark(words: [Text], above: [Text], airfield: Str) -> Bool {
   stamp = words.find_where(word => is_stamp(word)) else panic("a report has a time")
   above.has("RMK")
     and not has_report(["RMK"] + words, airfield)
-    and not words[stamp..].any(word => gives_weather(word))
+    and not words[stamp..].any(word => states_conditions(word))
 }
 
 // A remark may have a time in it, so there it takes the airfield's code too to begin a report.

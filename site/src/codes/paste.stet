@@ -1,7 +1,9 @@
 // Reads all the TAFs in a paste, and sets aside those that the shift has no use for.
 import ../rules/series { Bulletin }
 import ../rules/shift { Shift }
-import ./groups { Unreadable, gives_weather, is_period, is_stamp, is_weather, read_wind, words_of }
+import ./groups { is_compound_phenomenon, is_period, is_stamp, read_wind, states_conditions }
+import ./unreadable { Unreadable }
+import ./words { words_of }
 import ./headings { airfield_in, code_in, find_heading, find_labels }
 import ./taf { Received, is_fit_for, no_period, read_taf_for }
 
@@ -125,7 +127,7 @@ fn find_next(
   (word, after) = (rest[0], rest[1..min(rest.size, 3)])
   if is_period(word) {
     // A note such as AMD NOT SKED 0812/0818 has no weather.
-    return if after.any(it => gives_weather(it)) {
+    return if after.any(it => states_conditions(it)) {
       find_heading_of_period(message, on_line)
     } else {
       none
@@ -145,7 +147,7 @@ fn find_next(
   line = message[message.size - on_line..]
   if line is [first, ..]
       and code_in(first) is not none
-      and not is_weather(first)
+      and not is_compound_phenomenon(first)
       and not line.any(it => is_body(it)) {
     return find_labels(message[..message.size - on_line])
   }

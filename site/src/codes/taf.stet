@@ -5,10 +5,10 @@ import ../rules/forecast { Change, Forecast, Kind, Period }
 import ../rules/series { Bulletin }
 import ../rules/shift { Shift }
 import ../rules/weather { Element, PerElement }
-import ./groups {
-  Unreadable, is_period, is_stamp, pieces, read_conditions, read_correction, read_day_and_clock,
-  read_time, shape,
-}
+import ./conditions { read_conditions }
+import ./groups { is_period, is_stamp, read_correction, read_day_and_clock, read_time, shape }
+import ./unreadable { Unreadable }
+import ./words { pieces }
 import ./headings { airfield_in, code_in }
 
 pub const no_period = "A TAF needs the period that it's valid for, such as 0706/0806."

@@ -1,6 +1,6 @@
 import ../rules/weather { no_ceiling }
 import ./drawn { Airfield, Aside, Cloud, Day, Intruder, Visibility, Weather, Wind }
-import ./groups { words_of }
+import ./words { words_of }
 import ./paste { read_tafs }
 
 const date = time.Date { year: 2027, month: 1, day: 7 }

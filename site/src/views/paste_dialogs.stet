@@ -1,6 +1,6 @@
 // Dialogs that read a TAF or METARs as they're pasted, and say what they make of them.
 import extra/code_view
-import ../codes/groups { spaced, words_of }
+import ../codes/words { spaced, words_of }
 import ../codes/metar { read_metars }
 import ../codes/paste { Paste, read_tafs }
 import ../office
