@@ -2,8 +2,9 @@
 import time
 import ./codes/words { words_of }
 import ./codes/metar { read_metars }
-import ./codes/paste { read_tafs }
-import ./codes/taf { read_taf }
+import ./codes/outline { Outline }
+import ./codes/taf { read_period }
+import ./codes/taf_paste { read_tafs }
 import ./rules/archive { Archive }
 import ./rules/shift { Shift }
 import ./rules/standards { Standards }
@@ -24,12 +25,14 @@ pub fn sample_archive() -> Archive {
   Archive { standards: Standards {}, shifts }
 }
 
-// A sample is a TAF, a blank line, and then the METARs.
+// A sample is a TAF, a blank line, and then the METARs. Its shift is the TAF's period.
 fn sample(day: time.Day, text: Str) -> Shift {
   date = time.Date { year: 2027, month: 1, day }
   (coded_forecast, some(coded_reports)) = text.cut_text("\n\n") else panic("a sample has two parts")
-  taf = read_taf(words_of(coded_forecast), date) catch _ { panic("a sample's TAF can be read") }
-  var shift = Shift { airfield: taf.airfield, date, hours: taf.validity }
+  outline = Outline.of(words_of(coded_forecast)) catch _ { panic("a sample's TAF has a period") }
+  hours = read_period(outline.period, date) catch _ { panic("a sample's period is on its day") }
+  airfield = outline.airfield() else panic("a sample's TAF names its airfield")
+  var shift = Shift { airfield, date, hours }
   paste = read_tafs(coded_forecast, shift) catch _ { panic("a sample's TAF is for its shift") }
   for bulletin in paste.bulletins { shift.series.put(bulletin) }
   for observation in read_metars(coded_reports, shift).observations {

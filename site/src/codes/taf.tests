@@ -1,11 +1,33 @@
 import ../rules/weather { no_ceiling }
 import ./drawn { Airfield, Aside, Cloud, Day, Intruder, Visibility, Weather, Wind }
 import ./words { words_of }
-import ./paste { read_tafs }
+import ./taf_paste { read_tafs }
 
 const date = time.Date { year: 2027, month: 1, day: 7 }
 
-fn read_text(text: Str, day: time.Date) -> Taf { read_taf(words_of(text), day) }
+// All that a TAF says, whatever shift it's for.
+data Reading {
+  airfield: Text?,
+  validity: Period,
+  validity_code: Text,
+  forecast: Forecast,
+  chances: List<Text>,
+  unread: List<Text>,
+}
+
+fn read_text(text: Str, day: time.Date) -> Reading {
+  outline = Outline.of(words_of(text))
+  validity = read_period(outline.period, day)
+  (forecast, unread) = read_forecast(outline, validity, day)
+  Reading {
+    airfield: outline.airfield(),
+    validity,
+    validity_code: outline.period,
+    forecast,
+    chances: outline.chances(),
+    unread,
+  }
+}
 
 fn refusal(text: Str) -> Text {
   _ = read_text(text, date) catch e { return e.reason }
@@ -43,7 +65,7 @@ test "a TAF is read with each kind of change" {
       amounts: PerElement { wind: 8, visibility: 10_000, cloud: no_ceiling },
     },
   ]
-  expect taf.left_out == ["PROB30 TEMPO 0710/0712 0200"] and taf.unread.is_empty()
+  expect taf.chances == ["PROB30 TEMPO 0710/0712 0200"] and taf.unread.is_empty()
 }
 
 test "a TAF that can't be used is refused with the reason" {
@@ -88,7 +110,7 @@ test "a change that's only partly outside is taken as written, and a chance isn'
       .map(it => (Int(it.span.from), Int(it.span.to)))
     == [(300, 420), (1740, 1860), (360, 360), (1799, 1799)]
   chance = each("PROB30 0614/0616", "PROB40 TEMPO 0614/0616")
-  expect read_text(with_change(chance), date).left_out == ["{chance} 0300 FG"]
+  expect read_text(with_change(chance), date).chances == ["{chance} 0300 FG"]
 }
 
 test "a time that's miswritten on one of the TAF's own days isn't called outside it" {
@@ -176,7 +198,7 @@ fn Draft.period(self, span: Span) -> Text {
 }
 
 // Its text, and what that should be read as.
-fn Draft.written(self) -> (Text, Taf) {
+fn Draft.written(self) -> (Text, Reading) {
   start = 60 * @hour - if @began_the_day_before { 1440 } else { 0 }
 
   // A lasting change ends up to eight hours after the one before, and the period has room for all.
@@ -194,7 +216,7 @@ fn Draft.written(self) -> (Text, Taf) {
 
   heading = "{@issue.before} {@airfield.code} {@day.stamp(start - 65)}Z {@period(validity)}"
   var lines: List<Text> = ["{heading} {first.written()} {@issue.after}"]
-  var changes = List<Change>(), left_out = List<Text>(), settled = start
+  var changes = List<Change>(), chances = List<Text>(), settled = start
   for clause in @clauses {
     (kind, span, weather): (Kind, Span, Weather) = match clause {
       :becoming(wait, hours, weather) => {
@@ -207,7 +229,7 @@ fn Draft.written(self) -> (Text, Taf) {
       :chance(hour, is_temporary, weather) => {
         period = @period(Span { from: start + 60 * hour, to: start + 60 * (hour + 2) })
         line = "{if is_temporary { "PROB40 TEMPO" } else { "PROB30" }} {period} {weather.written()}"
-        left_out.push(line.words().list().join(" "))
+        chances.push(line.words().list().join(" "))
         lines.push(line)
         continue
       }
@@ -229,12 +251,12 @@ fn Draft.written(self) -> (Text, Taf) {
   forecast = Forecast { opening: PerElement { wind, visibility, cloud }, changes, period: validity }
   (
     "{lines.join("\n  ")}=",
-    Taf {
+    Reading {
       airfield: @airfield.code,
       validity,
       validity_code: @period(validity),
       forecast,
-      left_out,
+      chances,
       unread: [],
     },
   )
@@ -302,7 +324,7 @@ test "other weather after a TAF never changes it, and is never passed over" (
 
   paste = read_tafs(pasted, draft.shift())
   expect paste.bulletins.map(it => it.content) == [:forecast(expected.forecast)]
-  expect paste.unread != [] or paste.chances != expected.left_out
+  expect paste.unread != [] or paste.chances != expected.chances
 }
 
 test "TAFs that are pasted together read as they do alone, with or without an equals sign" (
@@ -337,5 +359,5 @@ test "a time or a year after a TAF never changes it, and is always pointed out" 
   (text, expected) = Draft { ..draft, remark: none }.written()
   taf = read_text(text.replace("=", aside.written()), draft.day.date())
   expect taf.forecast == expected.forecast
-  expect taf.unread.has(aside.number()) or taf.left_out != expected.left_out
+  expect taf.unread.has(aside.number()) or taf.chances != expected.chances
 }

@@ -2,14 +2,14 @@
 import extra/code_view
 import ../codes/words { spaced, words_of }
 import ../codes/metar { read_metars }
-import ../codes/paste { Paste, read_tafs }
+import ../codes/taf_paste { TafPaste, read_tafs }
 import ../office
 import ../rules/series { Bulletin }
 import ../rules/shift { Shift }
 import ../wording { replacing_text }
 import ./forms { FormDialog }
 
-type Attempt = blank | read(Paste) | refused(Text)
+type Attempt = blank | read(TafPaste) | refused(Text)
 
 fn attempt(text: Str, shift: Shift) -> Attempt {
   if text.is_blank() { return :blank }

@@ -5,54 +5,53 @@ import ./groups { is_compound_phenomenon, is_period, is_stamp, read_wind, states
 import ./unreadable { Unreadable }
 import ./words { words_of }
 import ./headings { airfield_in, code_in, find_heading, find_labels }
-import ./taf { Received, is_fit_for, no_period, read_taf_for }
+import ./outline { no_period }
+import ./taf { Taf, is_fit_for, read_taf }
 
-pub data Paste {
+pub data TafPaste {
   bulletins: List<Bulletin> = [],
-  skipped: List<Text> = [],  // A sentence for each TAF that's left out.
-  chances: List<Text> = [],
-  unread: List<Text> = [],
+  skipped: List<Text> = [],  // A sentence for each TAF that isn't used.
+  chances: List<Text> = [],  // The PROB groups of those that are.
+  unread: List<Text> = [],   // The words that weren't understood.
 }
 
-// `received` is none if the TAF has no minute of the shift.
-data Entry { number: Int, name: Text, received: Received? }
+// `taf` is none if the TAF has no minute of the shift.
+data Entry { number: Int, name: Text, taf: Taf? }
 
 // Of the TAFs that have one issue time, the latest correction stands, and of equals the last.
-pub fn read_tafs(text: Str, shift: Shift) -> Paste {
+pub fn read_tafs(text: Str, shift: Shift) -> TafPaste {
   claim if succeeds { result.bulletins.all(it => is_fit_for(it, shift.hours)) }
 
   (tafs, strays) = sort_out(split_messages(text, shift.airfield), shift.airfield)
   if tafs.is_empty() { fail Unreadable { reason: no_period } }
   var entries = List<Entry>()
   for index, words in tafs {
-    invariant entries.all(it => if it.received is some(found) {
-      is_fit_for(found.bulletin, shift.hours)
-    })
+    invariant entries.all(it => if it.taf is some(taf) { is_fit_for(taf.bulletin, shift.hours) })
 
     name = "TAF {index + 1} ({heading_text(words)})"
-    received = read_taf_for(words, shift) catch e {
+    taf = read_taf(words, shift) catch e {
       if tafs.size == 1 { fail e }
       fail Unreadable { reason: "{name} is refused, so none is added. {e.reason}" }
     }
 
-    entries.push(Entry { number: index + 1, name, received })
+    entries.push(Entry { number: index + 1, name, taf })
   }
 
-  var paste = Paste {}
+  var paste = TafPaste {}
   for entry in entries {
-    received = entry.received else {
+    taf = entry.taf else {
       paste.skipped.push("{entry.name} is left out. It has no minute of this shift.")
       continue
     }
 
-    if better_than(entry.number, received, entries) is some(better) {
+    if better_than(entry.number, taf, entries) is some(better) {
       paste.skipped.push("{entry.name} is left out. TAF {better} is used for that issue time.")
       continue
     }
 
-    paste.bulletins.push(received.bulletin)
-    paste.chances.extend(received.left_out)
-    paste.unread.extend(received.unread)
+    paste.bulletins.push(taf.bulletin)
+    paste.chances.extend(taf.chances)
+    paste.unread.extend(taf.unread)
   }
 
   paste.unread.extend(strays)
@@ -60,10 +59,10 @@ pub fn read_tafs(text: Str, shift: Shift) -> Paste {
 }
 
 // The number of the TAF that stands for this one's issue time, if that's another.
-fn better_than(number: Int, received: Received, entries: [Entry]) -> Int? {
+fn better_than(number: Int, taf: Taf, entries: [Entry]) -> Int? {
   ranks = entries.filter_map(entry => {
-    other = try entry.received
-    if other.bulletin.issued != received.bulletin.issued { return none }
+    other = try entry.taf
+    if other.bulletin.issued != taf.bulletin.issued { return none }
     (other.correction, entry.number)
   })
 
