@@ -30,11 +30,11 @@ pub fn find_labels(words: [Text]) -> Size {
   words.find_last_where(word => not is_label(word)).map(it => it + 1) else 0
 }
 
-// Where a heading begins among the words before a time, if they end with a code. The last `on_line`
-// of them are on the time's own line. Weather such as FZFG that's above it ends another message.
-pub fn find_heading(words: [Text], on_line: Size) -> Size? {
+// Where a heading begins, if the words before a time end with a code. The time's own line begins at
+// `line_start`. A phenomenon such as FZFG that's above that line ends another message.
+pub fn find_heading(words: [Text], line_start: Size) -> Size? {
   at = try words.find_last_where(word => not is_label(word))
-  is_above = at < words.size - on_line
-  if code_in(words[at]) is none or (is_above and is_compound_phenomenon(words[at])) { return none }
+  if code_in(words[at]) is none { return none }
+  if at < line_start and is_compound_phenomenon(words[at]) { return none }
   find_labels(words[..at])
 }

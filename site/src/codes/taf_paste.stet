@@ -151,7 +151,8 @@ fn find_next(
     return find_labels(message[..message.size - on_line])
   }
 
-  (if is_stamp(word) { find_heading(message, on_line) } else { none }) else find_labels(message)
+  (if is_stamp(word) { find_heading(message, message.size - on_line) } else { none })
+    else find_labels(message)
 }
 
 const misspelled_changes = "TEMP TEMO TEPO TMPO BECM BECG BEMG BCMG INTR PROB"
@@ -161,7 +162,7 @@ fn find_heading_of_period(words: [Text], on_line: Size) -> Size? {
   last = try words.last()
   if is_stamp(last) { return none }
   end = if last[0].is_digit() and code_in(last) is none { words.size - 1 } else { words.size }
-  start = try find_heading(words[..end], max(0, on_line - (words.size - end)))
+  start = try find_heading(words[..end], words.size - on_line)
   code = try airfield_in(words[start..end])
   if misspelled_changes.words().list().has(code) { none } else { start }
 }
