@@ -1,10 +1,10 @@
 // Three shifts at an imaginary airfield, so that the first visit has something to review.
 import time
-import ./codes/words { words_of }
 import ./codes/metar { read_metars }
 import ./codes/outline { Outline }
 import ./codes/taf { read_period }
 import ./codes/taf_paste { read_tafs }
+import ./codes/words { words_of }
 import ./rules/archive { Archive }
 import ./rules/shift { Shift }
 import ./rules/standards { Standards }

@@ -5,9 +5,9 @@ import ../rules/shift { Shift }
 import ../rules/weather { Element }
 import ./conditions { read_conditions }
 import ./groups { is_period, is_stamp, read_correction, read_time }
-import ./unreadable { Unreadable }
 import ./headings { airfield_in, code_in }
 import ./metar_messages { Message, has_report, split_messages }
+import ./unreadable { Unreadable }
 
 pub data Skipped { line_number: Int, reason: Text }
 

@@ -7,10 +7,9 @@ import ../rules/shift { Shift }
 import ../rules/weather { Element, PerElement }
 import ./conditions { read_conditions }
 import ./groups { is_period, is_stamp, read_correction, read_day_and_clock, read_time, shape }
-import ./headings { code_in }
+import ./headings { stamp_in }
 import ./outline { Outline, is_chance }
 import ./unreadable { Unreadable }
-import ./words { pieces }
 
 // `correction` is 0 for a TAF as it was first issued.
 pub data Taf {
@@ -206,18 +205,6 @@ fn read_instant(word: Str, date: time.Date) -> Span {
   fail Unreadable {
     reason: "{word} isn't a time near this shift, such as FM{date.day.zero_pad(2)}1230.",
   }
-}
-
-// The word that's meant as the issue time, however it's miswritten. A bulletin's header may have a
-// time of its own, but that comes before "TAF" and the airfield.
-fn stamp_in(heading: [Text]) -> Text? {
-  start = heading.find_last_where(word => word == "TAF")
-    else heading.find_last_where(word => word.size == 4 or code_in(word) is not none)
-    else 0
-  heading[start..].last_where(word => {
-    is_airfield = code_in(word) is some(code) and pieces(word).last() == code
-    word.size != 4 and not is_airfield and (word.ends_with("Z") or shape(word).contains("9"))
-  })
 }
 
 // Whether this is a period that's too far from the shift to be read, as last week's is.

@@ -1,7 +1,7 @@
 import ../rules/weather { no_ceiling }
 import ./drawn { Airfield, Aside, Cloud, Day, Intruder, Visibility, Weather, Wind }
-import ./words { words_of }
 import ./taf_paste { read_tafs }
+import ./words { words_of }
 
 const date = time.Date { year: 2027, month: 1, day: 7 }
 

@@ -1,8 +1,8 @@
 // Dialogs that read a TAF or METARs as they're pasted, and say what they make of them.
 import extra/code_view
-import ../codes/words { spaced, words_of }
 import ../codes/metar { read_metars }
 import ../codes/taf_paste { TafPaste, read_tafs }
+import ../codes/words { spaced, words_of }
 import ../office
 import ../rules/series { Bulletin }
 import ../rules/shift { Shift }
