@@ -4,10 +4,10 @@ import ./classes { wrong_class }
 import ./clock { Span }
 import ./episodes { Side, is_bad, is_wrong }
 import ./findings { Finding, extent, has_long_error, is_judged, listings, wrong_verdict }
-import ./lapses { Lapse, find_lapses, has_run, wrong_in_pairs }
+import ./lapses { Lapse, find_lapses, wrong_in_pairs }
 import ./minutes { Minute }
 import ./mistimed { explains }
-import ./review { Review, is_charged }
+import ./review { Review }
 import ./standards { Standards }
 
 // How many of a review's misses cover a minute, or on the predicted side how many false alarms.
@@ -172,7 +172,7 @@ pub proof fn long_run_is_blamed(review: Review, side: Side, standards: Standards
 pub proof fn lone_error_lasts(review: Review, side: Side, standards: Standards, finding: Finding) {
   require are_apart(review.findings, side, standards.lull)
   require review.findings.has(finding) and finding.verdict == wrong_verdict(side)
-  require is_judged(finding, review.minutes, standards.tolerance, review.runs_on)
+  require is_judged(finding, review.minutes, standards, review.runs_on)
   require every i, minute in review.minutes {
     if not review.findings.any(it => explains(it, minute, review.minutes, standards.reach)) {
       review.classes[i].is_wrong() == (minute.is_missed() or minute.is_false_alarm())

@@ -14,8 +14,7 @@ pub spec fn is_gathered(review: Review, standards: Standards) -> Bool {
     and (every link in review.links { review.episodes.holds(link) })
     and is_proposal(review.proposed, review.episodes, review.minutes, standards.reach)
     and are_findings_of(
-      review.findings, review.episodes, review.links, review.minutes, standards.tolerance,
-      review.runs_on,
+      review.findings, review.episodes, review.links, review.minutes, standards, review.runs_on,
     )
 }
 

@@ -1,8 +1,10 @@
 // Gives a verdict on each group of paired episodes, and on each episode that has no partner.
+import ./after_event { issue_delay }
 import ./clock { Span }
 import ./episodes { Side, is_wrong }
 import ./minutes { Minute }
 import ./pairing { Group, Link, gather }
+import ./standards { Standards }
 import ./timing { Edge, Timing, is_borne_out, is_timed, measure }
 
 pub table Verdict | label: Str {
@@ -73,15 +75,6 @@ fn judge_timing(timing: Timing, tolerance: Size) -> Verdict {
 
   is_sure = offsets.all(it => it.unobserved <= tolerance - it.late_by.abs())
   if is_sure { :on_time } else { :unverified }
-}
-
-// How long after a pair's weather began the TAF of its first predicted minute was issued, or 0 if
-// it was issued by then. Weather that was allowed as it began is only dated from its own episode.
-fn issue_delay(predicted: Span, observed: Span, minutes: [Minute]) -> Int {
-  issued = minutes.first_where(it => it.at == predicted.from)?.issued else return 0
-  began = minutes.first_where(it => it.at == observed.from)?.began else observed.from
-  was_allowed = minutes.any(it => it.at == began and it.outlook.accepts(:bad))
-  max(0, issued - if was_allowed { observed.from } else { began })
 }
 
 // The verdict on an observed episode that has no partner.
@@ -165,17 +158,26 @@ fn judge_unpaired(span: Span, minutes: [Minute], tolerance: Size, runs_on: Bool)
 // A pair is timed from its first start to its last end, and is judged by its two errors unless it's
 // after the event. An episode with no partner is judged by its own minutes, and by whether the
 // forecast runs on after them.
-pub spec fn is_judged(finding: Finding, minutes: [Minute], tolerance: Size, runs_on: Bool) -> Bool {
+pub spec fn is_judged(
+  finding: Finding,
+  minutes: [Minute],
+  standards: Standards,
+  runs_on: Bool,
+) -> Bool {
   match (extent(finding.group.predicted), extent(finding.group.observed), finding.timing) {
     (some(predicted), some(observed), some(timing)) => is_timed(
       timing, :start, predicted, observed, minutes,
     )
       and is_timed(timing, :end, predicted, observed, minutes)
-      and finding.issued_after == issue_delay(predicted, observed, minutes)
+      and finding.issued_after == issue_delay(predicted, observed, minutes, standards.lull)
       and finding.verdict
-        == if finding.issued_after > 0 { :after_event } else { judge_timing(timing, tolerance) }
+        == if finding.issued_after > 0 {
+          :after_event
+        } else {
+          judge_timing(timing, standards.tolerance)
+        }
     (some(predicted), none, none) =>
-      finding.verdict == judge_unpaired(predicted, minutes, tolerance, runs_on)
+      finding.verdict == judge_unpaired(predicted, minutes, standards.tolerance, runs_on)
     (none, some(observed), none) => finding.verdict == judge_observed(observed, minutes)
     else => false
   }
@@ -186,22 +188,22 @@ pub spec fn is_judged(finding: Finding, minutes: [Minute], tolerance: Size, runs
 pub proof fn on_time_takes_evidence(
   finding: Finding,
   minutes: [Minute],
-  tolerance: Size,
+  standards: Standards,
   runs_on: Bool,
   edge: Edge,
 ) {
-  require is_judged(finding, minutes, tolerance, runs_on) and finding.verdict == :on_time
+  require is_judged(finding, minutes, standards, runs_on) and finding.verdict == :on_time
   claim extent(finding.group.predicted) is some(predicted)
     and extent(finding.group.observed) is some(observed)
-    and is_borne_out(edge, predicted, observed, minutes, tolerance)
+    and is_borne_out(edge, predicted, observed, minutes, standards.tolerance)
 }
 
-pub fn judge(group: Group, minutes: [Minute], tolerance: Size, runs_on: Bool) -> Finding {
+pub fn judge(group: Group, minutes: [Minute], standards: Standards, runs_on: Bool) -> Finding {
   proved require every i, minute in minutes { minute.at == minutes[0].at + i }
   proved require group.size() > 0
   claim never panics
   claim result.group == group
-  claim is_judged(result, minutes, tolerance, runs_on)
+  claim is_judged(result, minutes, standards, runs_on)
 
   // A pair is never a miss or a false alarm itself, and a lone episode with a wrong minute always
   // is, unless it's a forecast that's still open.
@@ -223,18 +225,18 @@ pub fn judge(group: Group, minutes: [Minute], tolerance: Size, runs_on: Bool) ->
   match (extent(group.predicted), extent(group.observed)) {
     (some(predicted), some(observed)) => {
       timing = measure(predicted, observed, minutes)
-      issued_after = issue_delay(predicted, observed, minutes)
+      issued_after = issue_delay(predicted, observed, minutes, standards.lull)
       verdict: Verdict = if issued_after > 0 {
         :after_event
       } else {
-        judge_timing(timing, tolerance)
+        judge_timing(timing, standards.tolerance)
       }
 
       Finding { group, verdict, timing, issued_after }
     }
     (some(predicted), none) => Finding {
       group,
-      verdict: judge_unpaired(predicted, minutes, tolerance, runs_on),
+      verdict: judge_unpaired(predicted, minutes, standards.tolerance, runs_on),
     }
     (none, some(observed)) => Finding { group, verdict: judge_observed(observed, minutes) }
     (none, none) => panic("a group has an episode")
@@ -251,7 +253,7 @@ pub spec fn are_findings_of(
   episodes: Group,
   links: [Link],
   minutes: [Minute],
-  tolerance: Size,
+  standards: Standards,
   runs_on: Bool,
 ) -> Bool {
   (every side: Side, span: Span {
@@ -261,21 +263,21 @@ pub spec fn are_findings_of(
       if episodes.holds(link) { findings.any(it => it.group.holds(link)) }
     })
     and (every it in findings { it.group.is_chained(links) })
-    and (every it in findings { is_judged(it, minutes, tolerance, runs_on) })
+    and (every it in findings { is_judged(it, minutes, standards, runs_on) })
 }
 
 pub fn judge_all(
   episodes: Group,
   links: [Link],
   minutes: [Minute],
-  tolerance: Size,
+  standards: Standards,
   runs_on: Bool,
 ) -> List<Finding> {
   proved require every i, minute in minutes { minute.at == minutes[0].at + i }
   claim never panics
-  claim are_findings_of(result, episodes, links, minutes, tolerance, runs_on)
-  claim every it in result { it == judge(it.group, minutes, tolerance, runs_on) }
+  claim are_findings_of(result, episodes, links, minutes, standards, runs_on)
+  claim every it in result { it == judge(it.group, minutes, standards, runs_on) }
   claim result.map(it => it.group) == gather(episodes, links)
 
-  gather(episodes, links).map(group => judge(group, minutes, tolerance, runs_on))
+  gather(episodes, links).map(group => judge(group, minutes, standards, runs_on))
 }

@@ -8,14 +8,7 @@ import ./weather { Amount }
 
 // Each reading stands for up to 200 minutes, in a shift of 400.
 fn minutes_of(changes: List<Change>, readings: [(Time, Amount)]) -> List<Minute> {
-  compare(
-    span(0, 400),
-    Series.of(forecast_of(9999, changes)),
-    logbook_of(readings),
-    fog_limit,
-    200,
-    30,
-  )
+  compare(span(0, 400), Series.of(forecast_of(9999, changes)), logbook_of(readings), fog_limit, 200)
 }
 
 // Fog is forecast to form between 100 and 150, and to clear between 250 and 300.
@@ -23,8 +16,12 @@ const foggy: List<Change> = [change(:gradual, 100, 150, 400), change(:gradual, 2
 
 fn timed(changes: List<Change>, from: Time, to: Time) -> (Verdict, Int, Int) {
   minutes = minutes_of(changes, [(0, 9999), (from, 400), (to, 9999)])
-  finding =
-    judge(Group { predicted: [span(100, 300)], observed: [span(from, to)] }, minutes, 10, false)
+  finding = judge(
+    Group { predicted: [span(100, 300)], observed: [span(from, to)] },
+    minutes,
+    Standards { tolerance: 10 },
+    false,
+  )
   timing = finding.timing else panic("they're paired")
   (finding.verdict, timing.start.late_by, timing.end.late_by)
 }

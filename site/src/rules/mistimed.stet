@@ -1,8 +1,33 @@
 // Decides which of a pair's wrong minutes are put down to timing.
+import ./after_event { stays_missed }
 import ./clock { Time }
 import ./episodes { Side, is_rising, is_wrong }
 import ./findings { Finding, extent }
 import ./minutes { Minute }
+import ./series { Series }
+import ./weather { Threshold }
+
+// The times of the minutes that are classed as early or late: those that timing explains, except
+// where that would reward a forecast that came after the event.
+pub fn find_mistimed(
+  findings: [Finding],
+  minutes: [Minute],
+  series: Series,
+  threshold: Threshold,
+  reach: Size,
+) -> List<Time> {
+  proved require every i, minute in minutes { minute.at == minutes[0].at + i }
+  claim every minute in minutes {
+    result.has(minute.at)
+      == (findings.any(it => explains(it, minute, minutes, reach))
+        and not stays_missed(minute, findings, series, threshold, reach))
+  }
+
+  explained = Set.of(find_explained(findings, minutes, reach))
+  minutes
+    .filter(it => explained.has(it.at) and not stays_missed(it, findings, series, threshold, reach))
+    .map(it => it.at)
+}
 
 spec fn wrong_between(finding: Finding, side: Side, minutes: [Minute], from: Int, to: Int) -> Int {
   minutes.count(it => from <= it.at < to and is_wrong(it, side) and finding.group.has(side, it.at))
@@ -22,7 +47,7 @@ pub spec fn explains(finding: Finding, minute: Minute, minutes: [Minute], reach:
   }
 }
 
-pub fn find_mistimed(findings: [Finding], minutes: [Minute], reach: Size) -> List<Time> {
+fn find_explained(findings: [Finding], minutes: [Minute], reach: Size) -> List<Time> {
   proved require every i, minute in minutes { minute.at == minutes[0].at + i }
   claim every minute in minutes {
     result.has(minute.at) == findings.any(it => explains(it, minute, minutes, reach))

@@ -1,4 +1,7 @@
 // Reviews one element of a shift, by putting the other rules together.
+import ./after_event {
+  Record, hindsight_earns_nothing, is_dated, stays_missed, was_chased, was_foretold,
+}
 import ./blame {
   blame, findings_partition, is_assembled, is_blamed_once, lone_error_lasts, long_run_is_blamed,
   sides_stay_apart,
@@ -13,13 +16,9 @@ import ./findings {
   Finding, Verdict, are_findings_of, extent, has_long_error, judge_all, judge_predicted,
   wrong_verdict,
 }
-import ./hindsight {
-  find_excused, hindsight_earns_nothing, is_dated, stays_missed, was_chased, was_foretold,
-}
 import ./lapses { Lapse, find_lapses, wrong_in_pairs }
 import ./minutes { Minute, compare }
-import ./mistimed { explains }
-import ./onset { Record }
+import ./mistimed { explains, find_mistimed }
 import ./pairing { Group, Link, all_links, decide }
 import ./proposal { is_proposal, proposal }
 import ./series { Bulletin, the_past_stands }
@@ -90,8 +89,9 @@ pub fn review(shift: Shift, element: Element, standards: Standards) -> Review {
 
   // That's all that the findings have to do with a minute's class.
   claim every i, minute in result.minutes {
-    spec excused = find_excused(result.findings, result.minutes, series, threshold, standards.reach)
-    result.classes[i] == classify(minute, Set.of(excused))
+    spec mistimed =
+      find_mistimed(result.findings, result.minutes, series, threshold, standards.reach)
+    result.classes[i] == classify(minute, Set.of(mistimed))
   }
 
   // Nothing is early or late unless there's a pair.
@@ -119,8 +119,7 @@ pub fn review(shift: Shift, element: Element, standards: Standards) -> Review {
   }
 
   // Spells are checked against these same minutes, by the office's own share.
-  claim result.minutes
-    == compare(shift.hours, series, shift.logbook, threshold, standards.hold, standards.lull)
+  claim result.minutes == compare(shift.hours, series, shift.logbook, threshold, standards.hold)
   claim result.spells
     == check_all_spells(series, shift.hours, threshold, result.minutes, standards.spell_share)
 
@@ -153,8 +152,7 @@ pub fn review(shift: Shift, element: Element, standards: Standards) -> Review {
 
   // The findings are of these episodes and pairings, and are judged by the office's own tolerance.
   claim are_findings_of(
-    result.findings, result.episodes, result.links, result.minutes, standards.tolerance,
-    result.runs_on,
+    result.findings, result.episodes, result.links, result.minutes, standards, result.runs_on,
   )
 
   // A pair is after the event just if its TAF was issued after its weather began. And hindsight
@@ -191,9 +189,7 @@ pub fn review(shift: Shift, element: Element, standards: Standards) -> Review {
     if finding.verdict == :still_open { outlasts(finding, series, threshold, shift.hours.to) }
   } by {
     holds_only_episodes(result, standards, finding)
-    what_has_ended_is_never_open(
-      finding, result.minutes, series, threshold, shift.hours, standards.tolerance,
-    )
+    what_has_ended_is_never_open(finding, result.minutes, series, threshold, shift.hours, standards)
   }
 
   // An episode that's paired is always timed. One that isn't is a finding by itself, and never is.
@@ -238,14 +234,8 @@ pub fn review(shift: Shift, element: Element, standards: Standards) -> Review {
     lone_error_lasts(result, side, standards, finding)
   }
 
-  minutes = compare(
-    shift.hours,
-    shift.series,
-    shift.logbook,
-    standards.threshold(element),
-    standards.hold,
-    standards.lull,
-  )
+  minutes =
+    compare(shift.hours, shift.series, shift.logbook, standards.threshold(element), standards.hold)
   episodes = Group {
     predicted: find_episodes(minutes, :predicted, standards.lull),
     observed: find_episodes(minutes, :observed, standards.lull),
@@ -257,11 +247,11 @@ pub fn review(shift: Shift, element: Element, standards: Standards) -> Review {
   links =
     decide(all_links(episodes.predicted, episodes.observed), proposed, element, shift.decisions)
   runs_on = shift.series.runs_on(standards.threshold(element), shift.hours)
-  findings = judge_all(episodes, links, minutes, standards.tolerance, runs_on)
+  findings = judge_all(episodes, links, minutes, standards, runs_on)
   proof findings_partition(minutes, episodes.observed, findings, :observed, standards.lull)
   proof findings_partition(minutes, episodes.predicted, findings, :predicted, standards.lull)
   mistimed = Set.of(
-    find_excused(findings, minutes, shift.series, standards.threshold(element), standards.reach)
+    find_mistimed(findings, minutes, shift.series, standards.threshold(element), standards.reach)
   )
   classes = minutes.map(minute => classify(minute, mistimed))
   misses = find_lapses(:observed, wrong_in_pairs(:observed, findings, minutes, classes), standards)

@@ -8,7 +8,7 @@ import ./weather { Amount }
 fn spells(opening: Amount, changes: List<Change>, readings: [(Time, Amount)]) -> List<Spell> {
   forecast = forecast_of(opening, changes)
   hours = Span { from: 0, to: 300 }
-  minutes = compare(hours, Series.of(forecast), logbook_of(readings), fog_limit, 100, 30)
+  minutes = compare(hours, Series.of(forecast), logbook_of(readings), fog_limit, 100)
   check_spells(hours, forecast, fog_limit, minutes, 50)
 }
 

@@ -1,11 +1,11 @@
 // Lemmas for the two harms that the verdict "Still open" mustn't do: to excuse a forecast that's
 // over, or to change a minute's class or a pair.
+import ./after_event { stays_missed }
 import ./classes { classify }
 import ./clock { Span, Time }
-import ./findings { Finding, extent, is_judged, judge, judge_all }
-import ./hindsight { find_excused, stays_missed }
+import ./findings { Finding, is_judged, judge, judge_all }
 import ./minutes { Minute }
-import ./mistimed { explains }
+import ./mistimed { explains, find_mistimed }
 import ./pairing { Group, Link }
 import ./proposal { proposal }
 import ./review { review }
@@ -30,9 +30,9 @@ pub proof fn what_has_ended_is_never_open(
   series: Series,
   threshold: Threshold,
   hours: Span,
-  tolerance: Size,
+  standards: Standards,
 ) {
-  require is_judged(finding, minutes, tolerance, series.runs_on(threshold, hours))
+  require is_judged(finding, minutes, standards, series.runs_on(threshold, hours))
   require minutes.size == hours.length()
   require every i, minute in minutes { minute.at == hours.from + i }
   require minutes.all(it => it.outlook == series.outlook(threshold, it.at))
@@ -47,19 +47,22 @@ pub proof fn what_has_ended_is_never_open(
 // same findings, but for false alarms in place of those still open, and the same classes.
 pub proof fn being_open_changes_nothing_else(shift: Shift, element: Element, standards: Standards) {
   spec found = review(shift, element, standards)
-  spec closed = judge_all(found.episodes, found.links, found.minutes, standards.tolerance, false)
-  spec excused =
-    find_excused(closed, found.minutes, shift.series, standards.threshold(element), standards.reach)
+  spec closed = judge_all(found.episodes, found.links, found.minutes, standards, false)
+  spec mistimed = find_mistimed(
+    closed,
+    found.minutes,
+    shift.series,
+    standards.threshold(element),
+    standards.reach,
+  )
 
   claim found.proposed == proposal(found.episodes, found.minutes, standards.reach)
   claim closed == found.findings.map(it => close(it))
-  claim every i, minute in found.minutes { found.classes[i] == classify(minute, Set.of(excused)) }
+  claim every i, minute in found.minutes { found.classes[i] == classify(minute, Set.of(mistimed)) }
 
   prove found.findings
-    == judge_all(found.episodes, found.links, found.minutes, standards.tolerance, found.runs_on)
-  only_verdicts_differ(
-    found.episodes, found.links, found.minutes, standards.tolerance, found.runs_on,
-  )
+    == judge_all(found.episodes, found.links, found.minutes, standards, found.runs_on)
+  only_verdicts_differ(found.episodes, found.links, found.minutes, standards, found.runs_on)
   closing_excuses_the_same(
     found.findings,
     found.minutes,
@@ -68,17 +71,17 @@ pub proof fn being_open_changes_nothing_else(shift: Shift, element: Element, sta
     standards.reach,
   )
 
-  spec actual = find_excused(
+  spec actual = find_mistimed(
     found.findings,
     found.minutes,
     shift.series,
     standards.threshold(element),
     standards.reach,
   )
-  prove every minute in found.minutes { excused.has(minute.at) == actual.has(minute.at) }
+  prove every minute in found.minutes { mistimed.has(minute.at) == actual.has(minute.at) }
   prove every i, minute in found.minutes { found.classes[i] == classify(minute, Set.of(actual)) }
   prove every minute in found.minutes {
-    classify(minute, Set.of(excused)) == classify(minute, Set.of(actual))
+    classify(minute, Set.of(mistimed)) == classify(minute, Set.of(actual))
   }
 }
 
@@ -94,15 +97,15 @@ proof fn only_verdicts_differ(
   episodes: Group,
   links: [Link],
   minutes: [Minute],
-  tolerance: Size,
+  standards: Standards,
   runs_on: Bool,
 ) {
   require every i, minute in minutes { minute.at == minutes[0].at + i }
-  claim judge_all(episodes, links, minutes, tolerance, false)
-    == judge_all(episodes, links, minutes, tolerance, runs_on).map(it => close(it))
+  claim judge_all(episodes, links, minutes, standards, false)
+    == judge_all(episodes, links, minutes, standards, runs_on).map(it => close(it))
 
-  prove every it in judge_all(episodes, links, minutes, tolerance, runs_on) {
-    judge(it.group, minutes, tolerance, false) == close(it)
+  prove every it in judge_all(episodes, links, minutes, standards, runs_on) {
+    judge(it.group, minutes, standards, false) == close(it)
   }
 }
 
