@@ -2,11 +2,13 @@
 // unpaired, or by faulting a forecast that was never wrong.
 import ./clock { Span }
 import ./episodes { Side }
-import ./findings { Finding, are_findings_of, extent, listings }
+import ./findings { Finding, are_findings_of, is_judged, listings }
 import ./pairing { Group, Link }
 import ./proposal { is_proposal }
-import ./review { Review }
+import ./review { Review, review }
+import ./shift { Shift }
 import ./standards { Standards }
+import ./weather { Element }
 
 // What `review` has established of its pairings and findings.
 pub spec fn is_gathered(review: Review, standards: Standards) -> Bool {
@@ -18,7 +20,15 @@ pub spec fn is_gathered(review: Review, standards: Standards) -> Bool {
     )
 }
 
-pub proof fn episodes_differ(episodes: [Span], lull: Size) {
+pub proof fn review_is_gathered(shift: Shift, element: Element, standards: Standards) {
+  spec found = review(shift, element, standards)
+  claim is_gathered(found, standards)
+
+  episodes_differ(found.episodes.predicted, standards.lull)
+  episodes_differ(found.episodes.observed, standards.lull)
+}
+
+proof fn episodes_differ(episodes: [Span], lull: Size) {
   require every later in 0..episodes.size {
     every earlier in 0..later { episodes[earlier].to + lull < episodes[later].from }
   }
@@ -40,7 +50,27 @@ proof fn is_listed_by_one(findings: [Finding], side: Side, span: Span) {
   if findings.size > 0 { is_listed_by_one(findings[..findings.size - 1], side, span) }
 }
 
-pub proof fn holds_only_episodes(review: Review, standards: Standards, finding: Finding) {
+// What the guarantees of verdicts need to know of any one finding.
+pub proof fn has_bad_ends(shift: Shift, element: Element, standards: Standards, finding: Finding) {
+  spec found = review(shift, element, standards)
+
+  require found.findings.has(finding)
+
+  claim is_judged(finding, found.minutes, standards, found.runs_on)
+  claim every span in finding.group.predicted {
+    found.minutes.any(it => it.at == span.from and it.outlook.accepts(:bad))
+      and found.minutes.any(it => it.at + 1 == span.to and it.outlook.accepts(:bad))
+  }
+
+  claim every span in finding.group.observed {
+    found.minutes.any(it => it.at == span.from and it.observed == :bad)
+  }
+
+  review_is_gathered(shift, element, standards)
+  holds_only_episodes(found, standards, finding)
+}
+
+proof fn holds_only_episodes(review: Review, standards: Standards, finding: Finding) {
   require is_gathered(review, standards) and review.findings.has(finding)
   claim every span in finding.group.predicted { review.episodes.predicted.has(span) } by {
     prove listings(review.findings, :predicted, span) > 0

@@ -3,7 +3,7 @@
 import ./after_event { stays_missed }
 import ./classes { classify }
 import ./clock { Span, Time }
-import ./findings { Finding, is_judged, judge, judge_all }
+import ./findings { Finding, extent, has_long_error, is_judged, judge, judge_all, judge_predicted }
 import ./minutes { Minute }
 import ./mistimed { explains, find_mistimed }
 import ./pairing { Group, Link }
@@ -22,6 +22,29 @@ pub spec fn outlasts(finding: Finding, series: Series, threshold: Threshold, end
     and forecast.outlook(threshold, end - 1).accepts(:bad)
     and forecast.outlook(threshold, end).accepts(:bad)
     and if forecast.period is some(period) { end < period.to }
+}
+
+pub proof fn is_open_just_if(
+  finding: Finding,
+  minutes: [Minute],
+  hours: Span,
+  standards: Standards,
+  runs_on: Bool,
+) {
+  require is_judged(finding, minutes, standards, runs_on)
+  require minutes.size == hours.length()
+  require every i, minute in minutes { minute.at == hours.from + i }
+  require every span in finding.group.predicted {
+    minutes.any(it => it.at + 1 == span.to and it.outlook.accepts(:bad))
+  }
+
+  claim (finding.verdict == :still_open)
+    == (finding.group.observed.is_empty()
+      and extent(finding.group.predicted) is some(episode)
+      and judge_predicted(episode, minutes) == :false_alarm
+      and episode.to == hours.to
+      and runs_on
+      and not has_long_error(episode, minutes, standards.tolerance))
 }
 
 pub proof fn what_has_ended_is_never_open(
