@@ -1,5 +1,7 @@
-// A plain model of episodes, pairings and verdicts, written from the README. It uses none of the
-// rules' code, so that a slip there can't be in both.
+// A plain model of a scene's review, written from the README. It uses none of the rules' code, so
+// that a slip there can't be in both. It goes from the TAF in force and each minute's facts,
+// through episodes, pairings and verdicts, to what the scorecard counts.
+import ./scenes { Draft, Scene, Sighting, length }
 
 // What the forecast said of one minute's fog, when it was issued, and what was seen. Fog may be
 // reported in a minute that has no forecast, and so isn't seen.
@@ -13,8 +15,8 @@ pub data Fact {
 }
 
 pub data Run { from: Int, to: Int }
-pub data Choice { forecast: Run, seen: Run, is_paired: Bool }
-pub data Office { lull: Int, reach: Int, tolerance: Int }
+data Choice { forecast: Run, seen: Run, is_paired: Bool }
+data Office { lull: Int, reach: Int, tolerance: Int }
 
 // `errors` has a pair's timing errors, and `lasts` the wrong minutes of a lone episode. `delay` is
 // how long after its fog began a pair was forecast.
@@ -27,13 +29,109 @@ pub data Case {
   delay: Int = 0,
 }
 
-pub fn Run.has(self, now: Int) -> Bool { @from <= now and now < @to }
+fn Run.has(self, now: Int) -> Bool { @from <= now and now < @to }
 
 fn Run.meets(self, other: Run) -> Bool { max(@from, other.from) < min(@to, other.to) }
 
 fn Fact.is_open(self) -> Bool { @is_changing or @is_patchy }
 
 fn Fact.is_wrong(self) -> Bool { not @is_open() and @seen == not @prevails }
+
+// In order of issue, without those that a later paste replaced.
+pub fn drafts_of(scene: Scene) -> List<Draft> {
+  var drafts = List<Draft>()
+  for draft in scene.pasted() {
+    drafts.retain(it => it.issued != draft.issued)
+    drafts.push(draft)
+  }
+
+  drafts.sorted_by(it => it.issued else -100)
+}
+
+fn covers(draft: Draft, now: Int) -> Bool {
+  draft.validity.map(it => it.at <= now < it.at + it.lasts) else true
+}
+
+// What a TAF says of a minute by itself, or none if it says nothing.
+fn says(draft: Draft, now: Int) -> Fact? {
+  var is_foggy = try draft.opens_foggy
+  if not covers(draft, now) { return none }
+  for step in draft.steps.sorted_by(it => (it.end(), it.at)) {
+    if step.kind != :temporary and step.end() <= now { is_foggy = step.is_foggy }
+  }
+
+  open = draft.steps.filter(it => it.at <= now < it.end() and it.is_foggy != is_foggy)
+  Fact {
+    prevails: is_foggy,
+    is_changing: open.any(it => it.kind == :gradual),
+    is_patchy: open.any(it => it.kind == :temporary),
+    seen: none,
+    issued: draft.issued,
+  }
+}
+
+fn foresees(draft: Draft, now: Int, reach: Int) -> Bool {
+  List
+    .filled_by(reach, i => says(draft, now + 1 + i))
+    .any(said => said is some(it) and (it.prevails or it.is_changing or it.is_patchy))
+}
+
+// The model lets the clock run, and hands over to each TAF as its moment comes. This gives the one
+// that's in force in each minute.
+fn rulers_of(scene: Scene) -> List<Draft?> {
+  drafts = drafts_of(scene)
+  var current = -1, rulers = List<Draft?>()
+  for now in -3..length {
+    for i, draft in drafts {
+      if i > current and now == max(draft.issued else -3, draft.validity?.at else -3) {
+        current = i
+      }
+    }
+
+    is_live = current >= 0 and says(drafts[current], now) is not none
+    if now >= 0 {
+      rulers.push(if is_live { drafts[current] } else { none })
+    }
+  }
+
+  rulers
+}
+
+pub fn facts_of(scene: Scene) -> List<Fact> {
+  rulers = rulers_of(scene)
+  var latest: Sighting? = none, facts = List<Fact>()
+  for now in -3..length {
+    for sighting in scene.sightings {
+      if sighting.at == now { latest = sighting }
+    }
+
+    if now < 0 { continue }
+    seen: Bool? = match latest {
+      some(it) if not it.is_excluded and now - it.at < scene.hold => it.is_foggy
+      else => none
+    }
+
+    silent = Fact { prevails: false, is_changing: false, is_patchy: false, seen: none }
+    fact = if rulers[now] is some(ruler) and says(ruler, now) is some(said) {
+      Fact { ..said, seen }
+    } else {
+      silent
+    }
+
+    facts.push(Fact { ..fact, is_reported: seen == true })
+  }
+
+  facts
+}
+
+pub fn classes_of(scene: Scene) -> List<Text> {
+  facts_of(scene).map(fact => match fact.seen {
+    none => "unscored"
+    some(_) if fact.is_changing or fact.is_patchy => "either"
+    some(is_foggy) if is_foggy != fact.prevails => "error"
+    some(is_foggy) => if is_foggy { "bad" } else { "good" }
+  })
+}
 
 // Fills in the short breaks, and then takes the runs.
 fn episodes(foggy: [Bool], lull: Int) -> List<Run> {
@@ -182,7 +280,7 @@ fn chained_to(first: Run, taken: [(Run, Run)]) -> List<(Run, Run)> {
 }
 
 // The cases with a forecast come first, and each kind is in order of time.
-pub fn cases_of(facts: [Fact], runs_on: Bool, choices: [Choice], office: Office) -> List<Case> {
+fn find_cases(facts: [Fact], runs_on: Bool, choices: [Choice], office: Office) -> List<Case> {
   forecast = episodes(facts.map(it => it.prevails or it.is_open()), office.lull)
   seen = episodes(facts.map(it => it.seen == true), office.lull)
   taken = pairs(forecast, seen, facts, choices, office.reach)
@@ -203,4 +301,102 @@ pub fn cases_of(facts: [Fact], runs_on: Bool, choices: [Choice], office: Office)
   }
 
   cases
+}
+
+pub fn cases_of(scene: Scene) -> List<Case> {
+  choices = scene.rulings.map(it => Choice {
+    forecast: Run { from: it.predicted, to: it.predicted + 3 },
+    seen: Run { from: it.observed, to: it.observed + 3 },
+    is_paired: it.is_paired,
+  })
+
+  runs_on = rulers_of(scene)[length - 1] is some(last) and foresees(last, length - 1, 1)
+  find_cases(facts_of(scene), runs_on, choices, Office {
+    lull: scene.lull,
+    reach: scene.reach,
+    tolerance: scene.tolerance,
+  })
+}
+
+// The model walks away from each end of a partner, and spends the limit on the errors that it
+// meets. Before a forecast that came after the event, it only excuses fog that had been foreseen.
+pub fn mistimed_of(scene: Scene) -> List<Int> {
+  (facts, names, rulers) = (facts_of(scene), classes_of(scene), rulers_of(scene))
+  var mistimed = List<Int>()
+  for case in cases_of(scene).filter(it => it.errors is not none) {
+    for (own, partners, is_foggy) in [
+      (case.seen[..], case.forecast[..], true),
+      (case.forecast[..], case.seen[..], false),
+    ] {
+      for (first, step) in [(partners[0].from - 1, -1), (partners[partners.size - 1].to, 1)] {
+        var now: Int = first, left: Int = scene.reach
+        while 0 <= now < length and left > 0 {
+          if names[now] == "error" and facts[now].seen == is_foggy and own.any(it => it.has(now)) {
+            is_chased = case.verdict == "after_event" and is_foggy and step == -1
+            if not is_chased or (rulers[now] is some(ruler) and foresees(ruler, now, scene.reach)) {
+              mistimed.push(now)
+            }
+
+            left -= 1
+          }
+
+          now += step
+        }
+      }
+    }
+  }
+
+  mistimed
+}
+
+// The model's misses, or its false alarms: one for each lone episode with that verdict, and one for
+// each long stretch of such minutes in a pair's episodes.
+pub fn count_of(scene: Scene, is_miss: Bool) -> Int {
+  (facts, names, mistimed) = (facts_of(scene), classes_of(scene), mistimed_of(scene))
+  var count = 0
+  for case in cases_of(scene) {
+    if case.errors is none {
+      if case.verdict == if is_miss { "miss" } else { "false_alarm" } { count += 1 }
+      continue
+    }
+
+    own = if is_miss { case.seen } else { case.forecast }
+    var wrong = 0, quiet = 0
+    for now in 0..length {
+      if names[now] == "error"
+          and facts[now].seen == is_miss
+          and not mistimed.has(now)
+          and own.any(it => it.has(now)) {
+        (wrong, quiet) = (wrong + 1, 0)
+        if wrong == scene.tolerance + 1 { count += 1 }
+      } else {
+        quiet += 1
+        if quiet > scene.lull { wrong = 0 }
+      }
+    }
+  }
+
+  count
+}
+
+// The spells that are over their share of the observed minutes, and whether each is flagged.
+pub fn spells_of(scene: Scene) -> List<(Run, Bool)> {
+  (facts, rulers) = (facts_of(scene), rulers_of(scene))
+  drafts_of(scene).flat_map(draft => draft.steps.filter_map(step => {
+    var during = List<Fact>(), outside = 0
+    for now in step.at..step.end() {
+      if 0 <= now < length and rulers[now] == draft {
+        during.push(facts[now])
+      } else {
+        outside += 1
+      }
+    }
+
+    used = during.count(
+      it => it.seen == step.is_foggy and it.prevails != step.is_foggy and not it.is_changing
+    )
+    seen = during.count(it => it.seen is not none)
+    if step.kind != :temporary or used * 100 <= scene.share * seen { return none }
+    (Run { from: step.at, to: step.end() }, used * 100 > scene.share * (seen + outside))
+  }))
 }
