@@ -1,6 +1,6 @@
 // Whole shifts, entered as a forecaster would, that reach beyond the period of their TAF.
 import test_tabs { BrowserTab, css, open_tab }
-import ./helpers {
+import ../helpers {
   add_fog, coverage, edit_shift, fill, open_with_taf, outcome, report_lines, restored, start_shift,
   strip, table_rows,
 }

@@ -1,6 +1,6 @@
 // Whole shifts, entered as a forecaster would, in which only part of a temporary spell is reviewed.
 import test_tabs { BrowserTab, css }
-import ./helpers { add_fog, findings, open_with_taf, report_lines, scorecard, table_rows }
+import ../helpers { add_fog, findings, open_with_taf, report_lines, scorecard, table_rows }
 
 with test_tabs
 

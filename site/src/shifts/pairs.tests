@@ -1,7 +1,7 @@
 // Whole shifts, entered as a forecaster would, in which a forecast has a partner and is still
 // wrong.
 import test_tabs { BrowserTab, css, role }
-import ./helpers {
+import ../helpers {
   add_fog, add_reports, findings, minutes, open_with_taf, report_lines, scorecard, table_rows,
 }
 

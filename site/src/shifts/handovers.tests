@@ -1,6 +1,6 @@
 // What the timeline draws of a shift that has several TAFs, and whether a busy one can be read.
 import test_tabs { BrowserTab, css }
-import ./helpers { cut_kinds, listed, morning_taf, outcome, review_tafs }
+import ../helpers { cut_kinds, listed, morning_taf, outcome, review_tafs }
 
 with test_tabs
 

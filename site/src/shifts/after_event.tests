@@ -1,6 +1,6 @@
 // Whole shifts, entered as a forecaster would, in which a TAF is amended as the fog comes.
 import test_tabs { BrowserTab, css, role }
-import ./helpers {
+import ../helpers {
   findings, minutes, morning_taf, report_lines, review_tafs, scorecard, table_rows,
 }
 

@@ -1,6 +1,6 @@
 // Whole shifts, entered as a forecaster would, that end before their forecasts do.
 import test_tabs { BrowserTab, css, role }
-import ./helpers {
+import ../helpers {
   add_reports, add_tafs, edit_shift, fill, findings, listed, minutes, morning_taf, open_day,
   report_lines, review_tafs, scorecard, table_rows,
 }

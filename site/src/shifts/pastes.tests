@@ -1,6 +1,6 @@
 // Whole shifts, in which what's pasted could be taken for other weather than it gives.
 import test_tabs { BrowserTab, css }
-import ./helpers {
+import ../helpers {
   accept, add_tafs, findings, minutes, morning_taf, offer_tafs, open_day, open_with_taf, problem,
   review_tafs, scorecard, table_rows,
 }

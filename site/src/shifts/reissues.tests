@@ -1,6 +1,6 @@
 // Whole shifts, entered as a forecaster would, that have several TAFs.
 import test_tabs { BrowserTab, css }
-import ./helpers {
+import ../helpers {
   accept, add_fog, add_tafs, coverage, edit_shift, fill, listed, morning_taf, noon_taf, offer_tafs,
   open_day, outcome, problem, report_lines, restored, review_tafs, scorecard, spelled_out,
   table_rows,
