@@ -1,16 +1,12 @@
 // Whole shifts, entered as a forecaster would, in which a TAF is amended as the fog comes.
 import test_tabs { BrowserTab, css, role }
-import ../helpers {
-  findings, minutes, morning_taf, report_lines, review_tafs, scorecard, table_rows,
-}
+import ../helpers { enter_shift, findings, minutes, morning_taf, reported, scorecard, table_rows }
 
 with test_tabs
 
 fn chased(times: Str) -> BrowserTab {
-  review_tafs([morning_taf, "TAF AMD EGXX {times} FOG BECMG 0813/0815 9999"], [(1000, 1400)])
+  enter_shift([morning_taf, "TAF AMD EGXX {times} FOG BECMG 0813/0815 9999"], [(1000, 1400)])
 }
-
-fn reported(tab: BrowserTab) -> List<Text> { report_lines(tab).filter(it => it.starts_with("- ")) }
 
 test "an amendment that chases the fog is after the event, and its start isn't timed" {
   set_time_limit(120s)
@@ -35,7 +31,7 @@ test "the fog before a slow amendment is a miss, whenever its period begins" {
 }
 
 test "fog that the replaced TAF foresaw within the pairing distance is only mistimed" {
-  tab = review_tafs(
+  tab = enter_shift(
     ["{morning_taf} FM081400 FOG", "TAF AMD EGXX 081120Z 0811/0906 FOG"],
     [(1000, 1800)],
   )
@@ -47,7 +43,7 @@ test "fog that the replaced TAF foresaw within the pairing distance is only mist
 
 test "what was foreseen may be after the shift" {
   amendment = "TAF AMD EGXX 081720Z 0817/0906 FOG"
-  tab = review_tafs(["{morning_taf} TEMPO 0820/0822 0300", amendment], [(1630, 1800)])
+  tab = enter_shift(["{morning_taf} TEMPO 0820/0822 0300", amendment], [(1630, 1800)])
   expect minutes(tab)[2..] == ["Early or late 20", "Missed 30"]
 }
 
@@ -58,7 +54,7 @@ test "an amendment in the fog's first minute is on time" {
 }
 
 test "a TAF that's issued as the fog comes and takes over later is simply late" {
-  tab = review_tafs([morning_taf, "TAF EGXX 081100Z 0812/0912 FOG"], [(1100, 1800)])
+  tab = enter_shift([morning_taf, "TAF EGXX 081100Z 0812/0912 FOG"], [(1100, 1800)])
   expect scorecard(tab) == "0 1 0 0 0 0" and minutes(tab).has("Early or late 60")
   expect tab.texts(css(".finding p"))
     == ["The forecast was 1 h late for the start, and was right for the end."]
@@ -66,7 +62,7 @@ test "a TAF that's issued as the fog comes and takes over later is simply late" 
 
 test "a pair that's made by hand is after the event too" {
   set_time_limit(120s)
-  tab = review_tafs([morning_taf, "TAF EGXX 081100Z 0812/0912 GOOD FM081600 FOG"], [(700, 800)])
+  tab = enter_shift([morning_taf, "TAF EGXX 081100Z 0812/0912 GOOD FM081600 FOG"], [(700, 800)])
   expect scorecard(tab) == "0 0 0 1 1 0"
   tab.click("Visibility forecast 16:00–18:00")
   tab.click(role(:menuitemcheckbox, "Observed 07:00–08:00"))
@@ -82,7 +78,7 @@ const after_gap = "- After the event (forecast 11:20–15:00, observed 11:20–1
 
 test "fog that began with no TAF in force is forecast after the event" {
   set_time_limit(120s)
-  tab = review_tafs([morning_taf, cancellation, chaser], [(1030, 1400)])
+  tab = enter_shift([morning_taf, cancellation, chaser], [(1030, 1400)])
   expect scorecard(tab) == "0 0 1 0 0 0" and reported(tab) == [after_gap]
   expect minutes(tab)
     == ["Right, good 420", "Right, bad 100", "Either allowed 120", "Not scored 80"]
@@ -93,13 +89,13 @@ test "fog that began with no TAF in force is forecast after the event" {
 
 test "a shift's first TAF can be after the event" {
   set_time_limit(120s)
-  tab = review_tafs([chaser], [(1030, 1400)])
+  tab = enter_shift([chaser], [(1030, 1400)])
   expect reported(tab) == [after_gap] and minutes(tab).last() == "Not scored 320"
 }
 
 test "fog is traced back across a cancellation to where it was missed" {
   set_time_limit(120s)
-  tab = review_tafs([morning_taf, cancellation, chaser], [(900, 1400)])
+  tab = enter_shift([morning_taf, cancellation, chaser], [(900, 1400)])
   expect scorecard(tab) == "0 0 1 1 0 0"
   expect reported(tab) == [
     "- Miss (observed 09:00–10:00). Bad weather went unforecast for 1 h.",
@@ -109,25 +105,25 @@ test "fog is traced back across a cancellation to where it was missed" {
 
 test "fog isn't traced back through readings that are excluded" {
   set_time_limit(120s)
-  tab = review_tafs([morning_taf, cancellation, chaser], [(1030, 1400)])
+  tab = enter_shift([morning_taf, cancellation, chaser], [(1030, 1400)])
   tab.click("Visibility dot at 10:30")
   tab.click("Visibility dot at 11:00")
   expect scorecard(tab) == "1 0 0 0 0 0"
 }
 
 test "fog isn't traced back across a long break" {
-  tab = review_tafs([morning_taf, cancellation, chaser], [(1000, 1030), (1130, 1400)])
+  tab = enter_shift([morning_taf, cancellation, chaser], [(1000, 1030), (1130, 1400)])
   expect scorecard(tab) == "1 0 0 0 0 0"
 }
 
 test "a TAF that was issued before the fog is on time, though none was in force as it came" {
   forecast = chaser.replace("081120Z 0811/0906", "081020Z 0812/0912")
-  expect scorecard(review_tafs([morning_taf, cancellation, forecast], [(1030, 1400)]))
+  expect scorecard(enter_shift([morning_taf, cancellation, forecast], [(1030, 1400)]))
     == "1 0 0 0 0 0"
 }
 
 test "fog that was forecast as it began is on time again after a cancellation" {
-  tab = review_tafs(
+  tab = enter_shift(
     ["TAF EGXX 080500Z 0806/0906 FOG", cancellation, "TAF EGXX 081100Z 0812/0912 FOG"],
     [(600, 1800)],
   )

@@ -1,16 +1,8 @@
 // What the timeline draws of a shift that has several TAFs, and whether a busy one can be read.
 import test_tabs { BrowserTab, css }
-import ../helpers { cut_kinds, listed, morning_taf, outcome, review_tafs }
+import ../helpers { cut_kinds, enter_shift, listed, morning_taf, outcome, placed }
 
 with test_tabs
-
-// The left edge and the width of each element, in minutes, as measured on the wind's chart.
-fn placed(tab: BrowserTab, selector: Str) -> List<Text> {
-  chart = tab.bounding_box(css(".lane-wind .chart svg"))
-  tab.bounding_boxes(css(selector)).map(box => {
-    [box.x - chart.x, box.width].map(it => (it * 720.0 / chart.width).to_fixed(0)).join(" ")
-  })
-}
 
 fn readout(tab: BrowserTab, at: Int) -> List<Text> {
   tab.type("Minute to inspect", "{at}")
@@ -19,7 +11,7 @@ fn readout(tab: BrowserTab, at: Int) -> List<Text> {
 
 test "the timeline draws only what was in force, marks each handover and names the TAF" {
   set_time_limit(120s)
-  tab = review_tafs(
+  tab = enter_shift(
     [
       "TAF EGXX 072300Z 0800/0900 24090KT CAVOK",
       "TAF EGXX 080500Z 0806/0906 24010KT CAVOK TEMPO 0810/0814 24030KT BECMG 0815/0816 24020KT",
@@ -30,9 +22,9 @@ test "the timeline draws only what was in force, marks each handover and names t
   )
   expect tab.texts(css(".lane-wind .scale span")) == ["40", "25"]
   expect tab.attribute(css(".lane-wind .forecast-line"), "d") == "M0 75.0H360V50.0H600"
-  expect placed(tab, ".lane-wind .band") == ["240 120"]
-  expect placed(tab, ".lane-wind .handover") == ["360 1", "600 1"]
-  expect placed(tab, ".mark") == ["360 1", "600 1"]
+  expect placed(tab, "wind", ".lane-wind .band") == ["240 120"]
+  expect placed(tab, "wind", ".lane-wind .handover") == ["360 1", "600 1"]
+  expect placed(tab, "wind", ".mark") == ["360 1", "600 1"]
     and tab.texts(css(".mark")) == ["12:00", "16:00"]
   expect tab.is_visible(test_tabs.role(:img, "The TAF of 11:00 takes over at 12:00."))
 
@@ -61,7 +53,7 @@ test "thirteen TAFs are all listed, and can be read on a desk and on a phone" {
   set_time_limit(120s)
   hours = List.filled_by(11, i => (6 + i).zero_pad(2))
   amendments = hours.map(hour => "TAF AMD EGXX 08{hour}20Z 08{hour}/0906 GOOD").join("\n")
-  tab = review_tafs([morning_taf, amendments, "TAF EGXX 072300Z 0800/0900 FOG"], [])
+  tab = enter_shift([morning_taf, amendments, "TAF EGXX 072300Z 0800/0900 FOG"], [])
   expect outcome(tab) == "0 0 0 0 0 0: Right, good 720" and listed(tab).size == 13
   expect listed(tab)[0]
     == "TAF issued 7 Jan 23:00. Its period is 8 Jan 00:00–9 Jan 00:00. It was in force in none of the shift."
@@ -79,7 +71,7 @@ test "thirteen TAFs are all listed, and can be read on a desk and on a phone" {
 }
 
 test "a phone has room for all that the cursor says" {
-  tab = review_tafs(["{morning_taf} BECMG 0811/0813 1200"], [])
+  tab = enter_shift(["{morning_taf} BECMG 0811/0813 1200"], [])
   tab.resize(390, 800)
   tab.type("Minute to inspect", "720")
   room = tab.bounding_box(css(".lane-visibility .readout"))

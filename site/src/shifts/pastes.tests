@@ -1,45 +1,39 @@
 // Whole shifts, in which what's pasted could be taken for other weather than it gives.
-import test_tabs { BrowserTab, css }
+import test_tabs { css }
 import ../helpers {
-  accept, add_tafs, findings, minutes, morning_taf, offer_tafs, open_day, open_with_taf, problem,
-  review_tafs, scorecard, table_rows,
+  accept, add_tafs, enter_shift, findings, minutes, morning_taf, offer_reports, offer_tafs,
+  open_empty_shift, problem, scorecard, table_rows,
 }
 
 with test_tabs
 
-// Pastes reports, and gives the warnings that the dialog had for them.
-fn paste_reports(tab: BrowserTab, reports: Str) -> Text {
-  tab.click("Paste METARs")
-  tab.paste("METARs", reports)
-  warnings = problem(tab)
-  accept(tab)
-  warnings
-}
-
-fn open_with_low_cloud() -> BrowserTab {
-  open_with_taf("06:00", "18:00", "080500Z 0806/0906 24008KT 9999 BKN003")
-}
+const low_cloud_taf = "TAF EGXX 080500Z 0806/0906 24008KT 9999 BKN003"
 
 test "a low ceiling on a report's second line bears out its forecast" {
   set_time_limit(120s)
-  tab = open_with_low_cloud()
-  expect paste_reports(tab, "METAR EGXX 080600Z 24008KT 9999 FEW002\nBKN003 05/04 Q1013=") == ""
+  tab = open_empty_shift()
+  add_tafs(tab, [low_cloud_taf])
+  offer_reports(tab, "METAR EGXX 080600Z 24008KT 9999 FEW002\nBKN003 05/04 Q1013=")
+  expect problem(tab) == ""
+  accept(tab)
   expect table_rows(tab, "observations") == ["06:00 8 kt 10 km+ 300 ft"]
   expect not findings(tab).has("False alarm Cloud base")
 }
 
 test "a layer that wasn't measured leaves a forecast of low cloud not verified" {
   set_time_limit(120s)
-  tab = open_with_low_cloud()
-  expect paste_reports(tab, "EGXX 080600Z AUTO 24008KT 9999 FEW002 ////// 05/05 Q1013")
-    == "Not understood, and so ignored: //////."
+  tab = open_empty_shift()
+  add_tafs(tab, [low_cloud_taf])
+  offer_reports(tab, "EGXX 080600Z AUTO 24008KT 9999 FEW002 ////// 05/05 Q1013")
+  expect problem(tab) == "Not understood, and so ignored: //////."
+  accept(tab)
   expect table_rows(tab, "observations") == ["06:00 8 kt 10 km+"]
   expect findings(tab) == ["Not verified Cloud base"] and scorecard(tab) == "0 0 0 0 0 0"
 }
 
 test "the time of a correction is no false alarm, but a visibility in its place is" {
   set_time_limit(120s)
-  tab = open_day([])
+  tab = enter_shift([], [])
   offer_tafs(tab, ["TAF COR EGXX 080500Z 0806/0906 GOOD BECMG 0810/0812 24012KT COR 0510"])
   expect problem(tab) == "Not understood, and so ignored: 0510."
   accept(tab)
@@ -50,7 +44,7 @@ test "the time of a correction is no false alarm, but a visibility in its place 
 
 test "a date between two TAFs takes no fog away" {
   set_time_limit(120s)
-  tab = open_day([(600, 1800)])
+  tab = enter_shift([], [(600, 1800)])
   offer_tafs(tab, [
     "TAF EGXX 080500Z 0806/0906 FOG BECMG 0807/0808 24012KT",
     "8 Jan 2027 11:00",
@@ -63,14 +57,18 @@ test "a date between two TAFs takes no fog away" {
 
 test "another airfield's fog is no miss, and its TAF is refused" {
   set_time_limit(120s)
-  tab = review_tafs([morning_taf], [])
+  tab = enter_shift([morning_taf], [])
   rows = """
     EGXX,2027-01-08 09:20,EGXX 080920Z 24008KT 9999 BKN020 05/05 Q1013
     EGYY,2027-01-08 09:20,EGYY 080920Z 24008KT 0300 FG BKN020 05/05 Q1013
     """
-  expect paste_reports(tab, rows) == "Line 2 is skipped. It's from EGYY, and not EGXX."
+  offer_reports(tab, rows)
+  expect problem(tab) == "Line 2 is skipped. It's from EGYY, and not EGXX."
+  accept(tab)
   expect findings(tab) == []
-  expect paste_reports(tab, "EGXX: 080920Z 24008KT 0300 FG BKN020") == ""
+  offer_reports(tab, "EGXX: 080920Z 24008KT 0300 FG BKN020")
+  expect problem(tab) == ""
+  accept(tab)
   expect tab.texts(css(".finding p")) == ["Bad weather went unforecast for 10 min."]
   offer_tafs(tab, [morning_taf, "SAVC 081100Z 0812/0912 FOG"])
   expect problem(tab).ends_with("so none is added. This TAF is for SAVC, and not EGXX.")

@@ -1,17 +1,18 @@
 // Whole shifts, entered as a forecaster would, that reach beyond the period of their TAF.
 import test_tabs { BrowserTab, css, open_tab }
 import ../helpers {
-  add_fog, coverage, edit_shift, fill, open_with_taf, outcome, report_lines, restored, start_shift,
-  strip, table_rows,
+  add_tafs, add_weather, coverage, edit_shift, fill, open_empty_shift, outcome, placed,
+  report_lines, restored, strip, table_rows,
 }
 
 with test_tabs
 
 // The TAF is for good weather until 15:00, and the shift runs on to 18:00.
 fn lengthened(fog: (Int, Int)) -> BrowserTab {
-  tab = open_with_taf("06:00", "15:00", "0806/0815 24008KT 9999 BKN020")
+  tab = open_empty_shift(to: "15:00")
+  add_tafs(tab, ["TAF EGXX 0806/0815 GOOD"])
   edit_shift(tab, [("Until (UTC)", "18:00")])
-  add_fog(tab, [fog])
+  add_weather(tab, [fog])
   tab
 }
 
@@ -37,9 +38,10 @@ test "a miss ends where its TAF does" {
 
 test "neither end of a shift is scored outside the period, whatever else is edited" {
   expected = "1 0 0 0 0 0: On time Visibility; Forecast 09:00–15:00; Observed 09:00–15:00; Right, bad 360; Not scored 360"
-  tab = open_with_taf("09:00", "15:00", "0809/0815 24008KT 0300 FG BKN020")
+  tab = open_empty_shift(from: "09:00", to: "15:00")
+  add_tafs(tab, ["TAF EGXX 0809/0815 FOG"])
   edit_shift(tab, [("From (UTC)", "06:00"), ("Until (UTC)", "18:00")])
-  add_fog(tab, [(900, 1500)])
+  add_weather(tab, [(900, 1500)])
   expect outcome(tab) == expected
   expect strip(tab, "visibility")
     == ["06:00–09:00 Not scored", "09:00–15:00 Right, bad", "15:00–18:00 Not scored"]
@@ -84,13 +86,11 @@ test "the page and the report give a TAF's period, and say why other hours aren'
 }
 
 test "the chart draws no forecast outside its period" {
-  tab = open_with_taf("09:00", "15:00", "0809/0815 24010KT CAVOK TEMPO 0814/0817 24030KT")
+  tab = open_empty_shift(from: "09:00", to: "15:00")
+  add_tafs(tab, ["TAF EGXX 0809/0815 24010KT CAVOK TEMPO 0814/0817 24030KT"])
   edit_shift(tab, [("From (UTC)", "06:00"), ("Until (UTC)", "18:00")])
   expect tab.attribute(css(".lane-wind .forecast-line"), "d") == "M180 75.0H540"
-  (chart, band) =
-    (tab.bounding_box(css(".lane-wind .chart svg")), tab.bounding_box(css(".lane-wind .band")))
-  expect [band.x - chart.x, band.width].map(it => (it * 720.0 / chart.width).to_fixed(0))
-    == ["480", "60"]
+  expect placed(tab, "wind", ".lane-wind .band") == ["480 60"]
 }
 
 const missed = "0 0 0 1 0 0: Miss Visibility; Observed 16:00–18:00; Right, good 600; Missed 120"
@@ -106,13 +106,12 @@ test "another TAF with no issue time replaces the first, and brings its own peri
 }
 
 test "a typed forecast covers any hours" {
-  tab = open_tab("/")
-  start_shift(tab, "EGXX", "2027-01-08", "06:00", "15:00")
+  tab = open_empty_shift(to: "15:00")
   tab.click("Enter forecast")
   fill(tab, [("Wind (kt)", "8"), ("Visibility (m)", "9999"), ("Cloud base (ft)", "2000")])
   tab.click("Save")
   edit_shift(tab, [("Until (UTC)", "18:00")])
-  add_fog(tab, [(1600, 1800)])
+  add_weather(tab, [(1600, 1800)])
   expect outcome(tab) == missed and coverage(tab, "findings") == []
   expect coverage(tab, "forecast") == ["It covers any hours. It was in force 06:00–18:00."]
   expect not report_lines(tab).any(line => line.contains("TAF"))
@@ -126,10 +125,10 @@ test "a forecast that was saved without a period still opens, and covers any hou
   tab = open_tab("/")
   tab.store(:local, "archive", saved_without_period)
   tab.reload()
-  add_fog(tab, [(1600, 1800)])
+  add_weather(tab, [(1600, 1800)])
   expect outcome(tab) == missed
 
   other = restored(saved_without_period)
-  add_fog(other, [(1600, 1800)])
+  add_weather(other, [(1600, 1800)])
   expect outcome(other) == missed
 }

@@ -1,9 +1,9 @@
 // Whole shifts, entered as a forecaster would, that have several TAFs.
 import test_tabs { BrowserTab, css }
 import ../helpers {
-  accept, add_fog, add_tafs, coverage, edit_shift, fill, listed, morning_taf, noon_taf, offer_tafs,
-  open_day, outcome, problem, report_lines, restored, review_tafs, scorecard, spelled_out,
-  table_rows,
+  accept, add_tafs, add_weather, coverage, edit_shift, enter_shift, fill, listed, morning_taf,
+  noon_taf, offer_tafs, outcome, problem, report_lines, reported, restored, scorecard, spelled_out,
+  status, table_rows,
 }
 
 with test_tabs
@@ -15,12 +15,10 @@ const both: List<Text> = [
   "TAF issued 8 Jan 11:00. Its period is 8 Jan 12:00–9 Jan 12:00. It was in force 12:00–18:00.",
 ]
 
-fn status(tab: BrowserTab) -> Text { tab.texts(css("dialog [role=status]")).join(" ") }
-
 test "a routine reissue takes over, and a TAF for the next shift is left out" {
   set_time_limit(120s)
   end = each("", "=")
-  tab = open_day([(1400, 1800)])
+  tab = enter_shift([], [(1400, 1800)])
   offer_tafs(tab, ["TAF EGXX 081700Z 0818/0918 GOOD{end}", "{noon_taf}{end}", "{morning_taf}{end}"])
   expect status(tab) == "Read 2 TAFs."
   expect problem(tab)
@@ -31,14 +29,14 @@ test "a routine reissue takes over, and a TAF for the next shift is left out" {
 
 test "TAFs can be pasted one at a time, in either order" {
   set_time_limit(120s)
-  tab = open_day([(1400, 1800)])
+  tab = enter_shift([], [(1400, 1800)])
   for taf in each([morning_taf, noon_taf], [noon_taf, morning_taf]) { add_tafs(tab, [taf]) }
   expect outcome(tab) == reissued and listed(tab) == both
 }
 
 test "the TAFs outlast a reload, a backup and a corrected date" {
   set_time_limit(120s)
-  tab = review_tafs([morning_taf, noon_taf], [(1400, 1800)])
+  tab = enter_shift([morning_taf, noon_taf], [(1400, 1800)])
   tab.reload()
   expect outcome(tab) == reissued and listed(tab) == both
   tab.click("All shifts")
@@ -52,7 +50,7 @@ test "the TAFs outlast a reload, a backup and a corrected date" {
 
 test "either TAF can be deleted, and that can be undone" {
   set_time_limit(120s)
-  tab = review_tafs([morning_taf, noon_taf], [(1400, 1800)])
+  tab = enter_shift([morning_taf, noon_taf], [(1400, 1800)])
   tab.click("Delete the TAF of 11:00")
   expect tab.texts(css(".finding p")) == ["Bad weather went unforecast for 4 h."]
   tab.click("Undo")
@@ -65,7 +63,7 @@ test "either TAF can be deleted, and that can be undone" {
 
 test "an edit changes only its own TAF, which keeps its issue time and its period" {
   set_time_limit(120s)
-  tab = review_tafs([morning_taf, noon_taf], [(1400, 1800)])
+  tab = enter_shift([morning_taf, noon_taf], [(1400, 1800)])
   tab.click("Edit opening conditions in the TAF of 11:00")
   tab.type("Wind (kt)", "12")
   tab.click("Save")
@@ -95,7 +93,7 @@ test "nothing is scored after a cancellation, and an episode bridges a brief one
   set_time_limit(120s)
   canceled =
     "The minutes of 10:00–18:00 are after the cancellation of 10:00, so they aren't scored."
-  tab = review_tafs(
+  tab = enter_shift(
     ["TAF EGXX 080500Z 0806/0906 FOG", "TAF AMD EGXX 081000Z 0806/0906 CNL"],
     [(600, 1800)],
   )
@@ -115,7 +113,7 @@ test "nothing is scored after a cancellation, and an episode bridges a brief one
 }
 
 test "an earlier TAF doesn't come back when its amendment runs out" {
-  tab = review_tafs([morning_taf, "TAF AMD EGXX 080900Z 0809/0815 GOOD"], [(1600, 1800)])
+  tab = enter_shift([morning_taf, "TAF AMD EGXX 080900Z 0809/0815 GOOD"], [(1600, 1800)])
   expect outcome(tab) == "0 0 0 0 0 0: Right, good 540; Not scored 180"
   expect coverage(tab, "findings")
     == ["The minutes of 15:00–18:00 are after the TAF of 09:00 ran out, so they aren't scored."]
@@ -123,7 +121,7 @@ test "an earlier TAF doesn't come back when its amendment runs out" {
 }
 
 test "a TAF is only judged from its issue, and each gap has its own reason" {
-  tab = review_tafs(["TAF EGXX 080620Z 0806/0906 GOOD"], [])
+  tab = enter_shift(["TAF EGXX 080620Z 0806/0906 GOOD"], [])
   expect outcome(tab) == "0 0 0 0 0 0: Right, good 700; Not scored 20"
   add_tafs(tab, ["TAF AMD EGXX 081700Z 0817/0906 CNL"])
   edit_shift(tab, [("From (UTC)", "05:00")])
@@ -139,21 +137,21 @@ test "a TAF is only judged from its issue, and each gap has its own reason" {
 const patchy = "{morning_taf} TEMPO 0810/0814 0300 FG"
 
 test "a spell that two TAFs repeat is judged once in each" {
-  tab = review_tafs(
+  tab = enter_shift(
     [patchy, "TAF EGXX 081100Z 0812/0912 GOOD TEMPO 0812/0814 0300 FG"],
     [(1000, 1400)],
   )
   expect outcome(tab)
     == "1 0 0 0 0 1: On time Visibility; Spell in doubt Visibility; Spell flagged Visibility; Forecast 10:00–14:00; Observed 10:00–14:00; Temporary 10:00–14:00; TAF of 05:00; Temporary 12:00–14:00; TAF of 11:00; Right, good 480; Either allowed 240"
   seen = "It was bad for 120 of the 120 observed minutes. That's 100%, and 50% is allowed."
-  expect report_lines(tab).filter(it => it.starts_with("- Spell")) == [
+  expect reported(tab, about: "- Spell") == [
     "- Spell in doubt (10:00–14:00). {seen} Another 120 minutes of it weren't reviewed. It's from the TAF of 05:00.",
     "- Spell flagged (12:00–14:00). {seen} It's from the TAF of 11:00.",
   ]
 }
 
 test "each TAF's table has the share of its own spell, though their periods are the same" {
-  tab = review_tafs(
+  tab = enter_shift(
     [patchy, "TAF AMD EGXX 081100Z 0810/0906 GOOD TEMPO 0810/0814 0300"],
     [(1000, 1200)],
   )
@@ -161,14 +159,14 @@ test "each TAF's table has the share of its own spell, though their periods are 
 }
 
 test "a spell that's withdrawn is no false alarm, and excuses no fog" {
-  tab = review_tafs([patchy, "TAF AMD EGXX 080900Z 0809/0906 GOOD"], [])
+  tab = enter_shift([patchy, "TAF AMD EGXX 080900Z 0809/0906 GOOD"], [])
   expect outcome(tab) == "0 0 0 0 0 0: Right, good 720"
-  add_fog(tab, [(1000, 1100)])
+  add_weather(tab, [(1000, 1100)])
   expect tab.texts(css(".finding p")) == ["Bad weather went unforecast for 1 h."]
 }
 
 test "a correction stands within a paste, and a later paste says that it replaces it" {
-  tab = review_tafs(["TAF COR EGXX 080500Z 0806/0906 FOG", morning_taf], [(600, 1800)])
+  tab = enter_shift(["TAF COR EGXX 080500Z 0806/0906 FOG", morning_taf], [(600, 1800)])
   expect scorecard(tab) == "1 0 0 0 0 0" and listed(tab).size == 1
   offer_tafs(tab, [morning_taf])
   expect status(tab) == "Read the opening conditions and 0 changes. That replaces the TAF of 05:00."
@@ -177,7 +175,7 @@ test "a correction stands within a paste, and a later paste says that it replace
 }
 
 test "one faulty TAF refuses the whole paste, and is named" {
-  tab = open_day([])
+  tab = enter_shift([], [])
   tab.click("Paste TAF")
   for (sound, faulty, heading, reason) in [
     ("EGXX", "EGYY", "EGYY 081100Z", "This TAF is for EGYY, and not EGXX."),
@@ -207,7 +205,7 @@ fn type_forecast(tab: BrowserTab, visibility: Str) {
 
 test "a typed forecast comes before every TAF, and another says that it replaces it" {
   set_time_limit(120s)
-  tab = open_day([(1400, 1800)])
+  tab = enter_shift([], [(1400, 1800)])
   type_forecast(tab, "9999")
   expect status(tab) == ""
   accept(tab)
@@ -227,15 +225,15 @@ const saved_without_issue = `{"standards":{"limits":{"wind":25,"visibility":1500
 test "a TAF in an old backup scores all of its period, and comes before one that's pasted" {
   set_time_limit(120s)
   tab = restored(saved_without_issue)
-  add_fog(tab, [])
+  add_weather(tab, [])
   expect outcome(tab) == "0 0 0 0 0 0: Right, good 720"
-  add_fog(tab, [(1400, 1800)])
+  add_weather(tab, [(1400, 1800)])
   add_tafs(tab, [noon_taf])
   expect outcome(tab) == reissued
 }
 
 test "two TAFs that were issued a day apart have different names" {
-  tab = review_tafs([morning_taf], [])
+  tab = enter_shift([morning_taf], [])
   edit_shift(tab, [("From (UTC)", "07:00"), ("Until (UTC)", "07:00")])
   add_tafs(tab, ["TAF EGXX 090500Z 0906/1006 GOOD"])
   tab.click("Delete the TAF of 9 Jan 05:00")

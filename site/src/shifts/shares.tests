@@ -1,23 +1,22 @@
 // Whole shifts, entered as a forecaster would, in which only part of a temporary spell is reviewed.
 import test_tabs { BrowserTab, css }
-import ../helpers { add_fog, findings, open_with_taf, report_lines, scorecard, table_rows }
+import ../helpers {
+  add_tafs, add_weather, edit_shift, enter_shift, findings, open_empty_shift, reported, scorecard,
+  table_rows,
+}
 
 with test_tabs
 
-fn review_spell(period: Str, fog: (Int, Int), validity: Str = "0806/0906") -> BrowserTab {
-  tab = open_with_taf("06:00", "18:00", "{validity} 24008KT 9999 BKN020 TEMPO {period} 0300 FG")
-  add_fog(tab, [fog])
-  tab
-}
+const good_taf = "TAF EGXX 0806/0906 GOOD"
 
 // What the Forecast table says of the spell, and then what the report does.
 fn said(tab: BrowserTab) -> List<Text> {
-  tab.texts(css(".forecast .share")) + report_lines(tab).filter(it => it.starts_with("- Spell"))
+  tab.texts(css(".forecast .share")) + reported(tab, about: "- Spell")
 }
 
 test "an hour of fog leaves a six-hour spell in doubt, and no scorecard counts it" {
   reason = "It was bad for 60 of the 60 observed minutes. That's 100%, and 50% is allowed. Another 300 minutes of it weren't reviewed."
-  tab = review_spell("0817/0823", (1700, 1800))
+  tab = enter_shift(["{good_taf} TEMPO 0817/0823 0300 FG"], [(1700, 1800)])
   expect scorecard(tab) == "1 0 0 0 0 0"
   expect findings(tab) == ["On time Visibility", "Spell in doubt Visibility"]
   expect tab.texts(css(".finding p"))[1] == reason
@@ -27,7 +26,7 @@ test "an hour of fog leaves a six-hour spell in doubt, and no scorecard counts i
 }
 
 test "a spell's minutes before the shift can clear it too" {
-  tab = review_spell("0802/0807", (600, 700), validity: "0800/0900")
+  tab = enter_shift(["TAF EGXX 0800/0900 GOOD TEMPO 0802/0807 0300 FG"], [(600, 700)])
   expect scorecard(tab) == "1 0 0 0 0 0"
   expect said(tab) == [
     "Seen 100%, in doubt",
@@ -36,23 +35,22 @@ test "a spell's minutes before the shift can clear it too" {
 }
 
 test "so can its minutes that are in the shift, and outside the TAF's period" {
-  tab = open_with_taf("06:00", "15:00", "0806/0815 24008KT 9999 BKN020 TEMPO 0814/0817 0300 FG")
-  tab.click("Edit shift")
-  tab.type("Until (UTC)", "18:00")
-  tab.click("Save")
-  add_fog(tab, [(1400, 1700)])
+  tab = open_empty_shift(to: "15:00")
+  add_tafs(tab, ["TAF EGXX 0806/0815 GOOD TEMPO 0814/0817 0300 FG"])
+  edit_shift(tab, [("Until (UTC)", "18:00")])
+  add_weather(tab, [(1400, 1700)])
   expect scorecard(tab) == "1 0 0 0 0 0"
   expect said(tab)[1]
     == "- Spell in doubt (14:00–17:00). It was bad for 60 of the 60 observed minutes. That's 100%, and 50% is allowed. Another 120 minutes of it weren't reviewed."
 }
 
 test "a spell that's within its share of the observed minutes isn't in doubt" {
-  tab = review_spell("0814/0820", (1600, 1800))
+  tab = enter_shift(["{good_taf} TEMPO 0814/0820 0300 FG"], [(1600, 1800)])
   expect findings(tab) == ["On time Visibility"] and said(tab) == ["Seen 50%"]
 }
 
 test "a spell is flagged once its outside minutes couldn't clear it" {
-  tab = review_spell("0814/0820", (1500, 1800))
+  tab = enter_shift(["{good_taf} TEMPO 0814/0820 0300 FG"], [(1500, 1800)])
   expect scorecard(tab) == "1 0 0 0 0 0" and said(tab)[0] == "Seen 75%, in doubt"
 
   // A minute in the shift that has no valid observation isn't outside, so this is 180 of 330.
@@ -60,7 +58,7 @@ test "a spell is flagged once its outside minutes couldn't clear it" {
   expect scorecard(tab) == "1 0 0 0 0 1" and said(tab)[0] == "Seen 86%, flagged"
   tab.click("Visibility dot at 14:00")
 
-  add_fog(tab, [(1430, 1800)])
+  add_weather(tab, [(1430, 1800)])
   expect scorecard(tab) == "1 0 0 0 0 1"
   expect findings(tab) == ["On time Visibility", "Spell flagged Visibility"]
   expect said(tab) == [

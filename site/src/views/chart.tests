@@ -1,6 +1,6 @@
 import random
 import test_tabs { BrowserTab, css, open_blank_tab, role, wait }
-import ../helpers { add_reports, add_tafs, morning_taf, open_day, review_tafs, start_shift }
+import ../helpers { add_reports, add_tafs, enter_shift, morning_taf, start_shift }
 
 with test_tabs
 
@@ -37,7 +37,7 @@ fn miss(tab: BrowserTab) -> Text {
 
 test "a click on a dot excludes its own reading, though another follows closely" {
   set_time_limit(120s)
-  tab = review_tafs([morning_taf], [(1000, 1030)])
+  tab = enter_shift([morning_taf], [(1000, 1030)])
   tab.resize(1280, tall)
   add_reports(tab, "EGXX 080952Z 24008KT 0300 FG BKN020")
   lane = css(".lane-visibility")
@@ -77,7 +77,7 @@ fn distance(one: (F64, F64), other: (F64, F64)) -> F64 {
 test "a click, a tap and the tooltip take the nearest dot of a crowd, at any width" {
   set_time_limit(240s)
   var rng = random.new(29)
-  tab = open_day([])
+  tab = enter_shift([], [])
   crowd = List.filled_by(20, i => {
     (at, visibility) = (901 + 2 * i + i / 2 + rng.below(2), 200 + rng.below(900))
     "EGXX 08{at.zero_pad(4)}Z 24008KT {visibility.zero_pad(4)} BKN020"

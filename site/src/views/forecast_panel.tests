@@ -1,5 +1,7 @@
 import test_tabs { open_tab }
-import ../helpers { cut_kinds, fill, findings, open_with_taf, problem, scorecard, table_rows }
+import ../helpers {
+  add_tafs, cut_kinds, fill, findings, open_empty_shift, problem, scorecard, table_rows,
+}
 
 with test_tabs
 
@@ -56,7 +58,8 @@ test "a change on the next day stays there when its time is corrected" {
 }
 
 test "a change can be typed across the end of a 24-hour shift" {
-  tab = open_with_taf("06:00", "06:00", "0806/0912 24008KT 9999 BKN020")
+  tab = open_empty_shift(to: "06:00")
+  add_tafs(tab, ["TAF EGXX 0806/0912 GOOD"])
   tab.click("Add change")
   fill(tab, [("From", "14:00"), ("Until", "12:00"), ("Visibility (m)", "300")])
   tab.click("Save")
