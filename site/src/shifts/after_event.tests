@@ -1,6 +1,9 @@
 // Whole shifts, entered as a forecaster would, in which a TAF is amended as the fog comes.
-import test_tabs { BrowserTab, css, role }
-import ../helpers { enter_shift, findings, minutes, morning_taf, reported, scorecard, table_rows }
+import test_tabs { BrowserTab, css, open_tab, role }
+import ../helpers {
+  add_reports, add_tafs, enter_shift, findings, minutes, morning_taf, reported, scorecard,
+  start_shift, table_rows,
+}
 
 with test_tabs
 
@@ -134,4 +137,59 @@ test "fog that was forecast as it began is on time again after a cancellation" {
     "Forecast 12:00–18:00",
     "Observed 12:00–18:00",
   ]
+}
+
+test "an amendment can be after the event across New Year" {
+  tab = open_tab("/")
+  start_shift(tab, "EGXX", "2026-12-31", "18:00", "06:00")
+  reports = List.filled_by(12, i => {
+    (day, hour) = (if i < 6 { "31" } else { "01" }, (18 + i) % 24)
+    "EGXX {day}{hour.zero_pad(2)}00Z 24008KT {if i < 7 { "9999" } else { "0300" }} BKN020"
+  })
+
+  add_reports(tab, reports.join("\n"))
+  add_tafs(tab, ["TAF EGXX 311700Z 3118/0118 GOOD", "TAF AMD EGXX 010140Z 0101/0118 FOG"])
+  expect scorecard(tab) == "0 0 1 1 0 0"
+  expect reported(tab) == [
+    "- After the event (forecast 01:40–06:00, observed 01:00–06:00). The TAF was issued 40 min after the weather began, and was right for the end.",
+    "- Miss (within a pair, 01:00–01:40). Bad weather went unforecast for 40 min.",
+  ]
+  expect minutes(tab) == ["Right, good 420", "Right, bad 260", "Missed 40"]
+}
+
+test "fog isn't traced back to before the shift" {
+  amendment = "TAF AMD EGXX 080620Z 0806/0906 FOG BECMG 0808/0810 9999"
+  tab = enter_shift([morning_taf, amendment], [(600, 900)])
+  add_reports(tab, "EGXX 080530Z 24008KT 0300 BKN020")
+  expect table_rows(tab, "observations")[0] == "05:30 8 kt 300 m 2,000 ft"
+  expect scorecard(tab) == "0 0 1 0 0 0"
+  expect tab.texts(css(".finding p"))
+    == ["The TAF was issued 20 min after the weather began, and was right for the end."]
+  expect minutes(tab) == ["Right, good 480", "Right, bad 100", "Either allowed 120", "Missed 20"]
+}
+
+test "fog is traced back across just the breaks that the office allows" {
+  tab = enter_shift([morning_taf, cancellation, chaser], [(1000, 1030), (1130, 1400)])
+  for (lull, scores, opening) in [
+    ("59", "1 0 0 0 0 0", "The forecast was "),
+    ("60", "0 0 1 0 0 0", "The TAF was issued 1 h 20 min after the weather began,"),
+  ] {
+    tab.click("Thresholds")
+    tab.type("An episode may break for up to", lull)
+    tab.click("Save")
+    expect scorecard(tab) == scores and tab.texts(css(".finding p"))[0].starts_with(opening)
+    expect minutes(tab) == [
+      "Right, good 420", "Right, bad 90", "Either allowed 120", "Early or late 10", "Not scored 80",
+    ]
+  }
+}
+
+test "a gale can be forecast after the event too" {
+  gale = "TAF AMD EGXX 081120Z 0811/0906 24020G35KT 9999 BKN020 BECMG 0813/0815 24008KT"
+  tab = enter_shift([morning_taf, cancellation, gale], [])
+  times = ["1030", "1100", "1130", "1200", "1230", "1300", "1330"]
+  add_reports(tab, times.map(at => "EGXX 08{at}Z 24020G35KT 9999 BKN020").join("\n"))
+  expect findings(tab) == ["After the event Wind"] and reported(tab) == [after_gap]
+  expect minutes(tab, element: "wind")
+    == ["Right, good 420", "Right, bad 100", "Either allowed 120", "Not scored 80"]
 }

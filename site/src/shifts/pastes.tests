@@ -2,7 +2,7 @@
 import test_tabs { css }
 import ../helpers {
   accept, add_tafs, enter_shift, findings, minutes, morning_taf, offer_reports, offer_tafs,
-  open_empty_shift, problem, scorecard, table_rows,
+  open_empty_shift, problem, scorecard, status, table_rows,
 }
 
 with test_tabs
@@ -73,4 +73,32 @@ test "another airfield's fog is no miss, and its TAF is refused" {
   offer_tafs(tab, [morning_taf, "SAVC 081100Z 0812/0912 FOG"])
   expect problem(tab).ends_with("so none is added. This TAF is for SAVC, and not EGXX.")
   expect tab.is_disabled(css("dialog button.primary"))
+}
+
+test "a listing's wrapped reports are read, and only its title is skipped" {
+  tab = open_empty_shift()
+  offer_reports(tab, """
+    # METAR/SPECI from EGXX
+    202701080620 METAR EGXX 080620Z AUTO 24008KT 200V280 0800 0500SW R27/0600N
+                 FG OVC001 05/05 Q1013 NOSIG=
+    202701080650 METAR COR EGXX 080650Z VRB02KT 0100 R27/0200 FZFG
+                 VV/// M01/M01 Q1013 BECMG 2000 BR=
+    """)
+  expect status(tab) == "Read 2 observations."
+  expect problem(tab) == "Line 1 is skipped. It has no time, such as 080650Z."
+  accept(tab)
+  expect table_rows(tab, "observations") == ["06:20 8 kt 800 m 100 ft", "06:50 2 kt 100 m 0 ft"]
+}
+
+test "wind shear is passed over, miles are read, and a chance is left out" {
+  tab = enter_shift([], [])
+  offer_tafs(tab, [
+    "TAF EGXX 080500Z 0806/0906 24008KT P6SM BKN020 WS020/24045KT",
+    "  FM081200 27015G25KT 1/2SM +TSRA BKN004CB WS015/27050KT",
+    "  PROB30 TEMPO 0814/0816 VV001",
+  ])
+  expect problem(tab) == "A chance isn't scored, so this is left out: PROB30 TEMPO 0814/0816 VV001."
+  accept(tab)
+  expect table_rows(tab, "forecast")
+    == ["Opening conditions 8 kt 10 km+ 2,000 ft", "Sudden change from 12:00 25 kt 804 m 400 ft"]
 }

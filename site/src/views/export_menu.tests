@@ -1,5 +1,5 @@
 import test_tabs { css, open_tab, role }
-import ../helpers { scorecard }
+import ../helpers { add_reports, add_tafs, morning_taf, open_empty_shift, scorecard }
 
 with test_tabs
 
@@ -35,6 +35,32 @@ test "the copied review has the findings, the adjustments and the note" {
     Note: Fog was slow.
 
     """
+}
+
+test "the download is named for its shift, and has the two misses that an exclusion leaves" {
+  tab = open_empty_shift()
+  add_tafs(tab, [morning_taf])
+  reports = List.filled_by(12, i => {
+    visibility = if 9 <= 6 + i < 14 { "0300" } else { "9999" }
+    "EGXX 08{(6 + i).zero_pad(2)}00Z 24008KT {visibility} BKN020"
+  })
+
+  add_reports(tab, reports.join("\n"))
+  tab.click("Exclude visibility 300 m at 11:00")
+  expect scorecard(tab) == "0 0 0 2 0 0"
+  tab.click("Share review")
+  tab.click(role(:menuitem, "Download as text"))
+  file = tab.downloads()[0]
+  expect file.name == "EGXX-2027-01-08.txt"
+  expect file.text().split_text("\n\n").list().filter(it => it.starts_with("Visibility")) == [
+    """
+      Visibility. Bad below 1,500 m.
+      - Miss (observed 09:00–11:00). Bad weather went unforecast for 2 h.
+      - Miss (observed 12:00–14:00). Bad weather went unforecast for 2 h.
+      - Excluded as faulty: 300 m at 11:00.
+      Minutes: 420 right, good; 240 missed; 60 not scored.
+      """,
+  ]
 }
 
 test "a note stays with its own shift" {
