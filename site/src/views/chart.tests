@@ -99,8 +99,11 @@ test "a click, a tap and the tooltip take the nearest dot of a crowd, at any wid
       if distance(places[ranked[1]], place) - distance(places[ranked[0]], place) < 1.5 { continue }
       nearest = css("{dots}:nth-of-type({ranked[0] + 1})")
 
-      // A click puts a tooltip away until the pointer has left its dot.
-      tab.hover(css(".lane-visibility h3"))
+      // A click puts a tooltip away until the pointer has left its dot. The last dot has to lose
+      // the focus too, or its tooltip can come back while other tests are running.
+      tab.click(css(".lane-visibility h3"))
+      wait(1s)
+      expect tab.count(role(:tooltip)) == 0 and tab.count(css(".dot:focus")) == 0
       tab.point_at(lane, place.0, place.1)
       wait(1s)
       expect tab.texts(role(:tooltip)).first() == tab.attribute(nearest, "data-tip")
