@@ -42,7 +42,7 @@ fn spills(tab: BrowserTab, panel: Str) -> Bool {
 }
 
 test "no table cuts off a cell, at any width" {
-  set_time_limit(120s)
+  set_time_limit(120s)  // It lays out both screens at twelve widths.
   tab = open_tab("/")
 
   // These make the longest cells: spells that are wholly used, and a period on other days.
@@ -70,6 +70,6 @@ test "no table cuts off a cell, at any width" {
 }
 
 test "random clicks and typing never break the page" {
-  set_time_limit(120s)
+  set_time_limit(120s)  // It takes forty steps, any of which may reload the page.
   open_tab("/").run_random_steps(40)
 }

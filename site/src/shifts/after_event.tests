@@ -12,7 +12,6 @@ fn chased(times: Str) -> BrowserTab {
 }
 
 test "an amendment that chases the fog is after the event, and its start isn't timed" {
-  set_time_limit(120s)
   tab = chased("081020Z 0810/0906")
   expect scorecard(tab) == "0 0 1 0 0 0" and findings(tab) == ["After the event Visibility"]
   expect minutes(tab) == ["Right, good 420", "Right, bad 160", "Either allowed 120", "Missed 20"]
@@ -26,7 +25,6 @@ test "an amendment that chases the fog is after the event, and its start isn't t
 }
 
 test "the fog before a slow amendment is a miss, whenever its period begins" {
-  set_time_limit(120s)
   tab = chased("081120Z {each("0811/0906", "0806/0906")}")
   expect scorecard(tab) == "0 0 1 1 0 0" and minutes(tab).last() == "Missed 80"
   expect reported(tab)[1]
@@ -64,7 +62,6 @@ test "a TAF that's issued as the fog comes and takes over later is simply late" 
 }
 
 test "a pair that's made by hand is after the event too" {
-  set_time_limit(120s)
   tab = enter_shift([morning_taf, "TAF EGXX 081100Z 0812/0912 GOOD FM081600 FOG"], [(700, 800)])
   expect scorecard(tab) == "0 0 0 1 1 0"
   tab.click("Visibility forecast 16:00–18:00")
@@ -80,7 +77,6 @@ const chaser = "TAF AMD EGXX 081120Z 0811/0906 FOG BECMG 0813/0815 9999"
 const after_gap = "- After the event (forecast 11:20–15:00, observed 11:20–14:00). The TAF was issued 50 min after the weather began, and was right for the end."
 
 test "fog that began with no TAF in force is forecast after the event" {
-  set_time_limit(120s)
   tab = enter_shift([morning_taf, cancellation, chaser], [(1030, 1400)])
   expect scorecard(tab) == "0 0 1 0 0 0" and reported(tab) == [after_gap]
   expect minutes(tab)
@@ -91,13 +87,11 @@ test "fog that began with no TAF in force is forecast after the event" {
 }
 
 test "a shift's first TAF can be after the event" {
-  set_time_limit(120s)
   tab = enter_shift([chaser], [(1030, 1400)])
   expect reported(tab) == [after_gap] and minutes(tab).last() == "Not scored 320"
 }
 
 test "fog is traced back across a cancellation to where it was missed" {
-  set_time_limit(120s)
   tab = enter_shift([morning_taf, cancellation, chaser], [(900, 1400)])
   expect scorecard(tab) == "0 0 1 1 0 0"
   expect reported(tab) == [
@@ -107,7 +101,6 @@ test "fog is traced back across a cancellation to where it was missed" {
 }
 
 test "fog isn't traced back through readings that are excluded" {
-  set_time_limit(120s)
   tab = enter_shift([morning_taf, cancellation, chaser], [(1030, 1400)])
   tab.click("Visibility dot at 10:30")
   tab.click("Visibility dot at 11:00")

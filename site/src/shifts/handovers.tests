@@ -10,7 +10,6 @@ fn readout(tab: BrowserTab, at: Int) -> List<Text> {
 }
 
 test "the timeline draws only what was in force, marks each handover and names the TAF" {
-  set_time_limit(120s)
   tab = enter_shift(
     [
       "TAF EGXX 072300Z 0800/0900 24090KT CAVOK",
@@ -50,7 +49,6 @@ fn are_clear(tab: BrowserTab, selector: Str, width: Int) -> Bool {
 }
 
 test "thirteen TAFs are all listed, and can be read on a desk and on a phone" {
-  set_time_limit(120s)
   hours = List.filled_by(11, i => (6 + i).zero_pad(2))
   amendments = hours.map(hour => "TAF AMD EGXX 08{hour}20Z 08{hour}/0906 GOOD").join("\n")
   tab = enter_shift([morning_taf, amendments, "TAF EGXX 072300Z 0800/0900 FOG"], [])

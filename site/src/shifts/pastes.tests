@@ -10,7 +10,6 @@ with test_tabs
 const low_cloud_taf = "TAF EGXX 080500Z 0806/0906 24008KT 9999 BKN003"
 
 test "a low ceiling on a report's second line bears out its forecast" {
-  set_time_limit(120s)
   tab = open_empty_shift()
   add_tafs(tab, [low_cloud_taf])
   offer_reports(tab, "METAR EGXX 080600Z 24008KT 9999 FEW002\nBKN003 05/04 Q1013=")
@@ -21,7 +20,6 @@ test "a low ceiling on a report's second line bears out its forecast" {
 }
 
 test "a layer that wasn't measured leaves a forecast of low cloud not verified" {
-  set_time_limit(120s)
   tab = open_empty_shift()
   add_tafs(tab, [low_cloud_taf])
   offer_reports(tab, "EGXX 080600Z AUTO 24008KT 9999 FEW002 ////// 05/05 Q1013")
@@ -32,7 +30,6 @@ test "a layer that wasn't measured leaves a forecast of low cloud not verified" 
 }
 
 test "the time of a correction is no false alarm, but a visibility in its place is" {
-  set_time_limit(120s)
   tab = enter_shift([], [])
   offer_tafs(tab, ["TAF COR EGXX 080500Z 0806/0906 GOOD BECMG 0810/0812 24012KT COR 0510"])
   expect problem(tab) == "Not understood, and so ignored: 0510."
@@ -43,7 +40,6 @@ test "the time of a correction is no false alarm, but a visibility in its place 
 }
 
 test "a date between two TAFs takes no fog away" {
-  set_time_limit(120s)
   tab = enter_shift([], [(600, 1800)])
   offer_tafs(tab, [
     "TAF EGXX 080500Z 0806/0906 FOG BECMG 0807/0808 24012KT",
@@ -56,7 +52,6 @@ test "a date between two TAFs takes no fog away" {
 }
 
 test "another airfield's fog is no miss, and its TAF is refused" {
-  set_time_limit(120s)
   tab = enter_shift([morning_taf], [])
   rows = """
     EGXX,2027-01-08 09:20,EGXX 080920Z 24008KT 9999 BKN020 05/05 Q1013

@@ -17,7 +17,6 @@ fn lengthened(fog: (Int, Int)) -> BrowserTab {
 }
 
 test "fog after a TAF has run out is no miss, even after a reload or from a backup" {
-  set_time_limit(120s)
   expected = "0 0 0 0 0 0: Right, good 540; Not scored 180"
   tab = lengthened((1600, 1800))
   expect outcome(tab) == expected
@@ -121,7 +120,6 @@ test "a typed forecast covers any hours" {
 const saved_without_period = `{"standards":{"limits":{"wind":25,"visibility":1500,"cloud":500},"spell_share":50,"hold":60,"lull":30,"tolerance":30,"reach":180},"shifts":{"old":{"airfield":"EGXX","date":"2027-01-08","hours":{"from":360,"to":1080},"forecast":{"opening":{"wind":8,"visibility":10000,"cloud":2000},"changes":[]},"logbook":{"entries":[]},"decisions":[],"note":""}}}`
 
 test "a forecast that was saved without a period still opens, and covers any hours" {
-  set_time_limit(120s)
   tab = open_tab("/")
   tab.store(:local, "archive", saved_without_period)
   tab.reload()

@@ -16,7 +16,6 @@ const both: List<Text> = [
 ]
 
 test "a routine reissue takes over, and a TAF for the next shift is left out" {
-  set_time_limit(120s)
   end = each("", "=")
   tab = enter_shift([], [(1400, 1800)])
   offer_tafs(tab, ["TAF EGXX 081700Z 0818/0918 GOOD{end}", "{noon_taf}{end}", "{morning_taf}{end}"])
@@ -28,14 +27,12 @@ test "a routine reissue takes over, and a TAF for the next shift is left out" {
 }
 
 test "TAFs can be pasted one at a time, in either order" {
-  set_time_limit(120s)
   tab = enter_shift([], [(1400, 1800)])
   for taf in each([morning_taf, noon_taf], [noon_taf, morning_taf]) { add_tafs(tab, [taf]) }
   expect outcome(tab) == reissued and listed(tab) == both
 }
 
 test "the TAFs outlast a reload, a backup and a corrected date" {
-  set_time_limit(120s)
   tab = enter_shift([morning_taf, noon_taf], [(1400, 1800)])
   tab.reload()
   expect outcome(tab) == reissued and listed(tab) == both
@@ -49,7 +46,6 @@ test "the TAFs outlast a reload, a backup and a corrected date" {
 }
 
 test "either TAF can be deleted, and that can be undone" {
-  set_time_limit(120s)
   tab = enter_shift([morning_taf, noon_taf], [(1400, 1800)])
   tab.click("Delete the TAF of 11:00")
   expect tab.texts(css(".finding p")) == ["Bad weather went unforecast for 4 h."]
@@ -62,7 +58,6 @@ test "either TAF can be deleted, and that can be undone" {
 }
 
 test "an edit changes only its own TAF, which keeps its issue time and its period" {
-  set_time_limit(120s)
   tab = enter_shift([morning_taf, noon_taf], [(1400, 1800)])
   tab.click("Edit opening conditions in the TAF of 11:00")
   tab.type("Wind (kt)", "12")
@@ -90,7 +85,6 @@ test "an edit changes only its own TAF, which keeps its issue time and its perio
 }
 
 test "nothing is scored after a cancellation, and an episode bridges a brief one" {
-  set_time_limit(120s)
   canceled =
     "The minutes of 10:00–18:00 are after the cancellation of 10:00, so they aren't scored."
   tab = enter_shift(
@@ -204,7 +198,6 @@ fn type_forecast(tab: BrowserTab, visibility: Str) {
 }
 
 test "a typed forecast comes before every TAF, and another says that it replaces it" {
-  set_time_limit(120s)
   tab = enter_shift([], [(1400, 1800)])
   type_forecast(tab, "9999")
   expect status(tab) == ""
@@ -223,7 +216,6 @@ test "a typed forecast comes before every TAF, and another says that it replaces
 const saved_without_issue = `{"standards":{"limits":{"wind":25,"visibility":1500,"cloud":500},"spell_share":50,"hold":60,"lull":30,"tolerance":30,"reach":180},"shifts":{"old":{"airfield":"EGXX","date":"2027-01-08","hours":{"from":360,"to":1080},"forecast":{"opening":{"wind":8,"visibility":10000,"cloud":2000},"changes":[],"period":{"from":360,"to":1800}},"logbook":{"entries":[]},"decisions":[],"note":""}}}`
 
 test "a TAF in an old backup scores all of its period, and comes before one that's pasted" {
-  set_time_limit(120s)
   tab = restored(saved_without_issue)
   add_weather(tab, [])
   expect outcome(tab) == "0 0 0 0 0 0: Right, good 720"

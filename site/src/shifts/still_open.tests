@@ -22,7 +22,6 @@ const last_hour = "Right, good 660; Either allowed 60"
 const last_four_hours = "Right, good 480; Either allowed 240"
 
 test "a spell that has had one of its six hours is still open, and isn't counted" {
-  set_time_limit(120s)
   tab = enter_shift([evening_fog], [])
   expect outcome(tab) == still_open("17:00–18:00", last_hour)
   expect tab.texts(css(".finding p")) == ["The shift ended before the forecast did."]
@@ -39,7 +38,6 @@ test "a spell that has had one of its six hours is still open, and isn't counted
 }
 
 test "a typed forecast has no period, and runs on too" {
-  set_time_limit(120s)
   tab = enter_shift([], [])
   tab.click("Enter forecast")
   fill(tab, [("Wind (kt)", "8"), ("Visibility (m)", "9999"), ("Cloud base (ft)", "2000")])
@@ -56,7 +54,6 @@ test "a typed forecast has no period, and runs on too" {
 }
 
 test "it's a false alarm once the shift is lengthened to its end" {
-  set_time_limit(120s)
   tab = enter_shift([evening_fog], [])
   edit_shift(tab, [("Until (UTC)", "20:00")])
   add_weather(tab, [], from: 1800, to: 2000)
@@ -67,7 +64,6 @@ test "it's a false alarm once the shift is lengthened to its end" {
 }
 
 test "a spell that ends with the shift is a false alarm, unless another follows at once" {
-  set_time_limit(120s)
   (next, expected) = each(
     ("", false_alarm("14:00–18:00", last_four_hours)),
     ("TEMPO 0819/0822 0300 FG", false_alarm("14:00–18:00", last_four_hours)),
@@ -87,7 +83,6 @@ test "a sudden change is still open too, and its minutes keep their class" {
 }
 
 test "a forecast that has been wrong for longer than the tolerance stays a false alarm" {
-  set_time_limit(120s)
   (from, expected) = each(
     ("1730", still_open("17:30–18:00", "Right, good 690; False alarm 30")),
     ("1729", false_alarm("17:29–18:00", "Right, good 689; False alarm 31")),
@@ -102,7 +97,6 @@ test "a gradual change that's under way is acceptable" {
 }
 
 test "it pairs with a nearby miss, and can be unpaired and paired by hand" {
-  set_time_limit(120s)
   late = "0 1 0 0 0 0: Late Visibility; Forecast 17:00–18:00; Observed 15:00–16:00; Right, good 600; Either allowed 60; Early or late 60"
   tab = enter_shift([evening_fog], [(1500, 1600)])
   expect outcome(tab) == late
@@ -122,7 +116,6 @@ test "a spell whose fog came before the shift ended is on time" {
 }
 
 test "only the TAF in force in the last minute can run on" {
-  set_time_limit(120s)
   (change, expected) = each(
     ("", false_alarm("15:00–17:00", "Right, good 600; Either allowed 120")),
     ("TEMPO 0817/0823 0300 FG", still_open("15:00–18:00", "Right, good 540; Either allowed 180")),
@@ -132,7 +125,6 @@ test "only the TAF in force in the last minute can run on" {
 }
 
 test "a TAF that takes over as the shift ends makes no difference" {
-  set_time_limit(120s)
   (first, second, expected) = each(
     ("TEMPO 0817/0823 0300 FG", "GOOD", still_open("17:00–18:00", last_hour)),
     ("TEMPO 0817/0818 0300 FG", "FOG", false_alarm("17:00–18:00", last_hour)),
@@ -154,7 +146,6 @@ test "each element runs on by itself" {
 }
 
 test "both verdicts are whole on the timeline, in a wide window and a narrow one" {
-  set_time_limit(120s)
   tab = enter_shift([fog_and_wind], [])
   bars = css(".predicted .bar")
   expect tab.texts(bars) == ["Still open", "False alarm"]

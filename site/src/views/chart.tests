@@ -36,7 +36,6 @@ fn miss(tab: BrowserTab) -> Text {
 }
 
 test "a click on a dot excludes its own reading, though another follows closely" {
-  set_time_limit(120s)
   tab = enter_shift([morning_taf], [(1000, 1030)])
   tab.resize(1280, tall)
   add_reports(tab, "EGXX 080952Z 24008KT 0300 FG BKN020")
@@ -55,7 +54,6 @@ test "a click on a dot excludes its own reading, though another follows closely"
 }
 
 test "a tap on a phone takes its own dot from a whole day of them" {
-  set_time_limit(120s)
   tab = open_blank_tab()
   tab.add_touch_screen()
   tab.visit("/")
@@ -75,7 +73,7 @@ fn distance(one: (F64, F64), other: (F64, F64)) -> F64 {
 }
 
 test "a click, a tap and the tooltip take the nearest dot of a crowd, at any width" {
-  set_time_limit(240s)
+  set_time_limit(240s)  // It tries eighteen places, each in three ways.
   var rng = random.new(29)
   tab = enter_shift([], [])
   crowd = List.filled_by(20, i => {

@@ -80,7 +80,6 @@ test "a note that's still being typed outlasts a reload" {
 }
 
 test "a note is saved however it's left" {
-  set_time_limit(120s)
   tab = open_tab("/")
   tab.type("Reviewer's note", "Fog was")
   tab.type("Reviewer's note", "Fog was slow.")
@@ -123,7 +122,6 @@ test "a backup carries the work to another browser, and a damaged one changes no
 }
 
 test "a backup is refused if it has what no form would take" {
-  set_time_limit(120s)
   tab = open_tab("/")
   tab.click("All shifts")
   tab.click("Download a backup")

@@ -4,7 +4,7 @@ import ../helpers { findings, problem, scorecard, start_shift, table_rows }
 with test_tabs
 
 test "a shift can be reviewed from a pasted TAF and its METARs" {
-  set_time_limit(120s)
+  set_time_limit(120s)  // It has come near the usual limit before.
   tab = open_tab("/")
   start_shift(tab, "KSFO", "2027-01-08", "06:00", "12:00")
   tab.click("Paste TAF")
@@ -44,7 +44,7 @@ test "a TAF for another airfield is refused, and one for other hours is left out
 }
 
 test "a TAF with a misdated change is refused, and the message names it" {
-  set_time_limit(120s)
+  set_time_limit(120s)  // It has come near the usual limit before.
   tab = open_tab("/")
   start_shift(tab, "EGXX", "2027-01-08", "06:00", "18:00")
   tab.click("Paste TAF")
@@ -72,7 +72,7 @@ test "pasting a report again neither doubles it nor puts back its excluded readi
 }
 
 test "a correction stands though its report comes after it, and keeps its exclusion" {
-  set_time_limit(120s)
+  set_time_limit(120s)  // It has come near the usual limit before.
   newest_first =
     "METAR COR XMPL 070620Z 24012KT 0300 BKN025\nMETAR XMPL 070620Z 24012KT 3000 BKN025"
   oldest_first = newest_first.lines().reversed().join("\n")
