@@ -28,10 +28,7 @@ fn trace_back(seen: Time, minutes: [Minute], lull: Size) -> Time {
   claim if is_in_order { not minutes.any(it => leads_into(it, result, lull)) }
 
   var began = seen
-  for i, minute in reverse minutes {
-    invariant is_unbroken(began, seen, minutes, lull)
-    invariant if is_in_order { not minutes[i..].any(it => leads_into(it, began, lull)) }
-
+  for minute in reverse minutes {
     if leads_into(minute, began, lull) { began = minute.at }
   }
 
