@@ -337,6 +337,8 @@ thresholds, and the five allowances below. A change applies to every shift, past
 - All shifts counts a repeated shift twice, and counts the samples until they're deleted. Changing a
   shift's airfield gives no warning.
 - The METAR paste gives only four reasons for skipped lines. `M1/4SM` is read as 402 m.
+- If a report's remarks wrap onto a line that has a time, a last word such as TSNO is taken for the
+  airfield of a report below that has no code, which is then skipped.
 - The browser gives the page about 5 MB, which holds some 1,000 shifts like the first sample. With
   1,000 of them, a change took about 0.2 s and All shifts took about 0.6 s to open. A shift with 144
   TAFs took 0.7 s to add them, and one with a TAF for each of its 1,440 minutes took 6 s.
